@@ -1,0 +1,3 @@
+# Unbroken Playoff Recording
+
+Records a live broadcast from a main and a backup server, and accounts for every lost moment.
