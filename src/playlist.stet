@@ -1,0 +1,162 @@
+// Reads a server's list of segments, which is an HLS media playlist (RFC 8216).
+//
+// Sequence numbers are ignored, because they differ between servers and may restart. A segment is
+// known by the time that it covers.
+import json { Json }
+import time
+import ./spans { Millis, Span }
+
+// What a list says about commercials at the start of a segment. A break may say how many of its
+// milliseconds are left.
+pub type Cue = unmarked | in_break(Size?) | back_to_play
+
+pub Cue is Json
+
+pub data Item {
+  span: Span,
+  address: Text?,  // This is none if the server says that it doesn't have the segment.
+  cue: Cue = :unmarked,
+  follows_discontinuity: Bool = false,
+}
+
+pub data Playlist { items: List<Item>, has_ended: Bool = false }
+
+pub table Problem | message: Str {
+  not_a_playlist  | "it isn't an HLS playlist"
+  lists_variants  | "it lists other playlists, so give the address of one of those"
+  unsupported     | "it uses encryption, byte ranges or an initialization section"
+  bad_duration    | "a segment has no valid duration"
+  bad_date        | "a segment has an invalid date"
+  undated         | "its segments have no EXT-X-PROGRAM-DATE-TIME"
+}
+
+// A segment as its tags describe it. Times are in microseconds, so that rounding doesn't add up.
+type Draft {
+  address: Text = "",
+  start: Int? = none,
+  duration: Int? = none,
+  cue: Cue = :unmarked,
+  follows_discontinuity: Bool = false,
+  is_missing: Bool = false,
+}
+
+pub fn parse(text: Str) -> Playlist {
+  lines = text.trim_prefix("\u{feff}").lines().map(line => line.trim())
+  if lines.first() != "#EXTM3U" { fail Problem.not_a_playlist }
+
+  var drafts = List<Draft>(), next = Draft {}
+  for line in lines {
+    if line.starts_with("#") {
+      next.read_tag(line)
+    } else if not line.is_empty() {
+      next.address = line
+      drafts.push(replace(edit next, Draft {}))
+    }
+  }
+
+  fill_in_starts(edit drafts)
+  if not drafts.is_empty() and drafts.all(draft => draft.start is none) { fail Problem.undated }
+  Playlist {
+    items: drafts.filter_map(draft => draft.item()),
+    has_ended: lines.has("#EXT-X-ENDLIST"),
+  }
+}
+
+fn Draft.read_tag(edit self, line: Str) {
+  (name, rest) = line.cut(':')
+  value = rest else ""
+  match name {
+    "#EXTINF" => @duration = parse_seconds(value.cut(',').0) else fail Problem.bad_duration
+    "#EXT-X-PROGRAM-DATE-TIME" => @start = (parse_date(value) else fail Problem.bad_date).micros()
+    "#EXT-X-DISCONTINUITY" => @follows_discontinuity = true
+    "#EXT-X-GAP" => @is_missing = true
+    "#EXT-X-CUE-OUT" | "#EXT-X-CUE-OUT-CONT" => @cue = :in_break(break_time_left(name, value))
+    "#EXT-X-CUE-IN" => @cue = :back_to_play
+    "#EXT-X-STREAM-INF" => fail Problem.lists_variants
+    // The saved segments would be useless without what these tags refer to.
+    "#EXT-X-MAP" | "#EXT-X-BYTERANGE" => fail Problem.unsupported
+    "#EXT-X-KEY" if attribute(value, "METHOD") != "NONE" => fail Problem.unsupported
+    else => {}
+  }
+}
+
+// Dates each segment from its neighbors. Any amount of time may have passed at a discontinuity, so
+// no date is carried across one.
+fn fill_in_starts(edit drafts: [Draft]) {
+  for i in 1..drafts.size {
+    if drafts[i].start is none and not drafts[i].follows_discontinuity {
+      drafts[i].start = drafts[i - 1].shift(drafts[i - 1].start, 1)
+    }
+  }
+
+  for i in reverse 1..drafts.size {
+    if drafts[i - 1].start is none and not drafts[i].follows_discontinuity {
+      drafts[i - 1].start = drafts[i - 1].shift(drafts[i].start, -1)
+    }
+  }
+}
+
+// Moves a time forward (1) or back (-1) by this segment's duration.
+fn Draft.shift(self, from: Int?, direction: Int) -> Int? {
+  duration = @duration else fail Problem.bad_duration
+  moved = (try from).checked_add(direction * duration) else fail Problem.bad_date
+  moved
+}
+
+// Returns none for a segment that has no date yet, or that rounds to no time at all.
+fn Draft.item(self) -> Item? {
+  end = try @shift(@start, 1)
+  Item {
+    span: try Span.between(nearest_ms(try @start), nearest_ms(end)),
+    address: if @is_missing { none } else { @address },
+    cue: @cue,
+    follows_discontinuity: @follows_discontinuity,
+  }
+}
+
+fn nearest_ms(micros: Int) -> Millis {
+  rounding = if micros.floor_mod(1000) >= 500 { 1 } else { 0 }
+  Millis.of(micros.floor_div(1000) + rounding) else fail Problem.bad_date
+}
+
+// Reads a number of seconds such as 6.006, as microseconds.
+fn parse_seconds(text: Str) -> Size? {
+  seconds = try text.trim().to_float()
+  Size.of(try (seconds * 1_000_000.0).round().to_int())
+}
+
+// Some packagers, such as ffmpeg, write the zone as +0100, where RFC 3339 has +01:00.
+fn parse_date(text: Str) -> Moment? {
+  if text.bytes.last_items(5) is ['+' | '-', _, _, _, _] {
+    minutes_at = text.size - 2
+    return time.parse(concat([text.bytes[..minutes_at], ":", text.bytes[minutes_at..]]))
+  }
+
+  time.parse(text)
+}
+
+// Reads the forms CUE-OUT:30, CUE-OUT:DURATION=30, CUE-OUT-CONT:8/30 and
+// CUE-OUT-CONT:ElapsedTime=8,Duration=30. A total of 0 is how packagers say that it isn't known.
+fn break_time_left(tag: Str, value: Str) -> Size? {
+  (elapsed_text, total_text) = if tag == "#EXT-X-CUE-OUT" {
+    ("0", attribute(value, "DURATION") else value.cut(',').0)
+  } else if attribute(value, "ElapsedTime") is some(given) {
+    (given, try attribute(value, "Duration"))
+  } else {
+    (before, after) = value.cut(',').0.cut('/')
+    (before, try after)
+  }
+
+  total = try parse_seconds(total_text)
+  if total == 0 { return none }
+  max(total - try parse_seconds(elapsed_text), 0) / 1000
+}
+
+fn attribute(attributes: Str, name: Str) -> Str? {
+  for pair in attributes.split(',') {
+    (key, value) = pair.cut('=')
+    if key.trim().equals_no_case_ascii(name) { return (try value).trim_chars("\"") }
+  }
+
+  none
+}

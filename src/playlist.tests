@@ -1,0 +1,90 @@
+const epoch = "#EXT-X-PROGRAM-DATE-TIME:1970-01-01T00:00:00Z"
+
+fn parse_lines(lines: [Str]) -> Playlist { parse("#EXTM3U\n{lines.join("\n")}\n") }
+
+fn times(lines: [Str]) -> List<(Int, Int)> {
+  parse_lines(lines).items.map(item => (Int(item.span.start), Int(item.span.end)))
+}
+
+fn cue_of(tags: Str) -> Cue {
+  parse_lines([epoch, tags, "#EXTINF:6,", "a.ts"]).items[0].cue
+}
+
+test "a list gives each segment's time and address" {
+  text = "\u{feff}#EXTM3U\r\n#EXT-X-MEDIA-SEQUENCE:71\r\n{epoch}\r\n#EXTINF:6.006,Tip-off\r\n"
+    + "a.ts?t=1\r\n\r\n#EXT-X-GAP\r\n#EXTINF:4\r\nb.ts\r\n#EXT-X-ENDLIST"
+  expect parse(text) == Playlist {
+    items: [
+      Item { span: Span { start: 0, end: 6006 }, address: "a.ts?t=1" },
+      Item { span: Span { start: 6006, end: 10_006 }, address: none },
+    ],
+    has_ended: true,
+  }
+
+  expect parse("#EXTM3U\n") == Playlist { items: [] }
+}
+
+test "rounding doesn't add up" {
+  third = "#EXTINF:0.333333,\na.ts"
+  expect times([epoch, third, third, third]) == [(0, 333), (333, 667), (667, 1000)]
+  expect times([epoch, "#EXTINF:0,\nempty.ts", third]) == [(0, 333)]
+}
+
+test "a date is carried both ways, but not across a discontinuity" {
+  segment = "#EXTINF:2,\na.ts"
+  dated = "#EXT-X-PROGRAM-DATE-TIME:1970-01-01T01:00:10.000+0100"
+  cut = "#EXT-X-DISCONTINUITY"
+  expect times([segment, dated, segment, segment])
+    == [(8000, 10_000), (10_000, 12_000), (12_000, 14_000)]
+  expect times([segment, cut, dated, segment, cut, segment]) == [(10_000, 12_000)]
+  expect parse_lines([cut, dated, segment]).items[0].follows_discontinuity
+}
+
+test "the usual ways to mark a break are read" {
+  expect cue_of("# a comment") == :unmarked
+  expect cue_of("#EXT-X-CUE-OUT") == :in_break(none)
+  expect cue_of("#EXT-X-CUE-OUT:0") == :in_break(none)
+  expect cue_of("#EXT-X-CUE-OUT:30.5") == :in_break(30_500)
+  expect cue_of(`#EXT-X-CUE-OUT:ID=4,DURATION="30"`) == :in_break(30_000)
+  expect cue_of("#EXT-X-CUE-OUT-CONT") == :in_break(none)
+  expect cue_of("#EXT-X-CUE-OUT-CONT:8/30") == :in_break(22_000)
+  expect cue_of("#EXT-X-CUE-OUT-CONT:36/30") == :in_break(0)
+  expect cue_of("#EXT-X-CUE-OUT-CONT:ElapsedTime=8,Duration=30,SCTE35=/DA=") == :in_break(22_000)
+  expect cue_of("#EXT-X-CUE-IN") == :back_to_play
+  expect cue_of("#EXT-X-CUE-IN\n#EXT-X-CUE-OUT:15") == :in_break(15_000)
+}
+
+test "a list that can't be recorded is refused" {
+  expect parse("<html>") fails :not_a_playlist
+  expect parse("") fails :not_a_playlist
+  expect parse_lines(["#EXT-X-STREAM-INF:BANDWIDTH=1", "low.m3u8"]) fails :lists_variants
+  expect parse_lines([
+    each("#EXT-X-KEY:METHOD=AES-128", "#EXT-X-MAP:URI=i", "#EXT-X-BYTERANGE:9"),
+  ]) fails :unsupported
+  expect parse_lines(["#EXT-X-KEY:METHOD=NONE"]).items.is_empty()
+  expect parse_lines(["#EXTINF:6,", "a.ts"]) fails :undated
+  expect parse_lines(["#EXT-X-PROGRAM-DATE-TIME:noon"]) fails :bad_date
+}
+
+test "a duration has to be a number that the calendar has room for" {
+  expect parse_lines([
+    epoch,
+    each("", "#EXTINF:-1,", "#EXTINF:nan,", "#EXTINF:1e30,"),
+    "a.ts",
+  ]) fails :bad_duration
+  expect parse_lines([
+    "#EXT-X-PROGRAM-DATE-TIME:9999-12-31T23:59:59Z", "#EXTINF:6,", "a.ts",
+  ]) fails :bad_date
+}
+
+test "a damaged list never causes a panic" (position: u16, new_text: Text?) {
+  whole = "#EXTM3U\n{epoch}\n#EXT-X-CUE-OUT-CONT:8/30\n#EXTINF:6.006,\na.ts\n#EXTINF:4,\nb.ts\n"
+  at = Int(position) % whole.size
+  damaged = if new_text is some(text) {
+    "{whole[..at]}{text}{whole[at + 1..]}"
+  } else {
+    copy whole[..at]
+  }
+
+  _ = parse(damaged) catch _ { return }
+}
