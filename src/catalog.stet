@@ -1,0 +1,112 @@
+// Every segment that each server has listed so far, placed on the broadcast's clock.
+import json { Json }
+import ./playlist { Cue, Item }
+import ./spans { Millis, Span }
+
+// A server may date the same boundary this differently from one poll to the next.
+const max_drift_ms = 100
+
+// Two servers that cut at the same frame may still round its time this differently.
+const max_rounding_ms = 2
+
+pub type Source = main | backup
+
+pub Source is Json
+
+pub fn Source.other(self) -> Source {
+  if self is :main { :backup } else { :main }
+}
+
+pub data Segment is Json { span: Span, cue: Cue = :unmarked, is_saved: Bool = false }
+
+// One server's segments.
+pub type Track { pub readonly segments: List<Segment> = [] }
+  // They're in order, and none overlaps another.
+  claim every i in 1..@segments.size { @segments[i - 1].span.end <= @segments[i].span.start }
+
+pub Track is Json
+
+pub data Catalog { main: Track = Track {}, backup: Track = Track {} }
+
+pub Catalog is Json { is_saved = true }
+
+pub fn Catalog.track(self, source: Source) -> edit Track {
+  if source is :main { @main } else { @backup }
+}
+
+// Returns the time from the first moment that either server has listed to the last.
+pub fn Catalog.broadcast(self) -> Span? {
+  main = @main.extent() else return @backup.extent()
+  backup = @backup.extent() else return main
+  Span { start: min(main.start, backup.start), end: max(main.end, backup.end) }
+}
+
+// Notes a listed segment, and returns the span that it's known by from now on. Returns none if it
+// contradicts what this server listed before, in which case the earlier word stands.
+pub fn Catalog.add(edit self, source: Source, item: Item) -> Span? {
+  if source is :main { @main.add(item, @backup) } else { @backup.add(item, @main) }
+}
+
+fn Track.add(edit self, item: Item, other: Track) -> Span? {
+  middle = item.span.start + item.span.length() / 2
+  at = @count_started_by(middle)
+  if at > 0 and middle < @segments[at - 1].span.end { return @list_again(at - 1, item) }
+
+  var start = other.rounded(item.span.start), end = other.rounded(item.span.end)
+  if at > 0 {
+    previous_end = @segments[at - 1].span.end
+    may_be_hole = item.follows_discontinuity and start > previous_end + max_rounding_ms
+    if is_drift(start, previous_end) and not may_be_hole { start = previous_end }
+    if start < previous_end { return none }
+  }
+
+  if @segments.get(at) is some(next) {
+    if is_drift(end, next.span.start) { end = next.span.start }
+    if end > next.span.start { return none }
+  }
+
+  span = try Span.between(start, end)
+  @segments.insert(at, Segment { span, cue: item.cue })
+  span
+}
+
+fn Track.list_again(edit self, at: Int, item: Item) -> Span? {
+  known = @segments[at].span
+  if not (is_drift(item.span.start, known.start) and is_drift(item.span.end, known.end)) {
+    return none
+  }
+
+  if @segments[at].cue is :unmarked { @segments[at].cue = item.cue }
+  known
+}
+
+fn is_drift(a: Millis, b: Millis) -> Bool { (a - b).abs() <= max_drift_ms }
+
+// Returns this track's boundary if only rounding sets it apart from `moment`, or else `moment`.
+fn Track.rounded(self, moment: Millis) -> Millis {
+  near = @segments[..@count_started_by(moment + max_rounding_ms)].last() else return moment
+  if (near.span.start - moment).abs() <= max_rounding_ms { return near.span.start }
+  if (near.span.end - moment).abs() <= max_rounding_ms { return near.span.end }
+  moment
+}
+
+fn Track.count_started_by(self, moment: Int) -> Int {
+  @segments.partition_point(segment => segment.span.start <= moment)
+}
+
+fn Track.extent(self) -> Span? {
+  Span { start: (try @segments.first()).span.start, end: (try @segments.last()).span.end }
+}
+
+// `span` is one that `Catalog.add` returned for this track.
+pub fn Track.set_saved(edit self, span: Span, is_saved: Bool) {
+  @segments[@position_of(span)].is_saved = is_saved
+}
+
+pub fn Track.is_saved(self, span: Span) -> Bool { @segments[@position_of(span)].is_saved }
+
+fn Track.position_of(self, span: Span) -> Int {
+  at = @count_started_by(span.start) - 1
+  if at < 0 or @segments[at].span != span { panic("a segment never leaves the catalog") }
+  at
+}
