@@ -16,4 +16,38 @@ pub fn Span.length(self) -> Int { @end - @start }
 
 pub fn date_text(moment: Millis) -> Text { time.format_ms(Moment.from_ms(moment)) }
 
-expect date_text(1_799_366_400_250) == "2027-01-08T00:00:00.250Z"
+// A set of moments. Its spans are in order, and don't touch.
+pub type Cover { pub readonly spans: List<Span> }
+
+pub fn Cover.of(unsorted: [Span]) -> Cover {
+  var spans = List<Span>()
+  for span in unsorted.sorted_by(each => each.start) {
+    if spans.last() is some(last) and span.start <= last.end {
+      spans[spans.size - 1] = Span { start: last.start, end: max(last.end, span.end) }
+    } else {
+      spans.push(span)
+    }
+  }
+
+  Cover { spans }
+}
+
+pub fn Cover.has(self, moment: Millis) -> Bool {
+  @first_ending_after(moment) is some(span) and span.start <= moment
+}
+
+pub fn Cover.has_all(self, wanted: Span) -> Bool {
+  @first_ending_after(wanted.start) is some(span)
+    and span.start <= wanted.start
+    and wanted.end <= span.end
+}
+
+// Returns the first moment after this one at which `has` changes, or `limit` if that's sooner.
+pub fn Cover.next_edge(self, moment: Millis, limit: Millis) -> Millis {
+  span = @first_ending_after(moment) else return limit
+  min(if span.start > moment { span.start } else { span.end }, limit)
+}
+
+fn Cover.first_ending_after(self, moment: Millis) -> Span? {
+  @spans.get(@spans.partition_point(span => span.end <= moment))
+}

@@ -1,0 +1,39 @@
+// Catalogs for tests.
+import ./catalog { Catalog, Source }
+import ./playlist { Cue, Item }
+import ./spans { Span }
+
+pub fn seconds(start: Int, end: Int) -> Span { Span { start: start * 1000, end: end * 1000 } }
+
+pub fn add_segment(edit known: Catalog, source: Source, span: Span, cue: Cue, is_saved: Bool) {
+  placed = known.add(source, Item { span, address: "a.ts", cue }) else panic("it's a new segment")
+  known.track(source).set_saved(placed, is_saved)
+}
+
+// Builds a catalog from a drawing of each track, in which a character is a second. A segment is a
+// letter and any dashes after it, and a space is time that wasn't listed. The letters are:
+//
+//     S  saved          o  marks a break of unknown length     i  marks the return to play
+//     x  not saved      3  marks a break of 3 seconds, and so on
+//
+// A segment with a mark is saved too, so that only the mark can keep it out of a recording.
+pub fn drawn(main: Str, backup: Str) -> Catalog {
+  var known = Catalog {}
+  for source in Source.all {
+    drawing = if source is :main { main } else { backup }
+    for start, letter in drawing.bytes {
+      if letter is ' ' | '-' { continue }
+      cue: Cue = match letter {
+        'o' => :in_break(none)
+        'i' => :back_to_play
+        '1'..='9' => :in_break(Int(letter - '0') * 1000)
+        else => :unmarked
+      }
+
+      end = drawing.bytes.skip(start + 1, "-")
+      add_segment(edit known, source, seconds(start, end), cue, letter != 'x')
+    }
+  }
+
+  known
+}
