@@ -98,6 +98,20 @@ fn Track.extent(self) -> Span? {
   Span { start: (try @segments.first()).span.start, end: (try @segments.last()).span.end }
 }
 
+pub fn Track.boundaries(self) -> List<Millis> {
+  @segments.map(segment => segment.span.start) + @segments.map(segment => segment.span.end)
+}
+
+// Says whether a cut at this moment would divide a segment.
+pub fn Track.is_mid_segment(self, moment: Millis) -> Bool {
+  @segments[..@count_started_by(moment - 1)].last() is some(segment) and moment < segment.span.end
+}
+
+// Returns the segments that start in `span`.
+pub fn Track.within(self, span: Span) -> [Segment] {
+  @segments[@count_started_by(span.start - 1)..@count_started_by(span.end - 1)]
+}
+
 // `span` is one that `Catalog.add` returned for this track.
 pub fn Track.set_saved(edit self, span: Span, is_saved: Bool) {
   @segments[@position_of(span)].is_saved = is_saved

@@ -37,3 +37,21 @@ pub fn drawn(main: Str, backup: Str) -> Catalog {
 
   known
 }
+
+// A piece of a drawing, for generated tests.
+pub table Stroke | text: Str {
+  saved          | "S"
+  saved_two      | "S-"
+  unsaved        | "x"
+  longer         | "-"
+  hole           | " "
+  break_out      | "o"
+  break_two      | "2"
+  break_in       | "i"
+}
+
+pub type Strokes = List<Stroke> where it.size <= 10
+
+pub fn drawn_by(main: Strokes, backup: Strokes) -> Catalog {
+  drawn(main.map(stroke => stroke.text).join(""), backup.map(stroke => stroke.text).join(""))
+}

@@ -42,6 +42,18 @@ pub fn Cover.has_all(self, wanted: Span) -> Bool {
     and wanted.end <= span.end
 }
 
+// Returns how many milliseconds of `whole` aren't in this cover.
+pub fn Cover.length_outside(self, whole: Span) -> Int {
+  var outside = 0, moment = whole.start
+  while moment < whole.end {
+    edge = @next_edge(moment, whole.end)
+    if not @has(moment) { outside += edge - moment }
+    moment = edge
+  }
+
+  outside
+}
+
 // Returns the first moment after this one at which `has` changes, or `limit` if that's sooner.
 pub fn Cover.next_edge(self, moment: Millis, limit: Millis) -> Millis {
   span = @first_ending_after(moment) else return limit

@@ -12,6 +12,8 @@ test "a cover has just the moments of its spans" (pairs: List<(Small, Small)>, f
   expect inside[from..edge].all(is_in => is_in == inside[from])
   expect edge == 21 or inside[edge] != inside[from]
   for end in from + 1..22 {
-    expect cover.has_all(Span { start: from, end }) == inside[from..end].all(is_in => is_in)
+    span = Span { start: from, end }
+    expect cover.has_all(span) == inside[from..end].all(is_in => is_in)
+    expect cover.length_outside(span) == inside[from..end].count(is_in => not is_in)
   }
 }
