@@ -1,0 +1,112 @@
+// The account of a broadcast: what became of each of its moments.
+import ./breaks
+import ./catalog { Catalog, Source }
+import ./spans { Cover, Millis, Span }
+import ./splice
+
+pub table Cause     | explanation: Str {
+  not_listed        | "neither server was seen to list it"
+  not_fetched       | "it was listed, but no copy was saved"
+  boundaries_differ | "a copy was saved, but its boundaries don't agree with the recording's"
+}
+
+pub type Fate = recorded(Source) | omitted | gap(Cause)
+pub data Entry { span: Span, fate: Fate }
+
+pub type Timeline {
+  pub readonly start: Millis,
+  pub readonly end: Millis,
+  pub readonly entries: List<Entry>,
+}
+  // The entries run from `start` to `end`, and each begins exactly where the one before it ends.
+  claim if @entries.is_empty() {
+    @start == @end
+  } else {
+    @entries[0].span.start == @start and @entries[@entries.size - 1].span.end == @end
+  }
+  claim every i in 1..@entries.size { @entries[i - 1].span.end == @entries[i].span.start }
+
+  // Recorded time, omitted breaks and gaps add up to the length.
+  claim @entries.sum(entry => entry.recorded_ms())
+      + @entries.sum(entry => entry.omitted_ms())
+      + @entries.sum(entry => entry.gap_ms())
+    == @end - @start
+
+fn Entry.recorded_ms(self) -> Size {
+  if @fate is :recorded(_) { @span.length() } else { 0 }
+}
+
+fn Entry.omitted_ms(self) -> Size {
+  if @fate is :omitted { @span.length() } else { 0 }
+}
+
+fn Entry.gap_ms(self) -> Size {
+  if @fate is :gap(_) { @span.length() } else { 0 }
+}
+
+pub data Totals { broadcast_ms: Int, recorded_ms: Int, omitted_ms: Int, gap_ms: Int }
+
+pub fn Timeline.totals(self) -> Totals {
+  claim result.recorded_ms + result.omitted_ms + result.gap_ms == result.broadcast_ms
+  claim result.broadcast_ms == @end - @start
+
+  Totals {
+    broadcast_ms: @end - @start,
+    recorded_ms: @entries.sum(entry => entry.recorded_ms()),
+    omitted_ms: @entries.sum(entry => entry.omitted_ms()),
+    gap_ms: @entries.sum(entry => entry.gap_ms()),
+  }
+}
+
+// Returns none if neither server has listed anything.
+pub fn Timeline.of(catalog: Catalog) -> Timeline? {
+  broadcast = try catalog.broadcast()
+  evidence = Evidence.of(catalog)
+  var timeline = Timeline { start: broadcast.start, end: broadcast.start, entries: [] }
+  for pick in splice.choose(catalog, evidence.breaks) {
+    timeline.explain_until(pick.span.start, evidence)
+    timeline.extend(pick.span.end, :recorded(pick.source))
+  }
+
+  timeline.explain_until(broadcast.end, evidence)
+  timeline
+}
+
+fn Timeline.extend(edit self, until: Millis, fate: Fate) {
+  @entries.push(Entry { span: Span { start: @end, end: until }, fate })
+  @end = until
+}
+
+// Accounts for time that isn't recorded, with an entry for each change of reason.
+fn Timeline.explain_until(edit self, until: Millis, evidence: Evidence) {
+  require @end <= until
+
+  while @end < until {
+    fate = evidence.fate_at(@end)
+    var edge = evidence.next_edge(@end, until)
+    while edge < until and evidence.fate_at(edge) == fate { edge = evidence.next_edge(edge, until) }
+    @extend(edge, fate)
+  }
+}
+
+// What's known about the moments that aren't recorded.
+type Evidence { breaks: Cover, saved: Cover, listed: Cover }
+
+fn Evidence.of(catalog: Catalog) -> Evidence {
+  segments = catalog.main.segments + catalog.backup.segments
+  Evidence {
+    breaks: breaks.find(catalog),
+    saved: Cover.of(segments.filter(segment => segment.is_saved).map(segment => segment.span)),
+    listed: Cover.of(segments.map(segment => segment.span)),
+  }
+}
+
+fn Evidence.fate_at(self, moment: Millis) -> Fate {
+  if @breaks.has(moment) { return :omitted }
+  if @saved.has(moment) { return :gap(:boundaries_differ) }
+  if @listed.has(moment) { :gap(:not_fetched) } else { :gap(:not_listed) }
+}
+
+fn Evidence.next_edge(self, moment: Millis, limit: Millis) -> Millis {
+  @breaks.next_edge(moment, @saved.next_edge(moment, @listed.next_edge(moment, limit)))
+}
