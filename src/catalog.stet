@@ -107,9 +107,10 @@ pub fn Track.is_mid_segment(self, moment: Millis) -> Bool {
   @segments[..@count_started_by(moment - 1)].last() is some(segment) and moment < segment.span.end
 }
 
-// Returns the segments that start in `span`.
-pub fn Track.within(self, span: Span) -> [Segment] {
-  @segments[@count_started_by(span.start - 1)..@count_started_by(span.end - 1)]
+// Returns the segments that share a moment with `span`.
+pub fn Track.overlapping(self, span: Span) -> [Segment] {
+  first = @segments.partition_point(segment => segment.span.end <= span.start)
+  @segments[first..@count_started_by(span.end - 1)]
 }
 
 // `span` is one that `Catalog.add` returned for this track.

@@ -12,10 +12,10 @@ pub data Pick { source: Source, span: Span }
 pub fn choose(catalog: Catalog, breaks: Cover) -> List<Pick> {
   var picks = List<Pick>()
   for stretch in stretches(catalog) {
-    from_main = saved_play(catalog.main.within(stretch), breaks)
-    from_backup = saved_play(catalog.backup.within(stretch), breaks)
+    from_main = saved_play(catalog.main.overlapping(stretch), breaks)
+    from_backup = saved_play(catalog.backup.overlapping(stretch), breaks)
     source: Source = if from_backup > from_main { :backup } else { :main }
-    for segment in catalog.track(source).within(stretch) {
+    for segment in catalog.track(source).overlapping(stretch) {
       if segment.is_saved and not breaks.has_all(segment.span) {
         picks.push(Pick { source, span: segment.span })
       }
@@ -29,7 +29,7 @@ pub fn choose(catalog: Catalog, breaks: Cover) -> List<Pick> {
 // segments aren't needed.
 pub fn complete_on_main(catalog: Catalog, breaks: Cover) -> Cover {
   Cover.of(stretches(catalog).filter(stretch => {
-    saved_play(catalog.main.within(stretch), breaks) == breaks.length_outside(stretch)
+    saved_play(catalog.main.overlapping(stretch), breaks) == breaks.length_outside(stretch)
   }))
 }
 
