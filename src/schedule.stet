@@ -1,0 +1,139 @@
+// Decides what to fetch next, and when the recording is over. Each `now` is the time since the
+// command started.
+import ./breaks
+import ./catalog { Catalog, Source }
+import ./playlist { Playlist }
+import ./reports { Status }
+import ./spans { Cover, Span }
+import ./splice
+
+const retry_delay = 2s
+
+// The longest that a backup segment is held back, to see whether the main server supplies its time.
+const max_hold = 15s
+
+// How long to keep trying for segments once both lists have ended. That's how long a segment lives.
+const last_call = 1m
+
+pub data Job { source: Source, span: Span, address: Text }
+
+// A segment in a server's latest list.
+type Offer { address: Text, held_until: Duration, retry_at: Duration? = none }
+
+// What's known of one server at present.
+type Feed {
+  offers: Map<Span, Offer> = Map(),  // in the order in which they'll expire
+  fetching: List<Job> = [],
+  is_failing: Bool = false,
+  has_ended: Bool = false,
+}
+
+pub type Schedule {
+  pub readonly catalog: Catalog,
+  main: Feed = Feed {},
+  backup: Feed = Feed {},
+  last_progress: Duration = 0s,
+  // These two are worked out again at each poll.
+  breaks: Cover = Cover.of([]),
+  complete_on_main: Cover = Cover.of([]),
+}
+
+pub fn Schedule.new(take catalog: Catalog) -> Schedule { Schedule { catalog } }
+
+fn Schedule.feed(self, source: Source) -> edit Feed {
+  if source is :main { @main } else { @backup }
+}
+
+pub fn Schedule.note_list(edit self, source: Source, list: Playlist, now: Duration) {
+  known_before = @catalog.track(source).segments.size
+  items = list.items.sorted_by(item => item.span.start)
+  var offers = Map<Span, Offer>()
+  for item in items {
+    span = @catalog.add(source, item) else continue
+    address = item.address else continue
+
+    // A list slides in real time, so a segment has as long to live as the list has before its end.
+    time_to_live = Duration.from_ms(item.span.end - items[0].span.start)
+    offers[span] = if @feed(source).offers.get(span) is some(earlier) {
+      Offer { ..earlier, address }
+    } else {
+      Offer { address, held_until: now + min(time_to_live / 4, max_hold) }
+    }
+  }
+
+  edit feed = @feed(source)
+  feed.offers = offers
+  feed.is_failing = false
+  feed.has_ended = list.has_ended
+  if @catalog.track(source).segments.size > known_before { @last_progress = now }
+  @breaks = breaks.find(@catalog)
+  @complete_on_main = splice.complete_on_main(@catalog, @breaks)
+}
+
+pub fn Schedule.note_poll_failed(edit self, source: Source) { @feed(source).is_failing = true }
+
+// Hands out the segment that's nearest expiry, of those that are wanted from this server now.
+pub fn Schedule.start_job(edit self, source: Source, now: Duration) -> Job? {
+  job = try @next_job(source, now)
+  @feed(source).fetching.push(job)
+  job
+}
+
+fn Schedule.next_job(self, source: Source, now: Duration) -> Job? {
+  feed = @feed(source)
+
+  // A server whose list can't be read may have restarted, and given its addresses to other footage.
+  if feed.is_failing { return none }
+
+  waits_for_main = source is :backup and not @main.is_failing
+  for span, offer in feed.offers {
+    if not @is_wanted(source, span) or feed.fetching.any(job => job.span == span) { continue }
+    if waits_for_main and now < offer.held_until { continue }
+    if offer.retry_at is some(retry_at) and now < retry_at { continue }
+    return Job { source, span, address: offer.address }
+  }
+
+  none
+}
+
+fn Schedule.is_wanted(self, source: Source, span: Span) -> Bool {
+  if @catalog.track(source).is_saved(span) or @breaks.has_all(span) { return false }
+  source is :main or not @complete_on_main.has_all(span)
+}
+
+// Call this only once the segment is safely on the disk.
+pub fn Schedule.note_saved(edit self, job: Job, now: Duration) {
+  @feed(job.source).fetching.retain(other => other.span != job.span)
+  @catalog.track(job.source).set_saved(job.span, true)
+  @last_progress = now
+}
+
+// The segment is tried again for as long as it's listed. Returns whether this is its first failure.
+pub fn Schedule.note_job_failed(edit self, job: Job, now: Duration) -> Bool {
+  edit feed = @feed(job.source)
+  feed.fetching.retain(other => other.span != job.span)
+  edit offer = feed.offers.get(job.span) else return true
+  replace(edit offer.retry_at, now + retry_delay) is none
+}
+
+// One list's end isn't the broadcast's, because an encoder also ends its list when it restarts.
+pub fn Schedule.status(self, now: Duration, patience: Duration) -> Status {
+  quiet_for = now - @last_progress
+  if @main.has_ended and @backup.has_ended {
+    is_done = not @has_work(:main) and not @has_work(:backup)
+    return if is_done or quiet_for >= last_call { :ended } else { :recording }
+  }
+
+  if quiet_for < patience { return :recording }
+  if @saw_the_end(:main) or @saw_the_end(:backup) { :ended } else { :went_silent }
+}
+
+fn Schedule.has_work(self, source: Source) -> Bool {
+  feed = @feed(source)
+  not feed.fetching.is_empty() or feed.offers.any((span, _) => @is_wanted(source, span))
+}
+
+fn Schedule.saw_the_end(self, source: Source) -> Bool {
+  last = @catalog.track(source).segments.last() else return false
+  @feed(source).has_ended and @catalog.broadcast()?.end == last.span.end
+}

@@ -1,0 +1,105 @@
+import ./playlist { Item }
+import ./samples { seconds }
+
+// A list of six-second segments, whose addresses count up from `first_number`.
+fn listing(start: Int, end: Int, first_number: Int = 0) -> Playlist {
+  Playlist {
+    items: List.filled_by((end - start) / 6, i => Item {
+      span: seconds(start + 6 * i, start + 6 * i + 6),
+      address: "{first_number + i}.ts",
+    }),
+  }
+}
+
+fn ended(list: Playlist) -> Playlist { Playlist { ..list, has_ended: true } }
+
+// Saves all that's wanted from a server now, and returns the second at which each one starts.
+fn Schedule.drain(edit self, source: Source, now: Duration) -> List<Int> {
+  var starts = List<Int>()
+  while @start_job(source, now) is some(job) {
+    @note_saved(job, now)
+    starts.push(job.span.start / 1000)
+  }
+
+  starts
+}
+
+fn Schedule.must_start(edit self, source: Source, now: Duration) -> Job {
+  @start_job(source, now) else panic("there should be a job")
+}
+
+test "segments are fetched nearest expiry first, each once, and not after they've gone" {
+  var schedule = Schedule(Catalog {})
+  schedule.note_list(:main, Playlist { items: listing(0, 24).items.reversed() }, 0s)
+  expect schedule.must_start(:main, 0s).span == seconds(0, 6)
+  expect schedule.must_start(:main, 0s).span == seconds(6, 12)
+  schedule.note_list(:main, listing(18, 36, 3), 12s)
+  expect schedule.drain(:main, 12s) == [18, 24, 30]
+}
+
+test "a segment that fails is tried again, and doesn't hold up the rest" {
+  var schedule = Schedule(Catalog {})
+  schedule.note_list(:main, listing(0, 18), 0s)
+  expect schedule.note_job_failed(schedule.must_start(:main, 0s), 0s)
+  schedule.note_list(:main, listing(0, 18), 1s)
+  expect schedule.drain(:main, 1s) == [6, 12]
+  expect not schedule.note_job_failed(schedule.must_start(:main, 2s), 2s)
+  expect schedule.drain(:main, 4s) == [0]
+}
+
+test "a break isn't fetched, whichever server marks it" {
+  var schedule = Schedule(Catalog {}), marked = listing(0, 24)
+  marked.items[1].cue = :in_break(12_000)
+  schedule.note_list(:main, listing(0, 24), 0s)
+  schedule.note_list(each(Source.all), marked, 0s)
+  expect schedule.drain(:main, 0s) == [0, 18]
+}
+
+test "the backup waits for the main server, and then fetches only its holes" {
+  var schedule = Schedule(Catalog {}), with_hole = listing(0, 60)
+  with_hole.items[9].address = none
+  schedule.note_list(:main, with_hole, 0s)
+  schedule.note_list(:backup, listing(0, 60), 0s)
+  expect schedule.drain(:backup, 0s).is_empty()
+
+  _ = schedule.drain(:main, 0s)
+  schedule.note_list(:backup, listing(0, 60), 1s)
+  expect schedule.drain(:backup, 14s).is_empty()
+  expect schedule.drain(:backup, 15s) == [54]
+}
+
+test "a backup segment that's about to expire isn't held for long" {
+  var schedule = Schedule(Catalog {})
+  schedule.note_list(:backup, listing(0, 60), 0s)
+  expect schedule.drain(:backup, 2s) == [0]
+}
+
+test "while the main list can't be read, it isn't used and the backup doesn't wait" {
+  var schedule = Schedule(Catalog {})
+  for source in Source.all { schedule.note_list(source, listing(0, 12), 0s) }
+  schedule.note_poll_failed(:main)
+  expect schedule.drain(:main, 0s).is_empty()
+  expect schedule.drain(:backup, 0s) == [0, 6]
+}
+
+test "the recording ends once both lists have, and nothing is left to fetch" {
+  var schedule = Schedule(Catalog {})
+  for source in Source.all { schedule.note_list(source, ended(listing(0, 12)), 0s) }
+  expect schedule.status(59s, 10m) == :recording
+  expect schedule.status(1m, 10m) == :ended
+
+  _ = schedule.drain(:main, 0s)
+  schedule.note_list(:main, ended(listing(0, 12)), 1s)
+  expect schedule.status(1s, 10m) == :ended
+}
+
+test "one list's end counts only after a silence, and if the other didn't go on" {
+  var schedule = Schedule(Catalog {})
+  schedule.note_list(:main, ended(listing(0, 12)), 0s)
+  expect schedule.status(9m, 10m) == :recording
+  expect schedule.status(10m, 10m) == :ended
+
+  for now in [1m, 2m] { schedule.note_list(:backup, listing(0, 18), now) }
+  expect schedule.status(10m, 10m) == :recording
+  expect schedule.status(11m, 10m) == :went_silent
+}
