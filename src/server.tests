@@ -1,0 +1,34 @@
+const one_segment =
+  "#EXTM3U\n#EXT-X-PROGRAM-DATE-TIME:2027-01-08T00:00:00Z\n#EXTINF:6,\n../a.ts?t=1\n"
+
+fn example() -> Server { at("https://main.example/live/game/list.m3u8?key=k") }
+
+test "a segment's address is relative to its list's" {
+  var http = web.FakeHttp { replies: [web.reply(200, one_segment), web.reply(200, "bytes")] }
+  with Http = edit http {
+    address = example().list().items[0].address else panic("it has an address")
+    expect example().segment(address) == "bytes".bytes
+  }
+
+  expect http.sent.map(request => request.url)
+    == ["https://main.example/live/game/list.m3u8?key=k", "https://main.example/live/a.ts?t=1"]
+}
+
+test "a list can't send the command to another host" {
+  var http = web.FakeHttp { replies: [] }
+  with Http = edit http {
+    expect example().segment("https://elsewhere.example/a.ts") fails Trouble {
+      reason: "it isn't on this server",
+    }
+  }
+
+  expect http.sent.is_empty()
+}
+
+test "an error, a part or an empty body isn't a segment" {
+  reply = each(web.reply(404, "gone"), web.reply(206, "part"), web.reply(200, ""))
+  var http = web.FakeHttp { replies: [reply] }
+  with Http = edit http {
+    expect example().segment("https://main.example/a.ts") fails Trouble { .. }
+  }
+}
