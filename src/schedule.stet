@@ -29,7 +29,7 @@ type Feed {
 }
 
 pub type Schedule {
-  pub readonly catalog: Catalog,
+  catalog: Catalog,
   main: Feed = Feed {},
   backup: Feed = Feed {},
   last_progress: Duration = 0s,
@@ -39,6 +39,8 @@ pub type Schedule {
 }
 
 pub fn Schedule.new(take catalog: Catalog) -> Schedule { Schedule { catalog } }
+
+pub fn Schedule.snapshot(self) -> Catalog { @catalog }
 
 fn Schedule.feed(self, source: Source) -> edit Feed {
   if source is :main { @main } else { @backup }

@@ -1,0 +1,111 @@
+// Two fake servers that publish the same game, for tests of the whole command.
+import json
+import time
+import server/scenarios { FakeResponse, PeerRequest, Peers, peer_address, read_file }
+import ./reports { TimelineFile }
+
+// A test's clock starts at this time, and so does the game. Times below are seconds into the game.
+const tip_off = time.parse("2027-03-01T09:00:00Z") else panic("it's a date")
+
+pub data Encoder {
+  segment_length: Int = 6,
+  first_start: Int = 0,
+  window: Int = 60,
+  first_number: Int = 0,
+  broken: List<Int> = [],  // the starts of segments that are listed but can't be fetched
+}
+
+pub shared type Arena {
+  pub length: Int = 96,
+  pub commercial: (Int, Int)? = none,
+  pub main: Encoder = Encoder { first_number: 7000 },
+  pub backup: Encoder = Encoder { segment_length: 4 },
+  pub fetched: List<(Text, Int)> = [],  // each request for a segment, by its server and start
+}
+
+pub Arena is Peers {
+  fn respond(edit self, request: PeerRequest) -> FakeResponse {
+    encoder = if request.peer == "main" { @main } else { @backup }
+    now = (request.at - tip_off).seconds()
+    starts = encoder.listed(min(now, @length))
+    match request.route {
+      ["GET", "live", "list.m3u8"] => FakeResponse { body: @list_text(encoder, starts, now) }
+      ["GET", "live", name] => {
+        start = starts.first_where(each => encoder.name(each) == name)
+          else return FakeResponse { status: 404 }
+        @fetched.push((request.peer, start))
+        if encoder.broken.has(start) { return FakeResponse { status: 500 } }
+        FakeResponse { body: footage(request.peer, start * 1000, encoder.segment_length * 1000) }
+      }
+      else => FakeResponse { status: 404 }
+    }
+  }
+}
+
+fn footage(source: Str, start_ms: Int, length_ms: Int) -> Text {
+  "{length_ms} ms from {start_ms}, by {source}"
+}
+
+fn Encoder.listed(self, now: Int) -> List<Int> {
+  var starts = List<Int>()
+  for index in 0..(now - @first_start) / @segment_length {
+    start = @first_start + index * @segment_length
+    if start + @segment_length > now - @window { starts.push(start) }
+  }
+
+  starts
+}
+
+fn Encoder.name(self, start: Int) -> Text {
+  "{@first_number + (start - @first_start) / @segment_length}.ts"
+}
+
+// Only the first segment is dated, and only the ends of a break are marked.
+fn Arena.list_text(self, encoder: Encoder, starts: [Int], now: Int) -> Text {
+  var text = "#EXTM3U\n"
+  if starts.first() is some(first) {
+    text.add("#EXT-X-PROGRAM-DATE-TIME:{tip_off + 1s * first}\n")
+  }
+
+  for start in starts {
+    if @commercial?.0 == start { text.add("#EXT-X-CUE-OUT\n") }
+    if @commercial?.1 == start { text.add("#EXT-X-CUE-IN\n") }
+    text.add("#EXTINF:{encoder.segment_length},\n{encoder.name(start)}\n")
+  }
+
+  if now >= @length { text.add("#EXT-X-ENDLIST\n") }
+  text
+}
+
+pub fn arguments() -> Text {
+  lists = ["main", "backup"].map(name => "--{name} {peer_address(name)}/live/list.m3u8")
+  "{lists.join(" ")} --out game --patience 2m"
+}
+
+// Checks the saved timeline against the rules and the files, and describes it in a line, such as
+// "main 0-12, break 12-24, not_listed 24-30".
+pub fn audit() -> Text {
+  saved = json.decode<TimelineFile>(read_file("game/timeline.json") else panic("it was saved"))
+  expect saved.recorded_ms + saved.omitted_ms + saved.gap_ms == saved.broadcast_ms
+
+  var runs = List<(Text, Int, Int)>(), reached = game_ms(saved.start)
+  for row in saved.entries {
+    expect game_ms(row.start) == reached
+    if row.source is some(source) {
+      contents = read_file("game/segments/{(row.file else "").trim_prefix("segments/")}")
+      expect contents == footage(source.name, reached, row.duration_ms)
+    }
+
+    label: Text = if row.source is some(source) { source.name } else { row.cause else row.kind }
+    if runs.last()?.0 != label { runs.push((label, reached, reached)) }
+    reached += row.duration_ms
+    runs[runs.size - 1].2 = reached
+  }
+
+  expect reached - game_ms(saved.start) == saved.broadcast_ms
+  runs.map(((label, start, end)) => "{label} {start / 1000}-{end / 1000}").join(", ")
+}
+
+fn game_ms(date: Str) -> Int {
+  ((time.parse(date) else panic("it's a date")) - tip_off).ms()
+}

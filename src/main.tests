@@ -1,0 +1,101 @@
+// These tests run the real main against two fake servers, on a simulated disk, network and clock.
+import server/scenarios {
+  CommandResult, Peers, read_file, run_command, set_peer, start_command, wait,
+}
+import ./arena { Arena, Encoder, arguments, audit }
+
+with scenarios
+with Peers = Arena {}
+
+fn at_the_game(story: fn()) { scenarios.run(main, autostart: false, story) }
+
+fn fetched_from(name: Str) -> List<Int> {
+  Peers.fetched.filter(request => request.0 == name).map(request => request.1)
+}
+
+test "a healthy main server supplies all the play, and no commercial is fetched" {
+  at_the_game(() => {
+    Peers.length = 132
+    Peers.commercial = (24, 108)  // It outlasts the list, so its first mark slides off.
+    summary = """
+      Broadcast 0:02:12.000  from 2027-03-01T09:00:00.000Z to 2027-03-01T09:02:12.000Z
+      Recorded  0:00:48.000
+      Breaks    0:01:24.000
+      Gaps      0:00:00.000
+      The broadcast ended.
+
+      """
+    expect run_command(arguments()) == CommandResult { stdout: summary }
+    expect read_file("game/gaps.txt") == summary
+    expect audit() == "main 0-24, break 24-108, main 108-132"
+    expect fetched_from("main") == [0, 6, 12, 18, 108, 114, 120, 126]
+
+    // The backup is hardly held back at first, while its list is short.
+    expect fetched_from("backup").all(start => start < 24)
+  })
+}
+
+test "a hole is filled from the backup, between boundaries that agree" {
+  at_the_game(() => {
+    Peers.main.broken = [42]
+    run = run_command(arguments())
+    expect run.exit_code == 0
+    expect run.stderr.lines().size == 1 and run.stderr.contains("segment of 2027-03-01T09:00:42")
+    expect audit() == "main 0-36, backup 36-48, main 48-96"
+  })
+}
+
+test "a hole that can't be joined is reported, and its footage is kept" {
+  at_the_game(() => {
+    Peers.main.broken = [42]
+    Peers.backup = Encoder { segment_length: 4, first_start: 1, broken: [77] }
+    expect run_command(arguments()).exit_code == 1
+    expect audit() == "main 0-42, boundaries_differ 42-48, main 48-96"
+    expect (read_file("game/gaps.txt") else "").contains("segments/20270301T090041.000Z-backup.ts")
+  })
+}
+
+test "the backup carries on when the main server fails for good" {
+  at_the_game(() => {
+    process = start_command(arguments())
+    wait(33s)
+    set_peer("main", each(scenarios.PeerResponse.down, :stall, :status(503)))
+    expect process.wait_for_exit(5m) == 0
+    expect audit() == "main 0-24, backup 24-96"
+  })
+}
+
+test "an outage of both servers loses only what expired meanwhile" {
+  at_the_game(() => {
+    Peers.length = 132
+    process = start_command(arguments())
+    wait(27s)
+    for name in ["main", "backup"] { set_peer(name, :down) }
+    wait(82s)
+    for name in ["main", "backup"] { set_peer(name, :ok) }
+    expect process.wait_for_exit(5m) == 1
+    expect audit() == "main 0-24, not_listed 24-48, main 48-132"
+    expect process.stderr().contains("the main list is back")
+  })
+}
+
+test "a broadcast that goes silent isn't called complete" {
+  at_the_game(() => {
+    process = start_command(arguments())
+    wait(27s)
+    for name in ["main", "backup"] { set_peer(name, :down) }
+    expect process.wait_for_exit(5m) == 1
+    expect process.stdout().contains("went silent")
+    expect audit() == "main 0-24"
+  })
+}
+
+test "a command that can't record says why" {
+  at_the_game(() => {
+    expect run_command("--main ftp://a/b --backup http://a/b --out game")
+      == CommandResult { exit_code: 2, stderr: "unbroken: --main isn't an http or https URL\n" }
+
+    run = run_command(arguments().replace("list.m3u8", "missing.m3u8"))
+    expect run.exit_code == 1 and run.stderr.ends_with("neither server listed a segment\n")
+  })
+}

@@ -1,0 +1,130 @@
+// Carries out the schedule. Each server has its own tasks, so a slow one can't hold up the other.
+import system
+import tasks
+import ./catalog { Catalog, Source }
+import ./folder { Folder }
+import ./reports { Status }
+import ./schedule { Job, Schedule }
+import ./server { Server }
+import ./spans { date_text }
+
+const poll_interval = 1s
+const save_interval = 5s
+const downloads_per_server = 4
+
+const list_arrived = tasks.Notify.new()
+
+shared port Plan = Schedule {
+  note_list,
+  note_poll_failed,
+  start_job,
+  note_saved,
+  note_job_failed,
+  status,
+  snapshot,
+}
+
+pub data Recorder {
+  main: Server,
+  backup: Server,
+  folder: Folder,
+  patience: Duration,
+  started: MonotonicTime,
+}
+
+// Records until the broadcast is over or this task is canceled. The caller saves the final reports.
+pub fn Recorder.run(self, take catalog: Catalog) -> (Catalog, Status) {
+  with Plan = Schedule(catalog) {
+    status = tasks.cancel_when(
+      () => @watch(),
+      () => {
+        _ = tasks.all(() => @follow(:main, @main), () => @follow(:backup, @backup))
+      },
+    )
+    (Plan.snapshot(), status)
+  }
+}
+
+fn Recorder.now(self) -> Duration { Clock.monotonic() - @started }
+
+// Keeps the reports up to date until the recording is over.
+fn Recorder.watch(self) -> Status {
+  var next_save = save_interval
+  while tasks.sleep(poll_interval) is :woke {
+    status = Plan.status(@now(), @patience)
+    if status is not :recording { return status }
+    if @now() < next_save { continue }
+
+    // The disk may recover, and the broadcast won't wait, so this isn't a reason to stop.
+    _ = @folder.save_progress(Plan.snapshot(), status) catch e { warn("can't save progress: {e}") }
+    next_save = @now() + save_interval
+  }
+
+  :interrupted
+}
+
+fn Recorder.follow(self, source: Source, server: Server) {
+  _ = tasks.all(
+    () => @keep_polling(source, server),
+    () => tasks.each_index(downloads_per_server, _ => @keep_fetching(source, server)),
+  )
+}
+
+fn Recorder.keep_polling(self, source: Source, server: Server) {
+  var last_trouble: Text? = none
+  loop {
+    trouble = @poll(source, server)
+    if trouble != last_trouble {
+      warn(
+        if trouble is some(reason) {
+          "can't read the {source.name} list: {reason}"
+        } else {
+          "the {source.name} list is back"
+        }
+      )
+    }
+
+    last_trouble = trouble
+    if tasks.sleep(poll_interval) is not :woke { return }
+  }
+}
+
+// Returns what went wrong, if anything did.
+fn Recorder.poll(self, source: Source, server: Server) -> Text? {
+  list = server.list() catch trouble {
+    Plan.note_poll_failed(source)
+    return trouble.reason
+  }
+
+  Plan.note_list(source, list, @now())
+  list_arrived.wake_all()
+  none
+}
+
+fn Recorder.keep_fetching(self, source: Source, server: Server) {
+  while not tasks.is_canceled() {
+    if Plan.start_job(source, @now()) is some(job) {
+      @fetch(job, server)
+    } else {
+      _ = list_arrived.wait(poll_interval)
+    }
+  }
+}
+
+fn Recorder.fetch(self, job: Job, server: Server) {
+  bytes = server.segment(job.address) catch trouble { return @report_failure(job, trouble.reason) }
+  @folder.save_segment(job.source, job.span, bytes) catch e { return @report_failure(job, "{e}") }
+  Plan.note_saved(job, @now())
+}
+
+fn Recorder.report_failure(self, job: Job, reason: Str) {
+  is_first = Plan.note_job_failed(job, @now())
+  if is_first {
+    warn("can't save the {job.source.name} segment of {date_text(job.span.start)}: {reason}")
+  }
+}
+
+// Work that was cut short because the recording is stopping isn't worth a warning.
+fn warn(message: Str) {
+  if not tasks.is_canceled() { Log.line("unbroken: {system.unquoted_line(message)}") }
+}
