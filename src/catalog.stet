@@ -26,7 +26,11 @@ pub type Track { pub readonly segments: List<Segment> = [] }
 
 pub Track is Json
 
-pub data Catalog { main: Track = Track {}, backup: Track = Track {} }
+pub data Catalog {
+  main: Track = Track {},
+  backup: Track = Track {},
+  declared_end: Millis? = none,  // the latest moment at which a server has ended its list
+}
 
 pub Catalog is Json { is_saved = true }
 
@@ -39,6 +43,16 @@ pub fn Catalog.broadcast(self) -> Span? {
   main = @main.extent() else return @backup.extent()
   backup = @backup.extent() else return main
   Span { start: min(main.start, backup.start), end: max(main.end, backup.end) }
+}
+
+pub fn Catalog.note_list_ended(edit self, source: Source) {
+  end = @track(source).extent()?.end else return
+  @declared_end = max(end, @declared_end else end)
+}
+
+// Says whether a list has ended, and nothing later has been listed.
+pub fn Catalog.reaches_the_end(self) -> Bool {
+  @declared_end is some(end) and @broadcast()?.end == end
 }
 
 // Notes a listed segment, and returns the span that it's known by from now on. Returns none if it

@@ -1,24 +1,48 @@
 // The folder that holds a recording. Nothing in it is ever removed.
 import io
+import json
 import ./catalog { Catalog, Source }
 import ./reports { Status }
 import ./spans { Span }
 import ./timeline { Timeline }
 
-pub type Folder { path: Path }
+pub type Folder { path: Path, lock: io.Lock }
+pub data Unusable { reason: Text }
 
+pub Unusable is Shown {
+  fn text(self) -> Text { @reason }
+}
+
+// Other runs are kept out of the folder for as long as the result lives.
 pub fn open(path: Path) -> Folder {
   io.make_folders("{path}/segments")
-  Folder { path }
+  lock = io.lock("{path}/", 0s) catch io.Error { reason: :busy, .. } {
+    fail Unusable { reason: "another run is recording to this folder" }
+  }
+
+  Folder { path, lock }
+}
+
+// Returns what earlier runs knew, so that this one can carry on from there.
+pub fn Folder.load_catalog(self) -> Catalog {
+  saved = io.read("{@path}/catalog.json") catch io.Error { reason: :missing, .. } {
+    return Catalog {}
+  }
+
+  json.decode_strict<Catalog>(saved) catch e {
+    fail Unusable { reason: "catalog.json is damaged: {e}" }
+  }
 }
 
 pub fn Folder.save_segment(self, source: Source, span: Span, bytes: [u8]) {
   io.save("{@path}/segments/{reports.segment_name(source, span)}", bytes)
 }
 
-// Saves the reports, and returns the timeline that they describe.
+// Saves the catalog and its reports, and returns the timeline that they describe. The catalog goes
+// first, since the rest can be made again from it.
 pub fn Folder.save_progress(self, catalog: Catalog, status: Status) -> Timeline? {
   timeline = try Timeline.of(catalog)
+  io.save("{@path}/catalog.json", json.encode(catalog))
   io.save("{@path}/timeline.json", reports.timeline_json(timeline, status))
   io.save("{@path}/gaps.txt", reports.gap_report(timeline, status, catalog))
   io.save("{@path}/recording.m3u8", reports.playback_list(timeline))

@@ -5,7 +5,6 @@ import io
 import settings
 import system
 import web { Http }
-import ./catalog { Catalog }
 import ./folder
 import ./recorder { Recorder }
 import ./reports
@@ -15,7 +14,7 @@ import ./server { Server }
 data Options {
   main: cli.Setting,         // the main server's list of segments
   backup: cli.Setting,       // the backup server's list of segments
-  out: cli.File,             // where to keep the recording
+  out: cli.File,             // where to keep the recording, or to carry on with one
   patience: Patience = 10m,  // stop once neither server has had anything new for this long
 }
 
@@ -32,17 +31,18 @@ const exit_cannot_save = 3
 
 data Failure { exit_code: u8, message: Text }
 
+fn cannot_start(message: Str) -> Failure { Failure { exit_code: exit_cannot_start, message } }
+
 fn server_at(option: Str, address: Url?) -> Server {
-  refusal = Failure { exit_code: exit_cannot_start, message: "{option} isn't an http or https URL" }
+  refusal = cannot_start("{option} isn't an http or https URL")
   server.at(address else fail refusal) catch _ { fail refusal }
 }
 
 fn record(options: Options) -> u8 {
   main_server = server_at("--main", settings.parse_url(options.main.setting()))
   backup_server = server_at("--backup", settings.parse_url(options.backup.setting()))
-  out = folder.open(options.out.path()) catch e {
-    fail Failure { exit_code: exit_cannot_start, message: "{e}" }
-  }
+  out = folder.open(options.out.path()) catch e { fail cannot_start("{e}") }
+  earlier = out.load_catalog() catch e { fail cannot_start("{e}") }
 
   recorder = Recorder {
     main: main_server,
@@ -52,8 +52,8 @@ fn record(options: Options) -> u8 {
     started: Clock.monotonic(),
   }
 
-  (catalog, status) = recorder.run(Catalog {})
-  saved = out.save_progress(catalog, status) catch e {
+  (catalog, status) = recorder.run(earlier)
+  saved = recorder.folder.save_progress(catalog, status) catch e {
     fail Failure { exit_code: exit_cannot_save, message: "can't save the reports: {e}" }
   }
 

@@ -1,6 +1,7 @@
 // These tests run the real main against two fake servers, on a simulated disk, network and clock.
 import server/scenarios {
-  CommandResult, Peers, read_file, run_command, set_peer, start_command, wait,
+  CommandResult, Peers, read_file, run_command, set_peer, start_command, wait, write_file,
+  power_loss,
 }
 import ./arena { Arena, Encoder, arguments, audit }
 
@@ -97,5 +98,57 @@ test "a command that can't record says why" {
 
     run = run_command(arguments().replace("list.m3u8", "missing.m3u8"))
     expect run.exit_code == 1 and run.stderr.ends_with("neither server listed a segment\n")
+  })
+}
+
+// ## Stopping and carrying on
+
+test "a run that was killed is carried on by the next, without fetching it all again" {
+  at_the_game(() => {
+    Peers.length = 132
+    process = start_command(arguments())
+    wait(89s)
+    if each(true, false) { process.signal(:kill) } else { power_loss() }
+    expect audit().starts_with("main 0-")
+
+    wait(20s)
+    expect run_command(arguments()).exit_code == 0
+    expect audit() == "main 0-132"
+    expect fetched_from("main").count(start => start == 60) == 1
+  })
+}
+
+test "running again after the servers have gone leaves a finished recording as it was" {
+  at_the_game(() => {
+    first = run_command(arguments())
+    for name in ["main", "backup"] { set_peer(name, :down) }
+    second = run_command(arguments())
+    expect second.exit_code == 0 and second.stdout == first.stdout
+    expect audit() == "main 0-96"
+  })
+}
+
+test "two runs can't record to one folder at once" {
+  at_the_game(() => {
+    first = start_command(arguments())
+    wait(10s)
+    expect run_command(arguments()) == CommandResult {
+      exit_code: 2,
+      stderr: "unbroken: another run is recording to this folder\n",
+    }
+
+    expect first.wait_for_exit(5m) == 0
+  })
+}
+
+test "a damaged catalog is refused, and not written over" {
+  at_the_game(() => {
+    overlapping =
+      `{"main":{"segments":[{"span":{"start":0,"end":9}},{"span":{"start":5,"end":7}}]}}`
+    damaged = each(overlapping, overlapping[..20])
+    write_file("game/catalog.json", damaged)
+    run = run_command(arguments())
+    expect run.exit_code == 2 and run.stderr.contains("catalog.json is damaged")
+    expect read_file("game/catalog.json") == damaged
   })
 }

@@ -67,6 +67,7 @@ pub fn Schedule.note_list(edit self, source: Source, list: Playlist, now: Durati
   feed.offers = offers
   feed.is_failing = false
   feed.has_ended = list.has_ended
+  if list.has_ended { @catalog.note_list_ended(source) }
   if @catalog.track(source).segments.size > known_before { @last_progress = now }
   @breaks = breaks.find(@catalog)
   @complete_on_main = splice.complete_on_main(@catalog, @breaks)
@@ -127,15 +128,10 @@ pub fn Schedule.status(self, now: Duration, patience: Duration) -> Status {
   }
 
   if quiet_for < patience { return :recording }
-  if @saw_the_end(:main) or @saw_the_end(:backup) { :ended } else { :went_silent }
+  if @catalog.reaches_the_end() { :ended } else { :went_silent }
 }
 
 fn Schedule.has_work(self, source: Source) -> Bool {
   feed = @feed(source)
   not feed.fetching.is_empty() or feed.offers.any((span, _) => @is_wanted(source, span))
-}
-
-fn Schedule.saw_the_end(self, source: Source) -> Bool {
-  last = @catalog.track(source).segments.last() else return false
-  @feed(source).has_ended and @catalog.broadcast()?.end == last.span.end
 }
