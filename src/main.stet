@@ -3,6 +3,7 @@ import cli
 import client
 import io
 import settings
+import sockets
 import system
 import web { Http }
 import ./folder
@@ -53,7 +54,7 @@ fn record(options: Options) -> u8 {
   }
 
   (catalog, status) = recorder.run(earlier)
-  saved = recorder.folder.save_progress(catalog, status) catch e {
+  saved = as_cleanup(() => recorder.folder.save_progress(catalog, status)) catch e {
     fail Failure { exit_code: exit_cannot_save, message: "can't save the reports: {e}" }
   }
 
@@ -63,13 +64,18 @@ fn record(options: Options) -> u8 {
   if status is :ended and timeline.totals().gap_ms == 0 { exit_unbroken } else { exit_incomplete }
 }
 
-fn main() -> u8 {
-  options = cli.read<Options>("unbroken") catch e { return cli.report(e) }
-
+fn run(options: Options) -> u8 {
   // The recorder says when a server's trouble starts and ends, so the pool needn't log each call.
   with Http = client.new_pool(quiet: true) {
     record(options) catch failure {
       io.report(failure.exit_code, "unbroken: {system.unquoted_line(failure.message)}")
     }
   }
+}
+
+fn main() -> u8 {
+  options = cli.read<Options>("unbroken") catch e { return cli.report(e) }
+  (exit_code, received) = sockets.until_signal([:int, :term, :hup], 10s, () => run(options))
+  if received is some(signal) { Signals.exit_with_signal(signal) }
+  exit_code
 }

@@ -152,3 +152,14 @@ test "a damaged catalog is refused, and not written over" {
     expect read_file("game/catalog.json") == damaged
   })
 }
+
+test "Ctrl-C stops the recording with its reports up to date" {
+  at_the_game(() => {
+    process = start_command(arguments())
+    wait(32s)
+    process.signal(:int)
+    expect process.wait_for_exit(1s) == 130
+    expect process.stdout().contains("interrupted") and process.stderr() == ""
+    expect audit() == "main 0-30"
+  })
+}
