@@ -20,11 +20,19 @@ pub shared type Arena {
   pub commercial: (Int, Int)? = none,
   pub main: Encoder = Encoder { first_number: 7000 },
   pub backup: Encoder = Encoder { segment_length: 4 },
+
+  // The main server is replaced by this one just before it answers its next request for a segment.
+  pub restart: Encoder? = none,
+
   pub fetched: List<(Text, Int)> = [],  // each request for a segment, by its server and start
 }
 
 pub Arena is Peers {
   fn respond(edit self, request: PeerRequest) -> FakeResponse {
+    if request.peer == "main" and request.route.last() != "list.m3u8" {
+      @main = @restart.take() else @main
+    }
+
     encoder = if request.peer == "main" { @main } else { @backup }
     now = (request.at - tip_off).seconds()
     starts = encoder.listed(min(now, @length))

@@ -1,7 +1,7 @@
 // These tests run the real main against two fake servers, on a simulated disk, network and clock.
 import server/scenarios {
-  CommandResult, Peers, read_file, run_command, set_peer, start_command, wait, write_file,
-  power_loss,
+  Behavior, CommandResult, Peers, set_peer_behavior, read_file, run_command, set_peer,
+  start_command, wait, write_file, power_loss,
 }
 import ./arena { Arena, Encoder, arguments, audit }
 
@@ -161,5 +161,32 @@ test "Ctrl-C stops the recording with its reports up to date" {
     expect process.wait_for_exit(1s) == 130
     expect process.stdout().contains("interrupted") and process.stderr() == ""
     expect audit() == "main 0-30"
+  })
+}
+
+// ## Restarts
+
+test "a server's numbering may restart, even after it has ended its list" {
+  at_the_game(() => {
+    process = start_command(arguments())
+    set_peer("backup", :down)
+    Peers.main.first_number = 0
+    wait(39s)
+    set_peer_behavior("main", Behavior { body: "#EXTM3U\n#EXT-X-ENDLIST\n" })
+    wait(9s)
+    Peers.main = Encoder { first_start: 48 }
+    set_peer("main", :ok)
+    expect process.wait_for_exit(5m) == 1
+    expect audit() == "main 0-36, not_listed 36-48, main 48-96"
+  })
+}
+
+test "an address that's reused between a poll and its download doesn't put play out of order" {
+  at_the_game(() => {
+    Peers.main.first_number = 0
+    wait(20s)
+    Peers.restart = Encoder { first_start: 12 }  // Its 0.ts starts at 12, and no longer at 0.
+    expect run_command(arguments()).exit_code == 0
+    expect audit() == "backup 0-12, main 12-96"
   })
 }

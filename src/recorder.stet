@@ -91,12 +91,13 @@ fn Recorder.keep_polling(self, source: Source, server: Server) {
 
 // Returns what went wrong, if anything did.
 fn Recorder.poll(self, source: Source, server: Server) -> Text? {
+  asked_at = @now()
   list = server.list() catch trouble {
     Plan.note_poll_failed(source)
     return trouble.reason
   }
 
-  Plan.note_list(source, list, @now())
+  Plan.note_list(source, list, asked_at, @now())
   list_arrived.wake_all()
   none
 }

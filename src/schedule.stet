@@ -20,10 +20,14 @@ pub data Job { source: Source, span: Span, address: Text }
 // A segment in a server's latest list.
 type Offer { address: Text, held_until: Duration, retry_at: Duration? = none }
 
+// A download that no later list has vouched for yet. A server that restarts its numbering may give
+// an address to other footage between a poll and the download, and only its next list shows that.
+type Download { job: Job, saved_at: Duration? = none, is_suspect: Bool = false }
+
 // What's known of one server at present.
 type Feed {
   offers: Map<Span, Offer> = Map(),  // in the order in which they'll expire
-  fetching: List<Job> = [],
+  downloads: List<Download> = [],
   is_failing: Bool = false,
   has_ended: Bool = false,
 }
@@ -46,13 +50,22 @@ fn Schedule.feed(self, source: Source) -> edit Feed {
   if source is :main { @main } else { @backup }
 }
 
-pub fn Schedule.note_list(edit self, source: Source, list: Playlist, now: Duration) {
+// The list was asked for at `asked_at`, so it may be as old as that.
+pub fn Schedule.note_list(
+  edit self,
+  source: Source,
+  list: Playlist,
+  asked_at: Duration,
+  now: Duration,
+) {
   known_before = @catalog.track(source).segments.size
   items = list.items.sorted_by(item => item.span.start)
-  var offers = Map<Span, Offer>()
+  var offers = Map<Span, Offer>(), addresses = Set<Text>()
   for item in items {
-    span = @catalog.add(source, item) else continue
+    placed = @catalog.add(source, item)
     address = item.address else continue
+    addresses.add(address)
+    span = placed else continue
 
     // A list slides in real time, so a segment has as long to live as the list has before its end.
     time_to_live = Duration.from_ms(item.span.end - items[0].span.start)
@@ -69,8 +82,27 @@ pub fn Schedule.note_list(edit self, source: Source, list: Playlist, now: Durati
   feed.has_ended = list.has_ended
   if list.has_ended { @catalog.note_list_ended(source) }
   if @catalog.track(source).segments.size > known_before { @last_progress = now }
+  @review_downloads(source, addresses, asked_at)
   @breaks = breaks.find(@catalog)
   @complete_on_main = splice.complete_on_main(@catalog, @breaks)
+}
+
+// Takes back each recent download whose address the latest list gives to some other moment.
+fn Schedule.review_downloads(edit self, source: Source, listed: Set<Text>, asked_at: Duration) {
+  var undecided = List<Download>()
+  for download in @feed(source).downloads {
+    job = download.job
+    is_reused =
+      listed.has(job.address) and @feed(source).offers.get(job.span)?.address != job.address
+    if download.saved_at is some(saved_at) {
+      if is_reused { @catalog.track(source).set_saved(job.span, false) }
+      if not is_reused and asked_at <= saved_at { undecided.push(download) }
+    } else {
+      undecided.push(Download { job, is_suspect: download.is_suspect or is_reused })
+    }
+  }
+
+  @feed(source).downloads = undecided
 }
 
 pub fn Schedule.note_poll_failed(edit self, source: Source) { @feed(source).is_failing = true }
@@ -78,7 +110,7 @@ pub fn Schedule.note_poll_failed(edit self, source: Source) { @feed(source).is_f
 // Hands out the segment that's nearest expiry, of those that are wanted from this server now.
 pub fn Schedule.start_job(edit self, source: Source, now: Duration) -> Job? {
   job = try @next_job(source, now)
-  @feed(source).fetching.push(job)
+  @feed(source).downloads.push(Download { job })
   job
 }
 
@@ -90,7 +122,10 @@ fn Schedule.next_job(self, source: Source, now: Duration) -> Job? {
 
   waits_for_main = source is :backup and not @main.is_failing
   for span, offer in feed.offers {
-    if not @is_wanted(source, span) or feed.fetching.any(job => job.span == span) { continue }
+    if not @is_wanted(source, span) or feed.downloads.any(download => download.job.span == span) {
+      continue
+    }
+
     if waits_for_main and now < offer.held_until { continue }
     if offer.retry_at is some(retry_at) and now < retry_at { continue }
     return Job { source, span, address: offer.address }
@@ -106,7 +141,9 @@ fn Schedule.is_wanted(self, source: Source, span: Span) -> Bool {
 
 // Call this only once the segment is safely on the disk.
 pub fn Schedule.note_saved(edit self, job: Job, now: Duration) {
-  @feed(job.source).fetching.retain(other => other.span != job.span)
+  if @feed(job.source).take_download(job).is_suspect { return }
+
+  @feed(job.source).downloads.push(Download { job, saved_at: now })
   @catalog.track(job.source).set_saved(job.span, true)
   @last_progress = now
 }
@@ -114,9 +151,14 @@ pub fn Schedule.note_saved(edit self, job: Job, now: Duration) {
 // The segment is tried again for as long as it's listed. Returns whether this is its first failure.
 pub fn Schedule.note_job_failed(edit self, job: Job, now: Duration) -> Bool {
   edit feed = @feed(job.source)
-  feed.fetching.retain(other => other.span != job.span)
+  _ = feed.take_download(job)
   edit offer = feed.offers.get(job.span) else return true
   replace(edit offer.retry_at, now + retry_delay) is none
+}
+
+fn Feed.take_download(edit self, job: Job) -> Download {
+  at = @downloads.find_where(download => download.job == job) else panic("a job ends only once")
+  @downloads.swap_remove(at)
 }
 
 // One list's end isn't the broadcast's, because an encoder also ends its list when it restarts.
@@ -133,5 +175,5 @@ pub fn Schedule.status(self, now: Duration, patience: Duration) -> Status {
 
 fn Schedule.has_work(self, source: Source) -> Bool {
   feed = @feed(source)
-  not feed.fetching.is_empty() or feed.offers.any((span, _) => @is_wanted(source, span))
+  not feed.downloads.is_empty() or feed.offers.any((span, _) => @is_wanted(source, span))
 }

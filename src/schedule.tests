@@ -13,6 +13,10 @@ fn listing(start: Int, end: Int, first_number: Int = 0) -> Playlist {
 
 fn ended(list: Playlist) -> Playlist { Playlist { ..list, has_ended: true } }
 
+fn Schedule.poll(edit self, source: Source, list: Playlist, now: Duration) {
+  @note_list(source, list, now, now)
+}
+
 // Saves all that's wanted from a server now, and returns the second at which each one starts.
 fn Schedule.drain(edit self, source: Source, now: Duration) -> List<Int> {
   var starts = List<Int>()
@@ -30,18 +34,18 @@ fn Schedule.must_start(edit self, source: Source, now: Duration) -> Job {
 
 test "segments are fetched nearest expiry first, each once, and not after they've gone" {
   var schedule = Schedule(Catalog {})
-  schedule.note_list(:main, Playlist { items: listing(0, 24).items.reversed() }, 0s)
+  schedule.poll(:main, Playlist { items: listing(0, 24).items.reversed() }, 0s)
   expect schedule.must_start(:main, 0s).span == seconds(0, 6)
   expect schedule.must_start(:main, 0s).span == seconds(6, 12)
-  schedule.note_list(:main, listing(18, 36, 3), 12s)
+  schedule.poll(:main, listing(18, 36, 3), 12s)
   expect schedule.drain(:main, 12s) == [18, 24, 30]
 }
 
 test "a segment that fails is tried again, and doesn't hold up the rest" {
   var schedule = Schedule(Catalog {})
-  schedule.note_list(:main, listing(0, 18), 0s)
+  schedule.poll(:main, listing(0, 18), 0s)
   expect schedule.note_job_failed(schedule.must_start(:main, 0s), 0s)
-  schedule.note_list(:main, listing(0, 18), 1s)
+  schedule.poll(:main, listing(0, 18), 1s)
   expect schedule.drain(:main, 1s) == [6, 12]
   expect not schedule.note_job_failed(schedule.must_start(:main, 2s), 2s)
   expect schedule.drain(:main, 4s) == [0]
@@ -50,33 +54,33 @@ test "a segment that fails is tried again, and doesn't hold up the rest" {
 test "a break isn't fetched, whichever server marks it" {
   var schedule = Schedule(Catalog {}), marked = listing(0, 24)
   marked.items[1].cue = :in_break(12_000)
-  schedule.note_list(:main, listing(0, 24), 0s)
-  schedule.note_list(each(Source.all), marked, 0s)
+  schedule.poll(:main, listing(0, 24), 0s)
+  schedule.poll(each(Source.all), marked, 0s)
   expect schedule.drain(:main, 0s) == [0, 18]
 }
 
 test "the backup waits for the main server, and then fetches only its holes" {
   var schedule = Schedule(Catalog {}), with_hole = listing(0, 60)
   with_hole.items[9].address = none
-  schedule.note_list(:main, with_hole, 0s)
-  schedule.note_list(:backup, listing(0, 60), 0s)
+  schedule.poll(:main, with_hole, 0s)
+  schedule.poll(:backup, listing(0, 60), 0s)
   expect schedule.drain(:backup, 0s).is_empty()
 
   _ = schedule.drain(:main, 0s)
-  schedule.note_list(:backup, listing(0, 60), 1s)
+  schedule.poll(:backup, listing(0, 60), 1s)
   expect schedule.drain(:backup, 14s).is_empty()
   expect schedule.drain(:backup, 15s) == [54]
 }
 
 test "a backup segment that's about to expire isn't held for long" {
   var schedule = Schedule(Catalog {})
-  schedule.note_list(:backup, listing(0, 60), 0s)
+  schedule.poll(:backup, listing(0, 60), 0s)
   expect schedule.drain(:backup, 2s) == [0]
 }
 
 test "while the main list can't be read, it isn't used and the backup doesn't wait" {
   var schedule = Schedule(Catalog {})
-  for source in Source.all { schedule.note_list(source, listing(0, 12), 0s) }
+  for source in Source.all { schedule.poll(source, listing(0, 12), 0s) }
   schedule.note_poll_failed(:main)
   expect schedule.drain(:main, 0s).is_empty()
   expect schedule.drain(:backup, 0s) == [0, 6]
@@ -84,22 +88,46 @@ test "while the main list can't be read, it isn't used and the backup doesn't wa
 
 test "the recording ends once both lists have, and nothing is left to fetch" {
   var schedule = Schedule(Catalog {})
-  for source in Source.all { schedule.note_list(source, ended(listing(0, 12)), 0s) }
+  for source in Source.all { schedule.poll(source, ended(listing(0, 12)), 0s) }
   expect schedule.status(59s, 10m) == :recording
   expect schedule.status(1m, 10m) == :ended
 
   _ = schedule.drain(:main, 0s)
-  schedule.note_list(:main, ended(listing(0, 12)), 1s)
+  schedule.poll(:main, ended(listing(0, 12)), 1s)
   expect schedule.status(1s, 10m) == :ended
 }
 
 test "one list's end counts only after a silence, and if the other didn't go on" {
   var schedule = Schedule(Catalog {})
-  schedule.note_list(:main, ended(listing(0, 12)), 0s)
+  schedule.poll(:main, ended(listing(0, 12)), 0s)
   expect schedule.status(9m, 10m) == :recording
   expect schedule.status(10m, 10m) == :ended
 
-  for now in [1m, 2m] { schedule.note_list(:backup, listing(0, 18), now) }
+  for now in [1m, 2m] { schedule.poll(:backup, listing(0, 18), now) }
   expect schedule.status(10m, 10m) == :recording
   expect schedule.status(11m, 10m) == :went_silent
+}
+
+test "a download is taken back if a restarted server has given its address to another moment" {
+  var schedule = Schedule(Catalog {})
+  schedule.poll(:main, listing(0, 6), 0s)
+  job = schedule.must_start(:main, 0s)
+  is_still_downloading = each(true, false)
+  if not is_still_downloading { schedule.note_saved(job, 1s) }
+
+  // A list that was asked for before the download ended can't vouch for it.
+  schedule.note_list(:main, listing(0, 6), 500ms, 2s)
+  schedule.poll(:main, each(listing(6, 12), listing(3, 9)), 3s)
+  if is_still_downloading { schedule.note_saved(job, 4s) }
+  expect not schedule.catalog.main.is_saved(job.span)
+}
+
+test "a download stands once a later list has vouched for it" {
+  var schedule = Schedule(Catalog {})
+  schedule.poll(:main, listing(0, 6), 0s)
+  _ = schedule.drain(:main, 0s)
+  schedule.poll(:main, each(listing(0, 6), listing(6, 12, 1)), 1s)
+  schedule.poll(:main, listing(12, 18), 2s)
+  expect schedule.catalog.main.is_saved(seconds(0, 6))
+  expect schedule.drain(:main, 2s) == [12]
 }
