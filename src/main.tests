@@ -1,7 +1,7 @@
 // These tests run the real main against two fake servers, on a simulated disk, network and clock.
 import server/scenarios {
-  Behavior, CommandResult, Peers, set_peer_behavior, read_file, run_command, set_peer,
-  start_command, wait, write_file, power_loss,
+  Behavior, set_disk_fault, CommandResult, Peers, set_peer_behavior, read_file, run_command,
+  set_peer, start_command, wait, write_file, power_loss,
 }
 import ./arena { Arena, Encoder, arguments, audit }
 
@@ -188,5 +188,59 @@ test "an address that's reused between a poll and its download doesn't put play 
     Peers.restart = Encoder { first_start: 12 }  // Its 0.ts starts at 12, and no longer at 0.
     expect run_command(arguments()).exit_code == 0
     expect audit() == "backup 0-12, main 12-96"
+  })
+}
+
+// ## Faults
+
+test "a full disk doesn't end the recording" {
+  at_the_game(() => {
+    process = start_command(arguments())
+    wait(20s)
+    set_disk_fault(:full)
+    wait(30s)
+    set_disk_fault(:ok)
+    expect process.wait_for_exit(5m) == 0
+    expect process.stderr().contains("can't save progress")
+    expect audit() == "main 0-96"
+  })
+}
+
+test "reports that can't be saved at the end have their own exit code" {
+  at_the_game(() => {
+    process = start_command(arguments())
+    wait(90s)
+    set_disk_fault(:full)
+    expect process.wait_for_exit(5m) == 3
+  })
+}
+
+test "two unreliable servers make one whole recording" {
+  set_time_limit(120s)
+  at_the_game(() => {
+    Peers.length = 24
+    Peers.main.window = 3600
+    Peers.backup.window = 3600
+    _ = arguments()  // This creates the servers.
+    for name in ["main", "backup"] { set_peer(name, :flaky(20)) }
+    expect simulate(only: [], () => run_command(arguments())).exit_code == 0
+    expect audit().ends_with("-24")
+  })
+}
+
+test "whatever fails, the timeline is true, and another run completes it" {
+  set_time_limit(120s)
+  at_the_game(() => {
+    Peers.length = 24
+    Peers.commercial = (12, 18)
+    Peers.main.window = 3600
+    Peers.backup = Encoder { segment_length: 3, window: 3600 }
+    command = arguments()
+    wait(17s)
+    _ = simulate(() => run_command(command))
+    if read_file("game/timeline.json") is not none { _ = audit() }
+
+    expect run_command(command).exit_code == 0
+    expect audit() == "main 0-12, break 12-18, main 18-24"
   })
 }
