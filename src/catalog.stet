@@ -24,6 +24,16 @@ pub type Track { pub readonly segments: List<Segment> = [] }
   // They're in order, and none overlaps another.
   claim every i in 1..@segments.size { @segments[i - 1].span.end <= @segments[i].span.start }
 
+// The track's claim is about neighbors, so that it's quick to test on a saved catalog.
+proof fn all_in_order(segments: [Segment]) {
+  require every i in 1..segments.size { segments[i - 1].span.end <= segments[i].span.start }
+  claim every j in 0..segments.size {
+    every i in 0..j { segments[i].span.end <= segments[j].span.start }
+  }
+
+  if segments.size > 1 { all_in_order(segments[..segments.size - 1]) }
+}
+
 pub Track is Json
 
 pub data Catalog {
@@ -38,8 +48,23 @@ pub fn Catalog.track(self, source: Source) -> edit Track {
   if source is :main { @main } else { @backup }
 }
 
+pub spec fn Catalog.is_broadcast(self, start: Int, end: Int) -> Bool {
+  @main.segments.all(segment => start <= segment.span.start and segment.span.end <= end)
+    and @backup.segments.all(segment => start <= segment.span.start and segment.span.end <= end)
+    and (@main.segments.any(segment => segment.span.start == start)
+      or @backup.segments.any(segment => segment.span.start == start))
+    and (@main.segments.any(segment => segment.span.end == end)
+      or @backup.segments.any(segment => segment.span.end == end))
+}
+
 // Returns the time from the first moment that either server has listed to the last.
 pub fn Catalog.broadcast(self) -> Span? {
+  claim (result is none) == (@main.segments.is_empty() and @backup.segments.is_empty())
+  claim if result is some(whole) { @is_broadcast(whole.start, whole.end) }
+
+  proof all_in_order(@main.segments)
+  proof all_in_order(@backup.segments)
+
   main = @main.extent() else return @backup.extent()
   backup = @backup.extent() else return main
   Span { start: min(main.start, backup.start), end: max(main.end, backup.end) }
@@ -118,11 +143,23 @@ pub fn Track.boundaries(self) -> List<Millis> {
 
 // Says whether a cut at this moment would divide a segment.
 pub fn Track.is_mid_segment(self, moment: Millis) -> Bool {
+  claim result == @segments.any(segment => segment.span.start < moment < segment.span.end)
+
+  proof all_in_order(@segments)
+
   @segments[..@count_started_by(moment - 1)].last() is some(segment) and moment < segment.span.end
 }
 
 // Returns the segments that share a moment with `span`.
 pub fn Track.overlapping(self, span: Span) -> [Segment] {
+  claim every segment in result {
+    @segments.has(segment) and segment.span.start < span.end and span.start < segment.span.end
+  }
+
+  claim every i in 1..result.size { result[i - 1].span.end <= result[i].span.start }
+
+  proof all_in_order(@segments)
+
   first = @segments.partition_point(segment => segment.span.end <= span.start)
   @segments[first..@count_started_by(span.end - 1)]
 }

@@ -7,18 +7,70 @@ import ./spans { Cover, Millis, Span }
 
 pub data Pick { source: Source, span: Span }
 
+// Neither server has listed a segment that runs across this moment.
+spec fn is_agreed(catalog: Catalog, moment: Int) -> Bool {
+  catalog.main.segments.all(segment => not (segment.span.start < moment < segment.span.end))
+    and catalog.backup.segments.all(segment => not (segment.span.start < moment < segment.span.end))
+}
+
+// One segment is over before the next begins, and any switch of server has an agreed moment.
+pub spec fn may_join(catalog: Catalog, earlier: Pick, later: Pick) -> Bool {
+  earlier.span.end <= later.span.start
+    and (earlier.source == later.source
+      or any moment in earlier.span.end..=later.span.start { is_agreed(catalog, moment) })
+}
+
+pub spec fn is_saved_segment(catalog: Catalog, pick: Pick) -> Bool {
+  match pick.source {
+    :main => catalog.main.segments.any(each => each.is_saved and each.span == pick.span)
+    :backup => catalog.backup.segments.any(each => each.is_saved and each.span == pick.span)
+  }
+}
+
 // Returns the recording's segments, in order. Each stretch comes from the server that has more of
 // its play saved, and from the main one if they're level.
 pub fn choose(catalog: Catalog, breaks: Cover) -> List<Pick> {
+  claim every pick in result { is_saved_segment(catalog, pick) }
+  claim every i in 1..result.size { may_join(catalog, result[i - 1], result[i]) }
+
   var picks = List<Pick>()
-  for stretch in stretches(catalog) {
-    from_main = saved_play(catalog.main.overlapping(stretch), breaks)
-    from_backup = saved_play(catalog.backup.overlapping(stretch), breaks)
-    source: Source = if from_backup > from_main { :backup } else { :main }
-    for segment in catalog.track(source).overlapping(stretch) {
-      if segment.is_saved and not breaks.has_all(segment.span) {
-        picks.push(Pick { source, span: segment.span })
-      }
+  all_stretches = stretches(catalog)
+  for at, stretch in all_stretches {
+    invariant every pick in picks { is_saved_segment(catalog, pick) }
+    invariant every i in 1..picks.size { may_join(catalog, picks[i - 1], picks[i]) }
+    invariant if picks.last() is some(last) {
+      at > 0 and last.span.end <= all_stretches[at - 1].end
+    }
+
+    picks.append(choose_in(stretch, catalog, breaks))
+  }
+
+  picks
+}
+
+fn choose_in(stretch: Span, catalog: Catalog, breaks: Cover) -> List<Pick> {
+  proved require is_agreed(catalog, stretch.start) and is_agreed(catalog, stretch.end)
+  claim every pick in result { is_saved_segment(catalog, pick) }
+  claim every pick in result {
+    stretch.start <= pick.span.start and pick.span.end <= stretch.end
+  }
+
+  claim every i in 1..result.size {
+    result[i - 1].source == result[i].source and result[i - 1].span.end <= result[i].span.start
+  }
+
+  from_main = saved_play(catalog.main.overlapping(stretch), breaks)
+  from_backup = saved_play(catalog.backup.overlapping(stretch), breaks)
+  source: Source = if from_backup > from_main { :backup } else { :main }
+  segments = catalog.track(source).overlapping(stretch)
+  var picks = List<Pick>()
+  for at, segment in segments {
+    invariant if picks.last() is some(last) {
+      at > 0 and last.span.end <= segments[at - 1].span.end
+    }
+
+    if segment.is_saved and not breaks.has_all(segment.span) {
+      picks.push(Pick { source, span: segment.span })
     }
   }
 
@@ -38,13 +90,25 @@ fn saved_play(segments: [Segment], breaks: Cover) -> Int {
 }
 
 fn stretches(catalog: Catalog) -> List<Span> {
+  claim every span in result {
+    is_agreed(catalog, span.start) and is_agreed(catalog, span.end)
+  }
+
+  claim every i in 1..result.size { result[i - 1].end == result[i].start }
+
   boundaries = (catalog.main.boundaries() + catalog.backup.boundaries()).sorted()
   var found = List<Span>(), start: Millis? = none
   for boundary in boundaries {
-    if catalog.main.is_mid_segment(boundary) or catalog.backup.is_mid_segment(boundary) { continue }
-    if start is some(previous) and previous < boundary {
-      found.push(Span { start: previous, end: boundary })
+    invariant every span in found {
+      is_agreed(catalog, span.start) and is_agreed(catalog, span.end)
     }
+
+    invariant every i in 1..found.size { found[i - 1].end == found[i].start }
+    invariant if start is some(moment) { is_agreed(catalog, moment) }
+    invariant if found.last() is some(last) { start == last.end }
+
+    if catalog.main.is_mid_segment(boundary) or catalog.backup.is_mid_segment(boundary) { continue }
+    if start is some(previous) { found.push(Span.between(previous, boundary) else continue) }
 
     start = boundary
   }

@@ -2,7 +2,7 @@
 import ./breaks
 import ./catalog { Catalog, Source }
 import ./spans { Cover, Millis, Span }
-import ./splice
+import ./splice { Pick }
 
 pub table Cause     | explanation: Str {
   not_listed        | "neither server was seen to list it"
@@ -58,12 +58,33 @@ pub fn Timeline.totals(self) -> Totals {
   }
 }
 
+spec fn recorded(entries: [Entry]) -> [Pick] {
+  entries.filter_map(entry => if entry.fate is :recorded(source) {
+    Pick { source, span: entry.span }
+  } else {
+    none
+  })
+}
+
+spec fn is_sound_recording(catalog: Catalog, picks: [Pick]) -> Bool {
+  picks.all(pick => splice.is_saved_segment(catalog, pick))
+    and every i in 1..picks.size { splice.may_join(catalog, picks[i - 1], picks[i]) }
+}
+
 // Returns none if neither server has listed anything.
 pub fn Timeline.of(catalog: Catalog) -> Timeline? {
+  claim (result is none)
+    == (catalog.main.segments.is_empty() and catalog.backup.segments.is_empty())
+  claim if result is some(made) { catalog.is_broadcast(made.start, made.end) }
+  claim if result is some(made) { is_sound_recording(catalog, recorded(made.entries)) }
+
   broadcast = try catalog.broadcast()
   evidence = Evidence.of(catalog)
   var timeline = Timeline { start: broadcast.start, end: broadcast.start, entries: [] }
-  for pick in splice.choose(catalog, evidence.breaks) {
+  picks = splice.choose(catalog, evidence.breaks)
+  for at, pick in picks {
+    invariant timeline.start == broadcast.start and recorded(timeline.entries) == picks[..at]
+
     timeline.explain_until(pick.span.start, evidence)
     timeline.extend(pick.span.end, :recorded(pick.source))
   }
@@ -80,6 +101,8 @@ fn Timeline.extend(edit self, until: Millis, fate: Fate) {
 // Accounts for time that isn't recorded, with an entry for each change of reason.
 fn Timeline.explain_until(edit self, until: Millis, evidence: Evidence) {
   require @end <= until
+  claim @start == old @start and @end == until
+  claim recorded(@entries) == recorded(old @entries)
 
   while @end < until {
     fate = evidence.fate_at(@end)
