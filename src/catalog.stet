@@ -62,6 +62,7 @@ pub fn Catalog.broadcast(self) -> Span? {
   claim (result is none) == (@main.segments.is_empty() and @backup.segments.is_empty())
   claim if result is some(whole) { @is_broadcast(whole.start, whole.end) }
 
+  // Each track's other segments lie between its first and its last.
   proof all_in_order(@main.segments)
   proof all_in_order(@backup.segments)
 
@@ -144,8 +145,6 @@ pub fn Track.boundaries(self) -> List<Millis> {
 // Says whether a cut at this moment would divide a segment.
 pub fn Track.is_mid_segment(self, moment: Millis) -> Bool {
   claim result == @segments.any(segment => segment.span.start < moment < segment.span.end)
-
-  proof all_in_order(@segments)
 
   @segments[..@count_started_by(moment - 1)].last() is some(segment) and moment < segment.span.end
 }

@@ -36,8 +36,6 @@ pub fn choose(catalog: Catalog, breaks: Cover) -> List<Pick> {
   var picks = List<Pick>()
   all_stretches = stretches(catalog)
   for at, stretch in all_stretches {
-    invariant every pick in picks { is_saved_segment(catalog, pick) }
-    invariant every i in 1..picks.size { may_join(catalog, picks[i - 1], picks[i]) }
     invariant if picks.last() is some(last) {
       at > 0 and last.span.end <= all_stretches[at - 1].end
     }
@@ -64,11 +62,7 @@ fn choose_in(stretch: Span, catalog: Catalog, breaks: Cover) -> List<Pick> {
   source: Source = if from_backup > from_main { :backup } else { :main }
   segments = catalog.track(source).overlapping(stretch)
   var picks = List<Pick>()
-  for at, segment in segments {
-    invariant if picks.last() is some(last) {
-      at > 0 and last.span.end <= segments[at - 1].span.end
-    }
-
+  for segment in segments {
     if segment.is_saved and not breaks.has_all(segment.span) {
       picks.push(Pick { source, span: segment.span })
     }
@@ -99,11 +93,6 @@ fn stretches(catalog: Catalog) -> List<Span> {
   boundaries = (catalog.main.boundaries() + catalog.backup.boundaries()).sorted()
   var found = List<Span>(), start: Millis? = none
   for boundary in boundaries {
-    invariant every span in found {
-      is_agreed(catalog, span.start) and is_agreed(catalog, span.end)
-    }
-
-    invariant every i in 1..found.size { found[i - 1].end == found[i].start }
     invariant if start is some(moment) { is_agreed(catalog, moment) }
     invariant if found.last() is some(last) { start == last.end }
 
