@@ -1,0 +1,39 @@
+#!/usr/bin/env python3
+# Records a five-hour game, all listed at once: 9,000 segments on the main server and 6,000 on the
+# backup. Every ten minutes has a break, a hole that the backup fills, and one that it can't.
+import sys
+
+sys.dont_write_bytecode = True
+from stage import Handler, audit, date, footage, record
+
+GAME_MS, PERIOD = 5 * 3_600_000, 600_000
+CUES = {480_000: "#EXT-X-CUE-OUT:120"}
+
+
+def encoder(source, length, is_missing):
+    lines = ["#EXTM3U", f"#EXT-X-PROGRAM-DATE-TIME:{date(0)}"]
+    for start in range(0, GAME_MS, length):
+        lines += [CUES.get(start % PERIOD, ""), "#EXT-X-GAP" * is_missing(start % PERIOD)]
+        lines += [f"#EXTINF:{length / 1000},", f"{start}.ts"]
+    listing = "\n".join(lines + ["#EXT-X-ENDLIST"]).encode()
+
+    class Encoder(Handler):
+        def do_GET(self):
+            if self.path.startswith("/list"):
+                return self.reply(listing)
+            self.reply(footage(source, int(self.path[1:-3]), length))
+
+    return Encoder
+
+
+main = encoder("main", 2000, lambda at: at == 62_000 or 120_000 <= at < 126_000)
+backup = encoder("backup", 3000, lambda at: 120_000 <= at < 126_000)
+assert record(main, backup, timeout=300) == 1
+
+pattern = [("main", 0, 60), ("backup", 60, 66), ("main", 66, 120), ("gap", 120, 126)]
+pattern += [("main", 126, 480), ("break", 480, 600)]
+assert audit() == [
+    [label, base + start * 1000, base + end * 1000]
+    for base in range(0, GAME_MS, PERIOD)
+    for label, start, end in pattern
+]
