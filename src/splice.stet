@@ -72,10 +72,13 @@ fn choose_in(stretch: Span, catalog: Catalog, breaks: Cover) -> List<Pick> {
 }
 
 // Returns the stretches whose play has all been saved from the main server, where the backup's
-// segments aren't needed.
+// segments aren't needed. A stretch that the backup hasn't listed to its end may yet grow to take
+// in a hole, so it doesn't count.
 pub fn complete_on_main(catalog: Catalog, breaks: Cover) -> Cover {
+  backup_end = catalog.backup.segments.last()?.span.end else return Cover.of([])
   Cover.of(stretches(catalog).filter(stretch => {
-    saved_play(catalog.main.overlapping(stretch), breaks) == breaks.length_outside(stretch)
+    stretch.end <= backup_end
+      and saved_play(catalog.main.overlapping(stretch), breaks) == breaks.length_outside(stretch)
   }))
 }
 

@@ -48,6 +48,11 @@ test "the backup isn't needed where the main server's stretch is whole" {
   expect complete_on_main(known, commercials.find(known)).spans == [seconds(0, 6), seconds(12, 18)]
 }
 
+test "the backup is needed until the servers have agreed on a later boundary" {
+  known = drawn("S--S--S--", "x-x-x-x-")
+  expect complete_on_main(known, commercials.find(known)).spans == [seconds(0, 6)]
+}
+
 // ## A slow model, which tries every recording that the rules allow
 
 fn may_follow(known: Catalog, earlier: Pick, later: Pick) -> Bool {
