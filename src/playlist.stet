@@ -56,9 +56,12 @@ pub fn parse(text: Str) -> Playlist {
 
   fill_in_starts(edit drafts)
   if not drafts.is_empty() and drafts.all(draft => draft.start is none) { fail Problem.undated }
+
+  // If the last segments have no date, the list doesn't say when the broadcast ended.
+  is_end_dated = drafts.last_items(1).all(draft => draft.start is not none)
   Playlist {
     items: drafts.filter_map(draft => draft.item()),
-    has_ended: lines.has("#EXT-X-ENDLIST"),
+    has_ended: lines.has("#EXT-X-ENDLIST") and is_end_dated,
   }
 }
 

@@ -40,6 +40,12 @@ test "a date is carried both ways, but not across a discontinuity" {
   expect parse_lines([cut, dated, segment]).items[0].follows_discontinuity
 }
 
+test "an end that has no date doesn't count, so the play before it isn't lost in silence" {
+  segment = "#EXTINF:2,\na.ts"
+  list = parse_lines([epoch, segment, "#EXT-X-DISCONTINUITY", segment, "#EXT-X-ENDLIST"])
+  expect not list.has_ended
+}
+
 test "the usual ways to mark a break are read" {
   expect cue_of("# a comment") == :unmarked
   expect cue_of("#EXT-X-CUE-OUT") == :in_break(none)
