@@ -23,36 +23,45 @@ pub fn at(list_url: Url) -> Server {
 
 // Returns the server's list, with each address made absolute.
 pub fn Server.list(self) -> Playlist {
-  (body, found_at) = @get(@list_address, is_list: true)
-  var list = playlist.parse(body.utf8_lossy()) catch problem {
+  reply = @get(@list_address, accepts_gzip: true)
+  var list = playlist.parse(reply.body.utf8_lossy()) catch problem {
     fail Trouble { reason: problem.message }
   }
 
   for edit item in list.items {
-    if item.address is some(relative) { item.address = url.resolve(found_at, relative) }
+    if item.address is some(relative) { item.address = url.resolve(reply.found_at, relative) }
   }
 
   list
 }
 
 pub fn Server.segment(self, address: Str) -> List<u8> {
-  (body, _) = @get(address, is_list: false)
-  if body.is_empty() { fail Trouble { reason: "it's empty" } }
-  body
+  reply = @get(address)
+  if reply.body.is_empty() { fail Trouble { reason: "it's empty" } }
+
+  // If the server gives no length, only a second copy can show that the first was cut short.
+  if reply.may_be_cut_short and @get(address).body != reply.body {
+    fail Trouble { reason: "two downloads of it differ" }
+  }
+
+  reply.body
 }
 
-// Returns the whole body, and the address that it came from after any redirects.
-fn Server.get(self, address: Str, is_list: Bool) -> (List<u8>, Text) {
-  path = @api.site.path_to(address) else fail Trouble { reason: "it isn't on this server" }
-  request = web.Request { max_body: max_body_bytes, max_redirects: 5, decompress: is_list }
-  {
-    var call = @api.open(path, request, time_limit: max_call_time)
-    if call.response.status != 200 { fail web.SendResult.response(call.response) }
+// `found_at` is the address after any redirects.
+type Reply { body: List<u8>, found_at: Text, may_be_cut_short: Bool }
 
-    var body = List<u8>(), piece = List<u8>()
-    while call.next(edit piece) { body.extend(piece) }
-    (body, call.response.url)
-  } catch result {
-    fail Trouble { reason: result.describe() }
-  }
+fn Server.get(self, address: Str, accepts_gzip: Bool = false) -> Reply {
+  path = @api.site.path_to(address) else fail Trouble { reason: "it isn't on this server" }
+  request = web.Request { max_body: max_body_bytes, max_redirects: 5, decompress: accepts_gzip }
+  read_reply(@api, path, request) catch result { fail Trouble { reason: result.describe() } }
+}
+
+// The body is read in pieces so that the client's timeout limits each silence, and not the whole.
+fn read_reply(api: web.Client, path: Url, request: web.Request) -> Reply {
+  var call = api.open(path, request, time_limit: max_call_time)
+  if call.response.status != 200 { fail web.SendResult.response(call.response) }
+
+  var body = List<u8>(), piece = List<u8>()
+  while call.next(edit piece) { body.extend(piece) }
+  Reply { body, found_at: call.response.url, may_be_cut_short: call.response.maybe_truncated }
 }

@@ -32,3 +32,27 @@ test "an error, a part or an empty body isn't a segment" {
     expect example().segment("https://main.example/a.ts") fails Trouble { .. }
   }
 }
+
+fn without_length(body: Str) -> web.SendResult {
+  :response(web.Response { status: 200, body: copy body.bytes, maybe_truncated: true })
+}
+
+test "a segment with no stated length counts once two downloads agree" {
+  var http = web.FakeHttp {
+    replies: ["who", "whole", "whole", "whole"].map(body => without_length(body)),
+  }
+
+  with Http = edit http {
+    expect example().segment("https://main.example/a.ts") fails Trouble { .. }
+    expect example().segment("https://main.example/a.ts") == "whole".bytes
+  }
+}
+
+test "an address may spell its host in capitals, or give the usual port" {
+  var http = web.FakeHttp { replies: [web.reply(200, one_segment), web.reply(200, "bytes")] }
+  with Http = edit http {
+    server = at("https://Main.Example:443/live/list.m3u8")
+    _ = server.list()
+    expect server.segment("https://main.example/a%20b.ts") == "bytes".bytes
+  }
+}
