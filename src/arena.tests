@@ -12,7 +12,8 @@ pub data Encoder {
   first_start: Int = 0,
   window: Int = 60,
   first_number: Int = 0,
-  broken: List<Int> = [],  // the starts of segments that are listed but can't be fetched
+  broken: List<Int> = [],         // the starts of segments that are listed but can't be fetched
+  marks: List<(Int, Text)> = [],  // tags such as CUE-OUT:20, by the start of their segment
 }
 
 pub shared type Arena {
@@ -50,7 +51,7 @@ pub Arena is Peers {
   }
 }
 
-fn footage(source: Str, start_ms: Int, length_ms: Int) -> Text {
+pub fn footage(source: Str, start_ms: Int, length_ms: Int) -> Text {
   "{length_ms} ms from {start_ms}, by {source}"
 }
 
@@ -68,7 +69,7 @@ fn Encoder.name(self, start: Int) -> Text {
   "{@first_number + (start - @first_start) / @segment_length}.ts"
 }
 
-// Only the first segment is dated, and only the ends of a break are marked.
+// Only the first segment is dated, and only the ends of `commercial` are marked.
 fn Arena.list_text(self, encoder: Encoder, starts: [Int], now: Int) -> Text {
   var text = "#EXTM3U\n"
   if starts.first() is some(first) {
@@ -78,6 +79,10 @@ fn Arena.list_text(self, encoder: Encoder, starts: [Int], now: Int) -> Text {
   for start in starts {
     if @commercial?.0 == start { text.add("#EXT-X-CUE-OUT\n") }
     if @commercial?.1 == start { text.add("#EXT-X-CUE-IN\n") }
+    for (at, tag) in encoder.marks {
+      if at == start { text.add("#EXT-X-{tag}\n") }
+    }
+
     text.add("#EXTINF:{encoder.segment_length},\n{encoder.name(start)}\n")
   }
 

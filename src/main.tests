@@ -1,9 +1,11 @@
 // These tests run the real main against two fake servers, on a simulated disk, network and clock.
+import time
 import server/scenarios {
   Behavior, set_disk_fault, CommandResult, Peers, set_peer_behavior, read_file, run_command,
   set_peer, start_command, wait, write_file, power_loss,
 }
 import ./arena { Arena, Encoder, arguments, audit }
+import ./spans { Span }
 
 with scenarios
 with Peers = Arena {}
@@ -161,6 +163,133 @@ test "Ctrl-C stops the recording with its reports up to date" {
     expect process.wait_for_exit(1s) == 130
     expect process.stdout().contains("interrupted") and process.stderr() == ""
     expect audit() == "main 0-30"
+  })
+}
+
+// ## The end of a break
+
+// Marks a 20-second break at 12, so that play is back at 32, in the middle of a segment.
+fn marking_20_seconds(restates_length: Bool) -> Encoder {
+  var marks: List<(Int, Text)> = [(12, "CUE-OUT:20")]
+  for start in [18, 24, 30] {
+    marks.push(
+      (start, if restates_length { "CUE-OUT-CONT:{start - 12}/20" } else { "CUE-OUT-CONT" })
+    )
+  }
+
+  Encoder { marks }
+}
+
+test "the segment in which a break's time runs out is recorded, though it's marked" {
+  set_time_limit(120s)
+  at_the_game(() => {
+    encoder = marking_20_seconds(restates_length: each(true, false))
+    Peers.length = 420
+    Peers.main = encoder
+    Peers.backup = encoder
+    process = start_command(arguments())
+    expect process.wait_for_exit(10m) == 0
+    expect audit() == "main 0-12, break 12-30, main 30-420"
+  })
+}
+
+test "a marked segment is recorded if the other server returns to play inside it" {
+  at_the_game(() => {
+    Peers.length = 60
+    Peers.main.marks = [(12, "CUE-OUT:30"), (18, "CUE-OUT-CONT:6/30"), (24, "CUE-IN")]
+    Peers.backup = Encoder { segment_length: 2, marks: [(12, "CUE-OUT:30"), (20, "CUE-IN")] }
+    expect run_command(arguments()).exit_code == 0
+    expect audit() == "main 0-12, break 12-18, main 18-60"
+  })
+}
+
+// Leaves the folder of a finished run, in which both servers listed the same six-second segments.
+// Each has a word in `cues`: "-" for no mark, "in", "out", or the milliseconds left of a break.
+// `saved` has the second at which each of the main server's saved segments starts.
+fn leave_folder(date: Str, cues: Str, saved: [Int]) {
+  origin = (time.parse(date) else panic("it's a date")).ms()
+  var main_rows = List<Text>(), backup_rows = List<Text>(), at = 0
+  for word in cues.words() {
+    cue: Text = match word {
+      "-" => `"unmarked"`
+      "in" => `"back_to_play"`
+      "out" => `{"in_break":null}`
+      else => "\{\"in_break\":{word}}"
+    }
+
+    span = Span { start: origin + at, end: origin + at + 6000 }
+    is_saved = saved.has(at / 1000)
+    fields = "\"span\":\{\"start\":{span.start},\"end\":{span.end}},\"cue\":{cue}"
+    main_rows.push("\{{fields},\"is_saved\":{is_saved}}")
+    backup_rows.push("\{{fields},\"is_saved\":false}")
+    if is_saved {
+      write_file(
+        "game/segments/{reports.segment_name(:main, span)}",
+        arena.footage("main", at, 6000),
+      )
+    }
+
+    at += 6000
+  }
+
+  tracks = [main_rows, backup_rows].map(rows => "\{\"segments\":[{rows.join(",")}]}")
+  write_file(
+    "game/catalog.json",
+    "\{\"main\":{tracks[0]},\"backup\":{tracks[1]},\"declared_end\":{origin + at}}",
+  )
+}
+
+// `totals` has the seconds that are recorded, in breaks and in gaps.
+fn expect_without_servers(cues: Str, saved: [Int], totals: (Int, Int, Int)) {
+  at_the_game(() => {
+    leave_folder("2027-05-01T23:59:40Z", cues, saved)
+    command = arguments().replace("--patience 2m", "--patience 1s")
+    for name in ["main", "backup"] { set_peer(name, :down) }
+    run = run_command(command)
+
+    (recorded, omitted, lost) = totals
+    length = recorded + omitted + lost
+    end = "2027-05-02T00:00:{(length - 20).zero_pad(2)}.000Z"
+    expect run.stdout.lines() == [
+      "Broadcast {clock(length)}  from 2027-05-01T23:59:40.000Z to {end}",
+      "Recorded  {clock(recorded)}",
+      "Breaks    {clock(omitted)}",
+      "Gaps      {clock(lost)}",
+      "The broadcast ended.",
+    ]
+    expect run.exit_code == if lost == 0 { 0 } else { 1 }
+  })
+}
+
+fn clock(seconds: Int) -> Text {
+  "0:{(seconds / 60).zero_pad(2)}:{(seconds % 60).zero_pad(2)}.000"
+}
+
+test "play that an earlier run omitted is a gap once the servers have gone" {
+  expect_without_servers("- - 20000 14000 8000 2000 in - - -", [0, 6, 36, 42, 48, 54], (36, 18, 6))
+  expect_without_servers("- - 20000 out out out - - - -", [0, 6], (12, 18, 30))
+  expect_without_servers("- - 5499 - -", [0, 6, 18, 24], (24, 0, 6))
+  expect_without_servers("- 12000 6000 0 - -", [0, 24, 30], (18, 12, 6))
+}
+
+test "a break that an earlier run was right to omit is still a break" {
+  expect_without_servers("- - 5500 - -", [0, 6, 18, 24], (24, 6, 0))
+  expect_without_servers("- 12000 - out - in", [0, 30], (12, 24, 0))
+}
+
+test "play that an earlier run omitted is fetched if it's still listed" {
+  at_the_game(() => {
+    leave_folder("2027-03-01T09:00:00Z", "- - 20000 out out out - - - -", [0, 6])
+    (window, exit_code, rest) =
+      each((60, 0, "main 30-60"), (18, 1, "not_fetched 30-42, main 42-60"))
+    encoder = Encoder { ..marking_20_seconds(restates_length: false), window }
+    Peers.length = 60
+    Peers.main = encoder
+    Peers.backup = encoder
+    wait(60s)
+    run = run_command(arguments())
+    expect audit() == "main 0-12, break 12-30, {rest}"
+    expect run.exit_code == exit_code
   })
 }
 
