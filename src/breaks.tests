@@ -42,3 +42,66 @@ test "a return to play that was missed doesn't cost the rest of the game" {
   expect found("o-{"S-".repeat(200)}") == [seconds(0, 300)]
   expect found("o-".repeat(200)) == [seconds(0, 400)]
 }
+
+// ## One break, however the two servers cut it and mark it
+
+type Quarters = Int where 1 <= it <= 24  // quarters of a second
+type Listing = plain | bare_mark | mark_with_length | missed
+type Cuts = List<(Quarters, Listing)> where it.size <= 12
+data Packager { cuts: Cuts, marks_return: Bool }
+
+// The marks state `planned_end`, though play may come back before that.
+data Commercial { start: Int, end: Int, planned_end: Int }
+
+fn Packager.publish(self, truth: Commercial, source: catalog.Source, edit known: Catalog) {
+  var reached = 0, has_returned = false
+  for (quarters, listing) in @cuts {
+    span = Span { start: reached, end: reached + quarters * 250 }
+    reached = span.end
+    var cue = playlist.Cue.unmarked
+    if span.start >= truth.end {
+      if @marks_return and not has_returned { cue = :back_to_play }
+      has_returned = true
+    } else if span.start >= truth.start {
+      if listing is :bare_mark { cue = :in_break(none) }
+      if listing is :mark_with_length { cue = :in_break(truth.planned_end - span.start) }
+    }
+
+    if listing is not :missed { add_segment(edit known, source, span, cue, false) }
+  }
+}
+
+test "a break is omitted from its marks up to the first end that either server gives, and no further" (
+  main: Packager,
+  backup: Packager,
+  lead: Quarters,
+  length: Quarters,
+  cut_short_by: Quarters?,
+) {
+  start = (lead - 1) * 250
+  end = start + length * 250
+  truth = Commercial { start, end, planned_end: end + (cut_short_by.map(n => n * 250) else 0) }
+  var known = Catalog {}
+  main.publish(truth, :main, edit known)
+  backup.publish(truth, :backup, edit known)
+
+  var limit = Int.max_value()
+  for segment in known.main.segments + known.backup.segments {
+    if segment.cue is :back_to_play { limit = min(limit, segment.span.start) }
+    if segment.cue is :in_break(some(_)) { limit = min(limit, truth.planned_end + 500) }
+  }
+
+  var expected = List<Span>()
+  for source in catalog.Source.all {
+    var reached: Millis? = none
+    for segment in known.track(source).segments {
+      if segment.span.end <= limit
+          and (segment.cue is :in_break(_) or reached == segment.span.start) {
+        expected.push(segment.span)
+        reached = segment.span.end
+      }
+    }
+  }
+
+  expect find(known).spans == Cover.of(expected).spans
+}

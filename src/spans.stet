@@ -14,12 +14,25 @@ pub fn Span.between(start: Millis, end: Millis) -> Span? {
 
 pub fn Span.length(self) -> Int { @end - @start }
 
+pub spec fn Span.has(self, moment: Int) -> Bool { @start <= moment < @end }
+
+pub spec fn covers(spans: [Span], moment: Int) -> Bool {
+  any span in spans { span.has(moment) }
+}
+
 pub fn date_text(moment: Millis) -> Text { time.format_ms(Moment.from_ms(moment)) }
 
 // A set of moments. Its spans are in order, and don't touch.
 pub type Cover { pub readonly spans: List<Span> }
+  claim every j in 0..@spans.size {
+    every i in 0..j { @spans[i].end < @spans[j].start }
+  }
 
 pub fn Cover.of(unsorted: [Span]) -> Cover {
+  claim every moment: Int {
+    if covers(result.spans, moment) { covers(unsorted, moment) }
+  }
+
   var spans = List<Span>()
   for span in unsorted.sorted_by(each => each.start) {
     if spans.last() is some(last) and span.start <= last.end {

@@ -1,7 +1,7 @@
 // The account of a broadcast: what became of each of its moments.
 import ./breaks
 import ./catalog { Catalog, Source }
-import ./spans { Cover, Millis, Span }
+import ./spans { Cover, Millis, Span, covers }
 import ./splice { Pick }
 
 pub table Cause     | explanation: Str {
@@ -71,12 +71,21 @@ spec fn is_sound_recording(catalog: Catalog, picks: [Pick]) -> Bool {
     and every i in 1..picks.size { splice.may_join(catalog, picks[i - 1], picks[i]) }
 }
 
+spec fn omits(entries: [Entry], moment: Int) -> Bool {
+  any entry in entries { entry.fate is :omitted and entry.span.has(moment) }
+}
+
 // Returns none if neither server has listed anything.
 pub fn Timeline.of(catalog: Catalog) -> Timeline? {
   claim (result is none)
     == (catalog.main.segments.is_empty() and catalog.backup.segments.is_empty())
   claim if result is some(made) { catalog.is_broadcast(made.start, made.end) }
   claim if result is some(made) { is_sound_recording(catalog, recorded(made.entries)) }
+  claim if result is some(made) {
+    every moment: Int {
+      if omits(made.entries, moment) { breaks.may_omit(catalog, moment) }
+    }
+  }
 
   broadcast = try catalog.broadcast()
   evidence = Evidence.of(catalog)
@@ -84,6 +93,9 @@ pub fn Timeline.of(catalog: Catalog) -> Timeline? {
   picks = splice.choose(catalog, evidence.breaks)
   for at, pick in picks {
     invariant timeline.start == broadcast.start and recorded(timeline.entries) == picks[..at]
+    invariant every moment: Int {
+      if omits(timeline.entries, moment) { covers(evidence.breaks.spans, moment) }
+    }
 
     timeline.explain_until(pick.span.start, evidence)
     timeline.extend(pick.span.end, :recorded(pick.source))
@@ -103,6 +115,11 @@ fn Timeline.explain_until(edit self, until: Millis, evidence: Evidence) {
   require @end <= until
   claim @start == old @start and @end == until
   claim recorded(@entries) == recorded(old @entries)
+  claim every moment: Int {
+    if omits(@entries, moment) {
+      omits(old @entries, moment) or covers(evidence.breaks.spans, moment)
+    }
+  }
 
   while @end < until {
     fate = evidence.fate_at(@end)
