@@ -64,41 +64,118 @@ pub fn find(catalog: Catalog) -> Cover {
 
   main = catalog.main.segments
   backup = catalog.backup.segments
-  returns = (returns_to_play(main) + returns_to_play(backup)).sorted()
-  Cover.of(marked_spans(main, returns) + marked_spans(backup, returns))
+  cue_ins = (returns_to_play(main) + returns_to_play(backup)).sorted()
+  prove every each in main {
+    if each.cue is :back_to_play { cue_ins.has(each.span.start) }
+  }
+
+  prove every each in backup {
+    if each.cue is :back_to_play { cue_ins.has(each.span.start) }
+  }
+
+  Cover.of(marked_spans(main, backup, cue_ins) + marked_spans(backup, main, cue_ins))
 }
 
 fn returns_to_play(segments: [Segment]) -> List<Millis> {
+  claim every each in segments {
+    if each.cue is :back_to_play { result.has(each.span.start) }
+  }
+
   segments.filter(segment => segment.cue is :back_to_play).map(segment => segment.span.start)
 }
 
-// A break that has reached `reached`, and can take in no segment that ends after `deadline`.
-type OpenBreak { reached: Millis, deadline: Int }
-
-fn marked_spans(segments: [Segment], returns: [Millis]) -> List<Span> {
-  var marked = List<Span>(), open: OpenBreak? = none
+// Returns, in order, the stated ends that no later length or return to play has overruled.
+fn standing_ends(segments: [Segment], cue_ins: [Millis]) -> List<Int> {
+  var ends = List<Int>()
   for segment in segments {
-    open = break_at(segment, open, returns)
-    if open is not none { marked.push(segment.span) }
+    :in_break(some(time_left)) = segment.cue else continue
+    start = segment.span.start
+    if ends.last() is some(earlier) and start < earlier { _ = ends.pop() }
+    if start + time_left <= next_return(cue_ins, start) { ends.push(start + time_left) }
+  }
+
+  ends
+}
+
+fn next_return(cue_ins: [Millis], after: Millis) -> Int {
+  cue_ins.get(cue_ins.partition_point(moment => moment <= after)) else Int.max_value()
+}
+
+// A break that has reached `reached`, and can take in no segment that ends after `deadline`.
+type OpenBreak { reached: Millis, deadline: Int, stated_end: Int? }
+
+// A hole in the list may have hidden the return to play, so only a mark takes a break past one.
+fn OpenBreak.takes_in(self, span: Span) -> Bool { @reached == span.start and span.end <= @deadline }
+
+fn marked_spans(segments: [Segment], other: [Segment], cue_ins: [Millis]) -> List<Span> {
+  proved require cue_ins.is_sorted()
+  claim every span in result {
+    any at, segment in segments { segment.span == span and not overruns(segments, at, span) }
+  }
+
+  claim every span in result {
+    every moment in cue_ins { not (span.start < moment < span.end) }
+  }
+
+  other_ends = standing_ends(other, cue_ins)
+  var marked = List<Span>(), latest: OpenBreak? = none
+  for at, segment in segments {
+    invariant every mark in 0..at {
+      if end_stated_by(segments[mark]) is some(end) and is_same_break(segments, mark, at - 1, end) {
+        latest is some(running) and running.stated_end == end and running.deadline <= end + 500
+      }
+    }
+
+    invariant if latest is some(running) {
+      every moment in cue_ins { not (running.reached < moment < running.deadline) }
+    }
+
+    latest = break_at(segment, latest, cue_ins, other_ends)
+    if edit latest is some(open) and open.takes_in(segment.span) {
+      open.reached = segment.span.end
+      marked.push(segment.span)
+    }
   }
 
   marked
 }
 
-// Returns the break that this segment is part of, given that of the segment before it.
-fn break_at(segment: Segment, before: OpenBreak?, returns: [Millis]) -> OpenBreak? {
+// Returns the break as this segment's mark leaves it. The segment may still not fit inside it.
+fn break_at(
+  segment: Segment,
+  before: OpenBreak?,
+  cue_ins: [Millis],
+  other_ends: [Int],
+) -> OpenBreak? {
   span = segment.span
-
-  // A hole in the list may have hidden the return to play.
-  if before is some(open) and open.reached == span.start and span.end <= open.deadline {
-    if segment.cue is not :in_break(some(_)) { return OpenBreak { ..open, reached: span.end } }
-  }
-
+  if segment.cue is :unmarked { return before }
   :in_break(time_left) = segment.cue else return none
-  allowed = if time_left is some(ms) { ms + max_overrun_ms } else { max_unmarked_ms }
-  next_return = returns.get(returns.partition_point(moment => moment <= span.start))
-  OpenBreak {
-    reached: span.end,
-    deadline: min(span.start + allowed, next_return else Int.max_value()),
+
+  var stated_end: Int? = time_left.map(ms => span.start + ms)
+
+  // A mark that states no length doesn't lengthen a running break.
+  if time_left is none and before is some(running) {
+    if running.stated_end is none and running.takes_in(span) { return before }
+    if running.stated_end is some(end) and span.start < end { stated_end = end }
   }
+
+  limit = if stated_end is some(end) {
+    end + max_overrun_ms
+  } else {
+    unstated_limit(span, other_ends)
+  }
+
+  OpenBreak {
+    reached: span.start,
+    deadline: min(limit, next_return(cue_ins, span.start)),
+    stated_end,
+  }
+}
+
+// Returns how far a break that begins with `first` may go if its own server states no length.
+fn unstated_limit(first: Span, other_ends: [Int]) -> Int {
+  limit = max(first.start + max_unmarked_ms, first.end)
+  other_end =
+    other_ends.get(other_ends.partition_point(end => end <= first.start)) else return limit
+  min(limit, other_end + max_overrun_ms)
 }

@@ -43,6 +43,41 @@ test "a return to play that was missed doesn't cost the rest of the game" {
   expect found("o-".repeat(200)) == [seconds(0, 400)]
 }
 
+test "a marked segment that has some play in it isn't part of a break" {
+  expect found("S-5-3-1-S-") == [seconds(2, 6)]
+  expect found("S-5-o-o-S-") == [seconds(2, 6)]
+  expect found("S-1-S-").is_empty()
+  expect found("S-o-o-S-", "SSSSSiSS") == [seconds(2, 4)]
+  expect found("SSSSSiSS", "S-8-6-S-") == [seconds(2, 4)]
+}
+
+test "a mark with no length doesn't lengthen a break, even after a hole or the other's return" {
+  expect found("7-  o-S-S-S-") == [seconds(0, 2), seconds(4, 6)]
+  expect found("7-o-o-o-S-S-", "S-S-i-") == [seconds(0, 6)]
+}
+
+test "a mark with no length begins a new break once the last is over" {
+  expect found("4-S-o-S-S-i-") == [seconds(0, 10)]
+  expect found("8-i-o-S-S-S-i-", each("", "8-", "8-i-")) == [seconds(0, 2), seconds(4, 12)]
+  expect found("S-S-o-S-S-i-", "4-S-S-") == [seconds(0, 10)]
+}
+
+test "a break with no length of its own ends where the other server says" {
+  expect found("S-o-o-o-S-S-", "S-5-S-S-S-S-") == [seconds(2, 6)]
+  expect found("S-5-S-S-S-S-", "SoSSSSSSSSSS") == [seconds(1, 7)]
+  expect found("o-S-S-S-S-S-", "4-6-") == [seconds(0, 8)]
+  expect found("o-S-S-S-S-S-", "8-2-") == [seconds(0, 4)]
+}
+
+test "each server's own stated length stands, whatever the other states" {
+  expect found("8-o-o-S-S-", "4-S-S-S-S-") == [seconds(0, 8)]
+}
+
+test "a break of unknown length is renewed only by a mark that's past its five minutes" {
+  expect found("o-o-o-{"S-".repeat(200)}") == [seconds(0, 300)]
+  expect found("o{"-".repeat(300)}S-") == [seconds(0, 301)]
+}
+
 // ## One break, however the two servers cut it and mark it
 
 type Quarters = Int where 1 <= it <= 24  // quarters of a second
