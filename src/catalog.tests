@@ -56,6 +56,13 @@ test "a mark may come late, and isn't lost when it slides off the list" {
   expect catalog.main.segments[0].cue == :in_break(30_000)
 }
 
+test "a break's length or its end may come late, on a segment that's already marked" {
+  var catalog = Catalog {}
+  late = each(Cue.in_break(20_000), :back_to_play)
+  for cue in [Cue.in_break(none), late] { _ = catalog.add(:main, Item { ..item(0, 6000), cue }) }
+  expect catalog.main.segments[0].cue == late
+}
+
 test "any segments may be listed, in any order" (listed: List<(Source, u8, u8)>) {
   var catalog = Catalog {}
   for (source, start, length) in listed {

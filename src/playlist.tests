@@ -60,6 +60,11 @@ test "the usual ways to mark a break are read" {
   expect cue_of("#EXT-X-CUE-IN\n#EXT-X-CUE-OUT:15") == :in_break(15_000)
 }
 
+test "a mark with no length doesn't hide the length that the same segment states" {
+  expect cue_of("#EXT-X-CUE-OUT:20\n#EXT-X-CUE-OUT-CONT") == :in_break(20_000)
+  expect cue_of("#EXT-X-CUE-OUT-CONT:20/20\n#EXT-X-CUE-OUT") == :in_break(none)
+}
+
 test "a list that can't be recorded is refused" {
   expect parse("<html>") fails :not_a_playlist
   expect parse("") fails :not_a_playlist
