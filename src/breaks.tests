@@ -140,3 +140,24 @@ test "a break is omitted from its marks up to the first end that either server g
 
   expect find(known).spans == Cover.of(expected).spans
 }
+
+// ## Several marks on one segment
+
+type Seconds = Int where 1 <= it <= 12
+
+// Each poll marks the first of 20 one-second segments, and may add a bare mark after that one.
+test "a break ends by the soonest end that any poll gave" (polls: List<(Seconds?, Bool)>) {
+  var known = Catalog {}, end = 20
+  for (length, adds_bare_mark) in polls {
+    var text = "#EXTM3U\n#EXT-X-PROGRAM-DATE-TIME:1970-01-01T00:00:00Z\n#EXT-X-CUE-OUT"
+    if length is some(stated) {
+      text.add(":{stated}")
+      end = min(end, stated)
+    }
+
+    if adds_bare_mark { text.add("\n#EXT-X-CUE-OUT-CONT") }
+    text.add("\n#EXTINF:1,\na.ts".repeat(20))
+    for item in playlist.parse(text).items { _ = known.add(:main, item) }
+    expect find(known).spans == [seconds(0, end)]
+  }
+}
