@@ -116,8 +116,17 @@ fn Track.list_again(edit self, at: Int, item: Item) -> Span? {
     return none
   }
 
-  if @segments[at].cue is :unmarked { @segments[at].cue = item.cue }
+  if replaces(item.cue, @segments[at].cue) { @segments[at].cue = item.cue }
   known
+}
+
+// A mark may come late. After that, it gives way only to one that ends the break sooner.
+fn replaces(later: Cue, earlier: Cue) -> Bool {
+  match (later, earlier) {
+    (_, :unmarked) | (:back_to_play, _) | (:in_break(some(_)), :in_break(none)) => true
+    (:in_break(some(new_ms)), :in_break(some(old_ms))) => new_ms < old_ms
+    else => false
+  }
 }
 
 fn is_drift(a: Millis, b: Millis) -> Bool { (a - b).abs() <= max_drift_ms }

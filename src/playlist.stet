@@ -73,7 +73,11 @@ fn Draft.read_tag(edit self, line: Str) {
     "#EXT-X-PROGRAM-DATE-TIME" => @start = (parse_date(value) else fail Problem.bad_date).micros()
     "#EXT-X-DISCONTINUITY" => @follows_discontinuity = true
     "#EXT-X-GAP" => @is_missing = true
-    "#EXT-X-CUE-OUT" | "#EXT-X-CUE-OUT-CONT" => @cue = :in_break(break_time_left(name, value))
+    "#EXT-X-CUE-OUT" | "#EXT-X-CUE-OUT-CONT" => {
+      time_left = break_time_left(name, value)
+      is_running = @cue is :in_break(some(ms)) and ms > 0
+      if time_left is not none or not is_running { @cue = :in_break(time_left) }
+    }
     "#EXT-X-CUE-IN" => @cue = :back_to_play
     "#EXT-X-STREAM-INF" => fail Problem.lists_variants
     // The saved segments would be useless without what these tags refer to.
