@@ -1,18 +1,12 @@
 # Notes
 
 ## Open questions
-- **What is a segment list?** SPEC.md names no format. It's taken to be an HLS media playlist whose
-  segments are dated by `EXT-X-PROGRAM-DATE-TIME`.
-- **Do both servers date the same moment alike?** They have to. The bytes are opaque and the numbers
-  differ, so the date is all that identifies a moment. A server with a wrong clock isn't noticed.
-- **Do boundaries "agree" where one server lists nothing?** Here they do. Otherwise a main server
-  that died on a boundary of its own would cost the rest of the game. Whatever lies between the last
-  segment of one server and the first of the other is reported as a gap.
-- **How long is the broadcast?** From the first moment that either server was seen to list, to the
-  last. What slid off both lists before the command started isn't known, and isn't counted.
-- **What if only one server marks a break?** It's a break.
-- **Should a hole be filled even if the boundaries never agree?** Not here. It's reported as a gap,
-  and the other server's segments are kept as spares, for an editor.
+- **Does one server's stated end hold for the other's marks that state no length?** Here it does,
+  even if those marks began first. Otherwise a server that gives no length and no `CUE-IN` would cost
+  five minutes of play. If both state lengths and they differ, each stands, so the longer is omitted.
+- **Is a break still "running" once only the other server has returned to play?** For a server that
+  goes on marking it, yes. Its marks with no length are held to the end that it stated, and don't
+  begin a new break of five minutes.
 
 ## Rules that must always hold
 1. No moment of play appears twice or out of order.
@@ -21,28 +15,44 @@
 3. Recorded time, omitted breaks and reported gaps add up to the broadcast's length, to the
    millisecond.
 4. What the timeline calls recorded is on the disk, whole, and is the footage of that moment.
-5. Play is never thrown away as a commercial, and a lost moment is never passed off as one.
-6. Trouble at one server doesn't cost play that the other can supply within rule 2.
+5. Play is never thrown away as a commercial: no moment is omitted past the end that its break's
+   marks give, apart from the half second allowed.
+6. Play that was lost is reported as a gap, never as a break.
+7. Trouble at one server doesn't cost play that the other can supply within rule 2.
 
 ## Other rules
 Lists
+- The broadcast runs from the first moment that either server was seen to list, to the last. What
+  slid off both lists before the command started isn't counted.
 - Sequence numbers are ignored. Each list is polled every second, even after it has ended.
 - A list with encryption, byte ranges, an initialization section or other playlists can't be read.
 - No date is carried across a discontinuity. A segment there waits until its list dates it.
 - A server's dates may drift by 100 ms between polls or neighbors. Two servers' boundaries agree if
   they're within 2 ms, and the first that was seen is used.
+- Where one server lists nothing, any boundary of the other counts as agreed. Whatever lies between
+  the last segment of one and the first of the other is a gap.
 - A segment that overlaps a different, earlier one from the same server is ignored.
 
 Breaks
 - A break is marked by `EXT-X-CUE-OUT` or `EXT-X-CUE-OUT-CONT`. Other marks, such as
-  `EXT-X-DATERANGE`, are ignored, so those commercials are recorded.
+  `EXT-X-DATERANGE`, are ignored, so those commercials are recorded. What only one server marks is
+  a break.
 - It carries on through unmarked segments until the first of: either server's `EXT-X-CUE-IN`, its
   stated length plus half a second, five minutes if it states none, or a hole in the list.
-- A segment that's partly play is recorded whole, and all of it counts as recorded time.
+- A segment that's partly play is recorded whole, and all of it counts as recorded time. So a marked
+  segment isn't a break if it ends more than half a second after the stated end, or if either
+  server's `EXT-X-CUE-IN` falls strictly inside it.
+- A mark that states a length sets the break's end afresh.
+- A mark that states none belongs to a running break if its segment starts before the stated end,
+  even after a hole, and doesn't lengthen it. At or after that end, it begins a new break.
+- If polls mark one segment differently, the mark that ends the break soonest stands.
+- An `EXT-X-CUE-IN` that's followed by a break mark on the same segment counts only as that mark.
 
 Fetching
 - Between two agreed boundaries, the recording uses the server with more play saved, or the main one
   if they're level.
+- If the boundaries never agree, a hole stays a gap, and the other server's segments are kept as
+  spares, for an editor.
 - A backup segment is held back for a quarter of its remaining life, and at most 15 s, unless the
   main list can't be read. It isn't fetched if the main server has by then made it needless.
 - Each server has four downloads at once, and none starts while its list can't be read. A call is
@@ -56,6 +66,8 @@ Fetching
 Saving
 - The reports and the catalog are saved about every 5 s, so a kill forgets at most the last few
   seconds' downloads. The next run fetches them again if they're still listed.
+- Each run works out the breaks again from the saved marks. Time that's no longer a break is fetched
+  if it's still listed, and is otherwise a gap.
 - Nothing in the folder is ever removed, and only one run can use it at a time.
 - If only one list ends, the broadcast counts as ended once `--patience` has run out, provided that
   the other server listed nothing later.

@@ -12,6 +12,9 @@ until both lists have ended, or until neither server has had anything new for `-
 default). Ctrl-C stops it with its reports up to date. After a stop or a crash, the same command
 carries on. Give each game a folder of its own.
 
+Both servers must share a clock. A segment's date is all that identifies its moment, and a server
+whose clock is wrong isn't noticed.
+
 | In the folder | What it is |
 |-|-|
 | `timeline.json` | Each recorded segment, break and gap, in order, with the totals |
@@ -32,10 +35,14 @@ rules:
 - Each recorded entry is one whole segment that's noted as saved from that server.
 - Wherever the recording changes server, there's a moment between the two segments that's inside no
   noted segment of either server.
+- Each moment that's called a break is in a noted segment that has neither server's `CUE-IN` strictly
+  inside it, and that ends at most half a second after the end that its own server last stated for
+  that break. Marks with no length don't move that end, unless they start at or after it.
 
 ## What's only tested
-- Reading the lists, dating their segments and finding the breaks, and so whether time that isn't
-  recorded is called a break or a gap.
+- Reading the lists and their marks, and dating their segments.
+- The rest of finding the breaks: that each begins at a mark, that marked commercials are omitted,
+  and where a break stops at a hole, after a `CUE-IN`, or if its own server states no length.
 - That no allowed recording from the saved segments has more play. It's compared with a slow model.
 - What's fetched and when, that a saved file has the right moment's bytes, and writing the timeline
   to its files. The whole command runs against fake servers that stall, fail and restart, with kills,
