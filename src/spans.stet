@@ -20,6 +20,11 @@ pub spec fn covers(spans: [Span], moment: Int) -> Bool {
   any span in spans { span.has(moment) }
 }
 
+// How many of the milliseconds from `start` to `end` are in none of the spans.
+pub spec fn uncovered_ms(spans: [Span], start: Int, end: Int) -> Int {
+  range_list(start, end).count(moment => not covers(spans, moment))
+}
+
 pub fn date_text(moment: Millis) -> Text { time.format_ms(Moment.from_ms(moment)) }
 
 // A set of moments. Its spans are in order, and don't touch.
@@ -29,12 +34,14 @@ pub type Cover { pub readonly spans: List<Span> }
   }
 
 pub fn Cover.of(unsorted: [Span]) -> Cover {
-  claim every moment: Int {
-    if covers(result.spans, moment) { covers(unsorted, moment) }
-  }
+  claim every moment: Int { covers(result.spans, moment) == covers(unsorted, moment) }
 
   var spans = List<Span>()
-  for span in unsorted.sorted_by(each => each.start) {
+  sorted = unsorted.sorted_by(each => each.start)
+  for at, span in sorted {
+    invariant every moment: Int { covers(spans, moment) == covers(sorted[..at], moment) }
+    invariant if spans.last() is some(last) { at > 0 and last.start <= sorted[at - 1].start }
+
     if spans.last() is some(last) and span.start <= last.end {
       spans[spans.size - 1] = Span { start: last.start, end: max(last.end, span.end) }
     } else {
@@ -46,10 +53,14 @@ pub fn Cover.of(unsorted: [Span]) -> Cover {
 }
 
 pub fn Cover.has(self, moment: Millis) -> Bool {
+  claim result == covers(@spans, moment)
+
   @first_ending_after(moment) is some(span) and span.start <= moment
 }
 
 pub fn Cover.has_all(self, wanted: Span) -> Bool {
+  claim result == every moment in wanted.start..wanted.end { covers(@spans, moment) }
+
   @first_ending_after(wanted.start) is some(span)
     and span.start <= wanted.start
     and wanted.end <= span.end
@@ -57,8 +68,13 @@ pub fn Cover.has_all(self, wanted: Span) -> Bool {
 
 // Returns how many milliseconds of `whole` aren't in this cover.
 pub fn Cover.length_outside(self, whole: Span) -> Int {
+  claim result == uncovered_ms(@spans, whole.start, whole.end)
+
   var outside = 0, moment = whole.start
   while moment < whole.end {
+    invariant whole.start <= moment <= whole.end
+    invariant outside == uncovered_ms(@spans, whole.start, moment)
+
     edge = @next_edge(moment, whole.end)
     if not @has(moment) { outside += edge - moment }
     moment = edge
@@ -69,6 +85,9 @@ pub fn Cover.length_outside(self, whole: Span) -> Int {
 
 // Returns the first moment after this one at which `has` changes, or `limit` if that's sooner.
 pub fn Cover.next_edge(self, moment: Millis, limit: Millis) -> Millis {
+  claim result <= limit and (moment < result or limit <= moment)
+  claim every later in moment..result { covers(@spans, later) == covers(@spans, moment) }
+
   span = @first_ending_after(moment) else return limit
   min(if span.start > moment { span.start } else { span.end }, limit)
 }
