@@ -36,24 +36,51 @@ spec fn overruns(segments: [Segment], at: Int, span: Span) -> Bool {
   }
 }
 
-spec fn has_return_inside(catalog: Catalog, span: Span) -> Bool {
-  any each in catalog.main.segments + catalog.backup.segments {
-    each.cue is :back_to_play and span.start < each.span.start < span.end
+// The segment's own server has stated an end for its break.
+spec fn has_stated_end(segments: [Segment], at: Int) -> Bool {
+  any mark, marked in segments {
+    mark <= at and end_stated_by(marked) is some(end) and is_same_break(segments, mark, at, end)
   }
 }
 
-spec fn may_omit_from(segments: [Segment], catalog: Catalog, moment: Int) -> Bool {
-  any at, segment in segments {
-    segment.span.has(moment)
-      and not overruns(segments, at, segment.span)
-      and not has_return_inside(catalog, segment.span)
+// `mark` is marked as a break, and unmarked segments lead from it to `at` with no hole.
+spec fn leads_to(segments: [Segment], mark: Int, at: Int) -> Bool {
+  0 <= mark <= at < segments.size
+    and segments[mark].cue is :in_break(_)
+    and every i in mark + 1..=at {
+      segments[i].cue is :unmarked and segments[i - 1].span.end == segments[i].span.start
+    }
+}
+
+spec fn returns_between(segments: [Segment], start: Int, end: Int) -> Bool {
+  any each in segments { each.cue is :back_to_play and start < each.span.start < end }
+}
+
+// A break that states no length has lasted five minutes, and more than its marked segment.
+spec fn is_stale(marked: Span, span: Span) -> Bool {
+  span.end > marked.start + 300_000 and span.end > marked.end
+}
+
+// The segment at `at` is part of the break that `mark` marks, and neither server has returned to
+// play since.
+spec fn is_in_break(own: [Segment], other: [Segment], mark: Int, at: Int) -> Bool {
+  leads_to(own, mark, at)
+    and not returns_between(own, own[mark].span.start, own[at].span.end)
+    and not returns_between(other, own[mark].span.start, own[at].span.end)
+    and not overruns(own, at, own[at].span)
+    and (has_stated_end(own, at) or not is_stale(own[mark].span, own[at].span))
+}
+
+spec fn may_omit_from(own: [Segment], other: [Segment], moment: Int) -> Bool {
+  any at, segment in own {
+    segment.span.has(moment) and any mark in 0..=at { is_in_break(own, other, mark, at) }
   }
 }
 
-// The moment is in a segment that neither overruns its break nor has a return to play inside it.
+// The moment is in a segment that one server's marks put wholly inside a break.
 pub spec fn may_omit(catalog: Catalog, moment: Int) -> Bool {
-  may_omit_from(catalog.main.segments, catalog, moment)
-    or may_omit_from(catalog.backup.segments, catalog, moment)
+  may_omit_from(catalog.main.segments, catalog.backup.segments, moment)
+    or may_omit_from(catalog.backup.segments, catalog.main.segments, moment)
 }
 
 // Returns the moments that either server marks as a break.
@@ -109,29 +136,64 @@ fn OpenBreak.takes_in(self, span: Span) -> Bool { @reached == span.start and spa
 
 fn marked_spans(segments: [Segment], other: [Segment], cue_ins: [Millis]) -> List<Span> {
   proved require cue_ins.is_sorted()
-  claim every span in result {
-    any at, segment in segments { segment.span == span and not overruns(segments, at, span) }
+  proved require every i in 1..segments.size { segments[i - 1].span.end <= segments[i].span.start }
+  proved require every each in segments {
+    if each.cue is :back_to_play { cue_ins.has(each.span.start) }
   }
 
-  claim every span in result {
-    every moment in cue_ins { not (span.start < moment < span.end) }
+  proved require every each in other {
+    if each.cue is :back_to_play { cue_ins.has(each.span.start) }
+  }
+
+  claim every moment: Int {
+    if covers(result, moment) { may_omit_from(segments, other, moment) }
   }
 
   other_ends = standing_ends(other, cue_ins)
   var marked = List<Span>(), latest: OpenBreak? = none
+  spec var mark = 0
   for at, segment in segments {
-    invariant every mark in 0..at {
-      if end_stated_by(segments[mark]) is some(end) and is_same_break(segments, mark, at - 1, end) {
+    invariant every k in 0..at {
+      if end_stated_by(segments[k]) is some(end) and is_same_break(segments, k, at - 1, end) {
         latest is some(running) and running.stated_end == end and running.deadline <= end + 500
       }
     }
 
     invariant if latest is some(running) {
-      every moment in cue_ins { not (running.reached < moment < running.deadline) }
+      0 <= mark < at
+        and segments[mark].cue is :in_break(_)
+        and (every i in mark + 1..at { segments[i].cue is :unmarked })
+        and (every moment in cue_ins {
+          not (segments[mark].span.start < moment < running.deadline)
+        })
     }
+
+    invariant if latest is some(running) {
+      running.reached < segments[at - 1].span.end
+        or (running.reached == segments[at - 1].span.end and leads_to(segments, mark, at - 1))
+    }
+
+    invariant if latest is some(running) {
+      if running.stated_end is some(end) {
+        any k in 0..at {
+          end_stated_by(segments[k]) == end and is_same_break(segments, k, at - 1, end)
+        }
+      } else {
+        running.deadline <= max(segments[mark].span.start + 300_000, segments[mark].span.end)
+      }
+    }
+
+    invariant every moment: Int {
+      if covers(marked, moment) { may_omit_from(segments, other, moment) }
+    }
+
+    spec mark = if segment.cue is :unmarked { mark } else { at }
 
     latest = break_at(segment, latest, cue_ins, other_ends)
     if edit latest is some(open) and open.takes_in(segment.span) {
+      prove leads_to(segments, mark, at)
+      prove not overruns(segments, at, segment.span)
+      prove is_in_break(segments, other, mark, at)
       open.reached = segment.span.end
       marked.push(segment.span)
     }
