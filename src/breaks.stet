@@ -3,7 +3,7 @@
 // A mark slides off a list long before its break is over, so a break carries on through unmarked
 // segments. Omitting play is far worse than keeping a commercial, so the first sign that a break
 // may be over ends it.
-import ./catalog { Catalog, Segment }
+import ./catalog { Catalog, Segment, all_in_order, is_in_order }
 import ./spans { Cover, Millis, Span, covers }
 
 // How long a break of unknown length may go on without another mark.
@@ -61,6 +61,26 @@ spec fn is_stale(marked: Span, span: Span) -> Bool {
   span.end > marked.start + 300_000 and span.end > marked.end
 }
 
+// The segment at `mark` states an end, and neither a return to play nor a new length comes first.
+spec fn is_standing_end(own: [Segment], other: [Segment], mark: Int, end: Int) -> Bool {
+  0 <= mark < own.size
+    and end_stated_by(own[mark]) == end
+    and not returns_between(own, own[mark].span.start, end)
+    and not returns_between(other, own[mark].span.start, end)
+    and every i in mark + 1..own.size { end_stated_by(own[i]) is none or end <= own[i].span.start }
+}
+
+// The span ends more than half a second after an end that the other server states, for a break
+// that was still running at `marked`.
+spec fn overruns_other(own: [Segment], other: [Segment], marked: Span, span: Span) -> Bool {
+  any mark, stating in other {
+    end_stated_by(stating) is some(end)
+      and is_standing_end(other, own, mark, end)
+      and marked.start < end
+      and span.end > end + 500
+  }
+}
+
 // The segment at `at` is part of the break that `mark` marks, and neither server has returned to
 // play since.
 spec fn is_in_break(own: [Segment], other: [Segment], mark: Int, at: Int) -> Bool {
@@ -68,7 +88,9 @@ spec fn is_in_break(own: [Segment], other: [Segment], mark: Int, at: Int) -> Boo
     and not returns_between(own, own[mark].span.start, own[at].span.end)
     and not returns_between(other, own[mark].span.start, own[at].span.end)
     and not overruns(own, at, own[at].span)
-    and (has_stated_end(own, at) or not is_stale(own[mark].span, own[at].span))
+    and (has_stated_end(own, at)
+      or not (is_stale(own[mark].span, own[at].span)
+        or overruns_other(own, other, own[mark].span, own[at].span)))
 }
 
 spec fn may_omit_from(own: [Segment], other: [Segment], moment: Int) -> Bool {
@@ -89,32 +111,76 @@ pub fn find(catalog: Catalog) -> Cover {
     if covers(result.spans, moment) { may_omit(catalog, moment) }
   }
 
+  proof all_in_order(catalog.main.segments)
+  proof all_in_order(catalog.backup.segments)
+
   main = catalog.main.segments
   backup = catalog.backup.segments
   cue_ins = (returns_to_play(main) + returns_to_play(backup)).sorted()
-  prove every each in main {
-    if each.cue is :back_to_play { cue_ins.has(each.span.start) }
-  }
-
-  prove every each in backup {
-    if each.cue is :back_to_play { cue_ins.has(each.span.start) }
+  prove every moment: Millis {
+    cue_ins.has(moment) == (returns_at(main, moment) or returns_at(backup, moment))
   }
 
   Cover.of(marked_spans(main, backup, cue_ins) + marked_spans(backup, main, cue_ins))
 }
 
+spec fn returns_at(segments: [Segment], moment: Int) -> Bool {
+  any each in segments { each.cue is :back_to_play and each.span.start == moment }
+}
+
+spec fn are_the_returns(cue_ins: [Millis], own: [Segment], other: [Segment]) -> Bool {
+  cue_ins.is_sorted()
+    and (every moment in cue_ins { returns_at(own, moment) or returns_at(other, moment) })
+    and (every each in own {
+      each.cue is not :back_to_play or cue_ins.has(each.span.start)
+    })
+    and (every each in other {
+      each.cue is not :back_to_play or cue_ins.has(each.span.start)
+    })
+}
+
 fn returns_to_play(segments: [Segment]) -> List<Millis> {
-  claim every each in segments {
-    if each.cue is :back_to_play { result.has(each.span.start) }
-  }
+  claim every moment: Millis { result.has(moment) == returns_at(segments, moment) }
 
   segments.filter(segment => segment.cue is :back_to_play).map(segment => segment.span.start)
 }
 
+spec fn stands(segments: [Segment], cue_ins: [Millis], mark: Int, end: Int) -> Bool {
+  0 <= mark < segments.size
+    and (every moment in cue_ins { not (segments[mark].span.start < moment < end) })
+    and every i in mark + 1..segments.size {
+      end_stated_by(segments[i]) is none or end <= segments[i].span.start
+    }
+}
+
 // Returns, in order, the stated ends that no later length or return to play has overruled.
 fn standing_ends(segments: [Segment], cue_ins: [Millis]) -> List<Int> {
+  proved require cue_ins.is_sorted() and is_in_order(segments)
+  claim result.is_sorted()
+  claim every mark in 0..segments.size {
+    if end_stated_by(segments[mark]) is some(end) and stands(segments, cue_ins, mark, end) {
+      result.has(end)
+    }
+  }
+
   var ends = List<Int>()
-  for segment in segments {
+  for at, segment in segments {
+    invariant ends.is_sorted()
+    invariant every i in 0..ends.size - 1 { at > 0 and ends[i] <= segments[at - 1].span.start }
+    invariant every mark in 0..at {
+      if end_stated_by(segments[mark]) is some(end) and stands(segments, cue_ins, mark, end) {
+        ends.has(end)
+      }
+    }
+
+    invariant every mark in 0..at {
+      if end_stated_by(segments[mark]) is some(end) and stands(segments, cue_ins, mark, end) {
+        every i in at..segments.size {
+          end_stated_by(segments[i]) is none or end <= segments[i].span.start
+        }
+      }
+    }
+
     :in_break(some(time_left)) = segment.cue else continue
     start = segment.span.start
     if ends.last() is some(earlier) and start < earlier { _ = ends.pop() }
@@ -135,16 +201,8 @@ type OpenBreak { reached: Millis, deadline: Int, stated_end: Int? }
 fn OpenBreak.takes_in(self, span: Span) -> Bool { @reached == span.start and span.end <= @deadline }
 
 fn marked_spans(segments: [Segment], other: [Segment], cue_ins: [Millis]) -> List<Span> {
-  proved require cue_ins.is_sorted()
-  proved require every i in 1..segments.size { segments[i - 1].span.end <= segments[i].span.start }
-  proved require every each in segments {
-    if each.cue is :back_to_play { cue_ins.has(each.span.start) }
-  }
-
-  proved require every each in other {
-    if each.cue is :back_to_play { cue_ins.has(each.span.start) }
-  }
-
+  proved require are_the_returns(cue_ins, segments, other)
+  proved require is_in_order(segments) and is_in_order(other)
   claim every moment: Int {
     if covers(result, moment) { may_omit_from(segments, other, moment) }
   }
@@ -180,6 +238,9 @@ fn marked_spans(segments: [Segment], other: [Segment], cue_ins: [Millis]) -> Lis
         }
       } else {
         running.deadline <= max(segments[mark].span.start + 300_000, segments[mark].span.end)
+          and every end in other_ends {
+            end <= segments[mark].span.start or running.deadline <= end + 500
+          }
       }
     }
 

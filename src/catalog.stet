@@ -24,12 +24,16 @@ pub type Track { pub readonly segments: List<Segment> = [] }
   // They're in order, and none overlaps another.
   claim every i in 1..@segments.size { @segments[i - 1].span.end <= @segments[i].span.start }
 
-// The track's claim is about neighbors, so that it's quick to test on a saved catalog.
-proof fn all_in_order(segments: [Segment]) {
-  require every i in 1..segments.size { segments[i - 1].span.end <= segments[i].span.start }
-  claim every j in 0..segments.size {
+pub spec fn is_in_order(segments: [Segment]) -> Bool {
+  every j in 0..segments.size {
     every i in 0..j { segments[i].span.end <= segments[j].span.start }
   }
+}
+
+// The track's claim is about neighbors, so that it's quick to test on a saved catalog.
+pub proof fn all_in_order(segments: [Segment]) {
+  require every i in 1..segments.size { segments[i - 1].span.end <= segments[i].span.start }
+  claim is_in_order(segments)
 
   if segments.size > 1 { all_in_order(segments[..segments.size - 1]) }
 }
