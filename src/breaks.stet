@@ -105,10 +105,28 @@ pub spec fn may_omit(catalog: Catalog, moment: Int) -> Bool {
     or may_omit_from(catalog.backup.segments, catalog.main.segments, moment)
 }
 
+// This leaves out only the unmarked segments of a break that states no length.
+spec fn must_omit_from(own: [Segment], other: [Segment], moment: Int) -> Bool {
+  any at, segment in own {
+    segment.span.has(moment) and any mark in 0..=at {
+      is_in_break(own, other, mark, at) and (mark == at or has_stated_end(own, at))
+    }
+  }
+}
+
+pub spec fn must_omit(catalog: Catalog, moment: Int) -> Bool {
+  must_omit_from(catalog.main.segments, catalog.backup.segments, moment)
+    or must_omit_from(catalog.backup.segments, catalog.main.segments, moment)
+}
+
 // Returns the moments that either server marks as a break.
 pub fn find(catalog: Catalog) -> Cover {
   claim every moment: Int {
     if covers(result.spans, moment) { may_omit(catalog, moment) }
+  }
+
+  claim every moment: Int {
+    if must_omit(catalog, moment) { covers(result.spans, moment) }
   }
 
   proof all_in_order(catalog.main.segments)
@@ -157,6 +175,12 @@ spec fn stands(segments: [Segment], cue_ins: [Millis], mark: Int, end: Int) -> B
 fn standing_ends(segments: [Segment], cue_ins: [Millis]) -> List<Int> {
   proved require cue_ins.is_sorted() and is_in_order(segments)
   claim result.is_sorted()
+  claim every end in result {
+    any mark in 0..segments.size {
+      end_stated_by(segments[mark]) == end and stands(segments, cue_ins, mark, end)
+    }
+  }
+
   claim every mark in 0..segments.size {
     if end_stated_by(segments[mark]) is some(end) and stands(segments, cue_ins, mark, end) {
       result.has(end)
@@ -166,6 +190,12 @@ fn standing_ends(segments: [Segment], cue_ins: [Millis]) -> List<Int> {
   var ends = List<Int>()
   for at, segment in segments {
     invariant ends.is_sorted()
+    invariant every end in ends {
+      any mark in 0..at {
+        end_stated_by(segments[mark]) == end and stands(segments[..at], cue_ins, mark, end)
+      }
+    }
+
     invariant every i in 0..ends.size - 1 { at > 0 and ends[i] <= segments[at - 1].span.start }
     invariant every mark in 0..at {
       if end_stated_by(segments[mark]) is some(end) and stands(segments, cue_ins, mark, end) {
@@ -205,6 +235,10 @@ fn marked_spans(segments: [Segment], other: [Segment], cue_ins: [Millis]) -> Lis
   proved require is_in_order(segments) and is_in_order(other)
   claim every moment: Int {
     if covers(result, moment) { may_omit_from(segments, other, moment) }
+  }
+
+  claim every moment: Int {
+    if must_omit_from(segments, other, moment) { covers(result, moment) }
   }
 
   other_ends = standing_ends(other, cue_ins)
@@ -248,9 +282,37 @@ fn marked_spans(segments: [Segment], other: [Segment], cue_ins: [Millis]) -> Lis
       if covers(marked, moment) { may_omit_from(segments, other, moment) }
     }
 
+    invariant every from in 0..at {
+      if leads_to(segments, from, at - 1) { latest is not none and mark == from }
+    }
+
+    invariant if latest is some(running) and running.stated_end is some(end) {
+      running.deadline == min(end + 500, next_return(cue_ins, segments[mark].span.start))
+        and (not leads_to(segments, mark, at - 1)
+          or running.deadline < segments[at - 1].span.end
+          or running.reached == segments[at - 1].span.end)
+    }
+
+    invariant every done in 0..at {
+      every from in 0..=done {
+        if is_in_break(segments, other, from, done)
+            and (from == done or has_stated_end(segments, done)) {
+          marked.has(segments[done].span)
+        }
+      }
+    }
+
     spec mark = if segment.cue is :unmarked { mark } else { at }
 
     latest = break_at(segment, latest, cue_ins, other_ends)
+    prove if is_in_break(segments, other, at, at) and not has_stated_end(segments, at) {
+      latest is some(open) and open.takes_in(segment.span)
+    }
+
+    prove if is_in_break(segments, other, mark, at) and has_stated_end(segments, at) {
+      latest is some(open) and open.takes_in(segment.span)
+    }
+
     if edit latest is some(open) and open.takes_in(segment.span) {
       prove leads_to(segments, mark, at)
       prove not overruns(segments, at, segment.span)
