@@ -19,6 +19,14 @@ pub fn Source.other(self) -> Source {
 
 pub data Segment is Json { span: Span, cue: Cue = :unmarked, is_saved: Bool = false }
 
+pub spec fn is_listed_at(segments: [Segment], moment: Int) -> Bool {
+  any segment in segments { segment.span.has(moment) }
+}
+
+pub spec fn is_saved_at(segments: [Segment], moment: Int) -> Bool {
+  any segment in segments { segment.is_saved and segment.span.has(moment) }
+}
+
 // One server's segments.
 pub type Track { pub readonly segments: List<Segment> = [] }
   // They're in order, and none overlaps another.

@@ -1,6 +1,6 @@
 // The account of a broadcast: what became of each of its moments.
 import ./breaks
-import ./catalog { Catalog, Source }
+import ./catalog { Catalog, Source, is_listed_at, is_saved_at }
 import ./spans { Cover, Millis, Span, covers }
 import ./splice { Pick }
 
@@ -75,6 +75,28 @@ spec fn omits(entries: [Entry], moment: Int) -> Bool {
   any entry in entries { entry.fate is :omitted and entry.span.has(moment) }
 }
 
+// The cause of a gap at this moment, or none if it's in a break.
+spec fn cause_at(catalog: Catalog, commercials: [Span], moment: Int) -> Cause? {
+  segments = catalog.main.segments + catalog.backup.segments
+  if covers(commercials, moment) { return none }
+  if is_saved_at(segments, moment) { return :boundaries_differ }
+  if is_listed_at(segments, moment) { :not_fetched } else { :not_listed }
+}
+
+spec fn is_gap(entries: [Entry], moment: Int) -> Bool {
+  any entry in entries { entry.fate is :gap(_) and entry.span.has(moment) }
+}
+
+spec fn has_true_causes(entries: [Entry], catalog: Catalog, commercials: [Span]) -> Bool {
+  every entry in entries {
+    if entry.fate is :gap(cause) {
+      every moment in entry.span.start..entry.span.end {
+        cause_at(catalog, commercials, moment) == cause
+      }
+    }
+  }
+}
+
 // Returns none if neither server has listed anything.
 pub fn Timeline.of(catalog: Catalog) -> Timeline? {
   claim (result is none)
@@ -87,6 +109,16 @@ pub fn Timeline.of(catalog: Catalog) -> Timeline? {
     }
   }
 
+  claim if result is some(made) {
+    every moment: Int {
+      if breaks.must_omit(catalog, moment) { not is_gap(made.entries, moment) }
+    }
+  }
+
+  claim if result is some(made) {
+    has_true_causes(made.entries, catalog, breaks.find(catalog).spans)
+  }
+
   broadcast = try catalog.broadcast()
   evidence = Evidence.of(catalog)
   var timeline = Timeline { start: broadcast.start, end: broadcast.start, entries: [] }
@@ -96,6 +128,8 @@ pub fn Timeline.of(catalog: Catalog) -> Timeline? {
     invariant every moment: Int {
       if omits(timeline.entries, moment) { covers(evidence.breaks.spans, moment) }
     }
+
+    invariant evidence.explains(timeline.entries)
 
     timeline.explain_until(pick.span.start, evidence)
     timeline.extend(pick.span.end, :recorded(pick.source))
@@ -121,10 +155,18 @@ fn Timeline.explain_until(edit self, until: Millis, evidence: Evidence) {
     }
   }
 
+  claim if evidence.explains(old @entries) { evidence.explains(@entries) }
+
   while @end < until {
     fate = evidence.fate_at(@end)
     var edge = evidence.next_edge(@end, until)
-    while edge < until and evidence.fate_at(edge) == fate { edge = evidence.next_edge(edge, until) }
+    while edge < until and evidence.fate_at(edge) == fate {
+      invariant @end < edge <= until
+      invariant every moment in @end..edge { evidence.gives(fate, moment) }
+
+      edge = evidence.next_edge(edge, until)
+    }
+
     @extend(edge, fate)
   }
 }
@@ -132,7 +174,31 @@ fn Timeline.explain_until(edit self, until: Millis, evidence: Evidence) {
 // What's known about the moments that aren't recorded.
 type Evidence { breaks: Cover, saved: Cover, listed: Cover }
 
+spec fn Evidence.gives(self, fate: Fate, moment: Int) -> Bool {
+  if covers(@breaks.spans, moment) { return fate is :omitted }
+  if covers(@saved.spans, moment) { return fate is :gap(:boundaries_differ) }
+  if covers(@listed.spans, moment) { fate is :gap(:not_fetched) } else { fate is :gap(:not_listed) }
+}
+
+spec fn Evidence.explains(self, entries: [Entry]) -> Bool {
+  every entry in entries {
+    entry.fate is :recorded(_)
+      or every moment in entry.span.start..entry.span.end { @gives(entry.fate, moment) }
+  }
+}
+
 fn Evidence.of(catalog: Catalog) -> Evidence {
+  claim result.breaks == breaks.find(catalog)
+  claim every moment: Int {
+    covers(result.saved.spans, moment)
+      == is_saved_at(catalog.main.segments + catalog.backup.segments, moment)
+  }
+
+  claim every moment: Int {
+    covers(result.listed.spans, moment)
+      == is_listed_at(catalog.main.segments + catalog.backup.segments, moment)
+  }
+
   segments = catalog.main.segments + catalog.backup.segments
   Evidence {
     breaks: breaks.find(catalog),
