@@ -176,7 +176,11 @@ pub fn Track.overlapping(self, span: Span) -> [Segment] {
     @segments.has(segment) and segment.span.start < span.end and span.start < segment.span.end
   }
 
-  claim every i in 1..result.size { result[i - 1].span.end <= result[i].span.start }
+  claim every segment in @segments {
+    if segment.span.start < span.end and span.start < segment.span.end { result.has(segment) }
+  }
+
+  claim is_in_order(result)
 
   proof all_in_order(@segments)
 

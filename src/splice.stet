@@ -2,8 +2,10 @@
 //
 // The boundaries that the servers agree on divide the broadcast into stretches. The recording can't
 // change server inside a stretch, and can at either end, so each stretch is decided by itself.
-import ./catalog { Catalog, Segment, Source }
-import ./spans { Cover, Millis, Span }
+import ./catalog { Catalog, Segment, Source, Track, is_in_order, is_listed_at, is_saved_at }
+import ./spans { Cover, Millis, Span, covers, uncovered_ms }
+
+part proofs/splice
 
 pub data Pick { source: Source, span: Span }
 
@@ -25,6 +27,16 @@ pub spec fn is_saved_segment(catalog: Catalog, pick: Pick) -> Bool {
     :main => catalog.main.segments.any(each => each.is_saved and each.span == pick.span)
     :backup => catalog.backup.segments.any(each => each.is_saved and each.span == pick.span)
   }
+}
+
+// How much play, from `start` to `end`, one server hasn't got saved.
+pub spec fn unsaved_ms(segments: [Segment], commercials: [Span], start: Int, end: Int) -> Int {
+  range_list(start, end)
+    .count(moment => not is_saved_at(segments, moment) and not covers(commercials, moment))
+}
+
+pub spec fn has_all_play(segments: [Segment], commercials: [Span], start: Int, end: Int) -> Bool {
+  every moment in start..end { is_saved_at(segments, moment) or covers(commercials, moment) }
 }
 
 // Returns the recording's segments, in order. Each stretch comes from the server that has more of
@@ -57,8 +69,8 @@ fn choose_in(stretch: Span, catalog: Catalog, breaks: Cover) -> List<Pick> {
     result[i - 1].source == result[i].source and result[i - 1].span.end <= result[i].span.start
   }
 
-  from_main = saved_play(catalog.main.overlapping(stretch), breaks)
-  from_backup = saved_play(catalog.backup.overlapping(stretch), breaks)
+  from_main = saved_play(catalog.main, stretch, breaks)
+  from_backup = saved_play(catalog.backup, stretch, breaks)
   source: Source = if from_backup > from_main { :backup } else { :main }
   segments = catalog.track(source).overlapping(stretch)
   var picks = List<Pick>()
@@ -75,14 +87,46 @@ fn choose_in(stretch: Span, catalog: Catalog, breaks: Cover) -> List<Pick> {
 // segments aren't needed. A stretch that the backup hasn't listed to its end may yet grow to take
 // in a hole, so it doesn't count.
 pub fn complete_on_main(catalog: Catalog, breaks: Cover) -> Cover {
+  claim every moment: Int {
+    if covers(result.spans, moment) {
+      is_saved_at(catalog.main.segments, moment) or covers(breaks.spans, moment)
+    }
+  }
+
   backup_end = catalog.backup.segments.last()?.span.end else return Cover.of([])
-  Cover.of(stretches(catalog).filter(stretch => {
+  complete = stretches(catalog).filter(stretch => {
     stretch.end <= backup_end
-      and saved_play(catalog.main.overlapping(stretch), breaks) == breaks.length_outside(stretch)
-  }))
+      and saved_play(catalog.main, stretch, breaks) == breaks.length_outside(stretch)
+  })
+
+  prove every stretch in complete {
+    has_all_play(catalog.main.segments, breaks.spans, stretch.start, stretch.end)
+  } by {
+    nothing_unsaved(catalog.main.segments, breaks.spans, stretch.start, stretch.end)
+  }
+
+  Cover.of(complete)
 }
 
-fn saved_play(segments: [Segment], breaks: Cover) -> Int {
+fn saved_play(track: Track, stretch: Span, breaks: Cover) -> Int {
+  proved require track.segments.all(
+    segment => not (segment.span.start < stretch.start < segment.span.end)
+  )
+  proved require track.segments.all(
+    segment => not (segment.span.start < stretch.end < segment.span.end)
+  )
+  claim result
+    == uncovered_ms(breaks.spans, stretch.start, stretch.end)
+      - unsaved_ms(track.segments, breaks.spans, stretch.start, stretch.end)
+
+  segments = track.overlapping(stretch)
+  proof play_adds_up(segments, breaks.spans, stretch.start, stretch.end)
+  prove every moment in stretch.start..stretch.end {
+    is_saved_at(segments, moment) == is_saved_at(track.segments, moment)
+  }
+
+  prove unsaved_ms(segments, breaks.spans, stretch.start, stretch.end)
+    == unsaved_ms(track.segments, breaks.spans, stretch.start, stretch.end)
   segments.sum(segment => if segment.is_saved { breaks.length_outside(segment.span) } else { 0 })
 }
 
