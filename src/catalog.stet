@@ -160,6 +160,10 @@ fn Track.extent(self) -> Span? {
 }
 
 pub fn Track.boundaries(self) -> List<Millis> {
+  claim every segment in @segments {
+    result.has(segment.span.start) and result.has(segment.span.end)
+  }
+
   @segments.map(segment => segment.span.start) + @segments.map(segment => segment.span.end)
 }
 

@@ -10,7 +10,7 @@ part proofs/splice
 pub data Pick { source: Source, span: Span }
 
 // Neither server has listed a segment that runs across this moment.
-spec fn is_agreed(catalog: Catalog, moment: Int) -> Bool {
+pub spec fn is_agreed(catalog: Catalog, moment: Int) -> Bool {
   catalog.main.segments.all(segment => not (segment.span.start < moment < segment.span.end))
     and catalog.backup.segments.all(segment => not (segment.span.start < moment < segment.span.end))
 }
@@ -29,6 +29,29 @@ pub spec fn is_saved_segment(catalog: Catalog, pick: Pick) -> Bool {
   }
 }
 
+// No agreed moment lies strictly between `start` and `end`.
+spec fn is_undivided(catalog: Catalog, start: Int, end: Int) -> Bool {
+  every moment in start + 1..end { not is_agreed(catalog, moment) }
+}
+
+spec fn is_stretch(catalog: Catalog, start: Int, end: Int) -> Bool {
+  start < end
+    and is_agreed(catalog, start)
+    and is_agreed(catalog, end)
+    and is_undivided(catalog, start, end)
+    and (is_listed_at(catalog.main.segments, start) or is_listed_at(catalog.backup.segments, start))
+}
+
+pub spec fn is_picked(picks: [Pick], moment: Int) -> Bool {
+  any pick in picks { pick.span.has(moment) }
+}
+
+// How much play, from `start` to `end`, a recording leaves out.
+pub spec fn lost_ms(picks: [Pick], commercials: [Span], start: Int, end: Int) -> Int {
+  range_list(start, end)
+    .count(moment => not is_picked(picks, moment) and not covers(commercials, moment))
+}
+
 // How much play, from `start` to `end`, one server hasn't got saved.
 pub spec fn unsaved_ms(segments: [Segment], commercials: [Span], start: Int, end: Int) -> Int {
   range_list(start, end)
@@ -39,17 +62,42 @@ pub spec fn has_all_play(segments: [Segment], commercials: [Span], start: Int, e
   every moment in start..end { is_saved_at(segments, moment) or covers(commercials, moment) }
 }
 
+// From `start` to `end`, the recording loses no more play than either server would by itself.
+pub spec fn matches_both(
+  catalog: Catalog,
+  commercials: [Span],
+  picks: [Pick],
+  start: Int,
+  end: Int,
+) -> Bool {
+  lost_ms(picks, commercials, start, end)
+      <= unsaved_ms(catalog.main.segments, commercials, start, end)
+    and lost_ms(picks, commercials, start, end)
+      <= unsaved_ms(catalog.backup.segments, commercials, start, end)
+}
+
 // Returns the recording's segments, in order. Each stretch comes from the server that has more of
 // its play saved, and from the main one if they're level.
 pub fn choose(catalog: Catalog, breaks: Cover) -> List<Pick> {
   claim every pick in result { is_saved_segment(catalog, pick) }
   claim every i in 1..result.size { may_join(catalog, result[i - 1], result[i]) }
+  claim every start: Int, end: Int {
+    if is_agreed(catalog, start) and is_agreed(catalog, end) {
+      matches_both(catalog, breaks.spans, result, start, end)
+    }
+  } by {
+    stretches_add_up(catalog, breaks.spans, result, start, end)
+  }
 
   var picks = List<Pick>()
   all_stretches = stretches(catalog)
   for at, stretch in all_stretches {
     invariant if picks.last() is some(last) {
       at > 0 and last.span.end <= all_stretches[at - 1].end
+    }
+
+    invariant every done in all_stretches[..at] {
+      has_the_better(catalog, breaks.spans, picks, done.start, done.end)
     }
 
     picks.append(choose_in(stretch, catalog, breaks))
@@ -69,12 +117,20 @@ fn choose_in(stretch: Span, catalog: Catalog, breaks: Cover) -> List<Pick> {
     result[i - 1].source == result[i].source and result[i - 1].span.end <= result[i].span.start
   }
 
+  claim has_the_better(catalog, breaks.spans, result, stretch.start, stretch.end)
+
   from_main = saved_play(catalog.main, stretch, breaks)
   from_backup = saved_play(catalog.backup, stretch, breaks)
   source: Source = if from_backup > from_main { :backup } else { :main }
   segments = catalog.track(source).overlapping(stretch)
   var picks = List<Pick>()
-  for segment in segments {
+  for at, segment in segments {
+    invariant every done in segments[..at] {
+      every moment in done.span.start..done.span.end {
+        not done.is_saved or covers(breaks.spans, moment) or is_picked(picks, moment)
+      }
+    }
+
     if segment.is_saved and not breaks.has_all(segment.span) {
       picks.push(Pick { source, span: segment.span })
     }
@@ -136,10 +192,34 @@ fn stretches(catalog: Catalog) -> List<Span> {
   }
 
   claim every i in 1..result.size { result[i - 1].end == result[i].start }
+  claim every from: Int, to: Int {
+    if is_stretch(catalog, from, to) {
+      any span in result { span.start == from and span.end == to }
+    }
+  }
 
   boundaries = (catalog.main.boundaries() + catalog.backup.boundaries()).sorted()
   var found = List<Span>(), start: Millis? = none
-  for boundary in boundaries {
+  prove every from: Int, to: Int {
+    if is_stretch(catalog, from, to) {
+      boundaries.any(each => each == from) and boundaries.any(each => each == to)
+    }
+  } by {
+    stretch_ends_are_boundaries(catalog, from, to)
+  }
+
+  for at, boundary in boundaries {
+    invariant if start is some(moment) { at > 0 and moment <= boundaries[at - 1] }
+    invariant every done in boundaries[..at] {
+      if is_agreed(catalog, done) { start is some(moment) and done <= moment }
+    }
+
+    invariant every from: Int, to: Int {
+      if is_stretch(catalog, from, to) and start is some(moment) and to <= moment {
+        any span in found { span.start == from and span.end == to }
+      }
+    }
+
     invariant if start is some(moment) { is_agreed(catalog, moment) }
     invariant if found.last() is some(last) { start == last.end }
 

@@ -39,3 +39,101 @@ proof fn nothing_unsaved(segments: [Segment], commercials: [Span], start: Int, e
 
   if start < end { nothing_unsaved(segments, commercials, start, end - 1) }
 }
+
+spec fn has_play_of(
+  segments: [Segment],
+  commercials: [Span],
+  picks: [Pick],
+  start: Int,
+  end: Int,
+) -> Bool {
+  every moment in start..end {
+    if is_saved_at(segments, moment) { is_picked(picks, moment) or covers(commercials, moment) }
+  }
+}
+
+// The picks have all the play that the better server has saved. More picks can't make this false.
+spec fn has_the_better(
+  catalog: Catalog,
+  commercials: [Span],
+  picks: [Pick],
+  start: Int,
+  end: Int,
+) -> Bool {
+  main = catalog.main.segments
+  backup = catalog.backup.segments
+  if unsaved_ms(backup, commercials, start, end) < unsaved_ms(main, commercials, start, end) {
+    has_play_of(backup, commercials, picks, start, end)
+  } else {
+    has_play_of(main, commercials, picks, start, end)
+  }
+}
+
+spec fn is_boundary(segments: [Segment], moment: Int) -> Bool {
+  any segment in segments { segment.span.start == moment or segment.span.end == moment }
+}
+
+proof fn stretch_ends_are_boundaries(catalog: Catalog, start: Int, end: Int) {
+  require is_stretch(catalog, start, end)
+  claim is_boundary(catalog.main.segments, start) or is_boundary(catalog.backup.segments, start)
+  claim is_boundary(catalog.main.segments, end) or is_boundary(catalog.backup.segments, end)
+
+  prove end - 1 == start or not is_agreed(catalog, end - 1)
+}
+
+proof fn loses_no_more(
+  segments: [Segment],
+  commercials: [Span],
+  picks: [Pick],
+  start: Int,
+  end: Int,
+) {
+  decreases end - start
+  claim if has_play_of(segments, commercials, picks, start, end) {
+    lost_ms(picks, commercials, start, end) <= unsaved_ms(segments, commercials, start, end)
+  }
+
+  if start < end { loses_no_more(segments, commercials, picks, start, end - 1) }
+}
+
+// The first agreed moment after `start`, or `end` if that's sooner.
+spec fn next_agreed(catalog: Catalog, start: Int, end: Int) -> Int {
+  decreases end - start
+  claim result == end or (start < result < end and is_agreed(catalog, result))
+  claim is_undivided(catalog, start, result)
+
+  if end <= start + 1 { return end }
+  if is_agreed(catalog, start + 1) { start + 1 } else { next_agreed(catalog, start + 1, end) }
+}
+
+// The time between two agreed moments is made of stretches, and of time that nobody listed.
+proof fn stretches_add_up(
+  catalog: Catalog,
+  commercials: [Span],
+  picks: [Pick],
+  start: Int,
+  end: Int,
+) {
+  decreases end - start
+  require is_agreed(catalog, start), is_agreed(catalog, end)
+  require every from: Int, to: Int {
+    if is_stretch(catalog, from, to) { has_the_better(catalog, commercials, picks, from, to) }
+  }
+
+  claim matches_both(catalog, commercials, picks, start, end)
+
+  middle = next_agreed(catalog, start, end)
+  if middle < end {
+    stretches_add_up(catalog, commercials, picks, start, middle)
+    stretches_add_up(catalog, commercials, picks, middle, end)
+  } else if start < end {
+    prove is_undivided(catalog, start, end)
+    prove is_stretch(catalog, start, end) or end == start + 1 by {
+      prove end == start + 1 or not is_agreed(catalog, start + 1)
+    }
+
+    prove has_the_better(catalog, commercials, picks, start, end)
+    loses_no_more(catalog.main.segments, commercials, picks, start, end)
+    loses_no_more(catalog.backup.segments, commercials, picks, start, end)
+  }
+}
