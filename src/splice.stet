@@ -29,6 +29,11 @@ pub spec fn is_saved_segment(catalog: Catalog, pick: Pick) -> Bool {
   }
 }
 
+pub spec fn is_sound_recording(catalog: Catalog, picks: [Pick]) -> Bool {
+  picks.all(pick => is_saved_segment(catalog, pick))
+    and every i in 1..picks.size { may_join(catalog, picks[i - 1], picks[i]) }
+}
+
 // No agreed moment lies strictly between `start` and `end`.
 spec fn is_undivided(catalog: Catalog, start: Int, end: Int) -> Bool {
   every moment in start + 1..end { not is_agreed(catalog, moment) }
@@ -58,8 +63,21 @@ pub spec fn unsaved_ms(segments: [Segment], commercials: [Span], start: Int, end
     .count(moment => not is_saved_at(segments, moment) and not covers(commercials, moment))
 }
 
-pub spec fn has_all_play(segments: [Segment], commercials: [Span], start: Int, end: Int) -> Bool {
+spec fn has_all_play(segments: [Segment], commercials: [Span], start: Int, end: Int) -> Bool {
   every moment in start..end { is_saved_at(segments, moment) or covers(commercials, moment) }
+}
+
+// The recording may switch at `start` and at `end`, and one server has all the play between saved.
+pub spec fn one_server_supplies(
+  catalog: Catalog,
+  commercials: [Span],
+  start: Int,
+  end: Int,
+) -> Bool {
+  is_agreed(catalog, start)
+    and is_agreed(catalog, end)
+    and (has_all_play(catalog.main.segments, commercials, start, end)
+      or has_all_play(catalog.backup.segments, commercials, start, end))
 }
 
 // From `start` to `end`, the recording loses no more play than either server would by itself.

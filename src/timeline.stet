@@ -2,7 +2,9 @@
 import ./breaks
 import ./catalog { Catalog, Source, is_listed_at, is_saved_at }
 import ./spans { Cover, Millis, Span, covers }
-import ./splice { Pick }
+import ./splice { Pick, is_agreed, is_picked, is_sound_recording, lost_ms, one_server_supplies }
+
+part proofs/timeline
 
 pub table Cause     | explanation: Str {
   not_listed        | "neither server was seen to list it"
@@ -66,11 +68,6 @@ spec fn recorded(entries: [Entry]) -> [Pick] {
   })
 }
 
-spec fn is_sound_recording(catalog: Catalog, picks: [Pick]) -> Bool {
-  picks.all(pick => splice.is_saved_segment(catalog, pick))
-    and every i in 1..picks.size { splice.may_join(catalog, picks[i - 1], picks[i]) }
-}
-
 spec fn omits(entries: [Entry], moment: Int) -> Bool {
   any entry in entries { entry.fate is :omitted and entry.span.has(moment) }
 }
@@ -119,6 +116,31 @@ pub fn Timeline.of(catalog: Catalog) -> Timeline? {
     has_true_causes(made.entries, catalog, breaks.find(catalog).spans)
   }
 
+  // There's no gap between two agreed moments if either server has all of that play saved.
+  claim if result is some(made) {
+    every start: Int, end: Int, moment: Int {
+      if start <= moment < end
+          and one_server_supplies(catalog, breaks.find(catalog).spans, start, end) {
+        not is_gap(made.entries, moment)
+      }
+    }
+  }
+
+  // The gaps add up to the play that isn't recorded, and no allowed recording would lose less.
+  claim if result is some(made) {
+    made.entries.sum(entry => entry.gap_ms())
+      == lost_ms(recorded(made.entries), breaks.find(catalog).spans, made.start, made.end)
+  }
+
+  claim if result is some(made) {
+    every other: List<Pick> {
+      if is_sound_recording(catalog, other) {
+        made.entries.sum(entry => entry.gap_ms())
+          <= lost_ms(other, breaks.find(catalog).spans, made.start, made.end)
+      }
+    }
+  }
+
   broadcast = try catalog.broadcast()
   evidence = Evidence.of(catalog)
   var timeline = Timeline { start: broadcast.start, end: broadcast.start, entries: [] }
@@ -136,6 +158,28 @@ pub fn Timeline.of(catalog: Catalog) -> Timeline? {
   }
 
   timeline.explain_until(broadcast.end, evidence)
+
+  spec commercials = evidence.breaks.spans
+  prove recorded(timeline.entries) == picks
+  proof gaps_are_lost_play(timeline.entries, evidence, timeline.start, timeline.end)
+  prove is_agreed(catalog, timeline.start) and is_agreed(catalog, timeline.end)
+  prove every start: Int, end: Int, moment: Int {
+    if start <= moment < end and one_server_supplies(catalog, commercials, start, end) {
+      not is_gap(timeline.entries, moment)
+    }
+  } by {
+    splice.supplied_play_is_kept(catalog, commercials, picks, start, end)
+  }
+
+  prove every other: List<Pick> {
+    if is_sound_recording(catalog, other) {
+      lost_ms(picks, commercials, timeline.start, timeline.end)
+        <= lost_ms(other, commercials, timeline.start, timeline.end)
+    }
+  } by {
+    splice.none_loses_less(catalog, commercials, picks, other, timeline.start, timeline.end)
+  }
+
   timeline
 }
 

@@ -137,3 +137,105 @@ proof fn stretches_add_up(
     loses_no_more(catalog.backup.segments, commercials, picks, start, end)
   }
 }
+
+proof fn nothing_lost(picks: [Pick], commercials: [Span], start: Int, end: Int) {
+  decreases end - start
+  claim lost_ms(picks, commercials, start, end) > 0
+    or every moment in start..end { is_picked(picks, moment) or covers(commercials, moment) }
+
+  if start < end { nothing_lost(picks, commercials, start, end - 1) }
+}
+
+pub proof fn supplied_play_is_kept(
+  catalog: Catalog,
+  commercials: [Span],
+  picks: [Pick],
+  start: Int,
+  end: Int,
+) {
+  require one_server_supplies(catalog, commercials, start, end)
+  require matches_both(catalog, commercials, picks, start, end)
+  claim every moment in start..end { is_picked(picks, moment) or covers(commercials, moment) }
+
+  nothing_unsaved(catalog.main.segments, commercials, start, end)
+  nothing_unsaved(catalog.backup.segments, commercials, start, end)
+  nothing_lost(picks, commercials, start, end)
+}
+
+// What holds of neighbors in a recording holds of any two of its segments.
+proof fn any_two_may_join(catalog: Catalog, picks: [Pick], i: Int, j: Int) {
+  decreases j - i
+  require is_sound_recording(catalog, picks), 0 <= i < j < picks.size
+  claim may_join(catalog, picks[i], picks[j])
+
+  if i + 1 < j { any_two_may_join(catalog, picks, i, j - 1) }
+}
+
+spec fn takes_only_from(segments: [Segment], picks: [Pick], start: Int, end: Int) -> Bool {
+  every moment in start..end {
+    not is_picked(picks, moment) or is_saved_at(segments, moment)
+  }
+}
+
+proof fn loses_no_less(
+  segments: [Segment],
+  commercials: [Span],
+  picks: [Pick],
+  start: Int,
+  end: Int,
+) {
+  decreases end - start
+  claim if takes_only_from(segments, picks, start, end) {
+    unsaved_ms(segments, commercials, start, end) <= lost_ms(picks, commercials, start, end)
+  }
+
+  if start < end { loses_no_less(segments, commercials, picks, start, end - 1) }
+}
+
+proof fn no_switch_inside(catalog: Catalog, picks: [Pick], start: Int, end: Int) {
+  require is_sound_recording(catalog, picks), is_undivided(catalog, start, end)
+  claim takes_only_from(catalog.main.segments, picks, start, end)
+    or takes_only_from(catalog.backup.segments, picks, start, end)
+
+  prove every j in 0..picks.size {
+    every i in 0..j {
+      if start < picks[i].span.end and picks[j].span.start < end {
+        picks[i].source == picks[j].source
+      }
+    }
+  } by {
+    any_two_may_join(catalog, picks, i, j)
+  }
+}
+
+// Between neighboring agreed moments, `other` has to keep to one server, and `picks` matches both.
+pub proof fn none_loses_less(
+  catalog: Catalog,
+  commercials: [Span],
+  picks: [Pick],
+  other: [Pick],
+  start: Int,
+  end: Int,
+) {
+  decreases end - start
+  require is_sound_recording(catalog, other), is_agreed(catalog, start), is_agreed(catalog, end)
+  require every from in start..=end {
+    every to in start..=end {
+      if is_agreed(catalog, from) and is_agreed(catalog, to) {
+        matches_both(catalog, commercials, picks, from, to)
+      }
+    }
+  }
+
+  claim lost_ms(picks, commercials, start, end) <= lost_ms(other, commercials, start, end)
+
+  middle = next_agreed(catalog, start, end)
+  if middle < end {
+    none_loses_less(catalog, commercials, picks, other, start, middle)
+    none_loses_less(catalog, commercials, picks, other, middle, end)
+  } else if start < end {
+    no_switch_inside(catalog, other, start, end)
+    loses_no_less(catalog.main.segments, commercials, other, start, end)
+    loses_no_less(catalog.backup.segments, commercials, other, start, end)
+  }
+}

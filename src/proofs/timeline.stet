@@ -1,0 +1,45 @@
+// Why a timeline's gaps are just the play that it doesn't record.
+part of timeline
+
+spec fn is_lost(entries: [Entry], commercials: [Span], moment: Int) -> Bool {
+  not is_picked(recorded(entries), moment) and not covers(commercials, moment)
+}
+
+proof fn gaps_are_lost_play(entries: [Entry], evidence: Evidence, start: Int, end: Int) {
+  require evidence.explains(entries)
+  require if entries.is_empty() {
+    start == end
+  } else {
+    entries[0].span.start == start and entries[entries.size - 1].span.end == end
+  }
+
+  require every i in 1..entries.size { entries[i - 1].span.end == entries[i].span.start }
+  claim start <= end
+  claim every entry in entries { start <= entry.span.start and entry.span.end <= end }
+  claim every moment in start..end {
+    is_gap(entries, moment) == is_lost(entries, evidence.breaks.spans, moment)
+  }
+
+  claim entries.sum(entry => entry.gap_ms())
+    == lost_ms(recorded(entries), evidence.breaks.spans, start, end)
+
+  if entries.last() is some(last) {
+    earlier = entries[..entries.size - 1]
+    commercials = evidence.breaks.spans
+    gaps_are_lost_play(earlier, evidence, start, last.span.start)
+    prove every moment in start..end {
+      is_picked(recorded(entries), moment)
+        == (is_picked(recorded(earlier), moment)
+          or (last.fate is :recorded(_) and last.span.has(moment)))
+    }
+
+    prove every moment in last.span.start..end { not is_picked(recorded(earlier), moment) }
+    prove every moment in last.span.start..end {
+      is_lost(entries, commercials, moment) == (last.fate is :gap(_))
+    }
+
+    prove lost_ms(recorded(entries), commercials, start, last.span.start)
+      == lost_ms(recorded(earlier), commercials, start, last.span.start)
+    prove lost_ms(recorded(entries), commercials, last.span.start, end) == last.gap_ms()
+  }
+}
