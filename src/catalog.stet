@@ -104,16 +104,17 @@ fn Track.add(edit self, item: Item, other: Track) -> Span? {
   at = @count_started_by(middle)
   if at > 0 and middle < @segments[at - 1].span.end { return @list_again(at - 1, item) }
 
+  // Drift is measured from the listed dates, as it will be when the segment is listed again.
   var start = other.rounded(item.span.start), end = other.rounded(item.span.end)
   if at > 0 {
     previous_end = @segments[at - 1].span.end
     may_be_hole = item.follows_discontinuity and start > previous_end + max_rounding_ms
-    if is_drift(start, previous_end) and not may_be_hole { start = previous_end }
+    if is_drift(item.span.start, previous_end) and not may_be_hole { start = previous_end }
     if start < previous_end { return none }
   }
 
   if @segments.get(at) is some(next) {
-    if is_drift(end, next.span.start) { end = next.span.start }
+    if is_drift(item.span.end, next.span.start) { end = next.span.start }
     if end > next.span.start { return none }
   }
 

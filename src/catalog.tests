@@ -22,6 +22,19 @@ test "drift leaves no hole or overlap between neighbors" {
   expect catalog.times(:main) == [(30, 6000), (6000, 12_000), (12_000, 18_040), (18_040, 23_990)]
 }
 
+test "rounding to the other server's boundary neither adds to the drift allowed nor uses it up" {
+  var catalog = Catalog {}
+  (listed, rounded, noted) = each(
+    (item(6102, 12_000), item(6100, 12_000), Span { start: 6100, end: 12_000 }),
+    (item(5900, 12_000), item(5898, 12_000), Span { start: 6000, end: 12_000 }),
+    (item(6000, 11_898), item(6000, 11_900), Span { start: 6000, end: 11_900 }),
+    (item(6000, 12_100), item(6000, 12_102), Span { start: 6000, end: 12_000 }),
+  )
+  for neighbor in [item(0, 6000), item(12_000, 18_000)] { _ = catalog.add(:main, neighbor) }
+  _ = catalog.add(:backup, rounded)
+  for _ in 0..2 { expect catalog.add(:main, listed) == noted }
+}
+
 test "a short hole at a discontinuity is a real one" {
   var catalog = Catalog {}
   _ = catalog.add(:main, item(0, 6000))
