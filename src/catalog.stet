@@ -32,6 +32,17 @@ pub type Track { pub readonly segments: List<Segment> = [] }
   // They're in order, and none overlaps another.
   claim every i in 1..@segments.size { @segments[i - 1].span.end <= @segments[i].span.start }
 
+  // A segment is never removed or moved.
+  claim every method { keeps_spans(old @segments, @segments) }
+
+pub spec fn has_span(segments: [Segment], span: Span) -> Bool {
+  any segment in segments { segment.span == span }
+}
+
+pub spec fn keeps_spans(before: [Segment], after: [Segment]) -> Bool {
+  every segment in before { has_span(after, segment.span) }
+}
+
 pub spec fn is_in_order(segments: [Segment]) -> Bool {
   every j in 0..segments.size {
     every i in 0..j { segments[i].span.end <= segments[j].span.start }
@@ -93,9 +104,67 @@ pub fn Catalog.reaches_the_end(self) -> Bool {
   @declared_end is some(end) and @broadcast()?.end == end
 }
 
+pub spec fn is_near(noted: Span, listed: Span) -> Bool {
+  -100 <= noted.start - listed.start <= 100 and -100 <= noted.end - listed.end <= 100
+}
+
+spec fn ends_no_later(cue: Cue, other: Cue) -> Bool {
+  match other {
+    :unmarked => true
+    :in_break(none) => cue is not :unmarked
+    :in_break(some(limit)) => cue is :back_to_play or (cue is :in_break(some(ms)) and ms <= limit)
+    :back_to_play => cue is :back_to_play
+  }
+}
+
+// The only change is a new, unsaved segment.
+spec fn is_added(before: [Segment], after: [Segment], span: Span, cue: Cue) -> Bool {
+  any at in 0..=before.size {
+    after == before[..at] + [Segment { span, cue, is_saved: false }] + before[at..]
+  }
+}
+
+// The only change is that a known segment has whichever of its two marks ends a break sooner.
+spec fn is_marked_again(before: [Segment], after: [Segment], span: Span, cue: Cue) -> Bool {
+  any at, known in before {
+    known.span == span and any standing in [known.cue, cue] {
+      ends_no_later(standing, known.cue)
+        and ends_no_later(standing, cue)
+        and after == before.with_item_at(at, Segment { ..known, cue: standing })
+    }
+  }
+}
+
+// No segment overlaps `listed` by more than drift.
+spec fn has_room_for(segments: [Segment], listed: Span) -> Bool {
+  every known in segments {
+    known.span.end <= listed.start + 100 or listed.end - 100 <= known.span.start
+  }
+}
+
 // Notes a listed segment, and returns the span that it's known by from now on. Returns none if it
 // contradicts what this server listed before, in which case the earlier word stands.
 pub fn Catalog.add(edit self, source: Source, item: Item) -> Span? {
+  spec before = (old self).track(source).segments
+  claim @track(source.other()) == (old self).track(source.other())
+    and @declared_end == old @declared_end
+  claim if result is some(span) {
+    is_near(span, item.span)
+      and (is_added(before, @track(source).segments, span, item.cue)
+        or is_marked_again(before, @track(source).segments, span, item.cue))
+  } else {
+    @track(source).segments == before
+  }
+
+  // Drift can hide a segment of 200 ms or less. Any longer one is known again, or noted if it fits.
+  claim if item.span.length() > 200 {
+    (result is not none or not has_room_for(before, item.span)) and every known in before {
+      if is_near(known.span, item.span) { result == known.span }
+    }
+  }
+
+  proof all_in_order(before)
+
   if source is :main { @main.add(item, @backup) } else { @backup.add(item, @main) }
 }
 
@@ -195,10 +264,23 @@ pub fn Track.overlapping(self, span: Span) -> [Segment] {
 
 // `span` is one that `Catalog.add` returned for this track.
 pub fn Track.set_saved(edit self, span: Span, is_saved: Bool) {
+  claim @segments.size == (old @segments).size
+  claim every at, was in old @segments {
+    @segments[at] == if was.span == span { Segment { ..was, is_saved } } else { was }
+  }
+
+  proof all_in_order(@segments)
+
   @segments[@position_of(span)].is_saved = is_saved
 }
 
-pub fn Track.is_saved(self, span: Span) -> Bool { @segments[@position_of(span)].is_saved }
+pub fn Track.is_saved(self, span: Span) -> Bool {
+  claim result == @segments.any(segment => segment.span == span and segment.is_saved)
+
+  proof all_in_order(@segments)
+
+  @segments[@position_of(span)].is_saved
+}
 
 fn Track.position_of(self, span: Span) -> Int {
   at = @count_started_by(span.start) - 1
