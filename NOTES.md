@@ -62,6 +62,7 @@ Fetching
 - Segments and redirects have to stay at their list's scheme, host and port.
 - A segment with no stated length is downloaded twice, and counts only if both copies match.
 - A download doesn't count if the server's next list gives the same address to another moment.
+- If one list gives an address to several moments, it's fetched only for the last of them.
 
 Saving
 - The reports and the catalog are saved about every 5 s, so a kill forgets at most the last few

@@ -2,7 +2,7 @@
 // command started.
 import ./breaks
 import ./catalog { Catalog, Source }
-import ./playlist { Playlist }
+import ./playlist { Item, Playlist }
 import ./reports { Status }
 import ./spans { Cover, Span }
 import ./splice
@@ -60,12 +60,13 @@ pub fn Schedule.note_list(
 ) {
   known_before = @catalog.track(source).segments.size
   items = list.items.sorted_by(item => item.span.start)
-  var offers = Map<Span, Offer>(), addresses = Set<Text>()
+  addresses = latest_uses(items)
+  var offers = Map<Span, Offer>()
   for item in items {
     placed = @catalog.add(source, item)
     address = item.address else continue
-    addresses.add(address)
     span = placed else continue
+    if addresses.get(address) != item.span { continue }
 
     // A list slides in real time, so a segment has as long to live as the list has before its end.
     time_to_live = Duration.from_ms(item.span.end - items[0].span.start)
@@ -87,8 +88,24 @@ pub fn Schedule.note_list(
   @complete_on_main = splice.complete_on_main(@catalog, @breaks)
 }
 
+// Returns the last of these items to have each address. A server that restarts its numbering writes
+// over an earlier segment, which it may still list.
+fn latest_uses(items: [Item]) -> Map<Text, Span> {
+  var uses_by_address = Map<Text, Span>()
+  for item in items {
+    if item.address is some(address) { uses_by_address[address] = item.span }
+  }
+
+  uses_by_address
+}
+
 // Takes back each recent download whose address the latest list gives to some other moment.
-fn Schedule.review_downloads(edit self, source: Source, listed: Set<Text>, asked_at: Duration) {
+fn Schedule.review_downloads(
+  edit self,
+  source: Source,
+  listed: Map<Text, Span>,
+  asked_at: Duration,
+) {
   var undecided = List<Download>()
   for download in @feed(source).downloads {
     job = download.job

@@ -1,4 +1,3 @@
-import ./playlist { Item }
 import ./samples { seconds }
 
 // A list of six-second segments, whose addresses count up from `first_number`.
@@ -120,6 +119,17 @@ test "a download is taken back if a restarted server has given its address to an
   schedule.poll(:main, each(listing(6, 12), listing(3, 9)), 3s)
   if is_still_downloading { schedule.note_saved(job, 4s) }
   expect not schedule.catalog.main.is_saved(job.span)
+}
+
+test "an address that one list gives to two moments stands only for the later" {
+  var schedule = Schedule(Catalog {})
+  schedule.poll(:main, listing(0, 12), 0s)
+  if each(true, false) { _ = schedule.drain(:main, 0s) }
+
+  // The server restarts its numbering while its older segments are still listed.
+  schedule.poll(:main, Playlist { items: listing(0, 12).items + listing(12, 18).items }, 1s)
+  expect schedule.drain(:main, 1s).last() == 12
+  expect schedule.catalog.main.segments.map(segment => segment.is_saved) == [false, true, true]
 }
 
 test "a download stands once a later list has vouched for it" {
