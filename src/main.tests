@@ -320,6 +320,24 @@ test "an address that's reused between a poll and its download doesn't put play 
   })
 }
 
+test "a run that's stopped just after such a download doesn't count it, and nor does the next" {
+  at_the_game(() => {
+    Peers.length = 36
+    Peers.main.first_number = 0
+    wait(20s)
+    Peers.restart = Encoder { first_start: 12 }
+    process = start_command(arguments())
+    wait(500ms)
+    expect fetched_from("main") == [12]
+    process.signal(:int)
+    expect process.wait_for_exit(1s) == 130
+    expect audit() == "not_fetched 0-20"
+
+    expect run_command(arguments()).exit_code == 0
+    expect audit() == "backup 0-12, main 12-36"
+  })
+}
+
 // ## Faults
 
 test "a full disk doesn't end the recording" {

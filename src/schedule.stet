@@ -44,7 +44,19 @@ pub type Schedule {
 
 pub fn Schedule.new(take catalog: Catalog) -> Schedule { Schedule { catalog } }
 
-pub fn Schedule.snapshot(self) -> Catalog { @catalog }
+// Returns the catalog to save and to report on. A later run can't take a download back, so this
+// leaves out those that await their server's next list. If that can't be read, it may never come.
+pub fn Schedule.snapshot(self) -> Catalog {
+  var vouched = copy @catalog
+  for source in Source.all {
+    if @feed(source).is_failing { continue }
+    for download in @feed(source).downloads {
+      vouched.track(source).set_saved(download.job.span, false)
+    }
+  }
+
+  vouched
+}
 
 fn Schedule.feed(self, source: Source) -> edit Feed {
   if source is :main { @main } else { @backup }

@@ -132,6 +132,21 @@ test "an address that one list gives to two moments stands only for the later" {
   expect schedule.catalog.main.segments.map(segment => segment.is_saved) == [false, true, true]
 }
 
+test "a download is reported once its server's next list has come, or has failed" {
+  var schedule = Schedule(Catalog {})
+  schedule.poll(:main, listing(0, 6), 0s)
+  _ = schedule.drain(:main, 0s)
+  expect not schedule.snapshot().main.is_saved(seconds(0, 6))
+
+  if each(true, false) {
+    schedule.poll(:main, listing(0, 6), 1s)
+  } else {
+    schedule.note_poll_failed(:main)
+  }
+
+  expect schedule.snapshot().main.is_saved(seconds(0, 6))
+}
+
 test "a download stands once a later list has vouched for it" {
   var schedule = Schedule(Catalog {})
   schedule.poll(:main, listing(0, 6), 0s)
