@@ -168,6 +168,19 @@ pub fn Catalog.add(edit self, source: Source, item: Item) -> Span? {
   if source is :main { @main.add(item, @backup) } else { @backup.add(item, @main) }
 }
 
+// Notes a list's segments, which come in order, and returns what `add` does for each.
+pub fn Catalog.add_all(edit self, source: Source, items: [Item]) -> List<Span?> {
+  var placed = List<Span?>(), dropped = Cue.unmarked
+  for item in items {
+    cue = item.cue.after_dropping(dropped)
+    span = @add(source, Item { ..item, cue })
+    placed.push(span)
+    dropped = if span is none { cue } else { :unmarked }
+  }
+
+  placed
+}
+
 fn Track.add(edit self, item: Item, other: Track) -> Span? {
   middle = item.span.start + item.span.length() / 2
   at = @count_started_by(middle)

@@ -12,6 +12,12 @@ pub type Cue = unmarked | in_break(Size?) | back_to_play
 
 pub Cue is Json
 
+// The mark of a segment that follows one that was left out. A return to play is passed on, since
+// losing it would omit the play after it.
+pub fn Cue.after_dropping(self, dropped: Cue) -> Cue {
+  if self is :unmarked and dropped is :back_to_play { dropped } else { self }
+}
+
 pub data Item {
   span: Span,
   address: Text?,  // This is none if the server says that it doesn't have the segment.
@@ -57,12 +63,17 @@ pub fn parse(text: Str) -> Playlist {
   fill_in_starts(edit drafts)
   if not drafts.is_empty() and drafts.all(draft => draft.start is none) { fail Problem.undated }
 
+  var items = List<Item>(), dropped = Cue.unmarked
+  for draft in drafts {
+    cue = draft.cue.after_dropping(dropped)
+    item = draft.item()
+    if item is some(kept) { items.push(Item { ..kept, cue }) }
+    dropped = if item is none { cue } else { :unmarked }
+  }
+
   // If the last segments have no date, the list doesn't say when the broadcast ended.
   is_end_dated = drafts.last_items(1).all(draft => draft.start is not none)
-  Playlist {
-    items: drafts.filter_map(draft => draft.item()),
-    has_ended: lines.has("#EXT-X-ENDLIST") and is_end_dated,
-  }
+  Playlist { items, has_ended: lines.has("#EXT-X-ENDLIST") and is_end_dated }
 }
 
 fn Draft.read_tag(edit self, line: Str) {
@@ -116,7 +127,6 @@ fn Draft.item(self) -> Item? {
   Item {
     span: try Span.between(nearest_ms(try @start), nearest_ms(end)),
     address: if @is_missing { none } else { @address },
-    cue: @cue,
     follows_discontinuity: @follows_discontinuity,
   }
 }

@@ -65,6 +65,11 @@ test "a mark with no length doesn't hide the length that the same segment states
   expect cue_of("#EXT-X-CUE-OUT-CONT:20/20\n#EXT-X-CUE-OUT") == :in_break(none)
 }
 
+test "a return to play isn't lost with a segment that has no length" {
+  expect cue_of("#EXT-X-CUE-IN\n#EXTINF:0,\nempty.ts") == :back_to_play
+  expect cue_of("#EXT-X-CUE-IN\n#EXTINF:0,\nempty.ts\n#EXT-X-CUE-OUT:15") == :in_break(15_000)
+}
+
 test "a list that can't be recorded is refused" {
   expect parse("<html>") fails :not_a_playlist
   expect parse("") fails :not_a_playlist

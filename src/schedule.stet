@@ -72,12 +72,12 @@ pub fn Schedule.note_list(
 ) {
   known_before = @catalog.track(source).segments.size
   items = list.items.sorted_by(item => item.span.start)
+  placed = @catalog.add_all(source, items)
   addresses = latest_uses(items)
   var offers = Map<Span, Offer>()
-  for item in items {
-    placed = @catalog.add(source, item)
+  for at, item in items {
     address = item.address else continue
-    span = placed else continue
+    span = placed[at] else continue
     if addresses.get(address) != item.span { continue }
 
     // A list slides in real time, so a segment has as long to live as the list has before its end.

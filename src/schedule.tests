@@ -58,6 +58,18 @@ test "a break isn't fetched, whichever server marks it" {
   expect schedule.drain(:main, 0s) == [0, 18]
 }
 
+test "a return to play isn't lost with a segment that can't be noted" {
+  var schedule = Schedule(Catalog {}), marked = listing(0, 6)
+  marked.items[0].cue = :in_break(none)
+  schedule.poll(:main, marked, 0s)
+
+  // One is a frame that drift has moved into its neighbor, and the other is from a restart.
+  refused = each(Span { start: 5970, end: 6003 }, seconds(3, 6))
+  returning = Item { span: refused, address: "in.ts", cue: :back_to_play }
+  schedule.poll(:main, Playlist { items: listing(6, 18, 1).items + [returning] }, 1s)
+  expect schedule.drain(:main, 1s) == [6, 12]
+}
+
 test "the backup waits for the main server, and then fetches only its holes" {
   var schedule = Schedule(Catalog {}), with_hole = listing(0, 60)
   with_hole.items[9].address = none
