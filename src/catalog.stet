@@ -39,6 +39,10 @@ pub spec fn has_span(segments: [Segment], span: Span) -> Bool {
   any segment in segments { segment.span == span }
 }
 
+pub spec fn has_saved(segments: [Segment], span: Span) -> Bool {
+  any segment in segments { segment.span == span and segment.is_saved }
+}
+
 pub spec fn keeps_spans(before: [Segment], after: [Segment]) -> Bool {
   every segment in before { has_span(after, segment.span) }
 }
@@ -168,10 +172,50 @@ pub fn Catalog.add(edit self, source: Source, item: Item) -> Span? {
   if source is :main { @main.add(item, @backup) } else { @backup.add(item, @main) }
 }
 
+// Nothing is saved that wasn't before.
+pub spec fn saves_nothing(before: [Segment], after: [Segment]) -> Bool {
+  every segment in after { not segment.is_saved or has_saved(before, segment.span) }
+}
+
+// The segment's span and any break mark are as they were before, or come from one of the items.
+spec fn is_accounted_for(segment: Segment, before: [Segment], items: [Item]) -> Bool {
+  (has_span(before, segment.span) or items.any(item => is_near(segment.span, item.span)))
+    and (segment.cue is not :in_break(_)
+      or before.any(known => known.span == segment.span and known.cue == segment.cue)
+      or items.any(item => is_near(segment.span, item.span) and item.cue == segment.cue))
+}
+
 // Notes a list's segments, which come in order, and returns what `add` does for each.
 pub fn Catalog.add_all(edit self, source: Source, items: [Item]) -> List<Span?> {
+  spec before = (old self).track(source).segments
+  claim @track(source.other()) == (old self).track(source.other())
+  claim keeps_spans(before, @track(source).segments)
+    and saves_nothing(before, @track(source).segments)
+  claim every segment in @track(source).segments { is_accounted_for(segment, before, items) }
+  claim result.size == items.size
+  claim every at, item in items {
+    if result[at] is some(span) {
+      is_near(span, item.span) and has_span(@track(source).segments, span)
+    } else {
+      item.span.length() <= 200 or not has_room_for(@track(source).segments, item.span)
+    }
+  }
+
   var placed = List<Span?>(), dropped = Cue.unmarked
-  for item in items {
+  for at, item in items {
+    invariant @track(source.other()) == (old self).track(source.other())
+    invariant keeps_spans(before, @track(source).segments)
+      and saves_nothing(before, @track(source).segments)
+    invariant every segment in @track(source).segments { is_accounted_for(segment, before, items) }
+    invariant placed.size == at
+    invariant every i in 0..at {
+      if placed[i] is some(span) {
+        is_near(span, items[i].span) and has_span(@track(source).segments, span)
+      } else {
+        items[i].span.length() <= 200 or not has_room_for(@track(source).segments, items[i].span)
+      }
+    }
+
     cue = item.cue.after_dropping(dropped)
     span = @add(source, Item { ..item, cue })
     placed.push(span)
@@ -288,7 +332,7 @@ pub fn Track.set_saved(edit self, span: Span, is_saved: Bool) {
 }
 
 pub fn Track.is_saved(self, span: Span) -> Bool {
-  claim result == @segments.any(segment => segment.span == span and segment.is_saved)
+  claim result == has_saved(@segments, span)
 
   proof all_in_order(@segments)
 
