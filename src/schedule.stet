@@ -1,10 +1,10 @@
 // Decides what to fetch next, and when the recording is over. Each `now` is the time since the
 // command started.
 import ./breaks
-import ./catalog { Catalog, Source }
+import ./catalog { Catalog, Source, has_saved, is_near, is_saved_at, keeps_spans, saves_nothing }
 import ./playlist { Item, Playlist }
 import ./reports { Status }
-import ./spans { Cover, Span }
+import ./spans { Cover, Span, covers }
 import ./splice
 
 const retry_delay = 2s
@@ -41,12 +41,27 @@ pub type Schedule {
   breaks: Cover = Cover.of([]),
   complete_on_main: Cover = Cover.of([]),
 }
+  // A noted segment stays noted, and only `note_saved` can call one saved.
+  claim every method except [feed] {
+    keeps_spans(old @catalog.main.segments, @catalog.main.segments)
+      and keeps_spans(old @catalog.backup.segments, @catalog.backup.segments)
+  }
+  claim every method except [feed, note_saved] {
+    saves_nothing(old @catalog.main.segments, @catalog.main.segments)
+      and saves_nothing(old @catalog.backup.segments, @catalog.backup.segments)
+  }
 
 pub fn Schedule.new(take catalog: Catalog) -> Schedule { Schedule { catalog } }
 
 // Returns the catalog to save and to report on. A later run can't take a download back, so this
 // leaves out those that await their server's next list. If that can't be read, it may never come.
 pub fn Schedule.snapshot(self) -> Catalog {
+  claim every source: Source {
+    keeps_spans(@catalog.track(source).segments, result.track(source).segments)
+      and keeps_spans(result.track(source).segments, @catalog.track(source).segments)
+      and saves_nothing(@catalog.track(source).segments, result.track(source).segments)
+  }
+
   var vouched = copy @catalog
   for source in Source.all {
     if @feed(source).is_failing { continue }
@@ -70,6 +85,19 @@ pub fn Schedule.note_list(
   asked_at: Duration,
   now: Duration,
 ) {
+  // Each offer is at the address that this list gives for its moment, and for no later one.
+  claim every span, offer in @feed(source).offers {
+    any item in list.items {
+      item.address == offer.address and is_near(span, item.span) and every other in list.items {
+        other.address != item.address or other.span.start <= item.span.start
+      }
+    }
+  }
+
+  claim identical(@feed(source.other()), (old self).feed(source.other()))
+  claim @breaks == breaks.find(@catalog)
+  claim @complete_on_main == splice.complete_on_main(@catalog, @breaks)
+
   known_before = @catalog.track(source).segments.size
   items = list.items.sorted_by(item => item.span.start)
   placed = @catalog.add_all(source, items)
@@ -103,6 +131,13 @@ pub fn Schedule.note_list(
 // Returns the last of these items to have each address. A server that restarts its numbering writes
 // over an earlier segment, which it may still list.
 fn latest_uses(items: [Item]) -> Map<Text, Span> {
+  proved require every i in 1..items.size { items[i - 1].span.start <= items[i].span.start }
+  claim every item in items {
+    if item.address is some(address) {
+      result.get(address) is some(latest) and item.span.start <= latest.start
+    }
+  }
+
   var uses_by_address = Map<Text, Span>()
   for item in items {
     if item.address is some(address) { uses_by_address[address] = item.span }
@@ -138,6 +173,10 @@ pub fn Schedule.note_poll_failed(edit self, source: Source) { @feed(source).is_f
 
 // Hands out the segment that's nearest expiry, of those that are wanted from this server now.
 pub fn Schedule.start_job(edit self, source: Source, now: Duration) -> Job? {
+  claim if result is some(job) {
+    job.source == source and @feed(source).offers.get(job.span)?.address == job.address
+  }
+
   job = try @next_job(source, now)
   @feed(source).downloads.push(Download { job })
   job
@@ -170,6 +209,13 @@ fn Schedule.is_wanted(self, source: Source, span: Span) -> Bool {
 
 // Call this only once the segment is safely on the disk.
 pub fn Schedule.note_saved(edit self, job: Job, now: Duration) {
+  claim every source: Source {
+    every segment in @catalog.track(source).segments {
+      (old @catalog).track(source).segments.has(segment)
+        or (source == job.source and segment.span == job.span)
+    }
+  }
+
   if @feed(job.source).take_download(job).is_suspect { return }
 
   @feed(job.source).downloads.push(Download { job, saved_at: now })
