@@ -119,6 +119,19 @@ pub spec fn must_omit(catalog: Catalog, moment: Int) -> Bool {
     or must_omit_from(catalog.backup.segments, catalog.main.segments, moment)
 }
 
+spec fn has_same_marks(a: [Segment], b: [Segment]) -> Bool {
+  a.size == b.size and every i in 0..a.size { a[i].span == b[i].span and a[i].cue == b[i].cue }
+}
+
+// Which segments are saved has no bearing on what may be omitted.
+pub proof fn saving_changes_none(before: Catalog, after: Catalog) {
+  require has_same_marks(before.main.segments, after.main.segments)
+  require has_same_marks(before.backup.segments, after.backup.segments)
+  claim every moment: Int {
+    if may_omit(before, moment) { may_omit(after, moment) }
+  }
+}
+
 // Returns the moments that either server marks as a break.
 pub fn find(catalog: Catalog) -> Cover {
   claim every moment: Int {

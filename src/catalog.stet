@@ -139,10 +139,13 @@ spec fn is_marked_again(before: [Segment], after: [Segment], span: Span, cue: Cu
   }
 }
 
-// No segment overlaps `listed` by more than drift.
-spec fn has_room_for(segments: [Segment], listed: Span) -> Bool {
-  every known in segments {
-    known.span.end <= listed.start + 100 or listed.end - 100 <= known.span.start
+// A listed segment may be ignored if a different one overlaps it by more than drift, or if it's so
+// short that drift could hide it.
+pub spec fn may_ignore(segments: [Segment], listed: Span) -> Bool {
+  listed.end - listed.start <= 200 or any known in segments {
+    not is_near(known.span, listed)
+      and listed.start + 100 < known.span.end
+      and known.span.start < listed.end - 100
   }
 }
 
@@ -157,14 +160,12 @@ pub fn Catalog.add(edit self, source: Source, item: Item) -> Span? {
       and (is_added(before, @track(source).segments, span, item.cue)
         or is_marked_again(before, @track(source).segments, span, item.cue))
   } else {
-    @track(source).segments == before
+    @track(source).segments == before and may_ignore(before, item.span)
   }
 
-  // Drift can hide a segment of 200 ms or less. Any longer one is known again, or noted if it fits.
-  claim if item.span.length() > 200 {
-    (result is not none or not has_room_for(before, item.span)) and every known in before {
-      if is_near(known.span, item.span) { result == known.span }
-    }
+  // A segment that's listed again is known by the same span.
+  claim every known in before {
+    if item.span.length() > 200 and is_near(known.span, item.span) { result == known.span }
   }
 
   proof all_in_order(before)
@@ -197,7 +198,7 @@ pub fn Catalog.add_all(edit self, source: Source, items: [Item]) -> List<Span?> 
     if result[at] is some(span) {
       is_near(span, item.span) and has_span(@track(source).segments, span)
     } else {
-      item.span.length() <= 200 or not has_room_for(@track(source).segments, item.span)
+      may_ignore(@track(source).segments, item.span)
     }
   }
 
@@ -212,7 +213,7 @@ pub fn Catalog.add_all(edit self, source: Source, items: [Item]) -> List<Span?> 
       if placed[i] is some(span) {
         is_near(span, items[i].span) and has_span(@track(source).segments, span)
       } else {
-        items[i].span.length() <= 200 or not has_room_for(@track(source).segments, items[i].span)
+        may_ignore(@track(source).segments, items[i].span)
       }
     }
 

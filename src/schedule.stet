@@ -1,7 +1,9 @@
 // Decides what to fetch next, and when the recording is over. Each `now` is the time since the
 // command started.
 import ./breaks
-import ./catalog { Catalog, Source, has_saved, is_near, is_saved_at, keeps_spans, saves_nothing }
+import ./catalog {
+  Catalog, Source, has_saved, is_near, is_saved_at, keeps_spans, may_ignore, saves_nothing,
+}
 import ./playlist { Item, Playlist }
 import ./reports { Status }
 import ./spans { Cover, Span, covers }
@@ -41,6 +43,16 @@ pub type Schedule {
   breaks: Cover = Cover.of([]),
   complete_on_main: Cover = Cover.of([]),
 }
+  // Neither of those two is ever so stale that it excuses a download that's needed.
+  claim every moment: Int {
+    if covers(@breaks.spans, moment) { breaks.may_omit(@catalog, moment) }
+  }
+  claim every moment: Int {
+    if covers(@complete_on_main.spans, moment) {
+      is_saved_at(@catalog.main.segments, moment) or covers(@breaks.spans, moment)
+    }
+  }
+
   // A noted segment stays noted, and only `note_saved` can call one saved.
   claim every method except [feed] {
     keeps_spans(old @catalog.main.segments, @catalog.main.segments)
@@ -94,9 +106,21 @@ pub fn Schedule.note_list(
     }
   }
 
+  // Each segment that has an address of its own is on offer, unless the catalog may ignore it.
+  claim every item in list.items {
+    if item.address is not none
+        and list.items.all(other => other.address != item.address or other.span == item.span) {
+      may_ignore(@catalog.track(source).segments, item.span)
+        or any span, _ in @feed(source).offers { is_near(span, item.span) }
+    }
+  }
+
   claim identical(@feed(source.other()), (old self).feed(source.other()))
   claim @breaks == breaks.find(@catalog)
-  claim @complete_on_main == splice.complete_on_main(@catalog, @breaks)
+
+  // The list may overturn these, so they're empty until they've been worked out again.
+  @breaks = Cover.of([])
+  @complete_on_main = Cover.of([])
 
   known_before = @catalog.track(source).segments.size
   items = list.items.sorted_by(item => item.span.start)
@@ -104,6 +128,14 @@ pub fn Schedule.note_list(
   addresses = latest_uses(items)
   var offers = Map<Span, Offer>()
   for at, item in items {
+    invariant every i in 0..at {
+      if items[i].address is some(address)
+          and placed[i] is some(span)
+          and addresses.get(address) == items[i].span {
+        offers.has(span)
+      }
+    }
+
     address = item.address else continue
     span = placed[at] else continue
     if addresses.get(address) != item.span { continue }
@@ -114,6 +146,14 @@ pub fn Schedule.note_list(
       Offer { ..earlier, address }
     } else {
       Offer { address, held_until: now + min(time_to_live / 4, max_hold) }
+    }
+  }
+
+  prove every item in items {
+    if item.address is not none
+        and list.items.all(other => other.address != item.address or other.span == item.span) {
+      may_ignore(@catalog.track(source).segments, item.span)
+        or any span, _ in offers { is_near(span, item.span) }
     }
   }
 
@@ -138,6 +178,10 @@ fn latest_uses(items: [Item]) -> Map<Text, Span> {
     }
   }
 
+  claim every address, latest in result {
+    items.any(item => item.address == address and item.span == latest)
+  }
+
   var uses_by_address = Map<Text, Span>()
   for item in items {
     if item.address is some(address) { uses_by_address[address] = item.span }
@@ -153,6 +197,15 @@ fn Schedule.review_downloads(
   listed: Map<Text, Span>,
   asked_at: Duration,
 ) {
+  proved require every moment: Int {
+    not covers(@breaks.spans, moment) and not covers(@complete_on_main.spans, moment)
+  }
+
+  claim identical(@feed(source.other()), (old self).feed(source.other()))
+  claim identical(@feed(source).offers, (old self).feed(source).offers)
+  claim identical(@breaks, old @breaks) and identical(@complete_on_main, old @complete_on_main)
+  claim keeps_spans((old @catalog).track(source).segments, @catalog.track(source).segments)
+
   var undecided = List<Download>()
   for download in @feed(source).downloads {
     job = download.job
@@ -171,10 +224,34 @@ fn Schedule.review_downloads(
 
 pub fn Schedule.note_poll_failed(edit self, source: Source) { @feed(source).is_failing = true }
 
+// Each moment of the segment is a commercial, or is saved from this server or the main one.
+spec fn is_needless(catalog: Catalog, source: Source, span: Span) -> Bool {
+  every moment in span.start..span.end {
+    breaks.may_omit(catalog, moment)
+      or is_saved_at(catalog.main.segments, moment)
+      or is_saved_at(catalog.track(source).segments, moment)
+  }
+}
+
+// The segment is being fetched, has just failed, or is the backup's and is waiting for the main
+// one.
+spec fn Schedule.is_pending(self, source: Source, span: Span, offer: Offer, now: Duration) -> Bool {
+  @feed(source).downloads.any(download => download.job.span == span)
+    or (offer.retry_at is some(retry_at) and now < retry_at)
+    or (source is :backup and not @main.is_failing and now < offer.held_until)
+}
+
 // Hands out the segment that's nearest expiry, of those that are wanted from this server now.
 pub fn Schedule.start_job(edit self, source: Source, now: Duration) -> Job? {
   claim if result is some(job) {
     job.source == source and @feed(source).offers.get(job.span)?.address == job.address
+  }
+
+  // While a server's list can be read, none of its segments is passed over without a reason.
+  claim if result is none and not @feed(source).is_failing {
+    every span, offer in @feed(source).offers {
+      is_needless(@catalog, source, span) or @is_pending(source, span, offer, now)
+    }
   }
 
   job = try @next_job(source, now)
@@ -203,6 +280,8 @@ fn Schedule.next_job(self, source: Source, now: Duration) -> Job? {
 }
 
 fn Schedule.is_wanted(self, source: Source, span: Span) -> Bool {
+  claim result or is_needless(@catalog, source, span)
+
   if @catalog.track(source).is_saved(span) or @breaks.has_all(span) { return false }
   source is :main or not @complete_on_main.has_all(span)
 }
@@ -219,7 +298,9 @@ pub fn Schedule.note_saved(edit self, job: Job, now: Duration) {
   if @feed(job.source).take_download(job).is_suspect { return }
 
   @feed(job.source).downloads.push(Download { job, saved_at: now })
+  spec before = @catalog
   @catalog.track(job.source).set_saved(job.span, true)
+  proof breaks.saving_changes_none(before, @catalog)
   @last_progress = now
 }
 
