@@ -35,6 +35,10 @@ pub fn Folder.load_catalog(self) -> Catalog {
 }
 
 pub fn Folder.save_segment(self, source: Source, span: Span, bytes: [u8]) {
+  claim if succeeds {
+    any io.save(_, saved) returned _ { saved == bytes }
+  }
+
   io.save("{@path}/segments/{reports.segment_name(source, span)}", bytes)
 }
 

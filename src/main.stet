@@ -11,6 +11,9 @@ import ./recorder { Recorder }
 import ./reports
 import ./server { Server }
 
+// Nothing is removed or renamed, and each file is written whole or not at all.
+claim never uses files except [files.read, io.make_folders, io.lock, io.save]
+
 // Records a live HLS broadcast from two servers, and accounts for every lost moment.
 data Options {
   main: cli.Setting,         // the main server's list of segments

@@ -34,6 +34,9 @@ pub data Recorder {
 
 // Records until the broadcast is over or this task is canceled. The caller saves the final reports.
 pub fn Recorder.run(self, take catalog: Catalog) -> (Catalog, Status) {
+  claim never uses Plan.note_saved except [Recorder.fetch]
+  claim never uses Folder.save_segment except [Recorder.fetch]
+
   with Plan = Schedule(catalog) {
     status = tasks.cancel_when(
       () => @watch(),
@@ -113,6 +116,14 @@ fn Recorder.keep_fetching(self, source: Source, server: Server) {
 }
 
 fn Recorder.fetch(self, job: Job, server: Server) {
+  // A segment counts as saved only once the bytes from its address are on the disk under its name.
+  claim before Plan.note_saved(saved, _) {
+    saved == job
+      and any Server.segment(_, address) returned footage {
+        address == job.address and Folder.save_segment(_, job.source, job.span, footage) returned _
+      }
+  }
+
   bytes = server.segment(job.address) catch trouble { return @report_failure(job, trouble.reason) }
   @folder.save_segment(job.source, job.span, bytes) catch e { return @report_failure(job, "{e}") }
   Plan.note_saved(job, @now())

@@ -2,7 +2,8 @@
 // command started.
 import ./breaks
 import ./catalog {
-  Catalog, Source, has_saved, is_near, is_saved_at, keeps_spans, may_ignore, saves_nothing,
+  Catalog, Segment, Source, Track, has_saved, is_near, is_saved_at, keeps_spans, may_ignore,
+  saves_nothing,
 }
 import ./playlist { Item, Playlist }
 import ./reports { Status }
@@ -68,21 +69,44 @@ pub fn Schedule.new(take catalog: Catalog) -> Schedule { Schedule { catalog } }
 // Returns the catalog to save and to report on. A later run can't take a download back, so this
 // leaves out those that await their server's next list. If that can't be read, it may never come.
 pub fn Schedule.snapshot(self) -> Catalog {
-  claim every source: Source {
-    keeps_spans(@catalog.track(source).segments, result.track(source).segments)
-      and keeps_spans(result.track(source).segments, @catalog.track(source).segments)
-      and saves_nothing(@catalog.track(source).segments, result.track(source).segments)
-  }
+  claim @main.is_vouched_copy(@catalog.main.segments, result.main.segments)
+  claim @backup.is_vouched_copy(@catalog.backup.segments, result.backup.segments)
 
-  var vouched = copy @catalog
-  for source in Source.all {
-    if @feed(source).is_failing { continue }
-    for download in @feed(source).downloads {
-      vouched.track(source).set_saved(download.job.span, false)
+  Catalog {
+    ..@catalog,
+    main: @main.vouched(@catalog.main),
+    backup: @backup.vouched(@catalog.backup),
+  }
+}
+
+spec fn Feed.awaits_list(self, span: Span) -> Bool {
+  not @is_failing and @downloads.any(download => download.job.span == span)
+}
+
+fn Feed.vouched(self, take track: Track) -> Track {
+  claim @is_vouched_copy(old track.segments, result.segments)
+
+  if @is_failing { return track }
+  for at, download in @downloads {
+    invariant track.segments.size == (old track).segments.size
+    invariant every i, was in (old track).segments {
+      track.segments[i] == Segment {
+        ..was,
+        is_saved: was.is_saved and not @downloads[..at].any(done => done.job.span == was.span),
+      }
     }
+
+    track.set_saved(download.job.span, false)
   }
 
-  vouched
+  track
+}
+
+spec fn Feed.is_vouched_copy(self, noted: [Segment], reported: [Segment]) -> Bool {
+  reported == noted.map(segment => Segment {
+    ..segment,
+    is_saved: segment.is_saved and not @awaits_list(segment.span),
+  })
 }
 
 fn Schedule.feed(self, source: Source) -> edit Feed {
