@@ -40,8 +40,32 @@ pub data TimelineRow is Json {
 }
 
 pub fn timeline_json(timeline: Timeline, status: Status) -> Text {
+  "{json.pretty(json.encode(timeline_file(timeline, status)))}\n"
+}
+
+spec fn total_ms(rows: [TimelineRow], kind: Str) -> Int {
+  rows.sum(row => if row.kind == kind { row.duration_ms } else { 0 })
+}
+
+spec fn describes(row: TimelineRow, entry: Entry) -> Bool {
+  row.duration_ms == entry.span.end - entry.span.start and match entry.fate {
+    :recorded(source) => row.kind == "recorded" and row.source == source
+    :omitted => row.kind == "break" and row.file is none
+    :gap(cause) => row.kind == "gap" and row.file is none and row.cause == cause.name
+  }
+}
+
+fn timeline_file(timeline: Timeline, status: Status) -> TimelineFile {
+  claim result.entries.size == timeline.entries.size
+  claim every at, entry in timeline.entries { describes(result.entries[at], entry) }
+  claim result.broadcast_ms == timeline.end - timeline.start
+  claim result.recorded_ms + result.omitted_ms + result.gap_ms == result.broadcast_ms
+  claim result.recorded_ms == total_ms(result.entries, "recorded")
+  claim result.omitted_ms == total_ms(result.entries, "break")
+  claim result.gap_ms == total_ms(result.entries, "gap")
+
   totals = timeline.totals()
-  file = TimelineFile {
+  TimelineFile {
     status: status.name,
     start: date_text(timeline.start),
     end: date_text(timeline.end),
@@ -51,8 +75,6 @@ pub fn timeline_json(timeline: Timeline, status: Status) -> Text {
     gap_ms: totals.gap_ms,
     entries: timeline.entries.map(entry => timeline_row(entry)),
   }
-
-  "{json.pretty(json.encode(file))}\n"
 }
 
 fn timeline_row(entry: Entry) -> TimelineRow {
