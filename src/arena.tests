@@ -2,7 +2,10 @@
 import json
 import time
 import server/scenarios { FakeResponse, PeerRequest, Peers, peer_address, read_file }
+import ./catalog { Catalog, Source }
+import ./playlist
 import ./reports { TimelineFile }
+import ./timeline { Timeline }
 
 // A test's clock starts at this time, and so does the game. Times below are seconds into the game.
 const tip_off = time.parse("2027-03-01T09:00:00Z") else panic("it's a date")
@@ -88,6 +91,21 @@ fn Arena.list_text(self, encoder: Encoder, starts: [Int], now: Int) -> Text {
 
   if now >= @length { text.add("#EXT-X-ENDLIST\n") }
   text
+}
+
+// The timeline of a recorder that has fetched every segment that can be fetched.
+pub fn Arena.best_timeline(self) -> Timeline {
+  var known = Catalog {}
+  for (source, encoder) in [(Source.main, @main), (Source.backup, @backup)] {
+    starts = Encoder { ..encoder, window: @length }.listed(@length)
+    list = playlist.parse(@list_text(encoder, starts, @length)) catch _ { panic("it's a list") }
+    for at, item in list.items {
+      span = known.add(source, item) else panic("it's a new segment")
+      known.track(source).set_saved(span, not encoder.broken.has(starts[at]))
+    }
+  }
+
+  Timeline.of(known) else panic("something is listed")
 }
 
 pub fn arguments() -> Text {

@@ -391,3 +391,79 @@ test "whatever fails, the timeline is true, and another run completes it" {
     expect audit() == "main 0-12, break 12-18, main 18-24"
   })
 }
+
+// ## Generated games
+
+type Length = Int where 2 <= it <= 6
+type Offset = Int where 0 <= it <= 3
+type Position = Int where 0 <= it <= 9
+type Positions = List<Position> where it.size <= 5
+type Mark = cue_out | cue_out_for(Length) | cue_in
+type Marks = List<(Position, Mark)> where it.size <= 3
+
+// An encoder's quirks. Each position counts its segments.
+data Quirks { segment_length: Length, first_start: Offset, broken: Positions, marks: Marks }
+
+fn Quirks.start_of(self, position: Position) -> Int { @first_start + position * @segment_length }
+
+fn Quirks.encoder(self) -> Encoder {
+  Encoder {
+    segment_length: @segment_length,
+    first_start: @first_start,
+    window: 20,
+    broken: @broken.map(position => @start_of(position)),
+    marks: @marks.map(((position, mark)) => (@start_of(position), mark.tag())),
+  }
+}
+
+fn Mark.tag(self) -> Text {
+  match self {
+    :cue_out => "CUE-OUT"
+    :cue_out_for(length) => "CUE-OUT:{2 * length}"
+    :cue_in => "CUE-IN"
+  }
+}
+
+test "whatever each server loses or marks, fetching everything would leave no less gap" (
+  first: Quirks,
+  second: Quirks,
+) {
+  set_time_limit(120s)
+  at_the_game(() => {
+    Peers.length = 40
+    Peers.main = first.encoder()
+    Peers.backup = second.encoder()
+    run = run_command(arguments())
+    _ = audit()
+
+    least = Peers.best_timeline().totals().gap_ms
+    expect run.stdout.contains("Gaps      {clock(least / 1000)}")
+    expect run.exit_code == if least == 0 { 0 } else { 1 }
+  })
+}
+
+type Tenths = Int where 0 <= it <= 60  // tenths of a second
+type Stop = interrupt | kill
+
+test "however numbering restarts and a run stops, the timeline has each moment's own footage" (
+  new_start: Position,
+  new_number: Offset,
+  stop_after: Tenths,
+  stop: Stop,
+) {
+  set_time_limit(120s)
+  at_the_game(() => {
+    Peers.length = 36
+    Peers.main.first_number = 0
+    wait(20s)
+    Peers.restart = Encoder { first_start: 2 * new_start, first_number: new_number }
+    process = start_command(arguments())
+    wait(100ms * (stop_after + 1))
+    process.signal(if stop is :kill { :kill } else { :int })
+    _ = process.wait_for_exit(1s)
+    if read_file("game/timeline.json") is not none { _ = audit() }
+
+    _ = run_command(arguments())
+    expect audit().ends_with("-36")
+  })
+}
