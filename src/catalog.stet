@@ -32,10 +32,10 @@ pub type Track { pub readonly segments: List<Segment> = [] }
   // They're in order, and none overlaps another.
   claim every i in 1..@segments.size { @segments[i - 1].span.end <= @segments[i].span.start }
 
-  // A segment is never removed or moved.
-  claim every method { keeps_spans(old @segments, @segments) }
+  // A segment is never removed or moved, and its mark never changes to one that ends a break later.
+  claim every method { keeps_segments(old @segments, @segments) }
 
-pub spec fn has_span(segments: [Segment], span: Span) -> Bool {
+spec fn has_span(segments: [Segment], span: Span) -> Bool {
   any segment in segments { segment.span == span }
 }
 
@@ -43,8 +43,13 @@ pub spec fn has_saved(segments: [Segment], span: Span) -> Bool {
   any segment in segments { segment.span == span and segment.is_saved }
 }
 
-pub spec fn keeps_spans(before: [Segment], after: [Segment]) -> Bool {
-  every segment in before { has_span(after, segment.span) }
+// The span is noted with this mark, or with one that ends a break sooner.
+spec fn has_marked(segments: [Segment], span: Span, cue: Cue) -> Bool {
+  any segment in segments { segment.span == span and ends_no_later(segment.cue, cue) }
+}
+
+pub spec fn keeps_segments(before: [Segment], after: [Segment]) -> Bool {
+  every segment in before { has_marked(after, segment.span, segment.cue) }
 }
 
 pub spec fn is_in_order(segments: [Segment]) -> Bool {
@@ -190,13 +195,14 @@ spec fn is_accounted_for(segment: Segment, before: [Segment], items: [Item]) -> 
 pub fn Catalog.add_all(edit self, source: Source, items: [Item]) -> List<Span?> {
   spec before = (old self).track(source).segments
   claim @track(source.other()) == (old self).track(source.other())
-  claim keeps_spans(before, @track(source).segments)
+  claim keeps_segments(before, @track(source).segments)
     and saves_nothing(before, @track(source).segments)
   claim every segment in @track(source).segments { is_accounted_for(segment, before, items) }
+  claim saves_nothing(@track(source).segments, before)
   claim result.size == items.size
   claim every at, item in items {
     if result[at] is some(span) {
-      is_near(span, item.span) and has_span(@track(source).segments, span)
+      is_near(span, item.span) and has_marked(@track(source).segments, span, item.cue)
     } else {
       may_ignore(@track(source).segments, item.span)
     }
@@ -205,13 +211,14 @@ pub fn Catalog.add_all(edit self, source: Source, items: [Item]) -> List<Span?> 
   var placed = List<Span?>(), dropped = Cue.unmarked
   for at, item in items {
     invariant @track(source.other()) == (old self).track(source.other())
-    invariant keeps_spans(before, @track(source).segments)
+    invariant keeps_segments(before, @track(source).segments)
       and saves_nothing(before, @track(source).segments)
     invariant every segment in @track(source).segments { is_accounted_for(segment, before, items) }
+    invariant saves_nothing(@track(source).segments, before)
     invariant placed.size == at
     invariant every i in 0..at {
       if placed[i] is some(span) {
-        is_near(span, items[i].span) and has_span(@track(source).segments, span)
+        is_near(span, items[i].span) and has_marked(@track(source).segments, span, items[i].cue)
       } else {
         may_ignore(@track(source).segments, items[i].span)
       }

@@ -2,7 +2,7 @@
 // command started.
 import ./breaks
 import ./catalog {
-  Catalog, Segment, Source, Track, has_saved, is_near, is_saved_at, keeps_spans, may_ignore,
+  Catalog, Segment, Source, Track, has_saved, is_near, is_saved_at, keeps_segments, may_ignore,
   saves_nothing,
 }
 import ./playlist { Item, Playlist }
@@ -56,8 +56,8 @@ pub type Schedule {
 
   // A noted segment stays noted, and only `note_saved` can call one saved.
   claim every method except [feed] {
-    keeps_spans(old @catalog.main.segments, @catalog.main.segments)
-      and keeps_spans(old @catalog.backup.segments, @catalog.backup.segments)
+    keeps_segments(old @catalog.main.segments, @catalog.main.segments)
+      and keeps_segments(old @catalog.backup.segments, @catalog.backup.segments)
   }
   claim every method except [feed, note_saved] {
     saves_nothing(old @catalog.main.segments, @catalog.main.segments)
@@ -113,6 +113,15 @@ fn Schedule.feed(self, source: Source) -> edit Feed {
   if source is :main { @main } else { @backup }
 }
 
+// What was saved is still saved, unless it's one of these recent downloads.
+spec fn takes_back_only(downloads: [Download], before: [Segment], after: [Segment]) -> Bool {
+  every segment in before {
+    not segment.is_saved
+      or has_saved(after, segment.span)
+      or downloads.any(download => download.job.span == segment.span)
+  }
+}
+
 // The list was asked for at `asked_at`, so it may be as old as that.
 pub fn Schedule.note_list(
   edit self,
@@ -141,6 +150,12 @@ pub fn Schedule.note_list(
 
   claim identical(@feed(source.other()), (old self).feed(source.other()))
   claim @breaks == breaks.find(@catalog)
+  claim takes_back_only(
+    (old self).feed(source).downloads,
+    (old @catalog).track(source).segments,
+    @catalog.track(source).segments,
+  )
+  claim @catalog.track(source.other()) == (old @catalog).track(source.other())
 
   // The list may overturn these, so they're empty until they've been worked out again.
   @breaks = Cover.of([])
@@ -228,7 +243,13 @@ fn Schedule.review_downloads(
   claim identical(@feed(source.other()), (old self).feed(source.other()))
   claim identical(@feed(source).offers, (old self).feed(source).offers)
   claim identical(@breaks, old @breaks) and identical(@complete_on_main, old @complete_on_main)
-  claim keeps_spans((old @catalog).track(source).segments, @catalog.track(source).segments)
+  claim keeps_segments((old @catalog).track(source).segments, @catalog.track(source).segments)
+  claim takes_back_only(
+    (old self).feed(source).downloads,
+    (old @catalog).track(source).segments,
+    @catalog.track(source).segments,
+  )
+  claim @catalog.track(source.other()) == (old @catalog).track(source.other())
 
   var undecided = List<Download>()
   for download in @feed(source).downloads {
