@@ -35,6 +35,12 @@ test "rounding to the other server's boundary neither adds to the drift allowed 
   for _ in 0..2 { expect catalog.add(:main, listed) == noted }
 }
 
+test "drift leaves no hole before a later neighbor" {
+  var catalog = Catalog {}
+  for listed in [item(6000, 12_000), item(0, 5950)] { _ = catalog.add(:main, listed) }
+  expect catalog.times(:main) == [(0, 6000), (6000, 12_000)]
+}
+
 test "a short hole at a discontinuity is a real one" {
   var catalog = Catalog {}
   _ = catalog.add(:main, item(0, 6000))
@@ -50,6 +56,27 @@ test "servers agree despite rounding, but not if they're a frame apart" {
   _ = catalog.add(:backup, item(7002, 13_008))
   expect catalog.times(:backup) == [(1000, 7000), (7000, 13_008)]
   expect catalog.broadcast() == Span { start: 1000, end: 13_008 }
+}
+
+test "boundaries that are 3 ms apart don't agree" {
+  var catalog = Catalog {}
+  _ = catalog.add(:main, item(1000, 7000))
+  listed = each(item(997, 7003), item(1003, 6997))
+  expect catalog.add(:backup, listed) == listed.span
+}
+
+test "the broadcast ends with the list that ends latest, whichever is seen last" {
+  var catalog = Catalog {}
+  catalog.note_list_ended(:main)
+  expect not catalog.reaches_the_end()
+
+  _ = catalog.add(:main, item(0, 6000))
+  _ = catalog.add(:backup, item(0, 4000))
+  for source in each([Source.main, :backup], [Source.backup, :main]) {
+    catalog.note_list_ended(source)
+  }
+
+  expect catalog.reaches_the_end()
 }
 
 test "a restarted server's segment is ignored if it overlaps an earlier one" {

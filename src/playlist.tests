@@ -57,6 +57,7 @@ test "the usual ways to mark a break are read" {
   expect cue_of("#EXT-X-CUE-OUT-CONT:36/30") == :in_break(0)
   expect cue_of("#EXT-X-CUE-OUT-CONT:ElapsedTime=8,Duration=30,SCTE35=/DA=") == :in_break(22_000)
   expect cue_of("#EXT-X-CUE-IN") == :back_to_play
+  expect cue_of("#EXT-X-CUE-OUT-CONT:24/30\n#EXT-X-CUE-IN") == :back_to_play
   expect cue_of("#EXT-X-CUE-IN\n#EXT-X-CUE-OUT:15") == :in_break(15_000)
 }
 

@@ -1,4 +1,5 @@
-import ./samples { drawn }
+import ./playlist
+import ./samples { add_segment, drawn }
 
 fn timeline_of(known: Catalog) -> Timeline { Timeline.of(known) else panic("something is listed") }
 
@@ -73,4 +74,47 @@ test "a player is warned of each switch and each jump in time" {
     #EXT-X-ENDLIST
 
     """
+}
+
+type Length = Int where 201 <= it <= 7000
+type Lengths = List<(Length, Bool)> where it.size <= 8
+
+// Each length, in milliseconds, comes with whether that segment is saved.
+test "a player gets each recorded segment once, at its own time and from a file of its own" (
+  main: Lengths,
+  backup: Lengths,
+) {
+  var known = Catalog {}, files = Set<Text>()
+  for source in Source.all {
+    var reached = 0
+    for (length, is_saved) in if source is :main { main } else { backup } {
+      add_segment(
+        edit known,
+        source,
+        Span { start: reached, end: reached + length },
+        :unmarked,
+        is_saved,
+      )
+      reached += length
+    }
+
+    for segment in known.track(source).segments { files.add(segment_name(source, segment.span)) }
+  }
+
+  expect files.size == main.size + backup.size
+
+  timeline = Timeline.of(known) else return
+  expected = timeline.entries.filter_map(entry => if entry.fate is :recorded(source) {
+    (entry.span, "segments/{segment_name(source, entry.span)}")
+  } else {
+    none
+  })
+
+  text = playback_list(timeline)
+  items = playlist.parse(text).items
+  expect items.map(item => (item.span, "{item.address else ""}")) == expected
+
+  target =
+    text.lines()[2].trim_prefix("#EXT-X-TARGETDURATION:").to_int() else panic("it's a number")
+  expect items.all(item => item.span.length() <= target * 1000)
 }

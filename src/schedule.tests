@@ -89,6 +89,36 @@ test "a backup segment that's about to expire isn't held for long" {
   expect schedule.drain(:backup, 2s) == [0]
 }
 
+test "a backup segment is held for at most 15 s, however long its list" {
+  var schedule = Schedule(Catalog {})
+  schedule.poll(:backup, listing(0, 600), 0s)
+  expect schedule.drain(:backup, 15s).size == 100
+}
+
+test "a server is used again once its list is back" {
+  var schedule = Schedule(Catalog {})
+  source = each(Source.all)
+  schedule.note_poll_failed(source)
+  schedule.poll(source, listing(0, 12), 0s)
+  expect schedule.drain(source, 15s) == [0, 6]
+}
+
+test "a list that has ended may begin again" {
+  var schedule = Schedule(Catalog {})
+  schedule.poll(:main, ended(listing(0, 12)), 0s)
+  schedule.poll(:main, listing(12, 18, 2), 6s)
+  schedule.poll(:backup, ended(listing(0, 12)), 6s)
+  expect schedule.status(2m, 10m) == :recording
+}
+
+test "the last minute starts again with each segment that's saved" {
+  var schedule = Schedule(Catalog {})
+  for source in Source.all { schedule.poll(source, ended(listing(0, 12)), 0s) }
+  schedule.note_saved(schedule.must_start(:main, 0s), 50s)
+  expect schedule.status(109s, 10m) == :recording
+  expect schedule.status(110s, 10m) == :ended
+}
+
 test "while the main list can't be read, it isn't used and the backup doesn't wait" {
   var schedule = Schedule(Catalog {})
   for source in Source.all { schedule.poll(source, listing(0, 12), 0s) }
@@ -127,7 +157,7 @@ test "a download is taken back if a restarted server has given its address to an
   if not is_still_downloading { schedule.note_saved(job, 1s) }
 
   // A list that was asked for before the download ended can't vouch for it.
-  schedule.note_list(:main, listing(0, 6), 500ms, 2s)
+  schedule.note_list(:main, listing(0, 6), each(500ms, 1s), 2s)
   schedule.poll(:main, each(listing(6, 12), listing(3, 9)), 3s)
   if is_still_downloading { schedule.note_saved(job, 4s) }
   expect not schedule.catalog.main.is_saved(job.span)

@@ -14,6 +14,12 @@ test "a segment's address is relative to its list's" {
     == ["https://main.example/live/game/list.m3u8?key=k", "https://main.example/live/a.ts?t=1"]
 }
 
+test "a page that isn't a list is trouble, and not an empty list" {
+  with Http = web.FakeHttp { replies: [web.reply(200, "<html>")] } {
+    expect example().list() fails Trouble { reason: "it isn't an HLS playlist" }
+  }
+}
+
 test "a list can't send the command to another host" {
   var http = web.FakeHttp { replies: [] }
   with Http = edit http {
