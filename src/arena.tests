@@ -16,6 +16,8 @@ pub data Encoder {
   window: Int = 60,
   first_number: Int = 0,
   broken: List<Int> = [],         // the starts of segments that are listed but can't be fetched
+  silent: List<Int> = [],         // the starts of segments whose downloads get no answer
+  list_delay: Duration = 0s,      // how long a list takes to arrive, once it has been written
   marks: List<(Int, Text)> = [],  // tags such as CUE-OUT:20, by the start of their segment
 }
 
@@ -41,12 +43,16 @@ pub Arena is Peers {
     now = (request.at - tip_off).seconds()
     starts = encoder.listed(min(now, @length))
     match request.route {
-      ["GET", "live", "list.m3u8"] => FakeResponse { body: @list_text(encoder, starts, now) }
+      ["GET", "live", "list.m3u8"] => FakeResponse {
+        body: @list_text(encoder, starts, now),
+        delay_ms: encoder.list_delay.ms(),
+      }
       ["GET", "live", name] => {
         start = starts.first_where(each => encoder.name(each) == name)
           else return FakeResponse { status: 404 }
         @fetched.push((request.peer, start))
         if encoder.broken.has(start) { return FakeResponse { status: 500 } }
+        if encoder.silent.has(start) { return FakeResponse { delay_ms: 3_600_000 } }
         FakeResponse { body: footage(request.peer, start * 1000, encoder.segment_length * 1000) }
       }
       else => FakeResponse { status: 404 }

@@ -16,6 +16,14 @@ fn fetched_from(name: Str) -> List<Int> {
   Peers.fetched.filter(request => request.0 == name).map(request => request.1)
 }
 
+// What a player gets from the recording's own list.
+fn played() -> List<Text> {
+  lines = (read_file("game/recording.m3u8") else panic("it was saved")).lines()
+  lines.filter(line => not line.starts_with("#")).map(line => {
+    read_file("game/segments/{line.trim_prefix("segments/")}") else panic("it was saved")
+  })
+}
+
 test "a healthy main server supplies all the play, and no commercial is fetched" {
   at_the_game(() => {
     Peers.length = 132
@@ -32,6 +40,8 @@ test "a healthy main server supplies all the play, and no commercial is fetched"
     expect read_file("game/gaps.txt") == summary
     expect audit() == "main 0-24, break 24-108, main 108-132"
     expect fetched_from("main") == [0, 6, 12, 18, 108, 114, 120, 126]
+    expect played()
+      == [0, 6, 12, 18, 108, 114, 120, 126].map(start => arena.footage("main", start * 1000, 6000))
 
     // The backup is hardly held back at first, while its list is short.
     expect fetched_from("backup").all(start => start < 24)
@@ -89,6 +99,33 @@ test "a broadcast that goes silent isn't called complete" {
     for name in ["main", "backup"] { set_peer(name, :down) }
     expect process.wait_for_exit(5m) == 1
     expect process.stdout().contains("went silent")
+    expect audit() == "main 0-24"
+  })
+}
+
+test "a server's last download counts though its list is never read again" {
+  at_the_game(() => {
+    process = start_command(arguments())
+    set_peer("backup", :down)
+    wait(24.5s)
+    set_peer("main", :down)
+    expect process.wait_for_exit(5m) == 1
+    expect audit() == "main 0-24"
+  })
+}
+
+test "downloads that hang don't hold up the server's other segments" {
+  at_the_game(() => {
+    Peers.length = 24
+    Peers.main.silent = [0, 6, 12]
+    wait(24s)
+    process = start_command(arguments())
+    wait(1s)
+    expect fetched_from("main").sorted() == [0, 6, 12, 18]
+
+    // They're given up after 5 s, and tried again 2 s later.
+    Peers.main.silent = []
+    expect process.wait_for_exit(10s) == 0
     expect audit() == "main 0-24"
   })
 }
@@ -152,6 +189,14 @@ test "a damaged catalog is refused, and not written over" {
     run = run_command(arguments())
     expect run.exit_code == 2 and run.stderr.contains("catalog.json is damaged")
     expect read_file("game/catalog.json") == damaged
+  })
+}
+
+test "a catalog that can't be read isn't taken for a new recording" {
+  at_the_game(() => {
+    write_file("game/catalog.json/in-the-way", "")
+    expect run_command(arguments()).exit_code == 2
+    expect Peers.fetched.is_empty()
   })
 }
 
@@ -317,6 +362,21 @@ test "an address that's reused between a poll and its download doesn't put play 
     Peers.restart = Encoder { first_start: 12 }  // Its 0.ts starts at 12, and no longer at 0.
     expect run_command(arguments()).exit_code == 0
     expect audit() == "backup 0-12, main 12-96"
+  })
+}
+
+test "a slow list that was written before a restart doesn't vouch for a download after it" {
+  at_the_game(() => {
+    Peers.length = 36
+    Peers.main = Encoder { broken: [0], list_delay: 3s }
+    wait(12s)
+    process = start_command(arguments())
+
+    // The second list is written at 16 and arrives at 19, and 0.ts is tried again in between.
+    wait(4.5s)
+    Peers.restart = Encoder { first_start: 6, list_delay: 3s }
+    expect process.wait_for_exit(5m) == 0
+    expect audit() == "backup 0-12, main 12-36"
   })
 }
 
