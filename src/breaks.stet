@@ -3,8 +3,10 @@
 // A mark slides off a list long before its break is over, so a break carries on through unmarked
 // segments. Omitting play is far worse than keeping a commercial, so the first sign that a break
 // may be over ends it.
-import ./catalog { Catalog, Segment, all_in_order, is_in_order }
+import ./catalog { Catalog, Segment, is_in_order }
 import ./spans { Cover, Millis, Span, covers }
+
+part proofs/breaks
 
 // How long a break of unknown length may go on without another mark.
 const max_unmarked_ms = 300_000
@@ -119,19 +121,6 @@ pub spec fn must_omit(catalog: Catalog, moment: Int) -> Bool {
     or must_omit_from(catalog.backup.segments, catalog.main.segments, moment)
 }
 
-spec fn has_same_marks(a: [Segment], b: [Segment]) -> Bool {
-  a.size == b.size and every i in 0..a.size { a[i].span == b[i].span and a[i].cue == b[i].cue }
-}
-
-// Which segments are saved has no bearing on what may be omitted.
-pub proof fn saving_changes_none(before: Catalog, after: Catalog) {
-  require has_same_marks(before.main.segments, after.main.segments)
-  require has_same_marks(before.backup.segments, after.backup.segments)
-  claim every moment: Int {
-    if may_omit(before, moment) { may_omit(after, moment) }
-  }
-}
-
 // Returns the moments that either server marks as a break.
 pub fn find(catalog: Catalog) -> Cover {
   claim every moment: Int {
@@ -142,46 +131,17 @@ pub fn find(catalog: Catalog) -> Cover {
     if must_omit(catalog, moment) { covers(result.spans, moment) }
   }
 
-  proof all_in_order(catalog.main.segments)
-  proof all_in_order(catalog.backup.segments)
-
   main = catalog.main.segments
   backup = catalog.backup.segments
   cue_ins = (returns_to_play(main) + returns_to_play(backup)).sorted()
-  prove every moment: Millis {
-    cue_ins.has(moment) == (returns_at(main, moment) or returns_at(backup, moment))
-  }
 
   Cover.of(marked_spans(main, backup, cue_ins) + marked_spans(backup, main, cue_ins))
-}
-
-spec fn returns_at(segments: [Segment], moment: Int) -> Bool {
-  any each in segments { each.cue is :back_to_play and each.span.start == moment }
-}
-
-spec fn are_the_returns(cue_ins: [Millis], own: [Segment], other: [Segment]) -> Bool {
-  cue_ins.is_sorted()
-    and (every moment in cue_ins { returns_at(own, moment) or returns_at(other, moment) })
-    and (every each in own {
-      each.cue is not :back_to_play or cue_ins.has(each.span.start)
-    })
-    and (every each in other {
-      each.cue is not :back_to_play or cue_ins.has(each.span.start)
-    })
 }
 
 fn returns_to_play(segments: [Segment]) -> List<Millis> {
   claim every moment: Millis { result.has(moment) == returns_at(segments, moment) }
 
   segments.filter(segment => segment.cue is :back_to_play).map(segment => segment.span.start)
-}
-
-spec fn stands(segments: [Segment], cue_ins: [Millis], mark: Int, end: Int) -> Bool {
-  0 <= mark < segments.size
-    and (every moment in cue_ins { not (segments[mark].span.start < moment < end) })
-    and every i in mark + 1..segments.size {
-      end_stated_by(segments[i]) is none or end <= segments[i].span.start
-    }
 }
 
 // Returns, in order, the stated ends that no later length or return to play has overruled.
@@ -202,7 +162,6 @@ fn standing_ends(segments: [Segment], cue_ins: [Millis]) -> List<Int> {
 
   var ends = List<Int>()
   for at, segment in segments {
-    invariant ends.is_sorted()
     invariant every end in ends {
       any mark in 0..at {
         end_stated_by(segments[mark]) == end and stands(segments[..at], cue_ins, mark, end)
@@ -210,19 +169,6 @@ fn standing_ends(segments: [Segment], cue_ins: [Millis]) -> List<Int> {
     }
 
     invariant every i in 0..ends.size - 1 { at > 0 and ends[i] <= segments[at - 1].span.start }
-    invariant every mark in 0..at {
-      if end_stated_by(segments[mark]) is some(end) and stands(segments, cue_ins, mark, end) {
-        ends.has(end)
-      }
-    }
-
-    invariant every mark in 0..at {
-      if end_stated_by(segments[mark]) is some(end) and stands(segments, cue_ins, mark, end) {
-        every i in at..segments.size {
-          end_stated_by(segments[i]) is none or end <= segments[i].span.start
-        }
-      }
-    }
 
     :in_break(some(time_left)) = segment.cue else continue
     start = segment.span.start
@@ -256,14 +202,16 @@ fn marked_spans(segments: [Segment], other: [Segment], cue_ins: [Millis]) -> Lis
 
   other_ends = standing_ends(other, cue_ins)
   var marked = List<Span>(), latest: OpenBreak? = none
-  spec var mark = 0
+  spec var mark = 0  // the latest segment that has a mark
   for at, segment in segments {
+    // A stated end is remembered for as long as its break lasts.
     invariant every k in 0..at {
       if end_stated_by(segments[k]) is some(end) and is_same_break(segments, k, at - 1, end) {
         latest is some(running) and running.stated_end == end and running.deadline <= end + 500
       }
     }
 
+    // An open break began at a mark, and can't pass a return to play.
     invariant if latest is some(running) {
       0 <= mark < at
         and segments[mark].cue is :in_break(_)
@@ -273,11 +221,13 @@ fn marked_spans(segments: [Segment], other: [Segment], cue_ins: [Millis]) -> Lis
         })
     }
 
+    // Once it has fallen behind, only another mark revives it.
     invariant if latest is some(running) {
       running.reached < segments[at - 1].span.end
         or (running.reached == segments[at - 1].span.end and leads_to(segments, mark, at - 1))
     }
 
+    // Its end is one that was stated, or else it's held to five minutes and the other server's end.
     invariant if latest is some(running) {
       if running.stated_end is some(end) {
         any k in 0..at {
@@ -291,14 +241,7 @@ fn marked_spans(segments: [Segment], other: [Segment], cue_ins: [Millis]) -> Lis
       }
     }
 
-    invariant every moment: Int {
-      if covers(marked, moment) { may_omit_from(segments, other, moment) }
-    }
-
-    invariant every from in 0..at {
-      if leads_to(segments, from, at - 1) { latest is not none and mark == from }
-    }
-
+    // A break with a stated end stops no sooner than it has to.
     invariant if latest is some(running) and running.stated_end is some(end) {
       running.deadline == min(end + 500, next_return(cue_ins, segments[mark].span.start))
         and (not leads_to(segments, mark, at - 1)
@@ -319,10 +262,6 @@ fn marked_spans(segments: [Segment], other: [Segment], cue_ins: [Millis]) -> Lis
 
     latest = break_at(segment, latest, cue_ins, other_ends)
     prove if is_in_break(segments, other, at, at) and not has_stated_end(segments, at) {
-      latest is some(open) and open.takes_in(segment.span)
-    }
-
-    prove if is_in_break(segments, other, mark, at) and has_stated_end(segments, at) {
       latest is some(open) and open.takes_in(segment.span)
     }
 

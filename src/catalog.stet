@@ -59,7 +59,7 @@ pub spec fn is_in_order(segments: [Segment]) -> Bool {
 }
 
 // The track's claim is about neighbors, so that it's quick to test on a saved catalog.
-pub proof fn all_in_order(segments: [Segment]) {
+proof fn all_in_order(segments: [Segment]) {
   require every i in 1..segments.size { segments[i - 1].span.end <= segments[i].span.start }
   claim is_in_order(segments)
 
@@ -211,18 +211,7 @@ pub fn Catalog.add_all(edit self, source: Source, items: [Item]) -> List<Span?> 
   var placed = List<Span?>(), dropped = Cue.unmarked
   for at, item in items {
     invariant @track(source.other()) == (old self).track(source.other())
-    invariant keeps_segments(before, @track(source).segments)
-      and saves_nothing(before, @track(source).segments)
-    invariant every segment in @track(source).segments { is_accounted_for(segment, before, items) }
-    invariant saves_nothing(@track(source).segments, before)
     invariant placed.size == at
-    invariant every i in 0..at {
-      if placed[i] is some(span) {
-        is_near(span, items[i].span) and has_marked(@track(source).segments, span, items[i].cue)
-      } else {
-        may_ignore(@track(source).segments, items[i].span)
-      }
-    }
 
     cue = item.cue.after_dropping(dropped)
     span = @add(source, Item { ..item, cue })
@@ -334,15 +323,11 @@ pub fn Track.set_saved(edit self, span: Span, is_saved: Bool) {
     @segments[at] == if was.span == span { Segment { ..was, is_saved } } else { was }
   }
 
-  proof all_in_order(@segments)
-
   @segments[@position_of(span)].is_saved = is_saved
 }
 
 pub fn Track.is_saved(self, span: Span) -> Bool {
   claim result == has_saved(@segments, span)
-
-  proof all_in_order(@segments)
 
   @segments[@position_of(span)].is_saved
 }

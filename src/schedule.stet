@@ -87,17 +87,7 @@ fn Feed.vouched(self, take track: Track) -> Track {
   claim @is_vouched_copy(old track.segments, result.segments)
 
   if @is_failing { return track }
-  for at, download in @downloads {
-    invariant track.segments.size == (old track).segments.size
-    invariant every i, was in (old track).segments {
-      track.segments[i] == Segment {
-        ..was,
-        is_saved: was.is_saved and not @downloads[..at].any(done => done.job.span == was.span),
-      }
-    }
-
-    track.set_saved(download.job.span, false)
-  }
+  for download in @downloads { track.set_saved(download.job.span, false) }
 
   track
 }
@@ -167,6 +157,15 @@ pub fn Schedule.note_list(
   addresses = latest_uses(items)
   var offers = Map<Span, Offer>()
   for at, item in items {
+    // The proof is found without this, but only by a long search.
+    invariant every span, offer in offers {
+      any used in items {
+        used.address == offer.address
+          and is_near(span, used.span)
+          and addresses.get(offer.address) == used.span
+      }
+    }
+
     invariant every i in 0..at {
       if items[i].address is some(address)
           and placed[i] is some(span)

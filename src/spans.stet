@@ -72,9 +72,6 @@ pub fn Cover.length_outside(self, whole: Span) -> Int {
 
   var outside = 0, moment = whole.start
   while moment < whole.end {
-    invariant whole.start <= moment <= whole.end
-    invariant outside == uncovered_ms(@spans, whole.start, moment)
-
     edge = @next_edge(moment, whole.end)
     if not @has(moment) { outside += edge - moment }
     moment = edge

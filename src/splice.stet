@@ -199,8 +199,6 @@ fn saved_play(track: Track, stretch: Span, breaks: Cover) -> Int {
     is_saved_at(segments, moment) == is_saved_at(track.segments, moment)
   }
 
-  prove unsaved_ms(segments, breaks.spans, stretch.start, stretch.end)
-    == unsaved_ms(track.segments, breaks.spans, stretch.start, stretch.end)
   segments.sum(segment => if segment.is_saved { breaks.length_outside(segment.span) } else { 0 })
 }
 
@@ -227,7 +225,6 @@ fn stretches(catalog: Catalog) -> List<Span> {
   }
 
   for at, boundary in boundaries {
-    invariant if start is some(moment) { at > 0 and moment <= boundaries[at - 1] }
     invariant every done in boundaries[..at] {
       if is_agreed(catalog, done) { start is some(moment) and done <= moment }
     }

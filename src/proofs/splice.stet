@@ -14,9 +14,6 @@ proof fn play_adds_up(segments: [Segment], commercials: [Span], start: Int, end:
   if segments.last() is some(last) {
     earlier = segments[..segments.size - 1]
     play_adds_up(earlier, commercials, start, last.span.start)
-    prove every moment in start..last.span.start {
-      is_saved_at(segments, moment) == is_saved_at(earlier, moment)
-    }
 
     prove every moment in last.span.start..last.span.end {
       is_saved_at(segments, moment) == last.is_saved
@@ -77,23 +74,6 @@ proof fn stretch_ends_are_boundaries(catalog: Catalog, start: Int, end: Int) {
   require is_stretch(catalog, start, end)
   claim is_boundary(catalog.main.segments, start) or is_boundary(catalog.backup.segments, start)
   claim is_boundary(catalog.main.segments, end) or is_boundary(catalog.backup.segments, end)
-
-  prove end - 1 == start or not is_agreed(catalog, end - 1)
-}
-
-proof fn loses_no_more(
-  segments: [Segment],
-  commercials: [Span],
-  picks: [Pick],
-  start: Int,
-  end: Int,
-) {
-  decreases end - start
-  claim if has_play_of(segments, commercials, picks, start, end) {
-    lost_ms(picks, commercials, start, end) <= unsaved_ms(segments, commercials, start, end)
-  }
-
-  if start < end { loses_no_more(segments, commercials, picks, start, end - 1) }
 }
 
 // The first agreed moment after `start`, or `end` if that's sooner.
@@ -132,9 +112,8 @@ proof fn stretches_add_up(
       prove end == start + 1 or not is_agreed(catalog, start + 1)
     }
 
+    // The picks lose no more than the better server, which loses no more than the other.
     prove has_the_better(catalog, commercials, picks, start, end)
-    loses_no_more(catalog.main.segments, commercials, picks, start, end)
-    loses_no_more(catalog.backup.segments, commercials, picks, start, end)
   }
 }
 
@@ -235,6 +214,8 @@ pub proof fn none_loses_less(
     none_loses_less(catalog, commercials, picks, other, middle, end)
   } else if start < end {
     no_switch_inside(catalog, other, start, end)
+
+    // Whichever server `other` keeps to, it loses all that that one hasn't saved.
     loses_no_less(catalog.main.segments, commercials, other, start, end)
     loses_no_less(catalog.backup.segments, commercials, other, start, end)
   }

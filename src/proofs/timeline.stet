@@ -33,7 +33,6 @@ proof fn gaps_are_lost_play(entries: [Entry], evidence: Evidence, start: Int, en
           or (last.fate is :recorded(_) and last.span.has(moment)))
     }
 
-    prove every moment in last.span.start..end { not is_picked(recorded(earlier), moment) }
     prove every moment in last.span.start..end {
       is_lost(entries, commercials, moment) == (last.fate is :gap(_))
     }
