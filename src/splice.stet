@@ -34,6 +34,10 @@ pub spec fn is_sound_recording(catalog: Catalog, picks: [Pick]) -> Bool {
     and every i in 1..picks.size { may_join(catalog, picks[i - 1], picks[i]) }
 }
 
+pub spec fn has_play(span: Span, commercials: [Span]) -> Bool {
+  any moment in span.start..span.end { not covers(commercials, moment) }
+}
+
 // No agreed moment lies strictly between `start` and `end`.
 spec fn is_undivided(catalog: Catalog, start: Int, end: Int) -> Bool {
   every moment in start + 1..end { not is_agreed(catalog, moment) }
@@ -97,7 +101,10 @@ pub spec fn matches_both(
 // Returns the recording's segments, in order. Each stretch comes from the server that has more of
 // its play saved, and from the main one if they're level.
 pub fn choose(catalog: Catalog, breaks: Cover) -> List<Pick> {
-  claim every pick in result { is_saved_segment(catalog, pick) }
+  claim every pick in result {
+    is_saved_segment(catalog, pick) and has_play(pick.span, breaks.spans)
+  }
+
   claim every i in 1..result.size { may_join(catalog, result[i - 1], result[i]) }
   claim every start: Int, end: Int {
     if is_agreed(catalog, start) and is_agreed(catalog, end) {
@@ -126,7 +133,10 @@ pub fn choose(catalog: Catalog, breaks: Cover) -> List<Pick> {
 
 fn choose_in(stretch: Span, catalog: Catalog, breaks: Cover) -> List<Pick> {
   proved require is_agreed(catalog, stretch.start) and is_agreed(catalog, stretch.end)
-  claim every pick in result { is_saved_segment(catalog, pick) }
+  claim every pick in result {
+    is_saved_segment(catalog, pick) and has_play(pick.span, breaks.spans)
+  }
+
   claim every pick in result {
     stretch.start <= pick.span.start and pick.span.end <= stretch.end
   }

@@ -116,6 +116,11 @@ pub fn Timeline.of(catalog: Catalog) -> Timeline? {
     has_true_causes(made.entries, catalog, breaks.find(catalog).spans)
   }
 
+  // A segment that's all commercial isn't recorded.
+  claim if result is some(made) {
+    every pick in recorded(made.entries) { splice.has_play(pick.span, breaks.find(catalog).spans) }
+  }
+
   // There's no gap between two agreed moments if either server has all of that play saved.
   claim if result is some(made) {
     every start: Int, end: Int, moment: Int {
