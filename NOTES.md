@@ -1,6 +1,14 @@
 # Notes
 
 ## Open questions
+- **Should a download count if its server's list can't be read afterward?** Here it does, or each
+  outage would lose the segment before it. But if the server restarted its numbering just before that
+  download, and the run ends before the list is back, the wrong footage stays, against rule 4.
+- **Can one address rightly stand for several moments in a list,** as a repeated slate would? Here
+  it's taken for a restart, and fetched only for the last. Any earlier one that isn't saved yet comes
+  from the other server, or is a gap.
+- **Is 100 ms of drift too much for rule 1?** It's taken for an error in the dates. If it's real, up
+  to 200 ms of footage can appear twice at a join, or be missing there with no gap reported.
 - **Does one server's stated end hold for the other's marks that state no length?** Here it does,
   even if those marks began first. Otherwise a server that gives no length and no `CUE-IN` would cost
   five minutes of play. If both state lengths and they differ, each stands, so the longer is omitted.
@@ -27,8 +35,8 @@ Lists
 - Sequence numbers are ignored. Each list is polled every second, even after it has ended.
 - A list with encryption, byte ranges, an initialization section or other playlists can't be read.
 - No date is carried across a discontinuity. A segment there waits until its list dates it.
-- A server's dates may drift by 100 ms between polls or neighbors. Two servers' boundaries agree if
-  they're within 2 ms, and the first that was seen is used.
+- A server's dates may drift by 100 ms from where a segment, or its neighbor, was first noted. Two
+  servers' boundaries agree if they're within 2 ms, and the first that was seen is used.
 - Where one server lists nothing, any boundary of the other counts as agreed. Whatever lies between
   the last segment of one and the first of the other is a gap.
 - A segment that overlaps a different, earlier one from the same server is ignored.

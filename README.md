@@ -27,25 +27,64 @@ It exits with 0 if the broadcast ended with no gaps, 1 if there are gaps or its 
 it couldn't start, and 3 if the final reports couldn't be saved.
 
 ## What's proved
-Whatever segments have been noted from the two lists, the timeline that's made from them keeps these
-rules:
+The proofs start from a list that has been read, and stop at the timeline's rows. A segment is *noted*
+once it's in the catalog, and a moment is *agreed* if it's inside no noted segment of either server.
+
+**Noting a list**
+- A segment is noted within 100 ms of its listed start and end. So the listed times of two recorded
+  segments overlap by 200 ms at most.
+- A segment of more than 200 ms is known when it's listed again. It's ignored only if a different one
+  from the same server reaches more than 100 ms into it.
+- No segment or break mark is invented. A noted segment is never removed or moved, and has its listed
+  mark or one that ends a break sooner.
+
+**Fetching**
+- A segment is fetched from the address that its server's latest list gives it, and gives to no later
+  moment.
+- It counts as saved only once the bytes from that address have been written to the disk. A poll
+  takes back only a download that's still waiting for a list to vouch for it. The catalog that's
+  handed out for saving leaves out just those, unless their server's list can't be read.
+- While a list can be read, each segment that it gives an address of its own is handed out for
+  download, unless it's ignored as above, is a break, is saved from this server or the main one, is
+  being fetched, or is waiting for a retry or for the main server. How long it waits is only tested.
+- No file is removed or renamed, and each is replaced whole or not at all.
+
+**The timeline,** whatever has been noted and saved
 - Its entries run from the first noted moment to the last, each starting just where the one before
   ends. So no moment is in it twice or out of order.
-- Recorded time, breaks and gaps add up to that length exactly.
-- Each recorded entry is one whole segment that's noted as saved from that server.
-- Wherever the recording changes server, there's a moment between the two segments that's inside no
-  noted segment of either server.
-- Each moment that's called a break is in a noted segment that has neither server's `CUE-IN` strictly
-  inside it, and that ends at most half a second after the end that its own server last stated for
-  that break. Marks with no length don't move that end, unless they start at or after it.
+- Recorded time, breaks and gaps add up to that length exactly. So do the rows of `timeline.json`,
+  which have the entries' kinds, lengths, servers and causes.
+- Each recorded entry is one whole segment that's noted as saved from that server, and that isn't all
+  break.
+- Wherever the recording changes server, there's an agreed moment between the two segments.
+- There's no gap between two agreed moments if either server has all of that play saved. No recording
+  that keeps the rules above would lose less play.
+- The gaps are exactly the time that's neither recorded nor a break, and each has its true cause.
+
+**Breaks**
+- A moment is called a break only if its segment has a break mark, or follows one through unmarked
+  segments with no hole. Neither server has a `CUE-IN` between that mark and the segment's end.
+- That segment ends at most half a second after the end that its own server last stated for the
+  break. Marks with no length don't move that end, unless they start at or after it.
+- If its own server states no end, the segment ends at most half a second after the next end that the
+  other server states and doesn't overrule. If it's unmarked, it ends within five minutes of the mark.
+- Each segment that meets those conditions is a break, if it's marked itself or its server has stated
+  the end. That other unmarked segments are omitted is only tested.
 
 ## What's only tested
-- Reading the lists and their marks, and dating their segments.
-- The rest of finding the breaks: that each begins at a mark, that marked commercials are omitted,
-  and where a break stops at a hole, after a `CUE-IN`, or if its own server states no length.
-- That no allowed recording from the saved segments has more play. It's compared with a slow model.
-- What's fetched and when, that a saved file has the right moment's bytes, and writing the timeline
-  to its files. The whole command runs against fake servers that stall, fail and restart, with kills,
-  power cuts and full disks. The built program records a live broadcast and a five-hour game.
+- Reading the lists and their marks, dating their segments, and passing on the `CUE-IN` of a segment
+  that's left out.
+- Which nearby boundary a segment is noted at, and preferring the main server when they're level.
+- The order and timing of downloads, and when the recording ends. On generated games, the whole
+  command leaves no more gap than one that fetched everything.
+- That a saved file has the right moment's bytes: its name, calling the right server, noticing a
+  download that was cut short, and taking one back when its address is reused.
+- The text of the reports, including their dates and file names, and saving and loading them.
 
-It's checked at run time that the command reaches only the two servers and its own folder.
+The whole command runs against fake servers that stall, fail and restart, with kills, power cuts and
+full disks. The built program records a live broadcast and a five-hour game.
+
+## What's checked at run time
+The command reaches only the two servers and its own folder. A saved catalog is refused if one
+server's segments overlap or are out of order. Otherwise it's trusted, so a segment's file that
+someone removes or changes isn't noticed.
