@@ -64,6 +64,17 @@ pub type Schedule {
       and saves_nothing(old @catalog.backup.segments, @catalog.backup.segments)
   }
 
+  // Only a list changes what's on offer, or at which address.
+  claim every method except [feed, note_list] {
+    has_same_offers(old @main, @main) and has_same_offers(old @backup, @backup)
+  }
+
+spec fn has_same_offers(before: Feed, after: Feed) -> Bool {
+  every span: Span {
+    before.offers.get(span)?.address == after.offers.get(span)?.address
+  }
+}
+
 pub fn Schedule.new(take catalog: Catalog) -> Schedule { Schedule { catalog } }
 
 // Returns the catalog to save and to report on. A later run can't take a download back, so this
