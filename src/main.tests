@@ -398,6 +398,23 @@ test "a run that's stopped just after such a download doesn't count it, and nor 
   })
 }
 
+test "a list that Ctrl-C cuts off doesn't vouch for the download before it" {
+  at_the_game(() => {
+    Peers.main = Encoder { list_delay: 3s }
+    wait(20s)
+    Peers.restart = Encoder { first_start: 12, list_delay: 3s }
+    process = start_command(arguments())
+    set_peer("backup", :down)
+
+    // The first list arrives at 23, and the second is on its way from 24 to 27.
+    wait(5s)
+    expect fetched_from("main") == [12]
+    process.signal(:int)
+    expect process.wait_for_exit(1s) == 130
+    expect audit() == "not_fetched 0-18"
+  })
+}
+
 // ## Faults
 
 test "a full disk doesn't end the recording" {
