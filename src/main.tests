@@ -521,21 +521,25 @@ test "whatever each server loses or marks, fetching everything would leave no le
 
 type Tenths = Int where 0 <= it <= 60  // tenths of a second
 type Stop = interrupt | kill
+type ListDelay = Int where 0 <= it <= 3  // seconds
 
 test "however numbering restarts and a run stops, the timeline has each moment's own footage" (
   new_start: Position,
   new_number: Offset,
   stop_after: Tenths,
   stop: Stop,
+  delay: ListDelay,
 ) {
   set_time_limit(120s)
   at_the_game(() => {
     Peers.length = 36
-    Peers.main.first_number = 0
+    list_delay = 1s * delay
+    Peers.main = Encoder { list_delay }
+    Peers.backup.list_delay = list_delay
     wait(20s)
-    Peers.restart = Encoder { first_start: 2 * new_start, first_number: new_number }
+    Peers.restart = Encoder { first_start: 2 * new_start, first_number: new_number, list_delay }
     process = start_command(arguments())
-    wait(100ms * (stop_after + 1))
+    wait(list_delay + 100ms * (stop_after + 1))
     process.signal(if stop is :kill { :kill } else { :int })
     _ = process.wait_for_exit(1s)
     if read_file("game/timeline.json") is not none { _ = audit() }
