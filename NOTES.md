@@ -73,7 +73,7 @@ Fetching
 - A segment with no stated length is downloaded twice, and counts only if both copies match.
 - A download doesn't count if the server's next list gives the same address to another moment. So it
   isn't in the reports or the catalog until that list has come or has failed, and Ctrl-C may leave
-  the last second's downloads for the next run to fetch again.
+  the downloads since the last list for the next run to fetch again.
 - If one list gives an address to several moments, it's fetched only for the last of them.
 
 Saving

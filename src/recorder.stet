@@ -96,7 +96,8 @@ fn Recorder.keep_polling(self, source: Source, server: Server) {
 fn Recorder.poll(self, source: Source, server: Server) -> Text? {
   asked_at = @now()
   list = server.list() catch trouble {
-    Plan.note_poll_failed(source)
+    // A poll that's cut off because the recording is stopping says nothing about the server.
+    if not tasks.is_canceled() { Plan.note_poll_failed(source) }
     return trouble.reason
   }
 
