@@ -68,6 +68,17 @@ test "a hole that can't be joined is reported, and its footage is kept" {
   })
 }
 
+test "the backup's oldest segment is fetched before it slides off" {
+  at_the_game(() => {
+    Peers.length = 72
+    Peers.main.broken = [0]
+    Peers.backup = Encoder {}
+    wait(65s)  // The first segment has a second left.
+    expect run_command(arguments()).exit_code == 0
+    expect audit() == "backup 0-6, main 6-72"
+  })
+}
+
 test "the backup carries on when the main server fails for good" {
   at_the_game(() => {
     process = start_command(arguments())
