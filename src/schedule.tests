@@ -89,6 +89,32 @@ test "a backup segment that's about to expire isn't held for long" {
   expect schedule.drain(:backup, 2s) == [0]
 }
 
+type Seconds = Int where 1 <= it <= 10
+type Pause = Int where 0 <= it <= 60  // seconds
+type Steps = List<(Pause, Seconds)> where it.size <= 8
+
+// Each step is a hole and the segment after it. The list's first segment may slide off at any
+// moment, and each of the others once those before it have had their time.
+test "a backup segment is never held so long that there's no time left to fetch it" (
+  steps: Steps,
+  list_delay: Pause,
+) {
+  var items = List<Item>(), reached = 0
+  for at, (hole, length) in steps {
+    items.push(Item { span: seconds(reached + hole, reached + hole + length), address: "{at}.ts" })
+    reached += hole + length
+  }
+
+  var schedule = Schedule(Catalog {}), may_expire_at = 0s
+  schedule.note_list(:backup, Playlist { items }, 0s, 1s * list_delay)
+  for item in items {
+    // An idle task may take a second to wake, and the download another.
+    _ = schedule.drain(:backup, max(may_expire_at - 2s, 1s * list_delay))
+    expect schedule.catalog.backup.is_saved(item.span)
+    may_expire_at += Duration.from_ms(item.span.length())
+  }
+}
+
 test "a backup segment is held for at most 15 s, however long its list" {
   var schedule = Schedule(Catalog {})
   schedule.poll(:backup, listing(0, 600), 0s)
