@@ -15,6 +15,9 @@ const retry_delay = 2s
 // The longest that a backup segment is held back, to see whether the main server supplies its time.
 const max_hold = 15s
 
+// An idle task may take a second to wake, and the download needs time too.
+const time_to_fetch = 2s
+
 // How long to keep trying for segments once both lists have ended. That's how long a segment lives.
 const last_call = 1m
 
@@ -166,7 +169,7 @@ pub fn Schedule.note_list(
   items = list.items.sorted_by(item => item.span.start)
   placed = @catalog.add_all(source, items)
   addresses = latest_uses(items)
-  var offers = Map<Span, Offer>()
+  var offers = Map<Span, Offer>(), listed_so_far = 0s
   for at, item in items {
     // The proof is found without this, but only by a long search.
     invariant every span, offer in offers {
@@ -185,16 +188,19 @@ pub fn Schedule.note_list(
       }
     }
 
+    // A list slides in real time, and its first segment may go at any moment. So a segment is only
+    // sure to live as long as those before it last.
+    time_to_spare = listed_so_far - time_to_fetch
+    listed_so_far += Duration.from_ms(item.span.length())
+
     address = item.address else continue
     span = placed[at] else continue
     if addresses.get(address) != item.span { continue }
 
-    // A list slides in real time, so a segment has as long to live as the list has before its end.
-    time_to_live = Duration.from_ms(item.span.end - items[0].span.start)
     offers[span] = if @feed(source).offers.get(span) is some(earlier) {
       Offer { ..earlier, address }
     } else {
-      Offer { address, held_until: now + min(time_to_live / 4, max_hold) }
+      Offer { address, held_until: asked_at + min(time_to_spare / 4, max_hold) }
     }
   }
 

@@ -75,18 +75,19 @@ test "the backup waits for the main server, and then fetches only its holes" {
   with_hole.items[9].address = none
   schedule.poll(:main, with_hole, 0s)
   schedule.poll(:backup, listing(0, 60), 0s)
-  expect schedule.drain(:backup, 0s).is_empty()
+  expect schedule.drain(:backup, 0s) == [0]  // It may be about to slide off.
 
   _ = schedule.drain(:main, 0s)
   schedule.poll(:backup, listing(0, 60), 1s)
-  expect schedule.drain(:backup, 14s).is_empty()
-  expect schedule.drain(:backup, 15s) == [54]
+  expect schedule.drain(:backup, 12s).is_empty()
+  expect schedule.drain(:backup, 13s) == [54]
 }
 
 test "a backup segment that's about to expire isn't held for long" {
   var schedule = Schedule(Catalog {})
   schedule.poll(:backup, listing(0, 60), 0s)
-  expect schedule.drain(:backup, 2s) == [0]
+  expect schedule.drain(:backup, 0s) == [0]
+  expect schedule.drain(:backup, 2s) == [6]
 }
 
 type Seconds = Int where 1 <= it <= 10
