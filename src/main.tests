@@ -114,6 +114,19 @@ test "a broadcast that goes silent isn't called complete" {
   })
 }
 
+test "a short patience doesn't end the recording while the backup is held back" {
+  at_the_game(() => {
+    Peers.length = 72
+    Peers.backup = Encoder {}
+    process = start_command(arguments().replace("--patience 2m", "--patience 10s"))
+    wait(69s)
+    set_peer_behavior("main", Behavior { body: "#EXTM3U\n" })
+    exit_code = process.wait_for_exit(5m)
+    expect audit() == "main 0-66, backup 66-72"
+    expect exit_code == 0
+  })
+}
+
 test "a server's last download counts though its list is never read again" {
   at_the_game(() => {
     process = start_command(arguments())
