@@ -378,8 +378,18 @@ fn Feed.take_download(edit self, job: Job) -> Download {
   @downloads.swap_remove(at)
 }
 
+spec fn Schedule.is_finished_with(self, source: Source) -> Bool {
+  @feed(source).downloads.is_empty()
+    and every span, _ in @feed(source).offers { is_needless(@catalog, source, span) }
+}
+
 // One list's end isn't the broadcast's, because an encoder also ends its list when it restarts.
 pub fn Schedule.status(self, now: Duration, patience: Duration) -> Status {
+  // It takes a minute without progress to give up on a server whose list can be read.
+  claim if result is not :recording and now - @last_progress < 1m {
+    every source: Source { @feed(source).is_failing or @is_finished_with(source) }
+  }
+
   quiet_for = now - @last_progress
   if @main.has_ended and @backup.has_ended {
     is_done = not @has_work(:main) and not @has_work(:backup)
