@@ -83,5 +83,7 @@ Saving
 - Each run works out the breaks again from the saved marks. Time that's no longer a break is fetched
   if it's still listed, and is otherwise a gap.
 - Nothing in the folder is ever removed, and only one run can use it at a time.
+- A `--patience` of under a minute doesn't end the recording while a list that can be read has
+  something left to fetch. That takes a minute without progress.
 - If only one list ends, the broadcast counts as ended once `--patience` has run out, provided that
   the other server listed nothing later.

@@ -18,7 +18,7 @@ const max_hold = 15s
 // An idle task may take a second to wake, and the download needs time too.
 const time_to_fetch = 2s
 
-// How long to keep trying for segments once both lists have ended. That's how long a segment lives.
+// How long to keep trying for segments once there's nothing new. That's how long a segment lives.
 const last_call = 1m
 
 pub data Job { source: Source, span: Span, address: Text }
@@ -390,13 +390,17 @@ pub fn Schedule.status(self, now: Duration, patience: Duration) -> Status {
     every source: Source { @feed(source).is_failing or @is_finished_with(source) }
   }
 
+  claim if now - @last_progress >= max(patience, 1m) { result is not :recording }
+
   quiet_for = now - @last_progress
   if @main.has_ended and @backup.has_ended {
     is_done = not @has_work(:main) and not @has_work(:backup)
     return if is_done or quiet_for >= last_call { :ended } else { :recording }
   }
 
-  if quiet_for < patience { return :recording }
+  // However short the patience, it isn't silence while a server has something left to fetch.
+  is_busy = Source.all.any(source => not @feed(source).is_failing and @has_work(source))
+  if quiet_for < patience or (is_busy and quiet_for < last_call) { return :recording }
   if @catalog.reaches_the_end() { :ended } else { :went_silent }
 }
 
