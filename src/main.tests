@@ -154,6 +154,17 @@ test "downloads that hang don't hold up the server's other segments" {
   })
 }
 
+test "downloads that keep hanging don't cost the play after them" {
+  at_the_game(() => {
+    Peers.length = 40
+    Peers.main = Encoder { segment_length: 2, silent: List.filled_by(10, i => 2 * i) }
+    Peers.backup = Peers.main
+    wait(40s)
+    expect run_command(arguments()).exit_code == 1
+    expect audit() == "not_fetched 0-20, main 20-40"
+  })
+}
+
 test "a command that can't record says why" {
   at_the_game(() => {
     expect run_command("--main ftp://a/b --backup http://a/b --out game")
