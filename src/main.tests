@@ -554,6 +554,33 @@ test "whatever each server loses or marks, fetching everything would leave no le
   })
 }
 
+type Answer = serves | hangs | refuses
+type RunLength = Int where 1 <= it <= 10
+type Runs = List<(RunLength, Answer)> where 1 <= it.size <= 4
+
+test "whichever segments hang or are refused, all the others are recorded" (runs: Runs) {
+  set_time_limit(120s)
+  var encoder = Encoder { segment_length: 1 }, reached = 0
+  for (count, answer) in runs {
+    starts = List.filled_by(count, i => reached + i)
+    if answer is :hangs { encoder.silent.extend(starts) }
+    if answer is :refuses { encoder.broken.extend(starts) }
+    reached += count
+  }
+
+  at_the_game(() => {
+    Peers.length = reached
+    Peers.main = encoder
+    wait(1s * reached)
+    process = start_command(arguments().replace("--patience 2m", "--patience 1m"))
+    set_peer("backup", :down)
+    _ = process.wait_for_exit(5m)
+    _ = audit()
+    lost = encoder.silent.size + encoder.broken.size
+    expect process.stdout().contains("Gaps      {clock(lost)}")
+  })
+}
+
 type Tenths = Int where 0 <= it <= 60  // tenths of a second
 type Stop = interrupt | kill
 type ListDelay = Int where 0 <= it <= 3  // seconds
