@@ -70,6 +70,8 @@ Fetching
   given up after 5 s of silence, a minute in all or 256 MiB.
 - A segment that fails, or that the disk refuses, is tried every 2 s while it's listed. Once both
   lists have ended, that stops after a minute without progress.
+- From a server's failed download until its next good one, its segments take turns, and don't go by
+  expiry: first those that haven't been tried, and then the one that failed longest ago.
 - Segments and redirects have to stay at their list's scheme, host and port.
 - A segment with no stated length is downloaded twice, and counts only if both copies match.
 - A download doesn't count if the server's next list gives the same address to another moment. So it

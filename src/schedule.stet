@@ -35,6 +35,7 @@ type Feed {
   offers: Map<Span, Offer> = Map(),  // in the order in which they'll expire
   downloads: List<Download> = [],
   is_failing: Bool = false,
+  last_download_failed: Bool = false,
   has_ended: Bool = false,
 }
 
@@ -302,7 +303,8 @@ spec fn Schedule.is_pending(self, source: Source, span: Span, offer: Offer, now:
     or (source is :backup and not @main.is_failing and now < offer.held_until)
 }
 
-// Hands out the segment that's nearest expiry, of those that are wanted from this server now.
+// Hands out the segment that's nearest expiry, of those that are wanted from this server now. But
+// while its downloads are failing, they take turns, or a few that hang could keep every task busy.
 pub fn Schedule.start_job(edit self, source: Source, now: Duration) -> Job? {
   claim if result is some(job) {
     job.source == source and @feed(source).offers.get(job.span)?.address == job.address
@@ -327,17 +329,23 @@ fn Schedule.next_job(self, source: Source, now: Duration) -> Job? {
   if feed.is_failing { return none }
 
   waits_for_main = source is :backup and not @main.is_failing
+  var longest_waiting: (Job, Duration)? = none
   for span, offer in feed.offers {
     if not @is_wanted(source, span) or feed.downloads.any(download => download.job.span == span) {
       continue
     }
 
     if waits_for_main and now < offer.held_until { continue }
-    if offer.retry_at is some(retry_at) and now < retry_at { continue }
-    return Job { source, span, address: offer.address }
+
+    job = Job { source, span, address: offer.address }
+    retry_at = offer.retry_at else return job
+    if now < retry_at { continue }
+    if not feed.last_download_failed { return job }
+    if longest_waiting is some((_, since)) and since <= retry_at { continue }
+    longest_waiting = (job, retry_at)
   }
 
-  none
+  longest_waiting?.0
 }
 
 fn Schedule.is_wanted(self, source: Source, span: Span) -> Bool {
@@ -359,6 +367,7 @@ pub fn Schedule.note_saved(edit self, job: Job, now: Duration) {
   if @feed(job.source).take_download(job).is_suspect { return }
 
   @feed(job.source).downloads.push(Download { job, saved_at: now })
+  @feed(job.source).last_download_failed = false
   spec before = @catalog
   @catalog.track(job.source).set_saved(job.span, true)
   proof breaks.saving_changes_none(before, @catalog)
@@ -369,6 +378,7 @@ pub fn Schedule.note_saved(edit self, job: Job, now: Duration) {
 pub fn Schedule.note_job_failed(edit self, job: Job, now: Duration) -> Bool {
   edit feed = @feed(job.source)
   _ = feed.take_download(job)
+  feed.last_download_failed = true
   edit offer = feed.offers.get(job.span) else return true
   replace(edit offer.retry_at, now + retry_delay) is none
 }

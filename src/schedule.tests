@@ -50,6 +50,18 @@ test "a segment that fails is tried again, and doesn't hold up the rest" {
   expect schedule.drain(:main, 4s) == [0]
 }
 
+test "segments take turns while downloads fail, and go by expiry again once one is saved" {
+  var schedule = Schedule(Catalog {})
+  schedule.poll(:main, listing(0, 24), 0s)
+  for turn, start in [0, 6, 12, 18, 0, 6] {
+    job = schedule.must_start(:main, 5s * turn)
+    expect job.span == seconds(start, start + 6)
+    _ = schedule.note_job_failed(job, 5s * (turn + 1))
+  }
+
+  expect schedule.drain(:main, 1m) == [12, 0, 6, 18]
+}
+
 test "a break isn't fetched, whichever server marks it" {
   var schedule = Schedule(Catalog {}), marked = listing(0, 24)
   marked.items[1].cue = :in_break(12_000)
