@@ -5,6 +5,7 @@ import server/scenarios {
   set_peer, start_command, wait, write_file, power_loss,
 }
 import ./arena { Arena, Encoder, arguments, audit }
+import ./playlist
 import ./spans { Span }
 
 with scenarios
@@ -162,6 +163,22 @@ test "downloads that keep hanging don't cost the play after them" {
     wait(40s)
     expect run_command(arguments()).exit_code == 1
     expect audit() == "not_fetched 0-20, main 20-40"
+  })
+}
+
+// Says of each segment in the recording's own list whether it follows a discontinuity.
+fn played_discontinuities() -> List<Bool> {
+  list = playlist.parse(read_file("game/recording.m3u8") else panic("it was saved"))
+  list.items.map(item => item.follows_discontinuity)
+}
+
+test "a player is warned of a server's own discontinuity, though no time was lost" {
+  at_the_game(() => {
+    Peers.length = 18
+    Peers.main.marks = [(6, "DISCONTINUITY"), (6, "PROGRAM-DATE-TIME:2027-03-01T09:00:06Z")]
+    expect run_command(arguments()).exit_code == 0
+    expect audit() == "main 0-18"
+    expect played_discontinuities() == [false, true, false]
   })
 }
 
