@@ -84,6 +84,8 @@ Saving
   seconds' downloads. The next run fetches them again if they're still listed.
 - Each run works out the breaks again from the saved marks. Time that's no longer a break is fetched
   if it's still listed, and is otherwise a gap.
+- `recording.m3u8` has a discontinuity at each change of server, after each break or gap, and
+  wherever the server's own list had one.
 - Nothing in the folder is ever removed, and only one run can use it at a time.
 - A `--patience` of under a minute doesn't end the recording while a list that can be read has
   something left to fetch. That takes a minute without progress.

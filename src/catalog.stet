@@ -17,7 +17,12 @@ pub fn Source.other(self) -> Source {
   if self is :main { :backup } else { :main }
 }
 
-pub data Segment is Json { span: Span, cue: Cue = :unmarked, is_saved: Bool = false }
+pub data Segment is Json {
+  span: Span,
+  cue: Cue = :unmarked,
+  is_saved: Bool = false,
+  follows_discontinuity: Bool = false,
+}
 
 pub spec fn is_listed_at(segments: [Segment], moment: Int) -> Bool {
   any segment in segments { segment.span.has(moment) }
@@ -127,10 +132,15 @@ spec fn ends_no_later(cue: Cue, other: Cue) -> Bool {
 }
 
 // The only change is a new, unsaved segment.
-spec fn is_added(before: [Segment], after: [Segment], span: Span, cue: Cue) -> Bool {
-  any at in 0..=before.size {
-    after == before[..at] + [Segment { span, cue, is_saved: false }] + before[at..]
+spec fn is_added(before: [Segment], after: [Segment], span: Span, item: Item) -> Bool {
+  added = Segment {
+    span,
+    cue: item.cue,
+    is_saved: false,
+    follows_discontinuity: item.follows_discontinuity,
   }
+
+  any at in 0..=before.size { after == before[..at] + [added] + before[at..] }
 }
 
 // The only change is that a known segment has whichever of its two marks ends a break sooner.
@@ -162,7 +172,7 @@ pub fn Catalog.add(edit self, source: Source, item: Item) -> Span? {
     and @declared_end == old @declared_end
   claim if result is some(span) {
     is_near(span, item.span)
-      and (is_added(before, @track(source).segments, span, item.cue)
+      and (is_added(before, @track(source).segments, span, item)
         or is_marked_again(before, @track(source).segments, span, item.cue))
   } else {
     @track(source).segments == before and may_ignore(before, item.span)
@@ -208,15 +218,17 @@ pub fn Catalog.add_all(edit self, source: Source, items: [Item]) -> List<Span?> 
     }
   }
 
-  var placed = List<Span?>(), dropped = Cue.unmarked
+  var placed = List<Span?>(), dropped = Cue.unmarked, dropped_discontinuity = false
   for at, item in items {
     invariant @track(source.other()) == (old self).track(source.other())
     invariant placed.size == at
 
     cue = item.cue.after_dropping(dropped)
-    span = @add(source, Item { ..item, cue })
+    follows_discontinuity = item.follows_discontinuity or dropped_discontinuity
+    span = @add(source, Item { ..item, cue, follows_discontinuity })
     placed.push(span)
     dropped = if span is none { cue } else { :unmarked }
+    dropped_discontinuity = span is none and follows_discontinuity
   }
 
   placed
@@ -242,7 +254,12 @@ fn Track.add(edit self, item: Item, other: Track) -> Span? {
   }
 
   span = try Span.between(start, end)
-  @segments.insert(at, Segment { span, cue: item.cue })
+  @segments.insert(at, Segment {
+    span,
+    cue: item.cue,
+    follows_discontinuity: item.follows_discontinuity,
+  })
+
   span
 }
 
@@ -330,6 +347,10 @@ pub fn Track.is_saved(self, span: Span) -> Bool {
   claim result == has_saved(@segments, span)
 
   @segments[@position_of(span)].is_saved
+}
+
+pub fn Track.follows_discontinuity(self, span: Span) -> Bool {
+  @segments[@position_of(span)].follows_discontinuity
 }
 
 fn Track.position_of(self, span: Span) -> Int {

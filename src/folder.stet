@@ -49,6 +49,6 @@ pub fn Folder.save_progress(self, catalog: Catalog, status: Status) -> Timeline?
   io.save("{@path}/catalog.json", json.encode(catalog))
   io.save("{@path}/timeline.json", reports.timeline_json(timeline, status))
   io.save("{@path}/gaps.txt", reports.gap_report(timeline, status, catalog))
-  io.save("{@path}/recording.m3u8", reports.playback_list(timeline))
+  io.save("{@path}/recording.m3u8", reports.playback_list(timeline, catalog))
   timeline
 }

@@ -63,12 +63,14 @@ pub fn parse(text: Str) -> Playlist {
   fill_in_starts(edit drafts)
   if not drafts.is_empty() and drafts.all(draft => draft.start is none) { fail Problem.undated }
 
-  var items = List<Item>(), dropped = Cue.unmarked
+  var items = List<Item>(), dropped = Cue.unmarked, dropped_discontinuity = false
   for draft in drafts {
     cue = draft.cue.after_dropping(dropped)
+    follows_discontinuity = draft.follows_discontinuity or dropped_discontinuity
     item = draft.item()
-    if item is some(kept) { items.push(Item { ..kept, cue }) }
+    if item is some(kept) { items.push(Item { ..kept, cue, follows_discontinuity }) }
     dropped = if item is none { cue } else { :unmarked }
+    dropped_discontinuity = item is none and follows_discontinuity
   }
 
   // If the last segments have no date, the list doesn't say when the broadcast ended.
@@ -127,7 +129,6 @@ fn Draft.item(self) -> Item? {
   Item {
     span: try Span.between(nearest_ms(try @start), nearest_ms(end)),
     address: if @is_missing { none } else { @address },
-    follows_discontinuity: @follows_discontinuity,
   }
 }
 

@@ -127,12 +127,15 @@ pub fn gap_report(timeline: Timeline, status: Status, catalog: Catalog) -> Text 
 }
 
 // Returns an HLS playlist that plays the recording.
-pub fn playback_list(timeline: Timeline) -> Text {
+pub fn playback_list(timeline: Timeline, catalog: Catalog) -> Text {
   var body = "", longest_ms = 1, previous: Entry? = none
   for entry in timeline.entries {
     :recorded(source) = entry.fate else continue
-    if previous is some(last) and (last.fate != entry.fate or last.span.end != entry.span.start) {
-      body.add("#EXT-X-DISCONTINUITY\n")
+    if previous is some(last) {
+      runs_on = last.fate == entry.fate
+        and last.span.end == entry.span.start
+        and not catalog.track(source).follows_discontinuity(entry.span)
+      if not runs_on { body.add("#EXT-X-DISCONTINUITY\n") }
     }
 
     length = entry.span.length()

@@ -53,7 +53,8 @@ test "the gap report gives each gap's place, cause and spare footage" {
 }
 
 test "a player is warned of each switch and each jump in time" {
-  expect playback_list(timeline_of(drawn("S-S-x-", "    S-1S--"))) == """
+  known = drawn("S-S-x-", "    S-1S--")
+  expect playback_list(timeline_of(known), known) == """
     #EXTM3U
     #EXT-X-VERSION:3
     #EXT-X-TARGETDURATION:3
@@ -110,7 +111,7 @@ test "a player gets each recorded segment once, at its own time and from a file 
     none
   })
 
-  text = playback_list(timeline)
+  text = playback_list(timeline, known)
   items = playlist.parse(text).items
   expect items.map(item => (item.span, "{item.address else ""}")) == expected
 
