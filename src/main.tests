@@ -300,6 +300,15 @@ test "a marked segment is recorded if the other server returns to play inside it
   })
 }
 
+test "a break's length counts though it's stated on a segment that has none" {
+  at_the_game(() => {
+    Peers.length = 60
+    Peers.main.marks = [(12, "CUE-OUT:12\n#EXTINF:0,\nempty.ts"), (18, "CUE-OUT-CONT")]
+    expect run_command(arguments()).exit_code == 0
+    expect audit() == "main 0-12, break 12-24, main 24-60"
+  })
+}
+
 // Leaves the folder of a finished run, in which both servers listed the same six-second segments.
 // Each has a word in `cues`: "-" for no mark, "in", "out", or the milliseconds left of a break.
 // `saved` has the second at which each of the main server's saved segments starts.
