@@ -71,6 +71,25 @@ test "a return to play isn't lost with a segment that has no length" {
   expect cue_of("#EXT-X-CUE-IN\n#EXTINF:0,\nempty.ts\n#EXT-X-CUE-OUT:15") == :in_break(15_000)
 }
 
+table Tag      | line: Str {
+  out          | "#EXT-X-CUE-OUT"
+  out_for      | "#EXT-X-CUE-OUT:12"
+  going_on     | "#EXT-X-CUE-OUT-CONT"
+  going_on_for | "#EXT-X-CUE-OUT-CONT:6/12"
+  run_out      | "#EXT-X-CUE-OUT-CONT:12/12"
+  back         | "#EXT-X-CUE-IN"
+}
+
+test "a segment with no length changes nothing that the marks around it say" (
+  before: List<Tag>,
+  after: List<Tag>,
+) {
+  earlier = before.map(tag => tag.line).join("\n")
+  later = after.map(tag => tag.line).join("\n")
+  length = each("0", "0.0004")
+  expect cue_of("{earlier}\n#EXTINF:{length},\nempty.ts\n{later}") == cue_of("{earlier}\n{later}")
+}
+
 test "a list that can't be recorded is refused" {
   expect parse("<html>") fails :not_a_playlist
   expect parse("") fails :not_a_playlist
