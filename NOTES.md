@@ -54,7 +54,8 @@ Breaks
 - A mark that states none belongs to a running break if its segment starts before the stated end,
   even after a hole, and doesn't lengthen it. At or after that end, it begins a new break.
 - If a segment is ignored, or has no length or date, its `EXT-X-CUE-IN` passes to the next segment,
-  unless that has a mark of its own.
+  unless that has a mark of its own. One with no length passes on its break marks too, if the next
+  starts at the same moment.
 - If polls mark one segment differently, the mark that ends the break soonest stands.
 - An `EXT-X-CUE-IN` that's followed by a break mark on the same segment counts only as that mark.
 

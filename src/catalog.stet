@@ -1,10 +1,7 @@
 // Every segment that each server has listed so far, placed on the broadcast's clock.
 import json { Json }
 import ./playlist { Cue, Item }
-import ./spans { Millis, Span }
-
-// A server may date the same boundary this differently from one poll to the next.
-const max_drift_ms = 100
+import ./spans { Millis, Span, max_drift_ms }
 
 // Two servers that cut at the same frame may still round its time this differently.
 const max_rounding_ms = 2

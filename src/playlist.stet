@@ -4,7 +4,7 @@
 // known by the time that it covers.
 import json { Json }
 import time
-import ./spans { Millis, Span }
+import ./spans { Millis, Span, max_drift_ms }
 
 // What a list says about commercials at the start of a segment. A break may say how many of its
 // milliseconds are left.
@@ -41,7 +41,7 @@ type Draft {
   address: Text = "",
   start: Int? = none,
   duration: Int? = none,
-  cue: Cue = :unmarked,
+  marks: List<Cue> = [],
   follows_discontinuity: Bool = false,
   is_missing: Bool = false,
 }
@@ -64,8 +64,14 @@ pub fn parse(text: Str) -> Playlist {
   if not drafts.is_empty() and drafts.all(draft => draft.start is none) { fail Problem.undated }
 
   var items = List<Item>(), dropped = Cue.unmarked, dropped_discontinuity = false
-  for draft in drafts {
-    cue = draft.cue.after_dropping(dropped)
+  for at, draft in drafts {
+    // Any mark on a segment with no length is also the mark of the one that starts with it.
+    cue = if at > 0 and drafts[at - 1].shares_start_with(draft) {
+      draft.cue(earlier: dropped)
+    } else {
+      draft.cue().after_dropping(dropped)
+    }
+
     follows_discontinuity = draft.follows_discontinuity or dropped_discontinuity
     item = draft.item()
     if item is some(kept) { items.push(Item { ..kept, cue, follows_discontinuity }) }
@@ -86,18 +92,30 @@ fn Draft.read_tag(edit self, line: Str) {
     "#EXT-X-PROGRAM-DATE-TIME" => @start = (parse_date(value) else fail Problem.bad_date).micros()
     "#EXT-X-DISCONTINUITY" => @follows_discontinuity = true
     "#EXT-X-GAP" => @is_missing = true
-    "#EXT-X-CUE-OUT" | "#EXT-X-CUE-OUT-CONT" => {
-      time_left = break_time_left(name, value)
-      is_running = @cue is :in_break(some(ms)) and ms > 0
-      if time_left is not none or not is_running { @cue = :in_break(time_left) }
-    }
-    "#EXT-X-CUE-IN" => @cue = :back_to_play
+    "#EXT-X-CUE-OUT" | "#EXT-X-CUE-OUT-CONT" => @marks.push(:in_break(break_time_left(name, value)))
+    "#EXT-X-CUE-IN" => @marks.push(:back_to_play)
     "#EXT-X-STREAM-INF" => fail Problem.lists_variants
     // The saved segments would be useless without what these tags refer to.
     "#EXT-X-MAP" | "#EXT-X-BYTERANGE" => fail Problem.unsupported
     "#EXT-X-KEY" if attribute(value, "METHOD") != "NONE" => fail Problem.unsupported
     else => {}
   }
+}
+
+// The last mark counts, but one with no length doesn't hide the length of a running break.
+fn Draft.cue(self, earlier: Cue = :unmarked) -> Cue {
+  var cue = earlier
+  for mark in @marks {
+    is_running = cue is :in_break(some(ms)) and ms > 0
+    if mark is not :in_break(none) or not is_running { cue = mark }
+  }
+
+  cue
+}
+
+fn Draft.shares_start_with(self, next: Draft) -> Bool {
+  drift = max_drift_ms * 1000
+  @start is some(own) and next.start is some(other) and own - drift <= other <= own + drift
 }
 
 // Dates each segment from its neighbors. Any amount of time may have passed at a discontinuity, so

@@ -71,6 +71,12 @@ test "a return to play isn't lost with a segment that has no length" {
   expect cue_of("#EXT-X-CUE-IN\n#EXTINF:0,\nempty.ts\n#EXT-X-CUE-OUT:15") == :in_break(15_000)
 }
 
+test "a break mark doesn't pass to a segment that starts later" {
+  restart = "#EXT-X-DISCONTINUITY\n#EXT-X-PROGRAM-DATE-TIME:1970-01-01T00:01:00Z"
+  expect cue_of("#EXT-X-CUE-OUT:30\n#EXTINF:0,\nempty.ts\n{restart}") == :unmarked
+  expect cue_of("#EXT-X-CUE-IN\n#EXTINF:0,\nempty.ts\n{restart}") == :back_to_play
+}
+
 table Tag      | line: Str {
   out          | "#EXT-X-CUE-OUT"
   out_for      | "#EXT-X-CUE-OUT:12"

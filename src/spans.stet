@@ -5,6 +5,9 @@ import time
 // Milliseconds since 1970, by the dates in the servers' lists and never by this machine's clock.
 pub type Millis = Int where time.min_millis <= it <= time.max_millis
 
+// A server may date the same boundary this differently from one poll to the next.
+pub const max_drift_ms = 100
+
 // It includes `start` and not `end`, so two spans that meet share no moment.
 pub data Span is Json { start: Millis, end: Millis } where start < end
 
