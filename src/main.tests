@@ -2,7 +2,7 @@
 import time
 import server/scenarios {
   Behavior, set_disk_fault, CommandResult, Peers, set_peer_behavior, read_file, run_command,
-  set_peer, start_command, wait, write_file, power_loss,
+  set_peer, start_command, wait, write_file, power_loss, remove_file,
 }
 import ./arena { Arena, Encoder, arguments, audit }
 import ./playlist
@@ -216,6 +216,18 @@ test "running again after the servers have gone leaves a finished recording as i
     second = run_command(arguments())
     expect second.exit_code == 0 and second.stdout == first.stdout
     expect audit() == "main 0-96"
+  })
+}
+
+test "a segment whose file has gone is fetched again" {
+  at_the_game(() => {
+    leave_folder("2027-03-01T09:00:00Z", "- - -", [0, 6, 12])
+    remove_file("game/segments/20270301T090006.000Z-main.ts")
+    Peers.length = 18
+    Peers.backup = Encoder {}
+    wait(18s)
+    expect run_command(arguments()).exit_code == 0
+    expect audit() == "main 0-18"
   })
 }
 
