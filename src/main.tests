@@ -1,4 +1,5 @@
 // These tests run the real main against two fake servers, on a simulated disk, network and clock.
+import json
 import time
 import server/scenarios {
   Behavior, set_disk_fault, CommandResult, Peers, set_peer_behavior, read_file, run_command,
@@ -228,6 +229,30 @@ test "a segment whose file has gone is fetched again" {
     wait(18s)
     expect run_command(arguments()).exit_code == 0
     expect audit() == "main 0-18"
+  })
+}
+
+test "whichever files have gone, just their time becomes a gap" (removed: Positions) {
+  set_time_limit(120s)
+  at_the_game(() => {
+    Peers.length = 60
+    Peers.main.broken = [0, 6, 12, 18, 24]
+    Peers.backup = Encoder { broken: [30, 36, 42, 48, 54] }
+    command = arguments().replace("--patience 2m", "--patience 1s")
+    wait(60s)
+    expect run_command(command).exit_code == 0
+
+    timeline = json.decode<reports.TimelineFile>(read_file("game/timeline.json") else "")
+    for at in removed {
+      file = timeline.entries[at].file else panic("it's recorded")
+      remove_file("game/segments/{file.trim_prefix("segments/")}")
+    }
+
+    for name in ["main", "backup"] { set_peer(name, :down) }
+    run = run_command(command)
+    _ = audit()
+    expect run.stdout.contains("Gaps      {clock(6 * Set.of(removed).size)}")
+    expect run.stderr.contains("missing from segments/") == not removed.is_empty()
   })
 }
 
