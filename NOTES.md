@@ -85,6 +85,8 @@ Saving
   seconds' downloads. The next run fetches them again if they're still listed.
 - Each run works out the breaks again from the saved marks. Time that's no longer a break is fetched
   if it's still listed, and is otherwise a gap.
+- A saved segment whose file is missing when a run starts is fetched again if it's still listed, and
+  is otherwise lost. Putting the file back afterward doesn't restore it to the timeline.
 - `recording.m3u8` has a discontinuity at each change of server, after each break or gap, and
   wherever the server's own list had one.
 - Nothing in the folder is ever removed, and only one run can use it at a time.

@@ -86,5 +86,5 @@ full disks. The built program records a live broadcast and a five-hour game.
 
 ## What's checked at run time
 The command reaches only the two servers and its own folder. A saved catalog is refused if one
-server's segments overlap or are out of order. Otherwise it's trusted, so a segment's file that
-someone removes or changes isn't noticed.
+server's segments overlap or are out of order. Each run begins by checking that the saved segments'
+files are there. A file that someone changes isn't noticed.

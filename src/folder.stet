@@ -29,9 +29,32 @@ pub fn Folder.load_catalog(self) -> Catalog {
     return Catalog {}
   }
 
-  json.decode_strict<Catalog>(saved) catch e {
+  var catalog = json.decode_strict<Catalog>(saved) catch e {
     fail Unusable { reason: "catalog.json is damaged: {e}" }
   }
+
+  missing = @forget_missing(edit catalog)
+  if missing > 0 {
+    Log.line("unbroken: saved files that are missing from segments/: {missing}")
+  }
+
+  catalog
+}
+
+// A segment whose file has gone is no longer saved. Returns how many there were.
+fn Folder.forget_missing(self, edit catalog: Catalog) -> Int {
+  names = Set.of(io.list_names("{@path}/segments"))
+  var missing = 0
+  for source in Source.all {
+    for segment in copy catalog.track(source).segments {
+      if segment.is_saved and not names.has(reports.segment_name(source, segment.span)) {
+        catalog.track(source).set_saved(segment.span, false)
+        missing += 1
+      }
+    }
+  }
+
+  missing
 }
 
 pub fn Folder.save_segment(self, source: Source, span: Span, bytes: [u8]) {
