@@ -14,6 +14,14 @@ test "a segment's address is relative to its list's" {
     == ["https://main.example/live/game/list.m3u8?key=k", "https://main.example/live/a.ts?t=1"]
 }
 
+test "a segment may be named by its time, colons and all" {
+  list = one_segment.replace("../a.ts?t=1", "2027-01-08T00:00:00.ts")
+  with Http = web.FakeHttp { replies: [web.reply(200, list)] } {
+    expect example().list().items[0].address
+      == "https://main.example/live/game/2027-01-08T00:00:00.ts"
+  }
+}
+
 test "a page that isn't a list is trouble, and not an empty list" {
   with Http = web.FakeHttp { replies: [web.reply(200, "<html>")] } {
     expect example().list() fails Trouble { reason: "it isn't an HLS playlist" }
