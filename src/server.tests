@@ -22,6 +22,18 @@ test "a segment may be named by its time, colons and all" {
   }
 }
 
+// If it can't be fetched, that's then a warning, and doesn't pass for a hole in the list.
+test "however its address is spelled, a listed segment has one" (spelling: List<u8>) {
+  characters = "a1:/?#[]@%. \\"
+  var address = ""
+  for pick in spelling { address.push(characters[Int(pick) % characters.size]) }
+
+  list = one_segment.replace("../a.ts?t=1", "{address}.ts")
+  with Http = web.FakeHttp { replies: [web.reply(200, list)] } {
+    expect example().list().items.all(item => item.address is not none)
+  }
+}
+
 test "a page that isn't a list is trouble, and not an empty list" {
   with Http = web.FakeHttp { replies: [web.reply(200, "<html>")] } {
     expect example().list() fails Trouble { reason: "it isn't an HLS playlist" }
