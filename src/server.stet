@@ -29,10 +29,16 @@ pub fn Server.list(self) -> Playlist {
   }
 
   for edit item in list.items {
-    if item.address is some(relative) { item.address = url.resolve(reply.found_at, relative) }
+    if item.address is some(relative) { item.address = absolute(reply.found_at, relative) }
   }
 
   list
+}
+
+// Players take a name such as 01:00:00.ts for a path, though a URL would need "./" before it. What
+// still can't be resolved is left as it is, so that its download fails with a warning.
+fn absolute(list_address: Str, relative: Str) -> Text {
+  url.resolve(list_address, relative) else url.resolve(list_address, "./{relative}") else relative
 }
 
 pub fn Server.segment(self, address: Str) -> List<u8> {
