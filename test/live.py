@@ -1,6 +1,6 @@
 #!/usr/bin/env python3
 # Records a short live broadcast over real sockets. The lists are redirected and compressed, the
-# segments are large, and the main server always cuts one of them short.
+# segments are large, the backup compresses them unasked, and the main server cuts one of them short.
 import gzip
 import sys
 import time
@@ -23,6 +23,9 @@ def encoder(source, length, cut_short=None):
 
             start = int(self.path.removeprefix("/edge/").removesuffix(".ts"))
             body = footage(source, start, length, SIZE)
+            if source == "backup":
+                return self.reply(gzip.compress(body), 200, [("Content-Encoding", "gzip")])
+
             self.close_connection = start == cut_short
             self.reply(body[:1000] if start == cut_short else body, claimed_size=SIZE)
 
