@@ -23,7 +23,7 @@ pub fn at(list_url: Url) -> Server {
 
 // Returns the server's list, with each address made absolute.
 pub fn Server.list(self) -> Playlist {
-  reply = @get(@list_address, accepts_gzip: true)
+  reply = @get(@list_address)
   var list = playlist.parse(reply.body.utf8_lossy()) catch problem {
     fail Trouble { reason: problem.message }
   }
@@ -56,9 +56,9 @@ pub fn Server.segment(self, address: Str) -> List<u8> {
 // `found_at` is the address after any redirects.
 type Reply { body: List<u8>, found_at: Text, may_be_cut_short: Bool }
 
-fn Server.get(self, address: Str, accepts_gzip: Bool = false) -> Reply {
+fn Server.get(self, address: Str) -> Reply {
   path = @api.site.path_to(address) else fail Trouble { reason: "it isn't on this server" }
-  request = web.Request { max_body: max_body_bytes, max_redirects: 5, decompress: accepts_gzip }
+  request = web.Request { max_body: max_body_bytes, max_redirects: 5, decompress: true }
   read_reply(@api, path, request) catch result { fail Trouble { reason: result.describe() } }
 }
 
