@@ -1,14 +1,31 @@
 # Notes
 
 ## Open questions
-- **Should a download count if its server's list can't be read afterward?** Here it does, or each
-  outage would lose the segment before it. But if the server restarted its numbering just before that
-  download, and the run ends before the list is back, the wrong footage stays, against rule 4.
+- **Should a segment of absurd length be refused, and from what length?** Here it's believed. If the
+  main server lists one as 26 hours long, its later segments overlap that and are ignored, the
+  backup's aren't used, and the command calls all 26 hours recorded and exits with 0. A limit would
+  stop that, but would also lose any real segment that's longer.
+- **Should an ignored segment's time count as broadcast?** Here it doesn't, since its dates are in
+  doubt, and there's no warning. So if it's the last, and the other server lacks it, its play is lost
+  with no gap, against rule 6. Elsewhere its gap is put down to `not_listed`.
+- **Is five minutes too long for a break with no known length and no `CUE-IN`?** All of it is
+  omitted, play included, with no gap. That also happens if the length can't be read (`"30"`,
+  `PT30S`), if it was on a segment that was ignored or never seen, or if a bare `CUE-OUT-CONT` comes
+  just after the stated end. Omitting only marked segments would be safe, but would keep commercials.
+- **Should a download count if the next list can't confirm it?** Here it does, or each outage or
+  restart would lose the segment before it. But if the server restarted its numbering just before
+  that download, the wrong footage stays, against rule 4. That's so if the run ends before the list
+  is back, if the list doesn't have the address yet, or if it spells it with a new token.
 - **Can one address rightly stand for several moments in a list,** as a repeated slate would? Here
   it's taken for a restart, and fetched only for the last. Any earlier one that isn't saved yet comes
   from the other server, or is a gap.
 - **Is 100 ms of drift too much for rule 1?** It's taken for an error in the dates. If it's real, up
   to 200 ms of footage can appear twice at a join, or be missing there with no gap reported.
+- **Should boundaries agree if only the servers' dates for them do?** Here a boundary is usually the
+  end of the segment before it. So if lengths are rounded, as 6.006 to 6 and 2.002 to 2, the servers
+  never agree, and a hole stays a gap with spares.
+- **Should the command wait after both lists have ended?** Here it doesn't. If both encoders restart
+  together and end their lists, it says that the broadcast ended, and misses the rest.
 - **Does one server's stated end hold for the other's marks that state no length?** Here it does,
   even if those marks began first. Otherwise a server that gives no length and no `CUE-IN` would cost
   five minutes of play. If both state lengths and they differ, each stands, so the longer is omitted.
@@ -31,7 +48,7 @@
 ## Other rules
 Lists
 - The broadcast runs from the first moment that either server was seen to list, to the last. What
-  slid off both lists before the command started isn't counted.
+  slid off both lists before the command started isn't counted, and nor is an ignored segment.
 - Sequence numbers are ignored. Each list is polled every second, even after it has ended.
 - A list with encryption, byte ranges, an initialization section or other playlists can't be read.
 - No date is carried across a discontinuity. A segment there waits until its list dates it.

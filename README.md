@@ -12,8 +12,8 @@ until both lists have ended, or until neither server has had anything new for `-
 default). Ctrl-C stops it with its reports up to date. After a stop or a crash, the same command
 carries on. Give each game a folder of its own.
 
-Both servers must share a clock. A segment's date is all that identifies its moment, and a server
-whose clock is wrong isn't noticed.
+Both servers must share a clock. A segment's date and length are all that identify its moment, and a
+server that gets those wrong isn't noticed.
 
 | In the folder | What it is |
 |-|-|
@@ -29,6 +29,7 @@ it couldn't start, and 3 if the final reports couldn't be saved.
 ## What's proved
 The proofs start from a list that has been read, and stop at the timeline's rows. A segment is *noted*
 once it's in the catalog, and a moment is *agreed* if it's inside no noted segment of either server.
+What's proved of the timeline is about noted segments, so it says nothing of one that was ignored.
 
 **Noting a list**
 - A segment is noted within 100 ms of its listed start and end. So the listed times of two recorded
@@ -46,7 +47,10 @@ once it's in the catalog, and a moment is *agreed* if it's inside no noted segme
   handed out for saving leaves out just those, unless their server's list can't be read.
 - While a list can be read, each segment that it gives an address of its own is handed out for
   download, unless it's ignored as above, is a break, is saved from this server or the main one, is
-  being fetched, or is waiting for a retry or for the main server. How long it waits is only tested.
+  being fetched, or is waiting for a retry or for the main server. How long it waits, and that its turn
+  comes, are only tested.
+- The recording doesn't end by itself while a list that can be read has something left to fetch,
+  unless a minute has passed without progress. What counts as progress is only tested.
 - No file is removed or renamed, and each is replaced whole or not at all.
 
 **The timeline,** whatever has been noted and saved
@@ -72,14 +76,16 @@ once it's in the catalog, and a moment is *agreed* if it's inside no noted segme
   the end. That other unmarked segments are omitted is only tested.
 
 ## What's only tested
-- Reading the lists and their marks, dating their segments, and passing on the `CUE-IN` of a segment
-  that's left out.
+- Reading the lists, their marks and their addresses, dating their segments, and passing on the marks
+  of a segment that's left out.
 - Which nearby boundary a segment is noted at, and preferring the main server when they're level.
-- The order and timing of downloads, and when the recording ends. On generated games, the whole
-  command leaves no more gap than one that fetched everything.
+- The order and timing of downloads, and the rest of when the recording ends. On generated games,
+  the whole command leaves no more gap than one that fetched everything.
 - That a saved file has the right moment's bytes: its name, calling the right server, noticing a
-  download that was cut short, and taking one back when its address is reused.
-- The text of the reports, including their dates and file names, and saving and loading them.
+  download that was cut short, and taking one back when its address is reused. NOTES.md says when a
+  reused address is missed.
+- The text of the reports, including their dates, file names and discontinuities, and saving and
+  loading them.
 
 The whole command runs against fake servers that stall, fail and restart, with kills, power cuts and
 full disks. The built program records a live broadcast and a five-hour game.
