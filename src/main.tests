@@ -346,53 +346,66 @@ test "a break's length counts though it's stated on a segment that has none" {
   })
 }
 
-// Leaves the folder of a finished run, in which both servers listed the same six-second segments.
-// Each has a word in `cues`: "-" for no mark, "in", "out", or the milliseconds left of a break.
-// `saved` has the second at which each of the main server's saved segments starts.
-fn leave_folder(date: Str, cues: Str, saved: [Int]) {
+// Leaves the folder of a finished run, in which both servers listed the same segments. Each has a
+// word in `cues`: "-" for no mark, "in", "out", or the milliseconds left of a break. It lasts six
+// seconds, unless the word gives its milliseconds, as "in/30000" does. `saved` has the second at
+// which each of the main server's saved segments starts.
+fn leave_folder(date: Str, cues: Str, saved: [Int], backup_cues: Str? = none) {
   origin = (time.parse(date) else panic("it's a date")).ms()
-  var main_rows = List<Text>(), backup_rows = List<Text>(), at = 0
-  for word in cues.words() {
-    cue: Text = match word {
-      "-" => `"unmarked"`
-      "in" => `"back_to_play"`
-      "out" => `{"in_break":null}`
-      else => "\{\"in_break\":{word}}"
-    }
-
-    span = Span { start: origin + at, end: origin + at + 6000 }
-    is_saved = saved.has(at / 1000)
-    fields = "\"span\":\{\"start\":{span.start},\"end\":{span.end}},\"cue\":{cue}"
-    main_rows.push("\{{fields},\"is_saved\":{is_saved}}")
-    backup_rows.push("\{{fields},\"is_saved\":false}")
-    if is_saved {
-      write_file(
-        "game/segments/{reports.segment_name(:main, span)}",
-        arena.footage("main", at, 6000),
-      )
-    }
-
-    at += 6000
-  }
-
-  tracks = [main_rows, backup_rows].map(rows => "\{\"segments\":[{rows.join(",")}]}")
+  (main_track, end) = leave_track(origin, cues, saved)
+  (backup_track, _) = leave_track(origin, backup_cues else cues, [])
   write_file(
     "game/catalog.json",
-    "\{\"main\":{tracks[0]},\"backup\":{tracks[1]},\"declared_end\":{origin + at}}",
+    "\{\"main\":{main_track},\"backup\":{backup_track},\"declared_end\":{end}}",
   )
 }
 
+// Writes the files of the saved segments, and returns the track's JSON and its end.
+fn leave_track(origin: Int, cues: Str, saved: [Int]) -> (Text, Int) {
+  var rows = List<Text>(), at = 0
+  for word in cues.words() {
+    (mark, digits) = word.cut('/')
+    length = (digits else "6000").to_int() else panic("it's a number")
+    cue: Text = match mark {
+      "-" => `"unmarked"`
+      "in" => `"back_to_play"`
+      "out" => `{"in_break":null}`
+      else => "\{\"in_break\":{mark}}"
+    }
+
+    span = Span { start: origin + at, end: origin + at + length }
+    is_saved = saved.has(at / 1000)
+    fields = "\"span\":\{\"start\":{span.start},\"end\":{span.end}},\"cue\":{cue}"
+    rows.push("\{{fields},\"is_saved\":{is_saved}}")
+    if is_saved {
+      write_file(
+        "game/segments/{reports.segment_name(:main, span)}",
+        arena.footage("main", at, length),
+      )
+    }
+
+    at += length
+  }
+
+  ("\{\"segments\":[{rows.join(",")}]}", origin + at)
+}
+
 // `totals` has the seconds that are recorded, in breaks and in gaps.
-fn expect_without_servers(cues: Str, saved: [Int], totals: (Int, Int, Int)) {
+fn expect_without_servers(
+  cues: Str,
+  saved: [Int],
+  totals: (Int, Int, Int),
+  backup_cues: Str? = none,
+) {
   at_the_game(() => {
-    leave_folder("2027-05-01T23:59:40Z", cues, saved)
+    leave_folder("2027-05-01T23:59:40Z", cues, saved, backup_cues)
     command = arguments().replace("--patience 2m", "--patience 1s")
     for name in ["main", "backup"] { set_peer(name, :down) }
     run = run_command(command)
 
     (recorded, omitted, lost) = totals
     length = recorded + omitted + lost
-    end = "2027-05-02T00:00:{(length - 20).zero_pad(2)}.000Z"
+    end = "2027-05-02T0{clock(length - 20)}Z"
     expect run.stdout.lines() == [
       "Broadcast {clock(length)}  from 2027-05-01T23:59:40.000Z to {end}",
       "Recorded  {clock(recorded)}",
@@ -434,6 +447,53 @@ test "play that an earlier run omitted is fetched if it's still listed" {
     expect audit() == "main 0-12, break 12-30, {rest}"
     expect run.exit_code == exit_code
   })
+}
+
+// ## A break with no length
+
+test "a break with no length takes in unmarked segments only if a CUE-IN closes it" {
+  set_time_limit(120s)
+  at_the_game(() => {
+    (has_cue_in, expected) = each(
+      (false, "main 0-12, break 12-18, main 18-420"),
+      (true, "main 0-12, break 12-132, main 132-420"),
+    )
+    var encoder = Encoder { marks: [(12, "CUE-OUT")] }
+    if has_cue_in { encoder.marks.push((132, "CUE-IN")) }
+    Peers.length = 420
+    Peers.main = encoder
+    Peers.backup = encoder
+    process = start_command(arguments())
+    expect process.wait_for_exit(10m) == 0
+    expect audit() == expected
+  })
+}
+
+test "the play after a mark that nothing closes is used if it's saved, and is otherwise a gap" {
+  cues = "- - out - - - - - - -"
+  unmarked = "- ".repeat(10)
+  expect_without_servers(cues, [0, 6, 18, 24, 30, 36, 42, 48, 54], (54, 6, 0), unmarked)
+  expect_without_servers(cues, [0, 6], (12, 6, 42), unmarked)
+}
+
+test "a CUE-IN closes only the mark before it" {
+  expect_without_servers("- out - - - out - in", [0, 12, 18, 24, 36, 42], (30, 18, 0))
+}
+
+test "a CUE-IN closes a mark that's five minutes before it, and no more" {
+  opening = "-/30000 out/30000 {"-/30000 ".repeat(8)}"
+  saved = [0, 60, 90, 120, 150, 180, 210, 240, 270, 300, 330]
+  expect_without_servers("{opening} -/30000 in/30000", saved, (60, 300, 0))
+  expect_without_servers("{opening} -/30001 in/29999", saved, (330, 30, 0))
+}
+
+test "one bare mark too many costs only its own segment" {
+  expect_without_servers(
+    "- - 18000 out out out - - - -",
+    [0, 6, 36, 42, 48, 54],
+    (36, 24, 0),
+    backup_cues: "- - 18000 - - in - - - -",
+  )
 }
 
 // ## Restarts
