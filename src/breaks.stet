@@ -121,8 +121,26 @@ pub spec fn must_omit(catalog: Catalog, moment: Int) -> Bool {
     or must_omit_from(catalog.backup.segments, catalog.main.segments, moment)
 }
 
+// This server marks the moment's own segment, or has said when play is back: by an earlier length
+// that reaches it, or by a return to play within five minutes.
+spec fn is_marked_or_bounded(segments: [Segment], moment: Int) -> Bool {
+  any each in segments {
+    (each.cue is :in_break(_) and each.span.has(moment))
+      or (end_stated_by(each) is some(end) and each.span.start <= moment < end + 500)
+      or (each.cue is :back_to_play and moment < each.span.start <= moment + 300_000)
+  }
+}
+
 // Returns the moments that either server marks as a break.
 pub fn find(catalog: Catalog) -> Cover {
+  // Unmarked time is never omitted unless its server has given the break an end.
+  claim every moment: Int {
+    if covers(result.spans, moment) {
+      is_marked_or_bounded(catalog.main.segments, moment)
+        or is_marked_or_bounded(catalog.backup.segments, moment)
+    }
+  }
+
   claim every moment: Int {
     if covers(result.spans, moment) { may_omit(catalog, moment) }
   }
