@@ -8,10 +8,6 @@
 - **Should an ignored segment's time count as broadcast?** Here it doesn't, since its dates are in
   doubt, and there's no warning. So if it's the last, and the other server lacks it, its play is lost
   with no gap, against rule 6. Elsewhere its gap is put down to `not_listed`.
-- **Is five minutes too long for a break with no known length and no `CUE-IN`?** All of it is
-  omitted, play included, with no gap. That also happens if the length can't be read (`"30"`,
-  `PT30S`), if it was on a segment that was ignored or never seen, or if a bare `CUE-OUT-CONT` comes
-  just after the stated end. Omitting only marked segments would be safe, but would keep commercials.
 - **Should a download count if the next list can't confirm it?** Here it does, or each outage or
   restart would lose the segment before it. But if the server restarted its numbering just before
   that download, the wrong footage stays, against rule 4. That's so if the run ends before the list
@@ -44,6 +40,8 @@
    marks give, apart from the half second allowed.
 6. Play that was lost is reported as a gap, never as a break.
 7. Trouble at one server doesn't cost play that the other can supply within rule 2.
+8. Unmarked time is never omitted unless its server has given the break an end, by a length or a
+   `CUE-IN`.
 
 ## Other rules
 Lists
@@ -63,7 +61,11 @@ Breaks
   `EXT-X-DATERANGE`, are ignored, so those commercials are recorded. What only one server marks is
   a break.
 - It carries on through unmarked segments until the first of: either server's `EXT-X-CUE-IN`, its
-  stated length plus half a second, five minutes if it states none, or a hole in the list.
+  stated length plus half a second, five minutes from its first mark if it states none, or a hole in
+  the list.
+- Until its own server states a length, its unmarked segments are omitted only if that server's next
+  mark is an `EXT-X-CUE-IN`, with no hole before it, at most five minutes after the mark before them.
+  They're fetched like any play until that's seen. A length that comes later doesn't reach back.
 - A segment that's partly play is recorded whole, and all of it counts as recorded time. So a marked
   segment isn't a break if it ends more than half a second after the stated end, or if either
   server's `EXT-X-CUE-IN` falls strictly inside it.
@@ -100,8 +102,8 @@ Fetching
 Saving
 - The reports and the catalog are saved about every 5 s, so a kill forgets at most the last few
   seconds' downloads. The next run fetches them again if they're still listed.
-- Each run works out the breaks again from the saved marks. Time that's no longer a break is fetched
-  if it's still listed, and is otherwise a gap.
+- Each run works out the breaks again from the saved marks. Time that's no longer a break is used if
+  it's saved, is fetched if it's still listed, and is otherwise a gap.
 - A saved segment whose file is missing when a run starts is fetched again if it's still listed, and
   is otherwise lost. Putting the file back afterward doesn't restore it to the timeline.
 - `recording.m3u8` has a discontinuity at each change of server, after each break or gap, and

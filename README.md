@@ -71,7 +71,9 @@ What's proved of the timeline is about noted segments, so it says nothing of one
 - That segment ends at most half a second after the end that its own server last stated for the
   break. Marks with no length don't move that end, unless they start at or after it.
 - If its own server states no end, the segment ends at most half a second after the next end that the
-  other server states and doesn't overrule. If it's unmarked, it ends within five minutes of the mark.
+  other server states and doesn't overrule. If it's unmarked, its server's next mark is a `CUE-IN`,
+  with no hole before it and within five minutes of the mark.
+- So unmarked time is never omitted unless its server has given the break an end.
 - Each segment that meets those conditions is a break, if it's marked itself or its server has stated
   the end. That other unmarked segments are omitted is only tested.
 

@@ -1,8 +1,8 @@
 // Works out which moments are commercial breaks.
 //
 // A mark slides off a list long before its break is over, so a break carries on through unmarked
-// segments. Omitting play is far worse than keeping a commercial, so the first sign that a break
-// may be over ends it.
+// segments, provided that its server gives it an end. Omitting play is far worse than keeping a
+// commercial, so the first sign that a break may be over ends it.
 import ./catalog { Catalog, Segment, is_in_order }
 import ./spans { Cover, Millis, Span, covers }
 
@@ -58,9 +58,14 @@ spec fn returns_between(segments: [Segment], start: Int, end: Int) -> Bool {
   any each in segments { each.cue is :back_to_play and start < each.span.start < end }
 }
 
-// A break that states no length has lasted five minutes, and more than its marked segment.
-spec fn is_stale(marked: Span, span: Span) -> Bool {
-  span.end > marked.start + 300_000 and span.end > marked.end
+// The next mark after this one is a return to play, within five minutes and with no hole before it.
+spec fn is_closed(segments: [Segment], mark: Int) -> Bool {
+  any back in mark + 1..segments.size {
+    leads_to(segments, mark, back - 1)
+      and segments[back].cue is :back_to_play
+      and segments[back - 1].span.end == segments[back].span.start
+      and segments[back].span.start <= segments[mark].span.start + 300_000
+  }
 }
 
 // The segment at `mark` states an end, and neither a return to play nor a new length comes first.
@@ -90,9 +95,8 @@ spec fn is_in_break(own: [Segment], other: [Segment], mark: Int, at: Int) -> Boo
     and not returns_between(own, own[mark].span.start, own[at].span.end)
     and not returns_between(other, own[mark].span.start, own[at].span.end)
     and not overruns(own, at, own[at].span)
-    and (has_stated_end(own, at)
-      or not (is_stale(own[mark].span, own[at].span)
-        or overruns_other(own, other, own[mark].span, own[at].span)))
+    and (has_stated_end(own, at) or not overruns_other(own, other, own[mark].span, own[at].span))
+    and (mark == at or has_stated_end(own, at) or is_closed(own, mark))
 }
 
 spec fn may_omit_from(own: [Segment], other: [Segment], moment: Int) -> Bool {
@@ -219,7 +223,7 @@ fn marked_spans(segments: [Segment], other: [Segment], cue_ins: [Millis]) -> Lis
   }
 
   other_ends = standing_ends(other, cue_ins)
-  var marked = List<Span>(), latest: OpenBreak? = none
+  var marked = List<Span>(), latest: OpenBreak? = none, has_cue_in = false
   spec var mark = 0  // the latest segment that has a mark
   for at, segment in segments {
     // A stated end is remembered for as long as its break lasts.
@@ -239,23 +243,24 @@ fn marked_spans(segments: [Segment], other: [Segment], cue_ins: [Millis]) -> Lis
         })
     }
 
+    invariant if latest is not none and has_cue_in { is_closed(segments, mark) }
+
     // Once it has fallen behind, only another mark revives it.
     invariant if latest is some(running) {
       running.reached < segments[at - 1].span.end
         or (running.reached == segments[at - 1].span.end and leads_to(segments, mark, at - 1))
     }
 
-    // Its end is one that was stated, or else it's held to five minutes and the other server's end.
+    // Its end is one that was stated, or else it's held to the other server's end.
     invariant if latest is some(running) {
       if running.stated_end is some(end) {
         any k in 0..at {
           end_stated_by(segments[k]) == end and is_same_break(segments, k, at - 1, end)
         }
       } else {
-        running.deadline <= max(segments[mark].span.start + 300_000, segments[mark].span.end)
-          and every end in other_ends {
-            end <= segments[mark].span.start or running.deadline <= end + 500
-          }
+        every end in other_ends {
+          end <= segments[mark].span.start or running.deadline <= end + 500
+        }
       }
     }
 
@@ -278,21 +283,43 @@ fn marked_spans(segments: [Segment], other: [Segment], cue_ins: [Millis]) -> Lis
 
     spec mark = if segment.cue is :unmarked { mark } else { at }
 
+    is_marked = segment.cue is :in_break(_)
+    if is_marked { has_cue_in = runs_to_cue_in(segments, at) }
     latest = break_at(segment, latest, cue_ins, other_ends)
     prove if is_in_break(segments, other, at, at) and not has_stated_end(segments, at) {
       latest is some(open) and open.takes_in(segment.span)
     }
 
     if edit latest is some(open) and open.takes_in(segment.span) {
-      prove leads_to(segments, mark, at)
-      prove not overruns(segments, at, segment.span)
-      prove is_in_break(segments, other, mark, at)
+      // It moves on even past a segment that's kept, or the next mark would renew its five minutes.
       open.reached = segment.span.end
-      marked.push(segment.span)
+      if is_marked or has_cue_in or open.stated_end is not none {
+        prove leads_to(segments, mark, at)
+        prove not overruns(segments, at, segment.span)
+        prove is_in_break(segments, other, mark, at)
+        marked.push(segment.span)
+      }
     }
   }
 
   marked
+}
+
+fn runs_to_cue_in(segments: [Segment], mark: Int) -> Bool {
+  proved require 0 <= mark < segments.size and segments[mark].cue is :in_break(_)
+  claim result == is_closed(segments, mark)
+
+  for at in mark + 1..segments.size {
+    invariant leads_to(segments, mark, at - 1)
+
+    next = segments[at]
+    if next.span.start != segments[at - 1].span.end { return false }
+    if next.cue is :unmarked { continue }
+    return next.cue is :back_to_play
+      and next.span.start - segments[mark].span.start <= max_unmarked_ms
+  }
+
+  false
 }
 
 // Returns the break as this segment's mark leaves it. The segment may still not fit inside it.

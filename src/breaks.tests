@@ -33,14 +33,28 @@ test "a break may run a few frames over" {
 
 test "either server can mark a break, and either can end it" {
   expect found("S-S-S-S-", "S-o-i-S-") == [seconds(2, 4)]
-  expect found("S-o-S-S-S-", "S-o-S-i-S-") == [seconds(2, 6)]
+  expect found(each("S-o-S-S-S-", "S-o-S-S-i-"), "S-o-S-i-S-") == [seconds(2, 6)]
 }
 
-test "a return to play that was missed doesn't cost the rest of the game" {
-  expect found("o-S-  S-S-") == [seconds(0, 4)]
-  expect found("o-S-  o-S-") == [seconds(0, 4), seconds(6, 10)]
-  expect found("o-{"S-".repeat(200)}") == [seconds(0, 300)]
+test "a return to play that was missed costs no play" {
+  expect found("o-S-  S-S-") == [seconds(0, 2)]
+  expect found("o-S-  o-S-") == [seconds(0, 2), seconds(6, 8)]
+  expect found("o-{"S-".repeat(200)}") == [seconds(0, 2)]
   expect found("o-".repeat(200)) == [seconds(0, 400)]
+}
+
+test "a break with a length stops at a hole, which may hide the return to play" {
+  expect found("9-S- S-S-") == [seconds(0, 4)]
+}
+
+test "a break with no length needs its own server's return to play next, with no hole" {
+  expect found(each("o-S-  S-i-", "o-S-  i-")) == [seconds(0, 2)]
+  expect found("o-S-S-S-", each("S-S-S-i-", "      i-")) == [seconds(0, 2)]
+  expect found("o-S-o-S-i-") == [seconds(0, 2), seconds(4, 8)]
+  expect found("o-S-4-S-S-") == [seconds(0, 2), seconds(4, 8)]
+  expect found("4-S-o-S-S-") == [seconds(0, 6)]
+  expect found("o-{"S-".repeat(149)}i-") == [seconds(0, 300)]
+  expect found("o-{"S-".repeat(149)}Si-") == [seconds(0, 2)]
 }
 
 test "a marked segment that has some play in it isn't part of a break" {
@@ -64,9 +78,9 @@ test "a mark with no length begins a new break once the last is over" {
 
 test "a break with no length of its own ends where the other server says" {
   expect found("S-o-o-o-S-S-", "S-5-S-S-S-S-") == [seconds(2, 6)]
-  expect found("S-5-S-S-S-S-", "SoSSSSSSSSSS") == [seconds(1, 7)]
-  expect found("o-S-S-S-S-S-", "4-6-") == [seconds(0, 8)]
-  expect found("o-S-S-S-S-S-", "8-2-") == [seconds(0, 4)]
+  expect found("S-5-S-S-S-S-", "SoSSSSSSSSSi") == [seconds(1, 7)]
+  expect found("o-S-S-S-S-i-", "4-6-") == [seconds(0, 8)]
+  expect found("o-S-S-S-S-i-", "8-2-") == [seconds(0, 4)]
 }
 
 test "each server's own stated length stands, whatever the other states" {
@@ -74,7 +88,9 @@ test "each server's own stated length stands, whatever the other states" {
 }
 
 test "a break of unknown length is renewed only by a mark that's past its five minutes" {
-  expect found("o-o-o-{"S-".repeat(200)}") == [seconds(0, 300)]
+  expect found("o-o-o-{"S-".repeat(149)}i-") == [seconds(0, 300)]
+  expect found("o-S-o-{"S-".repeat(149)}i-") == [seconds(0, 2), seconds(4, 300)]
+  expect found("o-{"S-".repeat(149)}o-S-i-") == [seconds(0, 2), seconds(300, 304)]
   expect found("o{"-".repeat(300)}S-") == [seconds(0, 301)]
 }
 
@@ -106,6 +122,15 @@ fn Packager.publish(self, truth: Commercial, source: catalog.Source, edit known:
   }
 }
 
+// Says whether the server gives an end to the break that this segment would be part of.
+fn is_given_an_end(segments: [Segment], at: Int) -> Bool {
+  if segments[..at].any(each => each.cue is :in_break(some(_))) { return true }
+  next = at + (segments[at..].find_where(each => each.cue is not :unmarked) else return false)
+  segments[next].cue is :back_to_play
+    and segments[at..next].sum(each => each.span.length())
+      == segments[next].span.start - segments[at].span.start
+}
+
 test "a break is omitted from its marks up to the first end that either server gives, and no further" (
   main: Packager,
   backup: Packager,
@@ -129,9 +154,10 @@ test "a break is omitted from its marks up to the first end that either server g
   var expected = List<Span>()
   for source in catalog.Source.all {
     var reached: Millis? = none
-    for segment in known.track(source).segments {
-      if segment.span.end <= limit
-          and (segment.cue is :in_break(_) or reached == segment.span.start) {
+    segments = known.track(source).segments
+    for at, segment in segments {
+      carries_on = reached == segment.span.start and is_given_an_end(segments, at)
+      if segment.span.end <= limit and (segment.cue is :in_break(_) or carries_on) {
         expected.push(segment.span)
         reached = segment.span.end
       }
@@ -145,7 +171,8 @@ test "a break is omitted from its marks up to the first end that either server g
 
 type Seconds = Int where 1 <= it <= 12
 
-// Each poll marks the first of 20 one-second segments, and may add a bare mark after that one.
+// Each poll marks the first of 20 one-second segments, and may add a bare mark after that one. Play
+// is back after the last.
 test "a break ends by the soonest end that any poll gave" (polls: List<(Seconds?, Bool)>) {
   var known = Catalog {}, end = 20
   for (length, adds_bare_mark) in polls {
@@ -157,6 +184,7 @@ test "a break ends by the soonest end that any poll gave" (polls: List<(Seconds?
 
     if adds_bare_mark { text.add("\n#EXT-X-CUE-OUT-CONT") }
     text.add("\n#EXTINF:1,\na.ts".repeat(20))
+    text.add("\n#EXT-X-CUE-IN\n#EXTINF:1,\na.ts")
     for item in playlist.parse(text).items { _ = known.add(:main, item) }
     expect find(known).spans == [seconds(0, end)]
   }

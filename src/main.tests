@@ -29,7 +29,10 @@ fn played() -> List<Text> {
 test "a healthy main server supplies all the play, and no commercial is fetched" {
   at_the_game(() => {
     Peers.length = 132
-    Peers.commercial = (24, 108)  // It outlasts the list, so its first mark slides off.
+
+    // It outlasts the list, so its first mark slides off.
+    Peers.main.marks = [(24, "CUE-OUT:84"), (108, "CUE-IN")]
+    Peers.backup.marks = Peers.main.marks
     summary = """
       Broadcast 0:02:12.000  from 2027-03-01T09:00:00.000Z to 2027-03-01T09:02:12.000Z
       Recorded  0:00:48.000
@@ -340,9 +343,9 @@ test "a marked segment is recorded if the other server returns to play inside it
 test "a break's length counts though it's stated on a segment that has none" {
   at_the_game(() => {
     Peers.length = 60
-    Peers.main.marks = [(12, "CUE-OUT:12\n#EXTINF:0,\nempty.ts"), (18, "CUE-OUT-CONT")]
+    Peers.main.marks = [(12, "CUE-OUT:18\n#EXTINF:0,\nempty.ts"), (18, "CUE-OUT-CONT")]
     expect run_command(arguments()).exit_code == 0
-    expect audit() == "main 0-12, break 12-24, main 24-60"
+    expect audit() == "main 0-12, break 12-30, main 30-60"
   })
 }
 
@@ -450,6 +453,18 @@ test "play that an earlier run omitted is fetched if it's still listed" {
 }
 
 // ## A break with no length
+
+test "a break with no length is fetched like play until its CUE-IN is seen, and is then omitted" {
+  at_the_game(() => {
+    Peers.length = 132
+    Peers.commercial = (24, 108)  // It outlasts the list, so its first mark slides off.
+    expect run_command(arguments()).exit_code == 0
+    expect audit() == "main 0-24, break 24-108, main 108-132"
+    expect fetched_from("main") == List.filled_by(22, i => 6 * i).filter(start => start != 24)
+    expect played()
+      == [0, 6, 12, 18, 108, 114, 120, 126].map(start => arena.footage("main", start * 1000, 6000))
+  })
+}
 
 test "a break with no length takes in unmarked segments only if a CUE-IN closes it" {
   set_time_limit(120s)

@@ -72,7 +72,7 @@ test "a break isn't fetched, whichever server marks it" {
 
 test "a return to play isn't lost with a segment that can't be noted" {
   var schedule = Schedule(Catalog {}), marked = listing(0, 6)
-  marked.items[0].cue = :in_break(none)
+  marked.items[0].cue = :in_break(60_000)
   schedule.poll(:main, marked, 0s)
 
   // One is a frame that drift has moved into its neighbor, and the other is from a restart.
