@@ -511,6 +511,25 @@ test "one bare mark too many costs only its own segment" {
   )
 }
 
+// ## Lengths that differ
+
+test "the shorter of two stated lengths is believed" {
+  at_the_game(() => {
+    (main_length, backup_length) = each((60, 30), (30, 60))
+    Peers.main.marks = [(12, "CUE-OUT:{main_length}")]
+    Peers.backup = Encoder { marks: [(12, "CUE-OUT:{backup_length}")] }
+    expect run_command(arguments()).exit_code == 0
+    expect audit() == "main 0-12, break 12-42, main 42-96"
+  })
+}
+
+test "a server's longer break ends where the other says, until it marks the break again" {
+  shorter = "- - 18000 - - - - - - -"
+  saved = [0, 6, 18, 24, 30, 42, 48, 54]
+  expect_without_servers("- - 36000 - - - - - - -", saved + [36], (42, 18, 0), shorter)
+  expect_without_servers("- - 36000 - - - 12000 - - -", saved, (30, 30, 0), shorter)
+}
+
 // ## Restarts
 
 test "a server's numbering may restart, even after it has ended its list" {
