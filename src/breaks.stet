@@ -95,7 +95,7 @@ spec fn is_in_break(own: [Segment], other: [Segment], mark: Int, at: Int) -> Boo
     and not returns_between(own, own[mark].span.start, own[at].span.end)
     and not returns_between(other, own[mark].span.start, own[at].span.end)
     and not overruns(own, at, own[at].span)
-    and (has_stated_end(own, at) or not overruns_other(own, other, own[mark].span, own[at].span))
+    and not overruns_other(own, other, own[mark].span, own[at].span)
     and (mark == at or has_stated_end(own, at) or is_closed(own, mark))
 }
 

@@ -99,12 +99,13 @@ test "a break of unknown length is renewed only by a mark that's past its five m
 type Quarters = Int where 1 <= it <= 24  // quarters of a second
 type Listing = plain | bare_mark | mark_with_length | missed
 type Cuts = List<(Quarters, Listing)> where it.size <= 12
-data Packager { cuts: Cuts, marks_return: Bool }
+data Packager { cuts: Cuts, marks_return: Bool, overstates_by: Quarters? }
 
-// The marks state `planned_end`, though play may come back before that.
+// The marks state `planned_end` or later, though play may come back before that.
 data Commercial { start: Int, end: Int, planned_end: Int }
 
 fn Packager.publish(self, truth: Commercial, source: catalog.Source, edit known: Catalog) {
+  stated_end = truth.planned_end + (@overstates_by.map(n => n * 250) else 0)
   var reached = 0, has_returned = false
   for (quarters, listing) in @cuts {
     span = Span { start: reached, end: reached + quarters * 250 }
@@ -115,7 +116,7 @@ fn Packager.publish(self, truth: Commercial, source: catalog.Source, edit known:
       has_returned = true
     } else if span.start >= truth.start {
       if listing is :bare_mark { cue = :in_break(none) }
-      if listing is :mark_with_length { cue = :in_break(truth.planned_end - span.start) }
+      if listing is :mark_with_length { cue = :in_break(stated_end - span.start) }
     }
 
     if listing is not :missed { add_segment(edit known, source, span, cue, false) }
@@ -148,7 +149,7 @@ test "a break is omitted from its marks up to the first end that either server g
   var limit = Int.max_value()
   for segment in known.main.segments + known.backup.segments {
     if segment.cue is :back_to_play { limit = min(limit, segment.span.start) }
-    if segment.cue is :in_break(some(_)) { limit = min(limit, truth.planned_end + 500) }
+    if segment.cue is :in_break(some(ms)) { limit = min(limit, segment.span.start + ms + 500) }
   }
 
   var expected = List<Span>()
