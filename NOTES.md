@@ -22,9 +22,6 @@
   never agree, and a hole stays a gap with spares.
 - **Should the command wait after both lists have ended?** Here it doesn't. If both encoders restart
   together and end their lists, it says that the broadcast ended, and misses the rest.
-- **Does one server's stated end hold for the other's marks that state no length?** Here it does,
-  even if those marks began first. Otherwise a server that gives no length and no `CUE-IN` would cost
-  five minutes of play. If both state lengths and they differ, each stands, so the longer is omitted.
 - **Is a break still "running" once only the other server has returned to play?** For a server that
   goes on marking it, yes. Its marks with no length are held to the end that it stated, and don't
   begin a new break of five minutes.
@@ -69,6 +66,10 @@ Breaks
 - A segment that's partly play is recorded whole, and all of it counts as recorded time. So a marked
   segment isn't a break if it ends more than half a second after the stated end, or if either
   server's `EXT-X-CUE-IN` falls strictly inside it.
+- An end that one server states holds for the other's breaks too, unless a `CUE-IN` or a new length
+  from the same server comes before it. No segment is omitted on its own server's word if it ends
+  more than half a second after the first such end that's later than its latest mark. So a server
+  that marks the break again, at or after that end, is believed from there on.
 - A mark that states a length sets the break's end afresh.
 - A mark that states none belongs to a running break if its segment starts before the stated end,
   even after a hole, and doesn't lengthen it. At or after that end, it begins a new break.

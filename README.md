@@ -70,9 +70,10 @@ What's proved of the timeline is about noted segments, so it says nothing of one
   segments with no hole. Neither server has a `CUE-IN` between that mark and the segment's end.
 - That segment ends at most half a second after the end that its own server last stated for the
   break. Marks with no length don't move that end, unless they start at or after it.
-- If its own server states no end, the segment ends at most half a second after the next end that the
-  other server states and doesn't overrule. If it's unmarked, its server's next mark is a `CUE-IN`,
-  with no hole before it and within five minutes of the mark.
+- It also ends at most half a second after the first end, later than its mark, that the other server
+  states and that isn't overruled.
+- If it's unmarked and its own server has stated no end, that server's next mark is a `CUE-IN`, with
+  no hole before it and within five minutes of the mark.
 - So unmarked time is never omitted unless its server has given the break an end.
 - Each segment that meets those conditions is a break, if it's marked itself or its server has stated
   the end. That other unmarked segments are omitted is only tested.

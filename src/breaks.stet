@@ -251,22 +251,23 @@ fn marked_spans(segments: [Segment], other: [Segment], cue_ins: [Millis]) -> Lis
         or (running.reached == segments[at - 1].span.end and leads_to(segments, mark, at - 1))
     }
 
-    // Its end is one that was stated, or else it's held to the other server's end.
+    // It's held to the other server's end, and any end of its own is one that was stated.
     invariant if latest is some(running) {
-      if running.stated_end is some(end) {
-        any k in 0..at {
-          end_stated_by(segments[k]) == end and is_same_break(segments, k, at - 1, end)
-        }
-      } else {
-        every end in other_ends {
-          end <= segments[mark].span.start or running.deadline <= end + 500
-        }
+      every end in other_ends {
+        end <= segments[mark].span.start or running.deadline <= end + 500
+      }
+    }
+
+    invariant if latest is some(running) and running.stated_end is some(end) {
+      any k in 0..at {
+        end_stated_by(segments[k]) == end and is_same_break(segments, k, at - 1, end)
       }
     }
 
     // A break with a stated end stops no sooner than it has to.
     invariant if latest is some(running) and running.stated_end is some(end) {
-      running.deadline == min(end + 500, next_return(cue_ins, segments[mark].span.start))
+      running.deadline
+          == min(end + 500, outer_limit(segments[mark].span.start, cue_ins, other_ends))
         and (not leads_to(segments, mark, at - 1)
           or running.deadline < segments[at - 1].span.end
           or running.reached == segments[at - 1].span.end)
@@ -344,20 +345,19 @@ fn break_at(
   limit = if stated_end is some(end) {
     end + max_overrun_ms
   } else {
-    unstated_limit(span, other_ends)
+    max(span.start + max_unmarked_ms, span.end)
   }
 
   OpenBreak {
     reached: span.start,
-    deadline: min(limit, next_return(cue_ins, span.start)),
+    deadline: min(limit, outer_limit(span.start, cue_ins, other_ends)),
     stated_end,
   }
 }
 
-// Returns how far a break that begins with `first` may go if its own server states no length.
-fn unstated_limit(first: Span, other_ends: [Int]) -> Int {
-  limit = max(first.start + max_unmarked_ms, first.end)
-  other_end =
-    other_ends.get(other_ends.partition_point(end => end <= first.start)) else return limit
+// Returns how far a break that's marked at this moment may go, whatever length it states.
+fn outer_limit(marked: Millis, cue_ins: [Millis], other_ends: [Int]) -> Int {
+  limit = next_return(cue_ins, marked)
+  other_end = other_ends.get(other_ends.partition_point(end => end <= marked)) else return limit
   min(limit, other_end + max_overrun_ms)
 }

@@ -83,8 +83,16 @@ test "a break with no length of its own ends where the other server says" {
   expect found("o-S-S-S-S-i-", "8-2-") == [seconds(0, 4)]
 }
 
-test "each server's own stated length stands, whatever the other states" {
-  expect found("8-o-o-S-S-", "4-S-S-S-S-") == [seconds(0, 8)]
+test "a break with a length of its own ends where the other server says, if that's sooner" {
+  expect found("8-o-o-S-S-", "4-S-S-S-S-") == [seconds(0, 8)]  // It's marked again at 4.
+  expect found("8-o-S-S-S-", "4-S-S-S-S-") == [seconds(0, 4)]
+  expect found("8-6-S-2-S-", "4-S-S-S-S-") == [seconds(0, 4), seconds(6, 8)]
+  expect found("8-o-o-S-S-", "3") == [seconds(0, 2), seconds(4, 8)]
+}
+
+test "an end that's overruled doesn't hold for the other server" {
+  expect found("8-S-S-S-S-", "4-6-") == [seconds(0, 8)]
+  expect found("S-S-6-S-S-S-", "8-i-") == [seconds(0, 2), seconds(4, 10)]
 }
 
 test "a break of unknown length is renewed only by a mark that's past its five minutes" {
