@@ -19,6 +19,8 @@ pub data Encoder {
   silent: List<Int> = [],         // the starts of segments whose downloads get no answer
   list_delay: Duration = 0s,      // how long a list takes to arrive, once it has been written
   marks: List<(Int, Text)> = [],  // tags such as CUE-OUT:20, by the start of their segment
+  unlisted: List<Int> = [],       // the starts of segments that are left out of the list
+  dates_each: Bool = false,       // whether every segment has a date, or only the first
 }
 
 pub shared type Arena {
@@ -68,7 +70,7 @@ fn Encoder.listed(self, now: Int) -> List<Int> {
   var starts = List<Int>()
   for index in 0..(now - @first_start) / @segment_length {
     start = @first_start + index * @segment_length
-    if start + @segment_length > now - @window { starts.push(start) }
+    if start + @segment_length > now - @window and not @unlisted.has(start) { starts.push(start) }
   }
 
   starts
@@ -78,14 +80,14 @@ fn Encoder.name(self, start: Int) -> Text {
   "{@first_number + (start - @first_start) / @segment_length}.ts"
 }
 
-// Only the first segment is dated, and only the ends of `commercial` are marked.
+// Only the ends of `commercial` are marked.
 fn Arena.list_text(self, encoder: Encoder, starts: [Int], now: Int) -> Text {
   var text = "#EXTM3U\n"
-  if starts.first() is some(first) {
-    text.add("#EXT-X-PROGRAM-DATE-TIME:{tip_off + 1s * first}\n")
-  }
-
   for start in starts {
+    if encoder.dates_each or start == starts[0] {
+      text.add("#EXT-X-PROGRAM-DATE-TIME:{tip_off + 1s * start}\n")
+    }
+
     if @commercial?.0 == start { text.add("#EXT-X-CUE-OUT\n") }
     if @commercial?.1 == start { text.add("#EXT-X-CUE-IN\n") }
     for (at, tag) in encoder.marks {

@@ -530,6 +530,31 @@ test "a server's longer break ends where the other says, until it marks the brea
   expect_without_servers("- - 36000 - - - 12000 - - -", saved, (30, 30, 0), shorter)
 }
 
+// ## Ignored segments
+
+fn ignored_warnings(run: CommandResult) -> List<Text> {
+  run.stderr.lines().filter(line => line.contains("ignoring")).map(line => "{line}")
+}
+
+test "an ignored last segment leaves a gap and a warning, in this run and the next" {
+  at_the_game(() => {
+    Peers.length = 60
+    Peers.main.marks = [(54, "PROGRAM-DATE-TIME:2027-03-01T09:00:52Z")]
+    Peers.backup = Encoder { unlisted: [54] }
+    for _ in 0..2 {
+      run = run_command(arguments())
+      expect audit() == "main 0-54, not_listed 54-58"
+      expect run.exit_code == 1 and run.stdout.contains("The broadcast ended.")
+      expect ignored_warnings(run) == [
+        "unbroken: ignoring the main segment of 2027-03-01T09:00:52.000Z: "
+          + "it overlaps another from the same server",
+      ]
+
+      for name in ["main", "backup"] { set_peer(name, :down) }
+    }
+  })
+}
+
 // ## Restarts
 
 test "a server's numbering may restart, even after it has ended its list" {
