@@ -7,7 +7,7 @@ import server/scenarios {
 }
 import ./arena { Arena, Encoder, arguments, audit }
 import ./playlist
-import ./spans { Span }
+import ./spans { Span, date_text }
 
 with scenarios
 with Peers = Arena {}
@@ -800,6 +800,58 @@ test "a player is warned just where the server had a discontinuity since the las
 
 fn dated_segment(start: Int, length: Int, address: Str) -> Text {
   "#EXT-X-PROGRAM-DATE-TIME:{Moment.from_seconds(start)}\n#EXTINF:{length},\n{address}\n"
+}
+
+// A segment's start and length in seconds, whatever its neighbors say.
+type Listed = List<(Position, Length)> where it.size <= 4
+
+test "whatever is listed, all of its time is accounted for, and each run warns of what's ignored" (
+  main_list: Listed,
+  backup_list: Listed,
+) {
+  set_time_limit(120s)
+  var listed = Set<Int>(), kept = Set<Int>(), warnings = List<Text>(), bodies = Map<Text, Text>()
+  for (name, segments) in [("main", main_list), ("backup", backup_list)] {
+    var body = "#EXTM3U\n", seen = Set<(Int, Int)>(), reached = 0
+    for at, (start, length) in segments.sorted_by(segment => segment.0) {
+      body.add(dated_segment(start, length, "{at}.ts"))
+      if not seen.add((start, length)) { continue }
+
+      seconds = List.filled_by(length, i => start + i)
+      listed.extend(seconds)
+      if start < reached {
+        warnings.push("{name} segment of {date_text(start * 1000)}")
+      } else {
+        kept.extend(seconds)
+        reached = start + length
+      }
+    }
+
+    bodies[name] = "{body}#EXT-X-ENDLIST\n"
+  }
+
+  first = listed.keys().min() else return
+  end = (listed.keys().max() else return) + 1
+  at_the_game(() => {
+    command = arguments().replace("--patience 2m", "--patience 1s")
+    for name, body in bodies {
+      set_peer_behavior(name, Behavior { response: :status(200), body })
+    }
+
+    for _ in 0..2 {
+      run = run_command(command)
+      saved = json.decode<reports.TimelineFile>(read_file("game/timeline.json") else "")
+      expect saved.start == date_text(first * 1000) and saved.status == "ended"
+      expect saved.broadcast_ms == (end - first) * 1000
+      expect saved.entries.sum(row => if row.cause == "not_listed" { row.duration_ms } else { 0 })
+        == (end - first - kept.size) * 1000
+      expect run.exit_code == if saved.gap_ms == 0 { 0 } else { 1 }
+
+      expect ignored_warnings(run).size == warnings.size
+      expect warnings.all(warning => run.stderr.contains(warning))
+      for name, _ in bodies { set_peer(name, :down) }
+    }
+  })
 }
 
 type Tenths = Int where 0 <= it <= 60  // tenths of a second
