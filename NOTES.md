@@ -5,9 +5,6 @@
   main server lists one as 26 hours long, its later segments overlap that and are ignored, the
   backup's aren't used, and the command calls all 26 hours recorded and exits with 0. A limit would
   stop that, but would also lose any real segment that's longer.
-- **Should an ignored segment's time count as broadcast?** Here it doesn't, since its dates are in
-  doubt, and there's no warning. So if it's the last, and the other server lacks it, its play is lost
-  with no gap, against rule 6. Elsewhere its gap is put down to `not_listed`.
 - **Should a download count if the next list can't confirm it?** Here it does, or each outage or
   restart would lose the segment before it. But if the server restarted its numbering just before
   that download, the wrong footage stays, against rule 4. That's so if the run ends before the list
@@ -29,7 +26,7 @@
 ## Rules that must always hold
 1. No moment of play appears twice or out of order.
 2. The recording changes server only where the two agree on a boundary: never in the middle of a
-   segment that either has listed.
+   segment that either has listed, unless that one is ignored.
 3. Recorded time, omitted breaks and reported gaps add up to the broadcast's length, to the
    millisecond.
 4. What the timeline calls recorded is on the disk, whole, and is the footage of that moment.
@@ -39,11 +36,12 @@
 7. Trouble at one server doesn't cost play that the other can supply within rule 2.
 8. Unmarked time is never omitted unless its server has given the break an end, by a length or a
    `CUE-IN`.
+9. Play that a server was seen to list and date is recorded, or is reported as a gap.
 
 ## Other rules
 Lists
 - The broadcast runs from the first moment that either server was seen to list, to the last. What
-  slid off both lists before the command started isn't counted, and nor is an ignored segment.
+  slid off both lists before the command started isn't counted.
 - Sequence numbers are ignored. Each list is polled every second, even after it has ended.
 - A list with encryption, byte ranges, an initialization section or other playlists can't be read.
 - No date is carried across a discontinuity. A segment there waits until its list dates it.
@@ -52,6 +50,11 @@ Lists
 - Where one server lists nothing, any boundary of the other counts as agreed. Whatever lies between
   the last segment of one and the first of the other is a gap.
 - A segment that overlaps a different, earlier one from the same server is ignored.
+- An ignored segment's listed time counts as broadcast. Any of it that no other segment covers is a
+  `not_listed` gap, in later runs too. It doesn't stop the other server from filling that time.
+- Each run warns once of each ignored segment, with its server, its date and the reason. That includes
+  those that earlier runs saw. One that's listed again within 100 ms is the same one.
+- A segment that's ignored for the first time counts as something new, for `--patience`.
 
 Breaks
 - A break is marked by `EXT-X-CUE-OUT` or `EXT-X-CUE-OUT-CONT`. Other marks, such as

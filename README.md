@@ -29,13 +29,15 @@ it couldn't start, and 3 if the final reports couldn't be saved.
 ## What's proved
 The proofs start from a list that has been read, and stop at the timeline's rows. A segment is *noted*
 once it's in the catalog, and a moment is *agreed* if it's inside no noted segment of either server.
-What's proved of the timeline is about noted segments, so it says nothing of one that was ignored.
+A segment that can't be used is *ignored*: only its time is kept.
 
 **Noting a list**
 - A segment is noted within 100 ms of its listed start and end. So the listed times of two recorded
   segments overlap by 200 ms at most.
 - A segment of more than 200 ms is known when it's listed again. It's ignored only if a different one
   from the same server reaches more than 100 ms into it.
+- Every listed segment is noted or ignored, to within those 100 ms. An ignored one is never forgotten,
+  and is in the catalog that's handed out for saving.
 - No segment or break mark is invented. A noted segment is never removed or moved, and has its listed
   mark or one that ends a break sooner.
 
@@ -54,8 +56,8 @@ What's proved of the timeline is about noted segments, so it says nothing of one
 - No file is removed or renamed, and each is replaced whole or not at all.
 
 **The timeline,** whatever has been noted and saved
-- Its entries run from the first noted moment to the last, each starting just where the one before
-  ends. So no moment is in it twice or out of order.
+- Its entries run from the first noted or ignored moment to the last, each starting just where the one
+  before ends. So no moment is in it twice or out of order, and no listed time is left out.
 - Recorded time, breaks and gaps add up to that length exactly. So do the rows of `timeline.json`,
   which have the entries' kinds, lengths, servers and causes.
 - Each recorded entry is one whole segment that's noted as saved from that server, and that isn't all
@@ -82,6 +84,7 @@ What's proved of the timeline is about noted segments, so it says nothing of one
 - Reading the lists, their marks and their addresses, dating their segments, and passing on the marks
   of a segment that's left out.
 - Which nearby boundary a segment is noted at, and preferring the main server when they're level.
+- The warnings about ignored segments.
 - The order and timing of downloads, and the rest of when the recording ends. On generated games,
   the whole command leaves no more gap than one that fetched everything.
 - That a saved file has the right moment's bytes: its name, calling the right server, noticing a

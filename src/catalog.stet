@@ -21,6 +21,16 @@ pub data Segment is Json {
   follows_discontinuity: Bool = false,
 }
 
+pub table Flaw | explanation: Str {
+  overlaps     | "it overlaps another from the same server"
+}
+
+pub Flaw is Json
+
+// A segment that can't be used. Its time counts as broadcast, so that its loss shows as a gap, but
+// it has no say in breaks or in where the recording may change server.
+pub data Ignored is Json { span: Span, flaw: Flaw }
+
 pub spec fn is_listed_at(segments: [Segment], moment: Int) -> Bool {
   any segment in segments { segment.span.has(moment) }
 }
@@ -30,12 +40,26 @@ pub spec fn is_saved_at(segments: [Segment], moment: Int) -> Bool {
 }
 
 // One server's segments.
-pub type Track { pub readonly segments: List<Segment> = [] }
-  // They're in order, and none overlaps another.
+pub type Track {
+  pub readonly segments: List<Segment> = [],
+  pub readonly ignored: List<Ignored> = [],  // in the order in which they were first seen
+}
+  // The segments are in order, and none overlaps another.
   claim every i in 1..@segments.size { @segments[i - 1].span.end <= @segments[i].span.start }
 
   // A segment is never removed or moved, and its mark never changes to one that ends a break later.
   claim every method { keeps_segments(old @segments, @segments) }
+  claim every method { keeps_ignored(old @ignored, @ignored) }
+
+pub spec fn keeps_ignored(before: [Ignored], after: [Ignored]) -> Bool {
+  before.size <= after.size and every i in 0..before.size { after[i] == before[i] }
+}
+
+// The listed time is known, to within drift, as a segment's or as an ignored one's.
+pub spec fn Track.counts(self, listed: Span) -> Bool {
+  @segments.any(each => is_near(each.span, listed))
+    or @ignored.any(each => is_near(each.span, listed))
+}
 
 spec fn has_span(segments: [Segment], span: Span) -> Bool {
   any segment in segments { segment.span == span }
@@ -82,27 +106,35 @@ pub fn Catalog.track(self, source: Source) -> edit Track {
   if source is :main { @main } else { @backup }
 }
 
+pub spec fn Track.is_empty(self) -> Bool { @segments.is_empty() and @ignored.is_empty() }
+
+spec fn Track.lies_within(self, start: Int, end: Int) -> Bool {
+  @segments.all(each => start <= each.span.start and each.span.end <= end)
+    and @ignored.all(each => start <= each.span.start and each.span.end <= end)
+}
+
+spec fn Track.has_start(self, start: Int) -> Bool {
+  @segments.any(each => each.span.start == start) or @ignored.any(each => each.span.start == start)
+}
+
+spec fn Track.has_end(self, end: Int) -> Bool {
+  @segments.any(each => each.span.end == end) or @ignored.any(each => each.span.end == end)
+}
+
 pub spec fn Catalog.is_broadcast(self, start: Int, end: Int) -> Bool {
-  @main.segments.all(segment => start <= segment.span.start and segment.span.end <= end)
-    and @backup.segments.all(segment => start <= segment.span.start and segment.span.end <= end)
-    and (@main.segments.any(segment => segment.span.start == start)
-      or @backup.segments.any(segment => segment.span.start == start))
-    and (@main.segments.any(segment => segment.span.end == end)
-      or @backup.segments.any(segment => segment.span.end == end))
+  @main.lies_within(start, end)
+    and @backup.lies_within(start, end)
+    and (@main.has_start(start) or @backup.has_start(start))
+    and (@main.has_end(end) or @backup.has_end(end))
 }
 
 // Returns the time from the first moment that either server has listed to the last.
 pub fn Catalog.broadcast(self) -> Span? {
-  claim (result is none) == (@main.segments.is_empty() and @backup.segments.is_empty())
+  claim (result is none) == (@main.is_empty() and @backup.is_empty())
   claim if result is some(whole) { @is_broadcast(whole.start, whole.end) }
 
-  // Each track's other segments lie between its first and its last.
-  proof all_in_order(@main.segments)
-  proof all_in_order(@backup.segments)
-
   main = @main.extent() else return @backup.extent()
-  backup = @backup.extent() else return main
-  Span { start: min(main.start, backup.start), end: max(main.end, backup.end) }
+  main.widened_to(@backup.extent())
 }
 
 pub fn Catalog.note_list_ended(edit self, source: Source) {
@@ -161,8 +193,18 @@ pub spec fn may_ignore(segments: [Segment], listed: Span) -> Bool {
   }
 }
 
+// An item that wasn't placed is added to those that are ignored, unless it's one of them already.
+spec fn ignores_only(before: [Ignored], after: [Ignored], item: Item, placed: Span?) -> Bool {
+  if placed is none and not before.any(each => is_near(each.span, item.span)) {
+    after == before + [Ignored { span: item.span, flaw: :overlaps }]
+  } else {
+    after == before
+  }
+}
+
 // Notes a listed segment, and returns the span that it's known by from now on. Returns none if it
-// contradicts what this server listed before, in which case the earlier word stands.
+// contradicts what this server listed before, in which case the earlier word stands and this one is
+// kept as ignored.
 pub fn Catalog.add(edit self, source: Source, item: Item) -> Span? {
   spec before = (old self).track(source).segments
   claim @track(source.other()) == (old self).track(source.other())
@@ -175,6 +217,9 @@ pub fn Catalog.add(edit self, source: Source, item: Item) -> Span? {
     @track(source).segments == before and may_ignore(before, item.span)
   }
 
+  claim @track(source).counts(item.span)
+  claim ignores_only((old self).track(source).ignored, @track(source).ignored, item, result)
+
   // A segment that's listed again is known by the same span.
   claim every known in before {
     if item.span.length() > 200 and is_near(known.span, item.span) { result == known.span }
@@ -182,7 +227,9 @@ pub fn Catalog.add(edit self, source: Source, item: Item) -> Span? {
 
   proof all_in_order(before)
 
-  if source is :main { @main.add(item, @backup) } else { @backup.add(item, @main) }
+  placed = if source is :main { @main.add(item, @backup) } else { @backup.add(item, @main) }
+  if placed is none { @track(source).ignore(item.span, :overlaps) }
+  placed
 }
 
 // Nothing is saved that wasn't before.
@@ -206,6 +253,8 @@ pub fn Catalog.add_all(edit self, source: Source, items: [Item]) -> List<Span?> 
     and saves_nothing(before, @track(source).segments)
   claim every segment in @track(source).segments { is_accounted_for(segment, before, items) }
   claim saves_nothing(@track(source).segments, before)
+  claim keeps_ignored((old self).track(source).ignored, @track(source).ignored)
+  claim every item in items { @track(source).counts(item.span) }
   claim result.size == items.size
   claim every at, item in items {
     if result[at] is some(span) {
@@ -262,12 +311,15 @@ fn Track.add(edit self, item: Item, other: Track) -> Span? {
 
 fn Track.list_again(edit self, at: Int, item: Item) -> Span? {
   known = @segments[at].span
-  if not (is_drift(item.span.start, known.start) and is_drift(item.span.end, known.end)) {
-    return none
-  }
+  if not is_same_segment(item.span, known) { return none }
 
   if replaces(item.cue, @segments[at].cue) { @segments[at].cue = item.cue }
   known
+}
+
+fn Track.ignore(edit self, span: Span, flaw: Flaw) {
+  if @ignored.any(known => is_same_segment(span, known.span)) { return }
+  @ignored.push(Ignored { span, flaw })
 }
 
 // A mark may come late. After that, it gives way only to one that ends the break sooner.
@@ -280,6 +332,10 @@ fn replaces(later: Cue, earlier: Cue) -> Bool {
 }
 
 fn is_drift(a: Millis, b: Millis) -> Bool { (a - b).abs() <= max_drift_ms }
+
+fn is_same_segment(a: Span, b: Span) -> Bool {
+  is_drift(a.start, b.start) and is_drift(a.end, b.end)
+}
 
 // Returns this track's boundary if only rounding sets it apart from `moment`, or else `moment`.
 fn Track.rounded(self, moment: Millis) -> Millis {
@@ -294,7 +350,17 @@ fn Track.count_started_by(self, moment: Int) -> Int {
 }
 
 fn Track.extent(self) -> Span? {
-  Span { start: (try @segments.first()).span.start, end: (try @segments.last()).span.end }
+  claim (result is none) == @is_empty()
+  claim if result is some(whole) {
+    @lies_within(whole.start, whole.end) and @has_start(whole.start) and @has_end(whole.end)
+  }
+
+  // The other segments lie between the first and the last.
+  proof all_in_order(@segments)
+
+  var whole: Span? = @segments.first().map(first => first.span.widened_to(@segments.last()?.span))
+  for each in @ignored { whole = each.span.widened_to(whole) }
+  whole
 }
 
 pub fn Track.boundaries(self) -> List<Millis> {
@@ -332,7 +398,7 @@ pub fn Track.overlapping(self, span: Span) -> [Segment] {
 
 // `span` is one that `Catalog.add` returned for this track.
 pub fn Track.set_saved(edit self, span: Span, is_saved: Bool) {
-  claim @segments.size == (old @segments).size
+  claim @segments.size == (old @segments).size and @ignored == old @ignored
   claim every at, was in old @segments {
     @segments[at] == if was.span == span { Segment { ..was, is_saved } } else { was }
   }

@@ -532,6 +532,10 @@ test "a server's longer break ends where the other says, until it marks the brea
 
 // ## Ignored segments
 
+fn take_servers_down() {
+  for name in ["main", "backup"] { set_peer(name, :down) }
+}
+
 fn ignored_warnings(run: CommandResult) -> List<Text> {
   run.stderr.lines().filter(line => line.contains("ignoring")).map(line => "{line}")
 }
@@ -541,7 +545,8 @@ test "an ignored last segment leaves a gap and a warning, in this run and the ne
     Peers.length = 60
     Peers.main.marks = [(54, "PROGRAM-DATE-TIME:2027-03-01T09:00:52Z")]
     Peers.backup = Encoder { unlisted: [54] }
-    for _ in 0..2 {
+    for is_rerun in [false, true] {
+      if is_rerun { take_servers_down() }
       run = run_command(arguments())
       expect audit() == "main 0-54, not_listed 54-58"
       expect run.exit_code == 1 and run.stdout.contains("The broadcast ended.")
@@ -549,9 +554,18 @@ test "an ignored last segment leaves a gap and a warning, in this run and the ne
         "unbroken: ignoring the main segment of 2027-03-01T09:00:52.000Z: "
           + "it overlaps another from the same server",
       ]
-
-      for name in ["main", "backup"] { set_peer(name, :down) }
     }
+  })
+}
+
+test "the other server fills an ignored segment's time" {
+  at_the_game(() => {
+    Peers.length = 60
+    Peers.main.marks = [(54, "PROGRAM-DATE-TIME:2027-03-01T09:00:52Z")]
+    Peers.backup = Encoder {}
+    run = run_command(arguments())
+    expect audit() == "main 0-54, backup 54-60"
+    expect run.exit_code == 0 and run.stderr.lines().size == 1
   })
 }
 
@@ -838,7 +852,8 @@ test "whatever is listed, all of its time is accounted for, and each run warns o
       set_peer_behavior(name, Behavior { response: :status(200), body })
     }
 
-    for _ in 0..2 {
+    for is_rerun in [false, true] {
+      if is_rerun { take_servers_down() }
       run = run_command(command)
       saved = json.decode<reports.TimelineFile>(read_file("game/timeline.json") else "")
       expect saved.start == date_text(first * 1000) and saved.status == "ended"
@@ -849,7 +864,6 @@ test "whatever is listed, all of its time is accounted for, and each run warns o
 
       expect ignored_warnings(run).size == warnings.size
       expect warnings.all(warning => run.stderr.contains(warning))
-      for name, _ in bodies { set_peer(name, :down) }
     }
   })
 }

@@ -1,7 +1,7 @@
 // Carries out the schedule. Each server has its own tasks, so a slow one can't hold up the other.
 import system
 import tasks
-import ./catalog { Catalog, Source }
+import ./catalog { Catalog, Ignored, Source }
 import ./folder { Folder }
 import ./reports { Status }
 import ./schedule { Job, Schedule }
@@ -36,6 +36,8 @@ pub data Recorder {
 pub fn Recorder.run(self, take catalog: Catalog) -> (Catalog, Status) {
   claim never uses Plan.note_saved except [Recorder.fetch]
   claim never uses Folder.save_segment except [Recorder.fetch]
+
+  for source in Source.all { report_ignored(source, catalog.track(source).ignored) }
 
   with Plan = Schedule(catalog) {
     status = tasks.cancel_when(
@@ -101,7 +103,7 @@ fn Recorder.poll(self, source: Source, server: Server) -> Text? {
     return trouble.reason
   }
 
-  Plan.note_list(source, list, asked_at, @now())
+  report_ignored(source, Plan.note_list(source, list, asked_at, @now()))
   list_arrived.wake_all()
   none
 }
@@ -137,7 +139,18 @@ fn Recorder.report_failure(self, job: Job, reason: Str) {
   }
 }
 
+// These count in the reports, so they're worth a line even if the recording is stopping.
+fn report_ignored(source: Source, segments: [Ignored]) {
+  for each in segments {
+    log(
+      "ignoring the {source.name} segment of {date_text(each.span.start)}: {each.flaw.explanation}"
+    )
+  }
+}
+
 // Work that was cut short because the recording is stopping isn't worth a warning.
 fn warn(message: Str) {
-  if not tasks.is_canceled() { Log.line("unbroken: {system.unquoted_line(message)}") }
+  if not tasks.is_canceled() { log(message) }
 }
+
+fn log(message: Str) { Log.line("unbroken: {system.unquoted_line(message)}") }

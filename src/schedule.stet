@@ -2,8 +2,8 @@
 // command started.
 import ./breaks
 import ./catalog {
-  Catalog, Segment, Source, Track, has_saved, is_near, is_saved_at, keeps_segments, may_ignore,
-  saves_nothing,
+  Catalog, Ignored, Segment, Source, Track, has_saved, is_near, is_saved_at, keeps_ignored,
+  keeps_segments, may_ignore, saves_nothing,
 }
 import ./playlist { Item, Playlist }
 import ./reports { Status }
@@ -68,6 +68,12 @@ pub type Schedule {
       and saves_nothing(old @catalog.backup.segments, @catalog.backup.segments)
   }
 
+  // Nor is an ignored one forgotten.
+  claim every method except [feed] {
+    keeps_ignored(old @catalog.main.ignored, @catalog.main.ignored)
+      and keeps_ignored(old @catalog.backup.ignored, @catalog.backup.ignored)
+  }
+
   // Only a list changes what's on offer, or at which address.
   claim every method except [feed, note_list] {
     has_same_offers(old @main, @main) and has_same_offers(old @backup, @backup)
@@ -86,6 +92,8 @@ pub fn Schedule.new(take catalog: Catalog) -> Schedule { Schedule { catalog } }
 pub fn Schedule.snapshot(self) -> Catalog {
   claim @main.is_vouched_copy(@catalog.main.segments, result.main.segments)
   claim @backup.is_vouched_copy(@catalog.backup.segments, result.backup.segments)
+  claim result.main.ignored == @catalog.main.ignored
+    and result.backup.ignored == @catalog.backup.ignored
 
   Catalog {
     ..@catalog,
@@ -100,6 +108,7 @@ spec fn Feed.awaits_list(self, span: Span) -> Bool {
 
 fn Feed.vouched(self, take track: Track) -> Track {
   claim @is_vouched_copy(old track.segments, result.segments)
+    and result.ignored == old track.ignored
 
   if @is_failing { return track }
   for download in @downloads { track.set_saved(download.job.span, false) }
@@ -127,14 +136,19 @@ spec fn takes_back_only(downloads: [Download], before: [Segment], after: [Segmen
   }
 }
 
-// The list was asked for at `asked_at`, so it may be as old as that.
+// The list was asked for at `asked_at`, so it may be as old as that. Returns the segments that are
+// ignored for the first time.
 pub fn Schedule.note_list(
   edit self,
   source: Source,
   list: Playlist,
   asked_at: Duration,
   now: Duration,
-) {
+) -> List<Ignored> {
+  // No listed time is dropped, even if its segment can't be used.
+  claim every item in list.items { @catalog.track(source).counts(item.span) }
+  claim @catalog.track(source).ignored == (old @catalog).track(source).ignored + result
+
   // Each offer is at the address that this list gives for its moment, and for no later one.
   claim every span, offer in @feed(source).offers {
     any item in list.items {
@@ -167,6 +181,7 @@ pub fn Schedule.note_list(
   @complete_on_main = Cover.of([])
 
   known_before = @catalog.track(source).segments.size
+  ignored_before = @catalog.track(source).ignored.size
   items = list.items.sorted_by(item => item.span.start)
   placed = @catalog.add_all(source, items)
   addresses = latest_uses(items)
@@ -218,10 +233,15 @@ pub fn Schedule.note_list(
   feed.is_failing = false
   feed.has_ended = list.has_ended
   if list.has_ended { @catalog.note_list_ended(source) }
-  if @catalog.track(source).segments.size > known_before { @last_progress = now }
+  newly_ignored = copy @catalog.track(source).ignored[ignored_before..]
+  if @catalog.track(source).segments.size > known_before or not newly_ignored.is_empty() {
+    @last_progress = now
+  }
+
   @review_downloads(source, addresses, asked_at)
   @breaks = breaks.find(@catalog)
   @complete_on_main = splice.complete_on_main(@catalog, @breaks)
+  newly_ignored
 }
 
 // Returns the last of these items to have each address. A server that restarts its numbering writes
@@ -261,6 +281,7 @@ fn Schedule.review_downloads(
   claim identical(@feed(source).offers, (old self).feed(source).offers)
   claim identical(@breaks, old @breaks) and identical(@complete_on_main, old @complete_on_main)
   claim keeps_segments((old @catalog).track(source).segments, @catalog.track(source).segments)
+  claim @catalog.track(source).ignored == (old @catalog).track(source).ignored
   claim takes_back_only(
     (old self).feed(source).downloads,
     (old @catalog).track(source).segments,

@@ -13,7 +13,7 @@ fn listing(start: Int, end: Int, first_number: Int = 0) -> Playlist {
 fn ended(list: Playlist) -> Playlist { Playlist { ..list, has_ended: true } }
 
 fn Schedule.poll(edit self, source: Source, list: Playlist, now: Duration) {
-  @note_list(source, list, now, now)
+  _ = @note_list(source, list, now, now)
 }
 
 // Saves all that's wanted from a server now, and returns the second at which each one starts.
@@ -119,7 +119,7 @@ test "a backup segment is never held so long that there's no time left to fetch 
   }
 
   var schedule = Schedule(Catalog {}), may_expire_at = 0s
-  schedule.note_list(:backup, Playlist { items }, 0s, 1s * list_delay)
+  _ = schedule.note_list(:backup, Playlist { items }, 0s, 1s * list_delay)
   for item in items {
     // An idle task may take a second to wake, and the download another.
     _ = schedule.drain(:backup, max(may_expire_at - 2s, 1s * list_delay))
@@ -188,6 +188,23 @@ test "one list's end counts only after a silence, and if the other didn't go on"
   expect schedule.status(11m, 10m) == :went_silent
 }
 
+test "an ignored segment is news only once, even if its date drifts" {
+  var schedule = Schedule(Catalog {})
+  schedule.poll(:main, listing(0, 12), 0s)
+  span = seconds(10, 16)
+  first = Playlist { items: [Item { span, address: "2.ts" }] }
+  expect schedule.note_list(:main, first, 1m, 1m) == [Ignored { span, flaw: :overlaps }]
+
+  drifted = Playlist {
+    items: [Item { span: Span { start: 10_100, end: 16_100 }, address: "2.ts" }],
+  }
+
+  expect schedule.note_list(:main, drifted, 2m, 2m).is_empty()
+  expect schedule.snapshot().broadcast() == seconds(0, 16)
+  expect schedule.status(10m, 10m) == :recording
+  expect schedule.status(11m, 10m) == :went_silent
+}
+
 test "a download is taken back if a restarted server has given its address to another moment" {
   var schedule = Schedule(Catalog {})
   schedule.poll(:main, listing(0, 6), 0s)
@@ -196,7 +213,7 @@ test "a download is taken back if a restarted server has given its address to an
   if not is_still_downloading { schedule.note_saved(job, 1s) }
 
   // A list that was asked for before the download ended can't vouch for it.
-  schedule.note_list(:main, listing(0, 6), each(500ms, 1s), 2s)
+  _ = schedule.note_list(:main, listing(0, 6), each(500ms, 1s), 2s)
   schedule.poll(:main, each(listing(6, 12), listing(3, 9)), 3s)
   if is_still_downloading { schedule.note_saved(job, 4s) }
   expect not schedule.catalog.main.is_saved(job.span)

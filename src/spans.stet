@@ -17,6 +17,12 @@ pub fn Span.between(start: Millis, end: Millis) -> Span? {
 
 pub fn Span.length(self) -> Int { @end - @start }
 
+// Returns the shortest span that takes in both.
+pub fn Span.widened_to(self, other: Span?) -> Span {
+  span = other else return self
+  Span { start: min(@start, span.start), end: max(@end, span.end) }
+}
+
 pub spec fn Span.has(self, moment: Int) -> Bool { @start <= moment < @end }
 
 pub spec fn covers(spans: [Span], moment: Int) -> Bool {

@@ -96,8 +96,7 @@ spec fn has_true_causes(entries: [Entry], catalog: Catalog, commercials: [Span])
 
 // Returns none if neither server has listed anything.
 pub fn Timeline.of(catalog: Catalog) -> Timeline? {
-  claim (result is none)
-    == (catalog.main.segments.is_empty() and catalog.backup.segments.is_empty())
+  claim (result is none) == (catalog.main.is_empty() and catalog.backup.is_empty())
   claim if result is some(made) { catalog.is_broadcast(made.start, made.end) }
   claim if result is some(made) { is_sound_recording(catalog, recorded(made.entries)) }
   claim if result is some(made) {
