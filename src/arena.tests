@@ -15,12 +15,13 @@ pub data Encoder {
   first_start: Int = 0,
   window: Int = 60,
   first_number: Int = 0,
-  broken: List<Int> = [],         // the starts of segments that are listed but can't be fetched
-  silent: List<Int> = [],         // the starts of segments whose downloads get no answer
-  list_delay: Duration = 0s,      // how long a list takes to arrive, once it has been written
+  broken: List<Int> = [],  // the starts of segments that are listed but can't be fetched
+  silent: List<Int> = [],  // the starts of segments whose downloads get no answer
+  list_delay: Duration = 0s,  // how long a list takes to arrive, once it has been written
   marks: List<(Int, Text)> = [],  // tags such as CUE-OUT:20, by the start of their segment
-  unlisted: List<Int> = [],       // the starts of segments that are left out of the list
-  dates_each: Bool = false,       // whether every segment has a date, or only the first
+  unlisted: List<Int> = [],  // the starts of segments that are left out of the list
+  dates_each: Bool = false,  // whether every segment has a date, or only the first
+  wrong_lengths: List<(Int, Text)> = [],  // what EXTINF says instead, by the start of its segment
 }
 
 pub shared type Arena {
@@ -94,7 +95,9 @@ fn Arena.list_text(self, encoder: Encoder, starts: [Int], now: Int) -> Text {
       if at == start { text.add("#EXT-X-{tag}\n") }
     }
 
-    text.add("#EXTINF:{encoder.segment_length},\n{encoder.name(start)}\n")
+    wrong = encoder.wrong_lengths.first_where(((at, _)) => at == start)
+    length = if wrong is some((_, stated)) { copy stated } else { "{encoder.segment_length}" }
+    text.add("#EXTINF:{length},\n{encoder.name(start)}\n")
   }
 
   if now >= @length { text.add("#EXT-X-ENDLIST\n") }

@@ -569,6 +569,37 @@ test "the other server fills an ignored segment's time" {
   })
 }
 
+test "one absurd length costs only its own segment, which the backup supplies if it can" {
+  at_the_game(() => {
+    (backup_lacks_it, middle, exit_code) = each((false, "backup", 0), (true, "not_listed", 1))
+    Peers.length = 90
+    Peers.main = Encoder { dates_each: true, wrong_lengths: [(24, "95443.717")] }
+    Peers.backup = Encoder { dates_each: true, unlisted: if backup_lacks_it { [24] } else { [] } }
+    run = run_command(arguments())
+    expect run.exit_code == exit_code
+    expect run.stderr
+      == "unbroken: ignoring the main segment of 2027-03-01T09:00:24.000Z: "
+        + "it's listed as longer than 60 seconds\n"
+    expect audit() == "main 0-24, {middle} 24-30, main 30-90"
+  })
+}
+
+test "a segment may last 60 seconds, and a longer one is a gap of 60" {
+  at_the_game(() => {
+    (length, expected, exit_code) = each(("60", "main 0-60", 0), ("60.001", "not_listed 0-60", 1))
+    Peers.length = 60
+    Peers.main = Encoder { segment_length: 60, wrong_lengths: [(0, length)] }
+    Peers.backup = Encoder { segment_length: 60, unlisted: [0] }
+    for is_rerun in [false, true] {
+      if is_rerun { take_servers_down() }
+      run = run_command(arguments())
+      expect run.exit_code == exit_code
+      expect run.stdout.starts_with("Broadcast 0:01:00.000") and run.stdout.contains("ended.")
+      expect audit() == expected
+    }
+  })
+}
+
 // ## Restarts
 
 test "a server's numbering may restart, even after it has ended its list" {
