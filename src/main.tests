@@ -6,6 +6,7 @@ import server/scenarios {
   set_peer, start_command, wait, write_file, power_loss, remove_file,
 }
 import ./arena { Arena, Encoder, arguments, audit }
+import ./catalog { Source }
 import ./playlist
 import ./spans { Span, date_text }
 
@@ -896,6 +897,27 @@ test "whatever is listed, all of its time is accounted for, and each run warns o
       expect ignored_warnings(run).size == warnings.size
       expect warnings.all(warning => run.stderr.contains(warning))
     }
+  })
+}
+
+type Power = Int where 0 <= it <= 30
+
+// If it's the backup that's wrong, its next segment is needed too.
+test "however long one server says a segment is, and however it dates them, no play is lost" (
+  liar: Source,
+  position: Position,
+  power: Power,
+  dates_each: Bool,
+) {
+  set_time_limit(120s)
+  at_the_game(() => {
+    encoder = Encoder { dates_each, wrong_lengths: [(6 * position, "60.001e{power}")] }
+    Peers.length = 126
+    Peers.main = if liar is :main { encoder } else { Encoder { broken: [6 * position + 6] } }
+    Peers.backup = if liar is :backup { encoder } else { Encoder {} }
+    run = run_command(arguments())
+    expect run.stdout.starts_with("Broadcast 0:02:06.000") and run.exit_code == 0
+    expect audit().ends_with("-126") and ignored_warnings(run).size == 1
   })
 }
 

@@ -47,6 +47,11 @@ type Draft {
 }
 
 pub fn parse(text: Str) -> Playlist {
+  // Whatever a list says, no one segment can stand for more than a minute.
+  claim if succeeds {
+    every item in result.items { item.span.length() <= 60_000 }
+  }
+
   lines = text.trim_prefix("\u{feff}").lines().map(line => line.trim())
   if lines.first() != "#EXTM3U" { fail Problem.not_a_playlist }
 
