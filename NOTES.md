@@ -1,10 +1,6 @@
 # Notes
 
 ## Open questions
-- **Should a segment of absurd length be refused, and from what length?** Here it's believed. If the
-  main server lists one as 26 hours long, its later segments overlap that and are ignored, the
-  backup's aren't used, and the command calls all 26 hours recorded and exits with 0. A limit would
-  stop that, but would also lose any real segment that's longer.
 - **Should a download count if the next list can't confirm it?** Here it does, or each outage or
   restart would lose the segment before it. But if the server restarted its numbering just before
   that download, the wrong footage stays, against rule 4. That's so if the run ends before the list
@@ -44,14 +40,17 @@ Lists
   slid off both lists before the command started isn't counted.
 - Sequence numbers are ignored. Each list is polled every second, even after it has ended.
 - A list with encryption, byte ranges, an initialization section or other playlists can't be read.
-- No date is carried across a discontinuity. A segment there waits until its list dates it.
+- No date is carried across a discontinuity, or across a segment that's listed as longer than 60
+  seconds. A segment there waits until its list dates it, and until then isn't counted or warned of.
 - A server's dates may drift by 100 ms from where a segment, or its neighbor, was first noted. Two
   servers' boundaries agree if they're within 2 ms, and the first that was seen is used.
 - Where one server lists nothing, any boundary of the other counts as agreed. Whatever lies between
   the last segment of one and the first of the other is a gap.
-- A segment that overlaps a different, earlier one from the same server is ignored.
-- An ignored segment's listed time counts as broadcast. Any of it that no other segment covers is a
-  `not_listed` gap, in later runs too. It doesn't stop the other server from filling that time.
+- A segment is ignored if it's listed as longer than 60 seconds, or if it overlaps a different,
+  earlier one from the same server. The rest of its list is used.
+- An ignored segment's listed time counts as broadcast, up to its first 60 seconds. Any of that which
+  no other segment covers is a `not_listed` gap, in later runs too. It doesn't stop the other server
+  from filling that time.
 - Each run warns once of each ignored segment, with its server, its date and the reason. That includes
   those that earlier runs saw. One that's listed again within 100 ms is the same one.
 - A segment that's ignored for the first time counts as something new, for `--patience`.
@@ -112,6 +111,7 @@ Saving
   is otherwise lost. Putting the file back afterward doesn't restore it to the timeline.
 - `recording.m3u8` has a discontinuity at each change of server, after each break or gap, and
   wherever the server's own list had one.
+- A segment that's already in a folder's catalog stays there, whatever its length.
 - Nothing in the folder is ever removed, and only one run can use it at a time.
 - A `--patience` of under a minute doesn't end the recording while a list that can be read has
   something left to fetch. That takes a minute without progress.

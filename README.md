@@ -34,8 +34,10 @@ A segment that can't be used is *ignored*: only its time is kept.
 **Noting a list**
 - A segment is noted within 100 ms of its listed start and end. So the listed times of two recorded
   segments overlap by 200 ms at most.
-- A segment of more than 200 ms is known when it's listed again. It's ignored only if a different one
-  from the same server reaches more than 100 ms into it.
+- No listed segment stands for more than 60 seconds, and one that's read as too long is never noted.
+  Which ones are read that way is only tested.
+- Any other segment of more than 200 ms is known when it's listed again. It's ignored only if a
+  different one from the same server reaches more than 100 ms into it.
 - Every listed segment is noted or ignored, to within those 100 ms. An ignored one is never forgotten,
   and is in the catalog that's handed out for saving.
 - No segment or break mark is invented. A noted segment is never removed or moved, and has its listed

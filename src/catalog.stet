@@ -23,6 +23,7 @@ pub data Segment is Json {
 
 pub table Flaw | explanation: Str {
   overlaps     | "it overlaps another from the same server"
+  too_long     | "it's listed as longer than 60 seconds"
 }
 
 pub Flaw is Json
@@ -183,10 +184,11 @@ spec fn is_marked_again(before: [Segment], after: [Segment], span: Span, cue: Cu
   }
 }
 
-// A listed segment may be ignored if a different one overlaps it by more than drift, or if it's so
-// short that drift could hide it.
-pub spec fn may_ignore(segments: [Segment], listed: Span) -> Bool {
-  listed.end - listed.start <= 200 or any known in segments {
+// A listed segment may be ignored if it's too long, if a different one overlaps it by more than
+// drift, or if it's so short that drift could hide it.
+pub spec fn may_ignore(segments: [Segment], item: Item) -> Bool {
+  listed = item.span
+  item.is_too_long or listed.end - listed.start <= 200 or any known in segments {
     not is_near(known.span, listed)
       and listed.start + 100 < known.span.end
       and known.span.start < listed.end - 100
@@ -195,16 +197,16 @@ pub spec fn may_ignore(segments: [Segment], listed: Span) -> Bool {
 
 // An item that wasn't placed is added to those that are ignored, unless it's one of them already.
 spec fn ignores_only(before: [Ignored], after: [Ignored], item: Item, placed: Span?) -> Bool {
+  flaw: Flaw = if item.is_too_long { :too_long } else { :overlaps }
   if placed is none and not before.any(each => is_near(each.span, item.span)) {
-    after == before + [Ignored { span: item.span, flaw: :overlaps }]
+    after == before + [Ignored { span: item.span, flaw }]
   } else {
     after == before
   }
 }
 
-// Notes a listed segment, and returns the span that it's known by from now on. Returns none if it
-// contradicts what this server listed before, in which case the earlier word stands and this one is
-// kept as ignored.
+// Notes a listed segment, and returns the span that it's known by from now on. Returns none, and
+// keeps it as ignored, if it's too long or it contradicts what this server listed before.
 pub fn Catalog.add(edit self, source: Source, item: Item) -> Span? {
   spec before = (old self).track(source).segments
   claim @track(source.other()) == (old self).track(source.other())
@@ -214,18 +216,26 @@ pub fn Catalog.add(edit self, source: Source, item: Item) -> Span? {
       and (is_added(before, @track(source).segments, span, item)
         or is_marked_again(before, @track(source).segments, span, item.cue))
   } else {
-    @track(source).segments == before and may_ignore(before, item.span)
+    @track(source).segments == before and may_ignore(before, item)
   }
 
+  claim if item.is_too_long { result is none }
   claim @track(source).counts(item.span)
   claim ignores_only((old self).track(source).ignored, @track(source).ignored, item, result)
 
   // A segment that's listed again is known by the same span.
   claim every known in before {
-    if item.span.length() > 200 and is_near(known.span, item.span) { result == known.span }
+    if not item.is_too_long and item.span.length() > 200 and is_near(known.span, item.span) {
+      result == known.span
+    }
   }
 
   proof all_in_order(before)
+
+  if item.is_too_long {
+    @track(source).ignore(item.span, :too_long)
+    return none
+  }
 
   placed = if source is :main { @main.add(item, @backup) } else { @backup.add(item, @main) }
   if placed is none { @track(source).ignore(item.span, :overlaps) }
@@ -260,7 +270,7 @@ pub fn Catalog.add_all(edit self, source: Source, items: [Item]) -> List<Span?> 
     if result[at] is some(span) {
       is_near(span, item.span) and has_marked(@track(source).segments, span, item.cue)
     } else {
-      may_ignore(@track(source).segments, item.span)
+      may_ignore(@track(source).segments, item)
     }
   }
 

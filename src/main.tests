@@ -601,6 +601,10 @@ test "a segment may last 60 seconds, and a longer one is a gap of 60" {
   })
 }
 
+test "a long segment that an earlier release recorded is kept" {
+  expect_without_servers("- -/90000 -", [0, 6, 96], (102, 0, 0))
+}
+
 // ## Restarts
 
 test "a server's numbering may restart, even after it has ended its list" {

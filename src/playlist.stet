@@ -6,6 +6,9 @@ import json { Json }
 import time
 import ./spans { Millis, Span, max_drift_ms }
 
+// A longer segment's length isn't believed, since it would hide all the play that it overlaps.
+const max_segment_seconds = 60
+
 // What a list says about commercials at the start of a segment. A break may say how many of its
 // milliseconds are left.
 pub type Cue = unmarked | in_break(Size?) | back_to_play
@@ -23,6 +26,7 @@ pub data Item {
   address: Text?,  // This is none if the server says that it doesn't have the segment.
   cue: Cue = :unmarked,
   follows_discontinuity: Bool = false,
+  is_too_long: Bool = false,  // If so, `span` is only its first minute.
 }
 
 pub data Playlist { items: List<Item>, has_ended: Bool = false }
@@ -36,11 +40,14 @@ pub table Problem | message: Str {
   undated         | "its segments have no EXT-X-PROGRAM-DATE-TIME"
 }
 
+type Length = Int where 0 <= it <= max_segment_seconds * 1_000_000
+
 // A segment as its tags describe it. Times are in microseconds, so that rounding doesn't add up.
 type Draft {
   address: Text = "",
   start: Int? = none,
-  duration: Int? = none,
+  duration: Length? = none,
+  is_too_long: Bool = false,
   marks: List<Cue> = [],
   follows_discontinuity: Bool = false,
   is_missing: Bool = false,
@@ -93,7 +100,7 @@ fn Draft.read_tag(edit self, line: Str) {
   (name, rest) = line.cut(':')
   value = rest else ""
   match name {
-    "#EXTINF" => @duration = parse_seconds(value.cut(',').0) else fail Problem.bad_duration
+    "#EXTINF" => @read_duration(value.cut(',').0)
     "#EXT-X-PROGRAM-DATE-TIME" => @start = (parse_date(value) else fail Problem.bad_date).micros()
     "#EXT-X-DISCONTINUITY" => @follows_discontinuity = true
     "#EXT-X-GAP" => @is_missing = true
@@ -104,6 +111,16 @@ fn Draft.read_tag(edit self, line: Str) {
     "#EXT-X-MAP" | "#EXT-X-BYTERANGE" => fail Problem.unsupported
     "#EXT-X-KEY" if attribute(value, "METHOD") != "NONE" => fail Problem.unsupported
     else => {}
+  }
+}
+
+fn Draft.read_duration(edit self, text: Str) {
+  // This comes first, because an absurd length may not fit in an integer.
+  @is_too_long = text.trim().to_float() is some(seconds) and seconds > F64(max_segment_seconds)
+  @duration = if @is_too_long {
+    max_segment_seconds * 1_000_000
+  } else {
+    parse_seconds(text) else fail Problem.bad_duration
   }
 }
 
@@ -123,20 +140,24 @@ fn Draft.shares_start_with(self, next: Draft) -> Bool {
   @start is some(own) and next.start is some(other) and own - drift <= other <= own + drift
 }
 
-// Dates each segment from its neighbors. Any amount of time may have passed at a discontinuity, so
-// no date is carried across one.
+// Dates each segment from its neighbors.
 fn fill_in_starts(edit drafts: [Draft]) {
   for i in 1..drafts.size {
-    if drafts[i].start is none and not drafts[i].follows_discontinuity {
+    if drafts[i].start is none and drafts[i - 1].runs_into(drafts[i]) {
       drafts[i].start = drafts[i - 1].shift(drafts[i - 1].start, 1)
     }
   }
 
   for i in reverse 1..drafts.size {
-    if drafts[i - 1].start is none and not drafts[i].follows_discontinuity {
+    if drafts[i - 1].start is none and drafts[i - 1].runs_into(drafts[i]) {
       drafts[i - 1].start = drafts[i - 1].shift(drafts[i].start, -1)
     }
   }
+}
+
+// Any amount of time may have passed at a discontinuity, or in a segment that's too long.
+fn Draft.runs_into(self, next: Draft) -> Bool {
+  not @is_too_long and not next.follows_discontinuity
 }
 
 // Moves a time forward (1) or back (-1) by this segment's duration.
@@ -152,6 +173,7 @@ fn Draft.item(self) -> Item? {
   Item {
     span: try Span.between(nearest_ms(try @start), nearest_ms(end)),
     address: if @is_missing { none } else { @address },
+    is_too_long: @is_too_long,
   }
 }
 

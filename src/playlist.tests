@@ -40,6 +40,22 @@ test "a date is carried both ways, but not across a discontinuity" {
   expect parse_lines([cut, dated, segment]).items[0].follows_discontinuity
 }
 
+test "a segment of more than 60 seconds is too long, and keeps only its first 60" {
+  (length, is_too_long) =
+    each(("60", false), ("60.0004", true), ("95443.717", true), ("1e30", true))
+  expect parse_lines([epoch, "#EXTINF:{length},", "a.ts"]).items
+    == [Item { span: Span { start: 0, end: 60_000 }, address: "a.ts", is_too_long }]
+}
+
+test "a date is carried up to a segment that's too long, but not across it" {
+  segment = "#EXTINF:2,\na.ts"
+  absurd = "#EXTINF:61,\nb.ts"
+  dated = "#EXT-X-PROGRAM-DATE-TIME:1970-01-01T00:00:10Z"
+  expect times([dated, segment, absurd, segment]) == [(10_000, 12_000), (12_000, 72_000)]
+  expect times([segment, dated, absurd, segment]) == [(8000, 10_000), (10_000, 70_000)]
+  expect times([segment, absurd, dated, segment]) == [(10_000, 12_000)]
+}
+
 test "an end that has no date doesn't count, so the play before it isn't lost in silence" {
   segment = "#EXTINF:2,\na.ts"
   list = parse_lines([epoch, segment, "#EXT-X-DISCONTINUITY", segment, "#EXT-X-ENDLIST"])
@@ -109,11 +125,7 @@ test "a list that can't be recorded is refused" {
 }
 
 test "a duration has to be a number that the calendar has room for" {
-  expect parse_lines([
-    epoch,
-    each("", "#EXTINF:-1,", "#EXTINF:nan,", "#EXTINF:1e30,"),
-    "a.ts",
-  ]) fails :bad_duration
+  expect parse_lines([epoch, each("", "#EXTINF:-1,", "#EXTINF:nan,"), "a.ts"]) fails :bad_duration
   expect parse_lines([
     "#EXT-X-PROGRAM-DATE-TIME:9999-12-31T23:59:59Z", "#EXTINF:6,", "a.ts",
   ]) fails :bad_date

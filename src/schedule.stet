@@ -162,7 +162,7 @@ pub fn Schedule.note_list(
   claim every item in list.items {
     if item.address is not none
         and list.items.all(other => other.address != item.address or other.span == item.span) {
-      may_ignore(@catalog.track(source).segments, item.span)
+      may_ignore(@catalog.track(source).segments, item)
         or any span, _ in @feed(source).offers { is_near(span, item.span) }
     }
   }
@@ -205,9 +205,9 @@ pub fn Schedule.note_list(
     }
 
     // A list slides in real time, and its first segment may go at any moment. So a segment is only
-    // sure to live as long as those before it last.
+    // sure to live as long as those before it last. One that's too long may really be short.
     time_to_spare = listed_so_far - time_to_fetch
-    listed_so_far += Duration.from_ms(item.span.length())
+    if not item.is_too_long { listed_so_far += Duration.from_ms(item.span.length()) }
 
     address = item.address else continue
     span = placed[at] else continue
@@ -223,7 +223,7 @@ pub fn Schedule.note_list(
   prove every item in items {
     if item.address is not none
         and list.items.all(other => other.address != item.address or other.span == item.span) {
-      may_ignore(@catalog.track(source).segments, item.span)
+      may_ignore(@catalog.track(source).segments, item)
         or any span, _ in offers { is_near(span, item.span) }
     }
   }

@@ -128,6 +128,27 @@ test "a backup segment is never held so long that there's no time left to fetch 
   }
 }
 
+test "a segment that's too long gives those after it no time to spare" {
+  var schedule = Schedule(Catalog {}), list = listing(0, 12)
+  list.items[0] = Item { span: seconds(0, 60), address: "0.ts", is_too_long: true }
+  schedule.poll(:backup, list, 0s)
+  expect schedule.drain(:backup, 0s) == [6]
+}
+
+test "a return to play isn't lost with a segment that's too long" {
+  var schedule = Schedule(Catalog {}), list = listing(0, 24)
+  list.items[0].cue = :in_break(60_000)
+  list.items[1] = Item {
+    span: seconds(6, 66),
+    address: "1.ts",
+    cue: :back_to_play,
+    is_too_long: true,
+  }
+
+  schedule.poll(:main, list, 0s)
+  expect schedule.catalog.main.segments[1].cue == :back_to_play
+}
+
 test "a backup segment is held for at most 15 s, however long its list" {
   var schedule = Schedule(Catalog {})
   schedule.poll(:backup, listing(0, 600), 0s)
