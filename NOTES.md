@@ -1,23 +1,10 @@
 # Notes
 
 ## Open questions
-- **Should a download count if the next list can't confirm it?** Here it does, or each outage or
-  restart would lose the segment before it. But if the server restarted its numbering just before
-  that download, the wrong footage stays, against rule 4. That's so if the run ends before the list
-  is back, if the list doesn't have the address yet, or if it spells it with a new token.
-- **Can one address rightly stand for several moments in a list,** as a repeated slate would? Here
-  it's taken for a restart, and fetched only for the last. Any earlier one that isn't saved yet comes
-  from the other server, or is a gap.
-- **Is 100 ms of drift too much for rule 1?** It's taken for an error in the dates. If it's real, up
-  to 200 ms of footage can appear twice at a join, or be missing there with no gap reported.
-- **Should boundaries agree if only the servers' dates for them do?** Here a boundary is usually the
-  end of the segment before it. So if lengths are rounded, as 6.006 to 6 and 2.002 to 2, the servers
-  never agree, and a hole stays a gap with spares.
-- **Should the command wait after both lists have ended?** Here it doesn't. If both encoders restart
-  together and end their lists, it says that the broadcast ended, and misses the rest.
-- **Is a break still "running" once only the other server has returned to play?** For a server that
-  goes on marking it, yes. Its marks with no length are held to the end that it stated, and don't
-  begin a new break of five minutes.
+- **Should an old folder give up a segment of more than 60 seconds?** Here it doesn't, since folders
+  keep their segments, and a real one can't be told from a false one. So if an earlier release noted
+  an absurd length, that time is still called recorded, against rules 4 and 9. Each later segment
+  that it hides gets a warning, and only a new folder will record them.
 
 ## Rules that must always hold
 1. No moment of play appears twice or out of order.
@@ -25,7 +12,8 @@
    segment that either has listed, unless that one is ignored.
 3. Recorded time, omitted breaks and reported gaps add up to the broadcast's length, to the
    millisecond.
-4. What the timeline calls recorded is on the disk, whole, and is the footage of that moment.
+4. What the timeline calls recorded is on the disk, whole, and is the footage of that moment, within
+   the limits that README.md gives.
 5. Play is never thrown away as a commercial: no moment is omitted past the end that its break's
    marks give, apart from the half second allowed.
 6. Play that was lost is reported as a gap, never as a break.
@@ -44,13 +32,15 @@ Lists
   seconds. A segment there waits until its list dates it, and until then isn't counted or warned of.
 - A server's dates may drift by 100 ms from where a segment, or its neighbor, was first noted. Two
   servers' boundaries agree if they're within 2 ms, and the first that was seen is used.
+- Drift is taken for an error in the dates. If it's real, up to 200 ms of footage can appear twice at
+  a join, or be missing there with no gap reported.
 - Where one server lists nothing, any boundary of the other counts as agreed. Whatever lies between
   the last segment of one and the first of the other is a gap.
 - A segment is ignored if it's listed as longer than 60 seconds, or if it overlaps a different,
   earlier one from the same server. The rest of its list is used.
 - An ignored segment's listed time counts as broadcast, up to its first 60 seconds. Any of that which
   no other segment covers is a `not_listed` gap, in later runs too. It doesn't stop the other server
-  from filling that time.
+  from filling that time. So one that's too long, in the last minute, leaves a gap after the real end.
 - Each run warns once of each ignored segment, with its server, its date and the reason. That includes
   those that earlier runs saw. One that's listed again within 100 ms is the same one.
 - A segment that's ignored for the first time counts as something new, for `--patience`.
@@ -74,7 +64,8 @@ Breaks
   that marks the break again, at or after that end, is believed from there on.
 - A mark that states a length sets the break's end afresh.
 - A mark that states none belongs to a running break if its segment starts before the stated end,
-  even after a hole, and doesn't lengthen it. At or after that end, it begins a new break.
+  even after a hole, and doesn't lengthen it. At or after that end, it begins a new break. That's so
+  even if the other server has returned to play.
 - If a segment is ignored, or has no length or date, its `EXT-X-CUE-IN` passes to the next segment,
   unless that has a mark of its own. One with no length passes on its break marks too, if the next
   starts at the same moment.
@@ -100,7 +91,8 @@ Fetching
 - A download doesn't count if the server's next list gives the same address to another moment. So it
   isn't in the reports or the catalog until that list has come or has failed, and Ctrl-C may leave
   the downloads since the last list for the next run to fetch again.
-- If one list gives an address to several moments, it's fetched only for the last of them.
+- If one list gives an address to several moments, it's fetched only for the last of them. That goes
+  for a repeated slate too. Any earlier one that isn't saved comes from the other server, or is a gap.
 
 Saving
 - The reports and the catalog are saved about every 5 s, so a kill forgets at most the last few

@@ -26,10 +26,21 @@ server that gets those wrong isn't noticed.
 It exits with 0 if the broadcast ended with no gaps, 1 if there are gaps or its end wasn't seen, 2 if
 it couldn't start, and 3 if the final reports couldn't be saved.
 
+## Limits
+- A segment that's listed as longer than 60 seconds is ignored, with a warning. A wrong length of 60
+  seconds or less is believed.
+- A download that the next list can't confirm still counts, and may be the wrong footage. That takes
+  a server that restarts its numbering just before the download, and a next list that never comes,
+  doesn't have the address yet, or spells it with a new token.
+- Rounded lengths, such as 6.006 listed as 6, may keep the servers from agreeing on a boundary. A hole
+  then stays a gap, and the other server's footage is kept as a spare.
+- If both lists end at an encoder restart, the command takes it for the end of the broadcast, and must
+  be rerun.
+
 ## What's proved
-The proofs start from a list that has been read, and stop at the timeline's rows. A segment is *noted*
-once it's in the catalog, and a moment is *agreed* if it's inside no noted segment of either server.
-A segment that can't be used is *ignored*: only its time is kept.
+The proofs start from a list that has been read, and stop at the timeline's rows. A listed segment is
+either *noted* for use, or *ignored*, when only its time is kept, up to 60 seconds. A moment is
+*agreed* if it's inside no noted segment of either server.
 
 **Noting a list**
 - A segment is noted within 100 ms of its listed start and end. So the listed times of two recorded
@@ -59,7 +70,7 @@ A segment that can't be used is *ignored*: only its time is kept.
 
 **The timeline,** whatever has been noted and saved
 - Its entries run from the first noted or ignored moment to the last, each starting just where the one
-  before ends. So no moment is in it twice or out of order, and no listed time is left out.
+  before ends. So no moment is in it twice or out of order, and none of that time is left out.
 - Recorded time, breaks and gaps add up to that length exactly. So do the rows of `timeline.json`,
   which have the entries' kinds, lengths, servers and causes.
 - Each recorded entry is one whole segment that's noted as saved from that server, and that isn't all
@@ -90,8 +101,8 @@ A segment that can't be used is *ignored*: only its time is kept.
 - The order and timing of downloads, and the rest of when the recording ends. On generated games,
   the whole command leaves no more gap than one that fetched everything.
 - That a saved file has the right moment's bytes: its name, calling the right server, noticing a
-  download that was cut short, and taking one back when its address is reused. NOTES.md says when a
-  reused address is missed.
+  download that was cut short, and taking one back when its address is reused. The limits above say
+  when a reused address is missed.
 - The text of the reports, including their dates, file names and discontinuities, and saving and
   loading them.
 
