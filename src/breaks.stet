@@ -306,6 +306,7 @@ fn marked_spans(segments: [Segment], other: [Segment], cue_ins: [Millis]) -> Lis
   marked
 }
 
+// Only a return to play shows that the unmarked segments after a mark with no length weren't play.
 fn runs_to_cue_in(segments: [Segment], mark: Int) -> Bool {
   proved require 0 <= mark < segments.size and segments[mark].cue is :in_break(_)
   claim result == is_closed(segments, mark)
