@@ -3,8 +3,8 @@
 ## Open questions
 - **Should an old folder give up a segment of more than 60 seconds?** Here it doesn't, since folders
   keep their segments, and a real one can't be told from a false one. So if an earlier release noted
-  an absurd length, that time is still called recorded, against rules 4 and 9. Each later segment
-  that it hides gets a warning, and only a new folder will record them.
+  an absurd length, that time is still called recorded, against rules 4 and 9. That server's later
+  segments get warnings, and only a new folder will have that play in its recording.
 
 ## Rules that must always hold
 1. No moment of play appears twice or out of order.
