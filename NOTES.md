@@ -1,10 +1,9 @@
 # Notes
 
 ## Open questions
-- **Should an old folder give up a segment of more than 60 seconds?** Here it doesn't, since folders
-  keep their segments, and a real one can't be told from a false one. So if an earlier release noted
-  an absurd length, that time is still called recorded, against rules 4 and 9. That server's later
-  segments get warnings, and only a new folder will have that play in its recording.
+- **Should a run whose broadcast is empty blank an earlier run's reports?** Here it doesn't. It writes
+  no reports, as when neither server lists a segment. So after a `--from` that's later than all that
+  was listed, it exits with 1, and the folder's reports still describe the earlier run's window.
 
 ## Rules that must always hold
 1. No moment of play appears twice or out of order.
@@ -20,12 +19,27 @@
 7. Trouble at one server doesn't cost play that the other can supply within rule 2.
 8. Unmarked time is never omitted unless its server has given the break an end, by a length or a
    `CUE-IN`.
-9. Play that a server was seen to list and date is recorded, or is reported as a gap.
+9. Play in the window that a server was seen to list and date is recorded, or is reported as a gap.
+10. When a run ends by itself, every moment of the window is recorded, a break or a reported gap, and
+    nothing wholly outside it is in the recording.
+11. Narrowing the window and widening it again loses nothing.
 
 ## Other rules
+The window
+- Without `--from`, it starts at the first moment that either server was seen to list, so what slid
+  off both lists before the command started isn't counted. Without `--until`, it ends at the last.
+- A time is RFC 3339, and is rounded to the nearest millisecond, as the lists' dates are. An invalid
+  one, or an `--until` that isn't later than `--from`, is refused before the folder is touched.
+- A segment with no play inside the window isn't fetched or recorded. It's still noted, its marks
+  still count, and it's still warned of if it's ignored.
+- Breaks and gaps are cut at the window's edges. Time in it that neither server listed is a
+  `not_listed` gap.
+- Until a run ends by itself, its reports stop at the last moment listed in the window, even if
+  something after the window has been listed. An ignored segment's time counts as listed.
+- If that leaves no time at all, no reports are written, and the run ends as when neither server lists
+  a segment. Whatever was listed is still saved in the catalog.
+
 Lists
-- The broadcast runs from the first moment that either server was seen to list, to the last. What
-  slid off both lists before the command started isn't counted.
 - Sequence numbers are ignored. Each list is polled every second, even after it has ended.
 - A list with encryption, byte ranges, an initialization section or other playlists can't be read.
 - No date is carried across a discontinuity, or across a segment that's listed as longer than 60
@@ -43,7 +57,6 @@ Lists
   from filling that time. So one that's too long, in the last minute, leaves a gap after the real end.
 - Each run warns once of each ignored segment, with its server, its date and the reason. That includes
   those that earlier runs saw. One that's listed again within 100 ms is the same one.
-- A segment that's ignored for the first time counts as something new, for `--patience`.
 
 Breaks
 - A break is marked by `EXT-X-CUE-OUT` or `EXT-X-CUE-OUT-CONT`. Other marks, such as
@@ -73,8 +86,8 @@ Breaks
 - An `EXT-X-CUE-IN` that's followed by a break mark on the same segment counts only as that mark.
 
 Fetching
-- Between two agreed boundaries, the recording uses the server with more play saved, or the main one
-  if they're level.
+- Between two agreed boundaries, the recording uses the server with more of the window's play saved,
+  or the main one if they're level.
 - If the boundaries never agree, a hole stays a gap, and the other server's segments are kept as
   spares, for an editor.
 - A backup segment is held back for a quarter of the time that it's sure to have to spare, and at
@@ -83,7 +96,7 @@ Fetching
 - Each server has four downloads at once, and none starts while its list can't be read. A call is
   given up after 5 s of silence, a minute in all or 256 MiB.
 - A segment that fails, or that the disk refuses, is tried every 2 s while it's listed. Once both
-  lists have ended, that stops after a minute without progress.
+  lists are finished, that stops after a minute without progress.
 - From a server's failed download until its next good one, its segments take turns, and don't go by
   expiry: first those that haven't been tried, and then the one that failed longest ago.
 - Segments and redirects have to stay at their list's scheme, host and port.
@@ -105,7 +118,21 @@ Saving
   wherever the server's own list had one.
 - A segment that's already in a folder's catalog stays there, whatever its length.
 - Nothing in the folder is ever removed, and only one run can use it at a time.
+
+Stopping
+- The run ends once both servers' latest lists are finished, and nothing in the window is left to
+  fetch. That doesn't wait for this machine's clock to reach `--from`.
+- With `--until`, a list is finished if it has a segment that ends at or after that time and isn't
+  ignored. Whether the list has ended makes no difference.
+- Without `--until`, a list is finished if it has ended, later than any `--from`. It ends with its
+  last segment that isn't ignored, or if it has none, with its server's last. If the server has none
+  either, it isn't later than `--from`.
+- Otherwise `--patience` ends the run. It begins to run once this machine's clock reaches `--from`. A
+  run that starts before then says so, once.
+- A segment that's noted or ignored for the first time counts as something new, for `--patience`,
+  unless it starts at or after `--until`. So one before `--from` does count.
 - A `--patience` of under a minute doesn't end the recording while a list that can be read has
   something left to fetch. That takes a minute without progress.
-- If only one list ends, the broadcast counts as ended once `--patience` has run out, provided that
-  the other server listed nothing later.
+- Once `--patience` has run out, the broadcast counts as ended if either server has reached `--until`,
+  in any run. It also does if a list has ended, later than any `--from`, and neither server has
+  listed anything later.
