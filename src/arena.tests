@@ -6,6 +6,7 @@ import ./catalog { Catalog, Source }
 import ./playlist
 import ./reports { TimelineFile }
 import ./timeline { Timeline }
+import ./window { Window }
 
 // A test's clock starts at this time, and so does the game. Times below are seconds into the game.
 const tip_off = time.parse("2027-03-01T09:00:00Z") else panic("it's a date")
@@ -116,7 +117,7 @@ pub fn Arena.best_timeline(self) -> Timeline {
     }
   }
 
-  Timeline.of(known) else panic("something is listed")
+  Timeline.of(known, Window {}, is_final: true) else panic("something is listed")
 }
 
 pub fn arguments() -> Text {

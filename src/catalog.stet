@@ -2,6 +2,7 @@
 import json { Json }
 import ./playlist { Cue, Item }
 import ./spans { Millis, Span, max_drift_ms }
+import ./window { Window }
 
 // Two servers that cut at the same frame may still round its time this differently.
 const max_rounding_ms = 2
@@ -107,35 +108,52 @@ pub fn Catalog.track(self, source: Source) -> edit Track {
   if source is :main { @main } else { @backup }
 }
 
-pub spec fn Track.is_empty(self) -> Bool { @segments.is_empty() and @ignored.is_empty() }
-
-spec fn Track.lies_within(self, start: Int, end: Int) -> Bool {
-  @segments.all(each => start <= each.span.start and each.span.end <= end)
-    and @ignored.all(each => start <= each.span.start and each.span.end <= end)
+spec fn Track.lists(self, moment: Int) -> Bool {
+  is_listed_at(@segments, moment) or @ignored.any(each => each.span.has(moment))
 }
 
-spec fn Track.has_start(self, start: Int) -> Bool {
-  @segments.any(each => each.span.start == start) or @ignored.any(each => each.span.start == start)
+// The moment is in the window, and in a segment that either server has listed, even an ignored one.
+pub spec fn Catalog.lists(self, window: Window, moment: Int) -> Bool {
+  window.has(moment) and (@main.lists(moment) or @backup.lists(moment))
 }
 
-spec fn Track.has_end(self, end: Int) -> Bool {
-  @segments.any(each => each.span.end == end) or @ignored.any(each => each.span.end == end)
+pub spec fn Catalog.has_no_broadcast(self, window: Window, is_final: Bool) -> Bool {
+  not (is_final and window.from is not none and window.until is not none)
+    and every moment: Int { not @lists(window, moment) }
 }
 
-pub spec fn Catalog.is_broadcast(self, start: Int, end: Int) -> Bool {
-  @main.lies_within(start, end)
-    and @backup.lies_within(start, end)
-    and (@main.has_start(start) or @backup.has_start(start))
-    and (@main.has_end(end) or @backup.has_end(end))
+// The span has all that's listed in the window. Each of its ends is the window's if that's given,
+// and otherwise a listed one. But only final reports go on to `until`.
+spec fn Catalog.is_broadcast(self, window: Window, is_final: Bool, span: Span) -> Bool {
+  until = if is_final { window.until } else { none }
+  (every moment: Int { not @lists(window, moment) or span.has(moment) })
+    and (span.start == window.from or (window.from is none and @lists(window, span.start)))
+    and (span.end == until or (until is none and @lists(window, span.end - 1)))
 }
 
-// Returns the time from the first moment that either server has listed to the last.
-pub fn Catalog.broadcast(self) -> Span? {
-  claim (result is none) == (@main.is_empty() and @backup.is_empty())
-  claim if result is some(whole) { @is_broadcast(whole.start, whole.end) }
+// Returns the time that the reports account for. They're final once the run has ended by itself,
+// and before that the rest of the window may yet be listed.
+pub fn Catalog.broadcast(self, window: Window, is_final: Bool) -> Span? {
+  claim (result is none) == @has_no_broadcast(window, is_final)
+  claim if result is some(whole) { @is_broadcast(window, is_final, whole) }
 
-  main = @main.extent() else return @backup.extent()
-  main.widened_to(@backup.extent())
+  listed = @extent(window)
+  until = if is_final { window.until } else { none }
+  Span { start: try (window.from else listed?.start), end: try (until else listed?.end) }
+}
+
+// Returns the time from the first moment that either server has listed in the window to the last.
+pub fn Catalog.extent(self, window: Window = Window {}) -> Span? {
+  claim every moment: Int {
+    if @lists(window, moment) { result is some(whole) and whole.has(moment) }
+  }
+
+  claim if result is some(whole) {
+    @lists(window, whole.start) and @lists(window, whole.end - 1)
+  }
+
+  main = @main.extent(window) else return @backup.extent(window)
+  main.widened_to(@backup.extent(window))
 }
 
 pub fn Catalog.note_list_ended(edit self, source: Source) {
@@ -145,7 +163,7 @@ pub fn Catalog.note_list_ended(edit self, source: Source) {
 
 // Says whether a list has ended, and nothing later has been listed.
 pub fn Catalog.reaches_the_end(self) -> Bool {
-  @declared_end is some(end) and @broadcast()?.end == end
+  @declared_end is some(end) and @extent()?.end == end
 }
 
 pub spec fn is_near(noted: Span, listed: Span) -> Bool {
@@ -359,17 +377,23 @@ fn Track.count_started_by(self, moment: Int) -> Int {
   @segments.partition_point(segment => segment.span.start <= moment)
 }
 
-fn Track.extent(self) -> Span? {
-  claim (result is none) == @is_empty()
-  claim if result is some(whole) {
-    @lies_within(whole.start, whole.end) and @has_start(whole.start) and @has_end(whole.end)
+fn Track.extent(self, window: Window = Window {}) -> Span? {
+  claim every moment: Int {
+    if window.has(moment) and @lists(moment) { result is some(whole) and whole.has(moment) }
   }
 
-  // The other segments lie between the first and the last.
-  proof all_in_order(@segments)
+  claim if result is some(whole) {
+    window.has(whole.start)
+      and @lists(whole.start)
+      and window.has(whole.end - 1)
+      and @lists(whole.end - 1)
+  }
 
-  var whole: Span? = @segments.first().map(first => first.span.widened_to(@segments.last()?.span))
-  for each in @ignored { whole = each.span.widened_to(whole) }
+  var whole: Span? = none
+  for span in @segments.map(each => each.span) + @ignored.map(each => each.span) {
+    if window.clip(span) is some(kept) { whole = kept.widened_to(whole) }
+  }
+
   whole
 }
 

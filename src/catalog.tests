@@ -55,7 +55,7 @@ test "servers agree despite rounding, but not if they're a frame apart" {
   _ = catalog.add(:backup, item(999, 7002))
   _ = catalog.add(:backup, item(7002, 13_008))
   expect catalog.times(:backup) == [(1000, 7000), (7000, 13_008)]
-  expect catalog.broadcast() == Span { start: 1000, end: 13_008 }
+  expect catalog.extent() == Span { start: 1000, end: 13_008 }
 }
 
 test "boundaries that are 3 ms apart don't agree" {

@@ -5,6 +5,7 @@ import ./catalog { Catalog, Source }
 import ./reports { Status }
 import ./spans { Span }
 import ./timeline { Timeline }
+import ./window { Window }
 
 pub type Folder { path: Path, lock: io.Lock }
 pub data Unusable { reason: Text }
@@ -68,7 +69,7 @@ pub fn Folder.save_segment(self, source: Source, span: Span, bytes: [u8]) {
 // Saves the catalog and its reports, and returns the timeline that they describe. The catalog goes
 // first, since the rest can be made again from it.
 pub fn Folder.save_progress(self, catalog: Catalog, status: Status) -> Timeline? {
-  timeline = try Timeline.of(catalog)
+  timeline = try Timeline.of(catalog, Window {}, is_final: false)
   io.save("{@path}/catalog.json", json.encode(catalog))
   io.save("{@path}/timeline.json", reports.timeline_json(timeline, status))
   io.save("{@path}/gaps.txt", reports.gap_report(timeline, status, catalog))

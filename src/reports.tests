@@ -1,7 +1,10 @@
 import ./playlist
 import ./samples { add_segment, drawn }
+import ./window { Window }
 
-fn timeline_of(known: Catalog) -> Timeline { Timeline.of(known) else panic("something is listed") }
+fn timeline_of(known: Catalog) -> Timeline {
+  Timeline.of(known, Window {}, is_final: true) else panic("something is listed")
+}
 
 expect clock_text(9_667_250) == "2:41:07.250"
 
@@ -104,7 +107,7 @@ test "a player gets each recorded segment once, at its own time and from a file 
 
   expect files.size == main.size + backup.size
 
-  timeline = Timeline.of(known) else return
+  timeline = Timeline.of(known, Window {}, is_final: true) else return
   expected = timeline.entries.filter_map(entry => if entry.fate is :recorded(source) {
     (entry.span, "segments/{segment_name(source, entry.span)}")
   } else {

@@ -2,8 +2,13 @@
 import ./catalog { Catalog, Source }
 import ./playlist { Cue, Item }
 import ./spans { Span }
+import ./window { Window }
 
 pub fn seconds(start: Int, end: Int) -> Span { Span { start: start * 1000, end: end * 1000 } }
+
+pub fn window_of(from: Int?, until: Int?) -> Window {
+  Window { from: from.map(second => second * 1000), until: until.map(second => second * 1000) }
+}
 
 pub fn add_segment(edit known: Catalog, source: Source, span: Span, cue: Cue, is_saved: Bool) {
   placed = known.add(source, Item { span, address: "a.ts", cue }) else panic("it's a new segment")
@@ -54,4 +59,13 @@ pub type Strokes = List<Stroke> where it.size <= 10
 
 pub fn drawn_by(main: Strokes, backup: Strokes) -> Catalog {
   drawn(main.map(stroke => stroke.text).join(""), backup.map(stroke => stroke.text).join(""))
+}
+
+pub type Second = Int where 0 <= it <= 12
+
+// A window for generated tests, which lasts a second more than `extra` if it has both ends.
+pub data Edges { from: Second?, extra: Second? }
+
+pub fn Edges.window(self) -> Window {
+  window_of(@from, @extra.map(extra => (@from else 0) + extra + 1))
 }

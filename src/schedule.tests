@@ -221,7 +221,7 @@ test "an ignored segment is news only once, even if its date drifts" {
   }
 
   expect schedule.note_list(:main, drifted, 2m, 2m).is_empty()
-  expect schedule.snapshot().broadcast() == seconds(0, 16)
+  expect schedule.snapshot().extent() == seconds(0, 16)
   expect schedule.status(10m, 10m) == :recording
   expect schedule.status(11m, 10m) == :went_silent
 }

@@ -1,5 +1,5 @@
 import ./breaks as commercials
-import ./samples { Strokes, drawn, drawn_by, seconds }
+import ./samples { Edges, Strokes, drawn, drawn_by, seconds }
 
 // Draws the recording, with M for a segment from the main server and B for one from the backup.
 fn spliced(main: Str, backup: Str) -> Text {
@@ -86,9 +86,10 @@ fn most_play(known: Catalog, breaks: Cover) -> Int {
 test "the recording keeps the rules, and none that does has more play" (
   main: Strokes,
   backup: Strokes,
+  edges: Edges,
 ) {
   known = drawn_by(main, backup)
-  breaks = commercials.find(known)
+  breaks = each(commercials.find(known), edges.window().unwanted(commercials.find(known)))
   picks = choose(known, breaks)
   for i in 1..picks.size { expect may_follow(known, picks[i - 1], picks[i]) }
   expect picks.all(pick => known.track(pick.source).is_saved(pick.span))

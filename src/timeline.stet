@@ -3,6 +3,7 @@ import ./breaks
 import ./catalog { Catalog, Source, is_listed_at, is_saved_at }
 import ./spans { Cover, Millis, Span, covers }
 import ./splice { Pick, is_agreed, is_picked, is_sound_recording, lost_ms, one_server_supplies }
+import ./window { Window }
 
 part proofs/timeline
 
@@ -94,10 +95,37 @@ spec fn has_true_causes(entries: [Entry], catalog: Catalog, commercials: [Span])
   }
 }
 
-// Returns none if neither server has listed anything.
-pub fn Timeline.of(catalog: Catalog) -> Timeline? {
-  claim (result is none) == (catalog.main.is_empty() and catalog.backup.is_empty())
-  claim if result is some(made) { catalog.is_broadcast(made.start, made.end) }
+// The timeline is the broadcast, and goes past an end of that only to keep a recorded segment
+// whole.
+spec fn Timeline.takes_in(self, broadcast: Span) -> Bool {
+  @start <= broadcast.start and broadcast.end <= @end and every entry in @entries {
+    if entry.fate is :recorded(_) {
+      entry.span.start < broadcast.end and broadcast.start < entry.span.end
+    } else {
+      broadcast.start <= entry.span.start and entry.span.end <= broadcast.end
+    }
+  }
+}
+
+// Returns none if the broadcast is empty. `is_final` says that the run has ended by itself.
+pub fn Timeline.of(catalog: Catalog, window: Window, is_final: Bool) -> Timeline? {
+  spec unwanted = window.unwanted(breaks.find(catalog)).spans
+  claim (result is none) == catalog.has_no_broadcast(window, is_final)
+  claim if result is some(made) {
+    catalog.broadcast(window, is_final) is some(whole) and made.takes_in(whole)
+  }
+
+  // A run that ends by itself accounts for all of its window, and none records what's outside it.
+  claim if is_final and window.from is some(from) and window.until is some(until) {
+    result is some(made) and made.start <= from and until <= made.end
+  }
+
+  claim if result is some(made) {
+    every pick in recorded(made.entries) {
+      any moment in pick.span.start..pick.span.end { window.has(moment) }
+    }
+  }
+
   claim if result is some(made) { is_sound_recording(catalog, recorded(made.entries)) }
   claim if result is some(made) {
     every moment: Int {
@@ -115,16 +143,15 @@ pub fn Timeline.of(catalog: Catalog) -> Timeline? {
     has_true_causes(made.entries, catalog, breaks.find(catalog).spans)
   }
 
-  // A segment that's all commercial isn't recorded.
+  // A segment with no play in the window isn't recorded.
   claim if result is some(made) {
-    every pick in recorded(made.entries) { splice.has_play(pick.span, breaks.find(catalog).spans) }
+    every pick in recorded(made.entries) { splice.has_play(pick.span, unwanted) }
   }
 
   // There's no gap between two agreed moments if either server has all of that play saved.
   claim if result is some(made) {
     every start: Int, end: Int, moment: Int {
-      if start <= moment < end
-          and one_server_supplies(catalog, breaks.find(catalog).spans, start, end) {
+      if start <= moment < end and one_server_supplies(catalog, unwanted, start, end) {
         not is_gap(made.entries, moment)
       }
     }
@@ -133,26 +160,26 @@ pub fn Timeline.of(catalog: Catalog) -> Timeline? {
   // The gaps add up to the play that isn't recorded, and no allowed recording would lose less.
   claim if result is some(made) {
     made.entries.sum(entry => entry.gap_ms())
-      == lost_ms(recorded(made.entries), breaks.find(catalog).spans, made.start, made.end)
+      == lost_ms(recorded(made.entries), unwanted, made.start, made.end)
   }
 
   claim if result is some(made) {
     every other: List<Pick> {
       if is_sound_recording(catalog, other) {
-        made.entries.sum(entry => entry.gap_ms())
-          <= lost_ms(other, breaks.find(catalog).spans, made.start, made.end)
+        made.entries.sum(entry => entry.gap_ms()) <= lost_ms(other, unwanted, made.start, made.end)
       }
     }
   }
 
-  broadcast = try catalog.broadcast()
-  evidence = Evidence.of(catalog)
-  var timeline = Timeline { start: broadcast.start, end: broadcast.start, entries: [] }
-  picks = splice.choose(catalog, evidence.breaks)
+  broadcast = try catalog.broadcast(window, is_final)
+  evidence = Evidence.of(catalog, window)
+  picks = splice.choose(catalog, evidence.unwanted)
+  opening = broadcast.widened_to(picks.first()?.span).start
+  var timeline = Timeline { start: opening, end: opening, entries: [] }
   for at, pick in picks {
-    invariant timeline.start == broadcast.start and recorded(timeline.entries) == picks[..at]
+    invariant timeline.start == opening and recorded(timeline.entries) == picks[..at]
     invariant every moment: Int {
-      if omits(timeline.entries, moment) { covers(evidence.breaks.spans, moment) }
+      if omits(timeline.entries, moment) { covers(evidence.unwanted.spans, moment) }
     }
 
     invariant evidence.explains(timeline.entries)
@@ -161,9 +188,9 @@ pub fn Timeline.of(catalog: Catalog) -> Timeline? {
     timeline.extend(pick.span.end, :recorded(pick.source))
   }
 
-  timeline.explain_until(broadcast.end, evidence)
+  if timeline.end < broadcast.end { timeline.explain_until(broadcast.end, evidence) }
 
-  spec commercials = evidence.breaks.spans
+  spec commercials = evidence.unwanted.spans
   prove recorded(timeline.entries) == picks
   proof gaps_are_lost_play(timeline.entries, evidence, timeline.start, timeline.end)
   prove is_agreed(catalog, timeline.start) and is_agreed(catalog, timeline.end)
@@ -199,7 +226,7 @@ fn Timeline.explain_until(edit self, until: Millis, evidence: Evidence) {
   claim recorded(@entries) == recorded(old @entries)
   claim every moment: Int {
     if omits(@entries, moment) {
-      omits(old @entries, moment) or covers(evidence.breaks.spans, moment)
+      omits(old @entries, moment) or covers(evidence.unwanted.spans, moment)
     }
   }
 
@@ -219,11 +246,11 @@ fn Timeline.explain_until(edit self, until: Millis, evidence: Evidence) {
   }
 }
 
-// What's known about the moments that aren't recorded.
-type Evidence { breaks: Cover, saved: Cover, listed: Cover }
+// What's known about the moments that aren't recorded. In the window, only breaks are unwanted.
+type Evidence { unwanted: Cover, saved: Cover, listed: Cover }
 
 spec fn Evidence.gives(self, fate: Fate, moment: Int) -> Bool {
-  if covers(@breaks.spans, moment) { return fate is :omitted }
+  if covers(@unwanted.spans, moment) { return fate is :omitted }
   if covers(@saved.spans, moment) { return fate is :gap(:boundaries_differ) }
   if covers(@listed.spans, moment) { fate is :gap(:not_fetched) } else { fate is :gap(:not_listed) }
 }
@@ -235,8 +262,8 @@ spec fn Evidence.explains(self, entries: [Entry]) -> Bool {
   }
 }
 
-fn Evidence.of(catalog: Catalog) -> Evidence {
-  claim result.breaks == breaks.find(catalog)
+fn Evidence.of(catalog: Catalog, window: Window) -> Evidence {
+  claim result.unwanted == window.unwanted(breaks.find(catalog))
   claim every moment: Int {
     covers(result.saved.spans, moment)
       == is_saved_at(catalog.main.segments + catalog.backup.segments, moment)
@@ -249,18 +276,18 @@ fn Evidence.of(catalog: Catalog) -> Evidence {
 
   segments = catalog.main.segments + catalog.backup.segments
   Evidence {
-    breaks: breaks.find(catalog),
+    unwanted: window.unwanted(breaks.find(catalog)),
     saved: Cover.of(segments.filter(segment => segment.is_saved).map(segment => segment.span)),
     listed: Cover.of(segments.map(segment => segment.span)),
   }
 }
 
 fn Evidence.fate_at(self, moment: Millis) -> Fate {
-  if @breaks.has(moment) { return :omitted }
+  if @unwanted.has(moment) { return :omitted }
   if @saved.has(moment) { return :gap(:boundaries_differ) }
   if @listed.has(moment) { :gap(:not_fetched) } else { :gap(:not_listed) }
 }
 
 fn Evidence.next_edge(self, moment: Millis, limit: Millis) -> Millis {
-  @breaks.next_edge(moment, @saved.next_edge(moment, @listed.next_edge(moment, limit)))
+  @unwanted.next_edge(moment, @saved.next_edge(moment, @listed.next_edge(moment, limit)))
 }

@@ -1,7 +1,7 @@
-import ./samples { Strokes, drawn, drawn_by, seconds }
+import ./samples { Edges, Strokes, drawn, drawn_by, seconds, window_of }
 
 fn timeline_of(main: Str, backup: Str) -> Timeline {
-  Timeline.of(drawn(main, backup)) else panic("something is listed")
+  Timeline.of(drawn(main, backup), Window {}, is_final: true) else panic("something is listed")
 }
 
 test "each moment is recorded, omitted or in a gap" {
@@ -25,14 +25,18 @@ test "a gap says when a copy exists that couldn't be joined" {
     == Entry { span: seconds(4, 6), fate: :gap(:boundaries_differ) }
 }
 
-test "there's no timeline until something is listed" { expect Timeline.of(Catalog {}) is none }
+test "there's no timeline until something is listed" {
+  expect Timeline.of(Catalog {}, Window {}, each(true, false)) is none
+}
 
 test "time that isn't recorded is omitted just when it's a break, and else has the true cause" (
   main: Strokes,
   backup: Strokes,
+  edges: Edges,
+  is_final: Bool,
 ) {
   known = drawn_by(main, backup)
-  timeline = Timeline.of(known) else return
+  timeline = Timeline.of(known, each(Window {}, edges.window()), is_final) else return
   marked = breaks.find(known).spans
   for entry in timeline.entries {
     if entry.fate is :recorded(_) { continue }
@@ -47,4 +51,52 @@ test "time that isn't recorded is omitted just when it's a break, and else has t
       }
     }
   }
+}
+
+// ## A window
+
+// Describes each entry, as in "main 2-4, break 4-8".
+fn account(known: Catalog, window: Window, is_final: Bool = true) -> Text {
+  timeline = Timeline.of(known, window, is_final) else return "empty"
+  lines = timeline.entries.map(entry => {
+    label = match entry.fate {
+      :recorded(source) => source.name
+      :omitted => "break"
+      :gap(cause) => cause.name
+    }
+
+    "{label} {entry.span.start / 1000}-{entry.span.end / 1000}"
+  })
+
+  lines.join(", ")
+}
+
+test "a recorded segment that crosses an edge is kept whole, and breaks and gaps are cut" {
+  expect account(drawn("S-S-S-S-", ""), window_of(3, 5)) == "main 2-4, main 4-6"
+  expect account(drawn("S-S-S-S-", ""), window_of(2, 4)) == "main 2-4"
+  expect account(drawn("S-----", ""), window_of(2, 4)) == "main 0-6"
+  expect account(drawn("4-S-S-x-", ""), window_of(3, 7)) == "break 3-4, main 4-6, not_fetched 6-7"
+}
+
+test "a segment whose only play is outside the window isn't recorded" {
+  expect account(drawn("S---S-", "x-2-"), window_of(2, none)) == "break 2-4, main 4-6"
+}
+
+test "only play in the window counts in choosing a server" {
+  known = drawn("x-x-S-S-", " S-S-x-S-")
+  expect account(known, Window {}).starts_with("not_fetched 0-1, backup 1-3")
+  expect account(known, window_of(4, 8)) == "main 4-6, main 6-8"
+}
+
+test "time in the window that nobody listed is a gap, but at its end only in final reports" {
+  known = drawn("  S-      S-", "")
+  expect account(known, window_of(1, 8)) == "not_listed 1-2, main 2-4, not_listed 4-8"
+  expect account(known, window_of(1, 8), is_final: false) == "not_listed 1-2, main 2-4"
+  expect account(known, window_of(5, 8)) == "not_listed 5-8"
+  expect account(known, window_of(5, 8), is_final: false) == "empty"
+}
+
+test "a window with an open end is empty if nothing in it is listed" {
+  known = each(drawn("  S-", ""), Catalog {})
+  expect account(known, each(window_of(none, 2), window_of(4, none))) == "empty"
 }

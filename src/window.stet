@@ -1,0 +1,41 @@
+// The part of a broadcast that a run is asked to record, by the segments' dates.
+import time
+import ./spans { Cover, Millis, Span, covers }
+
+// It includes `from` and not `until`. An end that's none is open.
+pub data Window { from: Millis? = none, until: Millis? = none } where is_ordered(from, until)
+
+pub fn is_ordered(from: Millis?, until: Millis?) -> Bool {
+  not (from is some(start) and until is some(end) and end <= start)
+}
+
+pub spec fn Window.has(self, moment: Int) -> Bool {
+  (@from else time.min_millis) <= moment < (@until else time.max_millis)
+}
+
+// Returns the part of the span that's in the window.
+pub fn Window.clip(self, span: Span) -> Span? {
+  claim every moment: Int {
+    (result is some(kept) and kept.has(moment)) == (span.has(moment) and @has(moment))
+  }
+
+  Span.between(max(span.start, @from else span.start), min(span.end, @until else span.end))
+}
+
+// Returns the moments that aren't worth recording: the breaks, and all that's outside the window.
+pub fn Window.unwanted(self, breaks: Cover) -> Cover {
+  claim every moment in time.min_millis..time.max_millis {
+    covers(result.spans, moment) == (covers(breaks.spans, moment) or not @has(moment))
+  }
+
+  var spans = copy breaks.spans
+  if @from is some(from) and Span.between(time.min_millis, from) is some(before) {
+    spans.push(before)
+  }
+
+  if @until is some(until) and Span.between(until, time.max_millis) is some(after) {
+    spans.push(after)
+  }
+
+  Cover.of(spans)
+}
