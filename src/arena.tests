@@ -9,7 +9,7 @@ import ./timeline { Timeline }
 import ./window { Window }
 
 // A test's clock starts at this time, and so does the game. Times below are seconds into the game.
-const tip_off = time.parse("2027-03-01T09:00:00Z") else panic("it's a date")
+pub const tip_off = time.parse("2027-03-01T09:00:00Z") else panic("it's a date")
 
 pub data Encoder {
   segment_length: Int = 6,
@@ -127,13 +127,13 @@ pub fn arguments() -> Text {
 
 // Checks the saved timeline against the rules and the files, and describes it in a line, such as
 // "main 0-12, break 12-24, not_listed 24-30".
-pub fn audit() -> Text {
+pub fn audit(origin: Moment = tip_off) -> Text {
   saved = json.decode<TimelineFile>(read_file("game/timeline.json") else panic("it was saved"))
   expect saved.recorded_ms + saved.omitted_ms + saved.gap_ms == saved.broadcast_ms
 
-  var runs = List<(Text, Int, Int)>(), reached = game_ms(saved.start)
+  var runs = List<(Text, Int, Int)>(), reached = game_ms(saved.start, origin)
   for row in saved.entries {
-    expect game_ms(row.start) == reached
+    expect game_ms(row.start, origin) == reached
     if row.source is some(source) {
       contents = read_file("game/segments/{(row.file else "").trim_prefix("segments/")}")
       expect contents == footage(source.name, reached, row.duration_ms)
@@ -145,10 +145,10 @@ pub fn audit() -> Text {
     runs[runs.size - 1].2 = reached
   }
 
-  expect reached - game_ms(saved.start) == saved.broadcast_ms
+  expect reached - game_ms(saved.start, origin) == saved.broadcast_ms
   runs.map(((label, start, end)) => "{label} {start / 1000}-{end / 1000}").join(", ")
 }
 
-fn game_ms(date: Str) -> Int {
-  ((time.parse(date) else panic("it's a date")) - tip_off).ms()
+fn game_ms(date: Str, origin: Moment) -> Int {
+  ((time.parse(date) else panic("it's a date")) - origin).ms()
 }

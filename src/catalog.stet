@@ -161,9 +161,11 @@ pub fn Catalog.note_list_ended(edit self, source: Source) {
   @declared_end = max(end, @declared_end else end)
 }
 
-// Says whether a list has ended, and nothing later has been listed.
-pub fn Catalog.reaches_the_end(self) -> Bool {
-  @declared_end is some(end) and @extent()?.end == end
+// Says whether a server has reached the window's end, or else a list has ended and nothing later
+// has been listed. A list that ended before the window opened may be an earlier game's.
+pub fn Catalog.reaches_the_end(self, window: Window) -> Bool {
+  Source.all.any(source => @track(source).last_end() is some(end) and window.closes_by(end))
+    or (@declared_end is some(end) and @extent()?.end == end and not window.opens_after(end))
 }
 
 pub spec fn is_near(noted: Span, listed: Span) -> Bool {
@@ -396,6 +398,9 @@ fn Track.extent(self, window: Window = Window {}) -> Span? {
 
   whole
 }
+
+// Returns the end of the last segment that isn't ignored.
+pub fn Track.last_end(self) -> Millis? { @segments.last()?.span.end }
 
 pub fn Track.boundaries(self) -> List<Millis> {
   claim every segment in @segments {

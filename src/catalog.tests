@@ -68,7 +68,7 @@ test "boundaries that are 3 ms apart don't agree" {
 test "the broadcast ends with the list that ends latest, whichever is seen last" {
   var catalog = Catalog {}
   catalog.note_list_ended(:main)
-  expect not catalog.reaches_the_end()
+  expect not catalog.reaches_the_end(Window {})
 
   _ = catalog.add(:main, item(0, 6000))
   _ = catalog.add(:backup, item(0, 4000))
@@ -76,7 +76,7 @@ test "the broadcast ends with the list that ends latest, whichever is seen last"
     catalog.note_list_ended(source)
   }
 
-  expect catalog.reaches_the_end()
+  expect catalog.reaches_the_end(Window {})
 }
 
 test "a restarted server's segment is ignored if it overlaps an earlier one" {

@@ -68,9 +68,15 @@ pub fn Folder.save_segment(self, source: Source, span: Span, bytes: [u8]) {
 
 // Saves the catalog and its reports, and returns the timeline that they describe. The catalog goes
 // first, since the rest can be made again from it.
-pub fn Folder.save_progress(self, catalog: Catalog, status: Status) -> Timeline? {
-  timeline = try Timeline.of(catalog, Window {}, is_final: false)
-  io.save("{@path}/catalog.json", json.encode(catalog))
+pub fn Folder.save_progress(self, catalog: Catalog, window: Window, status: Status) -> Timeline? {
+  made = Timeline.of(catalog, window, status.is_final())
+
+  // A later run may need what's outside the window, even if there's nothing in it to report.
+  if made is not none or catalog != Catalog {} {
+    io.save("{@path}/catalog.json", json.encode(catalog))
+  }
+
+  timeline = try made
   io.save("{@path}/timeline.json", reports.timeline_json(timeline, status))
   io.save("{@path}/gaps.txt", reports.gap_report(timeline, status, catalog))
   io.save("{@path}/recording.m3u8", reports.playback_list(timeline, catalog))

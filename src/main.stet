@@ -1,15 +1,18 @@
-// unbroken --main URL --backup URL --out FOLDER [--patience TIME]
+// unbroken --main URL --backup URL --out FOLDER [--from TIME] [--until TIME] [--patience TIME]
 import cli
 import client
 import io
 import settings
 import sockets
 import system
+import time
 import web { Http }
 import ./folder
 import ./recorder { Recorder }
 import ./reports
 import ./server { Server }
+import ./spans { Millis }
+import ./window { Window, is_ordered }
 
 // Nothing is removed or renamed, and each file is written whole or not at all.
 claim never uses files except [files.read, io.make_folders, io.lock, io.save]
@@ -19,11 +22,17 @@ data Options {
   main: cli.Setting,         // the main server's list of segments
   backup: cli.Setting,       // the backup server's list of segments
   out: cli.File,             // where to keep the recording, or to carry on with one
+  from: Text?,               // record from this time, such as 2026-05-01T20:00:00-04:00
+  until: Text?,              // record up to this time, and then stop
   patience: Patience = 10m,  // stop once neither server has had anything new for this long
 }
 
 Options is cli.Cli {
-  main as "--main URL", backup as "--backup URL", out as "--out FOLDER"
+  main as "--main URL",
+  backup as "--backup URL",
+  out as "--out FOLDER",
+  from as "--from TIME",
+  until as "--until TIME"
 }
 
 type Patience = Duration where it > 0s, "must be more than 0s"
@@ -42,7 +51,22 @@ fn server_at(option: Str, address: Url?) -> Server {
   server.at(address else fail refusal) catch _ { fail refusal }
 }
 
+fn time_of(option: Str, given: Str?) -> Millis? {
+  refusal = cannot_start("{option} isn't a time with a zone, such as 2026-05-01T20:00:00-04:00")
+  moment = time.parse(try given) else fail refusal
+  rounded = spans.nearest_ms(moment.micros()) else fail refusal
+  rounded
+}
+
+fn window_of(options: Options) -> Window {
+  from = time_of("--from", options.from)
+  until = time_of("--until", options.until)
+  if not is_ordered(from, until) { fail cannot_start("--until isn't later than --from") }
+  Window { from, until }
+}
+
 fn record(options: Options) -> u8 {
+  window = window_of(options)
   main_server = server_at("--main", settings.parse_url(options.main.setting()))
   backup_server = server_at("--backup", settings.parse_url(options.backup.setting()))
   out = folder.open(options.out.path()) catch e { fail cannot_start("{e}") }
@@ -52,12 +76,13 @@ fn record(options: Options) -> u8 {
     main: main_server,
     backup: backup_server,
     folder: out,
+    window,
     patience: options.patience,
     started: Clock.monotonic(),
   }
 
   (catalog, status) = recorder.run(earlier)
-  saved = as_cleanup(() => recorder.folder.save_progress(catalog, status)) catch e {
+  saved = as_cleanup(() => recorder.folder.save_progress(catalog, window, status)) catch e {
     fail Failure { exit_code: exit_cannot_save, message: "can't save the reports: {e}" }
   }
 

@@ -356,8 +356,13 @@ test "a break's length counts though it's stated on a segment that has none" {
 // which each of the main server's saved segments starts.
 fn leave_folder(date: Str, cues: Str, saved: [Int], backup_cues: Str? = none) {
   origin = (time.parse(date) else panic("it's a date")).ms()
-  (main_track, end) = leave_track(origin, cues, saved)
-  (backup_track, _) = leave_track(origin, backup_cues else cues, [])
+  (main_track, end) = leave_track(:main, origin, cues, saved)
+  (backup_track, _) = leave_track(:backup, origin, backup_cues else cues, [])
+  leave_catalog(main_track, backup_track, end)
+}
+
+fn leave_catalog(main_track: Str, backup_track: Str, declared_end: Int?) {
+  end = json.encode(declared_end)
   write_file(
     "game/catalog.json",
     "\{\"main\":{main_track},\"backup\":{backup_track},\"declared_end\":{end}}",
@@ -365,8 +370,14 @@ fn leave_folder(date: Str, cues: Str, saved: [Int], backup_cues: Str? = none) {
 }
 
 // Writes the files of the saved segments, and returns the track's JSON and its end.
-fn leave_track(origin: Int, cues: Str, saved: [Int]) -> (Text, Int) {
-  var rows = List<Text>(), at = 0
+fn leave_track(
+  source: Source,
+  origin: Int,
+  cues: Str,
+  saved: [Int],
+  first_start: Int = 0,
+) -> (Text, Int) {
+  var rows = List<Text>(), at = first_start * 1000
   for word in cues.words() {
     (mark, digits) = word.cut('/')
     length = (digits else "6000").to_int() else panic("it's a number")
@@ -383,8 +394,8 @@ fn leave_track(origin: Int, cues: Str, saved: [Int]) -> (Text, Int) {
     rows.push("\{{fields},\"is_saved\":{is_saved}}")
     if is_saved {
       write_file(
-        "game/segments/{reports.segment_name(:main, span)}",
-        arena.footage("main", at, length),
+        "game/segments/{reports.segment_name(source, span)}",
+        arena.footage(source.name, at, length),
       )
     }
 
@@ -603,6 +614,181 @@ test "a segment may last 60 seconds, and a longer one is a gap of 60" {
 
 test "a long segment that an earlier release recorded is kept" {
   expect_without_servers("- -/90000 -", [0, 6, 96], (102, 0, 0))
+}
+
+// ## A window, with the servers gone
+
+const may_first = time.parse("2026-05-01T23:59:40Z") else panic("it's a date")
+
+// The starts of the six-second segments from `start` to `end`.
+fn sixes(start: Int, end: Int) -> List<Int> {
+  List.filled_by((end - start) / 6, i => start + 6 * i)
+}
+
+// Leaves a folder as `leave_folder` does, whose segments begin `first_start` seconds after
+// `may_first`.
+fn leave_game(cues: Str, saved: [Int], has_ended: Bool, first_start: Int = 0) {
+  (main_track, end) = leave_track(:main, may_first.ms(), cues, saved, first_start)
+  (backup_track, _) = leave_track(:backup, may_first.ms(), cues, [], first_start)
+  leave_catalog(main_track, backup_track, if has_ended { end } else { none })
+}
+
+fn run_without_servers(options: Str) -> CommandResult {
+  command = arguments().replace("--patience 2m", "--patience 1s {options}")
+  take_servers_down()
+  run_command(command.trim())
+}
+
+// Checks that the three reports describe the broadcast that was printed, and returns its audit.
+fn audit_reports(run: CommandResult, origin: Moment = arena.tip_off) -> Text {
+  saved = json.decode<reports.TimelineFile>(read_file("game/timeline.json") else "")
+  expect run.stdout.lines()[0].ends_with("from {saved.start} to {saved.end}")
+  expect (read_file("game/gaps.txt") else "").starts_with(run.stdout)
+
+  list = playlist.parse(read_file("game/recording.m3u8") else "")
+  expect list.items.filter_map(item => item.address) == saved.entries.filter_map(row => row.file)
+  audit(origin)
+}
+
+test "time between --from and the first listed segment is a gap" {
+  at_the_game(() => {
+    leave_game("- ".repeat(6), sixes(24, 60), has_ended: true, first_start: 24)
+    run = run_without_servers("--from 2026-05-01T23:59:40.000Z")
+    expect run.exit_code == 1
+      and run.stdout.lines() == [
+        "Broadcast 0:01:00.000  from 2026-05-01T23:59:40.000Z to 2026-05-02T00:00:40.000Z",
+        "Recorded  0:00:36.000",
+        "Breaks    0:00:00.000",
+        "Gaps      0:00:24.000",
+        "The broadcast ended.",
+      ]
+    expect audit_reports(run, may_first) == "not_listed 0-24, main 24-60"
+  })
+}
+
+test "a recording is trimmed to whole segments, and is all there again without the window" {
+  at_the_game(() => {
+    cues = "{"- ".repeat(8)} 24000 - - - in {"- ".repeat(7)}"
+    leave_game(cues, sixes(0, 48) + sixes(72, 120), has_ended: false)
+    trim = run_without_servers("--from 2026-05-01T19:59:55-04:00 --until 2026-05-01T20:01:19-04:00")
+    expect trim.exit_code == 0
+      and trim.stdout.lines() == [
+        "Broadcast 0:01:30.000  from 2026-05-01T23:59:52.000Z to 2026-05-02T00:01:22.000Z",
+        "Recorded  0:01:06.000",
+        "Breaks    0:00:24.000",
+        "Gaps      0:00:00.000",
+        "The broadcast ended.",
+      ]
+    expect audit_reports(trim, may_first) == "main 12-48, break 48-72, main 72-102"
+    expect played().size == 11
+
+    whole = run_without_servers("")
+    expect whole.exit_code == 1
+      and whole.stdout.lines() == [
+        "Broadcast 0:02:00.000  from 2026-05-01T23:59:40.000Z to 2026-05-02T00:01:40.000Z",
+        "Recorded  0:01:36.000",
+        "Breaks    0:00:24.000",
+        "Gaps      0:00:00.000",
+        "The servers went silent without ending the broadcast. Anything later is lost.",
+      ]
+    expect audit_reports(whole, may_first) == "main 0-48, break 48-72, main 72-120"
+  })
+}
+
+test "a window may open during a break, and close during a gap" {
+  at_the_game(() => {
+    leave_game("- 30000 {"- ".repeat(10)}", [0, 36, 42, 48, 60, 66], has_ended: true)
+    run = run_without_servers("--from 2026-05-02T00:00:00.000Z --until 2026-05-02T00:00:37.500Z")
+    expect run.exit_code == 1
+      and run.stdout.lines() == [
+        "Broadcast 0:00:37.500  from 2026-05-02T00:00:00.000Z to 2026-05-02T00:00:37.500Z",
+        "Recorded  0:00:18.000",
+        "Breaks    0:00:16.000",
+        "Gaps      0:00:03.500",
+        "The broadcast ended.",
+      ]
+    expect audit_reports(run, may_first) == "break 20-36, main 36-54, not_fetched 54-57"
+  })
+}
+
+test "the server with more of the window's play is used, though the other has more in all" {
+  at_the_game(() => {
+    cues = "- ".repeat(10)
+    (main_track, _) = leave_track(:main, may_first.ms(), cues, sixes(18, 60))
+    (backup_track, end) =
+      leave_track(:backup, may_first.ms(), cues, sixes(2, 32) + sixes(38, 62), first_start: 2)
+    leave_catalog(main_track, backup_track, end)
+    run = run_without_servers("--from 2026-05-01T23:59:58.000Z --until 2026-05-02T00:00:34.000Z")
+    expect run.exit_code == 0
+      and run.stdout.lines() == [
+        "Broadcast 0:00:36.000  from 2026-05-01T23:59:58.000Z to 2026-05-02T00:00:34.000Z",
+        "Recorded  0:00:36.000",
+        "Breaks    0:00:00.000",
+        "Gaps      0:00:00.000",
+        "The broadcast ended.",
+      ]
+    expect audit_reports(run, may_first) == "main 18-54"
+  })
+}
+
+test "time between the end of the lists and --until is a gap" {
+  at_the_game(() => {
+    leave_game("- ".repeat(10), sixes(0, 60), has_ended: true)
+    run = run_without_servers("--until 2026-05-02T00:01:10.000Z")
+    expect run.exit_code == 1
+      and run.stdout.lines() == [
+        "Broadcast 0:01:30.000  from 2026-05-01T23:59:40.000Z to 2026-05-02T00:01:10.000Z",
+        "Recorded  0:01:00.000",
+        "Breaks    0:00:00.000",
+        "Gaps      0:00:30.000",
+        "The broadcast ended.",
+      ]
+    expect audit_reports(run, may_first) == "main 0-60, not_listed 60-90"
+  })
+}
+
+test "a window with nothing listed in it is one gap, and an earlier game's end isn't its own" {
+  at_the_game(() => {
+    if each(false, true) { leave_game("-/20000", [0], has_ended: true) }
+    run = run_without_servers("--from 2026-05-02T00:00:00.000Z --until 2026-05-02T03:00:00.000Z")
+    expect run.exit_code == 1
+      and run.stdout.lines() == [
+        "Broadcast 3:00:00.000  from 2026-05-02T00:00:00.000Z to 2026-05-02T03:00:00.000Z",
+        "Recorded  0:00:00.000",
+        "Breaks    0:00:00.000",
+        "Gaps      3:00:00.000",
+        "The servers went silent without ending the broadcast. Anything later is lost.",
+      ]
+    expect audit_reports(run, may_first) == "not_listed 20-10820"
+  })
+}
+
+test "an empty broadcast is as when neither server lists a segment" {
+  at_the_game(() => {
+    leave_game("- -", [0, 6], has_ended: true)
+    run = run_without_servers(each("--from 2026-05-01T23:59:52Z", "--until 2026-05-01T23:59:40Z"))
+    expect run.exit_code == 1 and run.stdout == ""
+    expect run.stderr.ends_with("neither server listed a segment\n")
+    expect read_file("game/timeline.json") is none
+    expect audit_reports(run_without_servers(""), may_first) == "main 0-12"
+  })
+}
+
+test "a window that makes no sense is refused before the folder is made" {
+  at_the_game(() => {
+    invalid = "isn't a time with a zone, such as 2026-05-01T20:00:00-04:00"
+    backward = "--until isn't later than --from"
+    (options, message) = each(
+      ("--from 2026-05-01T20:00:00", "--from {invalid}"),
+      ("--until 2026-02-30T20:00:00Z", "--until {invalid}"),
+      ("--until 9999-12-31T23:59:59.9999Z", "--until {invalid}"),
+      ("--from 2026-05-02T00:00:00Z --until 2026-05-01T20:00:00-04:00", "{backward}"),
+      ("--from 2026-05-02T00:00:00.250Z --until 2026-05-02T00:00:00Z", "{backward}"),
+    )
+    write_file("game", "Any use of the folder would fail with another message.")
+    expect run_command("{arguments()} {options}")
+      == CommandResult { exit_code: 2, stderr: "unbroken: {message}\n" }
+  })
 }
 
 // ## Restarts

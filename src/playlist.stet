@@ -177,10 +177,7 @@ fn Draft.item(self) -> Item? {
   }
 }
 
-fn nearest_ms(micros: Int) -> Millis {
-  rounding = if micros.floor_mod(1000) >= 500 { 1 } else { 0 }
-  Millis.of(micros.floor_div(1000) + rounding) else fail Problem.bad_date
-}
+fn nearest_ms(micros: Int) -> Millis { spans.nearest_ms(micros) else fail Problem.bad_date }
 
 // Reads a number of seconds such as 6.006, as microseconds.
 fn parse_seconds(text: Str) -> Size? {

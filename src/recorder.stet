@@ -7,6 +7,7 @@ import ./reports { Status }
 import ./schedule { Job, Schedule }
 import ./server { Server }
 import ./spans { date_text }
+import ./window { Window }
 
 const poll_interval = 1s
 const save_interval = 5s
@@ -28,6 +29,7 @@ pub data Recorder {
   main: Server,
   backup: Server,
   folder: Folder,
+  window: Window,
   patience: Duration,
   started: MonotonicTime,
 }
@@ -39,7 +41,7 @@ pub fn Recorder.run(self, take catalog: Catalog) -> (Catalog, Status) {
 
   for source in Source.all { report_ignored(source, catalog.track(source).ignored) }
 
-  with Plan = Schedule(catalog) {
+  with Plan = Schedule(catalog, @window) {
     status = tasks.cancel_when(
       () => @watch(),
       () => {
@@ -61,7 +63,10 @@ fn Recorder.watch(self) -> Status {
     if @now() < next_save { continue }
 
     // The disk may recover, and the broadcast won't wait, so this isn't a reason to stop.
-    _ = @folder.save_progress(Plan.snapshot(), status) catch e { warn("can't save progress: {e}") }
+    _ = @folder.save_progress(Plan.snapshot(), @window, status) catch e {
+      warn("can't save progress: {e}")
+    }
+
     next_save = @now() + save_interval
   }
 

@@ -12,6 +12,9 @@ pub table Status | explanation: Str {
   interrupted    | "The recording was interrupted. The broadcast may go on past this point."
 }
 
+// Says whether the run has ended by itself.
+pub fn Status.is_final(self) -> Bool { self is :ended | :went_silent }
+
 // A name comes from the segment's time, since a server may use the same address twice.
 pub fn segment_name(source: Source, span: Span) -> Text {
   "{date_text(span.start).replace(":", "").replace("-", "")}-{source.name}.ts"

@@ -9,6 +9,7 @@ import ./playlist { Item, Playlist }
 import ./reports { Status }
 import ./spans { Cover, Span, covers }
 import ./splice
+import ./window { Window }
 
 const retry_delay = 2s
 
@@ -41,6 +42,7 @@ type Feed {
 
 pub type Schedule {
   catalog: Catalog,
+  window: Window,
   main: Feed = Feed {},
   backup: Feed = Feed {},
   last_progress: Duration = 0s,
@@ -85,7 +87,9 @@ spec fn has_same_offers(before: Feed, after: Feed) -> Bool {
   }
 }
 
-pub fn Schedule.new(take catalog: Catalog) -> Schedule { Schedule { catalog } }
+pub fn Schedule.new(take catalog: Catalog, window: Window = Window {}) -> Schedule {
+  Schedule { catalog, window }
+}
 
 // Returns the catalog to save and to report on. A later run can't take a download back, so this
 // leaves out those that await their server's next list. If that can't be read, it may never come.
@@ -432,7 +436,7 @@ pub fn Schedule.status(self, now: Duration, patience: Duration) -> Status {
   // However short the patience, it isn't silence while a server has something left to fetch.
   is_busy = Source.all.any(source => not @feed(source).is_failing and @has_work(source))
   if quiet_for < patience or (is_busy and quiet_for < last_call) { return :recording }
-  if @catalog.reaches_the_end() { :ended } else { :went_silent }
+  if @catalog.reaches_the_end(@window) { :ended } else { :went_silent }
 }
 
 fn Schedule.has_work(self, source: Source) -> Bool {

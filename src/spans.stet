@@ -34,6 +34,11 @@ pub spec fn uncovered_ms(spans: [Span], start: Int, end: Int) -> Int {
   range_list(start, end).count(moment => not covers(spans, moment))
 }
 
+pub fn nearest_ms(micros: Int) -> Millis? {
+  rounding = if micros.floor_mod(1000) >= 500 { 1 } else { 0 }
+  Millis.of(micros.floor_div(1000) + rounding)
+}
+
 pub fn date_text(moment: Millis) -> Text { time.format_ms(Moment.from_ms(moment)) }
 
 // A set of moments. Its spans are in order, and don't touch.

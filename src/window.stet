@@ -13,6 +13,12 @@ pub spec fn Window.has(self, moment: Int) -> Bool {
   (@from else time.min_millis) <= moment < (@until else time.max_millis)
 }
 
+// Says whether something that ends at this moment is over by the time that the window opens.
+pub fn Window.opens_after(self, end: Millis) -> Bool { @from is some(from) and end <= from }
+
+// Says whether the window has closed by this moment.
+pub fn Window.closes_by(self, moment: Millis) -> Bool { @until is some(until) and until <= moment }
+
 // Returns the part of the span that's in the window.
 pub fn Window.clip(self, span: Span) -> Span? {
   claim every moment: Int {
