@@ -791,6 +791,60 @@ test "a window that makes no sense is refused before the folder is made" {
   })
 }
 
+// ## A window, with servers
+
+// The command for a window, whose ends are in seconds into the game.
+fn scheduled(from: Int?, until: Int?, patience: Str = "2m") -> Text {
+  var command = arguments().replace("--patience 2m", "--patience {patience}")
+  if from is some(second) { command.add(" --from {arena.tip_off + 1s * second}") }
+  if until is some(second) { command.add(" --until {arena.tip_off + 1s * second}") }
+  command
+}
+
+test "a run that starts late reports the play that it missed" {
+  at_the_game(() => {
+    Peers.length = 132
+    Peers.backup = Encoder {}
+    wait(86s)
+    run = run_command(scheduled(0, none))
+    expect run.exit_code == 1 and audit_reports(run) == "not_listed 0-24, main 24-132"
+  })
+}
+
+test "a mark before the window counts, though the run that saw it had nothing to report" {
+  at_the_game(() => {
+    Peers.length = 132
+    Peers.main.marks = [(6, "CUE-OUT:102")]
+    first = start_command(scheduled(90, none))
+    wait(30s)
+    first.signal(each(:int, :kill))
+    _ = first.wait_for_exit(1s)
+    expect read_file("game/timeline.json") is none
+
+    wait(48s)  // The mark slides off.
+    run = run_command(scheduled(90, none))
+    expect run.exit_code == 0 and audit_reports(run) == "break 90-108, main 108-132"
+    expect Peers.fetched.all(request => request.1 >= 108)
+  })
+}
+
+test "Ctrl-C doesn't make the rest of the window a gap, and the same command carries on" {
+  set_time_limit(120s)
+  at_the_game(() => {
+    Peers.length = 600
+    Peers.backup = Encoder {}
+    first = start_command(scheduled(0, 600))
+    wait(34s)
+    expect audit().ends_with("-30")  // These are the reports that are saved on the way.
+    first.signal(:int)
+    expect first.wait_for_exit(1s) == 130 and first.stdout().contains("interrupted")
+    expect audit() == "main 0-30"
+
+    second = start_command(scheduled(0, 600))
+    expect second.wait_for_exit(10m) == 0 and audit() == "main 0-600"
+  })
+}
+
 // ## Restarts
 
 test "a server's numbering may restart, even after it has ended its list" {

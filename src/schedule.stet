@@ -56,9 +56,13 @@ pub type Schedule {
   }
   claim every moment: Int {
     if covers(@complete_on_main.spans, moment) {
-      is_saved_at(@catalog.main.segments, moment) or covers(@breaks.spans, moment)
+      is_saved_at(@catalog.main.segments, moment)
+        or covers(@breaks.spans, moment)
+        or not @window.has(moment)
     }
   }
+
+  claim every method except [feed] { @window == old @window }
 
   // A noted segment stays noted, and only `note_saved` can call one saved.
   claim every method except [feed] {
@@ -244,7 +248,7 @@ pub fn Schedule.note_list(
 
   @review_downloads(source, addresses, asked_at)
   @breaks = breaks.find(@catalog)
-  @complete_on_main = splice.complete_on_main(@catalog, @breaks)
+  @complete_on_main = splice.complete_on_main(@catalog, @window.unwanted(@breaks))
   newly_ignored
 }
 
@@ -311,10 +315,12 @@ fn Schedule.review_downloads(
 
 pub fn Schedule.note_poll_failed(edit self, source: Source) { @feed(source).is_failing = true }
 
-// Each moment of the segment is a commercial, or is saved from this server or the main one.
-spec fn is_needless(catalog: Catalog, source: Source, span: Span) -> Bool {
+// Each moment of the segment is outside the window, is a commercial, or is saved from this server
+// or the main one.
+spec fn is_needless(catalog: Catalog, window: Window, source: Source, span: Span) -> Bool {
   every moment in span.start..span.end {
-    breaks.may_omit(catalog, moment)
+    not window.has(moment)
+      or breaks.may_omit(catalog, moment)
       or is_saved_at(catalog.main.segments, moment)
       or is_saved_at(catalog.track(source).segments, moment)
   }
@@ -328,6 +334,10 @@ spec fn Schedule.is_pending(self, source: Source, span: Span, offer: Offer, now:
     or (source is :backup and not @main.is_failing and now < offer.held_until)
 }
 
+spec fn Schedule.has_play(self, span: Span) -> Bool {
+  any moment in span.start..span.end { @window.has(moment) and not covers(@breaks.spans, moment) }
+}
+
 // Hands out the segment that's nearest expiry, of those that are wanted from this server now. But
 // while its downloads are failing, they take turns, or a few that hang could keep every task busy.
 pub fn Schedule.start_job(edit self, source: Source, now: Duration) -> Job? {
@@ -335,10 +345,13 @@ pub fn Schedule.start_job(edit self, source: Source, now: Duration) -> Job? {
     job.source == source and @feed(source).offers.get(job.span)?.address == job.address
   }
 
+  // Nothing is fetched unless it has a moment in the window that isn't known to be a break.
+  claim if result is some(job) { @has_play(job.span) }
+
   // While a server's list can be read, none of its segments is passed over without a reason.
   claim if result is none and not @feed(source).is_failing {
     every span, offer in @feed(source).offers {
-      is_needless(@catalog, source, span) or @is_pending(source, span, offer, now)
+      is_needless(@catalog, @window, source, span) or @is_pending(source, span, offer, now)
     }
   }
 
@@ -374,9 +387,11 @@ fn Schedule.next_job(self, source: Source, now: Duration) -> Job? {
 }
 
 fn Schedule.is_wanted(self, source: Source, span: Span) -> Bool {
-  claim result or is_needless(@catalog, source, span)
+  claim result or is_needless(@catalog, @window, source, span)
+  claim not result or @has_play(span)
 
-  if @catalog.track(source).is_saved(span) or @breaks.has_all(span) { return false }
+  in_window = @window.clip(span) else return false
+  if @catalog.track(source).is_saved(span) or @breaks.has_all(in_window) { return false }
   source is :main or not @complete_on_main.has_all(span)
 }
 
@@ -415,7 +430,7 @@ fn Feed.take_download(edit self, job: Job) -> Download {
 
 spec fn Schedule.is_finished_with(self, source: Source) -> Bool {
   @feed(source).downloads.is_empty()
-    and every span, _ in @feed(source).offers { is_needless(@catalog, source, span) }
+    and every span, _ in @feed(source).offers { is_needless(@catalog, @window, source, span) }
 }
 
 // One list's end isn't the broadcast's, because an encoder also ends its list when it restarts.

@@ -1,4 +1,4 @@
-import ./samples { seconds }
+import ./samples { seconds, window_of }
 
 // A list of six-second segments, whose addresses count up from `first_number`.
 fn listing(start: Int, end: Int, first_number: Int = 0) -> Playlist {
@@ -274,4 +274,32 @@ test "a download stands once a later list has vouched for it" {
   schedule.poll(:main, listing(12, 18), 2s)
   expect schedule.catalog.main.is_saved(seconds(0, 6))
   expect schedule.drain(:main, 2s) == [12]
+}
+
+// ## A window
+
+test "only segments with play in the window are fetched" {
+  (from, until, starts) =
+    each((15, 45, [12, 18, 24, 30, 36, 42]), (12, 48, [12, 18, 24, 30, 36, 42]))
+  var schedule = Schedule(Catalog {}, window_of(from, until))
+  source = each(Source.all)
+  schedule.poll(source, listing(0, 60), 0s)
+  expect schedule.drain(source, 15s) == starts
+}
+
+test "a segment isn't fetched for play that's outside the window, though the rest is a break" {
+  var schedule = Schedule(Catalog {}, window_of(4, none))
+  marked = Item { span: seconds(3, 12), address: "0.ts", cue: :in_break(9000) }
+  schedule.poll(:backup, Playlist { items: [marked] }, 0s)
+  schedule.poll(:main, listing(0, 18), 0s)
+  expect schedule.drain(:main, 0s) == [12]
+}
+
+test "the backup isn't fetched for a hole that's outside the window" {
+  var schedule = Schedule(Catalog {}, window_of(6, none))
+  long = Playlist { items: [Item { span: seconds(0, 12), address: "0.ts" }] }
+  schedule.poll(:main, listing(0, 12), 0s)
+  expect schedule.drain(:main, 0s) == [6]
+  schedule.poll(:backup, long, 1s)
+  expect schedule.drain(:backup, 1m).is_empty()
 }
