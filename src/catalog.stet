@@ -402,6 +402,12 @@ fn Track.extent(self, window: Window = Window {}) -> Span? {
 // Returns the end of the last segment that isn't ignored.
 pub fn Track.last_end(self) -> Millis? { @segments.last()?.span.end }
 
+// Counts the segments, ignored or not, that start before the window closes.
+pub fn Track.count_before_close(self, window: Window) -> Int {
+  @segments.count(each => not window.closes_by(each.span.start))
+    + @ignored.count(each => not window.closes_by(each.span.start))
+}
+
 pub fn Track.boundaries(self) -> List<Millis> {
   claim every segment in @segments {
     result.has(segment.span.start) and result.has(segment.span.end)

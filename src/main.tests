@@ -845,6 +845,58 @@ test "Ctrl-C doesn't make the rest of the window a gap, and the same command car
   })
 }
 
+fn endless_game() {
+  Peers.length = 100_000
+  Peers.backup = Encoder {}
+}
+
+test "a channel that never ends is recorded for its window, and then left" {
+  at_the_game(() => {
+    endless_game()
+    process = start_command(scheduled(15, 45))
+    wait(48s)
+    expect process.wait_for_exit(3s) == 0 and process.stdout().ends_with("The broadcast ended.\n")
+    expect audit() == "main 12-48"
+    expect Peers.fetched.all(request => 12 <= request.1 < 48)
+  })
+}
+
+test "one dead server keeps the run going past its window only until --patience runs out" {
+  at_the_game(() => {
+    endless_game()
+    process = start_command(scheduled(15, 45, patience: "30s"))
+    set_peer("backup", each(scenarios.PeerResponse.down, :stall))
+    wait(77s)
+    expect process.stdout() == ""
+    expect process.wait_for_exit(3s) == 0 and process.stdout().ends_with("The broadcast ended.\n")
+    expect audit() == "main 12-48" and fetched_from("main") == sixes(12, 48)
+  })
+}
+
+test "lists that end before --until may begin again" {
+  at_the_game(() => {
+    Peers.length = 30
+    Peers.backup = Encoder {}
+    process = start_command(scheduled(none, 90))
+    wait(41.5s)
+    Peers.length = 100_000
+    Peers.main = Encoder { first_start: 36 }
+    Peers.backup = Peers.main
+    expect process.wait_for_exit(1m) == 1
+    expect audit() == "main 0-30, not_listed 30-36, main 36-90"
+  })
+}
+
+test "a window is extended by running again" {
+  at_the_game(() => {
+    endless_game()
+    wait(48s)
+    expect run_command(scheduled(none, 30)).exit_code == 0 and audit() == "main 0-30"
+    expect run_command(scheduled(none, 90)).exit_code == 0 and audit() == "main 0-90"
+    expect fetched_from("main").sorted() == sixes(0, 90)
+  })
+}
+
 // ## Restarts
 
 test "a server's numbering may restart, even after it has ended its list" {

@@ -37,7 +37,7 @@ type Feed {
   downloads: List<Download> = [],
   is_failing: Bool = false,
   last_download_failed: Bool = false,
-  has_ended: Bool = false,
+  is_finished: Bool = false,  // Its latest list goes as far as the recording has to.
 }
 
 pub type Schedule {
@@ -175,6 +175,15 @@ pub fn Schedule.note_list(
     }
   }
 
+  // With `until`, a list is finished only if it has a segment that's noted as reaching that time.
+  claim if @window.until is some(until) and @feed(source).is_finished {
+    any item in list.items {
+      not item.is_too_long
+        and @catalog.track(source).segments
+          .any(segment => is_near(segment.span, item.span) and until <= segment.span.end)
+    }
+  }
+
   claim identical(@feed(source.other()), (old self).feed(source.other()))
   claim @breaks == breaks.find(@catalog)
   claim takes_back_only(
@@ -188,7 +197,7 @@ pub fn Schedule.note_list(
   @breaks = Cover.of([])
   @complete_on_main = Cover.of([])
 
-  known_before = @catalog.track(source).segments.size
+  known_before = @catalog.track(source).count_before_close(@window)
   ignored_before = @catalog.track(source).ignored.size
   items = list.items.sorted_by(item => item.span.start)
   placed = @catalog.add_all(source, items)
@@ -236,15 +245,20 @@ pub fn Schedule.note_list(
     }
   }
 
+  list_end = placed.filter_map(span => span?.end).max()
   edit feed = @feed(source)
   feed.offers = offers
   feed.is_failing = false
-  feed.has_ended = list.has_ended
+  feed.is_finished = if @window.until is none {
+    list.has_ended
+  } else {
+    // A list that ends sooner may be an encoder that's restarting.
+    list_end is some(end) and @window.closes_by(end)
+  }
+
   if list.has_ended { @catalog.note_list_ended(source) }
   newly_ignored = copy @catalog.track(source).ignored[ignored_before..]
-  if @catalog.track(source).segments.size > known_before or not newly_ignored.is_empty() {
-    @last_progress = now
-  }
+  if @catalog.track(source).count_before_close(@window) > known_before { @last_progress = now }
 
   @review_downloads(source, addresses, asked_at)
   @breaks = breaks.find(@catalog)
@@ -428,7 +442,7 @@ fn Feed.take_download(edit self, job: Job) -> Download {
   @downloads.swap_remove(at)
 }
 
-spec fn Schedule.is_finished_with(self, source: Source) -> Bool {
+spec fn Schedule.is_done_with(self, source: Source) -> Bool {
   @feed(source).downloads.is_empty()
     and every span, _ in @feed(source).offers { is_needless(@catalog, @window, source, span) }
 }
@@ -437,13 +451,13 @@ spec fn Schedule.is_finished_with(self, source: Source) -> Bool {
 pub fn Schedule.status(self, now: Duration, patience: Duration) -> Status {
   // It takes a minute without progress to give up on a server whose list can be read.
   claim if result is not :recording and now - @last_progress < 1m {
-    every source: Source { @feed(source).is_failing or @is_finished_with(source) }
+    every source: Source { @feed(source).is_failing or @is_done_with(source) }
   }
 
   claim if now - @last_progress >= max(patience, 1m) { result is not :recording }
 
   quiet_for = now - @last_progress
-  if @main.has_ended and @backup.has_ended {
+  if @main.is_finished and @backup.is_finished {
     is_done = not @has_work(:main) and not @has_work(:backup)
     return if is_done or quiet_for >= last_call { :ended } else { :recording }
   }

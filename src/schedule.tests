@@ -303,3 +303,52 @@ test "the backup isn't fetched for a hole that's outside the window" {
   schedule.poll(:backup, long, 1s)
   expect schedule.drain(:backup, 1m).is_empty()
 }
+
+test "the recording ends once both latest lists reach the window's end, and nothing is left" {
+  var schedule = Schedule(Catalog {}, window_of(none, 12))
+  schedule.poll(:main, listing(0, 12), 0s)
+  _ = schedule.drain(:main, 0s)
+  schedule.poll(:main, listing(0, 12), 1s)
+  schedule.poll(:backup, each(listing(0, 6), ended(listing(0, 6))), 1s)
+  expect schedule.status(2m, 10m) == :recording
+
+  schedule.poll(:backup, each(listing(0, 12), listing(18, 24)), 2m)
+  expect schedule.status(2m, 10m) == :ended
+  schedule.poll(:backup, listing(0, 0), 2m)
+  expect schedule.status(2m, 10m) == :recording
+}
+
+test "a failing segment has its last minute, however much is listed after the window" {
+  var schedule = Schedule(Catalog {}, window_of(none, 12))
+  for source in Source.all { schedule.poll(source, listing(0, 12), 0s) }
+  _ = schedule.note_job_failed(schedule.must_start(:main, 0s), 0s)
+
+  var later = listing(0, 60)
+  later.items.push(Item { span: seconds(12, 20), address: "overlapping.ts" })
+  for source in Source.all { schedule.poll(source, later, 50s) }
+  expect schedule.status(59s, 1s) == :recording
+  expect schedule.status(1m, 10m) == :ended
+}
+
+test "an ignored segment doesn't reach the window's end" {
+  var schedule = Schedule(Catalog {}, window_of(none, 15)), list = listing(0, 12)
+  list.items.push(
+    each(
+      Item { span: seconds(10, 16), address: "2.ts" },
+      Item { span: seconds(12, 72), address: "2.ts", is_too_long: true },
+    )
+  )
+  for source in Source.all { schedule.poll(source, list, 0s) }
+  expect schedule.status(9m, 10m) == :recording
+  expect schedule.status(10m, 10m) == :went_silent
+}
+
+test "a segment whose date has drifted reaches the window's end only as it was noted" {
+  var schedule = Schedule(Catalog {}, Window { until: 6050 })
+  drifted = Playlist { items: [Item { span: Span { start: 80, end: 6080 }, address: "0.ts" }] }
+  for source in Source.all {
+    for list in [listing(0, 6), drifted] { schedule.poll(source, list, 0s) }
+  }
+
+  expect schedule.status(9m, 10m) == :recording
+}
