@@ -897,6 +897,57 @@ test "a window is extended by running again" {
   })
 }
 
+fn waiting_lines(stderr: Str) -> List<Text> {
+  stderr.lines().filter(line => line.contains("waiting")).map(line => "{line}")
+}
+
+test "a run that starts early says so once, and waits for its servers" {
+  at_the_game(() => {
+    Peers.length = 100_000
+    Peers.main = Encoder { first_start: 30 }
+    Peers.backup = Peers.main
+    process = start_command(scheduled(30, 60, patience: "10s"))
+    for name in ["main", "backup"] { set_peer(name, :status(404)) }
+    wait(36s)
+    for name in ["main", "backup"] { set_peer(name, :ok) }
+    expect process.wait_for_exit(1m) == 0 and audit() == "main 30-60"
+    expect waiting_lines(process.stderr())
+      == ["unbroken: waiting for --from, which is 2027-03-01T09:00:30.000Z"]
+  })
+}
+
+test "--patience runs from --from, or from the start if that's later" {
+  at_the_game(() => {
+    (from, gives_up_at) = each((30, 40s), (0, 10s), (-30, 10s))
+    process = start_command(scheduled(from, 60, patience: "10s"))
+    take_servers_down()
+    wait(gives_up_at - 100ms)
+    expect process.stdout() == ""
+    expect process.wait_for_exit(3s) == 1 and audit() == "not_listed {from}-60"
+    expect waiting_lines(process.stderr()).size == if from > 0 { 1 } else { 0 }
+  })
+}
+
+test "an earlier game that has ended is neither recorded nor taken for this one's end" {
+  at_the_game(() => {
+    Peers.length = 60
+    Peers.main = Encoder { first_start: 30 }
+    Peers.backup = Peers.main
+    process = start_command(scheduled(30, none, patience: "10s"))
+    earlier = dated_segment((arena.tip_off - each(24h, -24s)).seconds(), 6, "0.ts")
+    for name in ["main", "backup"] {
+      set_peer_behavior(name, Behavior {
+        response: :status(200),
+        body: "#EXTM3U\n{earlier}#EXT-X-ENDLIST\n",
+      })
+    }
+
+    wait(36s)
+    for name in ["main", "backup"] { set_peer(name, :ok) }
+    expect process.wait_for_exit(28s) == 0 and audit() == "main 30-60"
+  })
+}
+
 // ## Restarts
 
 test "a server's numbering may restart, even after it has ended its list" {

@@ -6,7 +6,7 @@ import ./folder { Folder }
 import ./reports { Status }
 import ./schedule { Job, Schedule }
 import ./server { Server }
-import ./spans { date_text }
+import ./spans { Millis, date_text }
 import ./window { Window }
 
 const poll_interval = 1s
@@ -54,11 +54,24 @@ pub fn Recorder.run(self, take catalog: Catalog) -> (Catalog, Status) {
 
 fn Recorder.now(self) -> Duration { Clock.monotonic() - @started }
 
+// Returns the window's start, if this machine's clock hasn't reached it.
+fn Recorder.awaited_start(self) -> Millis? {
+  from = try @window.from
+  if Clock.now().ms() < from { from } else { none }
+}
+
 // Keeps the reports up to date until the recording is over.
 fn Recorder.watch(self) -> Status {
-  var next_save = save_interval
+  var next_save = save_interval, opened_at: Duration? = 0s
+  if @awaited_start() is some(from) {
+    log("waiting for --from, which is {date_text(from)}")
+    opened_at = none
+  }
+
   while tasks.sleep(poll_interval) is :woke {
-    status = Plan.status(@now(), @patience)
+    // The clock is read each time, since it may be set, or the machine may sleep, during the wait.
+    if opened_at is none and @awaited_start() is none { opened_at = @now() }
+    status = Plan.status(@now(), @patience, opened_at)
     if status is not :recording { return status }
     if @now() < next_save { continue }
 

@@ -184,6 +184,14 @@ pub fn Schedule.note_list(
     }
   }
 
+  // Otherwise it must have ended, and its server must have got past any `from`.
+  claim if @window.until is none and @feed(source).is_finished {
+    list.has_ended
+      and if @window.from is some(from) {
+        @catalog.track(source).segments.any(segment => from < segment.span.end)
+      }
+  }
+
   claim identical(@feed(source.other()), (old self).feed(source.other()))
   claim @breaks == breaks.find(@catalog)
   claim takes_back_only(
@@ -246,17 +254,23 @@ pub fn Schedule.note_list(
   }
 
   list_end = placed.filter_map(span => span?.end).max()
+  track_end = @catalog.track(source).last_end()
+  may_be_earlier_game = @window.opens_after(list_end else track_end)
   edit feed = @feed(source)
   feed.offers = offers
   feed.is_failing = false
   feed.is_finished = if @window.until is none {
-    list.has_ended
+    list.has_ended and not may_be_earlier_game
   } else {
     // A list that ends sooner may be an encoder that's restarting.
     list_end is some(end) and @window.closes_by(end)
   }
 
-  if list.has_ended { @catalog.note_list_ended(source) }
+  // An earlier game's end is kept for a wider window, unless its server has listed something since.
+  if list.has_ended and (not may_be_earlier_game or list_end == track_end) {
+    @catalog.note_list_ended(source)
+  }
+
   newly_ignored = copy @catalog.track(source).ignored[ignored_before..]
   if @catalog.track(source).count_before_close(@window) > known_before { @last_progress = now }
 
@@ -448,19 +462,35 @@ spec fn Schedule.is_done_with(self, source: Source) -> Bool {
 }
 
 // One list's end isn't the broadcast's, because an encoder also ends its list when it restarts.
-pub fn Schedule.status(self, now: Duration, patience: Duration) -> Status {
+// `opened_at` is when this machine's clock reached the window, or none if it hasn't yet.
+pub fn Schedule.status(
+  self,
+  now: Duration,
+  patience: Duration,
+  opened_at: Duration? = 0s,
+) -> Status {
   // It takes a minute without progress to give up on a server whose list can be read.
   claim if result is not :recording and now - @last_progress < 1m {
     every source: Source { @feed(source).is_failing or @is_done_with(source) }
   }
 
-  claim if now - @last_progress >= max(patience, 1m) { result is not :recording }
+  // Unless both lists are finished, it waits out its patience, which starts no sooner than the
+  // window.
+  spec has_waited = opened_at is some(opening) and now - opening >= patience
+  claim if result is not :recording {
+    (@main.is_finished and @backup.is_finished) or (has_waited and now - @last_progress >= patience)
+  }
+
+  claim if has_waited and now - @last_progress >= max(patience, 1m) { result is not :recording }
 
   quiet_for = now - @last_progress
   if @main.is_finished and @backup.is_finished {
     is_done = not @has_work(:main) and not @has_work(:backup)
     return if is_done or quiet_for >= last_call { :ended } else { :recording }
   }
+
+  opened = opened_at else return :recording
+  if now - opened < patience { return :recording }
 
   // However short the patience, it isn't silence while a server has something left to fetch.
   is_busy = Source.all.any(source => not @feed(source).is_failing and @has_work(source))

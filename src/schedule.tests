@@ -352,3 +352,41 @@ test "a segment whose date has drifted reaches the window's end only as it was n
 
   expect schedule.status(9m, 10m) == :recording
 }
+
+test "patience doesn't run until the window opens, but finished lists needn't wait for it" {
+  var schedule = Schedule(Catalog {}, window_of(6, 12))
+  expect schedule.status(5h, 10m, opened_at: none) == :recording
+  expect schedule.status(5h + 9m, 10m, opened_at: 5h) == :recording
+  expect schedule.status(5h + 10m, 10m, opened_at: 5h) == :went_silent
+
+  for source in Source.all { schedule.poll(source, listing(12, 18), 0s) }
+  expect schedule.status(1s, 10m, opened_at: none) == :ended
+}
+
+test "a list that ends by the time the window opens isn't the end, except of a wider window" {
+  var schedule = Schedule(Catalog {}, window_of(12, none))
+  list = ended(each(listing(0, 12), listing(0, 0)))
+  for source in Source.all { schedule.poll(source, list, 0s) }
+  expect schedule.status(9m, 10m) == :recording
+  expect schedule.status(10m, 10m) == :went_silent
+  expect schedule.snapshot().reaches_the_end(Window {}) == not list.items.is_empty()
+}
+
+test "an earlier game's list doesn't end this game by coming back" {
+  var schedule = Schedule(Catalog {}, window_of(12, none))
+  for source in Source.all {
+    for list in [listing(12, 24), ended(listing(0, 12))] { schedule.poll(source, list, 0s) }
+  }
+
+  expect schedule.status(9m, 10m) == :recording
+  expect schedule.status(10m, 10m) == :went_silent
+}
+
+test "a list that's emptied as it ends is the end, if its server got into the window" {
+  var schedule = Schedule(Catalog {}, window_of(12, none))
+  for source in Source.all {
+    for list in [listing(12, 24), ended(listing(0, 0))] { schedule.poll(source, list, 0s) }
+  }
+
+  expect schedule.status(1s, 10m) == :ended
+}

@@ -13,8 +13,11 @@ pub spec fn Window.has(self, moment: Int) -> Bool {
   (@from else time.min_millis) <= moment < (@until else time.max_millis)
 }
 
-// Says whether something that ends at this moment is over by the time that the window opens.
-pub fn Window.opens_after(self, end: Millis) -> Bool { @from is some(from) and end <= from }
+// Says whether something that ends at this moment is over by the time that the window opens. If its
+// end isn't known, it may be.
+pub fn Window.opens_after(self, end: Millis?) -> Bool {
+  @from is some(from) and (end else from) <= from
+}
 
 // Says whether the window has closed by this moment.
 pub fn Window.closes_by(self, moment: Millis) -> Bool { @until is some(until) and until <= moment }
