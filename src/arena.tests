@@ -106,7 +106,7 @@ fn Arena.list_text(self, encoder: Encoder, starts: [Int], now: Int) -> Text {
 }
 
 // The timeline of a recorder that has fetched every segment that can be fetched.
-pub fn Arena.best_timeline(self) -> Timeline {
+pub fn Arena.best_timeline(self, window: Window = Window {}) -> Timeline {
   var known = Catalog {}
   for (source, encoder) in [(Source.main, @main), (Source.backup, @backup)] {
     starts = Encoder { ..encoder, window: @length }.listed(@length)
@@ -117,7 +117,7 @@ pub fn Arena.best_timeline(self) -> Timeline {
     }
   }
 
-  Timeline.of(known, Window {}, is_final: true) else panic("something is listed")
+  Timeline.of(known, window, is_final: true) else panic("something is listed")
 }
 
 pub fn arguments() -> Text {

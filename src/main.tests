@@ -9,6 +9,7 @@ import ./arena { Arena, Encoder, arguments, audit }
 import ./catalog { Source }
 import ./playlist
 import ./spans { Span, date_text }
+import ./window { Window }
 
 with scenarios
 with Peers = Arena {}
@@ -1126,6 +1127,74 @@ test "whatever each server loses or marks, fetching everything would leave no le
     least = Peers.best_timeline().totals().gap_ms
     expect run.stdout.contains("Gaps      {clock(least / 1000)}")
     expect run.exit_code == if least == 0 { 0 } else { 1 }
+  })
+}
+
+type Opening = Int where 0 <= it <= 30  // seconds into the game
+type Lasting = Int where 1 <= it <= 20  // seconds
+
+test "whatever the window, it's all accounted for, with no more gap than fetching everything" (
+  first: Quirks,
+  second: Quirks,
+  from: Opening,
+  lasting: Lasting,
+) {
+  set_time_limit(120s)
+  at_the_game(() => {
+    Peers.length = 40
+    Peers.main = first.encoder()
+    Peers.backup = second.encoder()
+    until = from + lasting
+    run = run_command(scheduled(from, until, patience: "10s"))
+    _ = audit_reports(run)
+
+    origin = arena.tip_off.ms()
+    (start, end) = (origin + from * 1000, origin + until * 1000)
+    saved = json.decode<reports.TimelineFile>(read_file("game/timeline.json") else "")
+    expect saved.start <= date_text(start) and date_text(end) <= saved.end
+    for row in saved.entries {
+      row_start = (time.parse(row.start) else panic("it's a date")).ms()
+      row_end = row_start + row.duration_ms
+      expect row_start < end and start < row_end
+      expect row.kind == "recorded" or (start <= row_start and row_end <= end)
+    }
+
+    for (name, at) in Peers.fetched {
+      expect at < until and from < at + (if name == "main" { first } else { second }).segment_length
+    }
+
+    least = Peers.best_timeline(Window { from: start, until: end }).totals().gap_ms
+    expect saved.gap_ms == least and run.exit_code == if least == 0 { 0 } else { 1 }
+  })
+}
+
+fn saved_files() -> List<Text?> {
+  ["catalog.json", "timeline.json", "gaps.txt", "recording.m3u8"].map(
+    name => read_file("game/{name}")
+  )
+}
+
+test "narrowing the window and widening it again loses nothing, with or without the servers" (
+  first: Quirks,
+  second: Quirks,
+  from: Opening?,
+  lasting: Lasting?,
+  has_servers: Bool,
+) {
+  set_time_limit(120s)
+  at_the_game(() => {
+    Peers.length = 40
+    Peers.main = first.encoder()
+    Peers.backup = second.encoder()
+    whole = run_command(arguments())
+    before = saved_files()
+
+    if not has_servers { take_servers_down() }
+    _ = run_command(scheduled(from, lasting.map(length => (from else 0) + length), patience: "1s"))
+    again = run_without_servers("")
+    expect again.stdout == whole.stdout and again.exit_code == whole.exit_code
+    expect saved_files() == before
+    _ = audit()
   })
 }
 
