@@ -35,23 +35,30 @@ class Handler(http.server.BaseHTTPRequestHandler):
         pass
 
 
-def record(main_handler, backup_handler, timeout):
+def record(main_handler, backup_handler, timeout, options=()):
     """Runs the program against two servers, and returns its exit code."""
-    command = [os.environ["PROGRAM"], "--out", "game"]
-    for offset, (name, handler) in enumerate([("main", main_handler), ("backup", backup_handler)]):
+    for offset, handler in enumerate([main_handler, backup_handler]):
         port = int(os.environ["PORT"]) + offset
         server = http.server.ThreadingHTTPServer(("127.0.0.1", port), handler)
         threading.Thread(target=server.serve_forever, daemon=True).start()
+    return run(timeout, options)
+
+
+def run(timeout, options=()):
+    """Runs the program against the servers that `record` started, and returns its exit code."""
+    command = [os.environ["PROGRAM"], "--out", "game", *options]
+    for offset, name in enumerate(["main", "backup"]):
+        port = int(os.environ["PORT"]) + offset
         command += [f"--{name}", f"http://127.0.0.1:{port}/list.m3u8?key=1"]
     return subprocess.run(command, timeout=timeout).returncode
 
 
-def audit(size=0):
+def audit(size=0, start=0):
     """Checks the timeline against the files, and returns its runs as [label, start, end]."""
     with open("game/timeline.json") as file:
         timeline = json.load(file)
 
-    runs, reached, totals = [], 0, {"recorded": 0, "break": 0, "gap": 0}
+    runs, reached, totals = [], start, {"recorded": 0, "break": 0, "gap": 0}
     for entry in timeline["entries"]:
         assert entry["start"] == date(reached).replace("+00:00", "Z"), entry
         length = entry["duration_ms"]
@@ -67,5 +74,5 @@ def audit(size=0):
         totals[entry["kind"]] += length
 
     assert list(totals.values()) == [timeline[f"{k}_ms"] for k in ("recorded", "omitted", "gap")]
-    assert reached == timeline["broadcast_ms"]
+    assert reached - start == timeline["broadcast_ms"]
     return runs

@@ -1,10 +1,11 @@
 #!/usr/bin/env python3
 # Records a five-hour game, all listed at once: 9,000 segments on the main server and 6,000 on the
-# backup. Every ten minutes has a break, a hole that the backup fills, and one that it can't.
+# backup. Every ten minutes has a break, a hole that the backup fills, and one that it can't. It's
+# then trimmed, and widened again.
 import sys
 
 sys.dont_write_bytecode = True
-from stage import Handler, audit, date, footage, record
+from stage import Handler, audit, date, footage, record, run
 
 GAME_MS, PERIOD = 5 * 3_600_000, 600_000
 CUES = {480_000: "#EXT-X-CUE-OUT:120"}
@@ -32,8 +33,17 @@ assert record(main, backup, timeout=300) == 1
 
 pattern = [("main", 0, 60), ("backup", 60, 66), ("main", 66, 120), ("gap", 120, 126)]
 pattern += [("main", 126, 480), ("break", 480, 600)]
-assert audit() == [
+whole = [
     [label, base + start * 1000, base + end * 1000]
     for base in range(0, GAME_MS, PERIOD)
     for label, start, end in pattern
 ]
+assert audit() == whole
+
+# The window opens in the first break, and closes in the middle of a segment.
+assert run(300, ["--from", date(500_500), "--until", date(GAME_MS - PERIOD + 31_000)]) == 1
+last = ["main", GAME_MS - PERIOD, GAME_MS - PERIOD + 32_000]
+assert audit(start=500_500) == [["break", 500_500, PERIOD]] + whole[6:-6] + [last]
+
+assert run(300) == 1
+assert audit() == whole
