@@ -1,7 +1,7 @@
 // Every segment that each server has listed so far, placed on the broadcast's clock.
 import json { Json }
 import ./playlist { Cue, Item }
-import ./spans { Millis, Span, max_drift_ms }
+import ./spans { Millis, Span, covers, max_drift_ms }
 import ./window { Window }
 
 // Two servers that cut at the same frame may still round its time this differently.
@@ -157,6 +157,8 @@ pub fn Catalog.extent(self, window: Window = Window {}) -> Span? {
 }
 
 pub fn Catalog.note_list_ended(edit self, source: Source) {
+  claim @main == old @main and @backup == old @backup
+
   end = @track(source).extent()?.end else return
   @declared_end = max(end, @declared_end else end)
 }
@@ -288,7 +290,9 @@ pub fn Catalog.add_all(edit self, source: Source, items: [Item]) -> List<Span?> 
   claim result.size == items.size
   claim every at, item in items {
     if result[at] is some(span) {
-      is_near(span, item.span) and has_marked(@track(source).segments, span, item.cue)
+      is_near(span, item.span)
+        and has_marked(@track(source).segments, span, item.cue)
+        and not item.is_too_long
     } else {
       may_ignore(@track(source).segments, item)
     }
@@ -392,7 +396,15 @@ fn Track.extent(self, window: Window = Window {}) -> Span? {
   }
 
   var whole: Span? = none
-  for span in @segments.map(each => each.span) + @ignored.map(each => each.span) {
+  listed = @segments.map(each => each.span) + @ignored.map(each => each.span)
+  prove every moment: Int { @lists(moment) == covers(listed, moment) }
+  for at, span in listed {
+    invariant every moment: Int {
+      if window.has(moment) and covers(listed[..at], moment) {
+        whole is some(so_far) and so_far.has(moment)
+      }
+    }
+
     if window.clip(span) is some(kept) { whole = kept.widened_to(whole) }
   }
 

@@ -144,6 +144,13 @@ spec fn takes_back_only(downloads: [Download], before: [Segment], after: [Segmen
   }
 }
 
+// The listed segment is noted, and its noted end is later than this moment.
+spec fn is_noted_past(segments: [Segment], item: Item, moment: Int) -> Bool {
+  not item.is_too_long and any segment in segments {
+    is_near(segment.span, item.span) and moment < segment.span.end
+  }
+}
+
 // The list was asked for at `asked_at`, so it may be as old as that. Returns the segments that are
 // ignored for the first time.
 pub fn Schedule.note_list(
@@ -178,17 +185,16 @@ pub fn Schedule.note_list(
   // With `until`, a list is finished only if it has a segment that's noted as reaching that time.
   claim if @window.until is some(until) and @feed(source).is_finished {
     any item in list.items {
-      not item.is_too_long
-        and @catalog.track(source).segments
-          .any(segment => is_near(segment.span, item.span) and until <= segment.span.end)
+      is_noted_past(@catalog.track(source).segments, item, until - 1)
     }
   }
 
-  // Otherwise it must have ended, and its server must have got past any `from`.
+  // Otherwise it must have ended, and unless it has no segment to go by, later than any `from`.
   claim if @window.until is none and @feed(source).is_finished {
     list.has_ended
       and if @window.from is some(from) {
-        @catalog.track(source).segments.any(segment => from < segment.span.end)
+        list.items.any(item => is_noted_past(@catalog.track(source).segments, item, from))
+          or list.items.all(item => may_ignore(@catalog.track(source).segments, item))
       }
   }
 
@@ -254,6 +260,16 @@ pub fn Schedule.note_list(
   }
 
   list_end = placed.filter_map(span => span?.end).max()
+  prove if list_end is some(end) {
+    any item in items {
+      is_noted_past(@catalog.track(source).segments, item, end - 1)
+    }
+  }
+
+  prove if list_end is none {
+    items.all(item => may_ignore(@catalog.track(source).segments, item))
+  }
+
   track_end = @catalog.track(source).last_end()
   may_be_earlier_game = @window.opens_after(list_end else track_end)
   edit feed = @feed(source)

@@ -4,6 +4,7 @@
 // change server inside a stretch, and can at either end, so each stretch is decided by itself.
 //
 // Callers count the time outside the window among the breaks, so "play" here is play inside it.
+import time
 import ./catalog { Catalog, Segment, Source, Track, is_in_order, is_listed_at, is_saved_at }
 import ./spans { Cover, Millis, Span, covers, uncovered_ms }
 

@@ -2,7 +2,7 @@
 import ./breaks
 import ./catalog { Catalog, Source, is_listed_at, is_saved_at }
 import ./spans { Cover, Millis, Span, covers }
-import ./splice { Pick, is_agreed, is_picked, is_sound_recording, lost_ms, one_server_supplies }
+import ./splice { Pick, is_picked, is_sound_recording, lost_ms, one_server_supplies }
 import ./window { Window }
 
 part proofs/timeline
@@ -95,10 +95,9 @@ spec fn has_true_causes(entries: [Entry], catalog: Catalog, commercials: [Span])
   }
 }
 
-// The timeline is the broadcast, and goes past an end of that only to keep a recorded segment
-// whole.
-spec fn Timeline.takes_in(self, broadcast: Span) -> Bool {
-  @start <= broadcast.start and broadcast.end <= @end and every entry in @entries {
+// Only a recorded segment goes past an end of the broadcast, and none is wholly outside it.
+spec fn keeps_to(entries: [Entry], broadcast: Span) -> Bool {
+  every entry in entries {
     if entry.fate is :recorded(_) {
       entry.span.start < broadcast.end and broadcast.start < entry.span.end
     } else {
@@ -112,7 +111,10 @@ pub fn Timeline.of(catalog: Catalog, window: Window, is_final: Bool) -> Timeline
   spec unwanted = window.unwanted(breaks.find(catalog)).spans
   claim (result is none) == catalog.has_no_broadcast(window, is_final)
   claim if result is some(made) {
-    catalog.broadcast(window, is_final) is some(whole) and made.takes_in(whole)
+    catalog.broadcast(window, is_final) is some(whole)
+      and made.start <= whole.start
+      and whole.end <= made.end
+      and keeps_to(made.entries, whole)
   }
 
   // A run that ends by itself accounts for all of its window, and none records what's outside it.
@@ -172,16 +174,25 @@ pub fn Timeline.of(catalog: Catalog, window: Window, is_final: Bool) -> Timeline
   }
 
   broadcast = try catalog.broadcast(window, is_final)
-  evidence = Evidence.of(catalog, window)
+  evidence = Evidence.of(catalog, window.unwanted(breaks.find(catalog)))
   picks = splice.choose(catalog, evidence.unwanted)
+  prove every pick in picks {
+    any moment in pick.span.start..pick.span.end {
+      window.has(moment) and catalog.lists(window, moment)
+    }
+  }
+
+  prove every pick in picks {
+    pick.span.start < broadcast.end and broadcast.start < pick.span.end
+  }
+
+  prove every moment in broadcast.start..broadcast.end { window.has(moment) }
   opening = broadcast.widened_to(picks.first()?.span).start
   var timeline = Timeline { start: opening, end: opening, entries: [] }
   for at, pick in picks {
     invariant timeline.start == opening and recorded(timeline.entries) == picks[..at]
-    invariant every moment: Int {
-      if omits(timeline.entries, moment) { covers(evidence.unwanted.spans, moment) }
-    }
-
+    invariant timeline.end == if at == 0 { opening } else { picks[at - 1].span.end }
+    invariant keeps_to(timeline.entries, broadcast)
     invariant evidence.explains(timeline.entries)
 
     timeline.explain_until(pick.span.start, evidence)
@@ -193,7 +204,10 @@ pub fn Timeline.of(catalog: Catalog, window: Window, is_final: Bool) -> Timeline
   spec commercials = evidence.unwanted.spans
   prove recorded(timeline.entries) == picks
   proof gaps_are_lost_play(timeline.entries, evidence, timeline.start, timeline.end)
-  prove is_agreed(catalog, timeline.start) and is_agreed(catalog, timeline.end)
+  prove every moment: Int {
+    if is_picked(picks, moment) { timeline.start <= moment < timeline.end }
+  }
+
   prove every start: Int, end: Int, moment: Int {
     if start <= moment < end and one_server_supplies(catalog, commercials, start, end) {
       not is_gap(timeline.entries, moment)
@@ -208,7 +222,7 @@ pub fn Timeline.of(catalog: Catalog, window: Window, is_final: Bool) -> Timeline
         <= lost_ms(other, commercials, timeline.start, timeline.end)
     }
   } by {
-    splice.none_loses_less(catalog, commercials, picks, other, timeline.start, timeline.end)
+    splice.none_loses_less_within(catalog, commercials, picks, other, timeline.start, timeline.end)
   }
 
   timeline
@@ -224,10 +238,11 @@ fn Timeline.explain_until(edit self, until: Millis, evidence: Evidence) {
   require @end <= until
   claim @start == old @start and @end == until
   claim recorded(@entries) == recorded(old @entries)
-  claim every moment: Int {
-    if omits(@entries, moment) {
-      omits(old @entries, moment) or covers(evidence.unwanted.spans, moment)
-    }
+  claim every entry in @entries {
+    (old @entries).has(entry)
+      or (entry.fate is not :recorded(_)
+        and old @end <= entry.span.start
+        and entry.span.end <= until)
   }
 
   claim if evidence.explains(old @entries) { evidence.explains(@entries) }
@@ -262,8 +277,8 @@ spec fn Evidence.explains(self, entries: [Entry]) -> Bool {
   }
 }
 
-fn Evidence.of(catalog: Catalog, window: Window) -> Evidence {
-  claim result.unwanted == window.unwanted(breaks.find(catalog))
+fn Evidence.of(catalog: Catalog, take unwanted: Cover) -> Evidence {
+  claim result.unwanted == old unwanted
   claim every moment: Int {
     covers(result.saved.spans, moment)
       == is_saved_at(catalog.main.segments + catalog.backup.segments, moment)
@@ -276,7 +291,7 @@ fn Evidence.of(catalog: Catalog, window: Window) -> Evidence {
 
   segments = catalog.main.segments + catalog.backup.segments
   Evidence {
-    unwanted: window.unwanted(breaks.find(catalog)),
+    unwanted,
     saved: Cover.of(segments.filter(segment => segment.is_saved).map(segment => segment.span)),
     listed: Cover.of(segments.map(segment => segment.span)),
   }

@@ -33,8 +33,10 @@ pub fn Window.clip(self, span: Span) -> Span? {
 
 // Returns the moments that aren't worth recording: the breaks, and all that's outside the window.
 pub fn Window.unwanted(self, breaks: Cover) -> Cover {
-  claim every moment in time.min_millis..time.max_millis {
-    covers(result.spans, moment) == (covers(breaks.spans, moment) or not @has(moment))
+  claim every moment: Int {
+    covers(result.spans, moment)
+      == (covers(breaks.spans, moment)
+        or (time.min_millis <= moment < time.max_millis and not @has(moment)))
   }
 
   var spans = copy breaks.spans

@@ -188,7 +188,7 @@ proof fn no_switch_inside(catalog: Catalog, picks: [Pick], start: Int, end: Int)
 }
 
 // Between neighboring agreed moments, `other` has to keep to one server, and `picks` matches both.
-pub proof fn none_loses_less(
+proof fn none_loses_less(
   catalog: Catalog,
   commercials: [Span],
   picks: [Pick],
@@ -219,4 +219,41 @@ pub proof fn none_loses_less(
     loses_no_less(catalog.main.segments, commercials, other, start, end)
     loses_no_less(catalog.backup.segments, commercials, other, start, end)
   }
+}
+
+// Where `picks` has none of the play, no recording loses more.
+proof fn none_loses_more(picks: [Pick], other: [Pick], commercials: [Span], start: Int, end: Int) {
+  decreases end - start
+  require every moment in start..end { not is_picked(picks, moment) }
+  claim lost_ms(other, commercials, start, end) <= lost_ms(picks, commercials, start, end)
+
+  if start < end { none_loses_more(picks, other, commercials, start, end - 1) }
+}
+
+// A window's edges needn't be agreed, but the first and last dates are. `picks` loses no more than
+// `other` between those, and has none of the play outside `start` and `end`.
+pub proof fn none_loses_less_within(
+  catalog: Catalog,
+  commercials: [Span],
+  picks: [Pick],
+  other: [Pick],
+  start: Int,
+  end: Int,
+) {
+  require is_sound_recording(catalog, other), time.min_millis <= start <= end <= time.max_millis
+  require every from: Int, to: Int {
+    if is_agreed(catalog, from) and is_agreed(catalog, to) {
+      matches_both(catalog, commercials, picks, from, to)
+    }
+  }
+
+  require every moment: Int {
+    if is_picked(picks, moment) { start <= moment < end }
+  }
+
+  claim lost_ms(picks, commercials, start, end) <= lost_ms(other, commercials, start, end)
+
+  none_loses_less(catalog, commercials, picks, other, time.min_millis, time.max_millis)
+  none_loses_more(picks, other, commercials, time.min_millis, start)
+  none_loses_more(picks, other, commercials, end, time.max_millis)
 }
