@@ -397,7 +397,6 @@ fn Track.extent(self, window: Window = Window {}) -> Span? {
 
   var whole: Span? = none
   listed = @segments.map(each => each.span) + @ignored.map(each => each.span)
-  prove every moment: Int { @lists(moment) == covers(listed, moment) }
   for at, span in listed {
     invariant every moment: Int {
       if window.has(moment) and covers(listed[..at], moment) {

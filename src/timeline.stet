@@ -204,9 +204,6 @@ pub fn Timeline.of(catalog: Catalog, window: Window, is_final: Bool) -> Timeline
   spec commercials = evidence.unwanted.spans
   prove recorded(timeline.entries) == picks
   proof gaps_are_lost_play(timeline.entries, evidence, timeline.start, timeline.end)
-  prove every moment: Int {
-    if is_picked(picks, moment) { timeline.start <= moment < timeline.end }
-  }
 
   prove every start: Int, end: Int, moment: Int {
     if start <= moment < end and one_server_supplies(catalog, commercials, start, end) {
@@ -251,6 +248,8 @@ fn Timeline.explain_until(edit self, until: Millis, evidence: Evidence) {
     fate = evidence.fate_at(@end)
     var edge = evidence.next_edge(@end, until)
     while edge < until and evidence.fate_at(edge) == fate {
+      // The proof is found without these, but they say why one entry can stand for all of that
+      // time.
       invariant @end < edge <= until
       invariant every moment in @end..edge { evidence.gives(fate, moment) }
 
