@@ -26,16 +26,40 @@ server that gets those wrong isn't noticed.
 It exits with 0 if the broadcast ended with no gaps, 1 if there are gaps or its end wasn't seen, 2 if
 it couldn't start, and 3 if the final reports couldn't be saved.
 
+## A scheduled window
+`--from` and `--until`, each optional, give the *window* to record, by the segments' dates. A time
+needs its zone. Start this at any time before the game:
+
+    out/unbroken --main "$MAIN" --backup "$BACKUP" --out game7 \
+      --from 2026-05-01T20:00:00-04:00 --until 2026-05-01T23:00:00-04:00
+
+`--patience` doesn't run before `--from`, and a list that ended by then is taken for an earlier
+game's. With `--until`, the command stops once both lists reach that time, or `--patience` runs out,
+and not when the lists end sooner. Time in the window that neither server listed is a gap. A segment
+that crosses an edge is kept whole, so the reported broadcast may be a little wider than the window.
+
+The folder doesn't remember the window, and each run makes the reports for its own. For overtime, run
+again at once with a later `--until`. To trim to the real tip-off and final buzzer, even after the
+servers are gone:
+
+    out/unbroken --main "$MAIN" --backup "$BACKUP" --out game7 --patience 1s \
+      --from 2026-05-02T00:07:12.250Z --until 2026-05-02T02:41:30Z
+
+A trim removes nothing, so a later run can widen the window again.
+
 ## Limits
 - A segment that's listed as longer than 60 seconds is ignored, with a warning. A wrong length of 60
   seconds or less is believed.
+- An old folder keeps an absurd length. If an earlier release noted a segment of more than 60 seconds,
+  that time is still called recorded, and that server's later segments in it are ignored. Only a new
+  folder will have that play in its recording.
 - A download that the next list can't confirm still counts, and may be the wrong footage. That takes
   a server that restarts its numbering just before the download, and a next list that never comes,
   doesn't have the address yet, or spells it with a new token.
 - Rounded lengths, such as 6.006 listed as 6, may keep the servers from agreeing on a boundary. A hole
   then stays a gap, and the other server's footage is kept as a spare.
 - If both lists end at an encoder restart, the command takes it for the end of the broadcast, and must
-  be rerun.
+  be rerun. `--until` prevents that.
 
 ## What's proved
 The proofs start from a list that has been read, and stop at the timeline's rows. A listed segment is
@@ -61,23 +85,31 @@ either *noted* for use, or *ignored*, when only its time is kept, up to 60 secon
   takes back only a download that's still waiting for a list to vouch for it. The catalog that's
   handed out for saving leaves out just those, unless their server's list can't be read.
 - While a list can be read, each segment that it gives an address of its own is handed out for
-  download, unless it's ignored as above, is a break, is saved from this server or the main one, is
-  being fetched, or is waiting for a retry or for the main server. How long it waits, and that its turn
-  comes, are only tested.
+  download, unless it's ignored as above, is being fetched, or is waiting for a retry or for the main
+  server, or all of its time in the window is a break or is saved from this server or the main one. How
+  long it waits, and that its turn comes, are only tested.
+- No segment that's wholly outside the window is handed out for download.
 - The recording doesn't end by itself while a list that can be read has something left to fetch,
   unless a minute has passed without progress. What counts as progress is only tested.
+- Unless both lists are *finished*, it doesn't end by itself until `--patience` has passed, both since
+  the last progress and since the window opened. Telling when it opened, by the clock, is only tested.
+- With `--until`, a list is finished only if it has a noted segment that reaches that time. Without,
+  it must have ended, and have a noted segment that ends after any `--from`, unless it has none to go
+  by. That such a list does finish the run is only tested.
 - No file is removed or renamed, and each is replaced whole or not at all.
 
-**The timeline,** whatever has been noted and saved
-- Its entries run from the first noted or ignored moment to the last, each starting just where the one
-  before ends. So no moment is in it twice or out of order, and none of that time is left out.
+**The timeline,** whatever has been noted and saved, and whatever the window
+- Its entries run from `--from`, or else the first noted or ignored moment, to the last such moment in
+  the window. If the run has ended by itself, they go on to any `--until`. Each starts just where the
+  one before ends. So no moment is in it twice or out of order, and none of that time is left out.
+- Only a recorded segment goes past either of those ends.
 - Recorded time, breaks and gaps add up to that length exactly. So do the rows of `timeline.json`,
   which have the entries' kinds, lengths, servers and causes.
-- Each recorded entry is one whole segment that's noted as saved from that server, and that isn't all
-  break.
+- Each recorded entry is one whole segment that's noted as saved from that server, and that has play
+  in the window.
 - Wherever the recording changes server, there's an agreed moment between the two segments.
-- There's no gap between two agreed moments if either server has all of that play saved. No recording
-  that keeps the rules above would lose less play.
+- There's no gap between two agreed moments if either server has all of the window's play between them
+  saved. No recording that keeps the rules above would lose less of the window's play.
 - The gaps are exactly the time that's neither recorded nor a break, and each has its true cause.
 
 **Breaks**
@@ -98,6 +130,8 @@ either *noted* for use, or *ignored*, when only its time is kept, up to 60 secon
   of a segment that's left out.
 - Which nearby boundary a segment is noted at, and preferring the main server when they're level.
 - The warnings about ignored segments.
+- Reading `--from` and `--until`, the line that says whether the broadcast ended, and that narrowing
+  the window and widening it again gives the same reports.
 - The order and timing of downloads, and the rest of when the recording ends. On generated games,
   the whole command leaves no more gap than one that fetched everything.
 - That a saved file has the right moment's bytes: its name, calling the right server, noticing a
@@ -107,7 +141,8 @@ either *noted* for use, or *ignored*, when only its time is kept, up to 60 secon
   loading them.
 
 The whole command runs against fake servers that stall, fail and restart, with kills, power cuts and
-full disks. The built program records a live broadcast and a five-hour game.
+full disks. The built program records a live broadcast, a scheduled window by the real clock, and a
+five-hour game, which it then trims and widens again.
 
 ## What's checked at run time
 The command reaches only the two servers and its own folder. A saved catalog is refused if one
