@@ -1,9 +1,10 @@
 # Notes
 
 ## Open questions
-- **Should a run whose broadcast is empty blank an earlier run's reports?** Here it doesn't. It writes
-  no reports, as when neither server lists a segment. So after a `--from` that's later than all that
-  was listed, it exits with 1, and the folder's reports still describe the earlier run's window.
+- **Is time that neither server listed a missing commercial, if it's within a break's stated length?**
+  Here it isn't, with or without `--keep-breaks`. A hole in the list ends the break, since it may have
+  hidden the return to play. So that time is a gap, and so are the unmarked segments after it that
+  aren't saved.
 
 ## Rules that must always hold
 1. No moment of play appears twice or out of order.
@@ -23,6 +24,8 @@
 10. When a run ends by itself, every moment of the window is recorded, a break or a reported gap, and
     nothing wholly outside it is in the recording.
 11. Narrowing the window and widening it again loses nothing.
+12. A missing commercial is never reported as a gap.
+13. Running without `--keep-breaks` and then with it again loses nothing.
 
 ## Other rules
 The window
@@ -30,14 +33,15 @@ The window
   off both lists before the command started isn't counted. Without `--until`, it ends at the last.
 - A time is RFC 3339, and is rounded to the nearest millisecond, as the lists' dates are. An invalid
   one, or an `--until` that isn't later than `--from`, is refused before the folder is touched.
-- A segment with no play inside the window isn't fetched or recorded. It's still noted, its marks
-  still count, and it's still warned of if it's ignored.
+- A segment with no play inside the window isn't fetched or recorded, unless it has break time there
+  and `--keep-breaks` is given. It's still noted, its marks still count, and it's still warned of if
+  it's ignored.
 - Breaks and gaps are cut at the window's edges. Time in it that neither server listed is a
   `not_listed` gap.
 - Until a run ends by itself, its reports stop at the last moment listed in the window, even if
   something after the window has been listed. An ignored segment's time counts as listed.
-- If that leaves no time at all, no reports are written, and the run ends as when neither server lists
-  a segment. Whatever was listed is still saved in the catalog.
+- If that leaves no time at all, no reports are written, any earlier ones stay as they are, and the
+  run ends as when neither server lists a segment. Whatever was listed is still saved in the catalog.
 
 Lists
 - Sequence numbers are ignored. Each list is polled every second, even after it has ended.
@@ -84,10 +88,14 @@ Breaks
   starts at the same moment.
 - If polls mark one segment differently, the mark that ends the break soonest stands.
 - An `EXT-X-CUE-IN` that's followed by a break mark on the same segment counts only as that mark.
+- With `--keep-breaks`, the marks are read in the same way, but a break's segments are fetched,
+  retried, given up and recorded like play. Only the break time that isn't recorded is reported as a
+  break, and it has no cause or spares.
 
 Fetching
-- Between two agreed boundaries, the recording uses the server with more of the window's play saved,
-  or the main one if they're level.
+- Between two agreed boundaries, the recording uses the server with more of the window's play saved.
+  If they're level, with `--keep-breaks` it uses the one with more of the window's break time saved.
+  Otherwise it uses the main one. So no play is given up for a commercial (rule 7).
 - If the boundaries never agree, a hole stays a gap, and the other server's segments are kept as
   spares, for an editor.
 - A backup segment is held back for a quarter of the time that it's sure to have to spare, and at
@@ -114,8 +122,8 @@ Saving
   it's saved, is fetched if it's still listed, and is otherwise a gap.
 - A saved segment whose file is missing when a run starts is fetched again if it's still listed, and
   is otherwise lost. Putting the file back afterward doesn't restore it to the timeline.
-- `recording.m3u8` has a discontinuity at each change of server, after each break or gap, and
-  wherever the server's own list had one.
+- `recording.m3u8` has a discontinuity at each change of server, after each gap or unrecorded break,
+  and wherever the server's own list had one.
 - A segment that's already in a folder's catalog stays there, whatever its length.
 - Nothing in the folder is ever removed, and only one run can use it at a time.
 
