@@ -292,7 +292,7 @@ pub fn Schedule.note_list(
 
   @review_downloads(source, addresses, asked_at)
   @breaks = breaks.find(@catalog)
-  @complete_on_main = splice.complete_on_main(@catalog, @window.unwanted(@breaks))
+  @complete_on_main = splice.complete_on_main(@catalog, @window.non_play(@breaks))
   newly_ignored
 }
 

@@ -89,7 +89,7 @@ test "the recording keeps the rules, and none that does has more play" (
   edges: Edges,
 ) {
   known = drawn_by(main, backup)
-  breaks = each(commercials.find(known), edges.window().unwanted(commercials.find(known)))
+  breaks = each(commercials.find(known), edges.window().non_play(commercials.find(known)))
   picks = choose(known, breaks)
   for i in 1..picks.size { expect may_follow(known, picks[i - 1], picks[i]) }
   expect picks.all(pick => known.track(pick.source).is_saved(pick.span))

@@ -108,7 +108,7 @@ spec fn keeps_to(entries: [Entry], broadcast: Span) -> Bool {
 
 // Returns none if the broadcast is empty. `is_final` says that the run has ended by itself.
 pub fn Timeline.of(catalog: Catalog, window: Window, is_final: Bool) -> Timeline? {
-  spec unwanted = window.unwanted(breaks.find(catalog)).spans
+  spec non_play = window.non_play(breaks.find(catalog)).spans
   claim (result is none) == catalog.has_no_broadcast(window, is_final)
   claim if result is some(made) {
     catalog.broadcast(window, is_final) is some(whole)
@@ -147,13 +147,13 @@ pub fn Timeline.of(catalog: Catalog, window: Window, is_final: Bool) -> Timeline
 
   // A segment with no play in the window isn't recorded.
   claim if result is some(made) {
-    every pick in recorded(made.entries) { splice.has_play(pick.span, unwanted) }
+    every pick in recorded(made.entries) { splice.has_play(pick.span, non_play) }
   }
 
   // There's no gap between two agreed moments if either server has all of that play saved.
   claim if result is some(made) {
     every start: Int, end: Int, moment: Int {
-      if start <= moment < end and one_server_supplies(catalog, unwanted, start, end) {
+      if start <= moment < end and one_server_supplies(catalog, non_play, start, end) {
         not is_gap(made.entries, moment)
       }
     }
@@ -162,20 +162,20 @@ pub fn Timeline.of(catalog: Catalog, window: Window, is_final: Bool) -> Timeline
   // The gaps add up to the play that isn't recorded, and no allowed recording would lose less.
   claim if result is some(made) {
     made.entries.sum(entry => entry.gap_ms())
-      == lost_ms(recorded(made.entries), unwanted, made.start, made.end)
+      == lost_ms(recorded(made.entries), non_play, made.start, made.end)
   }
 
   claim if result is some(made) {
     every other: List<Pick> {
       if is_sound_recording(catalog, other) {
-        made.entries.sum(entry => entry.gap_ms()) <= lost_ms(other, unwanted, made.start, made.end)
+        made.entries.sum(entry => entry.gap_ms()) <= lost_ms(other, non_play, made.start, made.end)
       }
     }
   }
 
   broadcast = try catalog.broadcast(window, is_final)
-  evidence = Evidence.of(catalog, window.unwanted(breaks.find(catalog)))
-  picks = splice.choose(catalog, evidence.unwanted)
+  evidence = Evidence.of(catalog, window.non_play(breaks.find(catalog)))
+  picks = splice.choose(catalog, evidence.non_play)
   prove every pick in picks {
     any moment in pick.span.start..pick.span.end {
       window.has(moment) and catalog.lists(window, moment)
@@ -201,7 +201,7 @@ pub fn Timeline.of(catalog: Catalog, window: Window, is_final: Bool) -> Timeline
 
   if timeline.end < broadcast.end { timeline.explain_until(broadcast.end, evidence) }
 
-  spec commercials = evidence.unwanted.spans
+  spec commercials = evidence.non_play.spans
   prove recorded(timeline.entries) == picks
   proof gaps_are_lost_play(timeline.entries, evidence, timeline.start, timeline.end)
 
@@ -260,11 +260,11 @@ fn Timeline.explain_until(edit self, until: Millis, evidence: Evidence) {
   }
 }
 
-// What's known about the moments that aren't recorded. In the window, only breaks are unwanted.
-type Evidence { unwanted: Cover, saved: Cover, listed: Cover }
+// What's known about the moments that aren't recorded. In the window, `non_play` is the breaks.
+type Evidence { non_play: Cover, saved: Cover, listed: Cover }
 
 spec fn Evidence.gives(self, fate: Fate, moment: Int) -> Bool {
-  if covers(@unwanted.spans, moment) { return fate is :omitted }
+  if covers(@non_play.spans, moment) { return fate is :omitted }
   if covers(@saved.spans, moment) { return fate is :gap(:boundaries_differ) }
   if covers(@listed.spans, moment) { fate is :gap(:not_fetched) } else { fate is :gap(:not_listed) }
 }
@@ -276,8 +276,8 @@ spec fn Evidence.explains(self, entries: [Entry]) -> Bool {
   }
 }
 
-fn Evidence.of(catalog: Catalog, take unwanted: Cover) -> Evidence {
-  claim result.unwanted == old unwanted
+fn Evidence.of(catalog: Catalog, take non_play: Cover) -> Evidence {
+  claim result.non_play == old non_play
   claim every moment: Int {
     covers(result.saved.spans, moment)
       == is_saved_at(catalog.main.segments + catalog.backup.segments, moment)
@@ -290,18 +290,18 @@ fn Evidence.of(catalog: Catalog, take unwanted: Cover) -> Evidence {
 
   segments = catalog.main.segments + catalog.backup.segments
   Evidence {
-    unwanted,
+    non_play,
     saved: Cover.of(segments.filter(segment => segment.is_saved).map(segment => segment.span)),
     listed: Cover.of(segments.map(segment => segment.span)),
   }
 }
 
 fn Evidence.fate_at(self, moment: Millis) -> Fate {
-  if @unwanted.has(moment) { return :omitted }
+  if @non_play.has(moment) { return :omitted }
   if @saved.has(moment) { return :gap(:boundaries_differ) }
   if @listed.has(moment) { :gap(:not_fetched) } else { :gap(:not_listed) }
 }
 
 fn Evidence.next_edge(self, moment: Millis, limit: Millis) -> Millis {
-  @unwanted.next_edge(moment, @saved.next_edge(moment, @listed.next_edge(moment, limit)))
+  @non_play.next_edge(moment, @saved.next_edge(moment, @listed.next_edge(moment, limit)))
 }

@@ -31,8 +31,8 @@ pub fn Window.clip(self, span: Span) -> Span? {
   Span.between(max(span.start, @from else span.start), min(span.end, @until else span.end))
 }
 
-// Returns the moments that aren't worth recording: the breaks, and all that's outside the window.
-pub fn Window.unwanted(self, breaks: Cover) -> Cover {
+// Returns the moments whose loss isn't a gap: the breaks, and all that's outside the window.
+pub fn Window.non_play(self, breaks: Cover) -> Cover {
   claim every moment: Int {
     covers(result.spans, moment)
       == (covers(breaks.spans, moment)

@@ -12,5 +12,5 @@ test "a span that only touches the window has no part in it" {
 test "a window may reach the first and the last date there is" {
   breaks = Cover.of([seconds(4, 10)])
   window = each(Window {}, Window { from: time.min_millis, until: time.max_millis })
-  expect window.unwanted(breaks) == breaks
+  expect window.non_play(breaks) == breaks
 }

@@ -17,15 +17,15 @@ proof fn gaps_are_lost_play(entries: [Entry], evidence: Evidence, start: Int, en
   claim start <= end
   claim every entry in entries { start <= entry.span.start and entry.span.end <= end }
   claim every moment in start..end {
-    is_gap(entries, moment) == is_lost(entries, evidence.unwanted.spans, moment)
+    is_gap(entries, moment) == is_lost(entries, evidence.non_play.spans, moment)
   }
 
   claim entries.sum(entry => entry.gap_ms())
-    == lost_ms(recorded(entries), evidence.unwanted.spans, start, end)
+    == lost_ms(recorded(entries), evidence.non_play.spans, start, end)
 
   if entries.last() is some(last) {
     earlier = entries[..entries.size - 1]
-    commercials = evidence.unwanted.spans
+    commercials = evidence.non_play.spans
     gaps_are_lost_play(earlier, evidence, start, last.span.start)
     prove every moment in start..end {
       is_picked(recorded(entries), moment)
