@@ -10,6 +10,10 @@ pub fn window_of(from: Int?, until: Int?) -> Window {
   Window { from: from.map(second => second * 1000), until: until.map(second => second * 1000) }
 }
 
+pub fn keeping_breaks(window: Window = Window {}) -> Window {
+  Window { ..window, keeps_breaks: true }
+}
+
 pub fn add_segment(edit known: Catalog, source: Source, span: Span, cue: Cue, is_saved: Bool) {
   placed = known.add(source, Item { span, address: "a.ts", cue }) else panic("it's a new segment")
   known.track(source).set_saved(placed, is_saved)

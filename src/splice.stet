@@ -4,6 +4,8 @@
 // change server inside a stretch, and can at either end, so each stretch is decided by itself.
 //
 // Callers count the time outside the window among the breaks, so "play" here is play inside it.
+// `unwanted` is the part of the breaks that isn't to be recorded. What counts play for `breaks`
+// counts play and kept commercials together for `unwanted`.
 import time
 import ./catalog { Catalog, Segment, Source, Track, is_in_order, is_listed_at, is_saved_at }
 import ./spans { Cover, Millis, Span, covers, uncovered_ms }
@@ -87,34 +89,74 @@ pub spec fn one_server_supplies(
       or has_all_play(catalog.backup.segments, commercials, start, end))
 }
 
-// From `start` to `end`, the recording loses no more play than either server would by itself.
+// How much play is missing, and how much of all that's wanted, which may include commercials.
+pub spec data Loss { play_ms: Int, wanted_ms: Int }
+
+// Play comes first, so no number of commercials makes up for a moment of it.
+pub spec fn Loss.is_at_most(self, other: Loss) -> Bool {
+  @play_ms < other.play_ms or (@play_ms == other.play_ms and @wanted_ms <= other.wanted_ms)
+}
+
+pub spec fn loss_of(
+  picks: [Pick],
+  commercials: [Span],
+  unwanted: [Span],
+  start: Int,
+  end: Int,
+) -> Loss {
+  Loss {
+    play_ms: lost_ms(picks, commercials, start, end),
+    wanted_ms: lost_ms(picks, unwanted, start, end),
+  }
+}
+
+spec fn loss_at(
+  segments: [Segment],
+  commercials: [Span],
+  unwanted: [Span],
+  start: Int,
+  end: Int,
+) -> Loss {
+  Loss {
+    play_ms: unsaved_ms(segments, commercials, start, end),
+    wanted_ms: unsaved_ms(segments, unwanted, start, end),
+  }
+}
+
+// All play is wanted.
+pub spec fn wants_play(commercials: [Span], unwanted: [Span]) -> Bool {
+  every moment: Int { covers(commercials, moment) or not covers(unwanted, moment) }
+}
+
+// From `start` to `end`, the recording loses no more than either server would by itself.
 pub spec fn matches_both(
   catalog: Catalog,
   commercials: [Span],
+  unwanted: [Span],
   picks: [Pick],
   start: Int,
   end: Int,
 ) -> Bool {
-  lost_ms(picks, commercials, start, end)
-      <= unsaved_ms(catalog.main.segments, commercials, start, end)
-    and lost_ms(picks, commercials, start, end)
-      <= unsaved_ms(catalog.backup.segments, commercials, start, end)
+  loss = loss_of(picks, commercials, unwanted, start, end)
+  loss.is_at_most(loss_at(catalog.main.segments, commercials, unwanted, start, end))
+    and loss.is_at_most(loss_at(catalog.backup.segments, commercials, unwanted, start, end))
 }
 
 // Returns the recording's segments, in order. Each stretch comes from the server that has more of
-// its play saved, and from the main one if they're level.
-pub fn choose(catalog: Catalog, breaks: Cover) -> List<Pick> {
+// its play saved, or else more of its wanted commercials, and from the main one if they're level.
+pub fn choose(catalog: Catalog, breaks: Cover, unwanted: Cover) -> List<Pick> {
+  proved require wants_play(breaks.spans, unwanted.spans)
   claim every pick in result {
-    is_saved_segment(catalog, pick) and has_play(pick.span, breaks.spans)
+    is_saved_segment(catalog, pick) and has_play(pick.span, unwanted.spans)
   }
 
   claim every i in 1..result.size { may_join(catalog, result[i - 1], result[i]) }
   claim every start: Int, end: Int {
     if is_agreed(catalog, start) and is_agreed(catalog, end) {
-      matches_both(catalog, breaks.spans, result, start, end)
+      matches_both(catalog, breaks.spans, unwanted.spans, result, start, end)
     }
   } by {
-    stretches_add_up(catalog, breaks.spans, result, start, end)
+    stretches_add_up(catalog, breaks.spans, unwanted.spans, result, start, end)
   }
 
   var picks = List<Pick>()
@@ -125,19 +167,19 @@ pub fn choose(catalog: Catalog, breaks: Cover) -> List<Pick> {
     }
 
     invariant every done in all_stretches[..at] {
-      has_the_better(catalog, breaks.spans, picks, done.start, done.end)
+      has_the_better(catalog, breaks.spans, unwanted.spans, picks, done.start, done.end)
     }
 
-    picks.append(choose_in(stretch, catalog, breaks))
+    picks.append(choose_in(stretch, catalog, breaks, unwanted))
   }
 
   picks
 }
 
-fn choose_in(stretch: Span, catalog: Catalog, breaks: Cover) -> List<Pick> {
+fn choose_in(stretch: Span, catalog: Catalog, breaks: Cover, unwanted: Cover) -> List<Pick> {
   proved require is_agreed(catalog, stretch.start) and is_agreed(catalog, stretch.end)
   claim every pick in result {
-    is_saved_segment(catalog, pick) and has_play(pick.span, breaks.spans)
+    is_saved_segment(catalog, pick) and has_play(pick.span, unwanted.spans)
   }
 
   claim every pick in result {
@@ -148,21 +190,27 @@ fn choose_in(stretch: Span, catalog: Catalog, breaks: Cover) -> List<Pick> {
     result[i - 1].source == result[i].source and result[i - 1].span.end <= result[i].span.start
   }
 
-  claim has_the_better(catalog, breaks.spans, result, stretch.start, stretch.end)
+  claim has_the_better(catalog, breaks.spans, unwanted.spans, result, stretch.start, stretch.end)
 
   from_main = saved_play(catalog.main, stretch, breaks)
   from_backup = saved_play(catalog.backup, stretch, breaks)
-  source: Source = if from_backup > from_main { :backup } else { :main }
+  prefers_backup = if from_backup == from_main {
+    saved_play(catalog.backup, stretch, unwanted) > saved_play(catalog.main, stretch, unwanted)
+  } else {
+    from_backup > from_main
+  }
+
+  source: Source = if prefers_backup { :backup } else { :main }
   segments = catalog.track(source).overlapping(stretch)
   var picks = List<Pick>()
   for at, segment in segments {
     invariant every done in segments[..at] {
       every moment in done.span.start..done.span.end {
-        not done.is_saved or covers(breaks.spans, moment) or is_picked(picks, moment)
+        not done.is_saved or covers(unwanted.spans, moment) or is_picked(picks, moment)
       }
     }
 
-    if segment.is_saved and not breaks.has_all(segment.span) {
+    if segment.is_saved and not unwanted.has_all(segment.span) {
       picks.push(Pick { source, span: segment.span })
     }
   }

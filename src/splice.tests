@@ -1,11 +1,13 @@
 import ./breaks as commercials
-import ./samples { Edges, Strokes, drawn, drawn_by, seconds }
+import ./samples { Edges, Strokes, drawn, drawn_by, keeping_breaks, seconds }
+import ./window { Window }
 
 // Draws the recording, with M for a segment from the main server and B for one from the backup.
-fn spliced(main: Str, backup: Str) -> Text {
+fn spliced(main: Str, backup: Str, window: Window = Window {}) -> Text {
   known = drawn(main, backup)
+  marked = commercials.find(known)
   var drawing = ""
-  for pick in choose(known, commercials.find(known)) {
+  for pick in choose(known, window.non_play(marked), window.unwanted(marked)) {
     drawing = drawing.pad_end(pick.span.start / 1000)
     drawing.add(
       (if pick.source is :main { "M" } else { "B" }).pad_end(pick.span.length() / 1000, '-')
@@ -43,6 +45,17 @@ test "a segment is left out only if all of it is a break" {
   expect spliced("S-S-S-S-", "S--o--i-") == "M-M-  M-"
 }
 
+test "kept commercials come from the main server, and from the backup where it lacks them" {
+  expect spliced("S-4-S-i-", "S-4-S-i-", keeping_breaks()) == "M-M-M-M-"
+  expect spliced("S-4-x-i-", "S-4-S-i-", keeping_breaks()) == "M-M-B-M-"
+  expect spliced("S-4-x-i-", "S-4-x-i-", keeping_breaks()) == "M-M-  M-"
+}
+
+test "the backup's commercials are taken along with its play, but never at the cost of play" {
+  expect spliced("S-6-x-x-i-", "S--S--S-S-", keeping_breaks()) == "B--B--B-M-"
+  expect spliced("S-6-x-x-i-", "xS-S-S-S--", keeping_breaks()) == "M-M-    M-"
+}
+
 test "the backup isn't needed where the main server's stretch is whole" {
   known = drawn("S--S--S--x--o--i--", "S-S-S-S-S-S-S-S-S-")
   expect complete_on_main(known, commercials.find(known)).spans == [seconds(0, 6), seconds(12, 18)]
@@ -65,7 +78,8 @@ fn may_follow(known: Catalog, earlier: Pick, later: Pick) -> Bool {
   false
 }
 
-fn most_play(known: Catalog, breaks: Cover) -> Int {
+// Returns the most play, and then the most that's wanted in any recording with that much play.
+fn most_recorded(known: Catalog, breaks: Cover, unwanted: Cover) -> (Int, Int) {
   var saved = List<Pick>()
   for source in Source.all {
     for segment in known.track(source).segments {
@@ -73,25 +87,33 @@ fn most_play(known: Catalog, breaks: Cover) -> Int {
     }
   }
 
-  // For each segment, this has the most play in any recording that ends with it.
-  var best = List<(Pick, Int)>()
+  // For each segment, this has the most in any recording that ends with it.
+  var best = List<(Pick, (Int, Int))>()
   for pick in saved.sorted_by(each => each.span.start) {
     options = best.filter(option => may_follow(known, option.0, pick)).map(option => option.1)
-    best.push((pick, (options.max() else 0) + breaks.length_outside(pick.span)))
+    (play, wanted) = options.max() else (0, 0)
+    best.push(
+      (pick, (play + breaks.length_outside(pick.span), wanted + unwanted.length_outside(pick.span)))
+    )
   }
 
-  best.map(option => option.1).max() else 0
+  best.map(option => option.1).max() else (0, 0)
 }
 
-test "the recording keeps the rules, and none that does has more play" (
+test "the recording keeps the rules, and none that does has more play, or else more commercials" (
   main: Strokes,
   backup: Strokes,
   edges: Edges,
 ) {
   known = drawn_by(main, backup)
-  breaks = each(commercials.find(known), edges.window().non_play(commercials.find(known)))
-  picks = choose(known, breaks)
+  window = Window { ..each(Window {}, edges.window()), keeps_breaks: each(false, true) }
+  breaks = window.non_play(commercials.find(known))
+  unwanted = window.unwanted(commercials.find(known))
+  picks = choose(known, breaks, unwanted)
   for i in 1..picks.size { expect may_follow(known, picks[i - 1], picks[i]) }
   expect picks.all(pick => known.track(pick.source).is_saved(pick.span))
-  expect picks.sum(pick => breaks.length_outside(pick.span)) == most_play(known, breaks)
+
+  (play, wanted) = most_recorded(known, breaks, unwanted)
+  expect picks.sum(pick => breaks.length_outside(pick.span)) == play
+  expect picks.sum(pick => unwanted.length_outside(pick.span)) == wanted
 }

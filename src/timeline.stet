@@ -2,7 +2,7 @@
 import ./breaks
 import ./catalog { Catalog, Source, is_listed_at, is_saved_at }
 import ./spans { Cover, Millis, Span, covers }
-import ./splice { Pick, is_picked, is_sound_recording, lost_ms, one_server_supplies }
+import ./splice { Pick, is_picked, is_sound_recording, loss_of, lost_ms, one_server_supplies }
 import ./window { Window }
 
 part proofs/timeline
@@ -109,6 +109,7 @@ spec fn keeps_to(entries: [Entry], broadcast: Span) -> Bool {
 // Returns none if the broadcast is empty. `is_final` says that the run has ended by itself.
 pub fn Timeline.of(catalog: Catalog, window: Window, is_final: Bool) -> Timeline? {
   spec non_play = window.non_play(breaks.find(catalog)).spans
+  spec unwanted = window.unwanted(breaks.find(catalog)).spans
   claim (result is none) == catalog.has_no_broadcast(window, is_final)
   claim if result is some(made) {
     catalog.broadcast(window, is_final) is some(whole)
@@ -135,6 +136,7 @@ pub fn Timeline.of(catalog: Catalog, window: Window, is_final: Bool) -> Timeline
     }
   }
 
+  // A missing commercial is never a gap, even if it was to be kept.
   claim if result is some(made) {
     every moment: Int {
       if breaks.must_omit(catalog, moment) { not is_gap(made.entries, moment) }
@@ -145,9 +147,9 @@ pub fn Timeline.of(catalog: Catalog, window: Window, is_final: Bool) -> Timeline
     has_true_causes(made.entries, catalog, breaks.find(catalog).spans)
   }
 
-  // A segment with no play in the window isn't recorded.
+  // A segment with no play in the window isn't recorded, unless it has a kept commercial there.
   claim if result is some(made) {
-    every pick in recorded(made.entries) { splice.has_play(pick.span, non_play) }
+    every pick in recorded(made.entries) { splice.has_play(pick.span, unwanted) }
   }
 
   // There's no gap between two agreed moments if either server has all of that play saved.
@@ -173,9 +175,20 @@ pub fn Timeline.of(catalog: Catalog, window: Window, is_final: Bool) -> Timeline
     }
   }
 
+  // Nor would one have more of the kept commercials, unless it lost more play.
+  claim if result is some(made) {
+    every other: List<Pick> {
+      if is_sound_recording(catalog, other) {
+        loss_of(recorded(made.entries), non_play, unwanted, made.start, made.end)
+          .is_at_most(loss_of(other, non_play, unwanted, made.start, made.end))
+      }
+    }
+  }
+
   broadcast = try catalog.broadcast(window, is_final)
-  evidence = Evidence.of(catalog, window.non_play(breaks.find(catalog)))
-  picks = splice.choose(catalog, evidence.non_play)
+  marked = breaks.find(catalog)
+  evidence = Evidence.of(catalog, window.non_play(marked))
+  picks = splice.choose(catalog, evidence.non_play, window.unwanted(marked))
   prove every pick in picks {
     any moment in pick.span.start..pick.span.end {
       window.has(moment) and catalog.lists(window, moment)
@@ -210,16 +223,18 @@ pub fn Timeline.of(catalog: Catalog, window: Window, is_final: Bool) -> Timeline
       not is_gap(timeline.entries, moment)
     }
   } by {
-    splice.supplied_play_is_kept(catalog, commercials, picks, start, end)
+    splice.supplied_play_is_kept(catalog, commercials, unwanted, picks, start, end)
   }
 
   prove every other: List<Pick> {
     if is_sound_recording(catalog, other) {
-      lost_ms(picks, commercials, timeline.start, timeline.end)
-        <= lost_ms(other, commercials, timeline.start, timeline.end)
+      loss_of(picks, commercials, unwanted, timeline.start, timeline.end)
+        .is_at_most(loss_of(other, commercials, unwanted, timeline.start, timeline.end))
     }
   } by {
-    splice.none_loses_less_within(catalog, commercials, picks, other, timeline.start, timeline.end)
+    splice.none_loses_less_within(
+      catalog, commercials, unwanted, picks, other, timeline.start, timeline.end,
+    )
   }
 
   timeline

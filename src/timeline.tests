@@ -1,4 +1,4 @@
-import ./samples { Edges, Strokes, drawn, drawn_by, seconds, window_of }
+import ./samples { Edges, Strokes, drawn, drawn_by, keeping_breaks, seconds, window_of }
 
 fn timeline_of(main: Str, backup: Str) -> Timeline {
   Timeline.of(drawn(main, backup), Window {}, is_final: true) else panic("something is listed")
@@ -36,7 +36,8 @@ test "time that isn't recorded is omitted just when it's a break, and else has t
   is_final: Bool,
 ) {
   known = drawn_by(main, backup)
-  timeline = Timeline.of(known, each(Window {}, edges.window()), is_final) else return
+  window = Window { ..each(Window {}, edges.window()), keeps_breaks: each(false, true) }
+  timeline = Timeline.of(known, window, is_final) else return
   marked = breaks.find(known).spans
   for entry in timeline.entries {
     if entry.fate is :recorded(_) { continue }
@@ -99,4 +100,36 @@ test "time in the window that nobody listed is a gap, but at its end only in fin
 test "a window with an open end is empty if nothing in it is listed" {
   known = each(drawn("  S-", ""), Catalog {})
   expect account(known, each(window_of(none, 2), window_of(4, none))) == "empty"
+}
+
+// ## Kept breaks
+
+test "a saved commercial is recorded, and a missing one is a break" {
+  known = drawn("S-6-x-S-ix-", "")
+  expect account(known, keeping_breaks())
+    == "main 0-2, main 2-4, break 4-6, main 6-8, main 8-9, not_fetched 9-11"
+  expect account(known, Window {}) == "main 0-2, break 2-8, main 8-9, not_fetched 9-11"
+}
+
+test "a recorded commercial that crosses an edge is kept whole, and a missing one is cut" {
+  known = drawn("8-S-S-x-i-", "")
+  expect account(known, keeping_breaks(window_of(3, 7))) == "main 2-4, main 4-6, break 6-7"
+  expect account(known, keeping_breaks(window_of(2, 4))) == "main 2-4"
+}
+
+test "a hole in the list still ends a break that's kept" {
+  expect account(drawn("8-  S-x-i-", ""), keeping_breaks())
+    == "main 0-2, not_listed 2-4, main 4-6, not_fetched 6-8, main 8-10"
+}
+
+test "keeping the breaks never changes how much is a gap" (
+  main: Strokes,
+  backup: Strokes,
+  edges: Edges,
+  is_final: Bool,
+) {
+  known = drawn_by(main, backup)
+  window = each(Window {}, edges.window())
+  expect Timeline.of(known, keeping_breaks(window), is_final)?.totals().gap_ms
+    == Timeline.of(known, window, is_final)?.totals().gap_ms
 }

@@ -1,9 +1,11 @@
-// The part of a broadcast that a run is asked to record, by the segments' dates.
+// The part of a broadcast that a run is asked to record: its dates, and whether that includes the
+// commercials.
 import time
 import ./spans { Cover, Millis, Span, covers }
 
 // It includes `from` and not `until`. An end that's none is open.
-pub data Window { from: Millis? = none, until: Millis? = none } where is_ordered(from, until)
+pub data Window { from: Millis? = none, until: Millis? = none, keeps_breaks: Bool = false }
+  where is_ordered(from, until)
 
 pub fn is_ordered(from: Millis?, until: Millis?) -> Bool {
   not (from is some(start) and until is some(end) and end <= start)
@@ -49,4 +51,16 @@ pub fn Window.non_play(self, breaks: Cover) -> Cover {
   }
 
   Cover.of(spans)
+}
+
+// Returns the moments that aren't worth recording: all that's outside the window, and the breaks
+// unless they're kept.
+pub fn Window.unwanted(self, breaks: Cover) -> Cover {
+  claim every moment: Int {
+    covers(result.spans, moment)
+      == ((covers(breaks.spans, moment) and not @keeps_breaks)
+        or (time.min_millis <= moment < time.max_millis and not @has(moment)))
+  }
+
+  if @keeps_breaks { @non_play(Cover.of([])) } else { @non_play(breaks) }
 }

@@ -49,20 +49,23 @@ spec fn has_play_of(
   }
 }
 
-// The picks have all the play that the better server has saved. More picks can't make this false.
+// The picks have all that's wanted of what the better server has saved. More picks can't make this
+// false.
 spec fn has_the_better(
   catalog: Catalog,
   commercials: [Span],
+  unwanted: [Span],
   picks: [Pick],
   start: Int,
   end: Int,
 ) -> Bool {
   main = catalog.main.segments
   backup = catalog.backup.segments
-  if unsaved_ms(backup, commercials, start, end) < unsaved_ms(main, commercials, start, end) {
-    has_play_of(backup, commercials, picks, start, end)
+  main_loss = loss_at(main, commercials, unwanted, start, end)
+  if main_loss.is_at_most(loss_at(backup, commercials, unwanted, start, end)) {
+    has_play_of(main, unwanted, picks, start, end)
   } else {
-    has_play_of(main, commercials, picks, start, end)
+    has_play_of(backup, unwanted, picks, start, end)
   }
 }
 
@@ -90,22 +93,25 @@ spec fn next_agreed(catalog: Catalog, start: Int, end: Int) -> Int {
 proof fn stretches_add_up(
   catalog: Catalog,
   commercials: [Span],
+  unwanted: [Span],
   picks: [Pick],
   start: Int,
   end: Int,
 ) {
   decreases end - start
-  require is_agreed(catalog, start), is_agreed(catalog, end)
+  require is_agreed(catalog, start), is_agreed(catalog, end), wants_play(commercials, unwanted)
   require every from: Int, to: Int {
-    if is_stretch(catalog, from, to) { has_the_better(catalog, commercials, picks, from, to) }
+    if is_stretch(catalog, from, to) {
+      has_the_better(catalog, commercials, unwanted, picks, from, to)
+    }
   }
 
-  claim matches_both(catalog, commercials, picks, start, end)
+  claim matches_both(catalog, commercials, unwanted, picks, start, end)
 
   middle = next_agreed(catalog, start, end)
   if middle < end {
-    stretches_add_up(catalog, commercials, picks, start, middle)
-    stretches_add_up(catalog, commercials, picks, middle, end)
+    stretches_add_up(catalog, commercials, unwanted, picks, start, middle)
+    stretches_add_up(catalog, commercials, unwanted, picks, middle, end)
   } else if start < end {
     prove is_undivided(catalog, start, end)
     prove is_stretch(catalog, start, end) or end == start + 1 by {
@@ -113,7 +119,7 @@ proof fn stretches_add_up(
     }
 
     // The picks lose no more than the better server, which loses no more than the other.
-    prove has_the_better(catalog, commercials, picks, start, end)
+    prove has_the_better(catalog, commercials, unwanted, picks, start, end)
   }
 }
 
@@ -128,12 +134,13 @@ proof fn nothing_lost(picks: [Pick], commercials: [Span], start: Int, end: Int) 
 pub proof fn supplied_play_is_kept(
   catalog: Catalog,
   commercials: [Span],
+  unwanted: [Span],
   picks: [Pick],
   start: Int,
   end: Int,
 ) {
   require one_server_supplies(catalog, commercials, start, end)
-  require matches_both(catalog, commercials, picks, start, end)
+  require matches_both(catalog, commercials, unwanted, picks, start, end)
   claim every moment in start..end { is_picked(picks, moment) or covers(commercials, moment) }
 
   nothing_unsaved(catalog.main.segments, commercials, start, end)
@@ -191,6 +198,7 @@ proof fn no_switch_inside(catalog: Catalog, picks: [Pick], start: Int, end: Int)
 proof fn none_loses_less(
   catalog: Catalog,
   commercials: [Span],
+  unwanted: [Span],
   picks: [Pick],
   other: [Pick],
   start: Int,
@@ -201,17 +209,18 @@ proof fn none_loses_less(
   require every from in start..=end {
     every to in start..=end {
       if is_agreed(catalog, from) and is_agreed(catalog, to) {
-        matches_both(catalog, commercials, picks, from, to)
+        matches_both(catalog, commercials, unwanted, picks, from, to)
       }
     }
   }
 
-  claim lost_ms(picks, commercials, start, end) <= lost_ms(other, commercials, start, end)
+  claim loss_of(picks, commercials, unwanted, start, end)
+    .is_at_most(loss_of(other, commercials, unwanted, start, end))
 
   middle = next_agreed(catalog, start, end)
   if middle < end {
-    none_loses_less(catalog, commercials, picks, other, start, middle)
-    none_loses_less(catalog, commercials, picks, other, middle, end)
+    none_loses_less(catalog, commercials, unwanted, picks, other, start, middle)
+    none_loses_less(catalog, commercials, unwanted, picks, other, middle, end)
   } else if start < end {
     no_switch_inside(catalog, other, start, end)
 
@@ -235,6 +244,7 @@ proof fn none_loses_more(picks: [Pick], other: [Pick], commercials: [Span], star
 pub proof fn none_loses_less_within(
   catalog: Catalog,
   commercials: [Span],
+  unwanted: [Span],
   picks: [Pick],
   other: [Pick],
   start: Int,
@@ -243,7 +253,7 @@ pub proof fn none_loses_less_within(
   require is_sound_recording(catalog, other), time.min_millis <= start <= end <= time.max_millis
   require every from: Int, to: Int {
     if is_agreed(catalog, from) and is_agreed(catalog, to) {
-      matches_both(catalog, commercials, picks, from, to)
+      matches_both(catalog, commercials, unwanted, picks, from, to)
     }
   }
 
@@ -251,9 +261,10 @@ pub proof fn none_loses_less_within(
     if is_picked(picks, moment) { start <= moment < end }
   }
 
-  claim lost_ms(picks, commercials, start, end) <= lost_ms(other, commercials, start, end)
+  claim loss_of(picks, commercials, unwanted, start, end)
+    .is_at_most(loss_of(other, commercials, unwanted, start, end))
 
-  none_loses_less(catalog, commercials, picks, other, time.min_millis, time.max_millis)
+  none_loses_less(catalog, commercials, unwanted, picks, other, time.min_millis, time.max_millis)
   none_loses_more(picks, other, commercials, time.min_millis, start)
   none_loses_more(picks, other, commercials, end, time.max_millis)
 }
