@@ -57,7 +57,7 @@ pub type Schedule {
   claim every moment: Int {
     if covers(@complete_on_main.spans, moment) {
       is_saved_at(@catalog.main.segments, moment)
-        or covers(@breaks.spans, moment)
+        or (covers(@breaks.spans, moment) and not @window.keeps_breaks)
         or not @window.has(moment)
     }
   }
@@ -292,7 +292,7 @@ pub fn Schedule.note_list(
 
   @review_downloads(source, addresses, asked_at)
   @breaks = breaks.find(@catalog)
-  @complete_on_main = splice.complete_on_main(@catalog, @window.non_play(@breaks))
+  @complete_on_main = splice.complete_on_main(@catalog, @window.unwanted(@breaks))
   newly_ignored
 }
 
@@ -359,12 +359,12 @@ fn Schedule.review_downloads(
 
 pub fn Schedule.note_poll_failed(edit self, source: Source) { @feed(source).is_failing = true }
 
-// Each moment of the segment is outside the window, is a commercial, or is saved from this server
-// or the main one.
+// Each moment of the segment is outside the window, is a commercial that isn't kept, or is saved
+// from this server or the main one.
 spec fn is_needless(catalog: Catalog, window: Window, source: Source, span: Span) -> Bool {
   every moment in span.start..span.end {
     not window.has(moment)
-      or breaks.may_omit(catalog, moment)
+      or (breaks.may_omit(catalog, moment) and not window.keeps_breaks)
       or is_saved_at(catalog.main.segments, moment)
       or is_saved_at(catalog.track(source).segments, moment)
   }
@@ -378,8 +378,10 @@ spec fn Schedule.is_pending(self, source: Source, span: Span, offer: Offer, now:
     or (source is :backup and not @main.is_failing and now < offer.held_until)
 }
 
-spec fn Schedule.has_play(self, span: Span) -> Bool {
-  any moment in span.start..span.end { @window.has(moment) and not covers(@breaks.spans, moment) }
+spec fn Schedule.has_wanted_time(self, span: Span) -> Bool {
+  any moment in span.start..span.end {
+    @window.has(moment) and (@window.keeps_breaks or not covers(@breaks.spans, moment))
+  }
 }
 
 // Hands out the segment that's nearest expiry, of those that are wanted from this server now. But
@@ -389,8 +391,9 @@ pub fn Schedule.start_job(edit self, source: Source, now: Duration) -> Job? {
     job.source == source and @feed(source).offers.get(job.span)?.address == job.address
   }
 
-  // Nothing is fetched unless it has a moment in the window that isn't known to be a break.
-  claim if result is some(job) { @has_play(job.span) }
+  // Nothing is fetched unless it has a moment in the window, which isn't known to be a break unless
+  // breaks are kept.
+  claim if result is some(job) { @has_wanted_time(job.span) }
 
   // While a server's list can be read, none of its segments is passed over without a reason.
   claim if result is none and not @feed(source).is_failing {
@@ -432,10 +435,11 @@ fn Schedule.next_job(self, source: Source, now: Duration) -> Job? {
 
 fn Schedule.is_wanted(self, source: Source, span: Span) -> Bool {
   claim result or is_needless(@catalog, @window, source, span)
-  claim not result or @has_play(span)
+  claim not result or @has_wanted_time(span)
 
   in_window = @window.clip(span) else return false
-  if @catalog.track(source).is_saved(span) or @breaks.has_all(in_window) { return false }
+  if @catalog.track(source).is_saved(span) { return false }
+  if not @window.keeps_breaks and @breaks.has_all(in_window) { return false }
   source is :main or not @complete_on_main.has_all(span)
 }
 

@@ -1,4 +1,4 @@
-import ./samples { seconds, window_of }
+import ./samples { keeping_breaks, seconds, window_of }
 
 // A list of six-second segments, whose addresses count up from `first_number`.
 fn listing(start: Int, end: Int, first_number: Int = 0) -> Playlist {
@@ -389,4 +389,42 @@ test "a list that's emptied as it ends is the end, if its server got into the wi
   }
 
   expect schedule.status(1s, 10m) == :ended
+}
+
+// ## Kept breaks
+
+// Marks an 18-second break at 12.
+fn listing_with_break(end: Int) -> Playlist {
+  var list = listing(0, end)
+  list.items[2].cue = :in_break(18_000)
+  list
+}
+
+test "a kept commercial is fetched in its turn, unless it's wholly outside the window" {
+  (window, first, last) = each((Window {}, 0, 30), (window_of(18, 25), 18, 24))
+  var schedule = Schedule(Catalog {}, keeping_breaks(window))
+  source = each(Source.all)
+  schedule.poll(source, listing_with_break(36), 0s)
+  expect schedule.drain(source, 15s) == [0, 6, 12, 18, 24, 30].filter(at => first <= at <= last)
+}
+
+test "the backup is fetched for just the commercials that the main server lacks" {
+  var schedule = Schedule(Catalog {}, keeping_breaks()), with_hole = listing_with_break(36)
+  with_hole.items[3].address = none
+  schedule.poll(:main, with_hole, 0s)
+  _ = schedule.drain(:main, 0s)
+  schedule.poll(:backup, listing_with_break(36), 1s)
+  expect schedule.drain(:backup, 1m) == [18]
+}
+
+test "a commercial that fails is tried again, and has its last minute" {
+  var schedule = Schedule(Catalog {}, keeping_breaks(window_of(12, 18)))
+  for source in Source.all { schedule.poll(source, listing_with_break(36), 0s) }
+  for now in [0s, 2s] {
+    _ = schedule.note_job_failed(schedule.must_start(:main, now), now)
+  }
+
+  expect schedule.start_job(:main, 3s) is none
+  expect schedule.status(59s, 1s) == :recording
+  expect schedule.status(1m, 10m) == :ended
 }

@@ -218,26 +218,26 @@ fn choose_in(stretch: Span, catalog: Catalog, breaks: Cover, unwanted: Cover) ->
   picks
 }
 
-// Returns the stretches whose play has all been saved from the main server, where the backup's
-// segments aren't needed. A stretch that the backup hasn't listed to its end may yet grow to take
-// in a hole, so it doesn't count.
-pub fn complete_on_main(catalog: Catalog, breaks: Cover) -> Cover {
+// Returns the stretches whose wanted time has all been saved from the main server, where the
+// backup's segments aren't needed. A stretch that the backup hasn't listed to its end may yet grow
+// to take in a hole, so it doesn't count.
+pub fn complete_on_main(catalog: Catalog, unwanted: Cover) -> Cover {
   claim every moment: Int {
     if covers(result.spans, moment) {
-      is_saved_at(catalog.main.segments, moment) or covers(breaks.spans, moment)
+      is_saved_at(catalog.main.segments, moment) or covers(unwanted.spans, moment)
     }
   }
 
   backup_end = catalog.backup.segments.last()?.span.end else return Cover.of([])
   complete = stretches(catalog).filter(stretch => {
     stretch.end <= backup_end
-      and saved_play(catalog.main, stretch, breaks) == breaks.length_outside(stretch)
+      and saved_play(catalog.main, stretch, unwanted) == unwanted.length_outside(stretch)
   })
 
   prove every stretch in complete {
-    has_all_play(catalog.main.segments, breaks.spans, stretch.start, stretch.end)
+    has_all_play(catalog.main.segments, unwanted.spans, stretch.start, stretch.end)
   } by {
-    nothing_unsaved(catalog.main.segments, breaks.spans, stretch.start, stretch.end)
+    nothing_unsaved(catalog.main.segments, unwanted.spans, stretch.start, stretch.end)
   }
 
   Cover.of(complete)
