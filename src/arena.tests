@@ -17,6 +17,7 @@ pub data Encoder {
   window: Int = 60,
   first_number: Int = 0,
   broken: List<Int> = [],  // the starts of segments that are listed but can't be fetched
+  not_found: List<Int> = [],  // the starts of segments that are listed but answer 404
   silent: List<Int> = [],  // the starts of segments whose downloads get no answer
   list_delay: Duration = 0s,  // how long a list takes to arrive, once it has been written
   marks: List<(Int, Text)> = [],  // tags such as CUE-OUT:20, by the start of their segment
@@ -56,6 +57,7 @@ pub Arena is Peers {
           else return FakeResponse { status: 404 }
         @fetched.push((request.peer, start))
         if encoder.broken.has(start) { return FakeResponse { status: 500 } }
+        if encoder.not_found.has(start) { return FakeResponse { status: 404 } }
         if encoder.silent.has(start) { return FakeResponse { delay_ms: 3_600_000 } }
         FakeResponse { body: footage(request.peer, start * 1000, encoder.segment_length * 1000) }
       }
@@ -113,7 +115,8 @@ pub fn Arena.best_timeline(self, window: Window = Window {}) -> Timeline {
     list = playlist.parse(@list_text(encoder, starts, @length)) catch _ { panic("it's a list") }
     for at, item in list.items {
       span = known.add(source, item) else panic("it's a new segment")
-      known.track(source).set_saved(span, not encoder.broken.has(starts[at]))
+      is_lost = encoder.broken.has(starts[at]) or encoder.not_found.has(starts[at])
+      known.track(source).set_saved(span, not is_lost)
     }
   }
 

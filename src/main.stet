@@ -1,4 +1,5 @@
-// unbroken --main URL --backup URL --out FOLDER [--from TIME] [--until TIME] [--patience TIME]
+// unbroken --main URL --backup URL --out FOLDER [--from TIME] [--until TIME] [--keep-breaks]
+//   [--patience TIME]
 import cli
 import client
 import io
@@ -24,6 +25,7 @@ data Options {
   out: cli.File,             // where to keep the recording, or to carry on with one
   from: Text?,               // record from this time, such as 2026-05-01T20:00:00-04:00
   until: Text?,              // record up to this time, and then stop
+  keep_breaks: Bool,         // record the commercials too
   patience: Patience = 10m,  // stop once neither server has had anything new for this long
 }
 
@@ -62,7 +64,7 @@ fn window_of(options: Options) -> Window {
   from = time_of("--from", options.from)
   until = time_of("--until", options.until)
   if not is_ordered(from, until) { fail cannot_start("--until isn't later than --from") }
-  Window { from, until }
+  Window { from, until, keeps_breaks: options.keep_breaks }
 }
 
 fn record(options: Options) -> u8 {

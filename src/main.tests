@@ -949,6 +949,133 @@ test "an earlier game that has ended is neither recorded nor taken for this one'
   })
 }
 
+// ## Kept breaks, with the servers gone
+
+// A minute with an 18-second break at 12.
+const minute_with_break = "- - 18000 - - in - - - -"
+
+// The output for a broadcast that ended. `totals` has the seconds that are recorded, in breaks and
+// in gaps.
+fn ended_summary(start: Int, end: Int, totals: (Int, Int, Int)) -> Text {
+  (first, last) = (date_text(may_first.ms() + start * 1000), date_text(may_first.ms() + end * 1000))
+  """
+    Broadcast {clock(end - start)}  from {first} to {last}
+    Recorded  {clock(totals.0)}
+    Breaks    {clock(totals.1)}
+    Gaps      {clock(totals.2)}
+    The broadcast ended.
+
+    """
+}
+
+test "one folder gives the game with its commercials, without them, and with them again" {
+  at_the_game(() => {
+    leave_game(minute_with_break, sixes(0, 60), has_ended: true)
+    for keeps_breaks in [true, false, true] {
+      run = run_without_servers(if keeps_breaks { "--keep-breaks" } else { "" })
+      expect run.exit_code == 0
+      if keeps_breaks {
+        expect run.stdout == ended_summary(0, 60, (60, 0, 0))
+        expect audit_reports(run, may_first) == "main 0-60"
+        expect played_discontinuities() == List.filled(10, false)
+      } else {
+        expect run.stdout == ended_summary(0, 60, (42, 18, 0))
+        expect audit_reports(run, may_first) == "main 0-12, break 12-30, main 30-60"
+      }
+    }
+
+    trim = run_without_servers(
+      "--from 2026-05-01T23:59:54.000Z --until 2026-05-02T00:00:02.000Z --keep-breaks"
+    )
+    expect trim.exit_code == 0 and trim.stdout == ended_summary(12, 24, (12, 0, 0))
+    expect audit_reports(trim, may_first) == "main 12-24"
+  })
+}
+
+test "commercials that were never fetched are still a break, which is cut at the window's edge" {
+  at_the_game(() => {
+    leave_game(minute_with_break, sixes(0, 12) + sixes(30, 60), has_ended: true)
+    run = run_without_servers("--keep-breaks")
+    expect run.exit_code == 0 and run.stdout == ended_summary(0, 60, (42, 18, 0))
+    expect audit_reports(run, may_first) == "main 0-12, break 12-30, main 30-60"
+
+    trim = run_without_servers(
+      "--from 2026-05-01T23:59:55.000Z --until 2026-05-02T00:00:25.000Z --keep-breaks"
+    )
+    expect trim.exit_code == 0 and trim.stdout == ended_summary(15, 48, (18, 15, 0))
+    expect audit_reports(trim, may_first) == "break 15-30, main 30-48"
+  })
+}
+
+test "the backup's saved commercial fills its place" {
+  at_the_game(() => {
+    origin = may_first.ms()
+    (main_track, end) = leave_track(:main, origin, minute_with_break, sixes(0, 18) + sixes(30, 60))
+    (backup_track, _) = leave_track(:backup, origin, minute_with_break, [18])
+    leave_catalog(main_track, backup_track, end)
+    run = run_without_servers("--keep-breaks")
+    expect run.exit_code == 0 and run.stdout == ended_summary(0, 60, (54, 6, 0))
+    expect audit_reports(run, may_first) == "main 0-18, backup 18-24, break 24-30, main 30-60"
+  })
+}
+
+test "lost play beside a missing commercial is a gap, and the commercial isn't" {
+  at_the_game(() => {
+    leave_game(minute_with_break, sixes(0, 24) + sixes(36, 60), has_ended: true)
+    run = run_without_servers("--keep-breaks")
+    expect run.exit_code == 1 and run.stdout == ended_summary(0, 60, (48, 6, 6))
+    expect audit_reports(run, may_first) == "main 0-24, break 24-30, not_fetched 30-36, main 36-60"
+  })
+}
+
+// ## Kept breaks, with servers
+
+fn game_with_break() {
+  Peers.length = 90
+  Peers.main = Encoder { marks: [(12, "CUE-OUT:18"), (30, "CUE-IN")] }
+  Peers.backup = Peers.main
+}
+
+test "a game is recorded as it aired, even if the first run didn't keep its breaks" {
+  at_the_game(() => {
+    game_with_break()
+    if each(false, true) {
+      first = start_command(arguments())
+      wait(43.5s)
+      first.signal(:int)
+      expect first.wait_for_exit(1s) == 130
+      expect audit().starts_with("main 0-12, break 12-30,") and audit().ends_with("-42")
+    }
+
+    run = run_command("{arguments()} --keep-breaks")
+    expect run.exit_code == 0 and audit_reports(run) == "main 0-90"
+    expect played_discontinuities() == List.filled(15, false)
+    expect fetched_from("main").sorted() == sixes(0, 90)
+  })
+}
+
+test "the backup supplies a commercial, and one that neither server does is a break" {
+  at_the_game(() => {
+    game_with_break()
+    Peers.main.not_found = [18, 24]
+    Peers.backup.not_found = [24]
+    run = run_command("{arguments()} --keep-breaks")
+    expect run.exit_code == 0
+    expect audit_reports(run) == "main 0-18, backup 18-24, break 24-30, main 30-90"
+    for name in ["main", "backup"] { expect fetched_from(name).count(start => start == 24) > 1 }
+  })
+}
+
+test "a server's own discontinuity at a kept commercial is passed on" {
+  at_the_game(() => {
+    game_with_break()
+    Peers.main.dates_each = true
+    Peers.main.marks.push((12, "DISCONTINUITY"))
+    expect run_command("{arguments()} --keep-breaks").exit_code == 0
+    expect played_discontinuities() == List.filled_by(15, at => at == 2)
+  })
+}
+
 // ## Restarts
 
 test "a server's numbering may restart, even after it has ended its list" {
