@@ -8,6 +8,7 @@ import server/scenarios {
 import ./arena { Arena, Encoder, arguments, audit }
 import ./catalog { Source }
 import ./playlist
+import ./samples { keeping_breaks }
 import ./spans { Span, date_text }
 import ./window { Window }
 
@@ -775,6 +776,16 @@ test "an empty broadcast is as when neither server lists a segment" {
   })
 }
 
+test "an empty broadcast leaves an earlier run's reports as they are" {
+  at_the_game(() => {
+    leave_game("- -", [0, 6], has_ended: true)
+    expect run_without_servers("").exit_code == 0
+    before = saved_files()
+    expect run_without_servers("--from 2026-05-01T23:59:52Z").exit_code == 1
+    expect saved_files() == before
+  })
+}
+
 test "a window that makes no sense is refused before the folder is made" {
   at_the_game(() => {
     invalid = "isn't a time with a zone, such as 2026-05-01T20:00:00-04:00"
@@ -1231,6 +1242,13 @@ fn Quirks.encoder(self) -> Encoder {
   }
 }
 
+// Its third segment begins a break, whatever other marks it has.
+fn Quirks.encoder_with_break(self) -> Encoder {
+  var encoder = @encoder()
+  encoder.marks.push((@start_of(2), "CUE-OUT:12"))
+  encoder
+}
+
 fn Mark.tag(self) -> Text {
   match self {
     :cue_out => "CUE-OUT"
@@ -1322,6 +1340,64 @@ test "narrowing the window and widening it again loses nothing, with or without 
     expect again.stdout == whole.stdout and again.exit_code == whole.exit_code
     expect saved_files() == before
     _ = audit()
+  })
+}
+
+test "kept breaks miss no more than fetching everything would, and add nothing to the gaps" (
+  first: Quirks,
+  second: Quirks,
+  from: Opening?,
+  lasting: Lasting?,
+) {
+  set_time_limit(120s)
+  at_the_game(() => {
+    Peers.length = 40
+    Peers.main = first.encoder_with_break()
+    Peers.backup = second.encoder()
+    until = lasting.map(length => (from else 0) + length + 3)  // By then, something is listed.
+    run = run_command("{scheduled(from, until, patience: "10s")} --keep-breaks")
+    _ = audit_reports(run)
+
+    for (name, at) in Peers.fetched {
+      end = at + (if name == "main" { first } else { second }).segment_length
+      expect at < (until else 40) and (from else 0) < end
+    }
+
+    origin = arena.tip_off.ms()
+    window = Window {
+      from: from.map(start => origin + start * 1000),
+      until: until.map(end => origin + end * 1000),
+    }
+
+    saved = json.decode<reports.TimelineFile>(read_file("game/timeline.json") else "")
+    expect saved.gap_ms == Peers.best_timeline(window).totals().gap_ms
+    expect saved.omitted_ms == Peers.best_timeline(keeping_breaks(window)).totals().omitted_ms
+    expect run.exit_code == if saved.gap_ms == 0 { 0 } else { 1 }
+  })
+}
+
+test "running without --keep-breaks and with it again loses nothing, with or without the servers" (
+  first: Quirks,
+  second: Quirks,
+  has_servers: Bool,
+) {
+  set_time_limit(120s)
+  at_the_game(() => {
+    Peers.length = 40
+    Peers.main = first.encoder_with_break()
+    Peers.backup = second.encoder()
+    as_aired = run_command("{arguments()} --keep-breaks")
+    before = saved_files()
+
+    if not has_servers { take_servers_down() }
+    without = run_command(scheduled(none, none, patience: "1s"))
+    expect without.stdout == reports.summary(Peers.best_timeline(), :ended)
+    expect without.exit_code == as_aired.exit_code
+
+    again = run_without_servers("--keep-breaks")
+    expect again.stdout == as_aired.stdout and again.exit_code == as_aired.exit_code
+    expect saved_files() == before
+    _ = audit_reports(again)
   })
 }
 
