@@ -89,6 +89,25 @@ spec fn next_agreed(catalog: Catalog, start: Int, end: Int) -> Int {
   if is_agreed(catalog, start + 1) { start + 1 } else { next_agreed(catalog, start + 1, end) }
 }
 
+// Picks that have all that's wanted of a server's saved time have all of its saved play too.
+proof fn loses_no_more(
+  segments: [Segment],
+  commercials: [Span],
+  unwanted: [Span],
+  picks: [Pick],
+  start: Int,
+  end: Int,
+) {
+  decreases end - start
+  require wants_play(commercials, unwanted)
+  claim if has_play_of(segments, unwanted, picks, start, end) {
+    lost_ms(picks, commercials, start, end) <= unsaved_ms(segments, commercials, start, end)
+      and lost_ms(picks, unwanted, start, end) <= unsaved_ms(segments, unwanted, start, end)
+  }
+
+  if start < end { loses_no_more(segments, commercials, unwanted, picks, start, end - 1) }
+}
+
 // The time between two agreed moments is made of stretches, and of time that nobody listed.
 proof fn stretches_add_up(
   catalog: Catalog,
@@ -120,6 +139,8 @@ proof fn stretches_add_up(
 
     // The picks lose no more than the better server, which loses no more than the other.
     prove has_the_better(catalog, commercials, unwanted, picks, start, end)
+    loses_no_more(catalog.main.segments, commercials, unwanted, picks, start, end)
+    loses_no_more(catalog.backup.segments, commercials, unwanted, picks, start, end)
   }
 }
 
@@ -267,4 +288,6 @@ pub proof fn none_loses_less_within(
   none_loses_less(catalog, commercials, unwanted, picks, other, time.min_millis, time.max_millis)
   none_loses_more(picks, other, commercials, time.min_millis, start)
   none_loses_more(picks, other, commercials, end, time.max_millis)
+  none_loses_more(picks, other, unwanted, time.min_millis, start)
+  none_loses_more(picks, other, unwanted, end, time.max_millis)
 }
