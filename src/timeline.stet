@@ -206,6 +206,9 @@ pub fn Timeline.of(catalog: Catalog, window: Window, is_final: Bool) -> Timeline
     invariant timeline.start == opening and recorded(timeline.entries) == picks[..at]
     invariant timeline.end == if at == 0 { opening } else { picks[at - 1].span.end }
     invariant keeps_to(timeline.entries, broadcast)
+
+    // This is why a missing commercial is a break: whatever isn't picked goes by the evidence
+    // alone.
     invariant evidence.explains(timeline.entries)
 
     timeline.explain_until(pick.span.start, evidence)
@@ -263,9 +266,9 @@ fn Timeline.explain_until(edit self, until: Millis, evidence: Evidence) {
     fate = evidence.fate_at(@end)
     var edge = evidence.next_edge(@end, until)
     while edge < until and evidence.fate_at(edge) == fate {
-      // The proof is found without these, but they say why one entry can stand for all of that
-      // time.
       invariant @end < edge <= until
+
+      // The proof is found without this, but it says why one entry can stand for all of that time.
       invariant every moment in @end..edge { evidence.gives(fate, moment) }
 
       edge = evidence.next_edge(edge, until)

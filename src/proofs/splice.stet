@@ -105,7 +105,9 @@ proof fn loses_no_more(
       and lost_ms(picks, unwanted, start, end) <= unsaved_ms(segments, unwanted, start, end)
   }
 
-  if start < end { loses_no_more(segments, commercials, unwanted, picks, start, end - 1) }
+  if start < end {
+    loses_no_more(segments, commercials, unwanted, picks, start, end - 1)
+  }
 }
 
 // The time between two agreed moments is made of stretches, and of time that nobody listed.
