@@ -45,7 +45,26 @@ servers are gone:
     out/unbroken --main "$MAIN" --backup "$BACKUP" --out game7 --patience 1s \
       --from 2026-05-02T00:07:12.250Z --until 2026-05-02T02:41:30Z
 
-A trim removes nothing, so a later run can widen the window again.
+A trim removes nothing, so a later run can widen the window again. If a run's broadcast is empty, as
+when `--from` is later than all that was listed, it writes no reports and exits with 1. Any reports in
+the folder then stay as an earlier run left them, and describe that run.
+
+## With the commercials
+`--keep-breaks` records the game as it aired. Give it during the game, since a commercial is gone a
+minute later. The folder doesn't remember the option, and each run writes over the reports, so copy
+them to keep both versions:
+
+    out/unbroken --main "$MAIN" --backup "$BACKUP" --out game7 --keep-breaks
+    for name in recording.m3u8 timeline.json gaps.txt; do cp game7/$name game7/as-aired-$name; done
+    out/unbroken --main "$MAIN" --backup "$BACKUP" --out game7 --patience 1s
+
+The last run omits the breaks, even after the servers are gone, and removes nothing. A later one with
+`--keep-breaks` uses the commercials that are saved, and fetches any others that are still listed.
+`--from` and `--until` apply to them as they do to play.
+
+A recorded commercial counts as recorded time. One that can't be recorded is still a break, and doesn't
+change the exit code, so look at the `Breaks` total to see whether any is missing. The backup supplies
+those that the main server lacks, unless their boundaries differ and changing server would lose play.
 
 ## Limits
 - A segment that's listed as longer than 60 seconds is ignored, with a warning. A wrong length of 60
@@ -86,8 +105,9 @@ either *noted* for use, or *ignored*, when only its time is kept, up to 60 secon
   handed out for saving leaves out just those, unless their server's list can't be read.
 - While a list can be read, each segment that it gives an address of its own is handed out for
   download, unless it's ignored as above, is being fetched, or is waiting for a retry or for the main
-  server, or all of its time in the window is a break or is saved from this server or the main one. How
-  long it waits, and that its turn comes, are only tested.
+  server, or all of its time in the window is a break or is saved from this server or the main one.
+  With `--keep-breaks`, being a break is no excuse. How long it waits, and that its turn comes, are
+  only tested.
 - No segment that's wholly outside the window is handed out for download.
 - The recording doesn't end by itself while a list that can be read has something left to fetch,
   unless a minute has passed without progress. What counts as progress is only tested.
@@ -98,7 +118,8 @@ either *noted* for use, or *ignored*, when only its time is kept, up to 60 secon
   by. That such a list does finish the run is only tested.
 - No file is removed or renamed, and each is replaced whole or not at all.
 
-**The timeline,** whatever has been noted and saved, and whatever the window
+**The timeline,** whatever has been noted and saved, whatever the window, and with or without
+`--keep-breaks`
 - Its entries run from `--from`, or else the first noted or ignored moment, to the last such moment in
   the window. If the run has ended by itself, they go on to any `--until`. Each starts just where the
   one before ends. So no moment is in it twice or out of order, and none of that time is left out.
@@ -106,11 +127,14 @@ either *noted* for use, or *ignored*, when only its time is kept, up to 60 secon
 - Recorded time, breaks and gaps add up to that length exactly. So do the rows of `timeline.json`,
   which have the entries' kinds, lengths, servers and causes.
 - Each recorded entry is one whole segment that's noted as saved from that server, and that has play
-  in the window.
+  in the window. With `--keep-breaks`, any time in the window will do.
 - Wherever the recording changes server, there's an agreed moment between the two segments.
 - There's no gap between two agreed moments if either server has all of the window's play between them
   saved. No recording that keeps the rules above would lose less of the window's play.
-- The gaps are exactly the time that's neither recorded nor a break, and each has its true cause.
+- With `--keep-breaks`, no such recording would have more of the window's commercials, unless it lost
+  more play.
+- The gaps are exactly the time that's neither recorded nor a break, and each has its true cause. So a
+  missing commercial is never a gap, if its marks make it a break as below.
 
 **Breaks**
 - A moment is called a break only if its segment has a break mark, or follows one through unmarked
@@ -123,7 +147,8 @@ either *noted* for use, or *ignored*, when only its time is kept, up to 60 secon
   no hole before it and within five minutes of the mark.
 - So unmarked time is never omitted unless its server has given the break an end.
 - Each segment that meets those conditions is a break, if it's marked itself or its server has stated
-  the end. That other unmarked segments are omitted is only tested.
+  the end. That other unmarked segments are breaks is only tested.
+- With `--keep-breaks`, all of that is so for the time that isn't recorded.
 
 ## What's only tested
 - Reading the lists, their marks and their addresses, dating their segments, and passing on the marks
@@ -132,8 +157,10 @@ either *noted* for use, or *ignored*, when only its time is kept, up to 60 secon
 - The warnings about ignored segments.
 - Reading `--from` and `--until`, the line that says whether the broadcast ended, and that narrowing
   the window and widening it again gives the same reports.
+- Reading `--keep-breaks`, and that running without it and then with it again gives the same reports.
 - The order and timing of downloads, and the rest of when the recording ends. On generated games,
-  the whole command leaves no more gap than one that fetched everything.
+  the whole command leaves no more gap than one that fetched everything, and with `--keep-breaks`
+  misses no more commercials.
 - That a saved file has the right moment's bytes: its name, calling the right server, noticing a
   download that was cut short, and taking one back when its address is reused. The limits above say
   when a reused address is missed.
@@ -142,7 +169,7 @@ either *noted* for use, or *ignored*, when only its time is kept, up to 60 secon
 
 The whole command runs against fake servers that stall, fail and restart, with kills, power cuts and
 full disks. The built program records a live broadcast, a scheduled window by the real clock, and a
-five-hour game, which it then trims and widens again.
+five-hour game, which it then trims, widens again, and reports with and without its commercials.
 
 ## What's checked at run time
 The command reaches only the two servers and its own folder. A saved catalog is refused if one
