@@ -106,8 +106,8 @@ either *noted* for use, or *ignored*, when only its time is kept, up to 60 secon
 - While a list can be read, each segment that it gives an address of its own is handed out for
   download, unless it's ignored as above, is being fetched, or is waiting for a retry or for the main
   server, or all of its time in the window is a break or is saved from this server or the main one.
-  With `--keep-breaks`, being a break is no excuse. How long it waits, and that its turn comes, are
-  only tested.
+  With `--keep-breaks`, a break's segments are handed out like any others. How long one waits, and that
+  its turn comes, are only tested.
 - No segment that's wholly outside the window is handed out for download.
 - The recording doesn't end by itself while a list that can be read has something left to fetch,
   unless a minute has passed without progress. What counts as progress is only tested.

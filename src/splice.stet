@@ -4,8 +4,8 @@
 // change server inside a stretch, and can at either end, so each stretch is decided by itself.
 //
 // Callers count the time outside the window among the breaks, so "play" here is play inside it.
-// `unwanted` is the part of the breaks that isn't to be recorded. What counts play for `breaks`
-// counts play and kept commercials together for `unwanted`.
+// `unwanted` is the time that isn't to be recorded, which leaves out any commercials that are kept.
+// A helper that's given it in place of the breaks counts those commercials as play.
 import time
 import ./catalog { Catalog, Segment, Source, Track, is_in_order, is_listed_at, is_saved_at }
 import ./spans { Cover, Millis, Span, covers, uncovered_ms }
