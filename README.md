@@ -81,41 +81,50 @@ those that the main server lacks, unless their boundaries differ and changing se
   be rerun. `--until` prevents that.
 
 ## What's proved
-The proofs start from a list that has been read, and stop at the timeline's rows. A listed segment is
-either *noted* for use, or *ignored*, when only its time is kept, up to 60 seconds. A moment is
-*agreed* if it's inside no noted segment of either server.
+The proofs start from a list that has been read, and stop at the timeline's rows. Reading leaves out
+any segment that has no date or no length, and any `CUE-IN` that a break mark follows on the same
+segment. So the rules below say nothing of those.
+
+A listed segment is either *noted* for use, or *ignored*, when only its time is kept, up to 60 seconds.
+A moment is *agreed* if no noted segment of either server runs across it. The recording may change
+server only at such a moment.
 
 **Noting a list**
 - A segment is noted within 100 ms of its listed start and end. So the listed times of two recorded
   segments overlap by 200 ms at most.
 - No listed segment stands for more than 60 seconds, and one that's read as too long is never noted.
   Which ones are read that way is only tested.
-- Any other segment of more than 200 ms is known when it's listed again. It's ignored only if a
-  different one from the same server reaches more than 100 ms into it.
+- Any other segment of more than 200 ms is ignored only if a different one from the same server reaches
+  more than 100 ms into it. Listed again within 100 ms of where it was noted, it's the same segment.
 - Every listed segment is noted or ignored, to within those 100 ms. An ignored one is never forgotten,
   and is in the catalog that's handed out for saving.
-- No segment or break mark is invented. A noted segment is never removed or moved, and has its listed
-  mark or one that ends a break sooner.
+- No segment or break mark is invented, and a noted segment is never removed or moved.
+- If polls mark a segment differently, a `CUE-IN` stands, or else the shortest stated length, or else
+  a break mark with no length. So a later poll can add a break, or give it a length.
 
 **Fetching**
-- A segment is fetched from the address that its server's latest list gives it, and gives to no later
-  moment.
-- It counts as saved only once the bytes from that address have been written to the disk. A poll
-  takes back only a download that's still waiting for a list to vouch for it. The catalog that's
-  handed out for saving leaves out just those, unless their server's list can't be read.
-- While a list can be read, each segment that it gives an address of its own is handed out for
-  download, unless it's ignored as above, is being fetched, or is waiting for a retry or for the main
-  server, or all of its time in the window is a break or is saved from this server or the main one.
-  With `--keep-breaks`, a break's segments are handed out like any others. How long one waits, and that
-  its turn comes, are only tested.
+- A segment is fetched from the address that its server's latest list gives it, and not if that list
+  gives the very same address to a later, dated segment.
+- It counts as saved only once the bytes from that address have been written to the disk. That they're
+  the right footage isn't proved, and REVIEWS.md has cases where they aren't.
+- A poll can take back only a download that's waiting for a list to vouch for it. The catalog that's
+  handed out for saving leaves out just those, unless their server's list can't be read. That the wait
+  ends, and a good download then counts, is only tested.
+- While a list can be read, each segment with an address of its own is handed out for download, unless:
+  - it's ignored, as above;
+  - it's being fetched, or is waiting for a retry or for the main server; or
+  - all of its time in the window is saved from this server or the main one, or is a break and
+    `--keep-breaks` isn't given.
+
+  How long one waits, and that its turn comes, are only tested.
 - No segment that's wholly outside the window is handed out for download.
 - The recording doesn't end by itself while a list that can be read has something left to fetch,
   unless a minute has passed without progress. What counts as progress is only tested.
 - Unless both lists are *finished*, it doesn't end by itself until `--patience` has passed, both since
   the last progress and since the window opened. Telling when it opened, by the clock, is only tested.
 - With `--until`, a list is finished only if it has a noted segment that reaches that time. Without,
-  it must have ended, and have a noted segment that ends after any `--from`, unless it has none to go
-  by. That such a list does finish the run is only tested.
+  it must have ended, and if it has any usable segments, one must end after any `--from`. That such
+  lists do finish the run is only tested.
 - No file is removed or renamed, and each is replaced whole or not at all.
 
 **The timeline,** whatever has been noted and saved, whatever the window, and with or without
@@ -130,29 +139,33 @@ either *noted* for use, or *ignored*, when only its time is kept, up to 60 secon
   in the window. With `--keep-breaks`, any time in the window will do.
 - Wherever the recording changes server, there's an agreed moment between the two segments.
 - There's no gap between two agreed moments if either server has all of the window's play between them
-  saved. No recording that keeps the rules above would lose less of the window's play.
-- With `--keep-breaks`, no such recording would have more of the window's commercials, unless it lost
+  saved. No other choice of the saved segments that keeps the rules above would lose less of that play.
+- With `--keep-breaks`, no such choice would have more of the window's commercials, unless it lost
   more play.
-- The gaps are exactly the time that's neither recorded nor a break, and each has its true cause. So a
-  missing commercial is never a gap, if its marks make it a break as below.
+- The gaps are exactly the time that's neither recorded nor a break. So a missing commercial is never a
+  gap, if its marks make it a break as below.
+- Each gap's cause agrees with what's noted and saved. So an ignored segment's time is `not_listed`.
 
-**Breaks**
-- A moment is called a break only if its segment has a break mark, or follows one through unmarked
-  segments with no hole. Neither server has a `CUE-IN` between that mark and the segment's end.
+**Breaks,** for the time that isn't recorded, with or without `--keep-breaks`
+- A moment is called a break only if its segment, on either server, has a break mark, or follows one
+  through unmarked segments with no hole.
+- Neither server has a `CUE-IN` after that mark and before the segment's end. That's the latest mark,
+  so a server that goes on marking a break is believed, even after the other's `CUE-IN`.
 - That segment ends at most half a second after the end that its own server last stated for the
   break. Marks with no length don't move that end, unless they start at or after it.
 - It also ends at most half a second after the first end, later than its mark, that the other server
-  states and that isn't overruled.
+  states, unless that server states a new length, or either has a `CUE-IN`, before that end.
 - If it's unmarked and its own server has stated no end, that server's next mark is a `CUE-IN`, with
   no hole before it and within five minutes of the mark.
-- So unmarked time is never omitted unless its server has given the break an end.
+- So unmarked time is never omitted unless its server has given the break an end. A stated length is
+  believed, however long it is.
 - Each segment that meets those conditions is a break, if it's marked itself or its server has stated
   the end. That other unmarked segments are breaks is only tested.
-- With `--keep-breaks`, all of that is so for the time that isn't recorded.
 
 ## What's only tested
 - Reading the lists, their marks and their addresses, dating their segments, and passing on the marks
   of a segment that's left out.
+- Keeping track of whether a list can be read, and so going back to a server once its list is back.
 - Which nearby boundary a segment is noted at, and preferring the main server when they're level.
 - The warnings about ignored segments.
 - Reading `--from` and `--until`, the line that says whether the broadcast ended, and that narrowing
@@ -162,8 +175,8 @@ either *noted* for use, or *ignored*, when only its time is kept, up to 60 secon
   the whole command leaves no more gap than one that fetched everything, and with `--keep-breaks`
   misses no more commercials.
 - That a saved file has the right moment's bytes: its name, calling the right server, noticing a
-  download that was cut short, and taking one back when its address is reused. The limits above say
-  when a reused address is missed.
+  download that was cut short, and taking one back when its address is reused. The limits above, and
+  REVIEWS.md, say when a reused address is missed.
 - The text of the reports, including their dates, file names and discontinuities, and saving and
   loading them.
 
