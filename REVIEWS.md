@@ -89,3 +89,78 @@ Commercials:
 - A break that's one 90 s segment is a gap, in spite of rule 12.
 - With `--keep-breaks`, a spot on another host is missing with exit 0. So is the first airing of one
   whose address repeats, and that has no warning.
+
+## 2027-01-08, at d9142ec
+A second review of the same code, which looked where the first didn't. So the two bugs above still
+stand. I used the built program and local servers, and times are as above.
+
+These went as README.md and NOTES.md say: HTTPS with a good, an untrusted and a misnamed certificate;
+IPv6; signed addresses; a redirect to the other server; chunked and gzip bodies, whole and cut short; a
+600 MiB body; one server given as both; one game's folder inside another's; a log that can't be written;
+a catalog that the disk refuses, by a limit on file size; and five-hour lists of 1 s and 2 s segments,
+with nearly all of the main server's expired. I didn't try a real full disk, or a machine that sleeps.
+
+### Bugs
+**1. The backup's last play before a long break isn't fetched, so a later hole can't be filled.**
+Both servers list the last minute, live, from 63 until they end at 210. The backup's boundaries are all
+20 ms later than the main server's, and it publishes 2 s sooner. Each has `CUE-OUT:90` on its segment
+at 90, and `CUE-IN` on its segment at 180. The only fault is that the main server answers 404 for 186
+to 192. Run from the start, with `--from` at 66 and `--until` at 204.
+- Right: all the play comes from the backup, with no change of server, and exit 0. The backup served
+  everything, so this is rule 7. That's also what happens with `--keep-breaks`, with no break, with a
+  30 s break, or if the two publish together. So NOTES.md's line on boundaries that never agree doesn't
+  explain it.
+- Seen: the backup is never asked for 84.02 to 90.02, which expires during the break. 84.02 to 90 is a
+  `boundaries_differ` gap, with exit 1, though both servers had that play. The main server's copy is a
+  spare.
+- There's a gap too without a window, or with boundaries 3 s apart and a 5 s lead. With a 1 s lead, two
+  segments were passed over, and the gap was 186 to 192, of which no copy was saved at all.
+
+**2. A run that's paused for longer than `--patience` quits as it resumes, and blames the servers.**
+Both servers are live and healthy throughout. Run with `--from` at 0, `--until` at 720 and the default
+patience. Stop the process at 20 (SIGSTOP, much as Ctrl-Z does), and continue it 605 s later.
+- Right: it reports what expired as a gap, and records from about 564 to 720. README.md says that it
+  runs until neither server has had anything new for `--patience`, and both had a new segment every 6 s.
+- Seen: it exits within 10 ms, with 1, and says "The servers went silent without ending the broadcast".
+  All of 18 to 720 is a gap, so the rest of the game is lost unless someone runs it again.
+- It's the same with `--patience 30s`, no window and a 35 s pause, when nothing had even expired.
+
+**3. An old list that had ended makes a recording that was cut off look complete.**
+Both servers list and serve 0 to 60, and haven't ended. Then the backup answers 503 for good, and the
+main server goes back to a list of 0 to 30 with `EXT-X-ENDLIST`, as a cache might that kept one from an
+encoder restart. Run with `--patience 6s`.
+- Right: "The servers went silent", and exit 1, as when both answer 503. By NOTES.md, that list ends at
+  30, and it's the broadcast's end only if neither server has listed anything later.
+- Seen: "The broadcast ended.", 0 to 60 with no gaps, and exit 0.
+
+**4. Over HTTPS, a reply with no stated length is always refused if the server just closes.**
+The server sends whole segments with `Connection: close` and no length, and closes without TLS's
+`close_notify`, as Python's own server does. curl takes them without complaint. The backup is down.
+- Right: they're recorded. NOTES.md says that such a segment is downloaded twice, and counts if the
+  copies match. It does over HTTP, or with `close_notify`.
+- Seen: every try fails, and the whole game is a gap, with exit 1. A list that's sent that way can't be
+  read. The warning says to "set Request.allow_close_delimited", which a user can't do.
+
+**5. A discontinuity is lost unless it's in the first list that dates its segment.**
+A list has 0 to 18. Two seconds later it also has `EXT-X-DISCONTINUITY` before 12, and has ended.
+- Right: recording.m3u8 has one at 12. NOTES.md says "wherever the server's own list had one".
+- Seen: it has none, with exit 0, so a player isn't warned.
+- It's the same if the tag comes first, on a segment with no date yet, and has become
+  `EXT-X-DISCONTINUITY-SEQUENCE:1` by the time that segment is dated, at the top of the list.
+
+### For the owner to decide
+I saw each of these too.
+- If saved files are removed during a run, or the folder is replaced by one with an empty `segments/`,
+  the run still calls that time recorded, with exit 0 and no warning. They were still listed, so it
+  could have fetched them again. Only the start of a run looks for them.
+- A segment that's sent with `Content-Encoding: deflate`, `br` or `gzip, gzip`, unasked, is saved still
+  compressed and counts as recorded, with exit 0. A single `gzip` is undone.
+- A `CUE-IN` after a list's last segment, just before `EXT-X-ENDLIST`, is dropped. So the unmarked part
+  of a final break with no length is recorded as play.
+- A server that needs a cookie from its list, or that redirects from `http` to `https`, can't be
+  recorded. The warnings say only "answered 403" and "answered 301".
+- `--main http://HOST//live.m3u8` is accepted, but never called: "it isn't on this server". A URL with
+  `user:password@`, a `#` or `/../` is refused as one that "isn't an http or https URL".
+- An untrusted certificate adds a line to the log at every poll, where other trouble is told once.
+- Standard output that can't be written, as on a full disk, gives exit 101, which README.md
+  doesn't list. The reports are saved.
