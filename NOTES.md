@@ -1,10 +1,7 @@
 # Notes
 
 ## Open questions
-- **Is time that neither server listed a missing commercial, if it's within a break's stated length?**
-  Here it isn't, with or without `--keep-breaks`. A hole in the list ends the break, since it may have
-  hidden the return to play. So that time is a gap, and so are the unmarked segments after it that
-  aren't saved.
+None.
 
 ## Rules that must always hold
 1. No moment of play appears twice or out of order.
@@ -24,7 +21,8 @@
 10. When a run ends by itself, every moment of the window is recorded, a break or a reported gap, and
     nothing wholly outside it is in the recording.
 11. Narrowing the window and widening it again loses nothing.
-12. A missing commercial is never reported as a gap.
+12. A missing commercial is never reported as a gap. But time that neither server listed is a gap,
+    even within a break's stated length, since it may have hidden the return to play.
 13. Running without `--keep-breaks` and then with it again loses nothing.
 
 ## Other rules

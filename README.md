@@ -63,8 +63,9 @@ The last run omits the breaks, even after the servers are gone, and removes noth
 `--from` and `--until` apply to them as they do to play.
 
 A recorded commercial counts as recorded time. One that can't be recorded is still a break, and doesn't
-change the exit code, so look at the `Breaks` total to see whether any is missing. The backup supplies
-those that the main server lacks, unless their boundaries differ and changing server would lose play.
+change the exit code, so look at the `Breaks` total to see whether any is missing. But time that neither
+server listed is a gap, even within a break's stated length. The backup supplies the commercials that
+the main server lacks, unless their boundaries differ and changing server would lose play.
 
 ## Limits
 - A segment that's listed as longer than 60 seconds is ignored, with a warning. A wrong length of 60

@@ -1039,6 +1039,18 @@ test "lost play beside a missing commercial is a gap, and the commercial isn't" 
   })
 }
 
+test "time that neither server listed is a gap, even within a break's stated length" {
+  at_the_game(() => {
+    (before_hole, _) = leave_track(:main, may_first.ms(), "- - 30000 24000", sixes(0, 24))
+    (after_hole, end) = leave_track(:main, may_first.ms(), "12000 6000 in - -", sixes(30, 60), 30)
+    track = "{before_hole.trim_suffix("]}")},{after_hole.trim_prefix(`{"segments":[`)}"
+    leave_catalog(track, track.replace("true", "false"), end)
+    run = run_without_servers("--keep-breaks")
+    expect run.exit_code == 1 and run.stdout == ended_summary(0, 60, (54, 0, 6))
+    expect audit_reports(run, may_first) == "main 0-24, not_listed 24-30, main 30-60"
+  })
+}
+
 // ## Kept breaks, with servers
 
 fn game_with_break() {
