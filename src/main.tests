@@ -544,6 +544,41 @@ test "a server's longer break ends where the other says, until it marks the brea
   expect_without_servers("- - 36000 - - - 12000 - - -", saved, (30, 30, 0), shorter)
 }
 
+// ## A length that's doubted
+
+test "one absurd break length costs only its own segment" {
+  set_time_limit(120s)
+  at_the_game(() => {
+    Peers.length = 600
+    Peers.main = Encoder { marks: [(12, "CUE-OUT:2700000")] }
+    Peers.backup = if each(false, true) { Peers.main } else { Encoder {} }
+    process = start_command(arguments())
+    expect process.wait_for_exit(11m) == 0
+    expect audit() == "main 0-12, break 12-18, main 18-600"
+  })
+}
+
+test "the play after an absurd length in an old folder is used if it's saved, and is otherwise a gap" {
+  cues = "- - 2700000000 - - - - - - -"
+  expect_without_servers(cues, sixes(0, 60), (54, 6, 0))
+  expect_without_servers(cues, [0, 6], (12, 6, 42))
+}
+
+test "a break with an absurd length still runs to its CUE-IN, or through its marks" {
+  expect_without_servers("- - 2700000000 - - - - in - -", sixes(0, 60), (30, 30, 0))
+  expect_without_servers("- - 2700000000 out out - - - - -", sixes(0, 60), (42, 18, 0))
+}
+
+test "a length of ten minutes is believed, and no more" {
+  expect_without_servers("- - 600000 - - - - - - -", sixes(0, 60), (12, 48, 0))
+  expect_without_servers("- - 600001 - - - - - - -", sixes(0, 60), (54, 6, 0))
+}
+
+test "a length that's doubted still ends its break" {
+  cues = "-/60000 630000/60000 {"out/60000 ".repeat(10)} -/60000"
+  expect_without_servers(cues, List.filled_by(13, i => 60 * i), (180, 600, 0))
+}
+
 // ## Ignored segments
 
 fn take_servers_down() {
