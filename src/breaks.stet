@@ -135,8 +135,22 @@ spec fn is_marked_or_bounded(segments: [Segment], moment: Int) -> Bool {
   }
 }
 
+spec fn is_marked_recently(segments: [Segment], moment: Int) -> Bool {
+  any each in segments {
+    each.cue is :in_break(_) and each.span.start <= moment < each.span.start + 600_500
+  }
+}
+
 // Returns the moments that either server marks as a break.
 pub fn find(catalog: Catalog) -> Cover {
+  // Whatever it says, no one mark omits more than ten minutes and half a second.
+  claim every moment: Int {
+    if covers(result.spans, moment) {
+      is_marked_recently(catalog.main.segments, moment)
+        or is_marked_recently(catalog.backup.segments, moment)
+    }
+  }
+
   // Unmarked time is never omitted unless its server has given the break an end.
   claim every moment: Int {
     if covers(result.spans, moment) {

@@ -198,3 +198,55 @@ test "a break ends by the soonest end that any poll gave" (polls: List<(Seconds?
     expect find(known).spans == [seconds(0, end)]
   }
 }
+
+// ## Lengths that are doubted
+
+table Tag  | line: Str                      | without_doubted_length: Str {
+  bare     | "#EXT-X-CUE-OUT-CONT"          | "#EXT-X-CUE-OUT-CONT"
+  short    | "#EXT-X-CUE-OUT:120"           | "#EXT-X-CUE-OUT:120"
+  longest  | "#EXT-X-CUE-OUT-CONT:60/660"   | "#EXT-X-CUE-OUT-CONT:60/660"
+  too_long | "#EXT-X-CUE-OUT:600.001"       | "#EXT-X-CUE-OUT"
+  absurd   | "#EXT-X-CUE-OUT-CONT:6/270000" | "#EXT-X-CUE-OUT-CONT"
+  back     | "#EXT-X-CUE-IN"                | "#EXT-X-CUE-IN"
+}
+
+type Minute = Int where 0 <= it <= 4
+type Tags = List<(catalog.Source, Minute, Tag)> where it.size <= 6
+
+// Each server lists 20 segments of a minute, and one segment may have several tags.
+fn found_with(tags: Tags, line_of: fn(Tag) -> Text) -> Cover {
+  var known = Catalog {}
+  for source in catalog.Source.all {
+    var text = "#EXTM3U\n#EXT-X-PROGRAM-DATE-TIME:2027-01-08T00:00:00Z\n"
+    for minute in 0..20 {
+      for (server, at, tag) in tags {
+        if server == source and at == minute { text.add("{line_of(tag)}\n") }
+      }
+
+      text.add("#EXTINF:60,\n{minute}.ts\n")
+    }
+
+    _ = known.add_all(source, playlist.parse(text).items)
+  }
+
+  find(known)
+}
+
+test "a length of more than ten minutes omits nothing that a mark with no length wouldn't" (
+  tags: Tags,
+) {
+  allowed = found_with(tags, tag => tag.without_doubted_length)
+  expect found_with(tags, tag => tag.line).spans.all(span => allowed.has_all(span))
+}
+
+test "a length of more than ten minutes doesn't hide a shorter one on the same segment" {
+  tags: Tags = [(:main, 0, :short), (:main, 0, :absurd), (:main, 4, :back)]
+  expect found_with(tags, tag => tag.line).spans.map(span => span.length()) == [120_000]
+}
+
+test "a mark doesn't omit an old folder's segment of more than ten minutes and half a second" {
+  var known = Catalog {}
+  (length, is_omitted) = each((600_500, true), (600_501, false))
+  add_segment(edit known, :main, Span { start: 0, end: length }, :in_break(none), false)
+  expect find(known).has(0) == is_omitted
+}
