@@ -24,6 +24,7 @@ None.
 12. A missing commercial is never reported as a gap. But time that neither server listed is a gap,
     even within a break's stated length, since it may have hidden the return to play.
 13. Running without `--keep-breaks` and then with it again loses nothing.
+14. No one mark omits more than ten minutes and half a second.
 
 ## Other rules
 The window
@@ -78,6 +79,8 @@ Breaks
   more than half a second after the first such end that's later than its latest mark. So a server
   that marks the break again, at or after that end, is believed from there on.
 - A mark that states a length sets the break's end afresh.
+- A mark that leaves more than ten minutes of its break is doubted, in an existing folder too. A
+  moment is omitted only if it's a break both with all such lengths and without any of them.
 - A mark that states none belongs to a running break if its segment starts before the stated end,
   even after a hole, and doesn't lengthen it. At or after that end, it begins a new break. That's so
   even if the other server has returned to play.

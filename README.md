@@ -68,6 +68,8 @@ server listed is a gap, even within a break's stated length. The backup supplies
 the main server lacks, unless their boundaries differ and changing server would lose play.
 
 ## Limits
+- A break's length is doubted if it leaves more than ten minutes. So a wrong one of ten minutes or less
+  is believed, and a real break that's longer may be recorded.
 - A segment that's listed as longer than 60 seconds is ignored, with a warning. A wrong length of 60
   seconds or less is believed.
 - An old folder keeps an absurd length. If an earlier release noted a segment of more than 60 seconds,
@@ -158,10 +160,11 @@ server only at such a moment.
   states, unless that server states a new length, or either has a `CUE-IN`, before that end.
 - If it's unmarked and its own server has stated no end, that server's next mark is a `CUE-IN`, with
   no hole before it and within five minutes of the mark.
-- So unmarked time is never omitted unless its server has given the break an end. A stated length is
-  believed, however long it is.
+- So unmarked time is never omitted unless its server has given the break an end.
+- All of that also holds if each mark that leaves more than ten minutes is taken to state no length.
+  No moment is a break unless one is marked in the ten minutes and half a second before it.
 - Each segment that meets those conditions is a break, if it's marked itself or its server has stated
-  the end. That other unmarked segments are breaks is only tested.
+  an end that isn't doubted. That other unmarked segments are breaks is only tested.
 
 ## What's only tested
 - Reading the lists, their marks and their addresses, dating their segments, and passing on the marks

@@ -4,6 +4,7 @@
 // segments, provided that its server gives it an end. Omitting play is far worse than keeping a
 // commercial, so the first sign that a break may be over ends it.
 import ./catalog { Catalog, Segment, is_in_order }
+import ./playlist { max_break_ms }
 import ./spans { Cover, Millis, Span, covers }
 
 part proofs/breaks
@@ -97,6 +98,7 @@ spec fn is_in_break(own: [Segment], other: [Segment], mark: Int, at: Int) -> Boo
     and not overruns(own, at, own[at].span)
     and not overruns_other(own, other, own[mark].span, own[at].span)
     and (mark == at or has_stated_end(own, at) or is_closed(own, mark))
+    and (has_stated_end(own, at) or own[at].span.end <= own[mark].span.start + 600_500)
 }
 
 spec fn may_omit_from(own: [Segment], other: [Segment], moment: Int) -> Bool {
@@ -106,9 +108,27 @@ spec fn may_omit_from(own: [Segment], other: [Segment], moment: Int) -> Bool {
 }
 
 // The moment is in a segment that one server's marks put wholly inside a break.
+spec fn may_omit_from_either(main: [Segment], backup: [Segment], moment: Int) -> Bool {
+  may_omit_from(main, backup, moment) or may_omit_from(backup, main, moment)
+}
+
+// The segments, if each mark that leaves more than ten minutes stated no length.
+spec fn doubted(segments: [Segment]) -> [Segment] {
+  segments.map(each => if each.cue is :in_break(some(ms)) and ms > 600_000 {
+    Segment { ..each, cue: :in_break(none) }
+  } else {
+    each
+  })
+}
+
+// That holds whether or not such lengths are believed.
 pub spec fn may_omit(catalog: Catalog, moment: Int) -> Bool {
-  may_omit_from(catalog.main.segments, catalog.backup.segments, moment)
-    or may_omit_from(catalog.backup.segments, catalog.main.segments, moment)
+  may_omit_from_either(catalog.main.segments, catalog.backup.segments, moment)
+    and may_omit_from_either(
+      doubted(catalog.main.segments),
+      doubted(catalog.backup.segments),
+      moment,
+    )
 }
 
 // This leaves out only the unmarked segments of a break that states no length.
@@ -120,9 +140,17 @@ spec fn must_omit_from(own: [Segment], other: [Segment], moment: Int) -> Bool {
   }
 }
 
+spec fn must_omit_from_either(main: [Segment], backup: [Segment], moment: Int) -> Bool {
+  must_omit_from(main, backup, moment) or must_omit_from(backup, main, moment)
+}
+
 pub spec fn must_omit(catalog: Catalog, moment: Int) -> Bool {
-  must_omit_from(catalog.main.segments, catalog.backup.segments, moment)
-    or must_omit_from(catalog.backup.segments, catalog.main.segments, moment)
+  must_omit_from_either(catalog.main.segments, catalog.backup.segments, moment)
+    and must_omit_from_either(
+      doubted(catalog.main.segments),
+      doubted(catalog.backup.segments),
+      moment,
+    )
 }
 
 // This server marks the moment's own segment, or has said when play is back: by an earlier length
@@ -169,6 +197,32 @@ pub fn find(catalog: Catalog) -> Cover {
 
   main = catalog.main.segments
   backup = catalog.backup.segments
+
+  // A doubted length can't make a break any longer than no length would, but may still end it.
+  as_stated = find_in(main, backup)
+  as_stated.shared_with(find_in(without_doubted_lengths(main), without_doubted_lengths(backup)))
+}
+
+fn without_doubted_lengths(segments: [Segment]) -> List<Segment> {
+  claim result == doubted(segments)
+
+  segments.map(each => Segment {
+    ..each,
+    cue: if each.cue.is_doubted() { :in_break(none) } else { each.cue },
+  })
+}
+
+// Believes every length.
+fn find_in(main: [Segment], backup: [Segment]) -> Cover {
+  proved require is_in_order(main) and is_in_order(backup)
+  claim every moment: Int {
+    if covers(result.spans, moment) { may_omit_from_either(main, backup, moment) }
+  }
+
+  claim every moment: Int {
+    if must_omit_from_either(main, backup, moment) { covers(result.spans, moment) }
+  }
+
   cue_ins = (returns_to_play(main) + returns_to_play(backup)).sorted()
 
   Cover.of(marked_spans(main, backup, cue_ins) + marked_spans(backup, main, cue_ins))
@@ -258,6 +312,9 @@ fn marked_spans(segments: [Segment], other: [Segment], cue_ins: [Millis]) -> Lis
     }
 
     invariant if latest is not none and has_cue_in { is_closed(segments, mark) }
+    invariant if latest is some(running) and running.stated_end is none {
+      running.deadline <= segments[mark].span.start + 600_500
+    }
 
     // Once it has fallen behind, only another mark revives it.
     invariant if latest is some(running) {
@@ -360,7 +417,8 @@ fn break_at(
   limit = if stated_end is some(end) {
     end + max_overrun_ms
   } else {
-    max(span.start + max_unmarked_ms, span.end)
+    // Only an old folder can have a segment that's longer than any break.
+    span.start + span.length().clamp(max_unmarked_ms, max_break_ms + max_overrun_ms)
   }
 
   OpenBreak {

@@ -9,11 +9,16 @@ import ./spans { Millis, Span, max_drift_ms }
 // A longer segment's length isn't believed, since it would hide all the play that it overlaps.
 const max_segment_seconds = 60
 
+// A mark that leaves more of its break than this is doubted, since it may be in the wrong unit.
+pub const max_break_ms = 600_000
+
 // What a list says about commercials at the start of a segment. A break may say how many of its
 // milliseconds are left.
 pub type Cue = unmarked | in_break(Size?) | back_to_play
 
 pub Cue is Json
+
+pub fn Cue.is_doubted(self) -> Bool { self is :in_break(some(ms)) and ms > max_break_ms }
 
 // The mark of a segment that follows one that was left out. A return to play is passed on, since
 // losing it would omit the play after it.
@@ -124,12 +129,14 @@ fn Draft.read_duration(edit self, text: Str) {
   }
 }
 
-// The last mark counts, but one with no length doesn't hide the length of a running break.
+// The last mark counts, but one with no length doesn't hide the length of a running break, and nor
+// does a doubted length hide one that's believed.
 fn Draft.cue(self, earlier: Cue = :unmarked) -> Cue {
   var cue = earlier
   for mark in @marks {
     is_running = cue is :in_break(some(ms)) and ms > 0
-    if mark is not :in_break(none) or not is_running { cue = mark }
+    says_less = mark is :in_break(none) or (mark.is_doubted() and not cue.is_doubted())
+    if not (is_running and says_less) { cue = mark }
   }
 
   cue

@@ -80,6 +80,30 @@ pub fn Cover.has_all(self, wanted: Span) -> Bool {
     and wanted.end <= span.end
 }
 
+// Returns the moments that are in both covers.
+pub fn Cover.shared_with(self, other: Cover) -> Cover {
+  claim every moment: Int {
+    covers(result.spans, moment) == (covers(@spans, moment) and covers(other.spans, moment))
+  }
+
+  Cover.of(@spans.flat_map(span => other.parts_of(span)))
+}
+
+fn Cover.parts_of(self, whole: Span) -> List<Span> {
+  claim every moment: Int {
+    covers(result, moment) == (whole.has(moment) and covers(@spans, moment))
+  }
+
+  var parts = List<Span>(), start = whole.start
+  while start < whole.end {
+    end = @next_edge(start, whole.end)
+    if @has(start) { parts.push(Span { start, end }) }
+    start = end
+  }
+
+  parts
+}
+
 // Returns how many milliseconds of `whole` aren't in this cover.
 pub fn Cover.length_outside(self, whole: Span) -> Int {
   claim result == uncovered_ms(@spans, whole.start, whole.end)

@@ -36,4 +36,16 @@ pub proof fn saving_changes_none(before: Catalog, after: Catalog) {
   claim every moment: Int {
     if may_omit(before, moment) { may_omit(after, moment) }
   }
+
+  (main, backup) = (before.main.segments, before.backup.segments)
+  (new_main, new_backup) = (after.main.segments, after.backup.segments)
+  marks_decide(main, backup, new_main, new_backup)
+  marks_decide(doubted(main), doubted(backup), doubted(new_main), doubted(new_backup))
+}
+
+proof fn marks_decide(own: [Segment], other: [Segment], new_own: [Segment], new_other: [Segment]) {
+  require has_same_marks(own, new_own) and has_same_marks(other, new_other)
+  claim every moment: Int {
+    if may_omit_from_either(own, other, moment) { may_omit_from_either(new_own, new_other, moment) }
+  }
 }
