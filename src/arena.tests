@@ -35,11 +35,18 @@ pub shared type Arena {
   // The main server is replaced by this one just before it answers its next request for a segment.
   pub restart: Encoder? = none,
 
+  // What a server answers in place of its encoder, by a name such as "main/live/0.ts".
+  pub pages: Map<Text, Text> = Map(),
+
   pub fetched: List<(Text, Int)> = [],  // each request for a segment, by its server and start
 }
 
 pub Arena is Peers {
   fn respond(edit self, request: PeerRequest) -> FakeResponse {
+    if @pages.get("{request.peer}/{request.route[1..].join("/")}") is some(body) {
+      return FakeResponse { body }
+    }
+
     if request.peer == "main" and request.route.last() != "list.m3u8" {
       @main = @restart.take() else @main
     }

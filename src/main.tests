@@ -1211,6 +1211,23 @@ test "a list that Ctrl-C cuts off doesn't vouch for the download before it" {
   })
 }
 
+test "an address that's given again to a segment with no date isn't fetched for the earlier one" {
+  at_the_game(() => {
+    Peers.length = 24
+    Peers.backup = Encoder {}
+    Peers.pages["main/live/list.m3u8"] = "#EXTM3U\n#EXT-X-PROGRAM-DATE-TIME:{arena.tip_off}\n"
+      + "#EXTINF:6,\n0.ts\n#EXTINF:6,\n1.ts\n#EXTINF:6,\n2.ts\n"
+      + "#EXT-X-DISCONTINUITY\n#EXTINF:6,\n0.ts\n"
+    for number, start in [18, 6, 12] {
+      Peers.pages["main/live/{number}.ts"] = arena.footage("main", start * 1000, 6000)
+    }
+
+    wait(24s)
+    expect run_command(scheduled(none, none, patience: "3s")).exit_code == 0
+    expect audit() == "backup 0-6, main 6-18, backup 18-24"
+  })
+}
+
 // ## Faults
 
 test "a full disk doesn't end the recording" {
