@@ -1633,3 +1633,47 @@ test "however numbering restarts and a run stops, the timeline has each moment's
     expect audit().ends_with("-36")
   })
 }
+
+table Form  | tags: Str {
+  usable    | "#EXTINF:6,"
+  undated   | "#EXTINF:6,"
+  no_length | "#EXTINF:0,"
+  missing   | "#EXT-X-GAP\n#EXTINF:6,"
+}
+
+type Uses = List<(Form, Offset, Bool)> where 1 <= it.size <= 5
+
+// Each segment is written over any before it with the same number, which it may spell with "./".
+// The first poll may get a list that's out of date, and has only the first `stale` segments.
+test "however a list gives an address again, each moment has its own footage" (
+  uses: Uses,
+  dates_run_back: Bool,
+  stale: Offset?,
+) {
+  set_time_limit(120s)
+  at_the_game(() => {
+    var entries = List<Text>(), from_main = List<Text>()
+    for at, (form, number, has_dot) in uses {
+      start = 6 * if dates_run_back { uses.size - 1 - at } else { at }
+      date = "#EXT-X-PROGRAM-DATE-TIME:{arena.tip_off + 1s * start}\n"
+      address = "{if has_dot { "./" } else { "" }}{number}.ts"
+      entries.push(
+        "#EXT-X-DISCONTINUITY\n{if form is :undated { "" } else { date }}{form.tags}\n{address}\n"
+      )
+      footage = arena.footage("main", start * 1000, 6000)
+      Peers.pages["main/live/{number}.ts"] = footage
+      if form is :usable and uses.count(each => each.1 == number) == 1 { from_main.push(footage) }
+    }
+
+    Peers.length = 6 * uses.size
+    Peers.backup = Encoder {}
+    wait(1s * Peers.length)
+    Peers.pages["main/live/list.m3u8"] = "#EXTM3U\n{entries.first_items(stale else 5).join("")}"
+    process = start_command(scheduled(none, none, patience: "3s"))
+    wait(500ms)
+    Peers.pages["main/live/list.m3u8"] = "#EXTM3U\n{entries.join("")}"
+    expect process.wait_for_exit(1m) == 0
+    _ = audit()
+    expect from_main.all(footage => played().has(footage))
+  })
+}
