@@ -25,6 +25,7 @@ None.
     even within a break's stated length, since it may have hidden the return to play.
 13. Running without `--keep-breaks` and then with it again loses nothing.
 14. No one mark omits more than ten minutes and half a second.
+15. An address that its list gives again later never puts other bytes in the recording.
 
 ## Other rules
 The window
@@ -110,11 +111,14 @@ Fetching
   expiry: first those that haven't been tried, and then the one that failed longest ago.
 - Segments and redirects have to stay at their list's scheme, host and port.
 - A segment with no stated length is downloaded twice, and counts only if both copies match.
-- A download doesn't count if the server's next list gives the same address to another moment. So it
-  isn't in the reports or the catalog until that list has come or has failed, and Ctrl-C may leave
-  the downloads since the last list for the next run to fetch again.
-- If one list gives an address to several moments, it's fetched only for the last of them. That goes
-  for a repeated slate too. Any earlier one that isn't saved comes from the other server, or is a gap.
+- A download doesn't count if the server's next list gives the same address to another moment, or to
+  a segment with no date or length. So it isn't in the reports or the catalog until that list has
+  come or has failed, and Ctrl-C may leave the downloads since the last list for the next run to
+  fetch again.
+- If one list gives an address to several segments, it's fetched only for the last in the list,
+  whatever their dates, and not at all if that one has no date or length, or is an `EXT-X-GAP`. That
+  goes for a repeated slate too. Any earlier one that isn't saved comes from the other server, or is
+  a gap.
 
 Saving
 - The reports and the catalog are saved about every 5 s, so a kill forgets at most the last few

@@ -107,7 +107,8 @@ server only at such a moment.
 
 **Fetching**
 - A segment is fetched from the address that its server's latest list gives it, and not if that list
-  gives the very same address to a later, dated segment.
+  gives the very same address again later. If the later segment has no date, length or file, finding
+  its address is only tested.
 - It counts as saved only once the bytes from that address have been written to the disk. That they're
   the right footage isn't proved, and REVIEWS.md has cases where they aren't.
 - A poll can take back only a download that's waiting for a list to vouch for it. The catalog that's

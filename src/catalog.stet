@@ -367,7 +367,7 @@ fn replaces(later: Cue, earlier: Cue) -> Bool {
 
 fn is_drift(a: Millis, b: Millis) -> Bool { (a - b).abs() <= max_drift_ms }
 
-fn is_same_segment(a: Span, b: Span) -> Bool {
+pub fn is_same_segment(a: Span, b: Span) -> Bool {
   is_drift(a.start, b.start) and is_drift(a.end, b.end)
 }
 

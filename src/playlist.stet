@@ -34,7 +34,12 @@ pub data Item {
   is_too_long: Bool = false,  // If so, `span` is only its first minute.
 }
 
-pub data Playlist { items: List<Item>, has_ended: Bool = false }
+pub data Playlist {
+  items: List<Item>,
+  has_ended: Bool = false,
+  // Each address that's given last to a segment that can't be fetched, with any time that it has.
+  unusable: Map<Text, Span?> = Map(),
+}
 
 pub table Problem | message: Str {
   not_a_playlist  | "it isn't an HLS playlist"
@@ -81,6 +86,7 @@ pub fn parse(text: Str) -> Playlist {
   if not drafts.is_empty() and drafts.all(draft => draft.start is none) { fail Problem.undated }
 
   var items = List<Item>(), dropped = Cue.unmarked, dropped_discontinuity = false
+  var unusable = Map<Text, Span?>()
   for at, draft in drafts {
     // Any mark on a segment with no length is also the mark of the one that starts with it.
     cue = if at > 0 and drafts[at - 1].shares_start_with(draft) {
@@ -94,11 +100,16 @@ pub fn parse(text: Str) -> Playlist {
     if item is some(kept) { items.push(Item { ..kept, cue, follows_discontinuity }) }
     dropped = if item is none { cue } else { :unmarked }
     dropped_discontinuity = item is none and follows_discontinuity
+    if item?.address is none {
+      unusable[draft.address] = item?.span
+    } else {
+      _ = unusable.swap_remove(draft.address)
+    }
   }
 
   // If the last segments have no date, the list doesn't say when the broadcast ended.
   is_end_dated = drafts.last_items(1).all(draft => draft.start is not none)
-  Playlist { items, has_ended: lines.has("#EXT-X-ENDLIST") and is_end_dated }
+  Playlist { items, has_ended: lines.has("#EXT-X-ENDLIST") and is_end_dated, unusable }
 }
 
 fn Draft.read_tag(edit self, line: Str) {

@@ -19,6 +19,7 @@ test "a list gives each segment's time and address" {
       Item { span: Span { start: 6006, end: 10_006 }, address: none },
     ],
     has_ended: true,
+    unusable: Map.of_pairs([("b.ts", Span.between(6006, 10_006))]),
   }
 
   expect parse("#EXTM3U\n") == Playlist { items: [] }
@@ -60,6 +61,13 @@ test "an end that has no date doesn't count, so the play before it isn't lost in
   segment = "#EXTINF:2,\na.ts"
   list = parse_lines([epoch, segment, "#EXT-X-DISCONTINUITY", segment, "#EXT-X-ENDLIST"])
   expect not list.has_ended
+}
+
+test "an address is unusable only if its last segment is" {
+  (dated, undated) = ("{epoch}\n#EXTINF:2,\na.ts", "#EXTINF:2,\na.ts")
+  cut = "#EXT-X-DISCONTINUITY"
+  expect parse_lines([dated, cut, undated]).unusable.keys() == ["a.ts"]
+  expect parse_lines([undated, cut, dated]).unusable.is_empty()
 }
 
 test "the usual ways to mark a break are read" {

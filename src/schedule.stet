@@ -2,8 +2,8 @@
 // command started.
 import ./breaks
 import ./catalog {
-  Catalog, Ignored, Segment, Source, Track, has_saved, is_near, is_saved_at, keeps_ignored,
-  keeps_segments, may_ignore, saves_nothing,
+  Catalog, Ignored, Segment, Source, Track, has_saved, is_near, is_same_segment, is_saved_at,
+  keeps_ignored, keeps_segments, may_ignore, saves_nothing,
 }
 import ./playlist { Item, Playlist }
 import ./reports { Status }
@@ -151,6 +151,18 @@ spec fn is_noted_past(segments: [Segment], item: Item, moment: Int) -> Bool {
   }
 }
 
+spec fn is_last_use(items: [Item], at: Int, address: Text) -> Bool {
+  0 <= at < items.size
+    and items[at].address == address
+    and every later in at + 1..items.size { items[later].address != address }
+}
+
+spec fn has_own_address(list: Playlist, item: Item) -> Bool {
+  item.address is some(address)
+    and not list.unusable.has(address)
+    and list.items.all(other => other.address != address or other.span == item.span)
+}
+
 // The list was asked for at `asked_at`, so it may be as old as that. Returns the segments that are
 // ignored for the first time.
 pub fn Schedule.note_list(
@@ -164,19 +176,16 @@ pub fn Schedule.note_list(
   claim every item in list.items { @catalog.track(source).counts(item.span) }
   claim @catalog.track(source).ignored == (old @catalog).track(source).ignored + result
 
-  // Each offer is at the address that this list gives for its moment, and for no later one.
+  // Each offer is at the address that this list gives for its moment, and for no later segment.
   claim every span, offer in @feed(source).offers {
-    any item in list.items {
-      item.address == offer.address and is_near(span, item.span) and every other in list.items {
-        other.address != item.address or other.span.start <= item.span.start
-      }
+    not list.unusable.has(offer.address) and any at, item in list.items {
+      is_last_use(list.items, at, offer.address) and is_near(span, item.span)
     }
   }
 
   // Each segment that has an address of its own is on offer, unless the catalog may ignore it.
   claim every item in list.items {
-    if item.address is not none
-        and list.items.all(other => other.address != item.address or other.span == item.span) {
+    if has_own_address(list, item) {
       may_ignore(@catalog.track(source).segments, item)
         or any span, _ in @feed(source).offers { is_near(span, item.span) }
     }
@@ -215,12 +224,12 @@ pub fn Schedule.note_list(
   ignored_before = @catalog.track(source).ignored.size
   items = list.items.sorted_by(item => item.span.start)
   placed = @catalog.add_all(source, items)
-  addresses = latest_uses(items)
+  addresses = latest_uses(list.items)
   var offers = Map<Span, Offer>(), listed_so_far = 0s
   for at, item in items {
     // The proof is found without this, but only by a long search.
     invariant every span, offer in offers {
-      any used in items {
+      not list.unusable.has(offer.address) and any used in items {
         used.address == offer.address
           and is_near(span, used.span)
           and addresses.get(offer.address) == used.span
@@ -230,6 +239,7 @@ pub fn Schedule.note_list(
     invariant every i in 0..at {
       if items[i].address is some(address)
           and placed[i] is some(span)
+          and not list.unusable.has(address)
           and addresses.get(address) == items[i].span {
         offers.has(span)
       }
@@ -242,7 +252,7 @@ pub fn Schedule.note_list(
 
     address = item.address else continue
     span = placed[at] else continue
-    if addresses.get(address) != item.span { continue }
+    if list.unusable.has(address) or addresses.get(address) != item.span { continue }
 
     offers[span] = if @feed(source).offers.get(span) is some(earlier) {
       Offer { ..earlier, address }
@@ -252,8 +262,7 @@ pub fn Schedule.note_list(
   }
 
   prove every item in items {
-    if item.address is not none
-        and list.items.all(other => other.address != item.address or other.span == item.span) {
+    if has_own_address(list, item) {
       may_ignore(@catalog.track(source).segments, item)
         or any span, _ in offers { is_near(span, item.span) }
     }
@@ -290,24 +299,22 @@ pub fn Schedule.note_list(
   newly_ignored = copy @catalog.track(source).ignored[ignored_before..]
   if @catalog.track(source).count_before_close(@window) > known_before { @last_progress = now }
 
-  @review_downloads(source, addresses, asked_at)
+  @review_downloads(source, addresses, list.unusable, asked_at)
   @breaks = breaks.find(@catalog)
   @complete_on_main = splice.complete_on_main(@catalog, @window.unwanted(@breaks))
   newly_ignored
 }
 
 // Returns the last of these items to have each address. A server that restarts its numbering writes
-// over an earlier segment, which it may still list.
+// over an earlier segment, which it may still list. It may have set its clock back too, so this
+// goes by the list's order.
 fn latest_uses(items: [Item]) -> Map<Text, Span> {
-  proved require every i in 1..items.size { items[i - 1].span.start <= items[i].span.start }
   claim every item in items {
-    if item.address is some(address) {
-      result.get(address) is some(latest) and item.span.start <= latest.start
-    }
+    if item.address is some(address) { result.has(address) }
   }
 
   claim every address, latest in result {
-    items.any(item => item.address == address and item.span == latest)
+    any at, item in items { is_last_use(items, at, address) and item.span == latest }
   }
 
   var uses_by_address = Map<Text, Span>()
@@ -318,11 +325,13 @@ fn latest_uses(items: [Item]) -> Map<Text, Span> {
   uses_by_address
 }
 
-// Takes back each recent download whose address the latest list gives to some other moment.
+// Takes back each recent download whose address the latest list gives to some other moment, or to
+// a segment with no time.
 fn Schedule.review_downloads(
   edit self,
   source: Source,
   listed: Map<Text, Span>,
+  unusable: Map<Text, Span?>,
   asked_at: Duration,
 ) {
   proved require every moment: Int {
@@ -344,8 +353,12 @@ fn Schedule.review_downloads(
   var undecided = List<Download>()
   for download in @feed(source).downloads {
     job = download.job
-    is_reused =
+    is_reused = if unusable.get(job.address) is some(last_use) {
+      not (last_use is some(span) and is_same_segment(span, job.span))
+    } else {
       listed.has(job.address) and @feed(source).offers.get(job.span)?.address != job.address
+    }
+
     if download.saved_at is some(saved_at) {
       if is_reused { @catalog.track(source).set_saved(job.span, false) }
       if not is_reused and asked_at <= saved_at { undecided.push(download) }

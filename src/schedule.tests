@@ -251,6 +251,19 @@ test "an address that one list gives to two moments stands only for the later" {
   expect schedule.catalog.main.segments.map(segment => segment.is_saved) == [false, true, true]
 }
 
+test "a download stands if its own segment is then listed as missing, but not if another is" {
+  var schedule = Schedule(Catalog {})
+  schedule.poll(:main, listing(0, 6), 0s)
+  _ = schedule.drain(:main, 0s)
+
+  (start, stands) = each((0, true), (6, false))
+  span = seconds(start, start + 6)
+  var missing = Playlist { items: [Item { span, address: none }] }
+  missing.unusable["0.ts"] = span
+  schedule.poll(:main, missing, 1s)
+  expect schedule.snapshot().main.is_saved(seconds(0, 6)) == stands
+}
+
 test "a download is reported once its server's next list has come, or has failed" {
   var schedule = Schedule(Catalog {})
   schedule.poll(:main, listing(0, 6), 0s)

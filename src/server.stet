@@ -32,6 +32,8 @@ pub fn Server.list(self) -> Playlist {
     if item.address is some(relative) { item.address = absolute(reply.found_at, relative) }
   }
 
+  list.unusable =
+    Map.of_pairs(list.unusable.map((relative, span) => (absolute(reply.found_at, relative), span)))
   list
 }
 
