@@ -38,38 +38,48 @@ pub shared type Arena {
   // What a server answers in place of its encoder, by a name such as "main/live/0.ts".
   pub pages: Map<Text, Text> = Map(),
 
+  // Over a wire, each of these servers gives its list no length, and hangs up after so many bytes.
+  pub list_cuts: Map<Text, Size> = Map(),
+
   pub fetched: List<(Text, Int)> = [],  // each request for a segment, by its server and start
 }
 
 pub Arena is Peers {
   fn respond(edit self, request: PeerRequest) -> FakeResponse {
-    if @pages.get("{request.peer}/{request.route[1..].join("/")}") is some(body) {
-      return FakeResponse { body }
-    }
+    whole = @whole_response(request)
+    size = @list_cuts.get(request.peer) else return whole
+    if request.route.last() != "list.m3u8" { return whole }
+    FakeResponse { ..whole, body: whole.body.first_bytes(size), headers: [("Length", "none")] }
+  }
+}
 
-    if request.peer == "main" and request.route.last() != "list.m3u8" {
-      @main = @restart.take() else @main
-    }
+fn Arena.whole_response(edit self, request: PeerRequest) -> FakeResponse {
+  if @pages.get("{request.peer}/{request.route[1..].join("/")}") is some(body) {
+    return FakeResponse { body }
+  }
 
-    encoder = if request.peer == "main" { @main } else { @backup }
-    now = (request.at - tip_off).seconds()
-    starts = encoder.listed(min(now, @length))
-    match request.route {
-      ["GET", "live", "list.m3u8"] => FakeResponse {
-        body: @list_text(encoder, starts, now),
-        delay_ms: encoder.list_delay.ms(),
-      }
-      ["GET", "live", name] => {
-        start = starts.first_where(each => encoder.name(each) == name)
-          else return FakeResponse { status: 404 }
-        @fetched.push((request.peer, start))
-        if encoder.broken.has(start) { return FakeResponse { status: 500 } }
-        if encoder.not_found.has(start) { return FakeResponse { status: 404 } }
-        if encoder.silent.has(start) { return FakeResponse { delay_ms: 3_600_000 } }
-        FakeResponse { body: footage(request.peer, start * 1000, encoder.segment_length * 1000) }
-      }
-      else => FakeResponse { status: 404 }
+  if request.peer == "main" and request.route.last() != "list.m3u8" {
+    @main = @restart.take() else @main
+  }
+
+  encoder = if request.peer == "main" { @main } else { @backup }
+  now = (request.at - tip_off).seconds()
+  starts = encoder.listed(min(now, @length))
+  match request.route {
+    ["GET", "live", "list.m3u8"] => FakeResponse {
+      body: @list_text(encoder, starts, now),
+      delay_ms: encoder.list_delay.ms(),
     }
+    ["GET", "live", name] => {
+      start = starts.first_where(each => encoder.name(each) == name)
+        else return FakeResponse { status: 404 }
+      @fetched.push((request.peer, start))
+      if encoder.broken.has(start) { return FakeResponse { status: 500 } }
+      if encoder.not_found.has(start) { return FakeResponse { status: 404 } }
+      if encoder.silent.has(start) { return FakeResponse { delay_ms: 3_600_000 } }
+      FakeResponse { body: footage(request.peer, start * 1000, encoder.segment_length * 1000) }
+    }
+    else => FakeResponse { status: 404 }
   }
 }
 

@@ -11,11 +11,16 @@ import ./playlist
 import ./samples { keeping_breaks }
 import ./spans { Span, date_text }
 import ./window { Window }
+import ./wire { wired_arguments }
 
 with scenarios
 with Peers = Arena {}
 
 fn at_the_game(story: fn()) { scenarios.run(main, autostart: false, story) }
+
+fn over_a_wire(story: fn()) {
+  scenarios.run(main, autostart: false, beside: wire.serve, story)
+}
 
 fn fetched_from(name: Str) -> List<Int> {
   Peers.fetched.filter(request => request.0 == name).map(request => request.1)
@@ -1225,6 +1230,58 @@ test "an address that's given again to a segment with no date isn't fetched for 
     wait(24s)
     expect run_command(scheduled(none, none, patience: "3s")).exit_code == 0
     expect audit() == "backup 0-6, main 6-18, backup 18-24"
+  })
+}
+
+// ## A list that's cut off
+
+// Has the main server list 0 to 30 at these addresses, and returns that list without its end. It
+// answers any other address that begins one of them with a page.
+fn serve_main_at(addresses: [Str]) -> Text {
+  var list = "#EXTM3U\n#EXT-X-PROGRAM-DATE-TIME:{arena.tip_off}"
+  for at, address in addresses {
+    list.add("\n#EXTINF:6,\n{address}")
+    for size in 1..address.size {
+      Peers.pages[page_name(address[..size])] = "<html>Welcome</html>"
+    }
+
+    Peers.pages[page_name(address)] = arena.footage("main", at * 6000, 6000)
+  }
+
+  Peers.pages["main/live/list.m3u8"] = "{list}\n#EXT-X-ENDLIST\n"
+  Peers.length = 30
+  Peers.backup = Encoder {}
+  wait(30s)
+  list
+}
+
+fn page_name(address: Str) -> Text {
+  if address.starts_with("/") { "main/{address.trim_chars("/")}" } else { "main/live/{address}" }
+}
+
+const paths: [Str] = ["/live/0.ts", "/live/6.ts", "/live/12.ts", "/live/18.ts", "/live/24.ts"]
+const queries: [Str] = ["seg?n=127", "seg?n=128", "seg?n=129", "seg?n=130", "seg?n=131"]
+
+test "an address that's cut off isn't fetched" {
+  over_a_wire(() => {
+    (addresses, cut_off) = each((paths, "live/24.ts"), (queries, "1"))
+    Peers.list_cuts["main"] = serve_main_at(addresses).size - cut_off.size
+    process = start_command(wired_arguments())
+    wait(1.5s)
+    Peers.list_cuts = Map()
+    expect process.wait_for_exit(1m) == 0
+    expect audit() == "main 0-30"
+  })
+}
+
+test "a whole list needs no line ending after its last line" {
+  over_a_wire(() => {
+    list = serve_main_at(paths)
+    has_length = each(true, false)
+    Peers.pages["main/live/list.m3u8"] = if has_length { list } else { "{list}\n#EXT-X-ENDLIST" }
+    if not has_length { Peers.list_cuts["main"] = 1000 }
+    expect run_command(wired_arguments()).exit_code == 0
+    expect audit() == "main 0-30"
   })
 }
 
