@@ -1274,6 +1274,32 @@ test "an address that's cut off isn't fetched" {
   })
 }
 
+// The backup reaches --until at once, and has none of the window.
+test "wherever a list is cut off for a while, each moment gets its own footage" {
+  set_time_limit(120s)
+  over_a_wire(() => {
+    list = serve_main_at(paths)
+    Peers.length = 36
+    Peers.backup.first_start = 30
+    wait(6s)
+    Peers.list_cuts["main"] = each(0..=list.size + 15)
+    process = start_command("{wired_arguments()} --until {arena.tip_off + 30s}")
+    wait(2.5s)
+    Peers.list_cuts = Map()
+    expect process.wait_for_exit(1m) == 0
+    expect audit() == "main 0-30"
+  })
+}
+
+test "a segment whose address never comes whole is a gap" {
+  over_a_wire(() => {
+    Peers.list_cuts["main"] = serve_main_at(paths).size - 3
+    Peers.backup.unlisted = [24]
+    expect run_command(wired_arguments()).exit_code == 1
+    expect audit() == "main 0-24, not_fetched 24-30"
+  })
+}
+
 test "a whole list needs no line ending after its last line" {
   over_a_wire(() => {
     list = serve_main_at(paths)
