@@ -25,7 +25,8 @@ None.
     even within a break's stated length, since it may have hidden the return to play.
 13. Running without `--keep-breaks` and then with it again loses nothing.
 14. No one mark omits more than ten minutes and half a second.
-15. An address that its list gives again later never puts other bytes in the recording.
+15. An address that's cut off, or that its list gives again later, never puts other bytes in the
+    recording.
 
 ## Other rules
 The window
@@ -46,6 +47,9 @@ The window
 Lists
 - Sequence numbers are ignored. Each list is polled every second, even after it has ended.
 - A list with encryption, byte ranges, an initialization section or other playlists can't be read.
+- If a list comes with no stated length, and stops in an address with no line ending, that segment is
+  noted but isn't fetched until a list gives its address whole. Such a list hasn't ended, and isn't
+  finished unless that segment starts at or after `--until`.
 - No date is carried across a discontinuity, or across a segment that's listed as longer than 60
   seconds. A segment there waits until its list dates it, and until then isn't counted or warned of.
 - A server's dates may drift by 100 ms from where a segment, or its neighbor, was first noted. Two

@@ -77,7 +77,8 @@ the main server lacks, unless their boundaries differ and changing server would 
   folder will have that play in its recording.
 - A download that the next list can't confirm still counts, and may be the wrong footage. That takes
   a server that restarts its numbering just before the download, and a next list that never comes,
-  doesn't have the address yet, or spells it with a new token.
+  doesn't have the address yet, breaks off before it, or spells it with a new token.
+- A list whose length is stated is taken to be whole, even if its server had only written part of it.
 - Rounded lengths, such as 6.006 listed as 6, may keep the servers from agreeing on a boundary. A hole
   then stays a gap, and the other server's footage is kept as a spare.
 - If both lists end at an encoder restart, the command takes it for the end of the broadcast, and must
@@ -110,7 +111,7 @@ server only at such a moment.
   gives the very same address again later. If the later segment has no date, length or file, finding
   its address is only tested.
 - It counts as saved only once the bytes from that address have been written to the disk. That they're
-  the right footage isn't proved, and REVIEWS.md has cases where they aren't.
+  the right footage isn't proved.
 - A poll can take back only a download that's waiting for a list to vouch for it. The catalog that's
   handed out for saving leaves out just those, unless their server's list can't be read. That the wait
   ends, and a good download then counts, is only tested.
@@ -168,8 +169,8 @@ server only at such a moment.
   an end that isn't doubted. That other unmarked segments are breaks is only tested.
 
 ## What's only tested
-- Reading the lists, their marks and their addresses, dating their segments, and passing on the marks
-  of a segment that's left out.
+- Reading the lists, their marks and their addresses, noticing an address that's cut off, dating their
+  segments, and passing on the marks of a segment that's left out.
 - Keeping track of whether a list can be read, and so going back to a server once its list is back.
 - Which nearby boundary a segment is noted at, and preferring the main server when they're level.
 - The warnings about ignored segments.

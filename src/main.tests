@@ -1300,6 +1300,15 @@ test "a segment whose address never comes whole is a gap" {
   })
 }
 
+test "a list that never has a length or a last line ending is recorded to --until" {
+  over_a_wire(() => {
+    Peers.list_cuts["main"] = serve_main_at(paths).size
+    process = start_command("{wired_arguments()} --until {arena.tip_off + 24s}")
+    expect process.wait_for_exit(5s) == 0
+    expect audit() == "main 0-24"
+  })
+}
+
 test "a whole list needs no line ending after its last line" {
   over_a_wire(() => {
     list = serve_main_at(paths)

@@ -28,7 +28,7 @@ pub fn Cue.after_dropping(self, dropped: Cue) -> Cue {
 
 pub data Item {
   span: Span,
-  address: Text?,  // This is none if the server says that it doesn't have the segment.
+  address: Text?,  // This is none if it may be cut off, or the server says that it has no file.
   cue: Cue = :unmarked,
   follows_discontinuity: Bool = false,
   is_too_long: Bool = false,  // If so, `span` is only its first minute.
@@ -39,6 +39,7 @@ pub data Playlist {
   has_ended: Bool = false,
   // Each address that's given last to a segment that can't be fetched, with any time that it has.
   unusable: Map<Text, Span?> = Map(),
+  cut_off: Span? = none,  // the last segment, if the list may have broken off in its address
 }
 
 pub table Problem | message: Str {
@@ -63,7 +64,8 @@ type Draft {
   is_missing: Bool = false,
 }
 
-pub fn parse(text: Str) -> Playlist {
+// `may_be_cut_short` says that nothing but the text itself can show where it should have ended.
+pub fn parse(text: Str, may_be_cut_short: Bool = false) -> Playlist {
   // Whatever a list says, no one segment can stand for more than a minute.
   claim if succeeds {
     every item in result.items { item.span.length() <= 60_000 }
@@ -81,6 +83,11 @@ pub fn parse(text: Str) -> Playlist {
       drafts.push(replace(edit next, Draft {}))
     }
   }
+
+  // What's left of an address may be that of some other page.
+  last_line = text.cut_last('\n').1?.trim() else ""
+  is_cut_off = may_be_cut_short and not last_line.is_empty() and not last_line.starts_with("#")
+  if is_cut_off { drafts[drafts.size - 1].is_missing = true }
 
   fill_in_starts(edit drafts)
   if not drafts.is_empty() and drafts.all(draft => draft.start is none) { fail Problem.undated }
@@ -109,7 +116,12 @@ pub fn parse(text: Str) -> Playlist {
 
   // If the last segments have no date, the list doesn't say when the broadcast ended.
   is_end_dated = drafts.last_items(1).all(draft => draft.start is not none)
-  Playlist { items, has_ended: lines.has("#EXT-X-ENDLIST") and is_end_dated, unusable }
+  Playlist {
+    items,
+    has_ended: lines.has("#EXT-X-ENDLIST") and is_end_dated and not is_cut_off,
+    unusable,
+    cut_off: if is_cut_off { drafts[drafts.size - 1].item()?.span } else { none },
+  }
 }
 
 fn Draft.read_tag(edit self, line: Str) {

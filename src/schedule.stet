@@ -281,6 +281,7 @@ pub fn Schedule.note_list(
 
   track_end = @catalog.track(source).last_end()
   may_be_earlier_game = @window.opens_after(list_end else track_end)
+  awaits_address = list.cut_off is some(span) and not @window.closes_by(span.start)
   edit feed = @feed(source)
   feed.offers = offers
   feed.is_failing = false
@@ -288,7 +289,7 @@ pub fn Schedule.note_list(
     list.has_ended and not may_be_earlier_game
   } else {
     // A list that ends sooner may be an encoder that's restarting.
-    list_end is some(end) and @window.closes_by(end)
+    list_end is some(end) and @window.closes_by(end) and not awaits_address
   }
 
   // An earlier game's end is kept for a wider window, unless its server has listed something since.

@@ -24,7 +24,7 @@ pub fn at(list_url: Url) -> Server {
 // Returns the server's list, with each address made absolute.
 pub fn Server.list(self) -> Playlist {
   reply = @get(@list_address)
-  var list = playlist.parse(reply.body.utf8_lossy()) catch problem {
+  var list = playlist.parse(reply.body.utf8_lossy(), reply.may_be_cut_short) catch problem {
     fail Trouble { reason: problem.message }
   }
 
