@@ -311,6 +311,34 @@ test "Ctrl-C stops the recording with its reports up to date" {
   })
 }
 
+fn pause(process: scenarios.HostProcess, length: Duration) {
+  process.signal(:stop)
+  wait(length)
+  process.signal(:cont)
+}
+
+test "a run that's paused for longer than --patience carries on" {
+  at_the_game(() => {
+    Peers.length = 90
+    Peers.backup = Encoder {}
+    process = start_command(scheduled(none, each(none, 90), patience: "30s"))
+    wait(20s)
+    pause(process, 35s)
+    expect process.wait_for_exit(1m) == 0 and audit().ends_with("-90")
+    expect process.stdout().contains("Recorded  0:01:30.000")
+  })
+}
+
+test "a run whose servers go while it's paused still ends by itself" {
+  at_the_game(() => {
+    process = start_command(scheduled(none, none, patience: "30s"))
+    wait(20s)
+    take_servers_down()
+    pause(process, 35s)
+    expect process.wait_for_exit(32s) == 1 and process.stdout().contains("went silent")
+  })
+}
+
 // ## The end of a break
 
 // Marks a 20-second break at 12, so that play is back at 32, in the middle of a segment.
