@@ -150,6 +150,9 @@ Stopping
   unless it starts at or after `--until`. So one before `--from` does count.
 - A `--patience` of under a minute doesn't end the recording while a list that can be read has
   something left to fetch. That takes a minute without progress.
+- Time in which the command is paused for more than half a second doesn't count toward `--patience`,
+  or toward a minute without progress. After a pause, a `--patience` of under a minute also waits
+  until each list has been asked for again, and has come or has failed.
 - Once `--patience` has run out, the broadcast counts as ended if either server has reached `--until`,
   in any run. It also does if a list has ended, later than any `--from`, and neither server has
   listed anything later.

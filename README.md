@@ -9,8 +9,8 @@ from the backup, and accounts for every millisecond.
 
 Each URL is a media playlist whose segments are dated by `EXT-X-PROGRAM-DATE-TIME`. The command runs
 until both lists have ended, or until neither server has had anything new for `--patience` (10m by
-default). Ctrl-C stops it with its reports up to date. After a stop or a crash, the same command
-carries on. Give each game a folder of its own.
+default). Time in which it's paused doesn't count. Ctrl-C stops it with its reports up to date. After a
+stop or a crash, the same command carries on. Give each game a folder of its own.
 
 Both servers must share a clock. A segment's date and length are all that identify its moment, and a
 server that gets those wrong isn't noticed.
@@ -127,6 +127,8 @@ server only at such a moment.
   unless a minute has passed without progress. What counts as progress is only tested.
 - Unless both lists are *finished*, it doesn't end by itself until `--patience` has passed, both since
   the last progress and since the window opened. Telling when it opened, by the clock, is only tested.
+- After a pause, it doesn't say that the servers went silent until it has asked each again, unless a
+  minute has passed without progress. Noticing a pause, and leaving its time out, are only tested.
 - With `--until`, a list is finished only if it has a noted segment that reaches that time. Without,
   it must have ended, and if it has any usable segments, one must end after any `--from`. That such
   lists do finish the run is only tested.

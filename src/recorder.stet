@@ -13,11 +13,15 @@ const poll_interval = 1s
 const save_interval = 5s
 const downloads_per_server = 4
 
+// If a check comes later than this, the command was paused, as by Ctrl-Z.
+const max_lateness = 500ms
+
 const list_arrived = tasks.Notify.new()
 
 shared port Plan = Schedule {
   note_list,
   note_poll_failed,
+  note_pause,
   start_job,
   note_saved,
   note_job_failed,
@@ -62,18 +66,25 @@ fn Recorder.awaited_start(self) -> Millis? {
 
 // Keeps the reports up to date until the recording is over.
 fn Recorder.watch(self) -> Status {
-  var next_save = save_interval, opened_at: Duration? = 0s
+  var next_save = save_interval, checked_at = @now(), opened_at: Duration? = 0s
   if @awaited_start() is some(from) {
     log("waiting for --from, which is {date_text(from)}")
     opened_at = none
   }
 
   while tasks.sleep(poll_interval) is :woke {
+    now = @now()
+    lateness = now - replace(edit checked_at, now) - poll_interval
+    if lateness > max_lateness {
+      Plan.note_pause(lateness, now)
+      opened_at = opened_at.map(at => at + lateness)
+    }
+
     // The clock is read each time, since it may be set, or the machine may sleep, during the wait.
-    if opened_at is none and @awaited_start() is none { opened_at = @now() }
-    status = Plan.status(@now(), @patience, opened_at)
+    if opened_at is none and @awaited_start() is none { opened_at = now }
+    status = Plan.status(now, @patience, opened_at)
     if status is not :recording { return status }
-    if @now() < next_save { continue }
+    if now < next_save { continue }
 
     // The disk may recover, and the broadcast won't wait, so this isn't a reason to stop.
     _ = @folder.save_progress(Plan.snapshot(), @window, status) catch e {
@@ -117,7 +128,7 @@ fn Recorder.poll(self, source: Source, server: Server) -> Text? {
   asked_at = @now()
   list = server.list() catch trouble {
     // A poll that's cut off because the recording is stopping says nothing about the server.
-    if not tasks.is_canceled() { Plan.note_poll_failed(source) }
+    if not tasks.is_canceled() { Plan.note_poll_failed(source, asked_at) }
     return trouble.reason
   }
 

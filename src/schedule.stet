@@ -36,6 +36,7 @@ type Feed {
   offers: Map<Span, Offer> = Map(),  // in the order in which they'll expire
   downloads: List<Download> = [],
   is_failing: Bool = false,
+  asked_at: Duration = 0s,  // when the latest poll to have come back or failed began
   last_download_failed: Bool = false,
   is_finished: Bool = false,  // Its latest list goes as far as the recording has to.
 }
@@ -46,6 +47,7 @@ pub type Schedule {
   main: Feed = Feed {},
   backup: Feed = Feed {},
   last_progress: Duration = 0s,
+  resumed_at: Duration = 0s,  // when the latest pause ended
   // These two are worked out again at each poll.
   breaks: Cover = Cover.of([]),
   complete_on_main: Cover = Cover.of([]),
@@ -285,6 +287,7 @@ pub fn Schedule.note_list(
   edit feed = @feed(source)
   feed.offers = offers
   feed.is_failing = false
+  feed.asked_at = asked_at
   feed.is_finished = if @window.until is none {
     list.has_ended and not may_be_earlier_game
   } else {
@@ -371,7 +374,16 @@ fn Schedule.review_downloads(
   @feed(source).downloads = undecided
 }
 
-pub fn Schedule.note_poll_failed(edit self, source: Source) { @feed(source).is_failing = true }
+pub fn Schedule.note_poll_failed(edit self, source: Source, asked_at: Duration) {
+  @feed(source).is_failing = true
+  @feed(source).asked_at = asked_at
+}
+
+// The command wasn't running for this long, up to `now`. That isn't the servers' silence.
+pub fn Schedule.note_pause(edit self, length: Duration, now: Duration) {
+  @last_progress = min(@last_progress + length, now)
+  @resumed_at = now
+}
 
 // Each moment of the segment is outside the window, is a commercial that isn't kept, or is saved
 // from this server or the main one.
@@ -515,6 +527,11 @@ pub fn Schedule.status(
     (@main.is_finished and @backup.is_finished) or (has_waited and now - @last_progress >= patience)
   }
 
+  // It also takes a minute to call a server silent that hasn't been asked since a pause.
+  claim if result is :went_silent and now - @last_progress < 1m {
+    every source: Source { @feed(source).asked_at >= @resumed_at }
+  }
+
   claim if has_waited and now - @last_progress >= max(patience, 1m) { result is not :recording }
 
   quiet_for = now - @last_progress
@@ -526,8 +543,12 @@ pub fn Schedule.status(
   opened = opened_at else return :recording
   if now - opened < patience { return :recording }
 
-  // However short the patience, it isn't silence while a server has something left to fetch.
-  is_busy = Source.all.any(source => not @feed(source).is_failing and @has_work(source))
+  // However short the patience, it isn't silence while a server has something left to fetch, or
+  // hasn't been asked since a pause.
+  is_busy = Source.all.any(source => {
+    @feed(source).asked_at < @resumed_at or (not @feed(source).is_failing and @has_work(source))
+  })
+
   if quiet_for < patience or (is_busy and quiet_for < last_call) { return :recording }
   if @catalog.reaches_the_end(@window) { :ended } else { :went_silent }
 }

@@ -158,7 +158,7 @@ test "a backup segment is held for at most 15 s, however long its list" {
 test "a server is used again once its list is back" {
   var schedule = Schedule(Catalog {})
   source = each(Source.all)
-  schedule.note_poll_failed(source)
+  schedule.note_poll_failed(source, 0s)
   schedule.poll(source, listing(0, 12), 0s)
   expect schedule.drain(source, 15s) == [0, 6]
 }
@@ -182,7 +182,7 @@ test "the last minute starts again with each segment that's saved" {
 test "while the main list can't be read, it isn't used and the backup doesn't wait" {
   var schedule = Schedule(Catalog {})
   for source in Source.all { schedule.poll(source, listing(0, 12), 0s) }
-  schedule.note_poll_failed(:main)
+  schedule.note_poll_failed(:main, 0s)
   expect schedule.drain(:main, 0s).is_empty()
   expect schedule.drain(:backup, 0s) == [0, 6]
 }
@@ -273,7 +273,7 @@ test "a download is reported once its server's next list has come, or has failed
   if each(true, false) {
     schedule.poll(:main, listing(0, 6), 1s)
   } else {
-    schedule.note_poll_failed(:main)
+    schedule.note_poll_failed(:main, 1s)
   }
 
   expect schedule.snapshot().main.is_saved(seconds(0, 6))
