@@ -14,6 +14,8 @@ pub const tip_off = time.parse("2027-03-01T09:00:00Z") else panic("it's a date")
 pub data Encoder {
   segment_length: Int = 6,
   first_start: Int = 0,
+  shift_ms: Int = 0,  // how much later than those whole seconds its boundaries really are
+  lead: Int = 0,      // how many seconds sooner it publishes
   window: Int = 60,
   first_number: Int = 0,
   broken: List<Int> = [],  // the starts of segments that are listed but can't be fetched
@@ -63,7 +65,7 @@ fn Arena.whole_response(edit self, request: PeerRequest) -> FakeResponse {
   }
 
   encoder = if request.peer == "main" { @main } else { @backup }
-  now = (request.at - tip_off).seconds()
+  now = (request.at - tip_off).seconds() + encoder.lead
   starts = encoder.listed(min(now, @length))
   match request.route {
     ["GET", "live", "list.m3u8"] => FakeResponse {
@@ -77,7 +79,8 @@ fn Arena.whole_response(edit self, request: PeerRequest) -> FakeResponse {
       if encoder.broken.has(start) { return FakeResponse { status: 500 } }
       if encoder.not_found.has(start) { return FakeResponse { status: 404 } }
       if encoder.silent.has(start) { return FakeResponse { delay_ms: 3_600_000 } }
-      FakeResponse { body: footage(request.peer, start * 1000, encoder.segment_length * 1000) }
+      start_ms = start * 1000 + encoder.shift_ms
+      FakeResponse { body: footage(request.peer, start_ms, encoder.segment_length * 1000) }
     }
     else => FakeResponse { status: 404 }
   }
@@ -106,7 +109,7 @@ fn Arena.list_text(self, encoder: Encoder, starts: [Int], now: Int) -> Text {
   var text = "#EXTM3U\n"
   for start in starts {
     if encoder.dates_each or start == starts[0] {
-      text.add("#EXT-X-PROGRAM-DATE-TIME:{tip_off + 1s * start}\n")
+      text.add("#EXT-X-PROGRAM-DATE-TIME:{tip_off + 1s * start + 1ms * encoder.shift_ms}\n")
     }
 
     if @commercial?.0 == start { text.add("#EXT-X-CUE-OUT\n") }

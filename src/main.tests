@@ -81,6 +81,21 @@ test "a hole that can't be joined is reported, and its footage is kept" {
   })
 }
 
+test "the backup's play before a long break is there to fill a hole after it" {
+  set_time_limit(120s)
+  at_the_game(() => {
+    marks: List<(Int, Text)> = [(90, "CUE-OUT:90"), (180, "CUE-IN")]
+    Peers.length = 210
+    Peers.main = Encoder { marks, not_found: [186] }
+    Peers.backup = Encoder { marks, shift_ms: 20, lead: each(2, 1, 0) }
+    wait(63s)
+    process = start_command(scheduled(66, 204))
+    expect process.wait_for_exit(5m) == 0
+    expect audit() == "backup 60-90, break 90-174, backup 174-204"
+    expect process.stdout().contains("from 2027-03-01T09:01:00.020Z to 2027-03-01T09:03:24.020Z")
+  })
+}
+
 test "the backup's oldest segment is fetched before it slides off" {
   at_the_game(() => {
     Peers.length = 72
