@@ -1502,6 +1502,22 @@ test "whatever each server loses or marks, fetching everything would leave no le
   })
 }
 
+// The break outlasts the lists, so what's passed over before it can't be fetched after it.
+test "whichever server is ahead, a hole on one costs no play that the other serves" {
+  set_time_limit(120s)
+  at_the_game(() => {
+    marks: List<(Int, Text)> = [(42, "CUE-OUT:66"), (108, "CUE-IN")]
+    Peers.length = 126
+    Peers.main = Encoder { marks }
+    Peers.backup = Encoder { marks, shift_ms: each(0, 20, -20, 3000), lead: each(-2, 0, 2, 5) }
+    lost: List<Int> = [each(36, 114)]
+    if each(true, false) { Peers.main.not_found = lost } else { Peers.backup.not_found = lost }
+    process = start_command(scheduled(3, 123))
+    expect process.wait_for_exit(5m) == 0
+    _ = audit()
+  })
+}
+
 type Opening = Int where 0 <= it <= 30  // seconds into the game
 type Lasting = Int where 1 <= it <= 20  // seconds
 

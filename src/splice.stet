@@ -218,6 +218,17 @@ fn choose_in(stretch: Span, catalog: Catalog, breaks: Cover, unwanted: Cover) ->
   picks
 }
 
+spec fn is_listed_up_to(segments: [Segment], moment: Int) -> Bool {
+  any segment in segments { moment <= segment.span.end }
+}
+
+// Both servers have listed as far as this agreed moment, so no later segment can run across it.
+spec fn is_settled(catalog: Catalog, moment: Int) -> Bool {
+  is_agreed(catalog, moment)
+    and is_listed_up_to(catalog.main.segments, moment)
+    and is_listed_up_to(catalog.backup.segments, moment)
+}
+
 // Returns the stretches whose wanted time has all been saved from the main server, where the
 // backup's segments aren't needed. A stretch that the backup hasn't listed to its end may yet grow
 // to take in a hole, so it doesn't count.
@@ -225,6 +236,17 @@ pub fn complete_on_main(catalog: Catalog, unwanted: Cover) -> Cover {
   claim every moment: Int {
     if covers(result.spans, moment) {
       is_saved_at(catalog.main.segments, moment) or covers(unwanted.spans, moment)
+    }
+  }
+
+  // Whatever the main server loses later, the recording can change to the backup in between.
+  claim every moment: Int {
+    if covers(result.spans, moment) {
+      any end: Int {
+        moment < end
+          and is_settled(catalog, end)
+          and has_all_play(catalog.main.segments, unwanted.spans, moment, end)
+      }
     }
   }
 
