@@ -106,7 +106,8 @@ Fetching
   spares, for an editor.
 - A backup segment is held back for a quarter of the time that it's sure to have to spare, and at
   most 15 s, unless the main list can't be read. So a list's first segment isn't held at all. It
-  isn't fetched if the main server has by then made it needless.
+  isn't fetched if the main server has by then made it needless, as far as an agreed boundary that
+  both lists have reached.
 - Each server has four downloads at once, and none starts while its list can't be read. A call is
   given up after 5 s of silence, a minute in all or 256 MiB.
 - A segment that fails, or that the disk refuses, is tried every 2 s while it's listed. Once both

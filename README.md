@@ -122,6 +122,8 @@ server only at such a moment.
     `--keep-breaks` isn't given.
 
   How long one waits, and that its turn comes, are only tested.
+- The main server's copy makes the backup's needless only if it runs on to an agreed moment that both
+  servers have listed up to. That's proved of the time that's worked out at each poll.
 - No segment that's wholly outside the window is handed out for download.
 - The recording doesn't end by itself while a list that can be read has something left to fetch,
   unless a minute has passed without progress. What counts as progress is only tested.

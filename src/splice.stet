@@ -230,8 +230,8 @@ spec fn is_settled(catalog: Catalog, moment: Int) -> Bool {
 }
 
 // Returns the stretches whose wanted time has all been saved from the main server, where the
-// backup's segments aren't needed. A stretch that the backup hasn't listed to its end may yet grow
-// to take in a hole, so it doesn't count.
+// backup's segments aren't needed. A stretch that either server hasn't listed to its end may yet
+// grow to take in a hole, so it doesn't count.
 pub fn complete_on_main(catalog: Catalog, unwanted: Cover) -> Cover {
   claim every moment: Int {
     if covers(result.spans, moment) {
@@ -242,17 +242,18 @@ pub fn complete_on_main(catalog: Catalog, unwanted: Cover) -> Cover {
   // Whatever the main server loses later, the recording can change to the backup in between.
   claim every moment: Int {
     if covers(result.spans, moment) {
-      any end: Int {
-        moment < end
-          and is_settled(catalog, end)
-          and has_all_play(catalog.main.segments, unwanted.spans, moment, end)
+      any span: Span {
+        span.has(moment)
+          and is_settled(catalog, span.end)
+          and has_all_play(catalog.main.segments, unwanted.spans, span.start, span.end)
       }
     }
   }
 
-  backup_end = catalog.backup.segments.last()?.span.end else return Cover.of([])
+  main_end = catalog.main.last_end() else return Cover.of([])
+  backup_end = catalog.backup.last_end() else return Cover.of([])
   complete = stretches(catalog).filter(stretch => {
-    stretch.end <= backup_end
+    stretch.end <= min(main_end, backup_end)
       and saved_play(catalog.main, stretch, unwanted) == unwanted.length_outside(stretch)
   })
 
@@ -262,6 +263,7 @@ pub fn complete_on_main(catalog: Catalog, unwanted: Cover) -> Cover {
     nothing_unsaved(catalog.main.segments, unwanted.spans, stretch.start, stretch.end)
   }
 
+  prove every stretch in complete { is_settled(catalog, stretch.end) }
   Cover.of(complete)
 }
 
