@@ -236,6 +236,22 @@ test "a run that was killed is carried on by the next, without fetching it all a
   })
 }
 
+test "an early kill doesn't hide the play that was listed" {
+  at_the_game(() => {
+    Peers.length = 132
+    Peers.backup = Encoder {}
+    wait(60s)
+    process = start_command(arguments())
+    wait(3s)
+    process.signal(:kill)
+
+    wait(54s)
+    run = run_command(arguments())
+    expect run.stdout.starts_with("Broadcast 0:02:12.000  from 2027-03-01T09:00:00.000Z")
+    expect audit() == "not_fetched 0-54, main 54-132" and run.exit_code == 1
+  })
+}
+
 test "running again after the servers have gone leaves a finished recording as it was" {
   at_the_game(() => {
     first = run_command(arguments())
