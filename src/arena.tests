@@ -43,7 +43,8 @@ pub shared type Arena {
   // Over a wire, each of these servers gives its list no length, and hangs up after so many bytes.
   pub list_cuts: Map<Text, Size> = Map(),
 
-  pub fetched: List<(Text, Int)> = [],  // each request for a segment, by its server and start
+  pub fetched: List<(Text, Int)> = [],       // each request for a segment, by its server and start
+  pub shown: List<(Moment, Int, Int)> = [],  // when each list arrives, with its start and end
 }
 
 pub Arena is Peers {
@@ -68,9 +69,12 @@ fn Arena.whole_response(edit self, request: PeerRequest) -> FakeResponse {
   now = (request.at - tip_off).seconds() + encoder.lead
   starts = encoder.listed(min(now, @length))
   match request.route {
-    ["GET", "live", "list.m3u8"] => FakeResponse {
-      body: @list_text(encoder, starts, now),
-      delay_ms: encoder.list_delay.ms(),
+    ["GET", "live", "list.m3u8"] => {
+      if starts.last() is some(last) {
+        @shown.push((request.at + encoder.list_delay, starts[0], last + encoder.segment_length))
+      }
+
+      FakeResponse { body: @list_text(encoder, starts, now), delay_ms: encoder.list_delay.ms() }
     }
     ["GET", "live", name] => {
       start = starts.first_where(each => encoder.name(each) == name)

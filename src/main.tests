@@ -1900,3 +1900,35 @@ test "however a run is paused, it loses only what expired meanwhile" (
     expect exit_code == if saved.gap_ms == 0 { 0 } else { 1 }
   })
 }
+
+// The backup's list may come later than the main one, and goes further back. The folder may hold
+// an earlier run, which ended.
+test "whenever a run is killed, the next accounts for all that it was shown" (
+  kill_after: Tenths,
+  delay: ListDelay,
+  has_earlier_run: Bool,
+  loses_power: Bool,
+) {
+  set_time_limit(120s)
+  at_the_game(() => {
+    if has_earlier_run { leave_folder("2027-03-01T09:00:00Z", "- -", [0, 6]) }
+    Peers.main = Encoder { segment_length: 2, window: 10 }
+    Peers.backup = Encoder { window: 20, list_delay: 1s * delay }
+    wait(40s)
+    process = start_command(arguments())
+    wait(200ms * kill_after + 50ms)
+    killed_at = Clock.now()
+    if loses_power { power_loss() } else { process.signal(:kill) }
+
+    _ = run_without_servers("")
+    saved = json.decode<reports.TimelineFile>(read_file("game/timeline.json") else "")
+    origin = arena.tip_off.ms()
+    for (arrival, start, end) in Peers.shown {
+      if arrival > killed_at { continue }
+      expect saved.start <= date_text(origin + start * 1000)
+      expect date_text(origin + end * 1000) <= saved.end
+    }
+
+    _ = audit()
+  })
+}
