@@ -126,8 +126,9 @@ Fetching
   a gap.
 
 Saving
-- The reports and the catalog are saved about every 5 s, so a kill forgets at most the last few
-  seconds' downloads. The next run fetches them again if they're still listed.
+- The catalog is saved as soon as a list changes it, and with the reports about every 5 s. So a kill
+  forgets only a list that was still being saved, and the downloads that no list had yet vouched for.
+  The next run fetches those again if they're still listed, and otherwise they're a gap.
 - Each run works out the breaks again from the saved marks. Time that's no longer a break is used if
   it's saved, is fetched if it's still listed, and is otherwise a gap.
 - A saved segment whose file is missing when a run starts is fetched again if it's still listed, and

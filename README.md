@@ -188,7 +188,7 @@ server only at such a moment.
   download that was cut short, and taking one back when its address is reused. The limits above, and
   REVIEWS.md, say when a reused address is missed.
 - The text of the reports, including their dates, file names and discontinuities, and saving and
-  loading them.
+  loading them. That includes saving the catalog at once, so that a kill doesn't hide what was listed.
 
 The whole command runs against fake servers that stall, fail and restart, with kills, power cuts and
 full disks. The built program records a live broadcast, a scheduled window by the real clock, and a

@@ -66,15 +66,17 @@ pub fn Folder.save_segment(self, source: Source, span: Span, bytes: [u8]) {
   io.save("{@path}/segments/{reports.segment_name(source, span)}", bytes)
 }
 
+pub fn Folder.save_catalog(self, catalog: Catalog) {
+  io.save("{@path}/catalog.json", json.encode(catalog))
+}
+
 // Saves the catalog and its reports, and returns the timeline that they describe. The catalog goes
 // first, since the rest can be made again from it.
 pub fn Folder.save_progress(self, catalog: Catalog, window: Window, status: Status) -> Timeline? {
   made = Timeline.of(catalog, window, status.is_final())
 
   // A later run may need what's outside the window, even if there's nothing in it to report.
-  if made is not none or catalog != Catalog {} {
-    io.save("{@path}/catalog.json", json.encode(catalog))
-  }
+  if made is not none or catalog != Catalog {} { @save_catalog(catalog) }
 
   timeline = try made
   io.save("{@path}/timeline.json", reports.timeline_json(timeline, status))

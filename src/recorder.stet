@@ -47,7 +47,7 @@ pub fn Recorder.run(self, take catalog: Catalog) -> (Catalog, Status) {
 
   with Plan = Schedule(catalog, @window) {
     status = tasks.cancel_when(
-      () => @watch(),
+      () => @watch(catalog),
       () => {
         _ = tasks.all(() => @follow(:main, @main), () => @follow(:backup, @backup))
       },
@@ -65,14 +65,15 @@ fn Recorder.awaited_start(self) -> Millis? {
 }
 
 // Keeps the reports up to date until the recording is over.
-fn Recorder.watch(self) -> Status {
+fn Recorder.watch(self, take earlier: Catalog) -> Status {
   var next_save = save_interval, checked_at = @now(), opened_at: Duration? = 0s
   if @awaited_start() is some(from) {
     log("waiting for --from, which is {date_text(from)}")
     opened_at = none
   }
 
-  while tasks.sleep(poll_interval) is :woke {
+  var saved = earlier
+  while @save_changes_for(poll_interval, edit saved) {
     now = @now()
     lateness = now - replace(edit checked_at, now) - poll_interval
     if lateness > max_lateness {
@@ -95,6 +96,18 @@ fn Recorder.watch(self) -> Status {
   }
 
   :interrupted
+}
+
+// Waits this long, or returns false if it's canceled. Meanwhile it saves whatever a list changes in
+// the catalog, since a later run can't report play as lost unless it knows that it was listed.
+fn Recorder.save_changes_for(self, length: Duration, edit saved: Catalog) -> Bool {
+  end = @now() + length
+  while @now() < end and list_arrived.wait_until(end - @now(), () => Plan.snapshot() != saved) {
+    saved = Plan.snapshot()
+    @folder.save_catalog(saved) catch e { warn("can't save progress: {e}") }
+  }
+
+  not tasks.is_canceled()
 }
 
 fn Recorder.follow(self, source: Source, server: Server) {
