@@ -7,6 +7,7 @@ import ./playlist
 import ./reports { TimelineFile }
 import ./timeline { Timeline }
 import ./window { Window }
+import ./wire
 
 // A test's clock starts at this time, and so does the game. Times below are seconds into the game.
 pub const tip_off = time.parse("2027-03-01T09:00:00Z") else panic("it's a date")
@@ -26,6 +27,12 @@ pub data Encoder {
   unlisted: List<Int> = [],  // the starts of segments that are left out of the list
   dates_each: Bool = false,  // whether every segment has a date, or only the first
   wrong_lengths: List<(Int, Text)> = [],  // what EXTINF says instead, by the start of its segment
+  is_down: Bool = false,  // whether it answers everything with 503
+
+  // These three only work over a wire.
+  dripping: List<Int> = [],  // the starts of segments that come a byte a second, and never finish
+  download_time: Duration = 0s,  // how long a segment takes, if it has the link to itself
+  shares_link: Bool = false,  // whether downloads slow each other down
 }
 
 pub shared type Arena {
@@ -52,7 +59,7 @@ pub Arena is Peers {
     whole = @whole_response(request)
     size = @list_cuts.get(request.peer) else return whole
     if request.route.last() != "list.m3u8" { return whole }
-    FakeResponse { ..whole, body: whole.body.first_bytes(size), headers: [("Length", "none")] }
+    wire.without_length(whole.body.first_bytes(size))
   }
 }
 
@@ -66,6 +73,8 @@ fn Arena.whole_response(edit self, request: PeerRequest) -> FakeResponse {
   }
 
   encoder = if request.peer == "main" { @main } else { @backup }
+  if encoder.is_down { return FakeResponse { status: 503 } }
+
   now = (request.at - tip_off).seconds() + encoder.lead
   starts = encoder.listed(min(now, @length))
   match request.route {
@@ -84,7 +93,9 @@ fn Arena.whole_response(edit self, request: PeerRequest) -> FakeResponse {
       if encoder.not_found.has(start) { return FakeResponse { status: 404 } }
       if encoder.silent.has(start) { return FakeResponse { delay_ms: 3_600_000 } }
       start_ms = start * 1000 + encoder.shift_ms
-      FakeResponse { body: footage(request.peer, start_ms, encoder.segment_length * 1000) }
+      body = footage(request.peer, start_ms, encoder.segment_length * 1000)
+      if encoder.dripping.has(start) { return wire.slowly("?".repeat(1000), 1000s, false) }
+      wire.slowly(body, encoder.download_time, encoder.shares_link)
     }
     else => FakeResponse { status: 404 }
   }

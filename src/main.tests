@@ -1226,6 +1226,46 @@ test "a server's own discontinuity at a kept commercial is passed on" {
   })
 }
 
+// Returns the seconds of gap. The reports are checked too.
+fn gap_over_a_wire(options: Str) -> Int {
+  process = start_command("{wired_arguments()} {options}".trim())
+  exit_code = process.wait_for_exit(10m)
+  _ = audit()
+  saved = json.decode<reports.TimelineFile>(read_file("game/timeline.json") else "")
+  expect exit_code == if saved.gap_ms == 0 { 0 } else { 1 }
+  saved.gap_ms / 1000
+}
+
+test "on a slow link, play comes before a commercial that expires sooner" {
+  set_time_limit(120s)
+  over_a_wire(() => {
+    Peers.length = 180
+    Peers.main = Encoder { marks: [(0, "CUE-OUT:54")], download_time: 6.6s, shares_link: true }
+    Peers.backup.is_down = true
+    wait(60s)
+    expect gap_over_a_wire(each("", "--keep-breaks")) == 0
+    expect audit().ends_with("main 54-180")
+  })
+}
+
+test "commercials that come a byte a second cost no play" {
+  set_time_limit(120s)
+  over_a_wire(() => {
+    Peers.length = 150
+    Peers.main = Encoder {
+      segment_length: 2,
+      window: 30,
+      marks: [(12, "CUE-OUT:40")],
+      dripping: List.filled_by(20, i => 12 + 2 * i),
+    }
+
+    Peers.backup = Peers.main
+    wait(each(0s, 12s, 30s))
+    expect gap_over_a_wire("--keep-breaks") == 0
+    expect audit().contains("-12, break 12-52, ") and audit().ends_with("-150")
+  })
+}
+
 // ## Restarts
 
 test "a server's numbering may restart, even after it has ended its list" {
