@@ -1266,6 +1266,43 @@ test "commercials that come a byte a second cost no play" {
   })
 }
 
+// In turn, these have room to spare, only just keep up, fall behind but not for long enough to lose
+// anything, and need all four downloads to keep up.
+const slow_servers: List<Encoder> = [
+  Encoder { download_time: 2s, shares_link: true },
+  Encoder { download_time: 5.8s, shares_link: true },
+  Encoder { download_time: 7s, shares_link: true, window: 30 },
+  Encoder { download_time: 7.5s, segment_length: 2, window: 12 },
+]
+
+test "however slow a server or its commercials are, keeping them costs no play" {
+  set_time_limit(120s)
+  over_a_wire(() => {
+    var encoder = slow_servers[each(0..slow_servers.size)]
+    start = each(0, 24)
+    encoder.marks = [(start, "CUE-OUT:48")]
+    if each(false, true) { encoder.dripping = List.filled_by(48, i => start + i) }
+
+    Peers.length = 150
+    Peers.main = encoder
+    Peers.backup.is_down = true
+    wait(each(0s, 1s * (encoder.window - 6)))
+    expect gap_over_a_wire(each("", "--keep-breaks")) == 0
+  })
+}
+
+test "a link with room to spare gets every commercial, even if it starts well behind" {
+  set_time_limit(120s)
+  over_a_wire(() => {
+    Peers.length = 120
+    Peers.main = Encoder { ..slow_servers[0], marks: [(12, "CUE-OUT:42")] }
+    Peers.backup.is_down = true
+    wait(each(0s, 54s))
+    expect gap_over_a_wire("--keep-breaks") == 0
+    expect audit() == "main 0-120"
+  })
+}
+
 // ## Restarts
 
 test "a server's numbering may restart, even after it has ended its list" {
