@@ -27,6 +27,7 @@ None.
 14. No one mark omits more than ten minutes and half a second.
 15. An address that's cut off, or that its list gives again later, never puts other bytes in the
     recording.
+16. Commercials never keep play waiting until it expires.
 
 ## Other rules
 The window
@@ -94,9 +95,9 @@ Breaks
   starts at the same moment.
 - If polls mark one segment differently, the mark that ends the break soonest stands.
 - An `EXT-X-CUE-IN` that's followed by a break mark on the same segment counts only as that mark.
-- With `--keep-breaks`, the marks are read in the same way, but a break's segments are fetched,
-  retried, given up and recorded like play. Only the break time that isn't recorded is reported as a
-  break, and it has no cause or spares.
+- With `--keep-breaks`, the marks are read in the same way, but a break's segments are fetched after
+  any play, and are retried, given up and recorded like it. Only the break time that isn't recorded
+  is reported as a break, and it has no cause or spares.
 
 Fetching
 - Between two agreed boundaries, the recording uses the server with more of the window's play saved.
@@ -110,10 +111,15 @@ Fetching
   both lists have reached.
 - Each server has four downloads at once, and none starts while its list can't be read. A call is
   given up after 5 s of silence, a minute in all or 256 MiB.
+- A commercial's download doesn't start while any play from that server is being fetched, or could
+  be. A segment that's partly play in the window counts as play.
+- If play finds all four downloads busy, the commercial that expires last is stopped, with no warning,
+  and starts again in its turn. That goes for a segment that's found to be a commercial on the way.
 - A segment that fails, or that the disk refuses, is tried every 2 s while it's listed. Once both
   lists are finished, that stops after a minute without progress.
 - From a server's failed download until its next good one, its segments take turns, and don't go by
-  expiry: first those that haven't been tried, and then the one that failed longest ago.
+  expiry: first those that haven't been tried, and then the one that failed longest ago. Play still
+  comes before any commercial.
 - Segments and redirects have to stay at their list's scheme, host and port.
 - A segment with no stated length is downloaded twice, and counts only if both copies match.
 - A download doesn't count if the server's next list gives the same address to another moment, or to

@@ -62,6 +62,8 @@ The last run omits the breaks, even after the servers are gone, and removes noth
 `--keep-breaks` uses the commercials that are saved, and fetches any others that are still listed.
 `--from` and `--until` apply to them as they do to play.
 
+Play comes first, even where a commercial expires sooner, so a slow link loses commercials instead.
+
 A recorded commercial counts as recorded time. One that can't be recorded is still a break, and doesn't
 change the exit code, so look at the `Breaks` total to see whether any is missing. But time that neither
 server listed is a gap, even within a break's stated length. The backup supplies the commercials that
@@ -81,6 +83,8 @@ the main server lacks, unless their boundaries differ and changing server would 
 - A list whose length is stated is taken to be whole, even if its server had only written part of it.
 - Rounded lengths, such as 6.006 listed as 6, may keep the servers from agreeing on a boundary. A hole
   then stays a gap, and the other server's footage is kept as a spare.
+- A commercial that has begun shares the link with play until its place is needed. On a link that's
+  too slow for the game, that can leave the play a segment or two further behind.
 - If both lists end at an encoder restart, the command takes it for the end of the broadcast, and must
   be rerun. `--until` prevents that.
 
@@ -117,13 +121,17 @@ server only at such a moment.
   ends, and a good download then counts, is only tested.
 - While a list can be read, each segment with an address of its own is handed out for download, unless:
   - it's ignored, as above;
-  - it's being fetched, or is waiting for a retry or for the main server; or
+  - it's being fetched, or is waiting for a retry or for the main server;
+  - it's a commercial, and play is being fetched from that server; or
   - all of its time in the window is saved from this server or the main one, or is a break and
     `--keep-breaks` isn't given.
 
   How long one waits, and that its turn comes, are only tested.
 - The main server's copy makes the backup's needless only if it runs on to an agreed moment that both
   servers have listed up to. That's proved of the time that's worked out at each poll.
+- No commercial is handed out while that server has play that's being fetched, or could be. If play is
+  waiting and all four downloads are busy, a commercial among them is picked to be stopped, and play
+  never is. Stopping it is only tested.
 - No segment that's wholly outside the window is handed out for download.
 - The recording doesn't end by itself while a list that can be read has something left to fetch,
   unless a minute has passed without progress. What counts as progress is only tested.

@@ -4,27 +4,29 @@ import tasks
 import ./catalog { Catalog, Ignored, Source }
 import ./folder { Folder }
 import ./reports { Status }
-import ./schedule { Job, Schedule }
+import ./schedule { Job, Schedule, downloads_per_server }
 import ./server { Server }
 import ./spans { Millis, date_text }
 import ./window { Window }
 
 const poll_interval = 1s
 const save_interval = 5s
-const downloads_per_server = 4
 
 // If a check comes later than this, the command was paused, as by Ctrl-Z.
 const max_lateness = 500ms
 
 const list_arrived = tasks.Notify.new()
+const play_may_be_waiting = tasks.Notify.new()
 
 shared port Plan = Schedule {
   note_list,
   note_poll_failed,
   note_pause,
   start_job,
+  job_to_drop,
   note_saved,
   note_job_failed,
+  note_job_dropped,
   status,
   snapshot,
 }
@@ -147,16 +149,25 @@ fn Recorder.poll(self, source: Source, server: Server) -> Text? {
 
   report_ignored(source, Plan.note_list(source, list, asked_at, @now()))
   list_arrived.wake_all()
+  play_may_be_waiting.wake_all()
   none
 }
 
 fn Recorder.keep_fetching(self, source: Source, server: Server) {
   while not tasks.is_canceled() {
     if Plan.start_job(source, @now()) is some(job) {
-      @fetch(job, server)
+      play_may_be_waiting.wake_all()  // This may have been the last free place.
+      tasks.cancel_when(() => @fetch(job, server), () => @wait_until_dropped(job))
     } else {
       _ = list_arrived.wait(poll_interval)
     }
+  }
+}
+
+// Returns once play needs this download's place, or this task is canceled.
+fn Recorder.wait_until_dropped(self, job: Job) {
+  while Plan.job_to_drop(job.source, @now()) != job and not tasks.is_canceled() {
+    _ = play_may_be_waiting.wait(poll_interval)
   }
 }
 
@@ -175,6 +186,8 @@ fn Recorder.fetch(self, job: Job, server: Server) {
 }
 
 fn Recorder.report_failure(self, job: Job, reason: Str) {
+  if tasks.is_canceled() { return Plan.note_job_dropped(job) }
+
   is_first = Plan.note_job_failed(job, @now())
   if is_first {
     warn("can't save the {job.source.name} segment of {date_text(job.span.start)}: {reason}")

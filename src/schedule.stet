@@ -11,6 +11,7 @@ import ./spans { Cover, Span, covers }
 import ./splice
 import ./window { Window }
 
+pub const downloads_per_server = 4
 const retry_delay = 2s
 
 // The longest that a backup segment is held back, to see whether the main server supplies its time.
@@ -410,8 +411,27 @@ spec fn Schedule.has_wanted_time(self, span: Span) -> Bool {
   }
 }
 
-// Hands out the segment that's nearest expiry, of those that are wanted from this server now. But
-// while its downloads are failing, they take turns, or a few that hang could keep every task busy.
+spec fn Schedule.has_play(self, span: Span) -> Bool {
+  any moment in span.start..span.end { @window.has(moment) and not covers(@breaks.spans, moment) }
+}
+
+// None of this server's play could be fetched now.
+spec fn Schedule.has_no_play_waiting(self, source: Source, now: Duration) -> Bool {
+  @feed(source).is_failing or every span, offer in @feed(source).offers {
+    not @has_play(span)
+      or is_needless(@catalog, @window, source, span)
+      or @is_pending(source, span, offer, now)
+  }
+}
+
+spec fn Schedule.has_play_under_way(self, source: Source) -> Bool {
+  any download in @feed(source).downloads {
+    download.saved_at is none and @has_play(download.job.span)
+  }
+}
+
+// Hands out the next segment that's wanted from this server. A commercial would slow any play
+// down, so it waits until there's none to fetch, and none being fetched.
 pub fn Schedule.start_job(edit self, source: Source, now: Duration) -> Job? {
   claim if result is some(job) {
     job.source == source and @feed(source).offers.get(job.span)?.address == job.address
@@ -421,19 +441,92 @@ pub fn Schedule.start_job(edit self, source: Source, now: Duration) -> Job? {
   // breaks are kept.
   claim if result is some(job) { @has_wanted_time(job.span) }
 
+  // Play comes first, even where a commercial expires sooner.
+  claim if result is some(job) and not @has_play(job.span) {
+    (old self).has_no_play_waiting(source, now) and not (old self).has_play_under_way(source)
+  }
+
   // While a server's list can be read, none of its segments is passed over without a reason.
   claim if result is none and not @feed(source).is_failing {
     every span, offer in @feed(source).offers {
-      is_needless(@catalog, @window, source, span) or @is_pending(source, span, offer, now)
+      is_needless(@catalog, @window, source, span)
+        or @is_pending(source, span, offer, now)
+        or (not @has_play(span) and @has_play_under_way(source))
     }
   }
 
-  job = try @next_job(source, now)
+  var next = @next_job(source, :play, now)
+  if next is none and @window.keeps_breaks and @under_way(source, :play).is_empty() {
+    next = @next_job(source, :commercial, now)
+  }
+
+  job = try next
   @feed(source).downloads.push(Download { job })
   job
 }
 
-fn Schedule.next_job(self, source: Source, now: Duration) -> Job? {
+// Returns a commercial whose download has to stop, because play is waiting for its place. It's the
+// one that expires last, which has the most time to be fetched again.
+pub fn Schedule.job_to_drop(self, source: Source, now: Duration) -> Job? {
+  claim if result is some(job) { not @has_play(job.span) }
+
+  // Play never waits unless there's a place for it, or all the downloads are of play.
+  spec running = @feed(source).downloads.filter(download => download.saved_at is none)
+  claim if result is none {
+    @has_no_play_waiting(source, now)
+      or running.size < 4
+      or running.all(download => @has_play(download.job.span))
+  }
+
+  busy = @feed(source).downloads.count(download => download.saved_at is none)
+  if busy < downloads_per_server { return none }
+  last = try @under_way(source, :commercial).max_by(job => job.span.start)
+  if @next_job(source, :play, now) is none { none } else { last }
+}
+
+// A segment is play if any of its time in the window isn't known to be a break.
+type Content = play | commercial
+
+fn Schedule.content_of(self, span: Span) -> Content {
+  claim (result is :play) == @has_play(span)
+
+  if @window.clip(span) is some(in_window) and not @breaks.has_all(in_window) {
+    :play
+  } else {
+    :commercial
+  }
+}
+
+fn Schedule.under_way(self, source: Source, content: Content) -> List<Job> {
+  claim result.is_empty() == every download in @feed(source).downloads {
+    download.saved_at is not none or @has_play(download.job.span) != (content is :play)
+  }
+
+  claim every job in result { @has_play(job.span) == (content is :play) }
+
+  @feed(source).downloads
+    .filter(download => download.saved_at is none and @content_of(download.job.span) == content)
+    .map(download => download.job)
+}
+
+// Returns the segment of this kind that's nearest expiry. But while the server's downloads are
+// failing, they take turns, or a few that hang could keep every task busy.
+fn Schedule.next_job(self, source: Source, content: Content, now: Duration) -> Job? {
+  claim if result is some(job) {
+    job.source == source
+      and @feed(source).offers.get(job.span)?.address == job.address
+      and @has_wanted_time(job.span)
+      and @has_play(job.span) == (content is :play)
+  }
+
+  claim if result is none and not @feed(source).is_failing {
+    every span, offer in @feed(source).offers {
+      @has_play(span) != (content is :play)
+        or is_needless(@catalog, @window, source, span)
+        or @is_pending(source, span, offer, now)
+    }
+  }
+
   feed = @feed(source)
 
   // A server whose list can't be read may have restarted, and given its addresses to other footage.
@@ -442,10 +535,8 @@ fn Schedule.next_job(self, source: Source, now: Duration) -> Job? {
   waits_for_main = source is :backup and not @main.is_failing
   var longest_waiting: (Job, Duration)? = none
   for span, offer in feed.offers {
-    if not @is_wanted(source, span) or feed.downloads.any(download => download.job.span == span) {
-      continue
-    }
-
+    if not @is_wanted(source, span) or @content_of(span) != content { continue }
+    if feed.downloads.any(download => download.job.span == span) { continue }
     if waits_for_main and now < offer.held_until { continue }
 
     job = Job { source, span, address: offer.address }
@@ -496,6 +587,9 @@ pub fn Schedule.note_job_failed(edit self, job: Job, now: Duration) -> Bool {
   edit offer = feed.offers.get(job.span) else return true
   replace(edit offer.retry_at, now + retry_delay) is none
 }
+
+// A download that the command itself cut off says nothing about the segment or its server.
+pub fn Schedule.note_job_dropped(edit self, job: Job) { _ = @feed(job.source).take_download(job) }
 
 fn Feed.take_download(edit self, job: Job) -> Download {
   at = @downloads.find_where(download => download.job == job) else panic("a job ends only once")

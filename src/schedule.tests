@@ -413,12 +413,26 @@ fn listing_with_break(end: Int) -> Playlist {
   list
 }
 
-test "a kept commercial is fetched in its turn, unless it's wholly outside the window" {
+test "a kept commercial is fetched after the play, unless it's wholly outside the window" {
   (window, first, last) = each((Window {}, 0, 30), (window_of(18, 25), 18, 24))
   var schedule = Schedule(Catalog {}, keeping_breaks(window))
   source = each(Source.all)
   schedule.poll(source, listing_with_break(36), 0s)
-  expect schedule.drain(source, 15s) == [0, 6, 12, 18, 24, 30].filter(at => first <= at <= last)
+  expect schedule.drain(source, 15s) == [0, 6, 30, 12, 18, 24].filter(at => first <= at <= last)
+}
+
+test "the commercial that expires last gives its place to play, and is then fetched again" {
+  var schedule = Schedule(Catalog {}, keeping_breaks()), list = listing(0, 24)
+  list.items[0].cue = :in_break(24_000)
+  schedule.poll(:main, list, 0s)
+  commercials = List.filled_by(4, _ => schedule.must_start(:main, 0s))
+  expect schedule.job_to_drop(:main, 0s) is none
+
+  schedule.poll(:main, listing(0, 30), 1s)
+  expect schedule.job_to_drop(:main, 1s) == commercials[3]
+  schedule.note_job_dropped(commercials[3])
+  expect schedule.job_to_drop(:main, 1s) is none
+  expect schedule.drain(:main, 1s) == [24, 18]
 }
 
 test "the backup is fetched for just the commercials that the main server lacks" {
