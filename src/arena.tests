@@ -27,6 +27,7 @@ pub data Encoder {
   unlisted: List<Int> = [],  // the starts of segments that are left out of the list
   dates_each: Bool = false,  // whether every segment has a date, or only the first
   wrong_lengths: List<(Int, Text)> = [],  // what EXTINF says instead, by the start of its segment
+  wrong_dates: List<(Int, Text)> = [],  // such a segment has a discontinuity before and after it
   is_down: Bool = false,  // whether it answers everything with 503
 
   // These three only work over a wire.
@@ -123,7 +124,12 @@ fn Encoder.name(self, start: Int) -> Text {
 fn Arena.list_text(self, encoder: Encoder, starts: [Int], now: Int) -> Text {
   var text = "#EXTM3U\n"
   for start in starts {
-    if encoder.dates_each or start == starts[0] {
+    wrong_date = encoder.wrong_dates.first_where(((at, _)) => at == start)
+    follows_wrong_date = encoder.wrong_dates.any(((at, _)) => at + encoder.segment_length == start)
+    if wrong_date is not none or follows_wrong_date { text.add("#EXT-X-DISCONTINUITY\n") }
+    if wrong_date is some((_, date)) {
+      text.add("#EXT-X-PROGRAM-DATE-TIME:{date}\n")
+    } else if encoder.dates_each or start == starts[0] or follows_wrong_date {
       text.add("#EXT-X-PROGRAM-DATE-TIME:{tip_off + 1s * start + 1ms * encoder.shift_ms}\n")
     }
 

@@ -745,6 +745,44 @@ test "a long segment that an earlier release recorded is kept" {
   expect_without_servers("- -/90000 -", [0, 6, 96], (102, 0, 0))
 }
 
+// ## Wild dates
+
+fn wild_date_warning(source: Source, date: Str) -> Text {
+  "unbroken: the {source.name} list dates a segment {date}, which isn't in the years 2000 to 2090, "
+    + "so that counts as no date"
+}
+
+test "a segment that's dated 1970 isn't recorded first" {
+  at_the_game(() => {
+    Peers.length = 60
+    Peers.backup = Encoder { wrong_dates: [(24, "1970-01-01T00:00:00Z")] }
+    run = run_command(arguments())
+    expect run.exit_code == 0 and audit() == "main 0-60"
+    expect run.stderr == "{wild_date_warning(:backup, "1970-01-01T00:00:00.000Z")}\n"
+  })
+}
+
+test "a segment that's dated 2099 doesn't reach --until" {
+  at_the_game(() => {
+    Peers.length = 60
+    Peers.main = Encoder { wrong_dates: [(36, "2099-01-01T00:00:00Z")] }
+    Peers.backup = Peers.main
+    run = run_command(scheduled(0, 60))
+    expect run.exit_code == 1 and audit() == "main 0-36, not_listed 36-42, main 42-60"
+    expect run.stderr.lines().size == 2
+    expect Source.all.all(source => {
+      run.stderr.contains(wild_date_warning(source, "2099-01-01T00:00:00.000Z"))
+    })
+  })
+}
+
+test "a folder keeps a segment with a wild date that it already has" {
+  at_the_game(() => {
+    leave_folder("1970-01-01T00:00:00Z", "- -", [0, 6])
+    expect run_without_servers("").exit_code == 0 and audit(Moment.epoch()) == "main 0-12"
+  })
+}
+
 // ## A window, with the servers gone
 
 const may_first = time.parse("2026-05-01T23:59:40Z") else panic("it's a date")
