@@ -185,7 +185,7 @@ type Seconds = Int where 1 <= it <= 12
 test "a break ends by the soonest end that any poll gave" (polls: List<(Seconds?, Bool)>) {
   var known = Catalog {}, end = 20
   for (length, adds_bare_mark) in polls {
-    var text = "#EXTM3U\n#EXT-X-PROGRAM-DATE-TIME:1970-01-01T00:00:00Z\n#EXT-X-CUE-OUT"
+    var text = "#EXTM3U\n#EXT-X-PROGRAM-DATE-TIME:2000-01-01T00:00:00Z\n#EXT-X-CUE-OUT"
     if length is some(stated) {
       text.add(":{stated}")
       end = min(end, stated)
@@ -195,7 +195,7 @@ test "a break ends by the soonest end that any poll gave" (polls: List<(Seconds?
     text.add("\n#EXTINF:1,\na.ts".repeat(20))
     text.add("\n#EXT-X-CUE-IN\n#EXTINF:1,\na.ts")
     for item in playlist.parse(text).items { _ = known.add(:main, item) }
-    expect find(known).spans == [seconds(0, end)]
+    expect find(known).spans == [seconds(946_684_800, 946_684_800 + end)]
   }
 }
 

@@ -1111,7 +1111,7 @@ test "an earlier game that has ended is neither recorded nor taken for this one'
     Peers.main = Encoder { first_start: 30 }
     Peers.backup = Peers.main
     process = start_command(scheduled(30, none, patience: "10s"))
-    earlier = dated_segment((arena.tip_off - each(24h, -24s)).seconds(), 6, "0.ts")
+    earlier = dated_segment(each(-86_400, 24), 6, "0.ts")
     for name in ["main", "backup"] {
       set_peer_behavior(name, Behavior {
         response: :status(200),
@@ -1838,7 +1838,7 @@ test "a player is warned just where the server had a discontinuity since the las
 }
 
 fn dated_segment(start: Int, length: Int, address: Str) -> Text {
-  "#EXT-X-PROGRAM-DATE-TIME:{Moment.from_seconds(start)}\n#EXTINF:{length},\n{address}\n"
+  "#EXT-X-PROGRAM-DATE-TIME:{arena.tip_off + 1s * start}\n#EXTINF:{length},\n{address}\n"
 }
 
 // A segment's start and length in seconds, whatever its neighbors say.
@@ -1859,7 +1859,7 @@ test "whatever is listed, all of its time is accounted for, and each run warns o
       seconds = List.filled_by(length, i => start + i)
       listed.extend(seconds)
       if start < reached {
-        warnings.push("{name} segment of {date_text(start * 1000)}")
+        warnings.push("{name} segment of {date_text(arena.tip_off.ms() + start * 1000)}")
       } else {
         kept.extend(seconds)
         reached = start + length
@@ -1881,7 +1881,7 @@ test "whatever is listed, all of its time is accounted for, and each run warns o
       if is_rerun { take_servers_down() }
       run = run_command(command)
       saved = json.decode<reports.TimelineFile>(read_file("game/timeline.json") else "")
-      expect saved.start == date_text(first * 1000) and saved.status == "ended"
+      expect saved.start == date_text(arena.tip_off.ms() + first * 1000) and saved.status == "ended"
       expect saved.broadcast_ms == (end - first) * 1000
       expect saved.entries.sum(row => if row.cause == "not_listed" { row.duration_ms } else { 0 })
         == (end - first - kept.size) * 1000

@@ -1,9 +1,12 @@
-const epoch = "#EXT-X-PROGRAM-DATE-TIME:1970-01-01T00:00:00Z"
+const epoch = "#EXT-X-PROGRAM-DATE-TIME:2000-01-01T00:00:00Z"
+const epoch_ms = 946_684_800_000
+
+fn span_of(start: Int, end: Int) -> Span { Span { start: epoch_ms + start, end: epoch_ms + end } }
 
 fn parse_lines(lines: [Str]) -> Playlist { parse("#EXTM3U\n{lines.join("\n")}\n") }
 
 fn times(lines: [Str]) -> List<(Int, Int)> {
-  parse_lines(lines).items.map(item => (Int(item.span.start), Int(item.span.end)))
+  parse_lines(lines).items.map(item => (item.span.start - epoch_ms, item.span.end - epoch_ms))
 }
 
 fn cue_of(tags: Str) -> Cue {
@@ -15,11 +18,11 @@ test "a list gives each segment's time and address" {
     + "a.ts?t=1\r\n\r\n#EXT-X-GAP\r\n#EXTINF:4\r\nb.ts\r\n#EXT-X-ENDLIST"
   expect parse(text) == Playlist {
     items: [
-      Item { span: Span { start: 0, end: 6006 }, address: "a.ts?t=1" },
-      Item { span: Span { start: 6006, end: 10_006 }, address: none },
+      Item { span: span_of(0, 6006), address: "a.ts?t=1" },
+      Item { span: span_of(6006, 10_006), address: none },
     ],
     has_ended: true,
-    unusable: Map.of_pairs([("b.ts", Span.between(6006, 10_006))]),
+    unusable: Map.of_pairs([("b.ts", some(span_of(6006, 10_006)))]),
   }
 
   expect parse("#EXTM3U\n") == Playlist { items: [] }
@@ -33,7 +36,7 @@ test "rounding doesn't add up" {
 
 test "a date is carried both ways, but not across a discontinuity" {
   segment = "#EXTINF:2,\na.ts"
-  dated = "#EXT-X-PROGRAM-DATE-TIME:1970-01-01T01:00:10.000+0100"
+  dated = "#EXT-X-PROGRAM-DATE-TIME:2000-01-01T01:00:10.000+0100"
   cut = "#EXT-X-DISCONTINUITY"
   expect times([segment, dated, segment, segment])
     == [(8000, 10_000), (10_000, 12_000), (12_000, 14_000)]
@@ -45,13 +48,13 @@ test "a segment of more than 60 seconds is too long, and keeps only its first 60
   (length, is_too_long) =
     each(("60", false), ("60.0004", true), ("95443.717", true), ("1e30", true))
   expect parse_lines([epoch, "#EXTINF:{length},", "a.ts"]).items
-    == [Item { span: Span { start: 0, end: 60_000 }, address: "a.ts", is_too_long }]
+    == [Item { span: span_of(0, 60_000), address: "a.ts", is_too_long }]
 }
 
 test "a date is carried up to a segment that's too long, but not across it" {
   segment = "#EXTINF:2,\na.ts"
   absurd = "#EXTINF:61,\nb.ts"
-  dated = "#EXT-X-PROGRAM-DATE-TIME:1970-01-01T00:00:10Z"
+  dated = "#EXT-X-PROGRAM-DATE-TIME:2000-01-01T00:00:10Z"
   expect times([dated, segment, absurd, segment]) == [(10_000, 12_000), (12_000, 72_000)]
   expect times([segment, dated, absurd, segment]) == [(8000, 10_000), (10_000, 70_000)]
   expect times([segment, absurd, dated, segment]) == [(10_000, 12_000)]
@@ -96,7 +99,7 @@ test "a return to play isn't lost with a segment that has no length" {
 }
 
 test "a break mark doesn't pass to a segment that starts later" {
-  restart = "#EXT-X-DISCONTINUITY\n#EXT-X-PROGRAM-DATE-TIME:1970-01-01T00:01:00Z"
+  restart = "#EXT-X-DISCONTINUITY\n#EXT-X-PROGRAM-DATE-TIME:2000-01-01T00:01:00Z"
   expect cue_of("#EXT-X-CUE-OUT:30\n#EXTINF:0,\nempty.ts\n{restart}") == :unmarked
   expect cue_of("#EXT-X-CUE-IN\n#EXTINF:0,\nempty.ts\n{restart}") == :back_to_play
 }

@@ -90,7 +90,7 @@ test "a player gets each recorded segment once, at its own time and from a file 
 ) {
   var known = Catalog {}, files = Set<Text>()
   for source in Source.all {
-    var reached = 0
+    var reached = 946_684_800_000  // A list can't be read with dates before 2000.
     for (length, is_saved) in if source is :main { main } else { backup } {
       add_segment(
         edit known,
