@@ -71,6 +71,11 @@ pub fn parse(text: Str, may_be_cut_short: Bool = false) -> Playlist {
     every item in result.items { item.span.length() <= 60_000 }
   }
 
+  // Nor can one start before the year 2000, or after 2090.
+  claim if succeeds {
+    every item in result.items { 946_684_800_000 <= item.span.start < 3_818_448_000_000 }
+  }
+
   lines = text.trim_prefix("\u{feff}").lines().map(line => line.trim())
   if lines.first() != "#EXTM3U" { fail Problem.not_a_playlist }
 

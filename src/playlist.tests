@@ -73,6 +73,45 @@ test "an address is unusable only if its last segment is" {
   expect parse_lines([undated, cut, dated]).unusable.is_empty()
 }
 
+table Date   | text: Str                   | is_wild: Bool {
+  first      | "2000-01-01T00:00:00Z"      | false
+  last       | "2091-01-01T00:59:59+01:00" | false
+  usual      | "2027-01-08T00:00:00Z"      | false
+  just_early | "2000-01-01T00:59:59+01:00" | true
+  just_late  | "2091-01-01T00:00:00Z"      | true
+  unix_zero  | "1970-01-01T00:00:00Z"      | true
+  year_one   | "0001-01-01T00:00:00Z"      | true
+  final      | "9999-12-31T23:59:59.9999Z" | true
+  beyond     | "9999-12-31T23:59:59-05:00" | true
+}
+
+// Each segment may have a date, and a discontinuity before it.
+test "a date outside the years 2000 to 2090 is read as if it weren't there" (
+  segments: List<(Date?, Bool)>,
+) {
+  var written = "#EXTM3U\n", without = "#EXTM3U\n"
+  for at, (date, follows_discontinuity) in segments {
+    rest =
+      "{if follows_discontinuity { "#EXT-X-DISCONTINUITY\n" } else { "" }}#EXTINF:6,\n{at}.ts\n"
+    tag = if date is some(given) { "#EXT-X-PROGRAM-DATE-TIME:{given.text}\n" } else { "" }
+    written.add("{tag}{rest}")
+    without.add("{if date?.is_wild == true { "" } else { tag }}{rest}")
+  }
+
+  if segments.all(segment => segment.0 is none) { return }
+  expected = parse(without) catch :undated { Playlist { items: [] } }
+  expect parse(written).items == expected.items
+}
+
+test "the years 2000 to 2090 go by a segment's start, even one that's carried from a neighbor" {
+  segment = "#EXTINF:2,\na.ts"
+  expect times([segment, epoch, segment]) == [(0, 2000)]
+
+  last = "#EXT-X-PROGRAM-DATE-TIME:2090-12-31T23:59:59.999Z"
+  list = parse_lines([last, segment, segment, "#EXT-X-ENDLIST"])
+  expect list.items.size == 1 and not list.has_ended
+}
+
 test "the usual ways to mark a break are read" {
   expect cue_of("# a comment") == :unmarked
   expect cue_of("#EXT-X-CUE-OUT") == :in_break(none)
