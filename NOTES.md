@@ -53,6 +53,10 @@ Lists
   finished unless that segment starts at or after `--until`.
 - No date is carried across a discontinuity, or across a segment that's listed as longer than 60
   seconds. A segment there waits until its list dates it, and until then isn't counted or warned of.
+- A date outside the years 2000 to 2090, in UTC, counts as no date, so its segment is dated from a
+  neighbor or waits in the same way. That goes by the segment's start, even one that's carried. A list
+  whose only dates are such can still be read, and has no segments. Each run warns once per server,
+  giving the first such date.
 - A server's dates may drift by 100 ms from where a segment, or its neighbor, was first noted. Two
   servers' boundaries agree if they're within 2 ms, and the first that was seen is used.
 - Drift is taken for an error in the dates. If it's real, up to 200 ms of footage can appear twice at
@@ -141,7 +145,7 @@ Saving
   is otherwise lost. Putting the file back afterward doesn't restore it to the timeline.
 - `recording.m3u8` has a discontinuity at each change of server, after each gap or unrecorded break,
   and wherever the server's own list had one.
-- A segment that's already in a folder's catalog stays there, whatever its length.
+- A segment that's already in a folder's catalog stays there, whatever its length or date.
 - Nothing in the folder is ever removed, and only one run can use it at a time.
 
 Stopping

@@ -13,7 +13,7 @@ default). Time in which it's paused doesn't count. Ctrl-C stops it with its repo
 stop or a crash, the same command carries on. Give each game a folder of its own.
 
 Both servers must share a clock. A segment's date and length are all that identify its moment, and a
-server that gets those wrong isn't noticed.
+server that gets those wrong is noticed only as the limits below say.
 
 | In the folder | What it is |
 |-|-|
@@ -72,6 +72,8 @@ the main server lacks, unless their boundaries differ and changing server would 
 ## Limits
 - A break's length is doubted if it leaves more than ten minutes. So a wrong one of ten minutes or less
   is believed, and a real break that's longer may be recorded.
+- A date outside the years 2000 to 2090 counts as no date, with a warning. A wrong date within those
+  years isn't noticed. A folder keeps any segments that it already has, whatever their dates.
 - A segment that's listed as longer than 60 seconds is ignored, with a warning. A wrong length of 60
   seconds or less is believed.
 - An old folder keeps an absurd length. If an earlier release noted a segment of more than 60 seconds,
@@ -102,6 +104,8 @@ server only at such a moment.
   segments overlap by 200 ms at most.
 - No listed segment stands for more than 60 seconds, and one that's read as too long is never noted.
   Which ones are read that way is only tested.
+- Every segment that's read starts in the years 2000 to 2090. That none is left out needlessly is only
+  tested.
 - Any other segment of more than 200 ms is ignored only if a different one from the same server reaches
   more than 100 ms into it. Listed again within 100 ms of where it was noted, it's the same segment.
 - Every listed segment is noted or ignored, to within those 100 ms. An ignored one is never forgotten,
@@ -185,7 +189,7 @@ server only at such a moment.
   segments, and passing on the marks of a segment that's left out.
 - Keeping track of whether a list can be read, and so going back to a server once its list is back.
 - Which nearby boundary a segment is noted at, and preferring the main server when they're level.
-- The warnings about ignored segments.
+- The warnings about ignored segments and wild dates.
 - Reading `--from` and `--until`, the line that says whether the broadcast ended, and that narrowing
   the window and widening it again gives the same reports.
 - Reading `--keep-breaks`, and that running without it and then with it again gives the same reports.

@@ -776,6 +776,19 @@ test "a segment that's dated 2099 doesn't reach --until" {
   })
 }
 
+test "each run warns of a server's first wild date, even if its list has no other kind" {
+  at_the_game(() => {
+    Peers.length = 24
+    Peers.main.wrong_dates = [(0, "1999-12-31T23:59:00Z"), (12, "2091-01-01T00:00:00Z")]
+    Peers.backup = Encoder {}
+    for _ in 0..2 {
+      run = run_command(arguments())
+      expect run.exit_code == 0 and audit() == "backup 0-6, main 6-12, backup 12-18, main 18-24"
+      expect run.stderr == "{wild_date_warning(:main, "1999-12-31T23:59:00.000Z")}\n"
+    }
+  })
+}
+
 test "a folder keeps a segment with a wild date that it already has" {
   at_the_game(() => {
     leave_folder("1970-01-01T00:00:00Z", "- -", [0, 6])

@@ -4,10 +4,14 @@
 // known by the time that it covers.
 import json { Json }
 import time
-import ./spans { Millis, Span, max_drift_ms }
+import ./spans { Millis, Span, date_text, max_drift_ms }
 
 // A longer segment's length isn't believed, since it would hide all the play that it overlaps.
 const max_segment_seconds = 60
+
+// A date before the year 2000, or after 2090, is wild. It comes from a clock that isn't set.
+const first_believed_ms = 946_684_800_000
+const last_believed_ms = 3_818_447_999_999
 
 // A mark that leaves more of its break than this is doubted, since it may be in the wrong unit.
 pub const max_break_ms = 600_000
@@ -39,7 +43,8 @@ pub data Playlist {
   has_ended: Bool = false,
   // Each address that's given last to a segment that can't be fetched, with any time that it has.
   unusable: Map<Text, Span?> = Map(),
-  cut_off: Span? = none,  // the last segment, if the list may have broken off in its address
+  cut_off: Span? = none,    // the last segment, if the list may have broken off in its address
+  wild_date: Text? = none,  // the first, if it has any
 }
 
 pub table Problem | message: Str {
@@ -57,6 +62,7 @@ type Length = Int where 0 <= it <= max_segment_seconds * 1_000_000
 type Draft {
   address: Text = "",
   start: Int? = none,
+  wild_date: Text? = none,
   duration: Length? = none,
   is_too_long: Bool = false,
   marks: List<Cue> = [],
@@ -94,8 +100,14 @@ pub fn parse(text: Str, may_be_cut_short: Bool = false) -> Playlist {
   is_cut_off = may_be_cut_short and not last_line.is_empty() and not last_line.starts_with("#")
   if is_cut_off { drafts[drafts.size - 1].is_missing = true }
 
+  // A wild date isn't carried to a neighbor, and a date may become wild by being carried.
+  forget_wild_starts(edit drafts)
   fill_in_starts(edit drafts)
-  if not drafts.is_empty() and drafts.all(draft => draft.start is none) { fail Problem.undated }
+  forget_wild_starts(edit drafts)
+  if not drafts.is_empty()
+      and drafts.all(draft => draft.start is none and draft.wild_date is none) {
+    fail Problem.undated
+  }
 
   var items = List<Item>(), dropped = Cue.unmarked, dropped_discontinuity = false
   var unusable = Map<Text, Span?>()
@@ -126,6 +138,7 @@ pub fn parse(text: Str, may_be_cut_short: Bool = false) -> Playlist {
     has_ended: lines.has("#EXT-X-ENDLIST") and is_end_dated and not is_cut_off,
     unusable,
     cut_off: if is_cut_off { drafts[drafts.size - 1].item()?.span } else { none },
+    wild_date: drafts.filter_map(draft => draft.wild_date).first(),
   }
 }
 
@@ -134,7 +147,7 @@ fn Draft.read_tag(edit self, line: Str) {
   value = rest else ""
   match name {
     "#EXTINF" => @read_duration(value.cut(',').0)
-    "#EXT-X-PROGRAM-DATE-TIME" => @start = (parse_date(value) else fail Problem.bad_date).micros()
+    "#EXT-X-PROGRAM-DATE-TIME" => @read_date(value)
     "#EXT-X-DISCONTINUITY" => @follows_discontinuity = true
     "#EXT-X-GAP" => @is_missing = true
     "#EXT-X-CUE-OUT" | "#EXT-X-CUE-OUT-CONT" => @marks.push(:in_break(break_time_left(name, value)))
@@ -145,6 +158,18 @@ fn Draft.read_tag(edit self, line: Str) {
     "#EXT-X-KEY" if attribute(value, "METHOD") != "NONE" => fail Problem.unsupported
     else => {}
   }
+}
+
+fn Draft.read_date(edit self, text: Str) {
+  @start = parse_date(text)?.micros()
+  if @start is not none { return }
+
+  // Its zone may take a valid date past the end of the calendar.
+  _ = time.Timestamp.parse(text) catch problem {
+    if problem is not :too_large { fail Problem.bad_date }
+  }
+
+  @wild_date = text
 }
 
 fn Draft.read_duration(edit self, text: Str) {
@@ -173,6 +198,16 @@ fn Draft.cue(self, earlier: Cue = :unmarked) -> Cue {
 fn Draft.shares_start_with(self, next: Draft) -> Bool {
   drift = max_drift_ms * 1000
   @start is some(own) and next.start is some(other) and own - drift <= other <= own + drift
+}
+
+fn forget_wild_starts(edit drafts: [Draft]) {
+  for edit draft in drafts {
+    start = draft.start else continue
+    ms = spans.nearest_ms(start) else if start < 0 { time.min_millis } else { time.max_millis }
+    if first_believed_ms <= ms <= last_believed_ms { continue }
+    draft.start = none
+    draft.wild_date = draft.wild_date else date_text(ms)
+  }
 }
 
 // Dates each segment from its neighbors.

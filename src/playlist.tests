@@ -176,9 +176,7 @@ test "a list that can't be recorded is refused" {
 
 test "a duration has to be a number that the calendar has room for" {
   expect parse_lines([epoch, each("", "#EXTINF:-1,", "#EXTINF:nan,"), "a.ts"]) fails :bad_duration
-  expect parse_lines([
-    "#EXT-X-PROGRAM-DATE-TIME:9999-12-31T23:59:59Z", "#EXTINF:6,", "a.ts",
-  ]) fails :bad_date
+  expect times(["#EXT-X-PROGRAM-DATE-TIME:9999-12-31T23:59:59Z", "#EXTINF:6,", "a.ts"]).is_empty()
 }
 
 test "a damaged list never causes a panic" (position: u16, new_text: Text?) {

@@ -120,9 +120,9 @@ fn Recorder.follow(self, source: Source, server: Server) {
 }
 
 fn Recorder.keep_polling(self, source: Source, server: Server) {
-  var last_trouble: Text? = none
+  var last_trouble: Text? = none, has_seen_wild_date = false
   loop {
-    trouble = @poll(source, server)
+    trouble = @poll(source, server, edit has_seen_wild_date)
     if trouble != last_trouble {
       warn(
         if trouble is some(reason) {
@@ -139,12 +139,17 @@ fn Recorder.keep_polling(self, source: Source, server: Server) {
 }
 
 // Returns what went wrong, if anything did.
-fn Recorder.poll(self, source: Source, server: Server) -> Text? {
+fn Recorder.poll(self, source: Source, server: Server, edit has_seen_wild_date: Bool) -> Text? {
   asked_at = @now()
   list = server.list() catch trouble {
     // A poll that's cut off because the recording is stopping says nothing about the server.
     if not tasks.is_canceled() { Plan.note_poll_failed(source, asked_at) }
     return trouble.reason
+  }
+
+  if list.wild_date is some(date) and not has_seen_wild_date {
+    has_seen_wild_date = true
+    report_wild_date(source, date)
   }
 
   report_ignored(source, Plan.note_list(source, list, asked_at, @now()))
@@ -201,6 +206,13 @@ fn report_ignored(source: Source, segments: [Ignored]) {
       "ignoring the {source.name} segment of {date_text(each.span.start)}: {each.flaw.explanation}"
     )
   }
+}
+
+fn report_wild_date(source: Source, date: Str) {
+  log(
+    "the {source.name} list dates a segment {date}, which isn't in the years 2000 to 2090, "
+      + "so that counts as no date"
+  )
 }
 
 // Work that was cut short because the recording is stopping isn't worth a warning.
