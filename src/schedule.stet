@@ -358,12 +358,10 @@ fn Schedule.review_downloads(
   var undecided = List<Download>()
   for download in @feed(source).downloads {
     job = download.job
-    is_reused = if unusable.get(job.address) is some(last_use) {
-      not (last_use is some(span) and is_same_segment(span, job.span))
-    } else {
-      listed.has(job.address) and @feed(source).offers.get(job.span)?.address != job.address
-    }
-
+    is_reused = (listed.has(job.address)
+        and @feed(source).offers.get(job.span)?.address != job.address)
+      or (unusable.get(job.address) is some(last_use)
+        and not (last_use is some(span) and is_same_segment(span, job.span)))
     if download.saved_at is some(saved_at) {
       if is_reused { @catalog.track(source).set_saved(job.span, false) }
       if not is_reused and asked_at <= saved_at { undecided.push(download) }

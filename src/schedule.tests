@@ -264,6 +264,16 @@ test "a download stands if its own segment is then listed as missing, but not if
   expect schedule.snapshot().main.is_saved(seconds(0, 6)) == stands
 }
 
+// That takes two spellings, since reading a list keeps only the last use of each.
+test "a download is taken back if its own segment is missing, and a later one has its address" {
+  var schedule = Schedule(Catalog {}), list = listing(6, 12)
+  schedule.poll(:main, listing(0, 6), 0s)
+  _ = schedule.drain(:main, 0s)
+  list.unusable["0.ts"] = seconds(0, 6)
+  schedule.poll(:main, list, 1s)
+  expect not schedule.catalog.main.is_saved(seconds(0, 6))
+}
+
 test "a download is reported once its server's next list has come, or has failed" {
   var schedule = Schedule(Catalog {})
   schedule.poll(:main, listing(0, 6), 0s)
