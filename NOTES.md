@@ -1,7 +1,10 @@
 # Notes
 
 ## Open questions
-None.
+- **Should a commercial that has begun be stopped as soon as any play is listed?** Here it's stopped
+  only when play needs its place, since otherwise a link with room to spare might never finish a
+  backlog of commercials. Until then it shares the link. So if that's too slow for the game itself,
+  play can fall a segment or two further behind than without `--keep-breaks`, and expire sooner.
 
 ## Rules that must always hold
 1. No moment of play appears twice or out of order.

@@ -81,7 +81,7 @@ the main server lacks, unless their boundaries differ and changing server would 
   folder will have that play in its recording.
 - A download that the next list can't confirm still counts, and may be the wrong footage. That takes
   a server that restarts its numbering just before the download, and a next list that never comes,
-  doesn't have the address yet, breaks off before it, or spells it with a new token.
+  can't be read, doesn't have the address yet, breaks off before it, or spells it with a new token.
 - A list whose length is stated is taken to be whole, even if its server had only written part of it.
 - Rounded lengths, such as 6.006 listed as 6, may keep the servers from agreeing on a boundary. A hole
   then stays a gap, and the other server's footage is kept as a spare.
@@ -131,11 +131,11 @@ server only at such a moment.
     `--keep-breaks` isn't given.
 
   How long one waits, and that its turn comes, are only tested.
-- The main server's copy makes the backup's needless only if it runs on to an agreed moment that both
-  servers have listed up to. That's proved of the time that's worked out at each poll.
+- The time that's found to be complete on the main server runs on to an agreed moment that both servers
+  have listed up to. That the backup is passed over for no other saved time is only tested.
 - No commercial is handed out while that server has play that's being fetched, or could be. If play is
-  waiting and all four downloads are busy, a commercial among them is picked to be stopped, and play
-  never is. Stopping it is only tested.
+  waiting and all four downloads are busy, and any is a commercial, then a commercial is picked to be
+  stopped. Play never is. Stopping it, and that the play is then fetched in time, are only tested.
 - No segment that's wholly outside the window is handed out for download.
 - The recording doesn't end by itself while a list that can be read has something left to fetch,
   unless a minute has passed without progress. What counts as progress is only tested.
@@ -179,8 +179,8 @@ server only at such a moment.
 - If it's unmarked and its own server has stated no end, that server's next mark is a `CUE-IN`, with
   no hole before it and within five minutes of the mark.
 - So unmarked time is never omitted unless its server has given the break an end.
-- All of that also holds if each mark that leaves more than ten minutes is taken to state no length.
-  No moment is a break unless one is marked in the ten minutes and half a second before it.
+- All of the above also holds if each mark that leaves more than ten minutes is taken to state no length.
+- Every moment of a break is less than ten minutes and half a second after some break mark.
 - Each segment that meets those conditions is a break, if it's marked itself or its server has stated
   an end that isn't doubted. That other unmarked segments are breaks is only tested.
 
@@ -202,9 +202,10 @@ server only at such a moment.
 - The text of the reports, including their dates, file names and discontinuities, and saving and
   loading them. That includes saving the catalog at once, so that a kill doesn't hide what was listed.
 
-The whole command runs against fake servers that stall, fail and restart, with kills, power cuts and
-full disks. The built program records a live broadcast, a scheduled window by the real clock, and a
-five-hour game, which it then trims, widens again, and reports with and without its commercials.
+The whole command runs against fake servers that stall, fail, restart, cut their lists off and share a
+slow link, with pauses, kills, power cuts and full disks. The built program records a live broadcast, a
+scheduled window by the real clock, and a five-hour game, which it then trims, widens again, and
+reports with and without its commercials.
 
 ## What's checked at run time
 The command reaches only the two servers and its own folder. A saved catalog is refused if one

@@ -1,5 +1,8 @@
 # Reviews
 
+Since these were written, bugs 1 and 2 of each review have been fixed. So have two of the things for
+the owner to decide: a break's length with no limit, and a segment that's dated in the year 1.
+
 ## 2027-01-08, at eea8862
 I read the code and its claims, and ran the built program against local servers, comparing each
 recorded file with its moment's footage. Times are in seconds from 2026-05-02T00:00:00Z, and segments
