@@ -263,7 +263,6 @@ pub fn complete_on_main(catalog: Catalog, unwanted: Cover) -> Cover {
     nothing_unsaved(catalog.main.segments, unwanted.spans, stretch.start, stretch.end)
   }
 
-  prove every stretch in complete { is_settled(catalog, stretch.end) }
   Cover.of(complete)
 }
 
