@@ -9,8 +9,8 @@ from the backup, and accounts for every millisecond.
 
 Each URL is a media playlist whose segments are dated by `EXT-X-PROGRAM-DATE-TIME`. The command runs
 until both lists have ended, or until neither server has had anything new for `--patience` (10m by
-default). Time in which it's paused doesn't count. Ctrl-C stops it with its reports up to date. After a
-stop or a crash, the same command carries on. Give each game a folder of its own.
+default). Time in which it's paused doesn't count. Ctrl-C stops it with its reports up to date. After
+a stop or a crash, the same command carries on. Give each game a folder of its own.
 
 Both servers must share a clock. A segment's date and length are all that identify its moment, and a
 server that gets those wrong is noticed only as the limits below say.
