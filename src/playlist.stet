@@ -47,6 +47,48 @@ pub data Playlist {
   wild_date: Text? = none,  // the first, if it has any
 }
 
+// Whose footage is at an address. A server that restarts its numbering writes over an earlier
+// segment, which it may still list. It may have set its clock back too, so the last segment to be
+// given an address is found by the list's order.
+pub type LastUse =
+  | fetchable(Span)
+  | unfetchable(Span)  // It has no file, or its address may be cut off.
+  | unknown            // It has no time, or segments of both those kinds share the address.
+
+pub spec fn is_last_use(items: [Item], at: Int, address: Text) -> Bool {
+  0 <= at < items.size
+    and items[at].address == address
+    and every later in at + 1..items.size { items[later].address != address }
+}
+
+// Call this only once the addresses are absolute, since one may be spelled in several ways.
+pub fn Playlist.last_uses(self) -> Map<Text, LastUse> {
+  claim every item in @items {
+    if item.address is some(address) and not @unusable.has(address) {
+      result.get(address) is some(:fetchable(_))
+    }
+  }
+
+  claim every address, last_use in result {
+    if last_use is :fetchable(span) {
+      not @unusable.has(address)
+        and any at, item in @items { is_last_use(@items, at, address) and item.span == span }
+    }
+  }
+
+  var last_uses = Map<Text, LastUse>()
+  for address, span in @unusable {
+    last_uses[address] = if span is some(known) { :unfetchable(known) } else { :unknown }
+  }
+
+  for item in @items {
+    address = item.address else continue
+    last_uses[address] = if @unusable.has(address) { :unknown } else { :fetchable(item.span) }
+  }
+
+  last_uses
+}
+
 pub table Problem | message: Str {
   not_a_playlist  | "it isn't an HLS playlist"
   lists_variants  | "it lists other playlists, so give the address of one of those"

@@ -73,6 +73,18 @@ test "an address is unusable only if its last segment is" {
   expect parse_lines([undated, cut, dated]).unusable.is_empty()
 }
 
+test "an address is its last segment's, by the list's order" {
+  later = "#EXT-X-PROGRAM-DATE-TIME:2000-01-01T00:01:00Z"
+  (segment, missing) = ("#EXTINF:2,\na.ts", "#EXT-X-GAP\n#EXTINF:2,\na.ts")
+  (lines, expected) = each(
+    ([later, segment, epoch, segment], LastUse.fetchable(span_of(0, 2000))),
+    ([later, missing, epoch, missing], LastUse.unfetchable(span_of(0, 2000))),
+    ([later, segment, epoch, missing], LastUse.unknown),
+    ([later, missing, "#EXT-X-DISCONTINUITY", segment], LastUse.unknown),
+  )
+  expect parse_lines(lines).last_uses().get("a.ts") == expected
+}
+
 table Date   | text: Str                   | is_wild: Bool {
   first      | "2000-01-01T00:00:00Z"      | false
   last       | "2091-01-01T00:59:59+01:00" | false

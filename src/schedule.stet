@@ -5,7 +5,7 @@ import ./catalog {
   Catalog, Ignored, Segment, Source, Track, has_saved, is_near, is_same_segment, is_saved_at,
   keeps_ignored, keeps_segments, may_ignore, saves_nothing,
 }
-import ./playlist { Item, Playlist }
+import ./playlist { Item, LastUse, Playlist, is_last_use }
 import ./reports { Status }
 import ./spans { Cover, Span, covers }
 import ./splice
@@ -154,12 +154,6 @@ spec fn is_noted_past(segments: [Segment], item: Item, moment: Int) -> Bool {
   }
 }
 
-spec fn is_last_use(items: [Item], at: Int, address: Text) -> Bool {
-  0 <= at < items.size
-    and items[at].address == address
-    and every later in at + 1..items.size { items[later].address != address }
-}
-
 spec fn has_own_address(list: Playlist, item: Item) -> Bool {
   item.address is some(address)
     and not list.unusable.has(address)
@@ -227,23 +221,22 @@ pub fn Schedule.note_list(
   ignored_before = @catalog.track(source).ignored.size
   items = list.items.sorted_by(item => item.span.start)
   placed = @catalog.add_all(source, items)
-  addresses = latest_uses(list.items)
+  last_uses = list.last_uses()
   var offers = Map<Span, Offer>(), listed_so_far = 0s
   for at, item in items {
     // The proof is found without this, but only by a long search.
     invariant every span, offer in offers {
-      not list.unusable.has(offer.address) and any used in items {
+      any used in items {
         used.address == offer.address
           and is_near(span, used.span)
-          and addresses.get(offer.address) == used.span
+          and last_uses.get(offer.address) == :fetchable(used.span)
       }
     }
 
     invariant every i in 0..at {
       if items[i].address is some(address)
           and placed[i] is some(span)
-          and not list.unusable.has(address)
-          and addresses.get(address) == items[i].span {
+          and last_uses.get(address) == :fetchable(items[i].span) {
         offers.has(span)
       }
     }
@@ -255,7 +248,7 @@ pub fn Schedule.note_list(
 
     address = item.address else continue
     span = placed[at] else continue
-    if list.unusable.has(address) or addresses.get(address) != item.span { continue }
+    if last_uses.get(address) != :fetchable(item.span) { continue }
 
     offers[span] = if @feed(source).offers.get(span) is some(earlier) {
       Offer { ..earlier, address }
@@ -304,39 +297,17 @@ pub fn Schedule.note_list(
   newly_ignored = copy @catalog.track(source).ignored[ignored_before..]
   if @catalog.track(source).count_before_close(@window) > known_before { @last_progress = now }
 
-  @review_downloads(source, addresses, list.unusable, asked_at)
+  @review_downloads(source, last_uses, asked_at)
   @breaks = breaks.find(@catalog)
   @complete_on_main = splice.complete_on_main(@catalog, @window.unwanted(@breaks))
   newly_ignored
 }
 
-// Returns the last of these items to have each address. A server that restarts its numbering writes
-// over an earlier segment, which it may still list. It may have set its clock back too, so this
-// goes by the list's order.
-fn latest_uses(items: [Item]) -> Map<Text, Span> {
-  claim every item in items {
-    if item.address is some(address) { result.has(address) }
-  }
-
-  claim every address, latest in result {
-    any at, item in items { is_last_use(items, at, address) and item.span == latest }
-  }
-
-  var uses_by_address = Map<Text, Span>()
-  for item in items {
-    if item.address is some(address) { uses_by_address[address] = item.span }
-  }
-
-  uses_by_address
-}
-
-// Takes back each recent download whose address the latest list gives to some other moment, or to
-// a segment with no time.
+// Takes back each recent download whose address is reused.
 fn Schedule.review_downloads(
   edit self,
   source: Source,
-  listed: Map<Text, Span>,
-  unusable: Map<Text, Span?>,
+  last_uses: Map<Text, LastUse>,
   asked_at: Duration,
 ) {
   proved require every moment: Int {
@@ -358,10 +329,7 @@ fn Schedule.review_downloads(
   var undecided = List<Download>()
   for download in @feed(source).downloads {
     job = download.job
-    is_reused = (listed.has(job.address)
-        and @feed(source).offers.get(job.span)?.address != job.address)
-      or (unusable.get(job.address) is some(last_use)
-        and not (last_use is some(span) and is_same_segment(span, job.span)))
+    is_reused = @feed(source).is_reused(job, last_uses)
     if download.saved_at is some(saved_at) {
       if is_reused { @catalog.track(source).set_saved(job.span, false) }
       if not is_reused and asked_at <= saved_at { undecided.push(download) }
@@ -371,6 +339,16 @@ fn Schedule.review_downloads(
   }
 
   @feed(source).downloads = undecided
+}
+
+// Says whether the latest list gives the job's address to some other segment.
+fn Feed.is_reused(self, job: Job, last_uses: Map<Text, LastUse>) -> Bool {
+  last_use = last_uses.get(job.address) else return false
+  match last_use {
+    :fetchable(_) => @offers.get(job.span)?.address != job.address
+    :unfetchable(span) => not is_same_segment(span, job.span)
+    :unknown => true
+  }
 }
 
 pub fn Schedule.note_poll_failed(edit self, source: Source, asked_at: Duration) {
