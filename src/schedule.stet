@@ -7,7 +7,7 @@ import ./catalog {
 }
 import ./playlist { Item, LastUse, Playlist, is_last_use }
 import ./reports { Status }
-import ./spans { Cover, Span, covers }
+import ./spans { Cover, Millis, Span, covers }
 import ./splice
 import ./window { Window }
 
@@ -221,89 +221,132 @@ pub fn Schedule.note_list(
   ignored_before = @catalog.track(source).ignored.size
   items = list.items.sorted_by(item => item.span.start)
   placed = @catalog.add_all(source, items)
+  if @catalog.track(source).count_before_close(@window) > known_before { @last_progress = now }
+
+  list_end = placed.filter_map(span => span?.end).max()
+  prove if list_end is some(end) {
+    any item in list.items {
+      is_noted_past(@catalog.track(source).segments, item, end - 1)
+    }
+  } else {
+    list.items.all(item => may_ignore(@catalog.track(source).segments, item))
+  }
+
+  is_finished = @is_finished(source, list, list_end)
+  if @may_end_broadcast(source, list, list_end) { @catalog.note_list_ended(source) }
+
   last_uses = list.last_uses()
-  var offers = Map<Span, Offer>(), listed_so_far = 0s
+  edit feed = @feed(source)
+  feed.is_failing = false
+  feed.asked_at = asked_at
+  feed.is_finished = is_finished
+  feed.renew_offers(items, placed, last_uses, asked_at)
+  prove every item in list.items {
+    if has_own_address(list, item) {
+      may_ignore(@catalog.track(source).segments, item)
+        or any span, _ in @feed(source).offers { is_near(span, item.span) }
+    }
+  }
+
+  @review_downloads(source, last_uses, asked_at)
+  @refresh_covers()
+  copy @catalog.track(source).ignored[ignored_before..]
+}
+
+// Says whether the list goes as far as the recording has to. Here and below, `list_end` is the end
+// of its latest segment that isn't ignored.
+fn Schedule.is_finished(self, source: Source, list: Playlist, list_end: Millis?) -> Bool {
+  if @window.until is none {
+    return list.has_ended and not @may_be_earlier_game(source, list_end)
+  }
+
+  // A list that ends sooner may be an encoder that's restarting.
+  awaits_address = list.cut_off is some(span) and not @window.closes_by(span.start)
+  list_end is some(end) and @window.closes_by(end) and not awaits_address
+}
+
+// An earlier game's end is kept for a wider window, unless its server has listed something since.
+fn Schedule.may_end_broadcast(self, source: Source, list: Playlist, list_end: Millis?) -> Bool {
+  list.has_ended
+    and (not @may_be_earlier_game(source, list_end)
+      or list_end == @catalog.track(source).last_end())
+}
+
+fn Schedule.may_be_earlier_game(self, source: Source, list_end: Millis?) -> Bool {
+  @window.opens_after(list_end else @catalog.track(source).last_end())
+}
+
+fn Schedule.refresh_covers(edit self) {
+  claim identical(self, Schedule {
+    ..old self,
+    breaks: breaks.find(@catalog),
+    complete_on_main: @complete_on_main,
+  })
+
+  @breaks = breaks.find(@catalog)
+  @complete_on_main = splice.complete_on_main(@catalog, @window.unwanted(@breaks))
+}
+
+// Offers each item that's noted and is its address's last use. One that was already on offer keeps
+// its hold and its time to retry.
+fn Feed.renew_offers(
+  edit self,
+  items: [Item],
+  placed: [Span?],
+  last_uses: Map<Text, LastUse>,
+  asked_at: Duration,
+) {
+  claim identical(self, Feed { ..old self, offers: @offers })
+  claim every span, offer in @offers {
+    any at, item in items {
+      placed.get(at) == some(some(span))
+        and item.address == offer.address
+        and last_uses.get(offer.address) == :fetchable(item.span)
+    }
+  }
+
+  claim every at, item in items {
+    if item.address is some(address)
+        and placed.get(at) is some(some(span))
+        and last_uses.get(address) == :fetchable(item.span) {
+      @offers.has(span)
+    }
+  }
+
+  holds = hold_times(items)
+  var offers = Map<Span, Offer>()
   for at, item in items {
-    // The proof is found without this, but only by a long search.
-    invariant every span, offer in offers {
-      any used in items {
-        used.address == offer.address
-          and is_near(span, used.span)
-          and last_uses.get(offer.address) == :fetchable(used.span)
-      }
-    }
-
-    invariant every i in 0..at {
-      if items[i].address is some(address)
-          and placed[i] is some(span)
-          and last_uses.get(address) == :fetchable(items[i].span) {
-        offers.has(span)
-      }
-    }
-
-    // A list slides in real time, and its first segment may go at any moment. So a segment is only
-    // sure to live as long as those before it last. One that's too long may really be short.
-    time_to_spare = listed_so_far - time_to_fetch
-    if not item.is_too_long { listed_so_far += Duration.from_ms(item.span.length()) }
-
     address = item.address else continue
     span = placed[at] else continue
     if last_uses.get(address) != :fetchable(item.span) { continue }
 
-    offers[span] = if @feed(source).offers.get(span) is some(earlier) {
+    offers[span] = if @offers.get(span) is some(earlier) {
       Offer { ..earlier, address }
     } else {
-      Offer { address, held_until: asked_at + min(time_to_spare / 4, max_hold) }
+      Offer { address, held_until: asked_at + holds[at] }
     }
   }
 
-  prove every item in items {
-    if has_own_address(list, item) {
-      may_ignore(@catalog.track(source).segments, item)
-        or any span, _ in offers { is_near(span, item.span) }
-    }
-  }
-
-  list_end = placed.filter_map(span => span?.end).max()
-  prove if list_end is some(end) {
-    any item in items {
-      is_noted_past(@catalog.track(source).segments, item, end - 1)
-    }
-  }
-
-  prove if list_end is none {
-    items.all(item => may_ignore(@catalog.track(source).segments, item))
-  }
-
-  track_end = @catalog.track(source).last_end()
-  may_be_earlier_game = @window.opens_after(list_end else track_end)
-  awaits_address = list.cut_off is some(span) and not @window.closes_by(span.start)
-  edit feed = @feed(source)
-  feed.offers = offers
-  feed.is_failing = false
-  feed.asked_at = asked_at
-  feed.is_finished = if @window.until is none {
-    list.has_ended and not may_be_earlier_game
-  } else {
-    // A list that ends sooner may be an encoder that's restarting.
-    list_end is some(end) and @window.closes_by(end) and not awaits_address
-  }
-
-  // An earlier game's end is kept for a wider window, unless its server has listed something since.
-  if list.has_ended and (not may_be_earlier_game or list_end == track_end) {
-    @catalog.note_list_ended(source)
-  }
-
-  newly_ignored = copy @catalog.track(source).ignored[ignored_before..]
-  if @catalog.track(source).count_before_close(@window) > known_before { @last_progress = now }
-
-  @review_downloads(source, last_uses, asked_at)
-  @breaks = breaks.find(@catalog)
-  @complete_on_main = splice.complete_on_main(@catalog, @window.unwanted(@breaks))
-  newly_ignored
+  @offers = offers
 }
 
-// Takes back each recent download whose address is reused.
+// Returns how long the backup may hold back each of a list's segments, which come in order.
+//
+// A list slides in real time, and its first segment may go at any moment. So a segment is only sure
+// to live as long as those before it last. One that's too long may really be short.
+fn hold_times(items: [Item]) -> List<Duration> {
+  var holds = List<Duration>(), listed_so_far = 0s
+  for item in items {
+    time_to_spare = listed_so_far - time_to_fetch
+    holds.push(min(time_to_spare / 4, max_hold))
+    if not item.is_too_long { listed_so_far += Duration.from_ms(item.span.length()) }
+  }
+
+  holds
+}
+
+// Takes back each recent download whose address is reused. This goes by the offers, so renew those
+// first.
 fn Schedule.review_downloads(
   edit self,
   source: Source,
