@@ -2,16 +2,19 @@
 import json
 import time
 import server/scenarios {
-  Behavior, set_disk_fault, CommandResult, Peers, set_peer_behavior, read_file, run_command,
-  set_peer, start_command, wait, write_file, power_loss, remove_file,
+  Behavior, CommandResult, Peers, power_loss, read_file, remove_file, run_command, set_disk_fault,
+  set_peer, set_peer_behavior, start_command, wait, write_file,
 }
-import ./arena { Arena, Encoder, arguments, audit }
 import ./catalog { Source }
-import ./playlist
 import ./samples { keeping_breaks }
 import ./spans { Span, date_text }
+import ./stage/arena { Arena, Encoder, arguments }
+import ./stage/results {
+  audit, audit_reports, clock, played, played_discontinuities, saved_files, saved_text,
+  saved_timeline,
+}
+import ./stage/wire { wired_arguments }
 import ./window { Window }
-import ./wire { wired_arguments }
 
 with scenarios
 with Peers = Arena {}
@@ -24,14 +27,6 @@ fn over_a_wire(story: fn()) {
 
 fn fetched_from(name: Str) -> List<Int> {
   Peers.fetched.filter(request => request.0 == name).map(request => request.1)
-}
-
-// What a player gets from the recording's own list.
-fn played() -> List<Text> {
-  lines = (read_file("game/recording.m3u8") else panic("it was saved")).lines()
-  lines.filter(line => not line.starts_with("#")).map(line => {
-    read_file("game/segments/{line.trim_prefix("segments/")}") else panic("it was saved")
-  })
 }
 
 test "a healthy main server supplies all the play, and no commercial is fetched" {
@@ -77,7 +72,7 @@ test "a hole that can't be joined is reported, and its footage is kept" {
     Peers.backup = Encoder { segment_length: 4, first_start: 1, broken: [77] }
     expect run_command(arguments()).exit_code == 1
     expect audit() == "main 0-42, boundaries_differ 42-48, main 48-96"
-    expect (read_file("game/gaps.txt") else "").contains("segments/20270301T090041.000Z-backup.ts")
+    expect saved_text("gaps.txt").contains("segments/20270301T090041.000Z-backup.ts")
   })
 }
 
@@ -193,12 +188,6 @@ test "downloads that keep hanging don't cost the play after them" {
   })
 }
 
-// Says of each segment in the recording's own list whether it follows a discontinuity.
-fn played_discontinuities() -> List<Bool> {
-  list = playlist.parse(read_file("game/recording.m3u8") else panic("it was saved"))
-  list.items.map(item => item.follows_discontinuity)
-}
-
 test "a player is warned of a server's own discontinuity, though no time was lost" {
   at_the_game(() => {
     Peers.length = 18
@@ -284,7 +273,7 @@ test "whichever files have gone, just their time becomes a gap" (removed: Positi
     wait(60s)
     expect run_command(command).exit_code == 0
 
-    timeline = json.decode<reports.TimelineFile>(read_file("game/timeline.json") else "")
+    timeline = saved_timeline()
     for at in removed {
       file = timeline.entries[at].file else panic("it's recorded")
       remove_file("game/segments/{file.trim_prefix("segments/")}")
@@ -524,10 +513,6 @@ fn expect_without_servers(
     ]
     expect run.exit_code == if lost == 0 { 0 } else { 1 }
   })
-}
-
-fn clock(seconds: Int) -> Text {
-  "0:{(seconds / 60).zero_pad(2)}:{(seconds % 60).zero_pad(2)}.000"
 }
 
 test "play that an earlier run omitted is a gap once the servers have gone" {
@@ -817,17 +802,6 @@ fn run_without_servers(options: Str) -> CommandResult {
   command = arguments().replace("--patience 2m", "--patience 1s {options}")
   take_servers_down()
   run_command(command.trim())
-}
-
-// Checks that the three reports describe the broadcast that was printed, and returns its audit.
-fn audit_reports(run: CommandResult, origin: Moment = arena.tip_off) -> Text {
-  saved = json.decode<reports.TimelineFile>(read_file("game/timeline.json") else "")
-  expect run.stdout.lines()[0].ends_with("from {saved.start} to {saved.end}")
-  expect (read_file("game/gaps.txt") else "").starts_with(run.stdout)
-
-  list = playlist.parse(read_file("game/recording.m3u8") else "")
-  expect list.items.filter_map(item => item.address) == saved.entries.filter_map(row => row.file)
-  audit(origin)
 }
 
 test "time between --from and the first listed segment is a gap" {
@@ -1282,7 +1256,7 @@ fn gap_over_a_wire(options: Str) -> Int {
   process = start_command("{wired_arguments()} {options}".trim())
   exit_code = process.wait_for_exit(10m)
   _ = audit()
-  saved = json.decode<reports.TimelineFile>(read_file("game/timeline.json") else "")
+  saved = saved_timeline()
   expect exit_code == if saved.gap_ms == 0 { 0 } else { 1 }
   saved.gap_ms / 1000
 }
@@ -1682,7 +1656,7 @@ test "whatever the window, it's all accounted for, with no more gap than fetchin
 
     origin = arena.tip_off.ms()
     (start, end) = (origin + from * 1000, origin + until * 1000)
-    saved = json.decode<reports.TimelineFile>(read_file("game/timeline.json") else "")
+    saved = saved_timeline()
     expect saved.start <= date_text(start) and date_text(end) <= saved.end
     for row in saved.entries {
       row_start = (time.parse(row.start) else panic("it's a date")).ms()
@@ -1698,12 +1672,6 @@ test "whatever the window, it's all accounted for, with no more gap than fetchin
     least = Peers.best_timeline(Window { from: start, until: end }).totals().gap_ms
     expect saved.gap_ms == least and run.exit_code == if least == 0 { 0 } else { 1 }
   })
-}
-
-fn saved_files() -> List<Text?> {
-  ["catalog.json", "timeline.json", "gaps.txt", "recording.m3u8"].map(
-    name => read_file("game/{name}")
-  )
 }
 
 test "narrowing the window and widening it again loses nothing, with or without the servers" (
@@ -1756,7 +1724,7 @@ test "kept breaks miss no more than fetching everything would, and add nothing t
       until: until.map(end => origin + end * 1000),
     }
 
-    saved = json.decode<reports.TimelineFile>(read_file("game/timeline.json") else "")
+    saved = saved_timeline()
     expect saved.gap_ms == Peers.best_timeline(window).totals().gap_ms
     expect saved.omitted_ms == Peers.best_timeline(keeping_breaks(window)).totals().omitted_ms
     expect run.exit_code == if saved.gap_ms == 0 { 0 } else { 1 }
@@ -1893,7 +1861,7 @@ test "whatever is listed, all of its time is accounted for, and each run warns o
     for is_rerun in [false, true] {
       if is_rerun { take_servers_down() }
       run = run_command(command)
-      saved = json.decode<reports.TimelineFile>(read_file("game/timeline.json") else "")
+      saved = saved_timeline()
       expect saved.start == date_text(arena.tip_off.ms() + first * 1000) and saved.status == "ended"
       expect saved.broadcast_ms == (end - first) * 1000
       expect saved.entries.sum(row => if row.cause == "not_listed" { row.duration_ms } else { 0 })
@@ -2023,7 +1991,7 @@ test "however a run is paused, it loses only what expired meanwhile" (
     exit_code = process.wait_for_exit(3m)
     expect process.stdout().ends_with("The broadcast ended.\n") and audit().ends_with("-150")
 
-    saved = json.decode<reports.TimelineFile>(read_file("game/timeline.json") else "")
+    saved = saved_timeline()
     expect saved.gap_ms <= max(length - 42, 0) * 1000
     expect exit_code == if saved.gap_ms == 0 { 0 } else { 1 }
   })
@@ -2049,7 +2017,7 @@ test "whenever a run is killed, the next accounts for all that it was shown" (
     if loses_power { power_loss() } else { process.signal(:kill) }
 
     _ = run_without_servers("")
-    saved = json.decode<reports.TimelineFile>(read_file("game/timeline.json") else "")
+    saved = saved_timeline()
     origin = arena.tip_off.ms()
     for (arrival, start, end) in Peers.shown {
       if arrival > killed_at { continue }

@@ -1,12 +1,10 @@
 // Two fake servers that publish the same game, for tests of the whole command.
-import json
 import time
-import server/scenarios { FakeResponse, PeerRequest, Peers, peer_address, read_file }
-import ./catalog { Catalog, Source }
-import ./playlist
-import ./reports { TimelineFile }
-import ./timeline { Timeline }
-import ./window { Window }
+import server/scenarios { FakeResponse, PeerRequest, Peers, peer_address }
+import ../catalog { Catalog, Source }
+import ../playlist
+import ../timeline { Timeline }
+import ../window { Window }
 import ./wire
 
 // A test's clock starts at this time, and so does the game. Times below are seconds into the game.
@@ -167,32 +165,4 @@ pub fn Arena.best_timeline(self, window: Window = Window {}) -> Timeline {
 pub fn arguments() -> Text {
   lists = ["main", "backup"].map(name => "--{name} {peer_address(name)}/live/list.m3u8")
   "{lists.join(" ")} --out game --patience 2m"
-}
-
-// Checks the saved timeline against the rules and the files, and describes it in a line, such as
-// "main 0-12, break 12-24, not_listed 24-30".
-pub fn audit(origin: Moment = tip_off) -> Text {
-  saved = json.decode<TimelineFile>(read_file("game/timeline.json") else panic("it was saved"))
-  expect saved.recorded_ms + saved.omitted_ms + saved.gap_ms == saved.broadcast_ms
-
-  var runs = List<(Text, Int, Int)>(), reached = game_ms(saved.start, origin)
-  for row in saved.entries {
-    expect game_ms(row.start, origin) == reached
-    if row.source is some(source) {
-      contents = read_file("game/segments/{(row.file else "").trim_prefix("segments/")}")
-      expect contents == footage(source.name, reached, row.duration_ms)
-    }
-
-    label: Text = if row.source is some(source) { source.name } else { row.cause else row.kind }
-    if runs.last()?.0 != label { runs.push((label, reached, reached)) }
-    reached += row.duration_ms
-    runs[runs.size - 1].2 = reached
-  }
-
-  expect reached - game_ms(saved.start, origin) == saved.broadcast_ms
-  runs.map(((label, start, end)) => "{label} {start / 1000}-{end / 1000}").join(", ")
-}
-
-fn game_ms(date: Str, origin: Moment) -> Int {
-  ((time.parse(date) else panic("it's a date")) - origin).ms()
 }
