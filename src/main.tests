@@ -8,7 +8,10 @@ import server/scenarios {
 import ./catalog { Source }
 import ./samples { keeping_breaks }
 import ./spans { Span, date_text }
-import ./stage/arena { Arena, Encoder, arguments }
+import ./stage/arena { Arena, Encoder, dated_segment, footage, sixes, tip_off }
+import ./stage/commands {
+  arguments, run_without_servers, scheduled, set_both_servers, take_servers_down,
+}
 import ./stage/results {
   audit, audit_reports, clock, played, played_discontinuities, saved_files, saved_text,
   saved_timeline,
@@ -23,10 +26,6 @@ fn at_the_game(story: fn()) { scenarios.run(main, autostart: false, story) }
 
 fn over_a_wire(story: fn()) {
   scenarios.run(main, autostart: false, beside: wire.serve, story)
-}
-
-fn fetched_from(name: Str) -> List<Int> {
-  Peers.fetched.filter(request => request.0 == name).map(request => request.1)
 }
 
 test "a healthy main server supplies all the play, and no commercial is fetched" {
@@ -47,12 +46,12 @@ test "a healthy main server supplies all the play, and no commercial is fetched"
     expect run_command(arguments()) == CommandResult { stdout: summary }
     expect read_file("game/gaps.txt") == summary
     expect audit() == "main 0-24, break 24-108, main 108-132"
-    expect fetched_from("main") == [0, 6, 12, 18, 108, 114, 120, 126]
+    expect Peers.fetched_from("main") == [0, 6, 12, 18, 108, 114, 120, 126]
     expect played()
-      == [0, 6, 12, 18, 108, 114, 120, 126].map(start => arena.footage("main", start * 1000, 6000))
+      == [0, 6, 12, 18, 108, 114, 120, 126].map(start => footage("main", start * 1000, 6000))
 
     // The backup is hardly held back at first, while its list is short.
-    expect fetched_from("backup").all(start => start < 24)
+    expect Peers.fetched_from("backup").all(start => start < 24)
   })
 }
 
@@ -117,9 +116,9 @@ test "an outage of both servers loses only what expired meanwhile" {
     Peers.length = 132
     process = start_command(arguments())
     wait(27s)
-    for name in ["main", "backup"] { set_peer(name, :down) }
+    take_servers_down()
     wait(82s)
-    for name in ["main", "backup"] { set_peer(name, :ok) }
+    set_both_servers(:ok)
     expect process.wait_for_exit(5m) == 1
     expect audit() == "main 0-24, not_listed 24-48, main 48-132"
     expect process.stderr().contains("the main list is back")
@@ -130,7 +129,7 @@ test "a broadcast that goes silent isn't called complete" {
   at_the_game(() => {
     process = start_command(arguments())
     wait(27s)
-    for name in ["main", "backup"] { set_peer(name, :down) }
+    take_servers_down()
     expect process.wait_for_exit(5m) == 1
     expect process.stdout().contains("went silent")
     expect audit() == "main 0-24"
@@ -141,7 +140,7 @@ test "a short patience doesn't end the recording while the backup is held back" 
   at_the_game(() => {
     Peers.length = 72
     Peers.backup = Encoder {}
-    process = start_command(arguments().replace("--patience 2m", "--patience 10s"))
+    process = start_command(arguments(patience: "10s"))
     wait(69s)
     set_peer_behavior("main", Behavior { body: "#EXTM3U\n" })
     exit_code = process.wait_for_exit(5m)
@@ -168,7 +167,7 @@ test "downloads that hang don't hold up the server's other segments" {
     wait(24s)
     process = start_command(arguments())
     wait(1s)
-    expect fetched_from("main").sorted() == [0, 6, 12, 18]
+    expect Peers.fetched_from("main").sorted() == [0, 6, 12, 18]
 
     // They're given up after 5 s, and tried again 2 s later.
     Peers.main.silent = []
@@ -221,7 +220,7 @@ test "a run that was killed is carried on by the next, without fetching it all a
     wait(20s)
     expect run_command(arguments()).exit_code == 0
     expect audit() == "main 0-132"
-    expect fetched_from("main").count(start => start == 60) == 1
+    expect Peers.fetched_from("main").count(start => start == 60) == 1
   })
 }
 
@@ -244,7 +243,7 @@ test "an early kill doesn't hide the play that was listed" {
 test "running again after the servers have gone leaves a finished recording as it was" {
   at_the_game(() => {
     first = run_command(arguments())
-    for name in ["main", "backup"] { set_peer(name, :down) }
+    take_servers_down()
     second = run_command(arguments())
     expect second.exit_code == 0 and second.stdout == first.stdout
     expect audit() == "main 0-96"
@@ -269,7 +268,7 @@ test "whichever files have gone, just their time becomes a gap" (removed: Positi
     Peers.length = 60
     Peers.main.broken = [0, 6, 12, 18, 24]
     Peers.backup = Encoder { broken: [30, 36, 42, 48, 54] }
-    command = arguments().replace("--patience 2m", "--patience 1s")
+    command = arguments(patience: "1s")
     wait(60s)
     expect run_command(command).exit_code == 0
 
@@ -279,7 +278,7 @@ test "whichever files have gone, just their time becomes a gap" (removed: Positi
       remove_file("game/segments/{file.trim_prefix("segments/")}")
     }
 
-    for name in ["main", "backup"] { set_peer(name, :down) }
+    take_servers_down()
     run = run_command(command)
     _ = audit()
     expect run.stdout.contains("Gaps      {clock(6 * Set.of(removed).size)}")
@@ -351,7 +350,7 @@ test "a run that's paused for longer than --patience carries on" {
 
 test "a run whose servers go while it's paused still ends by itself" {
   at_the_game(() => {
-    process = start_command(scheduled(none, none, patience: "30s"))
+    process = start_command(arguments(patience: "30s"))
     wait(20s)
     take_servers_down()
     pause(process, 35s)
@@ -361,7 +360,7 @@ test "a run whose servers go while it's paused still ends by itself" {
 
 test "pauses, however many, don't keep a run from ending" {
   at_the_game(() => {
-    process = start_command(scheduled(none, none, patience: "10s"))
+    process = start_command(arguments(patience: "10s"))
     take_servers_down()
     for _ in 0..50 {
       wait(1.5s)
@@ -478,7 +477,7 @@ fn leave_track(
     if is_saved {
       write_file(
         "game/segments/{reports.segment_name(source, span)}",
-        arena.footage(source.name, at, length),
+        footage(source.name, at, length),
       )
     }
 
@@ -497,8 +496,8 @@ fn expect_without_servers(
 ) {
   at_the_game(() => {
     leave_folder("2027-05-01T23:59:40Z", cues, saved, backup_cues)
-    command = arguments().replace("--patience 2m", "--patience 1s")
-    for name in ["main", "backup"] { set_peer(name, :down) }
+    command = arguments(patience: "1s")
+    take_servers_down()
     run = run_command(command)
 
     (recorded, omitted, lost) = totals
@@ -551,9 +550,9 @@ test "a break with no length is fetched like play until its CUE-IN is seen, and 
     Peers.commercial = (24, 108)  // It outlasts the list, so its first mark slides off.
     expect run_command(arguments()).exit_code == 0
     expect audit() == "main 0-24, break 24-108, main 108-132"
-    expect fetched_from("main") == List.filled_by(22, i => 6 * i).filter(start => start != 24)
+    expect Peers.fetched_from("main") == List.filled_by(22, i => 6 * i).filter(start => start != 24)
     expect played()
-      == [0, 6, 12, 18, 108, 114, 120, 126].map(start => arena.footage("main", start * 1000, 6000))
+      == [0, 6, 12, 18, 108, 114, 120, 126].map(start => footage("main", start * 1000, 6000))
   })
 }
 
@@ -657,10 +656,6 @@ test "a length that's doubted still ends its break" {
 }
 
 // ## Ignored segments
-
-fn take_servers_down() {
-  for name in ["main", "backup"] { set_peer(name, :down) }
-}
 
 fn ignored_warnings(run: CommandResult) -> List<Text> {
   run.stderr.lines().filter(line => line.contains("ignoring")).map(line => "{line}")
@@ -777,7 +772,7 @@ test "each run warns of a server's first wild date, even if its list has no othe
 test "a folder keeps a segment with a wild date that it already has" {
   at_the_game(() => {
     leave_folder("1970-01-01T00:00:00Z", "- -", [0, 6])
-    expect run_without_servers("").exit_code == 0 and audit(Moment.epoch()) == "main 0-12"
+    expect run_without_servers().exit_code == 0 and audit(Moment.epoch()) == "main 0-12"
   })
 }
 
@@ -785,23 +780,12 @@ test "a folder keeps a segment with a wild date that it already has" {
 
 const may_first = time.parse("2026-05-01T23:59:40Z") else panic("it's a date")
 
-// The starts of the six-second segments from `start` to `end`.
-fn sixes(start: Int, end: Int) -> List<Int> {
-  List.filled_by((end - start) / 6, i => start + 6 * i)
-}
-
 // Leaves a folder as `leave_folder` does, whose segments begin `first_start` seconds after
 // `may_first`.
 fn leave_game(cues: Str, saved: [Int], has_ended: Bool, first_start: Int = 0) {
   (main_track, end) = leave_track(:main, may_first.ms(), cues, saved, first_start)
   (backup_track, _) = leave_track(:backup, may_first.ms(), cues, [], first_start)
   leave_catalog(main_track, backup_track, if has_ended { end } else { none })
-}
-
-fn run_without_servers(options: Str) -> CommandResult {
-  command = arguments().replace("--patience 2m", "--patience 1s {options}")
-  take_servers_down()
-  run_command(command.trim())
 }
 
 test "time between --from and the first listed segment is a gap" {
@@ -836,7 +820,7 @@ test "a recording is trimmed to whole segments, and is all there again without t
     expect audit_reports(trim, may_first) == "main 12-48, break 48-72, main 72-102"
     expect played().size == 11
 
-    whole = run_without_servers("")
+    whole = run_without_servers()
     expect whole.exit_code == 1
       and whole.stdout.lines() == [
         "Broadcast 0:02:00.000  from 2026-05-01T23:59:40.000Z to 2026-05-02T00:01:40.000Z",
@@ -924,14 +908,14 @@ test "an empty broadcast is as when neither server lists a segment" {
     expect run.exit_code == 1 and run.stdout == ""
     expect run.stderr.ends_with("neither server listed a segment\n")
     expect read_file("game/timeline.json") is none
-    expect audit_reports(run_without_servers(""), may_first) == "main 0-12"
+    expect audit_reports(run_without_servers(), may_first) == "main 0-12"
   })
 }
 
 test "an empty broadcast leaves an earlier run's reports as they are" {
   at_the_game(() => {
     leave_game("- -", [0, 6], has_ended: true)
-    expect run_without_servers("").exit_code == 0
+    expect run_without_servers().exit_code == 0
     before = saved_files()
     expect run_without_servers("--from 2026-05-01T23:59:52Z").exit_code == 1
     expect saved_files() == before
@@ -950,20 +934,12 @@ test "a window that makes no sense is refused before the folder is made" {
       ("--from 2026-05-02T00:00:00.250Z --until 2026-05-02T00:00:00Z", "{backward}"),
     )
     write_file("game", "Any use of the folder would fail with another message.")
-    expect run_command("{arguments()} {options}")
+    expect run_command(arguments(options))
       == CommandResult { exit_code: 2, stderr: "unbroken: {message}\n" }
   })
 }
 
 // ## A window, with servers
-
-// The command for a window, whose ends are in seconds into the game.
-fn scheduled(from: Int?, until: Int?, patience: Str = "2m") -> Text {
-  var command = arguments().replace("--patience 2m", "--patience {patience}")
-  if from is some(second) { command.add(" --from {arena.tip_off + 1s * second}") }
-  if until is some(second) { command.add(" --until {arena.tip_off + 1s * second}") }
-  command
-}
 
 test "a run that starts late reports the play that it missed" {
   at_the_game(() => {
@@ -1033,7 +1009,7 @@ test "one dead server keeps the run going past its window only until --patience 
     wait(77s)
     expect process.stdout() == ""
     expect process.wait_for_exit(3s) == 0 and process.stdout().ends_with("The broadcast ended.\n")
-    expect audit() == "main 12-48" and fetched_from("main") == sixes(12, 48)
+    expect audit() == "main 12-48" and Peers.fetched_from("main") == sixes(12, 48)
   })
 }
 
@@ -1057,7 +1033,7 @@ test "a window is extended by running again" {
     wait(48s)
     expect run_command(scheduled(none, 30)).exit_code == 0 and audit() == "main 0-30"
     expect run_command(scheduled(none, 90)).exit_code == 0 and audit() == "main 0-90"
-    expect fetched_from("main").sorted() == sixes(0, 90)
+    expect Peers.fetched_from("main").sorted() == sixes(0, 90)
   })
 }
 
@@ -1071,9 +1047,9 @@ test "a run that starts early says so once, and waits for its servers" {
     Peers.main = Encoder { first_start: 30 }
     Peers.backup = Peers.main
     process = start_command(scheduled(30, 60, patience: "10s"))
-    for name in ["main", "backup"] { set_peer(name, :status(404)) }
+    set_both_servers(:status(404))
     wait(36s)
-    for name in ["main", "backup"] { set_peer(name, :ok) }
+    set_both_servers(:ok)
     expect process.wait_for_exit(1m) == 0 and audit() == "main 30-60"
     expect waiting_lines(process.stderr())
       == ["unbroken: waiting for --from, which is 2027-03-01T09:00:30.000Z"]
@@ -1107,7 +1083,7 @@ test "an earlier game that has ended is neither recorded nor taken for this one'
     }
 
     wait(36s)
-    for name in ["main", "backup"] { set_peer(name, :ok) }
+    set_both_servers(:ok)
     expect process.wait_for_exit(28s) == 0 and audit() == "main 30-60"
   })
 }
@@ -1222,10 +1198,10 @@ test "a game is recorded as it aired, even if the first run didn't keep its brea
       expect audit().starts_with("main 0-12, break 12-30,") and audit().ends_with("-42")
     }
 
-    run = run_command("{arguments()} --keep-breaks")
+    run = run_command(arguments("--keep-breaks"))
     expect run.exit_code == 0 and audit_reports(run) == "main 0-90"
     expect played_discontinuities() == List.filled(15, false)
-    expect fetched_from("main").sorted() == sixes(0, 90)
+    expect Peers.fetched_from("main").sorted() == sixes(0, 90)
   })
 }
 
@@ -1234,10 +1210,12 @@ test "the backup supplies a commercial, and one that neither server does is a br
     game_with_break()
     Peers.main.not_found = [18, 24]
     Peers.backup.not_found = [24]
-    run = run_command("{arguments()} --keep-breaks")
+    run = run_command(arguments("--keep-breaks"))
     expect run.exit_code == 0
     expect audit_reports(run) == "main 0-18, backup 18-24, break 24-30, main 30-90"
-    for name in ["main", "backup"] { expect fetched_from(name).count(start => start == 24) > 1 }
+    for name in ["main", "backup"] {
+      expect Peers.fetched_from(name).count(start => start == 24) > 1
+    }
   })
 }
 
@@ -1246,7 +1224,7 @@ test "a server's own discontinuity at a kept commercial is passed on" {
     game_with_break()
     Peers.main.dates_each = true
     Peers.main.marks.push((12, "DISCONTINUITY"))
-    expect run_command("{arguments()} --keep-breaks").exit_code == 0
+    expect run_command(arguments("--keep-breaks")).exit_code == 0
     expect played_discontinuities() == List.filled_by(15, at => at == 2)
   })
 }
@@ -1378,7 +1356,7 @@ test "a run that's stopped just after such a download doesn't count it, and nor 
     Peers.restart = Encoder { first_start: 12 }
     process = start_command(arguments())
     wait(500ms)
-    expect fetched_from("main") == [12]
+    expect Peers.fetched_from("main") == [12]
     process.signal(:int)
     expect process.wait_for_exit(1s) == 130
     expect audit() == "not_fetched 0-20"
@@ -1398,7 +1376,7 @@ test "a list that Ctrl-C cuts off doesn't vouch for the download before it" {
 
     // The first list arrives at 23, and the second is on its way from 24 to 27.
     wait(5s)
-    expect fetched_from("main") == [12]
+    expect Peers.fetched_from("main") == [12]
     process.signal(:int)
     expect process.wait_for_exit(1s) == 130
     expect audit() == "not_fetched 0-18"
@@ -1409,15 +1387,15 @@ test "an address that's given again to a segment with no date isn't fetched for 
   at_the_game(() => {
     Peers.length = 24
     Peers.backup = Encoder {}
-    Peers.pages["main/live/list.m3u8"] = "#EXTM3U\n#EXT-X-PROGRAM-DATE-TIME:{arena.tip_off}\n"
+    Peers.pages["main/live/list.m3u8"] = "#EXTM3U\n#EXT-X-PROGRAM-DATE-TIME:{tip_off}\n"
       + "#EXTINF:6,\n0.ts\n#EXTINF:6,\n1.ts\n#EXTINF:6,\n2.ts\n"
       + "#EXT-X-DISCONTINUITY\n#EXTINF:6,\n0.ts\n"
     for number, start in [18, 6, 12] {
-      Peers.pages["main/live/{number}.ts"] = arena.footage("main", start * 1000, 6000)
+      Peers.pages["main/live/{number}.ts"] = footage("main", start * 1000, 6000)
     }
 
     wait(24s)
-    expect run_command(scheduled(none, none, patience: "3s")).exit_code == 0
+    expect run_command(arguments(patience: "3s")).exit_code == 0
     expect audit() == "backup 0-6, main 6-18, backup 18-24"
   })
 }
@@ -1427,14 +1405,14 @@ test "an address that's given again to a segment with no date isn't fetched for 
 // Has the main server list 0 to 30 at these addresses, and returns that list without its end. It
 // answers any other address that begins one of them with a page.
 fn serve_main_at(addresses: [Str]) -> Text {
-  var list = "#EXTM3U\n#EXT-X-PROGRAM-DATE-TIME:{arena.tip_off}"
+  var list = "#EXTM3U\n#EXT-X-PROGRAM-DATE-TIME:{tip_off}"
   for at, address in addresses {
     list.add("\n#EXTINF:6,\n{address}")
     for size in 1..address.size {
       Peers.pages[page_name(address[..size])] = "<html>Welcome</html>"
     }
 
-    Peers.pages[page_name(address)] = arena.footage("main", at * 6000, 6000)
+    Peers.pages[page_name(address)] = footage("main", at * 6000, 6000)
   }
 
   Peers.pages["main/live/list.m3u8"] = "{list}\n#EXT-X-ENDLIST\n"
@@ -1472,7 +1450,7 @@ test "wherever a list is cut off for a while, each moment gets its own footage" 
     Peers.backup.first_start = 30
     wait(6s)
     Peers.list_cuts["main"] = each(0..=list.size + 15)
-    process = start_command("{wired_arguments()} --until {arena.tip_off + 30s}")
+    process = start_command("{wired_arguments()} --until {tip_off + 30s}")
     wait(2.5s)
     Peers.list_cuts = Map()
     expect process.wait_for_exit(1m) == 0
@@ -1492,7 +1470,7 @@ test "a segment whose address never comes whole is a gap" {
 test "a list that never has a length or a last line ending is recorded to --until" {
   over_a_wire(() => {
     Peers.list_cuts["main"] = serve_main_at(paths).size
-    process = start_command("{wired_arguments()} --until {arena.tip_off + 24s}")
+    process = start_command("{wired_arguments()} --until {tip_off + 24s}")
     expect process.wait_for_exit(5s) == 0
     expect audit() == "main 0-24"
   })
@@ -1540,7 +1518,7 @@ test "two unreliable servers make one whole recording" {
     Peers.main.window = 3600
     Peers.backup.window = 3600
     _ = arguments()  // This creates the servers.
-    for name in ["main", "backup"] { set_peer(name, :flaky(20)) }
+    set_both_servers(:flaky(20))
     expect simulate(only: [], () => run_command(arguments())).exit_code == 0
     expect audit().ends_with("-24")
   })
@@ -1654,7 +1632,7 @@ test "whatever the window, it's all accounted for, with no more gap than fetchin
     run = run_command(scheduled(from, until, patience: "10s"))
     _ = audit_reports(run)
 
-    origin = arena.tip_off.ms()
+    origin = tip_off.ms()
     (start, end) = (origin + from * 1000, origin + until * 1000)
     saved = saved_timeline()
     expect saved.start <= date_text(start) and date_text(end) <= saved.end
@@ -1691,7 +1669,7 @@ test "narrowing the window and widening it again loses nothing, with or without 
 
     if not has_servers { take_servers_down() }
     _ = run_command(scheduled(from, lasting.map(length => (from else 0) + length), patience: "1s"))
-    again = run_without_servers("")
+    again = run_without_servers()
     expect again.stdout == whole.stdout and again.exit_code == whole.exit_code
     expect saved_files() == before
     _ = audit()
@@ -1718,7 +1696,7 @@ test "kept breaks miss no more than fetching everything would, and add nothing t
       expect at < (until else 40) and (from else 0) < end
     }
 
-    origin = arena.tip_off.ms()
+    origin = tip_off.ms()
     window = Window {
       from: from.map(start => origin + start * 1000),
       until: until.map(end => origin + end * 1000),
@@ -1741,11 +1719,11 @@ test "running without --keep-breaks and with it again loses nothing, with or wit
     Peers.length = 40
     Peers.main = first.encoder_with_break()
     Peers.backup = second.encoder()
-    as_aired = run_command("{arguments()} --keep-breaks")
+    as_aired = run_command(arguments("--keep-breaks"))
     before = saved_files()
 
     if not has_servers { take_servers_down() }
-    without = run_command(scheduled(none, none, patience: "1s"))
+    without = run_command(arguments(patience: "1s"))
     expect without.stdout == reports.summary(Peers.best_timeline(), :ended)
     expect without.exit_code == as_aired.exit_code
 
@@ -1774,7 +1752,7 @@ test "whichever segments hang or are refused, all the others are recorded" (runs
     Peers.length = reached
     Peers.main = encoder
     wait(1s * reached)
-    process = start_command(arguments().replace("--patience 2m", "--patience 1m"))
+    process = start_command(arguments(patience: "1m"))
     set_peer("backup", :down)
     _ = process.wait_for_exit(5m)
     _ = audit()
@@ -1818,10 +1796,6 @@ test "a player is warned just where the server had a discontinuity since the las
   })
 }
 
-fn dated_segment(start: Int, length: Int, address: Str) -> Text {
-  "#EXT-X-PROGRAM-DATE-TIME:{arena.tip_off + 1s * start}\n#EXTINF:{length},\n{address}\n"
-}
-
 // A segment's start and length in seconds, whatever its neighbors say.
 type Listed = List<(Position, Length)> where it.size <= 4
 
@@ -1840,7 +1814,7 @@ test "whatever is listed, all of its time is accounted for, and each run warns o
       seconds = List.filled_by(length, i => start + i)
       listed.extend(seconds)
       if start < reached {
-        warnings.push("{name} segment of {date_text(arena.tip_off.ms() + start * 1000)}")
+        warnings.push("{name} segment of {date_text(tip_off.ms() + start * 1000)}")
       } else {
         kept.extend(seconds)
         reached = start + length
@@ -1853,7 +1827,7 @@ test "whatever is listed, all of its time is accounted for, and each run warns o
   first = listed.keys().min() else return
   end = (listed.keys().max() else return) + 1
   at_the_game(() => {
-    command = arguments().replace("--patience 2m", "--patience 1s")
+    command = arguments(patience: "1s")
     for name, body in bodies {
       set_peer_behavior(name, Behavior { response: :status(200), body })
     }
@@ -1862,7 +1836,7 @@ test "whatever is listed, all of its time is accounted for, and each run warns o
       if is_rerun { take_servers_down() }
       run = run_command(command)
       saved = saved_timeline()
-      expect saved.start == date_text(arena.tip_off.ms() + first * 1000) and saved.status == "ended"
+      expect saved.start == date_text(tip_off.ms() + first * 1000) and saved.status == "ended"
       expect saved.broadcast_ms == (end - first) * 1000
       expect saved.entries.sum(row => if row.cause == "not_listed" { row.duration_ms } else { 0 })
         == (end - first - kept.size) * 1000
@@ -1946,26 +1920,26 @@ test "however a list gives an address again, each moment has its own footage" (
     var entries = List<Text>(), from_main = List<Text>()
     for at, (form, number, has_dot) in uses {
       start = 6 * if dates_run_back { uses.size - 1 - at } else { at }
-      date = "#EXT-X-PROGRAM-DATE-TIME:{arena.tip_off + 1s * start}\n"
+      date = "#EXT-X-PROGRAM-DATE-TIME:{tip_off + 1s * start}\n"
       address = "{if has_dot { "./" } else { "" }}{number}.ts"
       entries.push(
         "#EXT-X-DISCONTINUITY\n{if form is :undated { "" } else { date }}{form.tags}\n{address}\n"
       )
-      footage = arena.footage("main", start * 1000, 6000)
-      Peers.pages["main/live/{number}.ts"] = footage
-      if form is :usable and uses.count(each => each.1 == number) == 1 { from_main.push(footage) }
+      contents = footage("main", start * 1000, 6000)
+      Peers.pages["main/live/{number}.ts"] = contents
+      if form is :usable and uses.count(each => each.1 == number) == 1 { from_main.push(contents) }
     }
 
     Peers.length = 6 * uses.size
     Peers.backup = Encoder {}
     wait(1s * Peers.length)
     Peers.pages["main/live/list.m3u8"] = "#EXTM3U\n{entries.first_items(stale else 5).join("")}"
-    process = start_command(scheduled(none, none, patience: "3s"))
+    process = start_command(arguments(patience: "3s"))
     wait(500ms)
     Peers.pages["main/live/list.m3u8"] = "#EXTM3U\n{entries.join("")}"
     expect process.wait_for_exit(1m) == 0
     _ = audit()
-    expect from_main.all(footage => played().has(footage))
+    expect from_main.all(contents => played().has(contents))
   })
 }
 
@@ -2016,9 +1990,9 @@ test "whenever a run is killed, the next accounts for all that it was shown" (
     killed_at = Clock.now()
     if loses_power { power_loss() } else { process.signal(:kill) }
 
-    _ = run_without_servers("")
+    _ = run_without_servers()
     saved = saved_timeline()
-    origin = arena.tip_off.ms()
+    origin = tip_off.ms()
     for (arrival, start, end) in Peers.shown {
       if arrival > killed_at { continue }
       expect saved.start <= date_text(origin + start * 1000)

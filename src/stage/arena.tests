@@ -1,6 +1,6 @@
 // Two fake servers that publish the same game, for tests of the whole command.
 import time
-import server/scenarios { FakeResponse, PeerRequest, Peers, peer_address }
+import server/scenarios { FakeResponse, PeerRequest, Peers }
 import ../catalog { Catalog, Source }
 import ../playlist
 import ../timeline { Timeline }
@@ -104,6 +104,20 @@ pub fn footage(source: Str, start_ms: Int, length_ms: Int) -> Text {
   "{length_ms} ms from {start_ms}, by {source}"
 }
 
+pub fn Arena.fetched_from(self, name: Str) -> List<Int> {
+  @fetched.filter(request => request.0 == name).map(request => request.1)
+}
+
+// A segment's lines, for a list that's written by hand.
+pub fn dated_segment(start: Int, length: Int, address: Str) -> Text {
+  "#EXT-X-PROGRAM-DATE-TIME:{tip_off + 1s * start}\n#EXTINF:{length},\n{address}\n"
+}
+
+// The starts of the six-second segments from `start` to `end`.
+pub fn sixes(start: Int, end: Int) -> List<Int> {
+  List.filled_by((end - start) / 6, i => start + 6 * i)
+}
+
 fn Encoder.listed(self, now: Int) -> List<Int> {
   var starts = List<Int>()
   for index in 0..(now - @first_start) / @segment_length {
@@ -160,9 +174,4 @@ pub fn Arena.best_timeline(self, window: Window = Window {}) -> Timeline {
   }
 
   Timeline.of(known, window, is_final: true) else panic("something is listed")
-}
-
-pub fn arguments() -> Text {
-  lists = ["main", "backup"].map(name => "--{name} {peer_address(name)}/live/list.m3u8")
-  "{lists.join(" ")} --out game --patience 2m"
 }
