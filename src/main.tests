@@ -1,5 +1,4 @@
 // These tests run the real main against two fake servers, on a simulated disk, network and clock.
-import json
 import time
 import server/scenarios {
   Behavior, CommandResult, Peers, power_loss, read_file, remove_file, run_command, set_disk_fault,
@@ -7,11 +6,12 @@ import server/scenarios {
 }
 import ./catalog { Source }
 import ./samples { keeping_breaks }
-import ./spans { Span, date_text }
+import ./spans { date_text }
 import ./stage/arena { Arena, Encoder, dated_segment, footage, sixes, tip_off }
 import ./stage/commands {
   arguments, run_without_servers, scheduled, set_both_servers, take_servers_down,
 }
+import ./stage/folders { Drawing, expect_ended, leave_game, leave_tracks, may_first }
 import ./stage/results {
   audit, audit_reports, clock, played, played_discontinuities, saved_files, saved_text,
   saved_timeline,
@@ -252,7 +252,7 @@ test "running again after the servers have gone leaves a finished recording as i
 
 test "a segment whose file has gone is fetched again" {
   at_the_game(() => {
-    leave_folder("2027-03-01T09:00:00Z", "- - -", [0, 6, 12])
+    leave_game("- - -", [0, 6, 12], origin: tip_off)
     remove_file("game/segments/20270301T090006.000Z-main.ts")
     Peers.length = 18
     Peers.backup = Encoder {}
@@ -432,61 +432,6 @@ test "a break's length counts though it's stated on a segment that has none" {
   })
 }
 
-// Leaves the folder of a finished run, in which both servers listed the same segments. Each has a
-// word in `cues`: "-" for no mark, "in", "out", or the milliseconds left of a break. It lasts six
-// seconds, unless the word gives its milliseconds, as "in/30000" does. `saved` has the second at
-// which each of the main server's saved segments starts.
-fn leave_folder(date: Str, cues: Str, saved: [Int], backup_cues: Str? = none) {
-  origin = (time.parse(date) else panic("it's a date")).ms()
-  (main_track, end) = leave_track(:main, origin, cues, saved)
-  (backup_track, _) = leave_track(:backup, origin, backup_cues else cues, [])
-  leave_catalog(main_track, backup_track, end)
-}
-
-fn leave_catalog(main_track: Str, backup_track: Str, declared_end: Int?) {
-  end = json.encode(declared_end)
-  write_file(
-    "game/catalog.json",
-    "\{\"main\":{main_track},\"backup\":{backup_track},\"declared_end\":{end}}",
-  )
-}
-
-// Writes the files of the saved segments, and returns the track's JSON and its end.
-fn leave_track(
-  source: Source,
-  origin: Int,
-  cues: Str,
-  saved: [Int],
-  first_start: Int = 0,
-) -> (Text, Int) {
-  var rows = List<Text>(), at = first_start * 1000
-  for word in cues.words() {
-    (mark, digits) = word.cut('/')
-    length = (digits else "6000").to_int() else panic("it's a number")
-    cue: Text = match mark {
-      "-" => `"unmarked"`
-      "in" => `"back_to_play"`
-      "out" => `{"in_break":null}`
-      else => "\{\"in_break\":{mark}}"
-    }
-
-    span = Span { start: origin + at, end: origin + at + length }
-    is_saved = saved.has(at / 1000)
-    fields = "\"span\":\{\"start\":{span.start},\"end\":{span.end}},\"cue\":{cue}"
-    rows.push("\{{fields},\"is_saved\":{is_saved}}")
-    if is_saved {
-      write_file(
-        "game/segments/{reports.segment_name(source, span)}",
-        footage(source.name, at, length),
-      )
-    }
-
-    at += length
-  }
-
-  ("\{\"segments\":[{rows.join(",")}]}", origin + at)
-}
-
 // `totals` has the seconds that are recorded, in breaks and in gaps.
 fn expect_without_servers(
   cues: Str,
@@ -495,22 +440,8 @@ fn expect_without_servers(
   backup_cues: Str? = none,
 ) {
   at_the_game(() => {
-    leave_folder("2027-05-01T23:59:40Z", cues, saved, backup_cues)
-    command = arguments(patience: "1s")
-    take_servers_down()
-    run = run_command(command)
-
-    (recorded, omitted, lost) = totals
-    length = recorded + omitted + lost
-    end = "2027-05-02T0{clock(length - 20)}Z"
-    expect run.stdout.lines() == [
-      "Broadcast {clock(length)}  from 2027-05-01T23:59:40.000Z to {end}",
-      "Recorded  {clock(recorded)}",
-      "Breaks    {clock(omitted)}",
-      "Gaps      {clock(lost)}",
-      "The broadcast ended.",
-    ]
-    expect run.exit_code == if lost == 0 { 0 } else { 1 }
+    leave_tracks(Drawing { cues, saved }, Drawing { cues: backup_cues else cues })
+    expect_ended(run_without_servers(), 0, totals)
   })
 }
 
@@ -528,7 +459,7 @@ test "a break that an earlier run was right to omit is still a break" {
 
 test "play that an earlier run omitted is fetched if it's still listed" {
   at_the_game(() => {
-    leave_folder("2027-03-01T09:00:00Z", "- - 20000 out out out - - - -", [0, 6])
+    leave_game("- - 20000 out out out - - - -", [0, 6], origin: tip_off)
     (window, exit_code, rest) =
       each((60, 0, "main 30-60"), (18, 1, "not_fetched 30-42, main 42-60"))
     encoder = Encoder { ..marking_20_seconds(restates_length: false), window }
@@ -771,26 +702,16 @@ test "each run warns of a server's first wild date, even if its list has no othe
 
 test "a folder keeps a segment with a wild date that it already has" {
   at_the_game(() => {
-    leave_folder("1970-01-01T00:00:00Z", "- -", [0, 6])
+    leave_game("- -", [0, 6], origin: Moment.epoch())
     expect run_without_servers().exit_code == 0 and audit(Moment.epoch()) == "main 0-12"
   })
 }
 
 // ## A window, with the servers gone
 
-const may_first = time.parse("2026-05-01T23:59:40Z") else panic("it's a date")
-
-// Leaves a folder as `leave_folder` does, whose segments begin `first_start` seconds after
-// `may_first`.
-fn leave_game(cues: Str, saved: [Int], has_ended: Bool, first_start: Int = 0) {
-  (main_track, end) = leave_track(:main, may_first.ms(), cues, saved, first_start)
-  (backup_track, _) = leave_track(:backup, may_first.ms(), cues, [], first_start)
-  leave_catalog(main_track, backup_track, if has_ended { end } else { none })
-}
-
 test "time between --from and the first listed segment is a gap" {
   at_the_game(() => {
-    leave_game("- ".repeat(6), sixes(24, 60), has_ended: true, first_start: 24)
+    leave_game("skip/24000 {"- ".repeat(6)}", sixes(24, 60))
     run = run_without_servers("--from 2026-05-01T23:59:40.000Z")
     expect run.exit_code == 1
       and run.stdout.lines() == [
@@ -835,7 +756,7 @@ test "a recording is trimmed to whole segments, and is all there again without t
 
 test "a window may open during a break, and close during a gap" {
   at_the_game(() => {
-    leave_game("- 30000 {"- ".repeat(10)}", [0, 36, 42, 48, 60, 66], has_ended: true)
+    leave_game("- 30000 {"- ".repeat(10)}", [0, 36, 42, 48, 60, 66])
     run = run_without_servers("--from 2026-05-02T00:00:00.000Z --until 2026-05-02T00:00:37.500Z")
     expect run.exit_code == 1
       and run.stdout.lines() == [
@@ -852,10 +773,10 @@ test "a window may open during a break, and close during a gap" {
 test "the server with more of the window's play is used, though the other has more in all" {
   at_the_game(() => {
     cues = "- ".repeat(10)
-    (main_track, _) = leave_track(:main, may_first.ms(), cues, sixes(18, 60))
-    (backup_track, end) =
-      leave_track(:backup, may_first.ms(), cues, sixes(2, 32) + sixes(38, 62), first_start: 2)
-    leave_catalog(main_track, backup_track, end)
+    leave_tracks(
+      Drawing { cues, saved: sixes(18, 60) },
+      Drawing { cues: "skip/2000 {cues}", saved: sixes(2, 32) + sixes(38, 62) },
+    )
     run = run_without_servers("--from 2026-05-01T23:59:58.000Z --until 2026-05-02T00:00:34.000Z")
     expect run.exit_code == 0
       and run.stdout.lines() == [
@@ -871,7 +792,7 @@ test "the server with more of the window's play is used, though the other has mo
 
 test "time between the end of the lists and --until is a gap" {
   at_the_game(() => {
-    leave_game("- ".repeat(10), sixes(0, 60), has_ended: true)
+    leave_game("- ".repeat(10), sixes(0, 60))
     run = run_without_servers("--until 2026-05-02T00:01:10.000Z")
     expect run.exit_code == 1
       and run.stdout.lines() == [
@@ -887,7 +808,7 @@ test "time between the end of the lists and --until is a gap" {
 
 test "a window with nothing listed in it is one gap, and an earlier game's end isn't its own" {
   at_the_game(() => {
-    if each(false, true) { leave_game("-/20000", [0], has_ended: true) }
+    if each(false, true) { leave_game("-/20000", [0]) }
     run = run_without_servers("--from 2026-05-02T00:00:00.000Z --until 2026-05-02T03:00:00.000Z")
     expect run.exit_code == 1
       and run.stdout.lines() == [
@@ -903,7 +824,7 @@ test "a window with nothing listed in it is one gap, and an earlier game's end i
 
 test "an empty broadcast is as when neither server lists a segment" {
   at_the_game(() => {
-    leave_game("- -", [0, 6], has_ended: true)
+    leave_game("- -", [0, 6])
     run = run_without_servers(each("--from 2026-05-01T23:59:52Z", "--until 2026-05-01T23:59:40Z"))
     expect run.exit_code == 1 and run.stdout == ""
     expect run.stderr.ends_with("neither server listed a segment\n")
@@ -914,7 +835,7 @@ test "an empty broadcast is as when neither server lists a segment" {
 
 test "an empty broadcast leaves an earlier run's reports as they are" {
   at_the_game(() => {
-    leave_game("- -", [0, 6], has_ended: true)
+    leave_game("- -", [0, 6])
     expect run_without_servers().exit_code == 0
     before = saved_files()
     expect run_without_servers("--from 2026-05-01T23:59:52Z").exit_code == 1
@@ -1093,32 +1014,17 @@ test "an earlier game that has ended is neither recorded nor taken for this one'
 // A minute with an 18-second break at 12.
 const minute_with_break = "- - 18000 - - in - - - -"
 
-// The output for a broadcast that ended. `totals` has the seconds that are recorded, in breaks and
-// in gaps.
-fn ended_summary(start: Int, end: Int, totals: (Int, Int, Int)) -> Text {
-  (first, last) = (date_text(may_first.ms() + start * 1000), date_text(may_first.ms() + end * 1000))
-  """
-    Broadcast {clock(end - start)}  from {first} to {last}
-    Recorded  {clock(totals.0)}
-    Breaks    {clock(totals.1)}
-    Gaps      {clock(totals.2)}
-    The broadcast ended.
-
-    """
-}
-
 test "one folder gives the game with its commercials, without them, and with them again" {
   at_the_game(() => {
-    leave_game(minute_with_break, sixes(0, 60), has_ended: true)
+    leave_game(minute_with_break, sixes(0, 60))
     for keeps_breaks in [true, false, true] {
       run = run_without_servers(if keeps_breaks { "--keep-breaks" } else { "" })
-      expect run.exit_code == 0
       if keeps_breaks {
-        expect run.stdout == ended_summary(0, 60, (60, 0, 0))
+        expect_ended(run, 0, (60, 0, 0))
         expect audit_reports(run, may_first) == "main 0-60"
         expect played_discontinuities() == List.filled(10, false)
       } else {
-        expect run.stdout == ended_summary(0, 60, (42, 18, 0))
+        expect_ended(run, 0, (42, 18, 0))
         expect audit_reports(run, may_first) == "main 0-12, break 12-30, main 30-60"
       }
     }
@@ -1126,55 +1032,52 @@ test "one folder gives the game with its commercials, without them, and with the
     trim = run_without_servers(
       "--from 2026-05-01T23:59:54.000Z --until 2026-05-02T00:00:02.000Z --keep-breaks"
     )
-    expect trim.exit_code == 0 and trim.stdout == ended_summary(12, 24, (12, 0, 0))
+    expect_ended(trim, 12, (12, 0, 0))
     expect audit_reports(trim, may_first) == "main 12-24"
   })
 }
 
 test "commercials that were never fetched are still a break, which is cut at the window's edge" {
   at_the_game(() => {
-    leave_game(minute_with_break, sixes(0, 12) + sixes(30, 60), has_ended: true)
+    leave_game(minute_with_break, sixes(0, 12) + sixes(30, 60))
     run = run_without_servers("--keep-breaks")
-    expect run.exit_code == 0 and run.stdout == ended_summary(0, 60, (42, 18, 0))
+    expect_ended(run, 0, (42, 18, 0))
     expect audit_reports(run, may_first) == "main 0-12, break 12-30, main 30-60"
 
     trim = run_without_servers(
       "--from 2026-05-01T23:59:55.000Z --until 2026-05-02T00:00:25.000Z --keep-breaks"
     )
-    expect trim.exit_code == 0 and trim.stdout == ended_summary(15, 48, (18, 15, 0))
+    expect_ended(trim, 15, (18, 15, 0))
     expect audit_reports(trim, may_first) == "break 15-30, main 30-48"
   })
 }
 
 test "the backup's saved commercial fills its place" {
   at_the_game(() => {
-    origin = may_first.ms()
-    (main_track, end) = leave_track(:main, origin, minute_with_break, sixes(0, 18) + sixes(30, 60))
-    (backup_track, _) = leave_track(:backup, origin, minute_with_break, [18])
-    leave_catalog(main_track, backup_track, end)
+    leave_tracks(
+      Drawing { cues: minute_with_break, saved: sixes(0, 18) + sixes(30, 60) },
+      Drawing { cues: minute_with_break, saved: [18] },
+    )
     run = run_without_servers("--keep-breaks")
-    expect run.exit_code == 0 and run.stdout == ended_summary(0, 60, (54, 6, 0))
+    expect_ended(run, 0, (54, 6, 0))
     expect audit_reports(run, may_first) == "main 0-18, backup 18-24, break 24-30, main 30-60"
   })
 }
 
 test "lost play beside a missing commercial is a gap, and the commercial isn't" {
   at_the_game(() => {
-    leave_game(minute_with_break, sixes(0, 24) + sixes(36, 60), has_ended: true)
+    leave_game(minute_with_break, sixes(0, 24) + sixes(36, 60))
     run = run_without_servers("--keep-breaks")
-    expect run.exit_code == 1 and run.stdout == ended_summary(0, 60, (48, 6, 6))
+    expect_ended(run, 0, (48, 6, 6))
     expect audit_reports(run, may_first) == "main 0-24, break 24-30, not_fetched 30-36, main 36-60"
   })
 }
 
 test "time that neither server listed is a gap, even within a break's stated length" {
   at_the_game(() => {
-    (before_hole, _) = leave_track(:main, may_first.ms(), "- - 30000 24000", sixes(0, 24))
-    (after_hole, end) = leave_track(:main, may_first.ms(), "12000 6000 in - -", sixes(30, 60), 30)
-    track = "{before_hole.trim_suffix("]}")},{after_hole.trim_prefix(`{"segments":[`)}"
-    leave_catalog(track, track.replace("true", "false"), end)
+    leave_game("- - 30000 24000 skip 12000 6000 in - -", sixes(0, 24) + sixes(30, 60))
     run = run_without_servers("--keep-breaks")
-    expect run.exit_code == 1 and run.stdout == ended_summary(0, 60, (54, 0, 6))
+    expect_ended(run, 0, (54, 0, 6))
     expect audit_reports(run, may_first) == "main 0-24, not_listed 24-30, main 30-60"
   })
 }
@@ -1981,7 +1884,7 @@ test "whenever a run is killed, the next accounts for all that it was shown" (
 ) {
   set_time_limit(120s)
   at_the_game(() => {
-    if has_earlier_run { leave_folder("2027-03-01T09:00:00Z", "- -", [0, 6]) }
+    if has_earlier_run { leave_game("- -", [0, 6], origin: tip_off) }
     Peers.main = Encoder { segment_length: 2, window: 10 }
     Peers.backup = Encoder { window: 20, list_delay: 1s * delay }
     wait(40s)
