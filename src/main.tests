@@ -75,6 +75,19 @@ test "a hole that can't be joined is reported, and its footage is kept" {
   })
 }
 
+test "segments of two lengths are joined where they agree, and the smaller hole is left" {
+  at_the_game(() => {
+    leave_tracks(
+      Drawing { cues: "- ".repeat(8), saved: [0, 6, 12, 24, 30, 42] },
+      Drawing { cues: "-/4000 ".repeat(12), saved: [12, 16, 20, 36, 40] },
+    )
+    run = run_without_servers()
+    expect_ended(run, 0, (44, 0, 4))
+    expect audit_reports(run, may_first)
+      == "main 0-12, backup 12-24, main 24-36, backup 36-44, boundaries_differ 44-48"
+  })
+}
+
 test "the backup's play before a long break is there to fill a hole after it" {
   set_time_limit(120s)
   at_the_game(() => {
@@ -207,6 +220,14 @@ test "a command that can't record says why" {
   })
 }
 
+test "a refused URL is named by its own option" {
+  at_the_game(() => {
+    lists = "--main http://127.0.0.1:1/live.m3u8 --backup ftp://127.0.0.1:2/live.m3u8"
+    expect run_command("{lists} --out game --patience 1s")
+      == CommandResult { exit_code: 2, stderr: "unbroken: --backup isn't an http or https URL\n" }
+  })
+}
+
 // ## Stopping and carrying on
 
 test "a run that was killed is carried on by the next, without fetching it all again" {
@@ -262,6 +283,17 @@ test "a segment whose file has gone is fetched again" {
   })
 }
 
+test "a segment whose file has gone is a gap once the servers have gone too" {
+  at_the_game(() => {
+    leave_game("- - - - -", sixes(0, 30))
+    remove_file("game/segments/20260501T235952.000Z-main.ts")
+    run = run_without_servers()
+    expect_ended(run, 0, (24, 0, 6))
+    expect run.stderr.contains("saved files that are missing from segments/: 1")
+    expect audit_reports(run, may_first) == "main 0-12, not_fetched 12-18, main 18-30"
+  })
+}
+
 test "whichever files have gone, just their time becomes a gap" (removed: Positions) {
   set_time_limit(120s)
   at_the_game(() => {
@@ -308,6 +340,17 @@ test "a damaged catalog is refused, and not written over" {
     run = run_command(arguments())
     expect run.exit_code == 2 and run.stderr.contains("catalog.json is damaged")
     expect read_file("game/catalog.json") == damaged
+  })
+}
+
+test "a catalog is damaged if even its last segment overlaps another" {
+  at_the_game(() => {
+    leave_tracks(
+      Drawing { cues: "- - - - - skip/-2000 -", saved: sixes(0, 30) },
+      Drawing { cues: "- - - - -" },
+    )
+    run = run_command(arguments(patience: "1s"))
+    expect run.exit_code == 2 and run.stdout == "" and run.stderr.contains("damaged")
   })
 }
 
@@ -610,6 +653,19 @@ test "an ignored last segment leaves a gap and a warning, in this run and the ne
   })
 }
 
+test "a segment that a saved folder has as ignored is a gap and a warning" {
+  at_the_game(() => {
+    leave_tracks(
+      Drawing { cues: "- - - - - skip/-2000 ignored", saved: sixes(0, 30) },
+      Drawing { cues: "- - - - -" },
+    )
+    run = run_without_servers()
+    expect_ended(run, 0, (30, 0, 4))
+    expect ignored_warnings(run).size == 1
+    expect audit_reports(run, may_first) == "main 0-30, not_listed 30-34"
+  })
+}
+
 test "the other server fills an ignored segment's time" {
   at_the_game(() => {
     Peers.length = 60
@@ -770,6 +826,21 @@ test "a window may open during a break, and close during a gap" {
   })
 }
 
+test "a window's ends are rounded to the nearest millisecond" {
+  at_the_game(() => {
+    leave_game("- - - - -", sixes(0, 30))
+    run = run_without_servers("--from 2026-05-01T23:59:39.9995Z --until 2026-05-02T00:00:10.0005Z")
+    expect run.exit_code == 1
+      and run.stdout.lines() == [
+        "Broadcast 0:00:30.001  from 2026-05-01T23:59:40.000Z to 2026-05-02T00:00:10.001Z",
+        "Recorded  0:00:30.000",
+        "Breaks    0:00:00.000",
+        "Gaps      0:00:00.001",
+        "The broadcast ended.",
+      ]
+  })
+}
+
 test "the server with more of the window's play is used, though the other has more in all" {
   at_the_game(() => {
     cues = "- ".repeat(10)
@@ -830,6 +901,15 @@ test "an empty broadcast is as when neither server lists a segment" {
     expect run.stderr.ends_with("neither server listed a segment\n")
     expect read_file("game/timeline.json") is none
     expect audit_reports(run_without_servers(), may_first) == "main 0-12"
+  })
+}
+
+test "a window that opens just as the game ends is empty" {
+  at_the_game(() => {
+    leave_game("- - - - -", sixes(0, 30))
+    run = run_without_servers("--from 2026-05-02T00:00:10.000Z")
+    expect run.exit_code == 1 and run.stdout == ""
+    expect run.stderr.ends_with("neither server listed a segment\n")
   })
 }
 
@@ -1061,6 +1141,18 @@ test "the backup's saved commercial fills its place" {
     run = run_without_servers("--keep-breaks")
     expect_ended(run, 0, (54, 6, 0))
     expect audit_reports(run, may_first) == "main 0-18, backup 18-24, break 24-30, main 30-60"
+  })
+}
+
+test "the server with all the play is used, though the other has all the commercials" {
+  at_the_game(() => {
+    leave_tracks(
+      Drawing { cues: "- - 18000 - - - - - - -", saved: sixes(0, 48) + [54] },
+      Drawing { cues: "-/8000 {"- ".repeat(8)} -/4000", saved: [0, 8] + sixes(26, 62) },
+    )
+    run = run_without_servers("--keep-breaks")
+    expect_ended(run, 0, (48, 12, 0))
+    expect audit_reports(run, may_first) == "backup 0-14, break 14-26, backup 26-60"
   })
 }
 

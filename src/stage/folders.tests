@@ -15,7 +15,8 @@ pub const may_first = time.parse("2026-05-01T23:59:40Z") else panic("it's a date
 
 // What one server listed. Each segment has a word in `cues`: "-" for no mark, "in", "out", or the
 // milliseconds left of a break. It lasts six seconds, unless the word gives its milliseconds, as
-// "in/30000" does. The word "skip" is time that wasn't listed.
+// "in/30000" does. Two more words take a length in the same way: "skip" moves on, or back,
+// without a segment, and "ignored" is one that was ignored because it overlaps another.
 pub data Drawing {
   cues: Text,
   saved: List<Int> = [],  // the second at which each saved segment starts
@@ -43,7 +44,7 @@ pub fn leave_tracks(
 
 // Writes the files of the saved segments, and returns the track's JSON and its end.
 fn leave_track(source: Source, drawing: Drawing, origin: Int) -> (Text, Int) {
-  var rows = List<Text>(), reached = 0
+  var rows = List<Text>(), ignored = List<Text>(), reached = 0
   for word in drawing.cues.words() {
     (mark, digits) = word.cut('/')
     length = (digits else "6000").to_int() else panic("it's a number")
@@ -51,6 +52,11 @@ fn leave_track(source: Source, drawing: Drawing, origin: Int) -> (Text, Int) {
     if mark == "skip" { continue }
 
     span = Span { start: origin + start, end: origin + reached }
+    if mark == "ignored" {
+      ignored.push("\{{span_field(span)},\"flaw\":\"overlaps\"}")
+      continue
+    }
+
     is_saved = drawing.saved.has(start / 1000)
     rows.push("\{{span_field(span)},\"cue\":{cue_json(mark)},\"is_saved\":{is_saved}}")
     if is_saved {
@@ -61,7 +67,8 @@ fn leave_track(source: Source, drawing: Drawing, origin: Int) -> (Text, Int) {
     }
   }
 
-  ("\{\"segments\":[{rows.join(",")}]}", origin + reached)
+  ignored_field: Text = if ignored.is_empty() { "" } else { ",\"ignored\":[{ignored.join(",")}]" }
+  ("\{\"segments\":[{rows.join(",")}]{ignored_field}}", origin + reached)
 }
 
 fn span_field(span: Span) -> Text { "\"span\":\{\"start\":{span.start},\"end\":{span.end}}" }
