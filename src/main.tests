@@ -12,6 +12,9 @@ import ./stage/commands {
   arguments, run_without_servers, scheduled, set_both_servers, take_servers_down,
 }
 import ./stage/folders { Drawing, expect_ended, leave_game, leave_tracks, may_first }
+import ./stage/quirks {
+  Lasting, Length, ListDelay, Offset, Opening, Position, Positions, Quirks, Tenths,
+}
 import ./stage/results {
   audit, audit_reports, clock, played, played_discontinuities, saved_files, saved_text,
   saved_timeline,
@@ -22,9 +25,9 @@ import ./window { Window }
 with scenarios
 with Peers = Arena {}
 
-fn at_the_game(story: fn()) { scenarios.run(main, autostart: false, story) }
+pub fn at_the_game(story: fn()) { scenarios.run(main, autostart: false, story) }
 
-fn over_a_wire(story: fn()) {
+pub fn over_a_wire(story: fn()) {
   scenarios.run(main, autostart: false, beside: wire.serve, story)
 }
 
@@ -370,62 +373,6 @@ test "Ctrl-C stops the recording with its reports up to date" {
     expect process.wait_for_exit(1s) == 130
     expect process.stdout().contains("interrupted") and process.stderr() == ""
     expect audit() == "main 0-30"
-  })
-}
-
-fn pause(process: scenarios.HostProcess, length: Duration) {
-  process.signal(:stop)
-  wait(length)
-  process.signal(:cont)
-}
-
-test "a run that's paused for longer than --patience carries on" {
-  at_the_game(() => {
-    Peers.length = 90
-    Peers.backup = Encoder {}
-    process = start_command(scheduled(none, each(none, 90), patience: "30s"))
-    wait(20s)
-    pause(process, 35s)
-    expect process.wait_for_exit(1m) == 0 and audit().ends_with("-90")
-    expect process.stdout().contains("Recorded  0:01:30.000")
-  })
-}
-
-test "a run whose servers go while it's paused still ends by itself" {
-  at_the_game(() => {
-    process = start_command(arguments(patience: "30s"))
-    wait(20s)
-    take_servers_down()
-    pause(process, 35s)
-    expect process.wait_for_exit(32s) == 1 and process.stdout().contains("went silent")
-  })
-}
-
-test "pauses, however many, don't keep a run from ending" {
-  at_the_game(() => {
-    process = start_command(arguments(patience: "10s"))
-    take_servers_down()
-    for _ in 0..50 {
-      wait(1.5s)
-      if process.exit_code() is none { pause(process, 15s) }
-    }
-
-    expect process.exit_code() == 1
-  })
-}
-
-test "a pause doesn't use up the last minute for a segment that's failing" {
-  at_the_game(() => {
-    Peers.length = 12
-    Peers.main.broken = [6]
-    Peers.backup = Peers.main
-    wait(12s)
-    process = start_command(arguments())
-    wait(2.5s)
-    pause(process, 2m)
-    wait(5s)
-    Peers.main.broken = []
-    expect process.wait_for_exit(5s) == 0 and audit() == "main 0-12"
   })
 }
 
@@ -1538,43 +1485,6 @@ test "whatever fails, the timeline is true, and another run completes it" {
 
 // ## Generated games
 
-type Length = Int where 2 <= it <= 6
-type Offset = Int where 0 <= it <= 3
-type Position = Int where 0 <= it <= 9
-type Positions = List<Position> where it.size <= 5
-type Mark = cue_out | cue_out_for(Length) | cue_in
-type Marks = List<(Position, Mark)> where it.size <= 3
-
-// An encoder's quirks. Each position counts its segments.
-data Quirks { segment_length: Length, first_start: Offset, broken: Positions, marks: Marks }
-
-fn Quirks.start_of(self, position: Position) -> Int { @first_start + position * @segment_length }
-
-fn Quirks.encoder(self) -> Encoder {
-  Encoder {
-    segment_length: @segment_length,
-    first_start: @first_start,
-    window: 20,
-    broken: @broken.map(position => @start_of(position)),
-    marks: @marks.map(((position, mark)) => (@start_of(position), mark.tag())),
-  }
-}
-
-// Its third segment begins a break, whatever other marks it has.
-fn Quirks.encoder_with_break(self) -> Encoder {
-  var encoder = @encoder()
-  encoder.marks.push((@start_of(2), "CUE-OUT:12"))
-  encoder
-}
-
-fn Mark.tag(self) -> Text {
-  match self {
-    :cue_out => "CUE-OUT"
-    :cue_out_for(length) => "CUE-OUT:{2 * length}"
-    :cue_in => "CUE-IN"
-  }
-}
-
 test "whatever each server loses or marks, fetching everything would leave no less gap" (
   first: Quirks,
   second: Quirks,
@@ -1608,9 +1518,6 @@ test "whichever server is ahead, a hole on one costs no play that the other serv
     _ = audit()
   })
 }
-
-type Opening = Int where 0 <= it <= 30  // seconds into the game
-type Lasting = Int where 1 <= it <= 20  // seconds
 
 test "whatever the window, it's all accounted for, with no more gap than fetching everything" (
   first: Quirks,
@@ -1864,9 +1771,7 @@ test "however long one server says a segment is, and however it dates them, no p
   })
 }
 
-type Tenths = Int where 0 <= it <= 60  // tenths of a second
 type Stop = interrupt | kill
-type ListDelay = Int where 0 <= it <= 3  // seconds
 
 test "however numbering restarts and a run stops, the timeline has each moment's own footage" (
   new_start: Position,
@@ -1935,34 +1840,6 @@ test "however a list gives an address again, each moment has its own footage" (
     expect process.wait_for_exit(1m) == 0
     _ = audit()
     expect from_main.all(contents => played().has(contents))
-  })
-}
-
-type PauseStart = Int where 1 <= it <= 300   // tenths of a second
-type PauseLength = Int where 1 <= it <= 100  // seconds
-
-// The patience is only just enough for lists this slow, which have a new segment every 6 s.
-test "however a run is paused, it loses only what expired meanwhile" (
-  start: PauseStart,
-  length: PauseLength,
-  delay: ListDelay,
-  from: Opening?,
-) {
-  set_time_limit(120s)
-  at_the_game(() => {
-    Peers.length = 150
-    Peers.main = Encoder { list_delay: 1s * delay }
-    Peers.backup = Peers.main
-    wait(6s)
-    process = start_command(scheduled(from, none, patience: "{7 + delay}s"))
-    wait(100ms * start)
-    pause(process, 1s * length)
-    exit_code = process.wait_for_exit(3m)
-    expect process.stdout().ends_with("The broadcast ended.\n") and audit().ends_with("-150")
-
-    saved = saved_timeline()
-    expect saved.gap_ms <= max(length - 42, 0) * 1000
-    expect exit_code == if saved.gap_ms == 0 { 0 } else { 1 }
   })
 }
 
