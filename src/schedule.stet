@@ -476,7 +476,7 @@ pub fn Schedule.start_job(edit self, source: Source, now: Duration) -> Job? {
 
   var next = @next_job(source, :play, now)
   if next is none and @window.keeps_breaks and @under_way(source, :play).is_empty() {
-    next = @next_job(source, :commercial, now)
+    next = @next_job(source, :non_play, now)
   }
 
   job = try next
@@ -499,12 +499,13 @@ pub fn Schedule.job_to_drop(self, source: Source, now: Duration) -> Job? {
 
   busy = @feed(source).downloads.count(download => download.saved_at is none)
   if busy < downloads_per_server { return none }
-  last = try @under_way(source, :commercial).max_by(job => job.span.start)
+  last = try @under_way(source, :non_play).max_by(job => job.span.start)
   if @next_job(source, :play, now) is none { none } else { last }
 }
 
-// A segment is play if any of its time in the window isn't known to be a break.
-type Content = play | commercial
+// A segment is play if any of its time in the window isn't known to be a break. Otherwise it's a
+// commercial, or is outside the window and is never fetched.
+type Content = play | non_play
 
 fn Schedule.content_of(self, span: Span) -> Content {
   claim (result is :play) == @has_play(span)
@@ -512,7 +513,7 @@ fn Schedule.content_of(self, span: Span) -> Content {
   if @window.clip(span) is some(in_window) and not @breaks.has_all(in_window) {
     :play
   } else {
-    :commercial
+    :non_play
   }
 }
 

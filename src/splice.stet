@@ -3,9 +3,9 @@
 // The boundaries that the servers agree on divide the broadcast into stretches. The recording can't
 // change server inside a stretch, and can at either end, so each stretch is decided by itself.
 //
-// Callers count the time outside the window among the breaks, so "play" here is play inside it.
-// `unwanted` is the time that isn't to be recorded, which leaves out any commercials that are kept.
-// A helper that's given it in place of the breaks counts those commercials as play.
+// `non_play` is the breaks and all that's outside the window. `unwanted` is the time that isn't to
+// be recorded, which leaves out any commercials that are kept. A helper that works for either calls
+// it `excused`, and counts only the time outside it.
 import time
 import ./catalog { Catalog, Segment, Source, Track, is_in_order, is_listed_at, is_saved_at }
 import ./spans { Cover, Millis, Span, covers, uncovered_ms }
@@ -39,8 +39,8 @@ pub spec fn is_sound_recording(catalog: Catalog, picks: [Pick]) -> Bool {
     and every i in 1..picks.size { may_join(catalog, picks[i - 1], picks[i]) }
 }
 
-pub spec fn has_play(span: Span, commercials: [Span]) -> Bool {
-  any moment in span.start..span.end { not covers(commercials, moment) }
+pub spec fn has_time_outside(span: Span, excused: [Span]) -> Bool {
+  any moment in span.start..span.end { not covers(excused, moment) }
 }
 
 // No agreed moment lies strictly between `start` and `end`.
@@ -60,33 +60,28 @@ pub spec fn is_picked(picks: [Pick], moment: Int) -> Bool {
   any pick in picks { pick.span.has(moment) }
 }
 
-// How much play, from `start` to `end`, a recording leaves out.
-pub spec fn lost_ms(picks: [Pick], commercials: [Span], start: Int, end: Int) -> Int {
+// How much time, from `start` to `end`, a recording leaves out.
+pub spec fn lost_ms(picks: [Pick], excused: [Span], start: Int, end: Int) -> Int {
   range_list(start, end)
-    .count(moment => not is_picked(picks, moment) and not covers(commercials, moment))
+    .count(moment => not is_picked(picks, moment) and not covers(excused, moment))
 }
 
-// How much play, from `start` to `end`, one server hasn't got saved.
-pub spec fn unsaved_ms(segments: [Segment], commercials: [Span], start: Int, end: Int) -> Int {
+// How much time, from `start` to `end`, one server hasn't got saved.
+pub spec fn unsaved_ms(segments: [Segment], excused: [Span], start: Int, end: Int) -> Int {
   range_list(start, end)
-    .count(moment => not is_saved_at(segments, moment) and not covers(commercials, moment))
+    .count(moment => not is_saved_at(segments, moment) and not covers(excused, moment))
 }
 
-spec fn has_all_play(segments: [Segment], commercials: [Span], start: Int, end: Int) -> Bool {
-  every moment in start..end { is_saved_at(segments, moment) or covers(commercials, moment) }
+spec fn has_all_saved(segments: [Segment], excused: [Span], start: Int, end: Int) -> Bool {
+  every moment in start..end { is_saved_at(segments, moment) or covers(excused, moment) }
 }
 
 // The recording may switch at `start` and at `end`, and one server has all the play between saved.
-pub spec fn one_server_supplies(
-  catalog: Catalog,
-  commercials: [Span],
-  start: Int,
-  end: Int,
-) -> Bool {
+pub spec fn one_server_supplies(catalog: Catalog, non_play: [Span], start: Int, end: Int) -> Bool {
   is_agreed(catalog, start)
     and is_agreed(catalog, end)
-    and (has_all_play(catalog.main.segments, commercials, start, end)
-      or has_all_play(catalog.backup.segments, commercials, start, end))
+    and (has_all_saved(catalog.main.segments, non_play, start, end)
+      or has_all_saved(catalog.backup.segments, non_play, start, end))
 }
 
 // How much play is missing, and how much of all that's wanted, which may include commercials.
@@ -99,64 +94,64 @@ pub spec fn Loss.is_at_most(self, other: Loss) -> Bool {
 
 pub spec fn loss_of(
   picks: [Pick],
-  commercials: [Span],
+  non_play: [Span],
   unwanted: [Span],
   start: Int,
   end: Int,
 ) -> Loss {
   Loss {
-    play_ms: lost_ms(picks, commercials, start, end),
+    play_ms: lost_ms(picks, non_play, start, end),
     wanted_ms: lost_ms(picks, unwanted, start, end),
   }
 }
 
 spec fn loss_at(
   segments: [Segment],
-  commercials: [Span],
+  non_play: [Span],
   unwanted: [Span],
   start: Int,
   end: Int,
 ) -> Loss {
   Loss {
-    play_ms: unsaved_ms(segments, commercials, start, end),
+    play_ms: unsaved_ms(segments, non_play, start, end),
     wanted_ms: unsaved_ms(segments, unwanted, start, end),
   }
 }
 
 // All play is wanted.
-pub spec fn wants_play(commercials: [Span], unwanted: [Span]) -> Bool {
-  every moment: Int { covers(commercials, moment) or not covers(unwanted, moment) }
+pub spec fn wants_play(non_play: [Span], unwanted: [Span]) -> Bool {
+  every moment: Int { covers(non_play, moment) or not covers(unwanted, moment) }
 }
 
 // From `start` to `end`, the recording loses no more than either server would by itself.
 pub spec fn matches_both(
   catalog: Catalog,
-  commercials: [Span],
+  non_play: [Span],
   unwanted: [Span],
   picks: [Pick],
   start: Int,
   end: Int,
 ) -> Bool {
-  loss = loss_of(picks, commercials, unwanted, start, end)
-  loss.is_at_most(loss_at(catalog.main.segments, commercials, unwanted, start, end))
-    and loss.is_at_most(loss_at(catalog.backup.segments, commercials, unwanted, start, end))
+  loss = loss_of(picks, non_play, unwanted, start, end)
+  loss.is_at_most(loss_at(catalog.main.segments, non_play, unwanted, start, end))
+    and loss.is_at_most(loss_at(catalog.backup.segments, non_play, unwanted, start, end))
 }
 
 // Returns the recording's segments, in order. Each stretch comes from the server that has more of
 // its play saved, or else more of its wanted commercials, and from the main one if they're level.
-pub fn choose(catalog: Catalog, breaks: Cover, unwanted: Cover) -> List<Pick> {
-  proved require wants_play(breaks.spans, unwanted.spans)
+pub fn choose(catalog: Catalog, non_play: Cover, unwanted: Cover) -> List<Pick> {
+  proved require wants_play(non_play.spans, unwanted.spans)
   claim every pick in result {
-    is_saved_segment(catalog, pick) and has_play(pick.span, unwanted.spans)
+    is_saved_segment(catalog, pick) and has_time_outside(pick.span, unwanted.spans)
   }
 
   claim every i in 1..result.size { may_join(catalog, result[i - 1], result[i]) }
   claim every start: Int, end: Int {
     if is_agreed(catalog, start) and is_agreed(catalog, end) {
-      matches_both(catalog, breaks.spans, unwanted.spans, result, start, end)
+      matches_both(catalog, non_play.spans, unwanted.spans, result, start, end)
     }
   } by {
-    stretches_add_up(catalog, breaks.spans, unwanted.spans, result, start, end)
+    stretches_add_up(catalog, non_play.spans, unwanted.spans, result, start, end)
   }
 
   var picks = List<Pick>()
@@ -167,19 +162,19 @@ pub fn choose(catalog: Catalog, breaks: Cover, unwanted: Cover) -> List<Pick> {
     }
 
     invariant every done in all_stretches[..at] {
-      has_the_better(catalog, breaks.spans, unwanted.spans, picks, done.start, done.end)
+      has_the_better(catalog, non_play.spans, unwanted.spans, picks, done.start, done.end)
     }
 
-    picks.append(choose_in(stretch, catalog, breaks, unwanted))
+    picks.append(choose_in(stretch, catalog, non_play, unwanted))
   }
 
   picks
 }
 
-fn choose_in(stretch: Span, catalog: Catalog, breaks: Cover, unwanted: Cover) -> List<Pick> {
+fn choose_in(stretch: Span, catalog: Catalog, non_play: Cover, unwanted: Cover) -> List<Pick> {
   proved require is_agreed(catalog, stretch.start) and is_agreed(catalog, stretch.end)
   claim every pick in result {
-    is_saved_segment(catalog, pick) and has_play(pick.span, unwanted.spans)
+    is_saved_segment(catalog, pick) and has_time_outside(pick.span, unwanted.spans)
   }
 
   claim every pick in result {
@@ -190,12 +185,12 @@ fn choose_in(stretch: Span, catalog: Catalog, breaks: Cover, unwanted: Cover) ->
     result[i - 1].source == result[i].source and result[i - 1].span.end <= result[i].span.start
   }
 
-  claim has_the_better(catalog, breaks.spans, unwanted.spans, result, stretch.start, stretch.end)
+  claim has_the_better(catalog, non_play.spans, unwanted.spans, result, stretch.start, stretch.end)
 
-  from_main = saved_play(catalog.main, stretch, breaks)
-  from_backup = saved_play(catalog.backup, stretch, breaks)
+  from_main = saved_ms(catalog.main, stretch, non_play)
+  from_backup = saved_ms(catalog.backup, stretch, non_play)
   prefers_backup = if from_backup == from_main {
-    saved_play(catalog.backup, stretch, unwanted) > saved_play(catalog.main, stretch, unwanted)
+    saved_ms(catalog.backup, stretch, unwanted) > saved_ms(catalog.main, stretch, unwanted)
   } else {
     from_backup > from_main
   }
@@ -245,7 +240,7 @@ pub fn complete_on_main(catalog: Catalog, unwanted: Cover) -> Cover {
       any span: Span {
         span.has(moment)
           and is_settled(catalog, span.end)
-          and has_all_play(catalog.main.segments, unwanted.spans, span.start, span.end)
+          and has_all_saved(catalog.main.segments, unwanted.spans, span.start, span.end)
       }
     }
   }
@@ -254,11 +249,11 @@ pub fn complete_on_main(catalog: Catalog, unwanted: Cover) -> Cover {
   backup_end = catalog.backup.last_end() else return Cover.of([])
   complete = stretches(catalog).filter(stretch => {
     stretch.end <= min(main_end, backup_end)
-      and saved_play(catalog.main, stretch, unwanted) == unwanted.length_outside(stretch)
+      and saved_ms(catalog.main, stretch, unwanted) == unwanted.length_outside(stretch)
   })
 
   prove every stretch in complete {
-    has_all_play(catalog.main.segments, unwanted.spans, stretch.start, stretch.end)
+    has_all_saved(catalog.main.segments, unwanted.spans, stretch.start, stretch.end)
   } by {
     nothing_unsaved(catalog.main.segments, unwanted.spans, stretch.start, stretch.end)
   }
@@ -266,7 +261,7 @@ pub fn complete_on_main(catalog: Catalog, unwanted: Cover) -> Cover {
   Cover.of(complete)
 }
 
-fn saved_play(track: Track, stretch: Span, breaks: Cover) -> Int {
+fn saved_ms(track: Track, stretch: Span, excused: Cover) -> Int {
   proved require track.segments.all(
     segment => not (segment.span.start < stretch.start < segment.span.end)
   )
@@ -274,16 +269,16 @@ fn saved_play(track: Track, stretch: Span, breaks: Cover) -> Int {
     segment => not (segment.span.start < stretch.end < segment.span.end)
   )
   claim result
-    == uncovered_ms(breaks.spans, stretch.start, stretch.end)
-      - unsaved_ms(track.segments, breaks.spans, stretch.start, stretch.end)
+    == uncovered_ms(excused.spans, stretch.start, stretch.end)
+      - unsaved_ms(track.segments, excused.spans, stretch.start, stretch.end)
 
   segments = track.overlapping(stretch)
-  proof play_adds_up(segments, breaks.spans, stretch.start, stretch.end)
+  proof saved_time_adds_up(segments, excused.spans, stretch.start, stretch.end)
   prove every moment in stretch.start..stretch.end {
     is_saved_at(segments, moment) == is_saved_at(track.segments, moment)
   }
 
-  segments.sum(segment => if segment.is_saved { breaks.length_outside(segment.span) } else { 0 })
+  segments.sum(segment => if segment.is_saved { excused.length_outside(segment.span) } else { 0 })
 }
 
 fn stretches(catalog: Catalog) -> List<Span> {

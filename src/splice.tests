@@ -1,11 +1,11 @@
-import ./breaks as commercials
+import ./breaks
 import ./samples { Edges, Strokes, drawn, drawn_by, keeping_breaks, seconds }
 import ./window { Window }
 
 // Draws the recording, with M for a segment from the main server and B for one from the backup.
 fn spliced(main: Str, backup: Str, window: Window = Window {}) -> Text {
   known = drawn(main, backup)
-  marked = commercials.find(known)
+  marked = breaks.find(known)
   var drawing = ""
   for pick in choose(known, window.non_play(marked), window.unwanted(marked)) {
     drawing = drawing.pad_end(pick.span.start / 1000)
@@ -58,12 +58,12 @@ test "the backup's commercials are taken along with its play, but never at the c
 
 test "the backup isn't needed where the main server's stretch is whole" {
   known = drawn("S--S--S--x--o--i--", "S-S-S-S-S-S-S-S-S-")
-  expect complete_on_main(known, commercials.find(known)).spans == [seconds(0, 6), seconds(12, 18)]
+  expect complete_on_main(known, breaks.find(known)).spans == [seconds(0, 6), seconds(12, 18)]
 }
 
 test "the backup is needed until the servers have agreed on a later boundary" {
   known = drawn("S--S--S--", "x-x-x-x-")
-  expect complete_on_main(known, commercials.find(known)).spans == [seconds(0, 6)]
+  expect complete_on_main(known, breaks.find(known)).spans == [seconds(0, 6)]
 }
 
 // ## A slow model, which tries every recording that the rules allow
@@ -79,7 +79,7 @@ fn may_follow(known: Catalog, earlier: Pick, later: Pick) -> Bool {
 }
 
 // Returns the most play, and then the most that's wanted in any recording with that much play.
-fn most_recorded(known: Catalog, breaks: Cover, unwanted: Cover) -> (Int, Int) {
+fn most_recorded(known: Catalog, non_play: Cover, unwanted: Cover) -> (Int, Int) {
   var saved = List<Pick>()
   for source in Source.all {
     for segment in known.track(source).segments {
@@ -93,7 +93,10 @@ fn most_recorded(known: Catalog, breaks: Cover, unwanted: Cover) -> (Int, Int) {
     options = best.filter(option => may_follow(known, option.0, pick)).map(option => option.1)
     (play, wanted) = options.max() else (0, 0)
     best.push(
-      (pick, (play + breaks.length_outside(pick.span), wanted + unwanted.length_outside(pick.span)))
+      (
+        pick,
+        (play + non_play.length_outside(pick.span), wanted + unwanted.length_outside(pick.span)),
+      )
     )
   }
 
@@ -107,13 +110,13 @@ test "the recording keeps the rules, and none that does has more play, or else m
 ) {
   known = drawn_by(main, backup)
   window = Window { ..each(Window {}, edges.window()), keeps_breaks: each(false, true) }
-  breaks = window.non_play(commercials.find(known))
-  unwanted = window.unwanted(commercials.find(known))
-  picks = choose(known, breaks, unwanted)
+  non_play = window.non_play(breaks.find(known))
+  unwanted = window.unwanted(breaks.find(known))
+  picks = choose(known, non_play, unwanted)
   for i in 1..picks.size { expect may_follow(known, picks[i - 1], picks[i]) }
   expect picks.all(pick => known.track(pick.source).is_saved(pick.span))
 
-  (play, wanted) = most_recorded(known, breaks, unwanted)
-  expect picks.sum(pick => breaks.length_outside(pick.span)) == play
+  (play, wanted) = most_recorded(known, non_play, unwanted)
+  expect picks.sum(pick => non_play.length_outside(pick.span)) == play
   expect picks.sum(pick => unwanted.length_outside(pick.span)) == wanted
 }

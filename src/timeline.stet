@@ -149,7 +149,7 @@ pub fn Timeline.of(catalog: Catalog, window: Window, is_final: Bool) -> Timeline
 
   // A segment with no play in the window isn't recorded, unless it has a kept commercial there.
   claim if result is some(made) {
-    every pick in recorded(made.entries) { splice.has_play(pick.span, unwanted) }
+    every pick in recorded(made.entries) { splice.has_time_outside(pick.span, unwanted) }
   }
 
   // There's no gap between two agreed moments if either server has all of that play saved.
@@ -217,26 +217,25 @@ pub fn Timeline.of(catalog: Catalog, window: Window, is_final: Bool) -> Timeline
 
   if timeline.end < broadcast.end { timeline.explain_until(broadcast.end, evidence) }
 
-  spec commercials = evidence.non_play.spans
   prove recorded(timeline.entries) == picks
   proof gaps_are_lost_play(timeline.entries, evidence, timeline.start, timeline.end)
 
   prove every start: Int, end: Int, moment: Int {
-    if start <= moment < end and one_server_supplies(catalog, commercials, start, end) {
+    if start <= moment < end and one_server_supplies(catalog, non_play, start, end) {
       not is_gap(timeline.entries, moment)
     }
   } by {
-    splice.supplied_play_is_kept(catalog, commercials, unwanted, picks, start, end)
+    splice.supplied_play_is_kept(catalog, non_play, unwanted, picks, start, end)
   }
 
   prove every other: List<Pick> {
     if is_sound_recording(catalog, other) {
-      loss_of(picks, commercials, unwanted, timeline.start, timeline.end)
-        .is_at_most(loss_of(other, commercials, unwanted, timeline.start, timeline.end))
+      loss_of(picks, non_play, unwanted, timeline.start, timeline.end)
+        .is_at_most(loss_of(other, non_play, unwanted, timeline.start, timeline.end))
     }
   } by {
     splice.none_loses_less_within(
-      catalog, commercials, unwanted, picks, other, timeline.start, timeline.end,
+      catalog, non_play, unwanted, picks, other, timeline.start, timeline.end,
     )
   }
 

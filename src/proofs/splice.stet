@@ -1,51 +1,51 @@
 // Why choosing each stretch by itself loses the least play.
 part of splice
 
-// Adding up the play in each saved segment counts each of its moments once.
-proof fn play_adds_up(segments: [Segment], commercials: [Span], start: Int, end: Int) {
+// Adding up the time in each saved segment counts each of its moments once.
+proof fn saved_time_adds_up(segments: [Segment], excused: [Span], start: Int, end: Int) {
   require start <= end, is_in_order(segments)
   require every segment in segments { start <= segment.span.start and segment.span.end <= end }
   claim segments.sum(segment => if segment.is_saved {
-    uncovered_ms(commercials, segment.span.start, segment.span.end)
+    uncovered_ms(excused, segment.span.start, segment.span.end)
   } else {
     0
-  }) == uncovered_ms(commercials, start, end) - unsaved_ms(segments, commercials, start, end)
+  }) == uncovered_ms(excused, start, end) - unsaved_ms(segments, excused, start, end)
 
   if segments.last() is some(last) {
     earlier = segments[..segments.size - 1]
-    play_adds_up(earlier, commercials, start, last.span.start)
+    saved_time_adds_up(earlier, excused, start, last.span.start)
 
     prove every moment in last.span.start..last.span.end {
       is_saved_at(segments, moment) == last.is_saved
     }
 
     prove every moment in last.span.end..end { not is_saved_at(segments, moment) }
-    prove unsaved_ms(segments, commercials, start, last.span.start)
-      == unsaved_ms(earlier, commercials, start, last.span.start)
-    prove unsaved_ms(segments, commercials, last.span.start, last.span.end)
-      == if last.is_saved { 0 } else { uncovered_ms(commercials, last.span.start, last.span.end) }
-    prove unsaved_ms(segments, commercials, last.span.end, end)
-      == uncovered_ms(commercials, last.span.end, end)
+    prove unsaved_ms(segments, excused, start, last.span.start)
+      == unsaved_ms(earlier, excused, start, last.span.start)
+    prove unsaved_ms(segments, excused, last.span.start, last.span.end)
+      == if last.is_saved { 0 } else { uncovered_ms(excused, last.span.start, last.span.end) }
+    prove unsaved_ms(segments, excused, last.span.end, end)
+      == uncovered_ms(excused, last.span.end, end)
   }
 }
 
-proof fn nothing_unsaved(segments: [Segment], commercials: [Span], start: Int, end: Int) {
+proof fn nothing_unsaved(segments: [Segment], excused: [Span], start: Int, end: Int) {
   decreases end - start
-  claim (unsaved_ms(segments, commercials, start, end) == 0)
-    == has_all_play(segments, commercials, start, end)
+  claim (unsaved_ms(segments, excused, start, end) == 0)
+    == has_all_saved(segments, excused, start, end)
 
-  if start < end { nothing_unsaved(segments, commercials, start, end - 1) }
+  if start < end { nothing_unsaved(segments, excused, start, end - 1) }
 }
 
-spec fn has_play_of(
+spec fn has_saved_time_of(
   segments: [Segment],
-  commercials: [Span],
+  excused: [Span],
   picks: [Pick],
   start: Int,
   end: Int,
 ) -> Bool {
   every moment in start..end {
-    if is_saved_at(segments, moment) { is_picked(picks, moment) or covers(commercials, moment) }
+    if is_saved_at(segments, moment) { is_picked(picks, moment) or covers(excused, moment) }
   }
 }
 
@@ -53,7 +53,7 @@ spec fn has_play_of(
 // false.
 spec fn has_the_better(
   catalog: Catalog,
-  commercials: [Span],
+  non_play: [Span],
   unwanted: [Span],
   picks: [Pick],
   start: Int,
@@ -61,11 +61,11 @@ spec fn has_the_better(
 ) -> Bool {
   main = catalog.main.segments
   backup = catalog.backup.segments
-  main_loss = loss_at(main, commercials, unwanted, start, end)
-  if main_loss.is_at_most(loss_at(backup, commercials, unwanted, start, end)) {
-    has_play_of(main, unwanted, picks, start, end)
+  main_loss = loss_at(main, non_play, unwanted, start, end)
+  if main_loss.is_at_most(loss_at(backup, non_play, unwanted, start, end)) {
+    has_saved_time_of(main, unwanted, picks, start, end)
   } else {
-    has_play_of(backup, unwanted, picks, start, end)
+    has_saved_time_of(backup, unwanted, picks, start, end)
   }
 }
 
@@ -92,47 +92,47 @@ spec fn next_agreed(catalog: Catalog, start: Int, end: Int) -> Int {
 // Picks that have all that's wanted of a server's saved time have all of its saved play too.
 proof fn loses_no_more(
   segments: [Segment],
-  commercials: [Span],
+  non_play: [Span],
   unwanted: [Span],
   picks: [Pick],
   start: Int,
   end: Int,
 ) {
   decreases end - start
-  require wants_play(commercials, unwanted)
-  claim if has_play_of(segments, unwanted, picks, start, end) {
-    lost_ms(picks, commercials, start, end) <= unsaved_ms(segments, commercials, start, end)
+  require wants_play(non_play, unwanted)
+  claim if has_saved_time_of(segments, unwanted, picks, start, end) {
+    lost_ms(picks, non_play, start, end) <= unsaved_ms(segments, non_play, start, end)
       and lost_ms(picks, unwanted, start, end) <= unsaved_ms(segments, unwanted, start, end)
   }
 
   if start < end {
-    loses_no_more(segments, commercials, unwanted, picks, start, end - 1)
+    loses_no_more(segments, non_play, unwanted, picks, start, end - 1)
   }
 }
 
 // The time between two agreed moments is made of stretches, and of time that nobody listed.
 proof fn stretches_add_up(
   catalog: Catalog,
-  commercials: [Span],
+  non_play: [Span],
   unwanted: [Span],
   picks: [Pick],
   start: Int,
   end: Int,
 ) {
   decreases end - start
-  require is_agreed(catalog, start), is_agreed(catalog, end), wants_play(commercials, unwanted)
+  require is_agreed(catalog, start), is_agreed(catalog, end), wants_play(non_play, unwanted)
   require every from: Int, to: Int {
     if is_stretch(catalog, from, to) {
-      has_the_better(catalog, commercials, unwanted, picks, from, to)
+      has_the_better(catalog, non_play, unwanted, picks, from, to)
     }
   }
 
-  claim matches_both(catalog, commercials, unwanted, picks, start, end)
+  claim matches_both(catalog, non_play, unwanted, picks, start, end)
 
   middle = next_agreed(catalog, start, end)
   if middle < end {
-    stretches_add_up(catalog, commercials, unwanted, picks, start, middle)
-    stretches_add_up(catalog, commercials, unwanted, picks, middle, end)
+    stretches_add_up(catalog, non_play, unwanted, picks, start, middle)
+    stretches_add_up(catalog, non_play, unwanted, picks, middle, end)
   } else if start < end {
     prove is_undivided(catalog, start, end)
     prove is_stretch(catalog, start, end) or end == start + 1 by {
@@ -140,35 +140,35 @@ proof fn stretches_add_up(
     }
 
     // The picks lose no more than the better server, which loses no more than the other.
-    prove has_the_better(catalog, commercials, unwanted, picks, start, end)
-    loses_no_more(catalog.main.segments, commercials, unwanted, picks, start, end)
-    loses_no_more(catalog.backup.segments, commercials, unwanted, picks, start, end)
+    prove has_the_better(catalog, non_play, unwanted, picks, start, end)
+    loses_no_more(catalog.main.segments, non_play, unwanted, picks, start, end)
+    loses_no_more(catalog.backup.segments, non_play, unwanted, picks, start, end)
   }
 }
 
-proof fn nothing_lost(picks: [Pick], commercials: [Span], start: Int, end: Int) {
+proof fn nothing_lost(picks: [Pick], excused: [Span], start: Int, end: Int) {
   decreases end - start
-  claim lost_ms(picks, commercials, start, end) > 0
-    or every moment in start..end { is_picked(picks, moment) or covers(commercials, moment) }
+  claim lost_ms(picks, excused, start, end) > 0
+    or every moment in start..end { is_picked(picks, moment) or covers(excused, moment) }
 
-  if start < end { nothing_lost(picks, commercials, start, end - 1) }
+  if start < end { nothing_lost(picks, excused, start, end - 1) }
 }
 
 pub proof fn supplied_play_is_kept(
   catalog: Catalog,
-  commercials: [Span],
+  non_play: [Span],
   unwanted: [Span],
   picks: [Pick],
   start: Int,
   end: Int,
 ) {
-  require one_server_supplies(catalog, commercials, start, end)
-  require matches_both(catalog, commercials, unwanted, picks, start, end)
-  claim every moment in start..end { is_picked(picks, moment) or covers(commercials, moment) }
+  require one_server_supplies(catalog, non_play, start, end)
+  require matches_both(catalog, non_play, unwanted, picks, start, end)
+  claim every moment in start..end { is_picked(picks, moment) or covers(non_play, moment) }
 
-  nothing_unsaved(catalog.main.segments, commercials, start, end)
-  nothing_unsaved(catalog.backup.segments, commercials, start, end)
-  nothing_lost(picks, commercials, start, end)
+  nothing_unsaved(catalog.main.segments, non_play, start, end)
+  nothing_unsaved(catalog.backup.segments, non_play, start, end)
+  nothing_lost(picks, non_play, start, end)
 }
 
 // What holds of neighbors in a recording holds of any two of its segments.
@@ -186,19 +186,13 @@ spec fn takes_only_from(segments: [Segment], picks: [Pick], start: Int, end: Int
   }
 }
 
-proof fn loses_no_less(
-  segments: [Segment],
-  commercials: [Span],
-  picks: [Pick],
-  start: Int,
-  end: Int,
-) {
+proof fn loses_no_less(segments: [Segment], excused: [Span], picks: [Pick], start: Int, end: Int) {
   decreases end - start
   claim if takes_only_from(segments, picks, start, end) {
-    unsaved_ms(segments, commercials, start, end) <= lost_ms(picks, commercials, start, end)
+    unsaved_ms(segments, excused, start, end) <= lost_ms(picks, excused, start, end)
   }
 
-  if start < end { loses_no_less(segments, commercials, picks, start, end - 1) }
+  if start < end { loses_no_less(segments, excused, picks, start, end - 1) }
 }
 
 proof fn no_switch_inside(catalog: Catalog, picks: [Pick], start: Int, end: Int) {
@@ -220,7 +214,7 @@ proof fn no_switch_inside(catalog: Catalog, picks: [Pick], start: Int, end: Int)
 // Between neighboring agreed moments, `other` has to keep to one server, and `picks` matches both.
 proof fn none_loses_less(
   catalog: Catalog,
-  commercials: [Span],
+  non_play: [Span],
   unwanted: [Span],
   picks: [Pick],
   other: [Pick],
@@ -232,41 +226,41 @@ proof fn none_loses_less(
   require every from in start..=end {
     every to in start..=end {
       if is_agreed(catalog, from) and is_agreed(catalog, to) {
-        matches_both(catalog, commercials, unwanted, picks, from, to)
+        matches_both(catalog, non_play, unwanted, picks, from, to)
       }
     }
   }
 
-  claim loss_of(picks, commercials, unwanted, start, end)
-    .is_at_most(loss_of(other, commercials, unwanted, start, end))
+  claim loss_of(picks, non_play, unwanted, start, end)
+    .is_at_most(loss_of(other, non_play, unwanted, start, end))
 
   middle = next_agreed(catalog, start, end)
   if middle < end {
-    none_loses_less(catalog, commercials, unwanted, picks, other, start, middle)
-    none_loses_less(catalog, commercials, unwanted, picks, other, middle, end)
+    none_loses_less(catalog, non_play, unwanted, picks, other, start, middle)
+    none_loses_less(catalog, non_play, unwanted, picks, other, middle, end)
   } else if start < end {
     no_switch_inside(catalog, other, start, end)
 
     // Whichever server `other` keeps to, it loses all that that one hasn't saved.
-    loses_no_less(catalog.main.segments, commercials, other, start, end)
-    loses_no_less(catalog.backup.segments, commercials, other, start, end)
+    loses_no_less(catalog.main.segments, non_play, other, start, end)
+    loses_no_less(catalog.backup.segments, non_play, other, start, end)
   }
 }
 
-// Where `picks` has none of the play, no recording loses more.
-proof fn none_loses_more(picks: [Pick], other: [Pick], commercials: [Span], start: Int, end: Int) {
+// Where `picks` has nothing, no recording loses more.
+proof fn none_loses_more(picks: [Pick], other: [Pick], excused: [Span], start: Int, end: Int) {
   decreases end - start
   require every moment in start..end { not is_picked(picks, moment) }
-  claim lost_ms(other, commercials, start, end) <= lost_ms(picks, commercials, start, end)
+  claim lost_ms(other, excused, start, end) <= lost_ms(picks, excused, start, end)
 
-  if start < end { none_loses_more(picks, other, commercials, start, end - 1) }
+  if start < end { none_loses_more(picks, other, excused, start, end - 1) }
 }
 
 // A window's edges needn't be agreed, but the first and last dates are. `picks` loses no more than
-// `other` between those, and has none of the play outside `start` and `end`.
+// `other` between those, and has nothing outside `start` and `end`.
 pub proof fn none_loses_less_within(
   catalog: Catalog,
-  commercials: [Span],
+  non_play: [Span],
   unwanted: [Span],
   picks: [Pick],
   other: [Pick],
@@ -276,7 +270,7 @@ pub proof fn none_loses_less_within(
   require is_sound_recording(catalog, other), time.min_millis <= start <= end <= time.max_millis
   require every from: Int, to: Int {
     if is_agreed(catalog, from) and is_agreed(catalog, to) {
-      matches_both(catalog, commercials, unwanted, picks, from, to)
+      matches_both(catalog, non_play, unwanted, picks, from, to)
     }
   }
 
@@ -284,12 +278,12 @@ pub proof fn none_loses_less_within(
     if is_picked(picks, moment) { start <= moment < end }
   }
 
-  claim loss_of(picks, commercials, unwanted, start, end)
-    .is_at_most(loss_of(other, commercials, unwanted, start, end))
+  claim loss_of(picks, non_play, unwanted, start, end)
+    .is_at_most(loss_of(other, non_play, unwanted, start, end))
 
-  none_loses_less(catalog, commercials, unwanted, picks, other, time.min_millis, time.max_millis)
-  none_loses_more(picks, other, commercials, time.min_millis, start)
-  none_loses_more(picks, other, commercials, end, time.max_millis)
+  none_loses_less(catalog, non_play, unwanted, picks, other, time.min_millis, time.max_millis)
+  none_loses_more(picks, other, non_play, time.min_millis, start)
+  none_loses_more(picks, other, non_play, end, time.max_millis)
   none_loses_more(picks, other, unwanted, time.min_millis, start)
   none_loses_more(picks, other, unwanted, end, time.max_millis)
 }

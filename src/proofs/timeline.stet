@@ -1,8 +1,8 @@
 // Why a timeline's gaps are just the play that it doesn't record.
 part of timeline
 
-spec fn is_lost(entries: [Entry], commercials: [Span], moment: Int) -> Bool {
-  not is_picked(recorded(entries), moment) and not covers(commercials, moment)
+spec fn is_lost(entries: [Entry], non_play: [Span], moment: Int) -> Bool {
+  not is_picked(recorded(entries), moment) and not covers(non_play, moment)
 }
 
 proof fn gaps_are_lost_play(entries: [Entry], evidence: Evidence, start: Int, end: Int) {
@@ -25,7 +25,7 @@ proof fn gaps_are_lost_play(entries: [Entry], evidence: Evidence, start: Int, en
 
   if entries.last() is some(last) {
     earlier = entries[..entries.size - 1]
-    commercials = evidence.non_play.spans
+    non_play = evidence.non_play.spans
     gaps_are_lost_play(earlier, evidence, start, last.span.start)
     prove every moment in start..end {
       is_picked(recorded(entries), moment)
@@ -34,11 +34,11 @@ proof fn gaps_are_lost_play(entries: [Entry], evidence: Evidence, start: Int, en
     }
 
     prove every moment in last.span.start..end {
-      is_lost(entries, commercials, moment) == (last.fate is :gap(_))
+      is_lost(entries, non_play, moment) == (last.fate is :gap(_))
     }
 
-    prove lost_ms(recorded(entries), commercials, start, last.span.start)
-      == lost_ms(recorded(earlier), commercials, start, last.span.start)
-    prove lost_ms(recorded(entries), commercials, last.span.start, end) == last.gap_ms()
+    prove lost_ms(recorded(entries), non_play, start, last.span.start)
+      == lost_ms(recorded(earlier), non_play, start, last.span.start)
+    prove lost_ms(recorded(entries), non_play, last.span.start, end) == last.gap_ms()
   }
 }
