@@ -1,6 +1,6 @@
 // Every segment that each server has listed so far, placed on the broadcast's clock.
 import json { Json }
-import ./playlist { Cue, Item }
+import ./playlist { Cue, Item, Marks }
 import ./spans { Millis, Span, covers, max_drift_ms }
 import ./window { Window }
 
@@ -298,17 +298,15 @@ pub fn Catalog.add_all(edit self, source: Source, items: [Item]) -> List<Span?> 
     }
   }
 
-  var placed = List<Span?>(), dropped = Cue.unmarked, dropped_discontinuity = false
+  var placed = List<Span?>(), marks = Marks {}
   for at, item in items {
     invariant @track(source.other()) == (old self).track(source.other())
     invariant placed.size == at
 
-    cue = item.cue.after_dropping(dropped)
-    follows_discontinuity = item.follows_discontinuity or dropped_discontinuity
-    span = @add(source, Item { ..item, cue, follows_discontinuity })
+    marks.add(item.cue, item.follows_discontinuity)
+    span = @add(source, item.with_marks(marks))
     placed.push(span)
-    dropped = if span is none { cue } else { :unmarked }
-    dropped_discontinuity = span is none and follows_discontinuity
+    if span is not none { marks = Marks {} }
   }
 
   placed

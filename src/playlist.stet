@@ -24,18 +24,26 @@ pub Cue is Json
 
 pub fn Cue.is_doubted(self) -> Bool { self is :in_break(some(ms)) and ms > max_break_ms }
 
-// The mark of a segment that follows one that was left out. A return to play is passed on, since
-// losing it would omit the play after it.
-pub fn Cue.after_dropping(self, dropped: Cue) -> Cue {
-  if self is :unmarked and dropped is :back_to_play { dropped } else { self }
-}
-
 pub data Item {
   span: Span,
   address: Text?,  // This is none if it may be cut off, or the server says that it has no file.
   cue: Cue = :unmarked,
   follows_discontinuity: Bool = false,
   is_too_long: Bool = false,  // If so, `span` is only its first minute.
+}
+
+// What a list has said since the last segment that was kept. The next one that's kept takes it on.
+pub data Marks { cue: Cue = :unmarked, follows_discontinuity: Bool = false }
+
+// Adds the next segment's own marks. A discontinuity is passed on, and so is a return to play,
+// since losing it would omit the play after it.
+pub fn Marks.add(edit self, cue: Cue, follows_discontinuity: Bool) {
+  if not (cue is :unmarked and @cue is :back_to_play) { @cue = cue }
+  @follows_discontinuity = @follows_discontinuity or follows_discontinuity
+}
+
+pub fn Item.with_marks(self, marks: Marks) -> Item {
+  Item { ..self, cue: marks.cue, follows_discontinuity: marks.follows_discontinuity }
 }
 
 pub data Playlist {
@@ -107,7 +115,7 @@ type Draft {
   wild_date: Text? = none,
   duration: Length? = none,
   is_too_long: Bool = false,
-  marks: List<Cue> = [],
+  cues: List<Cue> = [],
   follows_discontinuity: Bool = false,
   is_missing: Bool = false,
 }
@@ -151,37 +159,46 @@ pub fn parse(text: Str, may_be_cut_short: Bool = false) -> Playlist {
     fail Problem.undated
   }
 
-  var items = List<Item>(), dropped = Cue.unmarked, dropped_discontinuity = false
-  var unusable = Map<Text, Span?>()
+  // If the last segments have no date, the list doesn't say when the broadcast ended.
+  is_end_dated = drafts.last_items(1).all(draft => draft.start is not none)
+  Playlist {
+    items: items_of(drafts),
+    has_ended: lines.has("#EXT-X-ENDLIST") and is_end_dated and not is_cut_off,
+    unusable: unusable_addresses(drafts),
+    cut_off: if is_cut_off { drafts[drafts.size - 1].span() } else { none },
+    wild_date: drafts.filter_map(draft => draft.wild_date).first(),
+  }
+}
+
+// Leaves out the segments that have no time, and passes their marks on.
+fn items_of(drafts: [Draft]) -> List<Item> {
+  var items = List<Item>(), marks = Marks {}
   for at, draft in drafts {
     // Any mark on a segment with no length is also the mark of the one that starts with it.
-    cue = if at > 0 and drafts[at - 1].shares_start_with(draft) {
-      draft.cue(earlier: dropped)
-    } else {
-      draft.cue().after_dropping(dropped)
-    }
+    shares_start = at > 0 and drafts[at - 1].shares_start_with(draft)
+    cue = draft.cue(earlier: if shares_start { marks.cue } else { :unmarked })
+    marks.add(cue, draft.follows_discontinuity)
 
-    follows_discontinuity = draft.follows_discontinuity or dropped_discontinuity
-    item = draft.item()
-    if item is some(kept) { items.push(Item { ..kept, cue, follows_discontinuity }) }
-    dropped = if item is none { cue } else { :unmarked }
-    dropped_discontinuity = item is none and follows_discontinuity
-    if item?.address is none {
-      unusable[draft.address] = item?.span
+    item = draft.item() else continue
+    items.push(item.with_marks(marks))
+    marks = Marks {}
+  }
+
+  items
+}
+
+fn unusable_addresses(drafts: [Draft]) -> Map<Text, Span?> {
+  var unusable = Map<Text, Span?>()
+  for draft in drafts {
+    span = draft.span()
+    if span is none or not draft.has_file() {
+      unusable[draft.address] = span
     } else {
       _ = unusable.swap_remove(draft.address)
     }
   }
 
-  // If the last segments have no date, the list doesn't say when the broadcast ended.
-  is_end_dated = drafts.last_items(1).all(draft => draft.start is not none)
-  Playlist {
-    items,
-    has_ended: lines.has("#EXT-X-ENDLIST") and is_end_dated and not is_cut_off,
-    unusable,
-    cut_off: if is_cut_off { drafts[drafts.size - 1].item()?.span } else { none },
-    wild_date: drafts.filter_map(draft => draft.wild_date).first(),
-  }
+  unusable
 }
 
 fn Draft.read_tag(edit self, line: Str) {
@@ -192,8 +209,8 @@ fn Draft.read_tag(edit self, line: Str) {
     "#EXT-X-PROGRAM-DATE-TIME" => @read_date(value)
     "#EXT-X-DISCONTINUITY" => @follows_discontinuity = true
     "#EXT-X-GAP" => @is_missing = true
-    "#EXT-X-CUE-OUT" | "#EXT-X-CUE-OUT-CONT" => @marks.push(:in_break(break_time_left(name, value)))
-    "#EXT-X-CUE-IN" => @marks.push(:back_to_play)
+    "#EXT-X-CUE-OUT" | "#EXT-X-CUE-OUT-CONT" => @cues.push(:in_break(break_time_left(name, value)))
+    "#EXT-X-CUE-IN" => @cues.push(:back_to_play)
     "#EXT-X-STREAM-INF" => fail Problem.lists_variants
     // The saved segments would be useless without what these tags refer to.
     "#EXT-X-MAP" | "#EXT-X-BYTERANGE" => fail Problem.unsupported
@@ -226,9 +243,9 @@ fn Draft.read_duration(edit self, text: Str) {
 
 // The last mark counts, but one with no length doesn't hide the length of a running break, and nor
 // does a doubted length hide one that's believed.
-fn Draft.cue(self, earlier: Cue = :unmarked) -> Cue {
+fn Draft.cue(self, earlier: Cue) -> Cue {
   var cue = earlier
-  for mark in @marks {
+  for mark in @cues {
     is_running = cue is :in_break(some(ms)) and ms > 0
     says_less = mark is :in_break(none) or (mark.is_doubted() and not cue.is_doubted())
     if not (is_running and says_less) { cue = mark }
@@ -280,11 +297,17 @@ fn Draft.shift(self, from: Int?, direction: Int) -> Int? {
 }
 
 // Returns none for a segment that has no date yet, or that rounds to no time at all.
-fn Draft.item(self) -> Item? {
+fn Draft.span(self) -> Span? {
   end = try @shift(@start, 1)
+  Span.between(nearest_ms(try @start), nearest_ms(end))
+}
+
+fn Draft.has_file(self) -> Bool { not @is_missing }
+
+fn Draft.item(self) -> Item? {
   Item {
-    span: try Span.between(nearest_ms(try @start), nearest_ms(end)),
-    address: if @is_missing { none } else { @address },
+    span: try @span(),
+    address: if @has_file() { @address } else { none },
     is_too_long: @is_too_long,
   }
 }
