@@ -46,12 +46,16 @@ pub fn Item.with_marks(self, marks: Marks) -> Item {
   Item { ..self, cue: marks.cue, follows_discontinuity: marks.follows_discontinuity }
 }
 
+pub type Ending =
+  | open  // More may be listed.
+  | ended
+  | cut_off(Span)  // The list may have broken off in this last segment's address.
+
 pub data Playlist {
   items: List<Item>,
-  has_ended: Bool = false,
+  ending: Ending = :open,
   // Each address that's given last to a segment that can't be fetched, with any time that it has.
   unusable: Map<Text, Span?> = Map(),
-  cut_off: Span? = none,    // the last segment, if the list may have broken off in its address
   wild_date: Text? = none,  // the first, if it has any
 }
 
@@ -117,7 +121,8 @@ type Draft {
   is_too_long: Bool = false,
   cues: List<Cue> = [],
   follows_discontinuity: Bool = false,
-  is_missing: Bool = false,
+  is_missing: Bool = false,  // It has EXT-X-GAP.
+  is_cut_off: Bool = false,  // What's left of its address may be that of some other page.
 }
 
 // `may_be_cut_short` says that nothing but the text itself can show where it should have ended.
@@ -135,6 +140,19 @@ pub fn parse(text: Str, may_be_cut_short: Bool = false) -> Playlist {
   lines = text.trim_prefix("\u{feff}").lines().map(line => line.trim())
   if lines.first() != "#EXTM3U" { fail Problem.not_a_playlist }
 
+  var drafts = read_drafts(lines)
+  if may_be_cut_short and stops_in_address(text) { drafts[drafts.size - 1].is_cut_off = true }
+  date_all(edit drafts)
+
+  Playlist {
+    items: items_of(drafts),
+    ending: ending_of(drafts, has_end_tag: lines.has("#EXT-X-ENDLIST")),
+    unusable: unusable_addresses(drafts),
+    wild_date: drafts.filter_map(draft => draft.wild_date).first(),
+  }
+}
+
+fn read_drafts(lines: [Str]) -> List<Draft> {
   var drafts = List<Draft>(), next = Draft {}
   for line in lines {
     if line.starts_with("#") {
@@ -145,29 +163,23 @@ pub fn parse(text: Str, may_be_cut_short: Bool = false) -> Playlist {
     }
   }
 
-  // What's left of an address may be that of some other page.
+  drafts
+}
+
+// Says whether the text's last line is an address with no line ending.
+fn stops_in_address(text: Str) -> Bool {
   last_line = text.cut_last('\n').1?.trim() else ""
-  is_cut_off = may_be_cut_short and not last_line.is_empty() and not last_line.starts_with("#")
-  if is_cut_off { drafts[drafts.size - 1].is_missing = true }
+  not last_line.is_empty() and not last_line.starts_with("#")
+}
 
-  // A wild date isn't carried to a neighbor, and a date may become wild by being carried.
-  forget_wild_starts(edit drafts)
-  fill_in_starts(edit drafts)
-  forget_wild_starts(edit drafts)
-  if not drafts.is_empty()
-      and drafts.all(draft => draft.start is none and draft.wild_date is none) {
-    fail Problem.undated
+fn ending_of(drafts: [Draft], has_end_tag: Bool) -> Ending {
+  if drafts.last() is some(last) {
+    // If the last segments have no date, the list doesn't say when the broadcast ended.
+    if last.start is none { return :open }
+    if last.is_cut_off { return :cut_off(last.span() else return :open) }
   }
 
-  // If the last segments have no date, the list doesn't say when the broadcast ended.
-  is_end_dated = drafts.last_items(1).all(draft => draft.start is not none)
-  Playlist {
-    items: items_of(drafts),
-    has_ended: lines.has("#EXT-X-ENDLIST") and is_end_dated and not is_cut_off,
-    unusable: unusable_addresses(drafts),
-    cut_off: if is_cut_off { drafts[drafts.size - 1].span() } else { none },
-    wild_date: drafts.filter_map(draft => draft.wild_date).first(),
-  }
+  if has_end_tag { :ended } else { :open }
 }
 
 // Leaves out the segments that have no time, and passes their marks on.
@@ -191,7 +203,7 @@ fn unusable_addresses(drafts: [Draft]) -> Map<Text, Span?> {
   var unusable = Map<Text, Span?>()
   for draft in drafts {
     span = draft.span()
-    if span is none or not draft.has_file() {
+    if span is none or not draft.has_usable_address() {
       unusable[draft.address] = span
     } else {
       _ = unusable.swap_remove(draft.address)
@@ -259,6 +271,17 @@ fn Draft.shares_start_with(self, next: Draft) -> Bool {
   @start is some(own) and next.start is some(other) and own - drift <= other <= own + drift
 }
 
+fn date_all(edit drafts: [Draft]) {
+  // A wild date isn't carried to a neighbor, and a date may become wild by being carried.
+  forget_wild_starts(edit drafts)
+  fill_in_starts(edit drafts)
+  forget_wild_starts(edit drafts)
+  if not drafts.is_empty()
+      and drafts.all(draft => draft.start is none and draft.wild_date is none) {
+    fail Problem.undated
+  }
+}
+
 fn forget_wild_starts(edit drafts: [Draft]) {
   for edit draft in drafts {
     start = draft.start else continue
@@ -302,12 +325,12 @@ fn Draft.span(self) -> Span? {
   Span.between(nearest_ms(try @start), nearest_ms(end))
 }
 
-fn Draft.has_file(self) -> Bool { not @is_missing }
+fn Draft.has_usable_address(self) -> Bool { not @is_missing and not @is_cut_off }
 
 fn Draft.item(self) -> Item? {
   Item {
     span: try @span(),
-    address: if @has_file() { @address } else { none },
+    address: if @has_usable_address() { @address } else { none },
     is_too_long: @is_too_long,
   }
 }

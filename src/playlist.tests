@@ -21,7 +21,7 @@ test "a list gives each segment's time and address" {
       Item { span: span_of(0, 6006), address: "a.ts?t=1" },
       Item { span: span_of(6006, 10_006), address: none },
     ],
-    has_ended: true,
+    ending: :ended,
     unusable: Map.of_pairs([("b.ts", some(span_of(6006, 10_006)))]),
   }
 
@@ -63,7 +63,14 @@ test "a date is carried up to a segment that's too long, but not across it" {
 test "an end that has no date doesn't count, so the play before it isn't lost in silence" {
   segment = "#EXTINF:2,\na.ts"
   list = parse_lines([epoch, segment, "#EXT-X-DISCONTINUITY", segment, "#EXT-X-ENDLIST"])
-  expect not list.has_ended
+  expect list.ending is :open
+}
+
+test "a list that may be cut short in an address hasn't ended, and that address isn't used" {
+  text = "#EXTM3U\n#EXT-X-ENDLIST\n{epoch}\n#EXTINF:2,\na.ts"
+  list = parse(text, may_be_cut_short: true)
+  expect list.ending == :cut_off(span_of(0, 2000)) and list.items[0].address is none
+  expect parse(text).ending is :ended and parse("{text}\n", may_be_cut_short: true) == parse(text)
 }
 
 test "an address is unusable only if its last segment is" {
@@ -121,7 +128,7 @@ test "the years 2000 to 2090 go by a segment's start, even one that's carried fr
 
   last = "#EXT-X-PROGRAM-DATE-TIME:2090-12-31T23:59:59.999Z"
   list = parse_lines([last, segment, segment, "#EXT-X-ENDLIST"])
-  expect list.items.size == 1 and not list.has_ended
+  expect list.items.size == 1 and list.ending is :open
 }
 
 test "the usual ways to mark a break are read" {

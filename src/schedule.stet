@@ -197,7 +197,7 @@ pub fn Schedule.note_list(
 
   // Otherwise it must have ended, and unless it has no segment to go by, later than any `from`.
   claim if @window.until is none and @feed(source).is_finished {
-    list.has_ended
+    list.ending is :ended
       and if @window.from is some(from) {
         list.items.any(item => is_noted_past(@catalog.track(source).segments, item, from))
           or list.items.all(item => may_ignore(@catalog.track(source).segments, item))
@@ -257,17 +257,17 @@ pub fn Schedule.note_list(
 // of its latest segment that isn't ignored.
 fn Schedule.is_finished(self, source: Source, list: Playlist, list_end: Millis?) -> Bool {
   if @window.until is none {
-    return list.has_ended and not @may_be_earlier_game(source, list_end)
+    return list.ending is :ended and not @may_be_earlier_game(source, list_end)
   }
 
   // A list that ends sooner may be an encoder that's restarting.
-  awaits_address = list.cut_off is some(span) and not @window.closes_by(span.start)
+  awaits_address = list.ending is :cut_off(span) and not @window.closes_by(span.start)
   list_end is some(end) and @window.closes_by(end) and not awaits_address
 }
 
 // An earlier game's end is kept for a wider window, unless its server has listed something since.
 fn Schedule.may_end_broadcast(self, source: Source, list: Playlist, list_end: Millis?) -> Bool {
-  list.has_ended
+  list.ending is :ended
     and (not @may_be_earlier_game(source, list_end)
       or list_end == @catalog.track(source).last_end())
 }

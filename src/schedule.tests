@@ -10,7 +10,7 @@ fn listing(start: Int, end: Int, first_number: Int = 0) -> Playlist {
   }
 }
 
-fn ended(list: Playlist) -> Playlist { Playlist { ..list, has_ended: true } }
+fn ended(list: Playlist) -> Playlist { Playlist { ..list, ending: :ended } }
 
 fn Schedule.poll(edit self, source: Source, list: Playlist, now: Duration) {
   _ = @note_list(source, list, now, now)
