@@ -21,6 +21,7 @@ const play_may_be_waiting = tasks.Notify.new()
 shared port Plan = Schedule {
   note_list,
   note_poll_failed,
+  note_window_open,
   note_pause,
   start_job,
   job_to_drop,
@@ -47,9 +48,12 @@ pub fn Recorder.run(self, take catalog: Catalog) -> (Catalog, Status) {
 
   for source in Source.all { report_ignored(source, catalog.track(source).ignored) }
 
-  with Plan = Schedule(catalog, @window) {
+  awaited = @awaited_start()
+  if awaited is some(from) { log("waiting for --from, which is {date_text(from)}") }
+
+  with Plan = Schedule(catalog, @window, is_open: awaited is none) {
     status = tasks.cancel_when(
-      () => @watch(catalog),
+      () => @watch_for_end(catalog),
       () => {
         _ = tasks.all(() => @follow(:main, @main), () => @follow(:backup, @backup))
       },
@@ -66,50 +70,51 @@ fn Recorder.awaited_start(self) -> Millis? {
   if Clock.now().ms() < from { from } else { none }
 }
 
-// Keeps the reports up to date until the recording is over.
-fn Recorder.watch(self, take earlier: Catalog) -> Status {
-  var next_save = save_interval, checked_at = @now(), opened_at: Duration? = 0s
-  if @awaited_start() is some(from) {
-    log("waiting for --from, which is {date_text(from)}")
-    opened_at = none
-  }
+// Asks the schedule each second whether the recording is over, and saves its progress in between.
+// The saves share this task so that an older catalog is never written over a newer one.
+fn Recorder.watch_for_end(self, take earlier: Catalog) -> Status {
+  var saved = earlier, checked_at = @now(), reports_due = save_interval
+  loop {
+    @keep_catalog_saved(poll_interval, edit saved)
+    if tasks.is_canceled() { return :interrupted }
 
-  var saved = earlier
-  while @save_changes_for(poll_interval, edit saved) {
     now = @now()
-    lateness = now - replace(edit checked_at, now) - poll_interval
-    if lateness > max_lateness {
-      Plan.note_pause(lateness, now)
-      opened_at = opened_at.map(at => at + lateness)
-    }
+    @note_time(now, expected: checked_at + poll_interval)
+    checked_at = now
 
-    // The clock is read each time, since it may be set, or the machine may sleep, during the wait.
-    if opened_at is none and @awaited_start() is none { opened_at = now }
-    status = Plan.status(now, @patience, opened_at)
+    status = Plan.status(now, @patience)
     if status is not :recording { return status }
-    if now < next_save { continue }
-
-    // The disk may recover, and the broadcast won't wait, so this isn't a reason to stop.
-    _ = @folder.save_progress(Plan.snapshot(), @window, status) catch e {
-      warn("can't save progress: {e}")
+    if now >= reports_due {
+      @save_reports()
+      reports_due = @now() + save_interval
     }
-
-    next_save = @now() + save_interval
   }
-
-  :interrupted
 }
 
-// Waits this long, or returns false if it's canceled. Meanwhile it saves whatever a list changes in
-// the catalog, since a later run can't report play as lost unless it knows that it was listed.
-fn Recorder.save_changes_for(self, length: Duration, edit saved: Catalog) -> Bool {
+// Tells the schedule of any pause, and of the window's opening.
+fn Recorder.note_time(self, now: Duration, expected: Duration) {
+  lateness = now - expected
+  if lateness > max_lateness { Plan.note_pause(lateness, now) }
+
+  // The clock is read each time, since it may be set, or the machine may sleep, during the wait.
+  if @awaited_start() is none { Plan.note_window_open(now) }
+}
+
+// For this long, saves whatever a list changes in the catalog, since a later run can't report play
+// as lost unless it knows that it was listed.
+fn Recorder.keep_catalog_saved(self, length: Duration, edit saved: Catalog) {
   end = @now() + length
   while @now() < end and list_arrived.wait_until(end - @now(), () => Plan.snapshot() != saved) {
     saved = Plan.snapshot()
     @folder.save_catalog(saved) catch e { warn("can't save progress: {e}") }
   }
+}
 
-  not tasks.is_canceled()
+// The disk may recover, and the broadcast won't wait, so a failure isn't a reason to stop.
+fn Recorder.save_reports(self) {
+  _ = @folder.save_progress(Plan.snapshot(), @window, :recording) catch e {
+    warn("can't save progress: {e}")
+  }
 }
 
 fn Recorder.follow(self, source: Source, server: Server) {

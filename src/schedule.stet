@@ -47,7 +47,9 @@ pub type Schedule {
   window: Window,
   main: Feed = Feed {},
   backup: Feed = Feed {},
+  // Patience runs from the later of the first two, and a pause moves both of them on.
   last_progress: Duration = 0s,
+  opened_at: Duration?,       // when this machine's clock reached the window, if it has
   resumed_at: Duration = 0s,  // when the latest pause ended
   // These two are worked out again at each poll.
   breaks: Cover = Cover.of([]),
@@ -94,8 +96,13 @@ spec fn has_same_offers(before: Feed, after: Feed) -> Bool {
   }
 }
 
-pub fn Schedule.new(take catalog: Catalog, window: Window = Window {}) -> Schedule {
-  Schedule { catalog, window }
+// `is_open` says that this machine's clock has already reached the window.
+pub fn Schedule.new(
+  take catalog: Catalog,
+  window: Window = Window {},
+  is_open: Bool = true,
+) -> Schedule {
+  Schedule { catalog, window, opened_at: if is_open { 0s } else { none } }
 }
 
 // Returns the catalog to save and to report on. A later run can't take a download back, so this
@@ -399,9 +406,13 @@ pub fn Schedule.note_poll_failed(edit self, source: Source, asked_at: Duration) 
   @feed(source).asked_at = asked_at
 }
 
+// This machine's clock has reached the window. Only the first call counts.
+pub fn Schedule.note_window_open(edit self, now: Duration) { @opened_at = @opened_at else now }
+
 // The command wasn't running for this long, up to `now`. That isn't the servers' silence.
 pub fn Schedule.note_pause(edit self, length: Duration, now: Duration) {
   @last_progress = min(@last_progress + length, now)
+  @opened_at = @opened_at.map(opening => opening + length)
   @resumed_at = now
 }
 
@@ -622,13 +633,7 @@ spec fn Schedule.is_done_with(self, source: Source) -> Bool {
 }
 
 // One list's end isn't the broadcast's, because an encoder also ends its list when it restarts.
-// `opened_at` is when this machine's clock reached the window, or none if it hasn't yet.
-pub fn Schedule.status(
-  self,
-  now: Duration,
-  patience: Duration,
-  opened_at: Duration? = 0s,
-) -> Status {
+pub fn Schedule.status(self, now: Duration, patience: Duration) -> Status {
   // It takes a minute without progress to give up on a server whose list can be read.
   claim if result is not :recording and now - @last_progress < 1m {
     every source: Source { @feed(source).is_failing or @is_done_with(source) }
@@ -636,7 +641,7 @@ pub fn Schedule.status(
 
   // Unless both lists are finished, it waits out its patience, which starts no sooner than the
   // window.
-  spec has_waited = opened_at is some(opening) and now - opening >= patience
+  spec has_waited = @opened_at is some(opening) and now - opening >= patience
   claim if result is not :recording {
     (@main.is_finished and @backup.is_finished) or (has_waited and now - @last_progress >= patience)
   }
@@ -654,7 +659,7 @@ pub fn Schedule.status(
     return if is_done or quiet_for >= last_call { :ended } else { :recording }
   }
 
-  opened = opened_at else return :recording
+  opened = @opened_at else return :recording
   if now - opened < patience { return :recording }
 
   // However short the patience, it isn't silence while a server has something left to fetch, or

@@ -377,13 +377,24 @@ test "a segment whose date has drifted reaches the window's end only as it was n
 }
 
 test "patience doesn't run until the window opens, but finished lists needn't wait for it" {
-  var schedule = Schedule(Catalog {}, window_of(6, 12))
-  expect schedule.status(5h, 10m, opened_at: none) == :recording
-  expect schedule.status(5h + 9m, 10m, opened_at: 5h) == :recording
-  expect schedule.status(5h + 10m, 10m, opened_at: 5h) == :went_silent
+  var schedule = Schedule(Catalog {}, window_of(6, 12), is_open: false)
+  expect schedule.status(5h, 10m) == :recording
+
+  var opened = copy schedule
+  for now in [5h, 5h + 1m] { opened.note_window_open(now) }
+  expect opened.status(5h + 9m, 10m) == :recording
+  expect opened.status(5h + 10m, 10m) == :went_silent
 
   for source in Source.all { schedule.poll(source, listing(12, 18), 0s) }
-  expect schedule.status(1s, 10m, opened_at: none) == :ended
+  expect schedule.status(1s, 10m) == :ended
+}
+
+test "a pause doesn't count toward the patience that began when the window opened" {
+  var schedule = Schedule(Catalog {}, window_of(6, 12), is_open: false)
+  schedule.note_window_open(5h)
+  schedule.note_pause(3m, 5h + 4m)
+  expect schedule.status(5h + 12m, 10m) == :recording
+  expect schedule.status(5h + 13m, 10m) == :went_silent
 }
 
 test "a list that ends by the time the window opens isn't the end, except of a wider window" {
