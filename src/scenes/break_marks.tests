@@ -101,7 +101,10 @@ test "play that an earlier run omitted is fetched if it's still listed" {
 test "a break with no length is fetched like play until its CUE-IN is seen, and is then omitted" {
   at_the_game(() => {
     Peers.length = 132
-    Peers.commercial = (24, 108)  // It outlasts the list, so its first mark slides off.
+
+    // It outlasts the list, so its first mark slides off.
+    Peers.main.marks = [(24, "CUE-OUT"), (108, "CUE-IN")]
+    Peers.backup.marks = Peers.main.marks
     expect run_command(arguments()).exit_code == 0
     expect audit() == "main 0-24, break 24-108, main 108-132"
     expect Peers.fetched_from("main") == List.filled_by(22, i => 6 * i).filter(start => start != 24)

@@ -47,9 +47,9 @@ test "whatever fails, the timeline is true, and another run completes it" {
   set_time_limit(120s)
   at_the_game(() => {
     Peers.length = 24
-    Peers.commercial = (12, 18)
+    Peers.main.marks = [(12, "CUE-OUT"), (18, "CUE-IN")]
     Peers.main.window = 3600
-    Peers.backup = Encoder { segment_length: 3, window: 3600 }
+    Peers.backup = Encoder { segment_length: 3, window: 3600, marks: Peers.main.marks }
     command = arguments()
     wait(17s)
     _ = simulate(() => run_command(command))

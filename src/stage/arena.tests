@@ -36,7 +36,6 @@ pub data Encoder {
 
 pub shared type Arena {
   pub length: Int = 96,
-  pub commercial: (Int, Int)? = none,
   pub main: Encoder = Encoder { first_number: 7000 },
   pub backup: Encoder = Encoder { segment_length: 4 },
 
@@ -132,7 +131,6 @@ fn Encoder.name(self, start: Int) -> Text {
   "{@first_number + (start - @first_start) / @segment_length}.ts"
 }
 
-// Only the ends of `commercial` are marked.
 fn Arena.list_text(self, encoder: Encoder, starts: [Int], now: Int) -> Text {
   var text = "#EXTM3U\n"
   for start in starts {
@@ -145,8 +143,6 @@ fn Arena.list_text(self, encoder: Encoder, starts: [Int], now: Int) -> Text {
       text.add("#EXT-X-PROGRAM-DATE-TIME:{tip_off + 1s * start + 1ms * encoder.shift_ms}\n")
     }
 
-    if @commercial?.0 == start { text.add("#EXT-X-CUE-OUT\n") }
-    if @commercial?.1 == start { text.add("#EXT-X-CUE-IN\n") }
     for (at, tag) in encoder.marks {
       if at == start { text.add("#EXT-X-{tag}\n") }
     }
