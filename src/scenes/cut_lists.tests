@@ -1,12 +1,12 @@
 // A list that has no stated length, and may be cut off.
 import server/scenarios { Peers, run_command, start_command, wait }
 import ../main { over_a_wire }
-import ../stage/arena { Arena, Encoder, footage, tip_off }
+import ../stage/arena { Arena, Encoder, Servers, footage, tip_off }
+import ../stage/commands { arguments }
 import ../stage/results { audit }
-import ../stage/wire { wired_arguments }
 
 with scenarios
-with Peers = Arena {}
+with Peers, Servers = Arena {}
 
 const paths: [Str] = ["/live/0.ts", "/live/6.ts", "/live/12.ts", "/live/18.ts", "/live/24.ts"]
 const queries: [Str] = ["seg?n=127", "seg?n=128", "seg?n=129", "seg?n=130", "seg?n=131"]
@@ -39,7 +39,7 @@ test "an address that's cut off isn't fetched" {
   over_a_wire(() => {
     (addresses, cut_off) = each((paths, "live/24.ts"), (queries, "1"))
     Peers.list_cuts["main"] = serve_main_at(addresses).size - cut_off.size
-    process = start_command(wired_arguments())
+    process = start_command(arguments(is_wired: true))
     wait(1.5s)
     Peers.list_cuts = Map()
     expect process.wait_for_exit(1m) == 0
@@ -56,7 +56,7 @@ test "wherever a list is cut off for a while, each moment gets its own footage" 
     Peers.backup.first_start = 30
     wait(6s)
     Peers.list_cuts["main"] = each(0..=list.size + 15)
-    process = start_command("{wired_arguments()} --until {tip_off + 30s}")
+    process = start_command(arguments("--until {tip_off + 30s}", is_wired: true))
     wait(2.5s)
     Peers.list_cuts = Map()
     expect process.wait_for_exit(1m) == 0
@@ -68,7 +68,7 @@ test "a segment whose address never comes whole is a gap" {
   over_a_wire(() => {
     Peers.list_cuts["main"] = serve_main_at(paths).size - 3
     Peers.backup.unlisted = [24]
-    expect run_command(wired_arguments()).exit_code == 1
+    expect run_command(arguments(is_wired: true)).exit_code == 1
     expect audit() == "main 0-24, not_fetched 24-30"
   })
 }
@@ -76,7 +76,7 @@ test "a segment whose address never comes whole is a gap" {
 test "a list that never has a length or a last line ending is recorded to --until" {
   over_a_wire(() => {
     Peers.list_cuts["main"] = serve_main_at(paths).size
-    process = start_command("{wired_arguments()} --until {tip_off + 24s}")
+    process = start_command(arguments("--until {tip_off + 24s}", is_wired: true))
     expect process.wait_for_exit(5s) == 0
     expect audit() == "main 0-24"
   })
@@ -88,7 +88,7 @@ test "a whole list needs no line ending after its last line" {
     has_length = each(true, false)
     Peers.pages["main/live/list.m3u8"] = if has_length { list } else { "{list}\n#EXT-X-ENDLIST" }
     if not has_length { Peers.list_cuts["main"] = 1000 }
-    expect run_command(wired_arguments()).exit_code == 0
+    expect run_command(arguments(is_wired: true)).exit_code == 0
     expect audit() == "main 0-30"
   })
 }

@@ -3,18 +3,17 @@ import server/scenarios { Peers, run_command, start_command, wait }
 import ../main { at_the_game, over_a_wire }
 import ../reports
 import ../samples { keeping_breaks }
-import ../stage/arena { Arena, Encoder, sixes, tip_off }
+import ../stage/arena { Arena, Encoder, Servers, sixes, tip_off }
 import ../stage/commands { arguments, run_without_servers, scheduled, take_servers_down }
 import ../stage/folders { Drawing, expect_ended, leave_game, leave_tracks, may_first }
 import ../stage/quirks { Lasting, Opening, Quirks }
 import ../stage/results {
   audit, audit_reports, played_discontinuities, saved_files, saved_timeline,
 }
-import ../stage/wire { wired_arguments }
 import ../window { Window }
 
 with scenarios
-with Peers = Arena {}
+with Peers, Servers = Arena {}
 
 // A minute with an 18-second break at 12.
 const minute_with_break = "- - 18000 - - in - - - -"
@@ -36,7 +35,7 @@ fn game_with_break() {
 
 // Returns the seconds of gap. The reports are checked too.
 fn gap_over_a_wire(options: Str) -> Int {
-  process = start_command("{wired_arguments()} {options}".trim())
+  process = start_command(arguments(options, is_wired: true))
   exit_code = process.wait_for_exit(10m)
   _ = audit()
   saved = saved_timeline()

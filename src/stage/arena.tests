@@ -5,7 +5,6 @@ import ../catalog { Catalog, Source }
 import ../playlist
 import ../timeline { Timeline }
 import ../window { Window }
-import ./wire
 
 // A test's clock starts at this time, and so does the game. Times below are seconds into the game.
 pub const tip_off = time.parse("2027-03-01T09:00:00Z") else panic("it's a date")
@@ -52,50 +51,74 @@ pub shared type Arena {
   pub shown: List<(Moment, Int, Int)> = [],  // when each list arrives, with its start and end
 }
 
+pub data Reply {
+  status: Int = 200,
+  body: Text = "",
+  delay: Duration = 0s,  // how long it takes to arrive, except over a wire
+
+  // Only a wire heeds these three.
+  has_length: Bool = true,
+  send_time: Duration = 0s,
+  shares_link: Bool = false,
+}
+
+// How a wire calls the arena. `route` is the method, and then each part of the path.
+pub port Servers {
+  reply(server: Str, route: [Text], at: Moment) -> Reply
+}
+
 pub Arena is Peers {
   fn respond(edit self, request: PeerRequest) -> FakeResponse {
-    whole = @whole_response(request)
-    size = @list_cuts.get(request.peer) else return whole
-    if request.route.last() != "list.m3u8" { return whole }
-    wire.without_length(whole.body.first_bytes(size))
+    reply = @reply(request.peer, request.route, request.at)
+    FakeResponse { status: reply.status, body: reply.body, delay_ms: reply.delay.ms() }
   }
 }
 
-fn Arena.whole_response(edit self, request: PeerRequest) -> FakeResponse {
-  if @pages.get("{request.peer}/{request.route[1..].join("/")}") is some(body) {
-    return FakeResponse { body }
+pub Arena is Servers {
+  fn reply(edit self, server: Str, route: [Text], at: Moment) -> Reply {
+    whole = @whole_reply(server, route, at)
+    size = @list_cuts.get(server) else return whole
+    if route.last() != "list.m3u8" { return whole }
+    Reply { body: whole.body.first_bytes(size), has_length: false }
   }
+}
 
-  if request.peer == "main" and request.route.last() != "list.m3u8" {
-    @main = @restart.take() else @main
-  }
+fn Arena.whole_reply(edit self, server: Str, route: [Text], at: Moment) -> Reply {
+  if @pages.get("{server}/{route[1..].join("/")}") is some(body) { return Reply { body } }
+  if server == "main" and route.last() != "list.m3u8" { @main = @restart.take() else @main }
 
-  encoder = if request.peer == "main" { @main } else { @backup }
-  if encoder.is_down { return FakeResponse { status: 503 } }
+  encoder = if server == "main" { @main } else { @backup }
+  if encoder.is_down { return Reply { status: 503 } }
 
-  now = (request.at - tip_off).seconds() + encoder.lead
+  now = (at - tip_off).seconds() + encoder.lead
   starts = encoder.listed(min(now, @length))
-  match request.route {
+  match route {
     ["GET", "live", "list.m3u8"] => {
       if starts.last() is some(last) {
-        @shown.push((request.at + encoder.list_delay, starts[0], last + encoder.segment_length))
+        @shown.push((at + encoder.list_delay, starts[0], last + encoder.segment_length))
       }
 
-      FakeResponse { body: @list_text(encoder, starts, now), delay_ms: encoder.list_delay.ms() }
+      Reply { body: @list_text(encoder, starts, now), delay: encoder.list_delay }
     }
     ["GET", "live", name] => {
       start = starts.first_where(each => encoder.name(each) == name)
-        else return FakeResponse { status: 404 }
-      @fetched.push((request.peer, start))
-      if encoder.broken.has(start) { return FakeResponse { status: 500 } }
-      if encoder.not_found.has(start) { return FakeResponse { status: 404 } }
-      if encoder.silent.has(start) { return FakeResponse { delay_ms: 3_600_000 } }
-      start_ms = start * 1000 + encoder.shift_ms
-      body = footage(request.peer, start_ms, encoder.segment_length * 1000)
-      if encoder.dripping.has(start) { return wire.slowly("?".repeat(1000), 1000s, false) }
-      wire.slowly(body, encoder.download_time, encoder.shares_link)
+        else return Reply { status: 404 }
+      @fetched.push((server, start))
+      encoder.segment(server, start)
     }
-    else => FakeResponse { status: 404 }
+    else => Reply { status: 404 }
+  }
+}
+
+fn Encoder.segment(self, server: Str, start: Int) -> Reply {
+  if @broken.has(start) { return Reply { status: 500 } }
+  if @not_found.has(start) { return Reply { status: 404 } }
+  if @silent.has(start) { return Reply { body: "?", delay: 1h } }
+  if @dripping.has(start) { return Reply { body: "?".repeat(1000), send_time: 1000s } }
+  Reply {
+    body: footage(server, start * 1000 + @shift_ms, @segment_length * 1000),
+    send_time: @download_time,
+    shares_link: @shares_link,
   }
 }
 

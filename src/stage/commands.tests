@@ -1,10 +1,16 @@
 // Runs the command against the fake servers, or without them.
 import server/scenarios { CommandResult, peer_address, run_command, set_peer }
 import ./arena { tip_off }
+import ./wire
 
-// The first call creates the servers, so it has to come before any that sets how they respond.
-pub fn arguments(options: Str = "", patience: Str = "2m") -> Text {
-  lists = ["main", "backup"].map(name => "--{name} {peer_address(name)}/live/list.m3u8")
+// Unless they're on the wire, the first call creates the servers, so it has to come before any that
+// sets how they respond.
+pub fn arguments(options: Str = "", patience: Str = "2m", is_wired: Bool = false) -> Text {
+  lists = ["main", "backup"].map(name => {
+    address = if is_wired { wire.address(name) } else { peer_address(name) }
+    "--{name} {address}/live/list.m3u8"
+  })
+
   "{lists.join(" ")} --out game --patience {patience} {options}".trim()
 }
 

@@ -2,18 +2,10 @@
 // a slow link.
 import net
 import tasks
-import server/scenarios { FakeResponse, PeerRequest, Peers, request_on }
+import server/scenarios { request_on }
+import ./arena { Servers }
 
 const ports: [(Str, net.Port)] = [("main", 7001), ("backup", 7002)]
-
-// These headers tell the wire how to send a response, and aren't sent themselves.
-pub fn without_length(body: Str) -> FakeResponse {
-  FakeResponse { body, headers: [("Length", "none")] }
-}
-
-pub fn slowly(body: Str, time: Duration, shares_link: Bool) -> FakeResponse {
-  FakeResponse { body, headers: [("Time", "{time.ms()}"), ("Shares", "{shares_link}")] }
-}
 
 // A server's link carries one byte at a time, for each download in turn.
 type Turns { free_at: Moment }
@@ -26,12 +18,12 @@ fn Turns.take_turn(edit self, now: Moment, length: Duration) -> Duration {
   @free_at - now
 }
 
-pub fn wired_arguments() -> Text {
-  lists = ports.map(((name, port)) => "--{name} http://127.0.0.1:{port}/live/list.m3u8")
-  "{lists.join(" ")} --out game --patience 2m"
+pub fn address(server: Str) -> Text {
+  (_, port) = ports.first_where(((name, _)) => name == server) else panic("it's one of the two")
+  "http://127.0.0.1:{port}"
 }
 
-// Pass this to `scenarios.run` as `beside`.
+// Pass this to `scenarios.run` as `beside`, in a test whose arena provides `Servers`.
 pub fn serve() {
   tasks.each_index(ports.size, at => {
     (name, port) = ports[at]
@@ -51,31 +43,18 @@ pub fn serve() {
 fn answer(name: Str, client: net.Conn) {
   head = (request_on(client) else return).utf8_lossy()
   target = head.words().get(1) else panic("it's a request")
-  response = Peers.respond(PeerRequest {
-    peer: name,
-    route: ["GET"] + target.split('/').filter(part => part != "").map(part => "{part}"),
-    query: Map(),
-    header_text: "",
-    body: "",
-    at: Clock.now(),
-  })
+  route: List<Text> = ["GET"] + target.split('/').filter(part => part != "").map(part => "{part}")
+  reply = Servers.reply(name, route, Clock.now())
 
-  headers = Map.of_pairs(response.headers)
-  client.add("HTTP/1.1 {response.status} OK\r\nConnection: close\r\n")
-  if not headers.has("Length") { client.add("Content-Length: {response.body.size}\r\n") }
+  client.add("HTTP/1.1 {reply.status} OK\r\nConnection: close\r\n")
+  if reply.has_length { client.add("Content-Length: {reply.body.size}\r\n") }
 
   client.add("\r\n")
-  time = Duration.from_ms(headers.get("Time")?.to_int() else 0)
-  if time == 0s { return client.add(response.body) }
+  if reply.send_time == 0s { return client.add(reply.body) }
 
-  byte_time = time / response.body.size
-  for byte in response.body.bytes {
-    delay = if headers.get("Shares") == "true" {
-      Link.take_turn(Clock.now(), byte_time)
-    } else {
-      byte_time
-    }
-
+  byte_time = reply.send_time / reply.body.size
+  for byte in reply.body.bytes {
+    delay = if reply.shares_link { Link.take_turn(Clock.now(), byte_time) } else { byte_time }
     if tasks.sleep(delay) is not :woke { return }
     client.add([byte])
   }
