@@ -35,7 +35,6 @@ The window
 
 Lists
 - Sequence numbers are ignored. Each list is polled every second, even after it has ended.
-- A list with encryption, byte ranges, an initialization section or other playlists can't be read.
 - If a list comes with no stated length, and stops in an address with no line ending, that segment is
   noted but isn't fetched until a list gives its address whole. Such a list hasn't ended, and isn't
   finished unless that segment starts at or after `--until`.
@@ -58,11 +57,9 @@ Lists
   those that earlier runs saw. One that's listed again within 100 ms is the same one.
 
 Breaks
-- A break is marked by `EXT-X-CUE-OUT` or `EXT-X-CUE-OUT-CONT`. Other marks, such as
-  `EXT-X-DATERANGE`, are ignored, so those commercials are recorded. What only one server marks is
-  a break.
-- It carries on through unmarked segments until the first of: either server's `CUE-IN`, its stated
-  length plus half a second, five minutes from its first mark if it states none, or a hole in the list.
+- What only one server marks is a break. It carries on through unmarked segments until the first of:
+  either server's `CUE-IN`, its stated length plus half a second, five minutes from its first mark if
+  it states none, or a hole in the list.
 - Until its own server states a length, its unmarked segments are omitted only if that server's next
   mark is a `CUE-IN`, with no hole before it, at most five minutes after the mark before them. They're
   fetched like any play until that's seen. A length that comes later doesn't reach back.
@@ -103,7 +100,6 @@ Fetching
 - A segment that fails, or that the disk refuses, is tried every 2 s while it's listed. From a
   server's failed download until its next good one, its segments take turns, and don't go by expiry:
   first those that haven't been tried, and then the one that failed longest ago.
-- Segments and redirects have to stay at their list's scheme, host and port.
 - A segment with no stated length is downloaded twice, and counts only if both copies match. Over
   HTTPS, a segment or a list with no stated length is refused if its server just closes the
   connection, without TLS's `close_notify`.

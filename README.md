@@ -1,32 +1,75 @@
 # Unbroken Playoff Recording
 
-Records a live HLS broadcast from a main and a backup server. It polls both lists, fetches the
-segments that are nearest expiry first, omits marked commercial breaks, fills the main server's holes
-from the backup, and accounts for every millisecond.
+This command keeps a master recording of a live game. The game is published over HLS by a main and a
+backup server, as small files called segments, which disappear after about a minute. The command
+follows both servers' lists of segments, saves the play, leaves out the commercial breaks, and fills
+the main server's holes from the backup. It then reports exactly what was lost, if anything was.
+
+## Which feeds it can record
+Each server must give an HLS media playlist whose segments are dated by `EXT-X-PROGRAM-DATE-TIME`.
+The two must share a clock, because a segment's date and length are all that identify its moment.
+
+These feeds can't be recorded:
+- A master playlist lists other playlists, so give the address of one of those instead.
+- A list is refused if it uses encryption, byte ranges or an initialization section, as fMP4 does.
+- Segments and redirects are followed only within their list's scheme, host and port. That rules out
+  a server that redirects from `http` to `https`.
+- No cookies are sent, so a server that needs one won't work.
+
+A commercial break is read from `EXT-X-CUE-OUT`, `EXT-X-CUE-OUT-CONT` and `EXT-X-CUE-IN`, on either
+server. Other marks, such as `EXT-X-DATERANGE`, are ignored, so those commercials are recorded.
+
+## Try it
+The folder `example/` holds both servers' copies of a 36-second game, with lines of text in place of
+video. The game has a 12-second break. The main server lacks two segments, and the backup has only one
+of those. With Stet and Python 3 installed, run this from the top of the project:
+
+    stet build
+    python3 -m http.server 8000 --bind 127.0.0.1 --directory example >/dev/null 2>&1 &
+    sleep 1
+    tmp/main --main http://127.0.0.1:8000/main/live.m3u8 \
+      --backup http://127.0.0.1:8000/backup/live.m3u8 --out tmp/game
+    kill $!
+
+After the build's own messages, it prints this:
+
+    Broadcast 0:00:36.000  from 2026-05-02T00:00:00.000Z to 2026-05-02T00:00:36.000Z
+    Recorded  0:00:18.000
+    Breaks    0:00:12.000
+    Gaps      0:00:06.000
+    The broadcast ended.
+
+The last line of `tmp/game/gaps.txt` says what was lost:
+
+    Gap of 0:00:06.000 at 0:00:24.000 (2026-05-02T00:00:24.000Z): it was listed, but no copy was saved
+
+## Recording a game
+Build a release, and give it the addresses of the two lists. Give each game a folder of its own.
 
     stet release -o out/unbroken
-    out/unbroken --main http://localhost:8001/live.m3u8 --backup http://localhost:8002/live.m3u8 --out game7
+    out/unbroken --main "$MAIN" --backup "$BACKUP" --out game7
 
-Each URL is a media playlist whose segments are dated by `EXT-X-PROGRAM-DATE-TIME`. The command runs
-until both lists have ended, or until neither server has had anything new for `--patience` (10m by
-default). Time in which it's paused doesn't count. Ctrl-C stops it with its reports up to date. After
-a stop or a crash, the same command carries on. Give each game a folder of its own.
-
-Both servers must share a clock. A segment's date and length are all that identify its moment, and a
-server that gets those wrong is noticed only as the limits below say.
+The command runs until both lists have ended, or until neither server has had anything new for
+`--patience`, which is `10m` by default. Time in which it's paused doesn't count. Ctrl-C stops it with
+its reports up to date. After a stop or a crash, the same command carries on.
 
 | In the folder | What it is |
 |-|-|
-| `timeline.json` | Each recorded segment, break and gap, in order, with the totals |
-| `gaps.txt` | The totals, and each gap with its cause and any spare footage of it |
 | `recording.m3u8` | The recording, for a player |
+| `gaps.txt` | The totals, and each gap with its cause and any spare footage of it |
+| `timeline.json` | Each recorded segment, break and gap, in order, with the totals |
 | `segments/` | The segments, byte for byte. Any that the timeline doesn't name aren't part of the recording |
 | `catalog.json` | What the next run needs to carry on |
 
-It exits with 0 if the broadcast ended with no gaps, 1 if there are gaps or its end wasn't seen, 2 if
-it couldn't start, and 3 if the final reports couldn't be saved.
+| Exit code | What it means |
+|-|-|
+| 0 | The broadcast ended, and there are no gaps. |
+| 1 | There are gaps, or the broadcast's end wasn't seen. |
+| 2 | The command couldn't start, as when an option is wrong or the catalog is damaged. |
+| 3 | The final reports couldn't be saved. |
+| 101 | Standard output couldn't be written, though the reports are saved. A bug in the program also gives 101. |
 
-## A scheduled window
+### A scheduled window
 `--from` and `--until`, each optional, give the *window* to record, by the segments' dates. A time
 needs its zone. Start this at any time before the game:
 
@@ -49,7 +92,7 @@ A trim removes nothing, so a later run can widen the window again. If a run's br
 when `--from` is later than all that was listed, it writes no reports and exits with 1. Any reports in
 the folder then stay as an earlier run left them, and describe that run.
 
-## With the commercials
+### With the commercials
 `--keep-breaks` records the game as it aired. Give it during the game, since a commercial is gone a
 minute later. The folder doesn't remember the option, and each run writes over the reports, so copy
 them to keep both versions:

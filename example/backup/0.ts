@@ -1,0 +1,1 @@
+Play, from 0 to 6 seconds, by the backup server

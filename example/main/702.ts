@@ -1,0 +1,1 @@
+A commercial, from 12 to 18 seconds, by the main server

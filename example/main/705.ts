@@ -1,0 +1,1 @@
+Play, from 30 to 36 seconds, by the main server
