@@ -15,7 +15,8 @@
    as a break. When a run ends by itself, its reports account for every moment of the window, and
    nothing wholly outside it is in the recording.
 7. A missing commercial is never reported as a gap. But time that neither server listed is a gap,
-   even within a break's stated length, since it may have hidden the return to play.
+   even within a break's stated length, since it may have hidden the return to play. So is time that
+   only an ignored segment covers.
 8. Trouble at one server doesn't cost play that the other can supply within rule 2.
 9. Commercials never keep play waiting until it expires.
 10. Narrowing the window, or running without `--keep-breaks`, loses nothing that a later run can use.

@@ -113,25 +113,64 @@ server listed is a gap, even within a break's stated length. The backup supplies
 the main server lacks, unless their boundaries differ and changing server would lose play.
 
 ## Limits
-- A break's length is doubted if it leaves more than ten minutes. So a wrong one of ten minutes or less
-  is believed, and a real break that's longer may be recorded.
-- A date outside the years 2000 to 2090 counts as no date, with a warning. A wrong date within those
-  years isn't noticed. A folder keeps any segments that it already has, whatever their dates.
-- A segment that's listed as longer than 60 seconds is ignored, with a warning. A wrong length of 60
-  seconds or less is believed.
-- An old folder keeps an absurd length. If an earlier release noted a segment of more than 60 seconds,
-  that time is still called recorded, and that server's later segments in it are ignored. Only a new
-  folder will have that play in its recording.
-- A download that the next list can't confirm still counts, and may be the wrong footage. That takes
-  a server that restarts its numbering just before the download, and a next list that never comes,
-  can't be read, doesn't have the address yet, breaks off before it, or spells it with a new token.
-- A list whose length is stated is taken to be whole, even if its server had only written part of it.
-- Rounded lengths, such as 6.006 listed as 6, may keep the servers from agreeing on a boundary. A hole
-  then stays a gap, and the other server's footage is kept as a spare.
-- A commercial that has begun shares the link with play until its place is needed. On a link that's
-  too slow for the game, that can leave the play a segment or two further behind.
-- If both lists end at an encoder restart, the command takes it for the end of the broadcast, and must
-  be rerun. `--until` prevents that.
+### The wrong footage is recorded, with exit 0
+- A wrong date within the years 2000 to 2090 is believed, and so is a wrong length of 60 seconds or
+  less. A backup whose clock is 30 seconds ahead has the last 30 seconds recorded twice.
+- Segments aren't inspected. One that redirects to an error page has that page recorded, and one
+  that's sent compressed, other than by a single `gzip`, is saved still compressed.
+- If a server restarts its numbering just before a download, only its next list can show that. The
+  wrong footage counts if that list never comes, can't be read, doesn't have the address yet or breaks
+  off before it. It also counts if the two uses of the address have different tokens.
+- A list whose length is stated is taken to be whole, even if its server had written only part of it.
+- A saved file that's changed or emptied still counts. One that's removed counts until the next run.
+- If an earlier release noted a segment of more than 60 seconds, its folder still calls all that time
+  recorded, and ignores that server's later segments in it. A folder keeps wrongly dated segments too.
+
+### Play is lost, with exit 0
+- Wrong break marks omit play. A stated length of up to ten minutes is believed. So is a server that
+  goes on marking a break after the other's `CUE-IN`.
+- A `CUE-IN` is lost if a break mark follows it on the same segment, even `CUE-OUT:0`. The earlier
+  break may then run to its stated length.
+- If both lists have ended at once, as at an encoder restart, the command stops and must be run again.
+  That's so even if one of them ended long before. `--until` prevents it.
+- If the servers go silent, and one goes back to an older list that had ended, the recording is
+  reported as complete.
+- A segment that's never dated isn't counted or warned of, so at the start of the game it leaves no
+  gap.
+
+### Play is lost, and the run says so
+- If the servers' boundaries never agree, a hole stays a gap, and the other server's footage is kept
+  as a spare. Rounded lengths, such as 6.006 listed as 6, can cause that.
+- A segment that's listed as longer than 60 seconds is ignored, and a date outside the years 2000 to
+  2090 counts as no date. Each has a warning.
+- One invalid length or date makes its whole list unreadable. Play that only such lists showed, at the
+  end of the game, is missing from the totals too.
+- Over HTTPS, a reply with no stated length is refused if its server just closes the connection. The
+  warning names a setting that a user can't change.
+- Ctrl-C leaves the last second or so of downloads for the next run to fetch again. If the servers
+  have gone by then, they stay a gap, though their files are there.
+- One run while the files in `segments/` are moved away turns the game into a gap, and putting them
+  back doesn't help. That folder can't be a link to another disk, either.
+- A commercial that has begun is stopped only when play needs its place, and shares the link until
+  then. On a link that's too slow for the game, that can leave the play a segment or two further behind.
+
+### Commercials or playback go wrong
+- Commercials are recorded as play if their break's length leaves more than ten minutes and nothing
+  else marks them, or after a hole in the list, even one of 20 ms at a discontinuity. A `CUE-IN` that
+  follows a list's last segment isn't read, so it can't close a break that has no length.
+- A break that's one segment of more than 60 seconds is reported as a gap.
+- With `--keep-breaks`, a commercial on another host is missing. So is the first airing of one whose
+  address the list repeats, and that has no warning.
+- A discontinuity is lost unless it's in the first list that dates its segment, so a player may not be
+  warned of it.
+- Without a window, anything else that's listed joins the game, such as yesterday's list or the next
+  program. `--from` and `--until` trim it off.
+
+### A message is unhelpful
+- A URL with `user:password@`, a `#` or `/../` is refused as not being an http or https URL. One whose
+  path begins with `//` is accepted, but is never called, because "it isn't on this server".
+- A missing cookie or a refused redirect shows only as a status, such as "answered 403".
+- An untrusted certificate adds a line to the log at every poll.
 
 ## What's proved
 The proofs start from a list that has been read, and stop at the timeline's rows. Reading leaves out
@@ -240,8 +279,8 @@ server only at such a moment.
   the whole command leaves no more gap than one that fetched everything, and with `--keep-breaks`
   misses no more commercials.
 - That a saved file has the right moment's bytes: its name, calling the right server, noticing a
-  download that was cut short, and taking one back when its address is reused. The limits above, and
-  REVIEWS.md, say when a reused address is missed.
+  download that was cut short, and taking one back when its address is reused. The limits above
+  say when a reused address is missed.
 - The text of the reports, including their dates, file names and discontinuities, and saving and
   loading them. That includes saving the catalog at once, so that a kill doesn't hide what was listed.
 
