@@ -173,123 +173,61 @@ the main server lacks, unless their boundaries differ and changing server would 
 - An untrusted certificate adds a line to the log at every poll.
 
 ## What's proved
-The proofs start from a list that has been read, and stop at the timeline's rows. Reading leaves out
-any segment that has no date or no length, and any `CUE-IN` that a break mark follows on the same
-segment. So the rules below say nothing of those.
+The three promises of SPEC.md are proved of the timeline, for any window, and with or without
+`--keep-breaks`. The proofs start from lists that have been read, and take their dates on trust.
 
-A listed segment is either *noted* for use, or *ignored*, when only its time is kept, up to 60 seconds.
-A moment is *agreed* if no noted segment of either server runs across it. The recording may change
-server only at such a moment.
+1. **No moment of play appears twice or out of order.** Each entry of the timeline starts just where
+   the one before it ends, and each recorded entry is one whole saved segment. A segment may be placed
+   up to 100 ms from its listed dates, to allow for drift.
+2. **The recording changes server only where the boundaries agree.** At each change, there's a moment
+   that no segment of either server runs across. Segments that are ignored, because they're too long
+   or overlap another, don't count.
+3. **Recorded time, breaks and gaps add up to the broadcast's length, to the millisecond.** So do the
+   rows of `timeline.json`. The broadcast takes in all the time in the window that was listed.
 
-**Noting a list**
-- A segment is noted within 100 ms of its listed start and end. So the listed times of two recorded
-  segments overlap by 200 ms at most.
-- No listed segment stands for more than 60 seconds, and one that's read as too long is never noted.
-  Which ones are read that way is only tested.
-- Every segment that's read starts in the years 2000 to 2090. That none is left out needlessly is only
-  tested.
-- Any other segment of more than 200 ms is ignored only if a different one from the same server reaches
-  more than 100 ms into it. Listed again within 100 ms of where it was noted, it's the same segment.
-- Every listed segment is noted or ignored, to within those 100 ms. An ignored one is never forgotten,
-  and is in the catalog that's handed out for saving.
-- No segment or break mark is invented, and a noted segment is never removed or moved.
-- If polls mark a segment differently, a `CUE-IN` stands, or else the shortest stated length, or else
-  a break mark with no length. So a later poll can add a break, or give it a length.
-
-**Fetching**
-- A segment is fetched from the address that its server's latest list gives it, and not if that list
-  gives the very same address again later. If the later segment has no date, length or file, finding
-  its address is only tested.
-- It counts as saved only once the bytes from that address have been written to the disk. That they're
-  the right footage isn't proved.
-- A poll can take back only a download that's waiting for a list to vouch for it. The catalog that's
-  handed out for saving leaves out just those, unless their server's list can't be read. That the wait
-  ends, and a good download then counts, is only tested.
-- While a list can be read, each segment with an address of its own is handed out for download, unless:
-  - it's ignored, as above;
-  - it's being fetched, or is waiting for a retry or for the main server;
-  - it's a commercial, and play is being fetched from that server; or
-  - all of its time in the window is saved from this server or the main one, or is a break and
-    `--keep-breaks` isn't given.
-
-  How long one waits, and that its turn comes, are only tested.
-- The time that's found to be complete on the main server runs on to an agreed moment that both servers
-  have listed up to. That the backup is passed over for no other saved time is only tested.
-- No commercial is handed out while that server has play that's being fetched, or could be. If play is
-  waiting and all four downloads are busy, and any is a commercial, then a commercial is picked to be
-  stopped. Play never is. Stopping it, and that the play is then fetched in time, are only tested.
-- No segment that's wholly outside the window is handed out for download.
+These are proved too:
+- No other choice of the saved segments that keeps those promises would lose less of the window's
+  play. With `--keep-breaks`, none would have more of its commercials without losing more play.
+- Time is called a break only if a break mark leads up to it. Unmarked time is omitted only if its
+  server has given the break an end, and no one mark omits more than ten minutes and half a second.
+- A segment counts as saved only once the bytes from its listed address have been written to the disk.
+- Nothing that's wholly outside the window is fetched or recorded. No commercial's download starts
+  while that server has play that's being fetched, or is ready to be.
 - The recording doesn't end by itself while a list that can be read has something left to fetch,
-  unless a minute has passed without progress. What counts as progress is only tested.
-- Unless both lists are *finished*, it doesn't end by itself until `--patience` has passed, both since
-  the last progress and since the window opened. Telling when it opened, by the clock, is only tested.
-- After a pause, it doesn't say that the servers went silent until it has asked each again, unless a
-  minute has passed without progress. Noticing a pause, and leaving its time out, are only tested.
-- With `--until`, a list is finished only if it has a noted segment that reaches that time. Without,
-  it must have ended, and if it has any usable segments, one must end after any `--from`. That such
-  lists do finish the run is only tested.
+  unless a minute has passed without progress.
 - No file is removed or renamed, and each is replaced whole or not at all.
 
-**The timeline,** whatever has been noted and saved, whatever the window, and with or without
-`--keep-breaks`
-- Its entries run from `--from`, or else the first noted or ignored moment, to the last such moment in
-  the window. If the run has ended by itself, they go on to any `--until`. Each starts just where the
-  one before ends. So no moment is in it twice or out of order, and none of that time is left out.
-- Only a recorded segment goes past either of those ends.
-- Recorded time, breaks and gaps add up to that length exactly. So do the rows of `timeline.json`,
-  which have the entries' kinds, lengths, servers and causes.
-- Each recorded entry is one whole segment that's noted as saved from that server, and that has play
-  in the window. With `--keep-breaks`, any time in the window will do.
-- Wherever the recording changes server, there's an agreed moment between the two segments.
-- There's no gap between two agreed moments if either server has all of the window's play between them
-  saved. No other choice of the saved segments that keeps the rules above would lose less of that play.
-- With `--keep-breaks`, no such choice would have more of the window's commercials, unless it lost
-  more play.
-- The gaps are exactly the time that's neither recorded nor a break. So a missing commercial is never a
-  gap, if its marks make it a break as below.
-- Each gap's cause agrees with what's noted and saved. So an ignored segment's time is `not_listed`.
-
-**Breaks,** for the time that isn't recorded, with or without `--keep-breaks`
-- A moment is called a break only if its segment, on either server, has a break mark, or follows one
-  through unmarked segments with no hole.
-- Neither server has a `CUE-IN` after that mark and before the segment's end. That's the latest mark,
-  so a server that goes on marking a break is believed, even after the other's `CUE-IN`.
-- That segment ends at most half a second after the end that its own server last stated for the
-  break. Marks with no length don't move that end, unless they start at or after it.
-- It also ends at most half a second after the first end, later than its mark, that the other server
-  states, unless that server states a new length, or either has a `CUE-IN`, before that end.
-- If it's unmarked and its own server has stated no end, that server's next mark is a `CUE-IN`, with
-  no hole before it and within five minutes of the mark.
-- So unmarked time is never omitted unless its server has given the break an end.
-- All of the above also holds if each mark that leaves more than ten minutes is taken to state no length.
-- Every moment of a break is less than ten minutes and half a second after some break mark.
-- Each segment that meets those conditions is a break, if it's marked itself or its server has stated
-  an end that isn't doubted. That other unmarked segments are breaks is only tested.
+`stet prove --list-claims` gives every claim in its exact words.
 
 ## What's only tested
-- Reading the lists, their marks and their addresses, noticing an address that's cut off, dating their
-  segments, and passing on the marks of a segment that's left out.
-- Keeping track of whether a list can be read, and so going back to a server once its list is back.
-- Which nearby boundary a segment is noted at, and preferring the main server when they're level.
-- The warnings about ignored segments and wild dates.
-- Reading `--from` and `--until`, the line that says whether the broadcast ended, and that narrowing
-  the window and widening it again gives the same reports.
-- Reading `--keep-breaks`, and that running without it and then with it again gives the same reports.
-- The order and timing of downloads, and the rest of when the recording ends. On generated games,
-  the whole command leaves no more gap than one that fetched everything, and with `--keep-breaks`
-  misses no more commercials.
-- That a saved file has the right moment's bytes: its name, calling the right server, noticing a
-  download that was cut short, and taking one back when its address is reused. The limits above
-  say when a reused address is missed.
-- The text of the reports, including their dates, file names and discontinuities, and saving and
-  loading them. That includes saving the catalog at once, so that a kill doesn't hide what was listed.
+- Reading the options and the lists is only tested. That includes dating the segments, reading their
+  marks, and noticing an address that's cut off.
+- That a saved file has its own moment's footage is only tested. That depends on its name, on noticing
+  a download that was cut short, and on taking one back when its address is reused.
+- That segments are fetched before they expire is only tested, as are the retries, the wait for the
+  main server, and stopping a commercial to make room for play.
+- What counts as progress, noticing a pause, and whether the broadcast is said to have ended are only
+  tested.
+- The warnings, the exit codes and the text of the reports are only tested, including all of
+  `recording.m3u8`. So are carrying on after a kill, and getting the same reports back after a trim.
 
-The whole command runs against fake servers that stall, fail, restart, cut their lists off and share a
-slow link, with pauses, kills, power cuts and full disks. The built program records a live broadcast, a
-scheduled window by the real clock, and a five-hour game, which it then trims, widens again, and
-reports with and without its commercials.
+The tests run the whole command against fake servers that stall, fail, restart, cut their lists off
+and share a slow link, with pauses, kills, power cuts and full disks. The built program also records
+the example above, a live broadcast, a window by the real clock, and a five-hour game.
 
-## What's checked at run time
-The command reaches only the two servers and its own folder. A saved catalog is refused if one
-server's segments overlap or are out of order. Each run begins by checking that the saved segments'
-files are there. A file that someone changes isn't noticed.
+A few things are checked as the command runs. It can reach only the two servers and its own folder. It
+refuses a catalog in which one server's segments overlap or are out of order, and it begins by
+checking that the saved segments' files are there.
+
+## Working on it
+`stet prove --thorough` checks the proofs, and `stet test --thorough --scripts` runs all the tests.
+NOTES.md has the rules that this page doesn't give.
+
+A list is read by `src/playlist.stet`, and its segments are noted in `src/catalog.stet`. Then
+`src/schedule.stet` decides what to fetch and when to stop, and `src/recorder.stet` carries that out.
+The reports come from the catalog by way of `src/breaks.stet`, `src/splice.stet` and
+`src/timeline.stet`.
+
+Each module's tests are beside it. The tests of the whole command are in `src/scenes/`, with a file
+for each subject, and their fake servers and helpers are in `src/stage/`. The scripts in `test/` run
+the built program.
