@@ -265,6 +265,7 @@ fn Timeline.explain_until(edit self, until: Millis, evidence: Evidence) {
     fate = evidence.fate_at(@end)
     var edge = evidence.next_edge(@end, until)
     while edge < until and evidence.fate_at(edge) == fate {
+      // The entry is never empty, so the outer loop moves on.
       invariant @end < edge <= until
 
       // The proof is found without this, but it says why one entry can stand for all of that time.
